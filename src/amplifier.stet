@@ -1,0 +1,149 @@
+// An erbium-doped fiber amplifier, as one reservoir of excited ions that the pump fills and all the
+// channels drain (Bononi and Rusch, J. Lightwave Technol. 16(5), 1998).
+//
+// Its only state is the inversion, which is the share of its ions that are excited. Powers are in
+// milliwatts, and times in microseconds.
+import ./units { Decibels, Milliwatts, Name, Nanometers, from_db }
+
+const planck_times_light_speed = 1.986_445_857e-25  // in joule meters
+const excited_ion_nm = 1530.0  // An excited ion holds the energy of one photon of this wavelength.
+
+pub type Ions = F64 where 1e12 <= it <= 1e18, "must be 1e12 to 1e18"
+pub type Lifetime = F64 where 0.001 <= it <= 1000.0, "must be 0.001 to 1000"
+pub type Positive = F64 where 0.0 < it <= 1e6, "must be above 0, and at most 1000000"
+
+// The fiber loses `absorption_db` with no ions excited, and gains `gain_db` with all of them
+// excited. A flattening filter after it loses `filter_db`.
+pub data CurvePoint {
+  nm: Nanometers,
+  absorption_db: Decibels,
+  gain_db: Decibels,
+  filter_db: Decibels = 0.0,
+}
+
+pub type Curve = List<CurvePoint>
+  where it.size > 0 and every i in 1..it.size { it[i - 1].nm < it[i].nm },
+    "must have at least one point, in rising order of wavelength"
+
+pub data Pump {
+  nm: Nanometers = 980.0,
+  absorption_db: Decibels,
+  min_mw: Milliwatts = 0.0,
+  max_mw: Milliwatts,
+  slew_mw_per_us: Positive? = none,
+} where min_mw <= max_mw, "has min_mw above max_mw"
+
+pub data Amplifier {
+  name: Name,
+  ions: Ions,
+  lifetime_ms: Lifetime = 10.0,
+  pump: Pump,
+  curve: Curve,
+}
+
+// How an amplifier treats light of one wavelength. The fiber's gain is
+// exp(slope * inversion - absorption).
+pub type Response {
+  slope: F64,
+  absorption: F64,
+  filter: F64,       // the share of the light that the filter passes
+  photon_rate: F64,  // the photons that 1 mW brings in 1 µs, for each ion
+}
+
+fn photon_joules(nm: F64) -> F64 { planck_times_light_speed / (nm * 1e-9) }
+
+fn Response.new(ions: F64, nm: F64, absorption_db: F64, gain_db: F64, filter_db: F64) -> Response {
+  exponent_per_db = (10.0).ln() / 10.0
+  Response {
+    slope: (absorption_db + gain_db) * exponent_per_db,
+    absorption: absorption_db * exponent_per_db,
+    filter: from_db(-filter_db),
+    photon_rate: 1e-9 / photon_joules(nm) / ions,
+  }
+}
+
+fn Response.fiber_gain(self, inversion: F64) -> F64 { (@slope * inversion - @absorption).exp() }
+
+fn between(low: F64, high: F64, share: F64) -> F64 { low + share * (high - low) }
+
+// Interpolates the gain curve. Returns none outside it, where any answer would be a guess.
+pub fn Amplifier.response(self, nm: F64) -> Response? {
+  below = @curve[try @curve.find_last_where(point => point.nm <= nm)]
+  above = @curve[try @curve.find_where(point => point.nm >= nm)]
+  share = if above.nm == below.nm { 0.0 } else { (nm - below.nm) / (above.nm - below.nm) }
+  Response(
+    @ions,
+    nm,
+    between(below.absorption_db, above.absorption_db, share),
+    between(below.gain_db, above.gain_db, share),
+    between(below.filter_db, above.filter_db, share),
+  )
+}
+
+pub fn Amplifier.stored_microjoules(self, inversion: F64) -> F64 {
+  @ions * inversion * photon_joules(excited_ion_nm) * 1e6
+}
+
+// The total light through an amplifier, and the inversion that it uses up in each microsecond.
+pub data Flow { input_mw: F64 = 0.0, output_mw: F64 = 0.0, drain: F64 = 0.0 }
+
+// An amplifier's doped fiber, with a response for each channel that passes through it.
+pub type Coil { lifetime_us: F64, pump: Response, channels: List<Response> }
+
+pub fn Coil.new(amplifier: Amplifier, take channels: List<Response>) -> Coil {
+  pump = Response(amplifier.ions, amplifier.pump.nm, amplifier.pump.absorption_db, 0.0, 0.0)
+  Coil { lifetime_us: amplifier.lifetime_ms * 1000.0, pump, channels }
+}
+
+// Turns each channel's input power into its output power.
+pub fn Coil.amplify(self, inversion: F64, edit powers: [F64]) -> Flow {
+  require powers.size == @channels.size
+
+  var flow = Flow {}
+  for i, channel in @channels {
+    input = powers[i]
+    amplified = input * channel.fiber_gain(inversion)
+    powers[i] = amplified * channel.filter
+    flow.input_mw += input
+    flow.output_mw += powers[i]
+    flow.drain += (amplified - input) * channel.photon_rate
+  }
+
+  flow
+}
+
+// What `amplify` would return, with the powers left as they are.
+pub fn Coil.flow(self, inversion: F64, inputs: [F64]) -> Flow {
+  var powers = copy inputs
+  @amplify(inversion, edit powers)
+}
+
+// The inversion that 1 mW of pump light adds in each microsecond.
+fn Coil.pump_yield(self, inversion: F64) -> F64 {
+  (1.0 - @pump.fiber_gain(inversion)) * @pump.photon_rate
+}
+
+fn Coil.loss_rate(self, inversion: F64, flow: Flow) -> F64 { flow.drain + inversion / @lifetime_us }
+
+// How fast the inversion rises, for each microsecond.
+pub fn Coil.rate(self, inversion: F64, pump_mw: F64, flow: Flow) -> F64 {
+  pump_mw * @pump_yield(inversion) - @loss_rate(inversion, flow)
+}
+
+// The pump power that would keep the inversion where it is, whatever the pump's limits.
+pub fn Coil.holding_pump(self, inversion: F64, flow: Flow) -> F64 {
+  @loss_rate(inversion, flow) / @pump_yield(inversion)
+}
+
+// Finds the inversion at which the amplifier comes to rest, by bisection. `pump_at` gives the pump
+// power at an inversion, and mustn't rise with it, so that there's only one answer.
+pub fn Coil.resting_inversion(self, inputs: [F64], pump_at: fn(F64) -> F64) -> F64 {
+  var low = 0.0, high = 1.0
+  for _ in 0..52 {  // One pass for each bit of an F64's fraction.
+    middle = (low + high) / 2.0
+    is_rising = @rate(middle, pump_at(middle), @flow(middle, inputs)) > 0.0
+    if is_rising { low = middle } else { high = middle }
+  }
+
+  low
+}

@@ -1,0 +1,50 @@
+import ./samples { sample_amplifier }
+import ./units { to_db }
+
+fn coil_for(wavelengths: [F64]) -> Coil {
+  amplifier = sample_amplifier()
+  Coil(amplifier, wavelengths.map(nm => amplifier.response(nm) else panic("it's on the curve")))
+}
+
+fn gain_db(nm: F64, inversion: F64) -> F64 {
+  to_db(coil_for([nm]).flow(inversion, [1.0]).output_mw)
+}
+
+test "the gain runs from the absorption to the full gain, less the filter" {
+  expect gain_db(1540.0, 0.0).is_near(-43.0, 1e-9)
+  expect gain_db(1540.0, 0.7).is_near(20.0, 1e-9)
+  expect gain_db(1540.0, 1.0).is_near(47.0, 1e-9)
+}
+
+test "the curve is interpolated, and never extended" {
+  expect gain_db(1545.0, 1.0).is_near(47.5 - 2.3, 1e-9)
+  expect gain_db(1560.0, 1.0).is_near(39.8, 1e-9)
+  expect sample_amplifier().response(each(1539.9, 1560.1)) is none
+}
+
+test "with no light, the stored energy decays over its lifetime" {
+  expect coil_for([]).rate(0.5, 0.0, Flow {}).is_near(-0.5 / 10_000.0, 1e-15)
+  expect sample_amplifier().stored_microjoules(0.5).is_near(12.983, 0.001)
+}
+
+test "at rest, each pump photon that's absorbed leaves as signal or as glow" {
+  pump_mw = each(5.0, 50.0, 200.0)
+  input_mw = each(0.0, 0.001, 1.0)
+  inversion = coil_for([1540.0]).resting_inversion([input_mw], _ => pump_mw)
+
+  // These are photons in each second, worked out by hand from the sample's figures.
+  absorbed = pump_mw * 4.93343e15 * (1.0 - from_db(-50.0 * (1.0 - inversion)))
+  signal = input_mw * 7.75254e15 * (from_db(90.0 * inversion - 40.0) - 1.0)
+  glow = 2e14 * inversion / 0.01
+  expect ((signal + glow) / absorbed).is_near(1.0, 1e-5)
+}
+
+test "a channel gets brighter when the one beside it goes" {
+  coil = coil_for([1540.0, 1560.0])
+  shared = coil.resting_inversion([0.1, 0.1], _ => 60.0)
+  alone = coil.resting_inversion([0.1, 0.0], _ => 60.0)
+
+  // It had two thirds of the photons, and now has nearly all, which is 1.7 dB more.
+  expect (gain_db(1540.0, alone) - gain_db(1540.0, shared)).is_near(1.7, 0.05)
+  expect coil.holding_pump(shared, coil.flow(shared, [0.1, 0.1])).is_near(60.0, 1e-6)
+}
