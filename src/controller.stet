@@ -1,0 +1,121 @@
+// An amplifier's gain controller. It's digital: it reads the total power going in and coming out
+// once in each sample period, and the pump holds steady between two readings.
+import ./amplifier { Flow, Pump }
+import ./units { Name, from_db, to_db }
+
+// Below this input power, which is -90 dBm, the controller has no gain to measure.
+const dark_mw = 1e-9
+
+pub type Coefficient = F64 where 0.0 <= it <= 1e9, "must be 0 to 1e9"
+pub type SamplePeriod = F64 where 0.01 <= it <= 10_000.0, "must be 0.01 to 10000"
+pub type Delay = F64 where 0.0 <= it <= 10_000.0, "must be 0 to 10000"
+
+// With all three coefficients at 0, the pump never moves.
+pub data Setting {
+  name: Name,
+  feedforward: Coefficient = 0.0,  // mW of pump for each mW of output that a new input calls for
+  proportional_mw_per_db: Coefficient = 0.0,
+  integral_mw_per_db_ms: Coefficient = 0.0,
+  sample_us: SamplePeriod = 1.0,
+  delay_us: Delay = 0.0,
+}
+
+// Rounds up, but not for the error in a division such as 1.1 / 0.1.
+fn Setting.delay_samples(self) -> Int {
+  (@delay_us / @sample_us).round_to(6).ceil().to_int() else panic("both times have a range")
+}
+
+pub fn has_light(flow: Flow) -> Bool { flow.input_mw >= dark_mw }
+
+// How far the gain is below its target.
+pub fn shortfall_db(target_db: F64, flow: Flow) -> F64 {
+  if has_light(flow) { target_db - to_db(flow.output_mw / flow.input_mw) } else { 0.0 }
+}
+
+// The pump power that an integrator heads for, for as long as this shortfall lasts.
+pub fn limit_for(pump: Pump, shortfall: F64) -> F64 {
+  if shortfall > 0.0 { pump.max_mw } else { pump.min_mw }
+}
+
+// A pump laser, which only follows a command as far as its limits allow.
+pub type Laser { pub readonly limits: Pump, pub readonly power_mw: F64 }
+  claim @limits.min_mw <= @power_mw <= @limits.max_mw
+
+fn within_limits(pump: Pump, command_mw: F64) -> F64 {
+  require not command_mw.is_nan()
+
+  command_mw.clamp(pump.min_mw, pump.max_mw)
+}
+
+pub fn Laser.new(limits: Pump, command_mw: F64) -> Laser {
+  Laser { limits, power_mw: within_limits(limits, command_mw) }
+}
+
+fn Laser.follow(edit self, command_mw: F64, period_us: SamplePeriod) {
+  claim identical(@limits, old @limits)
+
+  var reachable = command_mw
+  if @limits.slew_mw_per_us is some(slew) {
+    reachable = command_mw.clamp(@power_mw - slew * period_us, @power_mw + slew * period_us)
+  }
+
+  @power_mw = within_limits(@limits, reachable)
+}
+
+pub type Controller {
+  pub readonly laser: Laser,
+  setting: Setting,
+  target_db: F64,
+  resting_pump_mw: F64,
+  resting_input_mw: F64,
+  pump_per_input: F64,
+  integral_mw: F64 = 0.0,
+  delay_samples: Int,
+  delayed: Deque<F64> = Deque(),  // the commands that haven't reached the laser, oldest first
+}
+
+// Makes a controller whose amplifier is at rest, with this laser and this input.
+pub fn Controller.new(setting: Setting, target_db: F64, laser: Laser, input_mw: F64) -> Controller {
+  Controller {
+    laser,
+    setting,
+    target_db,
+    resting_pump_mw: laser.power_mw,
+    resting_input_mw: input_mw,
+    pump_per_input: setting.feedforward * from_db(target_db),
+    delay_samples: setting.delay_samples(),
+  }
+}
+
+fn Controller.command_mw(self, input_mw: F64, shortfall: F64) -> F64 {
+  feedforward = @pump_per_input * (input_mw - @resting_input_mw)
+  @resting_pump_mw + feedforward + @setting.proportional_mw_per_db * shortfall + @integral_mw
+}
+
+// Takes one reading, and sets the pump until the next.
+pub fn Controller.sample(edit self, flow: Flow) {
+  shortfall = shortfall_db(@target_db, flow)
+  command = @command_mw(flow.input_mw, shortfall)
+
+  // An integrator that went on pushing a pump at its limit would have to unwind before it let go.
+  limits = @laser.limits
+  is_pinned = if shortfall > 0.0 { command >= limits.max_mw } else { command <= limits.min_mw }
+  if not is_pinned {
+    @integral_mw += @setting.integral_mw_per_db_ms * shortfall * @setting.sample_us / 1000.0
+  }
+
+  @delayed.push_back(command)
+  if @delayed.size > @delay_samples and @delayed.pop_front() is some(due) {
+    @laser.follow(due, @setting.sample_us)
+  }
+}
+
+// The pump power that a new controller would end at, if this reading never changed.
+pub fn Controller.eventual_pump_mw(self, flow: Flow) -> F64 {
+  shortfall = shortfall_db(@target_db, flow)
+  if @setting.integral_mw_per_db_ms > 0.0 and has_light(flow) {
+    limit_for(@laser.limits, shortfall)
+  } else {
+    within_limits(@laser.limits, @command_mw(flow.input_mw, shortfall))
+  }
+}

@@ -1,0 +1,73 @@
+const pump = Pump { absorption_db: 50.0, min_mw: 10.0, max_mw: 200.0 }
+
+// It rests at 100 mW of pump, with 1 mW going in and a gain of 20 dB.
+fn resting(setting: Setting, limits: Pump = pump) -> Controller {
+  Controller(setting, 20.0, Laser(limits, 100.0), 1.0)
+}
+
+fn reading(input_mw: F64, gain_db: F64) -> Flow {
+  Flow { input_mw, output_mw: input_mw * from_db(gain_db) }
+}
+
+// The pump's power after each reading.
+fn pump_powers(take controller: Controller, readings: [Flow]) -> List<F64> {
+  var powers = List<F64>()
+  for flow in readings {
+    controller.sample(flow)
+    powers.push(controller.laser.power_mw.round_to(6))
+  }
+
+  powers
+}
+
+test "with no coefficients, the pump never moves" {
+  expect pump_powers(resting(Setting { name: "off" }), [reading(0.1, 25.0)]) == [100.0]
+}
+
+test "each term moves the pump by its own units" {
+  fed = resting(Setting { name: "f", feedforward: 1.5 })
+  expect pump_powers(fed, [reading(0.5, 23.0)]) == [25.0]
+
+  proportional = resting(Setting { name: "p", proportional_mw_per_db: 8.0 })
+  expect pump_powers(proportional, [reading(0.5, 23.0), reading(0.5, 19.0)]) == [76.0, 108.0]
+
+  integral = resting(Setting { name: "i", integral_mw_per_db_ms: 500.0, sample_us: 4.0 })
+  expect pump_powers(integral, [reading(1.0, 21.0); 3]) == [100.0, 98.0, 96.0]
+}
+
+test "a delay is rounded up to whole samples" {
+  setting = Setting { name: "late", proportional_mw_per_db: 1.0, delay_us: 1.2 }
+  expect pump_powers(resting(setting), [reading(1.0, 21.0); 3]) == [100.0, 100.0, 99.0]
+  expect Setting { name: "exact", sample_us: 0.1, delay_us: 1.1 }.delay_samples() == 11
+}
+
+test "the pump moves no faster than its slew rate, and stops at its limits" {
+  setting = Setting { name: "hard", proportional_mw_per_db: 1000.0, sample_us: 2.0 }
+  controller = resting(setting, Pump { ..pump, slew_mw_per_us: 20.0 })
+  expect pump_powers(controller, [reading(1.0, 25.0); 3]) == [60.0, 20.0, 10.0]
+  expect pump_powers(controller, [reading(1.0, 15.0); 3]) == [140.0, 180.0, 200.0]
+}
+
+test "the integrator doesn't wind up at a limit" {
+  var controller = resting(Setting { name: "i", integral_mw_per_db_ms: 10_000.0 })
+  for _ in 0..1000 { controller.sample(reading(1.0, 19.0)) }
+  expect pump_powers(controller, [reading(1.0, 22.5); 3])[2] <= 160.0
+}
+
+test "in the dark, the feedback holds still" {
+  setting = Setting { name: "pi", proportional_mw_per_db: 50.0, integral_mw_per_db_ms: 500.0 }
+  expect pump_powers(resting(setting), [Flow {}; 2]) == [100.0, 100.0]
+  expect resting(setting).eventual_pump_mw(Flow {}) == 100.0
+}
+
+test "no setting and no readings drive a pump outside its limits" (
+  setting: Setting,
+  limits: Pump,
+  readings: List<(u16, i8)>,
+) {
+  var controller = resting(setting, limits)
+  for (microwatts, gain_db) in readings {
+    controller.sample(reading(F64(microwatts) / 1000.0, F64(gain_db)))
+    expect limits.min_mw <= controller.laser.power_mw <= limits.max_mw
+  }
+}
