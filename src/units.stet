@@ -5,6 +5,7 @@ pub type Name = Text where not it.is_blank(), "can't be blank"
 pub type Nanometers = F64 where 100.0 <= it <= 10_000.0, "must be 100 to 10000"
 pub type Decibels = F64 where 0.0 <= it <= 300.0, "must be 0 to 300"
 pub type Milliwatts = F64 where 0.0 <= it <= 100_000.0, "must be 0 to 100000"
+pub type Dbm = F64 where -100.0 <= it <= 50.0, "must be -100 to 50"
 
 // Also converts dBm to milliwatts.
 pub fn from_db(db: F64) -> F64 { (10.0).pow(db / 10.0) }
