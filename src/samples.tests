@@ -1,6 +1,8 @@
 // Equipment that several modules' tests share.
 import ./amplifier { Amplifier, CurvePoint, Pump }
-import ./link { Channel, Span, Window }
+import ./controller { Setting }
+import ./event { Event }
+import ./link { Channel, Link, Span, Window }
 
 // It has 20 dB of gain at both ends of its curve when 70% of its ions are excited.
 pub fn sample_amplifier() -> Amplifier {
@@ -24,4 +26,23 @@ pub fn sample_spans(count: Size) -> List<Span> {
 pub fn sample_channel(name: Str, picometers: Int, entry: Size, exit: Size) -> Channel {
   window = Window { min_dbm: -1.0, max_dbm: 1.0 }
   Channel { name, picometers, entry, exit, launch_dbm: 0.0, window }
+}
+
+// Four channels from end to end.
+pub fn sample_link(span_count: Size) -> Link {
+  Link(
+    sample_spans(span_count),
+    List.filled_by(4, id => sample_channel("c{id}", 1_547_000 + 2000 * id, 0, span_count)),
+  )
+}
+
+// Only the first of `sample_link`'s channels survives.
+pub const three_cut = Event { name: "three cut", cut: [1, 2, 3] }
+
+pub const no_control = Setting { name: "off" }
+
+pub const feedback = Setting {
+  name: "pi",
+  proportional_mw_per_db: 20.0,
+  integral_mw_per_db_ms: 500.0,
 }

@@ -1,0 +1,193 @@
+// The light along a link during one event, for given inversions of its amplifiers.
+//
+// Light only goes downstream, so each node keeps its own clock, which is behind the one before it
+// by the time that light takes to cross the span. On those clocks a change crosses the whole chain
+// at once, and no span has to remember the light that's in flight. Time 0 is the earliest change.
+import ./amplifier { Coil, Flow }
+import ./controller { Controller, Laser, SamplePeriod, Setting, has_light, limit_for, shortfall_db }
+import ./event { Event }
+import ./link { Link, Span, leaving }
+import ./units { from_db }
+
+const fiber_us_per_km = 4.897  // for a group index of 1.468
+
+// A sudden change takes this long, so that the light never has two values at one time.
+const shortest_ramp_us = 0.001
+
+type Ramp { before: F64, after: F64, start_us: F64, end_us: F64 }
+
+fn Ramp.at(self, time_us: F64) -> F64 {
+  if time_us <= @start_us { return @before }
+  if time_us >= @end_us { return @after }
+  @before + (@after - @before) * (time_us - @start_us) / (@end_us - @start_us)
+}
+
+// A channel comes from its transmitter, or from a position in the previous amplifier's outputs.
+type Feed = launched(Ramp) | passed(Size)
+
+// A span and the amplifier at its end. It holds only the channels that are routed through it.
+pub type Stage {
+  pub readonly span: Span,
+  pub readonly coil: Coil,
+  pub readonly ids: List<Int>,
+  feeds: List<Feed>,
+  transmission: Ramp,
+}
+
+// What comes out of one amplifier. `powers` has the same order as its stage's `ids`.
+pub data Light { flow: Flow = Flow {}, powers: List<F64> = [] }
+
+// Sets `powers` to what reaches the amplifier.
+fn Stage.receive(self, time_us: F64, upstream: [F64], edit powers: List<F64>) {
+  transmission = @transmission.at(time_us)
+  powers.clear()
+  for feed in @feeds {
+    power = match feed {
+      :launched(ramp) => ramp.at(time_us)
+      :passed(position) => upstream[position]
+    }
+
+    powers.push(power * transmission)
+  }
+}
+
+// Before an event, an amplifier has its target gain, or the nearest that its pump allows. If it has
+// no light, it's ready to give that gain to an even mix of its channels.
+fn Stage.commissioned_inversion(self, inputs: [F64]) -> F64 {
+  mix = if has_light(@coil.flow(0.0, inputs)) { copy inputs } else { List.filled(inputs.size, 1.0) }
+  @coil.resting_inversion(inputs, inversion => {
+    limit_for(@span.amplifier.pump, shortfall_db(@span.gain_db, @coil.flow(inversion, mix)))
+  })
+}
+
+// The time that light takes from node 0 to each node, rounded to whole samples. So every change
+// begins just after the controllers have taken a reading, which is the worst moment for them.
+fn flight_samples(spans: [Span], sample_us: SamplePeriod) -> List<F64> {
+  var samples: List<F64> = [0.0], km = 0.0
+  for span in spans {
+    km += span.km
+    samples.push((km * fiber_us_per_km / sample_us).round())
+  }
+
+  samples
+}
+
+pub type Chain {
+  pub readonly stages: List<Stage>,
+  // for each node, the time since the event at its time 0
+  pub readonly clock_offsets_us: List<F64>,
+  changes: List<Change>,
+}
+
+type Change { node: Int, start_us: F64, end_us: F64 }
+
+pub fn Chain.new(link: Link, event: Event, sample_us: SamplePeriod) -> Chain {
+  flights = flight_samples(link.spans, sample_us)
+  origins = event.origins(link.channels)
+  latest_flight = flights[origins.max() else 0]
+  ramp_us = max(event.ramp_us, shortest_ramp_us)
+
+  var stages = List<Stage>(), changes = List<Change>()
+  for node, span in link.spans {
+    start_us = (latest_flight - flights[node]) * sample_us
+    change = Change { node, start_us, end_us: start_us + ramp_us }
+    if origins.has(node) { changes.push(change) }
+
+    ids = leaving(link.channels, node)
+    feeds = ids.map(id => {
+      channel = link.channels[id]
+      if channel.entry < node {
+        return Feed.passed(stages[node - 1].ids.find(id) else panic("a route has no gaps"))
+      }
+
+      power = from_db(channel.launch_dbm)
+      :launched(change.ramp(power, event.sends_before(id, channel), event.sends_after(id, channel)))
+    })
+
+    transmission = change.ramp(from_db(-span.loss_db), true, not event.cut_spans.has(node + 1))
+    stages.push(Stage { span, coil: link.coils[node], ids, feeds, transmission })
+  }
+
+  clock_offsets_us = flights.map(flight => (flight - latest_flight) * sample_us)
+  Chain { stages, clock_offsets_us, changes }
+}
+
+fn Change.ramp(self, level: F64, is_on_before: Bool, is_on_after: Bool) -> Ramp {
+  Ramp {
+    before: if is_on_before { level } else { 0.0 },
+    after: if is_on_after { level } else { 0.0 },
+    start_us: @start_us,
+    end_us: @end_us,
+  }
+}
+
+// When a node first sees a change, or none if they all happen at it or beyond it.
+pub fn Chain.first_change_us(self, node: Int) -> F64? {
+  @changes.filter(change => change.node < node).map(change => change.start_us).min()
+}
+
+pub fn Chain.last_change_us(self) -> F64 { @changes.map(change => change.end_us).max() else 0.0 }
+
+// The next time at which a change ends.
+pub fn Chain.next_corner_us(self, time_us: F64) -> F64 {
+  var next = F64.infinity()
+  for change in @changes {
+    if change.end_us > time_us { next = min(next, change.end_us) }
+  }
+
+  next
+}
+
+// Passes the light down the chain. `inversion_of` is given each stage's position and its inputs.
+fn Chain.pass_light(self, time_us: F64, edit lights: [Light], inversion_of: fn(Int, [F64]) -> F64) {
+  for k, stage in @stages {
+    if k == 0 {
+      stage.receive(time_us, [], edit lights[0].powers)
+    } else {
+      stage.receive(time_us, lights[k - 1].powers, edit lights[k].powers)
+    }
+
+    inversion = inversion_of(k, lights[k].powers)
+    lights[k].flow = stage.coil.amplify(inversion, edit lights[k].powers)
+  }
+}
+
+pub fn Chain.shine(self, time_us: F64, inversions: [F64], edit lights: [Light]) {
+  @pass_light(time_us, edit lights, (k, _) => inversions[k])
+}
+
+// Each amplifier's inversion, and the light that leaves it.
+pub data State { inversions: List<F64>, lights: List<Light> }
+
+fn Chain.at_rest(self, time_us: F64, inversion_of: fn(Int, [F64]) -> F64) -> State {
+  var inversions = List<F64>(), lights = List.filled(@stages.size, Light {})
+  @pass_light(time_us, edit lights, (k, inputs) => {
+    inversions.push(inversion_of(k, inputs))
+    inversions[k]
+  })
+
+  State { inversions, lights }
+}
+
+// The state before the event, which is the same for every setting.
+pub fn Chain.before(self) -> State {
+  @at_rest(-F64.infinity(), (k, inputs) => @stages[k].commissioned_inversion(inputs))
+}
+
+// A controller for each amplifier, with its pump set to hold it in the state before the event.
+pub fn Chain.controllers(self, setting: Setting, before: State) -> List<Controller> {
+  List.filled_by(@stages.size, k => {
+    stage = @stages[k]
+    flow = before.lights[k].flow
+    laser = Laser(stage.span.amplifier.pump, stage.coil.holding_pump(before.inversions[k], flow))
+    Controller(setting, stage.span.gain_db, laser, flow.input_mw)
+  })
+}
+
+// The state in which these controllers would end, if they're stable. They mustn't have run yet.
+pub fn Chain.after(self, controllers: [Controller]) -> State {
+  @at_rest(F64.infinity(), (k, inputs) => {
+    coil = @stages[k].coil
+    coil.resting_inversion(inputs, each => controllers[k].eventual_pump_mw(coil.flow(each, inputs)))
+  })
+}

@@ -1,0 +1,55 @@
+import ./link { Channel }
+import ./samples { feedback, no_control, sample_channel, sample_link, sample_spans, three_cut }
+import ./units { to_db }
+
+fn gain_db(light: Light) -> F64 { to_db(light.flow.output_mw / light.flow.input_mw) }
+
+fn after(link: Link, setting: Setting) -> State {
+  chain = Chain(link, three_cut, 1.0)
+  chain.after(chain.controllers(setting, chain.before()))
+}
+
+test "before an event, each amplifier has its target gain" {
+  for light in Chain(sample_link(3), three_cut, 1.0).before().lights {
+    expect gain_db(light).is_near(20.0, 1e-9)
+  }
+}
+
+test "an amplifier whose pump is too weak rests below its target" {
+  channels = sample_link(1).channels.map(each => Channel { ..each, launch_dbm: 20.0 })
+  chain = Chain(Link(sample_spans(1), channels), three_cut, 1.0)
+  expect gain_db(chain.before().lights[0]) < 15.0
+  expect chain.controllers(feedback, chain.before())[0].laser.power_mw.is_near(200.0, 1e-9)
+}
+
+test "an amplifier with no light is ready to give its target gain" {
+  chain = Chain(sample_link(1), Event { name: "all on", add: [0, 1, 2, 3] }, 1.0)
+  lit = Chain(sample_link(1), three_cut, 1.0)
+  expect chain.before().lights[0].flow.input_mw == 0.0
+  expect chain.before().inversions[0].is_near(lit.before().inversions[0], 1e-9)
+}
+
+test "an integrator ends at the target gain, and with no control the survivor takes all the power" {
+  expect gain_db(after(sample_link(12), feedback).lights[11]).is_near(20.0, 1e-9)
+
+  // That's 4 mW, less the 0.42 dB by which its filter loss is above the mean of the four.
+  expect after(sample_link(12), no_control).lights[11].powers[0].is_near(3.63, 0.03)
+}
+
+test "a channel lights only the spans of its route, and its wavelength's next user starts afresh" {
+  first = sample_channel("first", 1_550_000, 1, 3)
+  next = Channel { ..sample_channel("next", 1_550_000, 3, 4), launch_dbm: -10.0 }
+  chain = Chain(Link(sample_spans(5), [first, next]), Event { name: "e", cut: [0] }, 1.0)
+  expect chain.stages.map(stage => stage.ids) == [[], [0], [0], [1], []]
+  expect chain.before().lights.map(light => light.flow.output_mw.round_to(9))
+    == [0.0, 1.0, 1.0, 0.1, 0.0]
+}
+
+test "a change further upstream reaches a node later, by its time in the fiber" {
+  spans = sample_spans(4).map(span => Span { ..span, km: 100.0 })
+  link = Link(spans, sample_link(4).channels)
+  chain = Chain(link, Event { name: "e", cut: [1], cut_spans: [3], ramp_us: 5.0 }, 1.0)
+  expect chain.clock_offsets_us == [-979.0, -489.0, 0.0, 490.0, 980.0]
+  expect [0, 2, 3].map(node => chain.first_change_us(node)) == [none, 979.0, 0.0]
+  expect chain.last_change_us() == 984.0
+}
