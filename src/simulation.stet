@@ -1,0 +1,103 @@
+// Steps every amplifier's inversion and controller through one event.
+//
+// It uses Heun's method, and shortens a step until its error is small, so no link file has to
+// choose one. Steps end at each reading of the controllers and at the end of each change, where
+// rates jump.
+import ./chain { Chain, Light, State }
+import ./controller { Controller, SamplePeriod, Setting }
+import ./event { Event }
+import ./link { Link }
+
+// The most by which a step's inversions may differ from those of Euler's method, which is much less
+// exact. In a typical amplifier, that's 0.001 dB of gain.
+const tolerance = 1e-5
+
+const longest_step_us = 1.0  // This is also how finely a settling time is known.
+const shortest_step_us = 1e-9
+
+// The amplifiers change too fast for even the shortest step.
+pub data TooFast { event: Text, setting: Text }
+
+pub type Simulation {
+  pub readonly chain: Chain,
+  pub readonly controllers: List<Controller>,
+  pub readonly state: State,
+  pub readonly destination: State,  // where it would come to rest
+  pub readonly time_us: F64 = 0.0,
+  pub readonly end_us: F64,
+  sample_us: SamplePeriod,
+  sample_count: Int = 0,
+  step_us: F64 = longest_step_us,
+  trial: State,  // This and `rates` are scratch space for `step`.
+  rates: List<F64>,
+  too_fast: TooFast,
+}
+
+// It runs until `watch_us` after the last change has arrived.
+pub fn Simulation.new(link: Link, event: Event, setting: Setting, watch_us: F64) -> Simulation {
+  chain = Chain(link, event, setting.sample_us)
+  before = chain.before()
+  controllers = chain.controllers(setting, before)
+  Simulation {
+    destination: chain.after(controllers),
+    end_us: chain.last_change_us() + watch_us,
+    chain,
+    controllers,
+    state: before,
+    sample_us: setting.sample_us,
+    trial: before,
+    rates: List.filled(link.spans.size, 0.0),
+    too_fast: TooFast { event: event.name, setting: setting.name },
+  }
+}
+
+pub fn Simulation.is_finished(self) -> Bool { @time_us >= @end_us }
+
+fn Simulation.next_sample_us(self) -> F64 { F64(@sample_count) * @sample_us }
+
+fn Simulation.rate(self, k: Int, state: State) -> F64 {
+  pump_mw = @controllers[k].laser.power_mw
+  @chain.stages[k].coil.rate(state.inversions[k], pump_mw, state.lights[k].flow)
+}
+
+// Leaves the inversions for a later time in `trial`, and returns their error. That's infinite if
+// one isn't a share from 0 to 1, which also catches a NaN.
+fn Simulation.try_step(edit self, until_us: F64) -> F64 {
+  length = until_us - @time_us
+  for k, inversion in @state.inversions { @trial.inversions[k] = inversion + length * @rates[k] }
+  @chain.shine(until_us, @trial.inversions, edit @trial.lights)
+
+  var error = 0.0
+  for k in 0..@rates.size {
+    correction = length * (@rate(k, @trial) - @rates[k]) / 2.0
+    @trial.inversions[k] += correction
+    if not (0.0 <= @trial.inversions[k] <= 1.0) { return F64.infinity() }
+    error = max(error, correction.abs())
+  }
+
+  error
+}
+
+pub fn Simulation.step(edit self) {
+  if @time_us >= @next_sample_us() {
+    for k, light in @state.lights { @controllers[k].sample(light.flow) }
+    @sample_count += 1
+  }
+
+  for k in 0..@rates.size { @rates[k] = @rate(k, @state) }
+  stop_us = min(min(@next_sample_us(), @chain.next_corner_us(@time_us)), @end_us)
+  loop {
+    until_us = min(@time_us + @step_us, stop_us)
+    error = @try_step(until_us)
+    if error <= tolerance {
+      // The error grows as the square of the step.
+      if error <= tolerance / 4.0 { @step_us = min(@step_us * 2.0, longest_step_us) }
+      @time_us = until_us
+      swap(edit @state.inversions, edit @trial.inversions)
+      return @chain.shine(@time_us, @state.inversions, edit @state.lights)
+    }
+
+    @step_us = (until_us - @time_us) / 2.0
+    if @step_us < shortest_step_us or @time_us + @step_us * 0.25 == @time_us { fail @too_fast }
+  }
+}

@@ -1,0 +1,64 @@
+import ./amplifier { Amplifier }
+import ./link { Channel, Span }
+import ./samples { feedback, no_control, sample_channel, sample_link, sample_spans, three_cut }
+import ./units { to_db }
+
+fn finished(link: Link, event: Event, setting: Setting, watch_us: F64) -> Simulation {
+  var simulation = Simulation(link, event, setting, watch_us)
+  while not simulation.is_finished() { simulation.step() }
+  simulation
+}
+
+fn Simulation.survivor_dbm(self, node: Int) -> F64 { to_db(@state.lights[node - 1].powers[0]) }
+
+test "amplifiers upstream of an event stay at rest" {
+  channels = [sample_channel("a", 1_550_000, 0, 3), sample_channel("b", 1_551_000, 2, 3)]
+  link = Link(sample_spans(3), channels)
+  simulation = finished(link, Event { name: "e", cut: [1] }, each(no_control, feedback), 20.0)
+  expect simulation.survivor_dbm(2).is_near(0.0, 1e-9)
+  expect simulation.survivor_dbm(3) > 0.01
+}
+
+// Zyskind and others measured this in 1996.
+test "at first, the surge after n amplifiers rises n times as fast as after one" {
+  link = sample_link(8)
+  before = Simulation(link, three_cut, no_control, 1.0)
+  after = finished(link, three_cut, no_control, 0.05)
+  rises = [1, 8].map(node => after.survivor_dbm(node) - before.survivor_dbm(node))
+  expect (rises[1] / rises[0]).is_near(8.0, 0.1)
+}
+
+test "a run ends where it was predicted to" {
+  proportional = Setting { name: "p", feedforward: 1.0, proportional_mw_per_db: 5.0 }
+  simulation = finished(sample_link(4), three_cut, each(no_control, feedback, proportional), 6000.0)
+  expect simulation.survivor_dbm(4).is_near(to_db(simulation.destination.lights[3].powers[0]), 1e-4)
+}
+
+test "an amplifier that's far faster than the longest step stays steady" {
+  spans = sample_spans(3)
+    .map(span => Span { ..span, amplifier: Amplifier { ..span.amplifier, ions: 1e12 } })
+  simulation = finished(Link(spans, sample_link(3).channels), three_cut, no_control, 50.0)
+  expect simulation.survivor_dbm(3)
+    .is_near(to_db(simulation.destination.lights[2].powers[0]), 0.002)
+}
+
+// An idle pump that can't be turned down leaves a great deal of gain for the first light.
+test "a flash into a fully charged amplifier is followed" {
+  var spans = sample_spans(2)
+  for edit span in spans { span.amplifier.pump.min_mw = 200.0 }
+  link = Link(spans, [Channel { ..sample_channel("a", 1_540_000, 0, 2), launch_dbm: 10.0 }])
+  simulation = finished(link, Event { name: "e", add: [0] }, no_control, 200.0)
+  expect simulation.survivor_dbm(2)
+    .is_near(to_db(simulation.destination.lights[1].powers[0]), 0.002)
+}
+
+test "a change that no step can follow is an error" {
+  var spans = sample_spans(1)
+  spans[0].amplifier.pump.min_mw = 200.0
+  spans[0].amplifier.curve[0].gain_db = 300.0
+  link = Link(spans, [sample_channel("a", 1_540_000, 0, 1)])
+  expect finished(link, Event { name: "e", add: [0] }, no_control, 1.0) fails TooFast {
+    event: "e",
+    setting: "off",
+  }
+}
