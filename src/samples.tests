@@ -3,6 +3,7 @@ import ./amplifier { Amplifier, CurvePoint, Pump }
 import ./controller { Setting }
 import ./event { Event }
 import ./link { Channel, Link, Span, Window }
+import ./study { Study }
 
 // It has 20 dB of gain at both ends of its curve when 70% of its ions are excited.
 pub fn sample_amplifier() -> Amplifier {
@@ -45,4 +46,8 @@ pub const feedback = Setting {
   name: "pi",
   proportional_mw_per_db: 20.0,
   integral_mw_per_db_ms: 500.0,
+}
+
+pub fn sample_study(link: Link, events: [Event], watch_us: F64 = 3000.0) -> Study {
+  Study { link, events, settings: [no_control, feedback], watch_us, settle_db: 0.1 }
 }

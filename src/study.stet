@@ -58,7 +58,7 @@ data LinkFile {
   channels: List<ChannelEntry>,
   events: List<EventEntry>,
   settings: List<Setting>,
-  watch_us: WatchTime = 2000.0,
+  watch_us: WatchTime = 5000.0,
   settle_db: SettleBand = 0.1,
 }
 

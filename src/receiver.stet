@@ -1,0 +1,42 @@
+// What a receiver sees during one event, and whether that's acceptable.
+import ./event { Fate }
+import ./link { Window }
+
+// One channel at one node on its route, in one event. Powers are in dBm.
+pub data Reading {
+  event: Int,
+  channel: Int,
+  node: Int,
+  exit: Int,  // where the channel leaves the whole link
+  window: Window,
+  fate: Fate,
+  before: F64,
+  lowest: F64,
+  highest: F64,
+  after: F64,         // where it would come to rest
+  settling_us: F64?,  // This is none if it didn't settle.
+}
+
+// An added channel had no power before, so it's measured from where it comes to rest.
+pub fn Reading.overshoot_db(self) -> F64 {
+  @highest - if @fate is :added { @after } else { @before }
+}
+
+pub fn Reading.undershoot_db(self) -> F64 { @before - @lowest }
+
+pub type Fault = too_bright | too_dim | unsettled
+
+pub spec fn Reading.is_safe(self) -> Bool {
+  @window.min_dbm <= @lowest and @highest <= @window.max_dbm and @settling_us is not none
+}
+
+// The tests are written so that a NaN is a fault.
+pub fn Reading.fault(self) -> Fault? {
+  claim (result is none) == (@fate != :survives or @is_safe())
+
+  if @fate is not :survives { return none }
+  if not (@highest <= @window.max_dbm) { return :too_bright }
+  if not (@lowest >= @window.min_dbm) { return :too_dim }
+  if @settling_us is none { return :unsettled }
+  none
+}
