@@ -191,3 +191,10 @@ pub fn Chain.after(self, controllers: [Controller]) -> State {
     coil.resting_inversion(inputs, each => controllers[k].eventual_pump_mw(coil.flow(each, inputs)))
   })
 }
+
+// The state in which the amplifiers would end if every pump stayed as it is now.
+pub fn Chain.coasting(self, controllers: [Controller]) -> State {
+  @at_rest(F64.infinity(), (k, inputs) => {
+    @stages[k].coil.resting_inversion(inputs, _ => controllers[k].laser.power_mw)
+  })
+}

@@ -39,6 +39,10 @@ fn Meter.observe(edit self, time_us: F64, power: F64) {
 
   @lowest = min(@lowest, power)
   @highest = max(@highest, power)
+  @check_band(time_us, power)
+}
+
+fn Meter.check_band(edit self, time_us: F64, power: F64) {
   if not (@band_low <= power <= @band_high) {
     @entered_band_us = none
   } else if @entered_band_us is none {
@@ -68,6 +72,12 @@ pub fn watch(study: Study, event: Size, setting: Setting) -> List<Reading> {
     for k, light in simulation.state.lights {
       for i, power in light.powers { meters[k][i].observe(simulation.time_us, power) }
     }
+  }
+
+  // A power can be in its band just because its surge hasn't grown yet. If so, the pumps are still
+  // far from where they'll end, and would take it out of the band.
+  for k, light in simulation.chain.coasting(simulation.controllers).lights {
+    for i, power in light.powers { meters[k][i].check_band(simulation.time_us, power) }
   }
 
   deadline_us = simulation.end_us - still_share * study.watch_us

@@ -52,3 +52,11 @@ test "settling doesn't count the time that light spends in the fiber" {
   expect near > 10.0
   expect last_reading(far, three_cut, feedback).settling_us == near
 }
+
+// The power is still where it began, and an integrator would bring it back there in the end.
+test "a surge that hasn't begun isn't taken for one that has settled" {
+  slow = Setting { name: "slow", integral_mw_per_db_ms: 5.0 }
+  expect last_reading(sample_link(1), three_cut, slow).fault() == :too_bright
+  expect last_reading(sample_link(1), three_cut, slow, watch_us: 1.0).fault() is not none
+  expect last_reading(sample_link(1), three_cut, feedback, watch_us: 1.0).fault() == :unsettled
+}
