@@ -1,6 +1,9 @@
 import ./event { Event }
 import ./link { Channel, Link, Span, Window }
-import ./samples { feedback, no_control, sample_link, sample_spans, sample_study, three_cut }
+import ./model { Action, Model, ModelChannel, model_spans }
+import ./samples {
+  feedback, no_control, sample_channel, sample_link, sample_spans, sample_study, three_cut,
+}
 
 // The reading of the first channel at the link's last node.
 fn last_reading(link: Link, event: Event, setting: Setting, watch_us: F64 = 3000.0) -> Reading {
@@ -59,4 +62,110 @@ test "a surge that hasn't begun isn't taken for one that has settled" {
   expect last_reading(sample_link(1), three_cut, slow).fault() == :too_bright
   expect last_reading(sample_link(1), three_cut, slow, watch_us: 1.0).fault() is not none
   expect last_reading(sample_link(1), three_cut, feedback, watch_us: 1.0).fault() == :unsettled
+}
+
+table Route | entry: Int | exit: Int {
+  whole     | 0          | 3
+  first     | 0          | 1
+  early     | 0          | 2
+  middle    | 1          | 2
+  late      | 1          | 3
+  last      | 2          | 3
+}
+
+table Control | feedforward: F64 | proportional: F64 | integral: F64 | delay_us: Int {
+  off         | 0.0              | 0.0               | 0.0           | 0
+  drooping    | 0.0              | 10.0              | 0.0           | 3
+  feedback    | 0.0              | 20.0              | 500.0         | 0
+  combined    | 2.0              | 30.0              | 1000.0        | 2
+}
+
+type SpanNumber = Int where 1 <= it <= 3
+type ShortTime = Int where 0 <= it <= 30
+
+fn readings_for(model: Model, watch_us: F64) -> List<Reading> {
+  spans = sample_spans(model_spans).map(span => Span { ..span, km: F64(model.flight_us) / 4.897 })
+  var channels = List<Channel>(), event = Event { name: "e", ramp_us: model.ramp_us }
+  for id, each in model.channels {
+    channel = sample_channel("c{id}", 1_544_000 + 4000 * id, each.entry, each.exit)
+    channels.push(Channel { ..channel, launch_dbm: 10.0 })
+    if each.action is :cut { event.cut.push(id) }
+    if each.action is :add { event.add.push(id) }
+  }
+
+  if model.cut_span is some(span) { event.cut_spans.push(span) }
+  setting = Setting {
+    name: "s",
+    feedforward: model.feedforward,
+    proportional_mw_per_db: model.proportional,
+    integral_mw_per_db_ms: model.integral,
+    delay_us: F64(model.delay_us),
+  }
+
+  watch(sample_study(Link(spans, channels), [event], watch_us), 0, setting)
+}
+
+fn origins_of(model: Model) -> List<Int> {
+  var origins = model.channels.filter(each => each.action is not :stay).map(each => each.entry)
+  if model.cut_span is some(span) { origins.push(span - 1) }
+  origins
+}
+
+// The time from a change's first arrival at the node until the power was last `band_db` from
+// `final`.
+fn modeled_settling_us(model: Model, node: Int, powers: [F64], final: F64, band_db: F64) -> F64 {
+  step = powers.find_last_where(power => to_db(power / final).abs() > band_db) else return 0.0
+  nearest = origins_of(model).filter(origin => origin < node).max() else panic("something moved it")
+  F64(step) / F64(model.steps_per_us) - F64((node - nearest) * model.flight_us)
+}
+
+test "every reading matches the plain model's" (
+  routes: [(Route, Action); 4],
+  control: Control,
+  cut_span: SpanNumber?,
+  flight_us: ShortTime,
+  ramp_us: ShortTime,
+) {
+  set_time_limit(120s)
+  model = Model {
+    channels: List.filled_by(4, id => {
+      (route, action) = routes[id]
+      ModelChannel { nm: 1544.0 + 4.0 * F64(id), entry: route.entry, exit: route.exit, action }
+    }),
+    flight_us,
+    cut_span,
+    ramp_us: F64(ramp_us),
+    feedforward: control.feedforward,
+    proportional: control.proportional,
+    integral: control.integral,
+    delay_us: control.delay_us,
+  }
+
+  nodes = model.run(1200)
+  tails = Model { ..model, steps_per_us: 1 }.run(60_000)  // Faint light takes this long to rest.
+  readings = readings_for(model, 1000.0)
+  expect readings.size == model.channels.sum(each => each.exit - each.entry)
+  for reading in readings {
+    end_us = (reading.node - (origins_of(model).min() else 0)) * flight_us + ramp_us + 1000
+    powers = nodes[reading.node][..end_us * model.steps_per_us].map(step => step[reading.channel])
+    (first, final) = (powers[0], tails[reading.node][59_999][reading.channel])
+    expect (reading.fate is :survives) == (first > 0.0 and final > 0.0)
+    expect (reading.fate is :added) == (first == 0.0 and final > 0.0)
+    if final == 0.0 { continue }
+
+    expect reading.after.is_near(to_db(final), 0.01)
+    expect reading.highest.is_near(to_db(max(powers.max() else final, final)), 0.02)
+    if first > 0.0 {
+      expect reading.before.is_near(to_db(first), 1e-6)
+      expect reading.lowest.is_near(to_db(min(powers.min() else final, final)), 0.02)
+    }
+
+    // A power may only graze the edge of its band, so the time is held between those of two others.
+    earliest_us = modeled_settling_us(model, reading.node, powers, final, 0.12) - 1.0
+    latest_us = modeled_settling_us(model, reading.node, powers, final, 0.08) + 1.1
+    match reading.settling_us {
+      some(settling_us) => expect earliest_us <= settling_us <= latest_us
+      none => expect latest_us > 750.0
+    }
+  }
 }
