@@ -24,6 +24,9 @@ pub fn Reading.overshoot_db(self) -> F64 {
 
 pub fn Reading.undershoot_db(self) -> F64 { @before - @lowest }
 
+// How near it came to the edge of its window. This is negative if it left the window.
+pub fn Reading.margin_db(self) -> F64 { min(@window.max_dbm - @highest, @lowest - @window.min_dbm) }
+
 pub type Fault = too_bright | too_dim | unsettled
 
 pub spec fn Reading.is_safe(self) -> Bool {

@@ -1,0 +1,73 @@
+// Decides which chains a setting protects.
+//
+// A chain is the link's first spans, with a receiver at its end for each channel that would go
+// further. Nothing travels upstream, so one run of the whole link has the readings for every chain.
+import parallel
+import ./controller { Setting }
+import ./receiver { Reading }
+import ./study { Study }
+import ./watch { watch }
+
+pub fn is_receiver(reading: Reading, length: Int) -> Bool {
+  reading.node == min(reading.exit, length)
+}
+
+spec fn is_protected(readings: [Reading], length: Int) -> Bool {
+  every reading in readings {
+    is_own_receiver = reading.node == reading.exit and reading.exit <= length
+    is_cut_short = reading.node == length and length < reading.exit
+    if (is_own_receiver or is_cut_short) and reading.fate == :survives { reading.is_safe() }
+  }
+}
+
+// What one setting does in all the events.
+pub data Verdict { setting: Setting, span_count: Size, readings: List<Reading> }
+
+pub fn judge(study: Study, setting: Setting) -> Verdict {
+  by_event = parallel.filled_by(study.events.size, event => watch(study, event, setting))
+  Verdict { setting, span_count: study.link.spans.size, readings: by_event.flat_map(each => each) }
+}
+
+pub fn Verdict.protects(self, length: Int) -> Bool {
+  claim result == is_protected(@readings, length)
+
+  // A setting that passes the whole link hasn't blinded or starved any survivor's own receiver.
+  claim if result and length == @span_count {
+    every reading in @readings {
+      if reading.fate == :survives
+          and reading.node == reading.exit
+          and reading.exit <= @span_count {
+        reading.highest <= reading.window.max_dbm and reading.lowest >= reading.window.min_dbm
+      }
+    }
+  }
+
+  @readings.all(reading => not is_receiver(reading, length) or reading.fault() is none)
+}
+
+// Returns 0 if it protects no chain.
+pub fn Verdict.longest_chain(self) -> Size {
+  claim result <= @span_count
+  claim result == 0 or is_protected(@readings, result)
+  claim every length in result + 1..=@span_count { not is_protected(@readings, length) }
+
+  // A chain can pass where a shorter one fails, so the search starts from the far end.
+  var length = @span_count
+  while length > 0 and not @protects(length) {
+    invariant length <= @span_count
+    invariant every longer in length + 1..=@span_count { not is_protected(@readings, longer) }
+
+    length -= 1
+  }
+
+  length
+}
+
+// The receiver that's furthest outside its window, or else one that didn't settle.
+pub fn Verdict.worst_fault(self, length: Int) -> Reading? {
+  claim (result is none) == is_protected(@readings, length)
+
+  @readings
+    .filter(reading => is_receiver(reading, length) and reading.fault() is not none)
+    .min_by(reading => reading.margin_db())
+}

@@ -1,0 +1,83 @@
+import ./event { Event }
+import ./link { Channel, Link, Span, Window }
+import ./samples {
+  feedback, no_control, sample_channel, sample_link, sample_spans, sample_study, three_cut,
+}
+
+const weak = Setting {
+  name: "weak",
+  proportional_mw_per_db: 20.0,
+  integral_mw_per_db_ms: 100.0,
+  delay_us: 5.0,
+}
+
+test "a better setting protects a longer chain" {
+  study = sample_study(sample_link(12), [three_cut])
+  expect judge(study, no_control).longest_chain() == 0
+  expect 0 < judge(study, weak).longest_chain() < judge(study, feedback).longest_chain()
+}
+
+test "one bad event among good ones fails a setting, wherever it's listed" {
+  position = each(0, 1, 2)
+  faint = Channel { ..sample_channel("faint", 1_541_000, 0, 2), launch_dbm: -30.0, is_dark: true }
+  link = Link(sample_spans(2), sample_link(2).channels + [faint])
+  var events = List.filled(2, Event { name: "gentle", add: [4] })
+  expect judge(sample_study(link, events), no_control).longest_chain() > 0
+
+  events.insert(position, three_cut)
+  verdict = judge(sample_study(link, events), no_control)
+  expect verdict.longest_chain() == 0
+  expect verdict.worst_fault(2)?.event == position
+}
+
+test "a chain can pass although a shorter one fails" {
+  var spans = sample_spans(3)
+  spans[0].gain_db = 23.0
+  spans[1].gain_db = 17.0
+  channels = [sample_channel("a", 1_550_000, 0, 3), sample_channel("b", 1_550_400, 0, 3)]
+  verdict = judge(sample_study(Link(spans, channels), [Event { name: "e", cut: [1] }]), feedback)
+  expect [1, 2, 3].map(length => verdict.protects(length)) == [false, true, true]
+  expect verdict.longest_chain() == 3
+}
+
+test "a receiver that fails early fails every longer chain" {
+  fussy = Channel {
+    ..sample_channel("fussy", 1_548_000, 1, 2),
+    window: Window { min_dbm: 5.0, max_dbm: 6.0 },
+  }
+
+  link = Link(sample_spans(4), sample_link(4).channels + [fussy])
+  verdict = judge(sample_study(link, [three_cut]), feedback)
+  expect verdict.longest_chain() == 1
+  expect verdict.worst_fault(4)?.channel == 4
+}
+
+test "a chain's receivers see what they would on a link that ends there" {
+  length = each(1..5)
+  spans = sample_spans(5).map(span => Span { ..span, km: 7.3 })
+  routes = [(0, 5), (0, 5), (0, 2), (1, 4), (3, 5), (2, 5)]
+  channels = List.filled_by(
+    6,
+    id => sample_channel("c{id}", 1_547_000 + 1000 * id, routes[id].0, routes[id].1),
+  )
+  whole = Link(spans, channels)
+  kept = channels.filter(each => each.entry < length)
+  short =
+    Link(copy spans[..length], kept.map(each => Channel { ..each, exit: min(each.exit, length) }))
+
+  seen = [whole, short].map(link => {
+    ids = ["c1", "c4"].filter_map(name => link.channels.find_where(each => each.name == name))
+    readings = judge(sample_study(link, [Event { name: "e", cut: ids }]), feedback).readings
+    readings.filter(reading => is_receiver(reading, length))
+  })
+
+  expect seen[0].size == kept.size and seen[1].size == kept.size
+  for i, reading in seen[0] {
+    alone = seen[1][i]
+    expect (reading.node, reading.fate, reading.fault()) == (alone.node, alone.fate, alone.fault())
+    if reading.fate is :survives {
+      expect reading.highest.is_near(alone.highest, 0.001)
+      expect reading.lowest.is_near(alone.lowest, 0.001)
+    }
+  }
+}
