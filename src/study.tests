@@ -59,6 +59,7 @@ test "names have to be known, and distinct" {
   expect refusal(`"name": "line"`, `"name": "x"`) == "span 1 has an unknown amplifier, line"
   expect refusal(`"bank.2"`, `"bank.4"`) == "event dig has an unknown channel, bank.4"
   expect refusal(`"local"`, `"bank.3"`) == "two channels are named bank.3"
+  expect refusal("fast", `\u001b[2J`).contains("can't be blank, or have control characters")
   expect refusal(`"fast"`, `"off"`) == "two settings are named off"
 }
 

@@ -1,11 +1,15 @@
 // The quantities in a link file, and conversions between them. The ranges are far wider than any
 // real equipment's, and only keep the arithmetic finite.
 
-pub type Name = Text where not it.is_blank(), "can't be blank"
+pub type Name = Text where is_name(it), "can't be blank, or have control characters"
 pub type Nanometers = F64 where 100.0 <= it <= 10_000.0, "must be 100 to 10000"
 pub type Decibels = F64 where 0.0 <= it <= 300.0, "must be 0 to 300"
 pub type Milliwatts = F64 where 0.0 <= it <= 100_000.0, "must be 0 to 100000"
 pub type Dbm = F64 where -100.0 <= it <= 50.0, "must be -100 to 50"
+
+fn is_name(text: Str) -> Bool {
+  not text.is_blank() and not text.char_list().any(char => char.is_unsafe_to_print())
+}
 
 // Also converts dBm to milliwatts.
 pub fn from_db(db: F64) -> F64 { (10.0).pow(db / 10.0) }

@@ -1,0 +1,70 @@
+// Words the verdicts as tables.
+import unicode
+import ./receiver { Reading }
+import ./study { Study }
+import ./verdict { Verdict }
+
+// Light that has faded to nothing has no level in decibels.
+fn decibels(value: F64) -> Text {
+  if value.is_finite() { value.round_to(2).to_fixed(2) } else { "-" }
+}
+
+fn describe_fault(study: Study, reading: Reading) -> Text {
+  fault = reading.fault() else panic("only a reading with a fault is described")
+  what = match fault {
+    :too_bright => "rises to {decibels(reading.highest)} dBm"
+    :too_dim => "falls to {decibels(reading.lowest)} dBm"
+    :unsettled => "doesn't settle"
+  }
+
+  channel = study.link.channels[reading.channel].name
+  "{channel} {what} at node {reading.node} in \"{study.events[reading.event].name}\""
+}
+
+// Lists rising numbers, with each run as a range, as in "1-3, 7".
+fn ranges(numbers: [Int]) -> Text {
+  var parts = List<Text>(), first = 0
+  for i, number in numbers {
+    if numbers.get(i + 1) == number + 1 { continue }
+    parts.push(if first == i { "{number}" } else { "{numbers[first]}-{number}" })
+    first = i + 1
+  }
+
+  parts.join(", ")
+}
+
+expect ranges([1, 2, 3, 7, 9, 10]) == "1-3, 7, 9-10"
+
+fn chain_row(study: Study, verdict: Verdict) -> List<Text> {
+  longest = verdict.longest_chain()
+  is_whole = longest == verdict.span_count
+  limit = if is_whole {
+    "-"
+  } else {
+    describe_fault(study, verdict.worst_fault(longest + 1) else panic("no longer chain passes"))
+  }
+
+  [
+    verdict.setting.name,
+    if is_whole { "pass" } else { "FAIL" },
+    "{longest} of {verdict.span_count}",
+    limit,
+  ]
+}
+
+// A line for each setting, with the longest chain that it protects.
+pub fn chains(study: Study, verdicts: [Verdict]) -> Text {
+  var rows: List<List<Text>> = [["setting", "whole link", "longest chain", "with one more span"]]
+  for verdict in verdicts { rows.push(chain_row(study, verdict)) }
+
+  var text = unicode.format_table(rows, [:left, :left, :right, :left])
+  for verdict in verdicts {
+    lengths = List.filled_by(verdict.longest_chain(), k => k + 1)
+    gaps = lengths.filter(length => not verdict.protects(length))
+    if not gaps.is_empty() {
+      text.add("Note: {verdict.setting.name} fails on shorter chains, of length {ranges(gaps)}.\n")
+    }
+  }
+
+  text
+}
