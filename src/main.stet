@@ -3,6 +3,7 @@ import cli
 import io
 import parallel
 import system
+import ./controller { Setting }
 import ./report
 import ./simulation { TooFast }
 import ./study { Invalid, Study }
@@ -14,13 +15,33 @@ import ./verdict { Verdict, judge }
 data Options { command: Command }
 
 type Command =
-  | chains(link: cli.FileOrDash)  // find the longest chain that each setting protects
+  | chains(link: cli.FileOrDash)                // find the longest chain that each setting protects
+  | receivers(link: cli.FileOrDash, Receivers)  // show every receiver's overshoot and settling
+
+data Receivers {
+  setting: Text?,  // show only this setting
+  spans: Int?,     // show the chain of the first N spans, and not the whole link
+}
 
 Options is cli.Cli { command as "COMMAND" }
+Receivers is cli.Cli { setting as "--setting NAME", spans as "--spans N" }
 
 fn read_study(file: cli.FileOrDash) -> Study {
   source = io.reader_or_stdin(file.path()).read_all() catch e { fail Invalid { message: "{e}" } }
   study.parse(source)
+}
+
+fn find_setting(plan: Study, name: Str) -> Setting {
+  plan.settings.first_where(setting => setting.name == name)
+    else fail Invalid { message: "there's no setting named {name}" }
+}
+
+// An option that counts spans, and is the whole link if it's left out.
+fn span_option(plan: Study, option: Str, given: Int?) -> Size {
+  last = plan.link.spans.size
+  number = given else last
+  if number < 1 or number > last { fail Invalid { message: "{option} must be 1 to {last}" } }
+  number
 }
 
 fn exit_code(verdicts: [Verdict], length: Int) -> u8 {
@@ -35,9 +56,23 @@ fn print_chains(plan: Study) -> u8 {
   exit_code(verdicts, plan.link.spans.size)
 }
 
+fn print_receivers(plan: Study, options: Receivers) -> u8 {
+  length = span_option(plan, "--spans", options.spans)
+  settings: List<Setting> = if options.setting is some(name) {
+    [find_setting(plan, name)]
+  } else {
+    plan.settings
+  }
+
+  verdicts = parallel.map(settings, setting => judge(plan, setting))
+  io.with_stdout(add => add(verdicts.map(each => report.receivers(plan, each, length)).join("\n")))
+  exit_code(verdicts, length)
+}
+
 fn run(command: Command) -> u8 {
   match command {
     :chains(file) => print_chains(read_study(file))
+    :receivers(file, options) => print_receivers(read_study(file), options)
   }
 }
 

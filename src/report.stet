@@ -1,8 +1,8 @@
 // Words the verdicts as tables.
 import unicode
-import ./receiver { Reading }
+import ./receiver { Fault, Reading }
 import ./study { Study }
-import ./verdict { Verdict }
+import ./verdict { Verdict, is_receiver }
 
 // Light that has faded to nothing has no level in decibels.
 fn decibels(value: F64) -> Text {
@@ -67,4 +67,63 @@ pub fn chains(study: Study, verdicts: [Verdict]) -> Text {
   }
 
   text
+}
+
+table fault_label(fault: Fault) -> Str {
+  :too_bright => "TOO BRIGHT"
+  :too_dim    => "TOO DIM"
+  :unsettled  => "UNSETTLED"
+}
+
+fn settling(reading: Reading) -> Text {
+  if reading.settling_us is some(time) { time.ceil().to_fixed(0) } else { "not yet" }
+}
+
+fn receiver_row(study: Study, reading: Reading) -> List<Text> {
+  window = "{decibels(reading.window.min_dbm)} to {decibels(reading.window.max_dbm)}"
+  (before, after) = (decibels(reading.before), decibels(reading.after))
+  overshoot = decibels(reading.overshoot_db())
+  measures: List<Text> = match reading.fate {
+    :survives => {
+      outcome = if reading.fault() is some(fault) { fault_label(fault) } else { "ok" }
+      [before, overshoot, decibels(reading.undershoot_db()), after, settling(reading), outcome]
+    }
+    :added => ["-", overshoot, "-", after, settling(reading), "added"]
+    :lost => [before, "-", "-", "-", "-", "lost"]
+    :dark => ["-", "-", "-", "-", "-", "dark"]
+  }
+
+  [study.link.channels[reading.channel].name, "{reading.node}", window] + measures
+}
+
+fn receiver_table(study: Study, readings: [Reading]) -> Text {
+  var rows: List<List<Text>> = [
+    [
+      "receiver", "node", "window", "before", "overshoot", "undershoot", "after", "settling",
+      "result",
+    ],
+    ["", "", "dBm", "dBm", "dB", "dB", "dBm", "µs"],
+  ]
+
+  for reading in readings.sorted_by(each => each.channel) {
+    rows.push(receiver_row(study, reading))
+  }
+
+  unicode.format_table(rows, [:left, :right, :right, :right, :right, :right, :right, :right, :left])
+}
+
+// A table of a chain's receivers for each event, and then the setting's verdict.
+pub fn receivers(study: Study, verdict: Verdict, length: Int) -> Text {
+  name = verdict.setting.name
+  var text = ""
+  for position, event in study.events {
+    readings = verdict.readings.filter(each => each.event == position and is_receiver(each, length))
+    text.add("Setting {name}, event \"{event.name}\"\n{receiver_table(study, readings)}\n")
+  }
+
+  chain = length.with_noun("span", "spans")
+  text + match verdict.worst_fault(length) {
+    none => "Setting {name} passes on {chain}.\n"
+    some(reading) => "Setting {name} FAILS on {chain}: {describe_fault(study, reading)}.\n"
+  }
 }
