@@ -5,9 +5,10 @@ import parallel
 import system
 import ./controller { Setting }
 import ./report
-import ./simulation { TooFast }
+import ./simulation { Simulation, TooFast }
 import ./study { Invalid, Study }
 import ./verdict { Verdict, judge }
+import ./waveform
 
 // Follows power surges down a chain of optical amplifiers, and tests whether each setting of their
 // gain controllers protects the channels that survive. LINK is a JSON file, or - for standard
@@ -17,14 +18,25 @@ data Options { command: Command }
 type Command =
   | chains(link: cli.FileOrDash)                // find the longest chain that each setting protects
   | receivers(link: cli.FileOrDash, Receivers)  // show every receiver's overshoot and settling
+  | trace(link: cli.FileOrDash, Trace)          // print one amplifier's response over time, as CSV
 
 data Receivers {
   setting: Text?,  // show only this setting
   spans: Int?,     // show the chain of the first N spans, and not the whole link
 }
 
+data Trace {
+  setting: Text,
+  event: Text,
+  node: Int?,  // follow the amplifier at this node, and not the last
+}
+
 Options is cli.Cli { command as "COMMAND" }
 Receivers is cli.Cli { setting as "--setting NAME", spans as "--spans N" }
+
+Trace is cli.Cli {
+  setting as "--setting NAME", event as "--event NAME", node as "--node N"
+}
 
 fn read_study(file: cli.FileOrDash) -> Study {
   source = io.reader_or_stdin(file.path()).read_all() catch e { fail Invalid { message: "{e}" } }
@@ -69,10 +81,23 @@ fn print_receivers(plan: Study, options: Receivers) -> u8 {
   exit_code(verdicts, length)
 }
 
+fn print_trace(plan: Study, options: Trace) -> u8 {
+  node = span_option(plan, "--node", options.node)
+  setting = find_setting(plan, options.setting)
+  event = plan.events.first_where(each => each.name == options.event)
+    else fail Invalid { message: "there's no event named {options.event}" }
+  io.with_stdout(add => {
+    waveform.write(plan.link, Simulation(plan.link, event, setting, plan.watch_us), node, add)
+  })
+
+  0
+}
+
 fn run(command: Command) -> u8 {
   match command {
     :chains(file) => print_chains(read_study(file))
     :receivers(file, options) => print_receivers(read_study(file), options)
+    :trace(file, options) => print_trace(read_study(file), options)
   }
 }
 

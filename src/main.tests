@@ -114,3 +114,30 @@ test "options have to name parts of the link" with scenarios {
       == CommandResult { exit_code: 2, stderr: "surge: there's no setting named x\n" }
   })
 }
+
+test "trace follows one amplifier, from the event until it's at rest again" with scenarios {
+  with_tool(() => {
+    result = run_command("trace link --setting soft --event drop")
+    lines = result.stdout.lines()
+    expect result.exit_code == 0
+    expect lines[0] == "time_us,pump_mw,stored_uj,gain_db,kept_dbm,busy.1_dbm,busy.2_dbm"
+    expect lines[1] == "0.0000,71.2253,18.1766,20.0000,10.0000,10.0000,10.0000"
+    expect lines[2].starts_with("147.0000,")  // Light takes this long to go 30 km.
+    expect lines.last() == "747.0010,26.3752,18.1766,20.0000,10.0000,,"
+
+    // Its peak is the one that the other commands report.
+    peak = lines[1..].filter_map(line => (try line.split(',').get(4)).to_float()).max()
+    expect (peak else 0.0).is_near(11.45, 0.005)
+  })
+}
+
+test "trace has a column for each channel at its node, and no other" with scenarios {
+  with_tool(() => {
+    (node, has_spare) = each((1, false), (2, true), (3, false))
+    result = run_command("trace link --setting off --event grow --node {node}")
+    expect result.stdout.contains("spare_dbm") == has_spare
+    expect result.stdout.lines()[1..].all(line => not line.starts_with("-"))
+    expect run_command("trace link --setting off --event x")
+      == CommandResult { exit_code: 2, stderr: "surge: there's no event named x\n" }
+  })
+}

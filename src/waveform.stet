@@ -1,0 +1,50 @@
+// Writes what one amplifier does during one event, as CSV with a row for each step.
+import csv
+import ./simulation { Simulation }
+import ./link { Link }
+import ./units { to_db }
+
+fn line(cells: [Text]) -> Text {
+  var text = ""
+  csv.add_exact_row(edit text, cells, ',', :lf)
+  text
+}
+
+// The cell is empty where there's no light to measure.
+fn decibel_cell(ratio: F64) -> Text {
+  level = to_db(ratio)
+  if level.is_finite() { level.round_to(4).to_fixed(4) } else { "" }
+}
+
+fn row(simulation: Simulation, k: Size, time_us: F64) -> List<Text> {
+  light = simulation.state.lights[k]
+  stored =
+    simulation.chain.stages[k].span.amplifier.stored_microjoules(simulation.state.inversions[k])
+  cells: List<Text> = [
+    time_us.to_fixed(4),
+    simulation.controllers[k].laser.power_mw.to_fixed(4),
+    stored.to_fixed(4),
+    decibel_cell(light.flow.output_mw / light.flow.input_mw),
+  ]
+
+  cells + light.powers.map(power => decibel_cell(power))
+}
+
+// Follows the amplifier at `node`. Times count from the event, so they include the light's flight.
+pub fn write<E>(link: Link, take simulation: Simulation, node: Size, add: fn([u8]) fails E) {
+  require 1 <= node <= link.spans.size
+
+  k = node - 1
+  header: List<Text> = ["time_us", "pump_mw", "stored_uj", "gain_db"]
+  add(line(header + simulation.chain.stages[k].ids.map(id => "{link.channels[id].name}_dbm")))
+  add(line(row(simulation, k, 0.0)))
+
+  // The amplifier is at rest from the event until its own clock's time 0.
+  offset_us = simulation.chain.clock_offsets_us[node]
+  if offset_us > 0.0 { add(line(row(simulation, k, offset_us))) }
+  while not simulation.is_finished() {
+    simulation.step()
+    time_us = simulation.time_us + offset_us
+    if time_us > 0.0 { add(line(row(simulation, k, time_us))) }
+  }
+}
