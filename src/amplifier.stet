@@ -25,9 +25,12 @@ pub type Curve = List<CurvePoint>
   where it.size > 0 and every i in 1..it.size { it[i - 1].nm < it[i].nm },
     "must have at least one point, in rising order of wavelength"
 
+// Light that the fiber doesn't absorb can't pump it, and no power of it would hold an inversion.
+pub type PumpAbsorption = F64 where 0.01 <= it <= 300.0, "must be 0.01 to 300"
+
 pub data Pump {
   nm: Nanometers = 980.0,
-  absorption_db: Decibels,
+  absorption_db: PumpAbsorption,
   min_mw: Milliwatts = 0.0,
   max_mw: Milliwatts,
   slew_mw_per_us: Positive? = none,

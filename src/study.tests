@@ -83,3 +83,8 @@ test "a study with nothing to test is refused" {
     message: "there are no events",
   }
 }
+
+test "a pump that the fiber doesn't absorb is refused" {
+  expect refusal(`"absorption_db": 50`, `"absorption_db": 0`)
+    == `"amplifiers[0].pump.absorption_db": must be 0.01 to 300`
+}

@@ -1,3 +1,6 @@
+import ./amplifier { Amplifier, CurvePoint, Ions, Lifetime, Pump }
+import ./simulation { TooFast }
+import ./units { Dbm, Decibels }
 import ./event { Event }
 import ./link { Channel, Link, Span, Window }
 import ./samples {
@@ -79,5 +82,38 @@ test "a chain's receivers see what they would on a link that ends there" {
       expect reading.highest.is_near(alone.highest, 0.001)
       expect reading.lowest.is_near(alone.lowest, 0.001)
     }
+  }
+}
+
+type Change = stay | cut | add
+
+// The spans have no length and the watch is short, only so that each run is quick.
+test "any equipment that a file can describe gets a verdict, or is too fast to follow" (
+  ions: Ions,
+  lifetime_ms: Lifetime,
+  pump: Pump,
+  point: CurvePoint,
+  spans: [(Decibels, Decibels); 3],
+  channels: [(Dbm, Change); 2],
+  setting: Setting,
+) {
+  set_time_limit(120s)
+  curve: List<CurvePoint> = [CurvePoint { ..point, nm: 1500.0 }, CurvePoint { ..point, nm: 1600.0 }]
+  amplifier = Amplifier { name: "any", ions, lifetime_ms, pump, curve }
+  link = Link(
+    spans.map(((loss_db, gain_db)) => Span { km: 0.0, loss_db, gain_db, amplifier }),
+    List.filled_by(2, id => {
+      Channel { ..sample_channel("c{id}", 1_550_000 + 800 * id, id, 3), launch_dbm: channels[id].0 }
+    }),
+  )
+
+  cut = [0, 1].filter(id => channels[id].1 is :cut)
+  add = [0, 1].filter(id => channels[id].1 is :add)
+  study = sample_study(link, [Event { name: "e", cut, add }], watch_us: 2.0)
+  verdict = judge(study, setting) catch TooFast(_) { return }
+  expect verdict.readings.size == 5
+  for reading in verdict.readings {
+    expect reading.lowest <= reading.before <= reading.highest < F64.infinity()
+    expect reading.lowest <= reading.after <= reading.highest
   }
 }
