@@ -9,7 +9,8 @@ import ./event { Event }
 import ./link { Link }
 
 // The most by which a step's inversions may differ from those of Euler's method, which is much less
-// exact. In a typical amplifier, that's 0.001 dB of gain.
+// exact. In typical amplifiers, that's 0.001 dB of gain. It's a total for the whole chain, since a
+// receiver sees the errors of all the amplifiers before it.
 const tolerance = 1e-5
 
 const longest_step_us = 1.0  // This is also how finely a settling time is known.
@@ -72,7 +73,7 @@ fn Simulation.try_step(edit self, until_us: F64) -> F64 {
     correction = length * (@rate(k, @trial) - @rates[k]) / 2.0
     @trial.inversions[k] += correction
     if not (0.0 <= @trial.inversions[k] <= 1.0) { return F64.infinity() }
-    error = max(error, correction.abs())
+    error += correction.abs()
   }
 
   error

@@ -169,3 +169,15 @@ test "every reading matches the plain model's" (
     }
   }
 }
+
+// With no control, a shorter sample period changes nothing but the steps.
+test "at the end of a long chain, the surge doesn't depend on the step" {
+  link = Link(
+    sample_spans(100),
+    sample_link(100).channels.map(each => Channel { ..each, launch_dbm: 10.0 }),
+  )
+  event = Event { ..three_cut, ramp_us: 20.0 }
+  usual = last_reading(link, event, no_control, watch_us: 100.0)
+  fine = last_reading(link, event, Setting { ..no_control, sample_us: 0.01 }, watch_us: 100.0)
+  expect usual.highest.is_near(fine.highest, 0.01)
+}
