@@ -1,0 +1,40 @@
+#!/bin/sh
+# Runs each command on an ocean crossing: 120 spans, with 96 channels.
+set -eu
+
+cat > ocean.json <<'END'
+{
+  "amplifiers": [{
+    "name": "repeater", "ions": 2e14, "pump": {"absorption_db": 50, "max_mw": 400},
+    "curve": [
+      {"nm": 1525, "absorption_db": 40, "gain_db": 42, "filter_db": 2.4},
+      {"nm": 1570, "absorption_db": 26, "gain_db": 33, "filter_db": 0.3}
+    ]
+  }],
+  "spans": [{"count": 120, "km": 75, "loss_db": 15, "amplifier": "repeater"}],
+  "channels": [
+    {"name": "blue", "nm": 1528, "count": 48, "spacing_nm": 0.4, "launch_dbm": -2,
+      "window": {"min_dbm": -5, "max_dbm": 0}},
+    {"name": "red", "nm": 1548, "count": 48, "spacing_nm": 0.4, "launch_dbm": -2,
+      "window": {"min_dbm": -5, "max_dbm": 0}}
+  ],
+  "events": [{"name": "drop", "cut": ["blue"], "ramp_us": 100}, {"name": "add", "add": ["blue"], "ramp_us": 100}],
+  "settings": [
+    {"name": "off"},
+    {"name": "fed", "feedforward": 2.4, "proportional_mw_per_db": 100, "integral_mw_per_db_ms": 2000}
+  ]
+}
+END
+
+"$PROGRAM" chains ocean.json > chains
+grep -q '^off  *FAIL  *0 of 120' chains
+grep -q '^fed  *pass  *120 of 120' chains
+
+"$PROGRAM" receivers ocean.json --setting fed > receivers
+[ "$(grep -c ' ok$' receivers)" = 96 ]
+[ "$(grep -c ' lost$' receivers)" = 48 ]
+[ "$(grep -c ' added$' receivers)" = 48 ]
+
+"$PROGRAM" trace ocean.json --setting fed --event drop > trace.csv
+[ "$(head -n 1 trace.csv | tr ',' '\n' | wc -l)" -eq 100 ]
+tail -n 1 trace.csv | grep -q '^49173\.0000,'  # 44,073 µs of flight, the ramp and the watch
