@@ -35,6 +35,10 @@ grep -q '^fed  *pass  *120 of 120' chains
 [ "$(grep -c ' lost$' receivers)" = 48 ]
 [ "$(grep -c ' added$' receivers)" = 48 ]
 
+# With a tolerance 1,000 times as tight, the first survivor overshoots by 1.61 dB. Steps that are
+# exact enough for each amplifier, but not for the whole chain, give 1.78.
+awk '$1 == "red.1" { found = $7 > 1.595 && $7 < 1.625; exit } END { exit !found }' receivers
+
 "$PROGRAM" trace ocean.json --setting fed --event drop > trace.csv
 [ "$(head -n 1 trace.csv | tr ',' '\n' | wc -l)" -eq 100 ]
 tail -n 1 trace.csv | grep -q '^49173\.0000,'  # 44,073 µs of flight, the ramp and the watch
