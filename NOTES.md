@@ -14,3 +14,17 @@
 4. The longest chain that I'm told of is protected, and no longer one is.
 5. A pump is never driven outside its limits.
 6. The surge that I'm shown is the amplifiers' own: it comes neither from the size of the time step nor from a run that ended too soon.
+
+## Other rules
+- Before an event, every amplifier has its target gain, or the nearest that its pump allows, whatever the setting. One with no light is ready to give that gain to an even mix of its channels.
+- The channels that an event adds are dark before it. All others are lit, unless they're marked `dark`.
+- A survivor is lit both before and after the event. Added, lost and dark receivers are shown but not judged, so a chain with no survivors passes.
+- A window applies to the power that leaves the amplifier at the receiver's node. Its edges are inside it. It applies before the event too, and to the power at which the receiver would finally rest.
+- Overshoot and undershoot are measured from the power before the event. An added channel's overshoot is measured from its final power.
+- A settling time counts from when the first change reaches the receiver's node. A receiver has settled only if it's within `settle_db` of its final power for the last quarter of the watch, and would stay there if the pumps were then held still.
+- All of an event's changes begin together, and are linear in milliwatts. A `ramp_us` of 0 takes 1 ns. A span is cut at its start.
+- Light takes 4.897 µs for each kilometer. Its time to each node is rounded to whole samples, and a change arrives just after a controller's reading. `delay_us` is rounded up to whole samples.
+- Below -90 dBm of input, a controller sees no gain error. Its integrator also stops while it asks for more than the pump's range.
+- Wavelengths are rounded to 0.001 nm. Dark channels hold their wavelengths too.
+- A gain curve is interpolated linearly in dB. A channel outside it is refused.
+- A file is refused if it has an unknown field, a repeated name, an empty list of amplifiers, spans, channels, events or settings, or an event that changes nothing, or that both cuts and adds a channel.
