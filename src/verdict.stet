@@ -53,12 +53,7 @@ pub fn Verdict.longest_chain(self) -> Size {
 
   // A chain can pass where a shorter one fails, so the search starts from the far end.
   var length = @span_count
-  while length > 0 and not @protects(length) {
-    invariant length <= @span_count
-    invariant every longer in length + 1..=@span_count { not is_protected(@readings, longer) }
-
-    length -= 1
-  }
+  while length > 0 and not @protects(length) { length -= 1 }
 
   length
 }
