@@ -5,9 +5,9 @@ pub const model_spans = 3
 
 pub type Action = stay | cut | add
 
-pub data ModelChannel { nm: F64, entry: Int, exit: Int, action: Action }
+pub data ModelChannel { nm: F64, entry: Int, exit: Int, action: Action, launch_mw: F64 = 10.0 }
 
-// Every channel is launched at 10 mW, and every span loses 20 dB.
+// Every span loses 20 dB.
 pub data Model {
   channels: List<ModelChannel>,
   flight_us: Int,  // across each span
@@ -17,6 +17,7 @@ pub data Model {
   proportional: F64,
   integral: F64,
   delay_us: Int,
+  sample_us: Int = 1,
   steps_per_us: Int = 20,
 }
 
@@ -70,10 +71,10 @@ fn Model.inputs(self, span: Int, step: Int, upstream: [List<F64>]) -> List<F64> 
     channel = @channels[c]
     if span <= channel.entry or span > channel.exit { return 0.0 }
     if span > channel.entry + 1 { return fiber * upstream[sent_step][c] }
-    fiber * match channel.action {
-      :stay => 10.0
-      :cut => 10.0 * (1.0 - progress)
-      :add => 10.0 * progress
+    fiber * channel.launch_mw * match channel.action {
+      :stay => 1.0
+      :cut => 1.0 - progress
+      :add => progress
     }
   })
 }
@@ -94,11 +95,13 @@ fn Model.run_span(self, span: Int, upstream: [List<F64>], steps: Int) -> List<Li
   first = @inputs(span, 0, upstream)
   var excited = @excited_for_20_db(span, first)
   resting_pump = @ions_lost_per_second(first, excited) / ions_per_second_per_pump_mw(excited)
-  var commands = List.filled(@delay_us, resting_pump), sum = 0.0, history = List<List<F64>>()
+  steps_per_sample = @steps_per_us * @sample_us
+  var commands = List.filled(@delay_us.ceil_div(@sample_us), resting_pump)
+  var sum = 0.0, history = List<List<F64>>()
   for step in 0..steps {
     inputs = @inputs(span, step, upstream)
     history.push(@outputs(inputs, excited))
-    if step % @steps_per_us == 0 {
+    if step % steps_per_sample == 0 {
       error = if inputs.sum() < 1e-9 {
         0.0
       } else {
@@ -110,13 +113,13 @@ fn Model.run_span(self, span: Int, upstream: [List<F64>], steps: Int) -> List<Li
         + @proportional * error
         + sum
       if (error > 0.0 and command < 200.0) or (error < 0.0 and command > 0.0) {
-        sum += @integral * error / 1000.0
+        sum += @integral * error * F64(@sample_us) / 1000.0
       }
 
       commands.push(command)
     }
 
-    pump = commands[step / @steps_per_us].clamp(0.0, 200.0)
+    pump = commands[step / steps_per_sample].clamp(0.0, 200.0)
     gained = pump * ions_per_second_per_pump_mw(excited) - @ions_lost_per_second(inputs, excited)
     excited += gained * 1e-6 / F64(@steps_per_us) / 2e14
   }

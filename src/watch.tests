@@ -83,12 +83,15 @@ table Control | feedforward: F64 | proportional: F64 | integral: F64 | delay_us:
 type SpanNumber = Int where 1 <= it <= 3
 type ShortTime = Int where 0 <= it <= 30
 
-fn readings_for(model: Model, watch_us: F64) -> List<Reading> {
+// Each window reaches `leeway_db` either way from its channel's launch power.
+fn readings_for(model: Model, watch_us: F64, leeway_db: F64 = 40.0) -> List<Reading> {
   spans = sample_spans(model_spans).map(span => Span { ..span, km: F64(model.flight_us) / 4.897 })
   var channels = List<Channel>(), event = Event { name: "e", ramp_us: model.ramp_us }
   for id, each in model.channels {
     channel = sample_channel("c{id}", 1_544_000 + 4000 * id, each.entry, each.exit)
-    channels.push(Channel { ..channel, launch_dbm: 10.0 })
+    launch_dbm = to_db(each.launch_mw)
+    window = Window { min_dbm: launch_dbm - leeway_db, max_dbm: launch_dbm + leeway_db }
+    channels.push(Channel { ..channel, launch_dbm, window })
     if each.action is :cut { event.cut.push(id) }
     if each.action is :add { event.add.push(id) }
   }
@@ -99,6 +102,7 @@ fn readings_for(model: Model, watch_us: F64) -> List<Reading> {
     feedforward: model.feedforward,
     proportional_mw_per_db: model.proportional,
     integral_mw_per_db_ms: model.integral,
+    sample_us: F64(model.sample_us),
     delay_us: F64(model.delay_us),
   }
 
@@ -180,4 +184,64 @@ test "at the end of a long chain, the surge doesn't depend on the step" {
   usual = last_reading(link, event, no_control, watch_us: 100.0)
   fine = last_reading(link, event, Setting { ..no_control, sample_us: 0.01 }, watch_us: 100.0)
   expect usual.highest.is_near(fine.highest, 0.01)
+}
+
+table Pace | sample_us: Int | delay_us: Int {
+  quick    | 1              | 0
+  late     | 1              | 700
+  slow     | 500            | 0
+  sluggish | 1000           | 10
+}
+
+type Notch = Int where 0 <= it <= 3
+
+// The event is so small that a bad controller can take far longer than the watch to do harm.
+test "what has settled stays put after the watch, and what's at rest has settled" (
+  pace: Pace,
+  feedforward: Notch,
+  proportional: Notch,
+  integral: Notch,
+  faintness: Notch,
+  is_added: Bool,
+  is_brief: Bool,
+  is_narrow: Bool,
+) {
+  set_time_limit(120s)
+  changed = ModelChannel {
+    nm: 1548.0,
+    entry: 0,
+    exit: 3,
+    action: if is_added { :add } else { :cut },
+    launch_mw: [0.001, 0.02, 0.1, 0.2][faintness],
+  }
+
+  model = Model {
+    channels: [ModelChannel { nm: 1544.0, entry: 0, exit: 3, action: :stay }, changed],
+    flight_us: 0,
+    cut_span: none,
+    ramp_us: 0.0,
+    feedforward: F64(feedforward),
+    proportional: [0.0, 2.0, 6.0, 12.0][proportional],
+    integral: [30.0, 6.0, 1.0, 0.0][integral],
+    delay_us: pace.delay_us,
+    sample_us: pace.sample_us,
+    steps_per_us: 1,
+  }
+
+  watch_us = if is_brief { 20 } else { 3000 }
+  nodes = model.run(60_000)
+  for reading in readings_for(model, F64(watch_us), leeway_db: if is_narrow { 0.05 } else { 1.0 }) {
+    if reading.fate is :lost { continue }
+    levels = nodes[reading.node].map(step => to_db(step[reading.channel]))
+    if reading.settling_us is none {
+      expect levels[watch_us * 3 / 4..].any(level => (level - reading.after).abs() > 0.001)
+    } else {
+      expect levels[watch_us..].all(level => (level - reading.after).abs() <= 0.105)
+    }
+
+    if reading.fate is :survives and reading.fault() is none {
+      window = reading.window
+      expect levels.all(level => window.min_dbm - 0.005 <= level <= window.max_dbm + 0.005)
+    }
+  }
 }
