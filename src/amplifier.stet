@@ -3,7 +3,7 @@
 //
 // Its only state is the inversion, which is the share of its ions that are excited. Powers are in
 // milliwatts, and times in microseconds.
-import ./units { Decibels, Milliwatts, Name, Nanometers, from_db }
+import ./units { Decibels, Milliwatts, Name, Nanometers, from_db, to_db }
 
 const planck_times_light_speed = 1.986_445_857e-25  // in joule meters
 const excited_ion_nm = 1530.0  // An excited ion holds the energy of one photon of this wavelength.
@@ -149,4 +149,27 @@ pub fn Coil.resting_inversion(self, inputs: [F64], pump_at: fn(F64) -> F64) -> F
   }
 
   low
+}
+
+// How a lit amplifier that's at rest answers small changes.
+pub data Sensitivity {
+  pump_mw: F64,           // the power that holds it there
+  time_constant_us: F64,  // how soon it recovers, with that pump
+  db_per_pump_mw: F64,    // how far 1 mW more would move its total gain in the end
+  db_per_inversion: F64,  // how steeply the gain rises, for the channel where that's steepest
+}
+
+pub fn Coil.sensitivity(self, inversion: F64, inputs: [F64]) -> Sensitivity {
+  nudge = 1e-7
+  (flow, nudged) = (@flow(inversion, inputs), @flow(inversion - nudge, inputs))
+  pump_mw = @holding_pump(inversion, flow)
+  time_constant_us = nudge / @rate(inversion - nudge, pump_mw, nudged)
+  inversion_per_mw = @pump_yield(inversion) * time_constant_us
+  steepest = @channels.map(channel => channel.slope).max() else panic("it's lit")
+  Sensitivity {
+    pump_mw,
+    time_constant_us,
+    db_per_pump_mw: to_db(flow.output_mw / nudged.output_mw) / nudge * inversion_per_mw,
+    db_per_inversion: to_db(steepest.exp()),
+  }
 }

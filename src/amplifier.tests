@@ -48,3 +48,18 @@ test "a channel gets brighter when the one beside it goes" {
   expect (gain_db(1540.0, alone) - gain_db(1540.0, shared)).is_near(1.7, 0.05)
   expect coil.holding_pump(shared, coil.flow(shared, [0.1, 0.1])).is_near(60.0, 1e-6)
 }
+
+test "an amplifier's sensitivity says what a little more pump does" {
+  coil = coil_for([1560.0, 1540.0])
+  inputs = [each(0.001, 0.1), 0.01]
+  (rest, raised) =
+    (coil.resting_inversion(inputs, _ => 60.0), coil.resting_inversion(inputs, _ => 60.001))
+  rise_db = to_db(coil.flow(raised, inputs).output_mw / coil.flow(rest, inputs).output_mw)
+  first_rate = coil.rate(rest, 60.001, coil.flow(rest, inputs))
+
+  sensitivity = coil.sensitivity(rest, inputs)
+  expect sensitivity.pump_mw.is_near(60.0, 1e-6)
+  expect (sensitivity.db_per_pump_mw * 0.001 / rise_db).is_near(1.0, 1e-3)
+  expect (sensitivity.time_constant_us * first_rate / (raised - rest)).is_near(1.0, 1e-3)
+  expect sensitivity.db_per_inversion.is_near(90.0, 1e-9)
+}

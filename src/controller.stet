@@ -1,6 +1,7 @@
 // An amplifier's gain controller. It's digital: it reads the total power going in and coming out
 // once in each sample period, and the pump holds steady between two readings.
-import ./amplifier { Flow, Pump }
+import math { pi }
+import ./amplifier { Flow, Pump, Sensitivity }
 import ./units { Name, from_db, to_db }
 
 // Below this input power, which is -90 dBm, the controller has no gain to measure.
@@ -23,6 +24,43 @@ pub data Setting {
 // Rounds up, but not for the error in a division such as 1.1 / 0.1.
 fn Setting.delay_samples(self) -> Int {
   (@delay_us / @sample_us).round_to(6).ceil().to_int() else panic("both times have a range")
+}
+
+// Whether its feedback makes a small swing of this amplifier die away, if no limit holds the pump.
+//
+// The gain around the loop only falls as the frequency rises. So by Nyquist's criterion, the loop
+// is stable if it lags by less than half a turn at the frequency where that gain falls to 1.
+pub fn Setting.is_stable_on(self, amplifier: Sensitivity) -> Bool {
+  var low = 0.0, high = pi
+  for _ in 0..52 {  // One pass for each bit of an F64's fraction.
+    middle = (low + high) / 2.0
+    if @around_loop(amplifier, middle).gain < 1.0 { high = middle } else { low = middle }
+  }
+
+  @around_loop(amplifier, high).lag < pi
+}
+
+type LoopResponse { gain: F64, lag: F64 }
+
+// What the amplifier, the feedback terms and the delay do to a sine wave. Its frequency is in
+// radians for each sample, and the lag is in radians.
+fn Setting.around_loop(self, amplifier: Sensitivity, frequency: F64) -> LoopResponse {
+  // In one sample the amplifier recovers this share of the way, so it's share / (z - 1 + share).
+  share = -(-@sample_us / amplifier.time_constant_us).expm1()
+  (pole_real, pole_imaginary) = (frequency.cos() - 1.0 + share, frequency.sin())
+
+  // The feedback is proportional + integral / (z - 1).
+  integral = @integral_mw_per_db_ms * @sample_us / 1000.0
+  prompt = @proportional_mw_per_db - integral / 2.0
+  lagging = integral / 2.0 / (frequency / 2.0).tan()
+
+  LoopResponse {
+    gain: amplifier.db_per_pump_mw * share / pole_real.hypot(pole_imaginary)
+      * prompt.hypot(lagging),
+    lag: pole_imaginary.atan2(pole_real)
+      + lagging.atan2(prompt)
+      + F64(@delay_samples()) * frequency,
+  }
 }
 
 pub fn has_light(flow: Flow) -> Bool { flow.input_mw >= dark_mw }

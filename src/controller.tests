@@ -71,3 +71,30 @@ test "no setting and no readings drive a pump outside its limits" (
     expect limits.min_mw <= controller.laser.power_mw <= limits.max_mw
   }
 }
+
+test "a setting is called stable just if a small swing dies away" {
+  setting = Setting {
+    name: "s",
+    proportional_mw_per_db: each(0.0, 6.0, 13.0, 300.0),
+    integral_mw_per_db_ms: each(0.0, 7.0, 40.0, 9000.0),
+    sample_us: each(2.0, 1000.0),
+    delay_us: each(0.0, 20.0),
+  }
+
+  amplifier = Sensitivity {
+    pump_mw: 100.0,
+    time_constant_us: 50.0,
+    db_per_pump_mw: 0.1,
+    db_per_inversion: 90.0,
+  }
+
+  kept = (-setting.sample_us / 50.0).exp()
+  var controller = resting(setting), excess_db = 0.001, last_swing_db = 0.0
+  for sample in 0..2000 {
+    controller.sample(reading(1.0, 20.0 + excess_db))
+    excess_db = kept * excess_db + (1.0 - kept) * 0.1 * (controller.laser.power_mw - 100.0)
+    if sample >= 1800 { last_swing_db = max(last_swing_db, excess_db.abs()) }
+  }
+
+  expect setting.is_stable_on(amplifier) == (last_swing_db < 0.001)
+}
