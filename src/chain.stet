@@ -3,7 +3,7 @@
 // Light only goes downstream, so each node keeps its own clock, which is behind the one before it
 // by the time that light takes to cross the span. On those clocks a change crosses the whole chain
 // at once, and no span has to remember the light that's in flight. Time 0 is the earliest change.
-import ./amplifier { Coil, Flow }
+import ./amplifier { Coil, Flow, Sensitivity }
 import ./controller { Controller, Laser, SamplePeriod, Setting, has_light, limit_for, shortfall_db }
 import ./event { Event }
 import ./link { Link, Span, leaving }
@@ -49,6 +49,15 @@ fn Stage.receive(self, time_us: F64, upstream: [F64], edit powers: List<F64>) {
 
     powers.push(power * transmission)
   }
+}
+
+// Whether any of this light, which leaves its amplifier, came from the one before.
+pub fn Stage.relays(self, light: Light) -> Bool {
+  for i, feed in @feeds {
+    if feed is :passed(_) and light.powers[i] > 0.0 { return true }
+  }
+
+  false
 }
 
 // Before an event, an amplifier has its target gain, or the nearest that its pump allows. If it has
@@ -159,6 +168,11 @@ pub fn Chain.shine(self, time_us: F64, inversions: [F64], edit lights: [Light]) 
 // Each amplifier's inversion, and the light that leaves it.
 pub data State { inversions: List<F64>, lights: List<Light> }
 
+pub fn State.truncate(edit self, span_count: Size) {
+  @inversions.truncate(span_count)
+  @lights.truncate(span_count)
+}
+
 fn Chain.at_rest(self, time_us: F64, inversion_of: fn(Int, [F64]) -> F64) -> State {
   var inversions = List<F64>(), lights = List.filled(@stages.size, Light {})
   @pass_light(time_us, edit lights, (k, inputs) => {
@@ -198,3 +212,19 @@ pub fn Chain.coasting(self, controllers: [Controller]) -> State {
     @stages[k].coil.resting_inversion(inputs, _ => controllers[k].laser.power_mw)
   })
 }
+
+// Each amplifier's sensitivity as it rests after the event, or none if it's dark.
+pub fn Chain.sensitivities(self, after: State) -> List<Sensitivity?> {
+  var found = List<Sensitivity?>()
+  _ = @at_rest(F64.infinity(), (k, inputs) => {
+    inversion = after.inversions[k]
+    found.push(
+      if inputs.sum() > 0.0 { @stages[k].coil.sensitivity(inversion, inputs) } else { none }
+    )
+    inversion
+  })
+
+  found
+}
+
+pub fn Chain.truncate(edit self, span_count: Size) { @stages.truncate(span_count) }

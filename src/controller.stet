@@ -26,11 +26,14 @@ fn Setting.delay_samples(self) -> Int {
   (@delay_us / @sample_us).round_to(6).ceil().to_int() else panic("both times have a range")
 }
 
+// The longest that a change can go unanswered.
+pub fn Setting.reaction_us(self) -> F64 { F64(@delay_samples() + 1) * @sample_us }
+
 // Whether its feedback makes a small swing of this amplifier die away, if no limit holds the pump.
 //
 // The gain around the loop only falls as the frequency rises. So by Nyquist's criterion, the loop
 // is stable if it lags by less than half a turn at the frequency where that gain falls to 1.
-pub fn Setting.is_stable_on(self, amplifier: Sensitivity) -> Bool {
+fn Setting.is_stable_on(self, amplifier: Sensitivity) -> Bool {
   var low = 0.0, high = pi
   for _ in 0..52 {  // One pass for each bit of an F64's fraction.
     middle = (low + high) / 2.0
@@ -156,4 +159,12 @@ pub fn Controller.eventual_pump_mw(self, flow: Flow) -> F64 {
   } else {
     within_limits(@laser.limits, @command_mw(flow.input_mw, shortfall))
   }
+}
+
+// Whether a small swing would die away, for an amplifier that rests with this flow. There's no
+// feedback in the dark, or while the pump is held at a limit.
+pub fn Controller.is_stable_at(self, flow: Flow, amplifier: Sensitivity) -> Bool {
+  limits = [@laser.limits.min_mw, @laser.limits.max_mw]
+  is_pinned = limits.any(limit => amplifier.pump_mw.is_near(limit, 1e-6))
+  is_pinned or not has_light(flow) or @setting.is_stable_on(amplifier)
 }

@@ -13,7 +13,7 @@ import ./link { Link }
 // receiver sees the errors of all the amplifiers before it.
 const tolerance = 1e-5
 
-const longest_step_us = 1.0  // This is also how finely a settling time is known.
+const longest_watched_step_us = 1.0  // This is also how finely a settling time is known.
 const shortest_step_us = 1e-9
 
 // The amplifiers change too fast for even the shortest step.
@@ -28,7 +28,8 @@ pub type Simulation {
   pub readonly end_us: F64,
   sample_us: SamplePeriod,
   sample_count: Int = 0,
-  step_us: F64 = longest_step_us,
+  step_us: F64 = longest_watched_step_us,
+  longest_step_us: F64 = longest_watched_step_us,
   trial: State,  // This and `rates` are scratch space for `step`.
   rates: List<F64>,
   too_fast: TooFast,
@@ -53,6 +54,18 @@ pub fn Simulation.new(link: Link, event: Event, setting: Setting, watch_us: F64)
 }
 
 pub fn Simulation.is_finished(self) -> Bool { @time_us >= @end_us }
+
+// Puts off the end, and keeps just the first spans, which the others can't affect.
+pub fn Simulation.prolong(edit self, extra_us: F64, span_count: Size, longest_step_us: F64) {
+  @end_us += extra_us
+  @longest_step_us = longest_step_us
+  @chain.truncate(span_count)
+  @controllers.truncate(span_count)
+  @state.truncate(span_count)
+  @destination.truncate(span_count)
+  @trial.truncate(span_count)
+  @rates.truncate(span_count)
+}
 
 fn Simulation.next_sample_us(self) -> F64 { F64(@sample_count) * @sample_us }
 
@@ -92,7 +105,7 @@ pub fn Simulation.step(edit self) {
     error = @try_step(until_us)
     if error <= tolerance {
       // The error grows as the square of the step.
-      if error <= tolerance / 4.0 { @step_us = min(@step_us * 2.0, longest_step_us) }
+      if error <= tolerance / 4.0 { @step_us = min(@step_us * 2.0, @longest_step_us) }
       @time_us = until_us
       swap(edit @state.inversions, edit @trial.inversions)
       return @chain.shine(@time_us, @state.inversions, edit @state.lights)

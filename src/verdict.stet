@@ -3,6 +3,7 @@
 // A chain is the link's first spans, with a receiver at its end for each channel that would go
 // further. Nothing travels upstream, so one run of the whole link has the readings for every chain.
 import parallel
+import ./aftermath { Horizon }
 import ./controller { Setting }
 import ./receiver { Reading }
 import ./study { Study }
@@ -23,8 +24,8 @@ spec fn is_protected(readings: [Reading], length: Int) -> Bool {
 // What one setting does in all the events.
 pub data Verdict { setting: Setting, span_count: Size, readings: List<Reading> }
 
-pub fn judge(study: Study, setting: Setting) -> Verdict {
-  by_event = parallel.filled_by(study.events.size, event => watch(study, event, setting))
+pub fn judge(study: Study, setting: Setting, horizon: Horizon = Horizon {}) -> Verdict {
+  by_event = parallel.filled_by(study.events.size, event => watch(study, event, setting, horizon))
   Verdict { setting, span_count: study.link.spans.size, readings: by_event.flat_map(each => each) }
 }
 

@@ -87,7 +87,8 @@ test "a chain's receivers see what they would on a link that ends there" {
 
 type Change = stay | cut | add
 
-// The spans have no length and the watch is short, only so that each run is quick.
+// The spans have no length, and the watch and the horizon are short, only so that each run is
+// quick.
 test "any equipment that a file can describe gets a verdict, or is too fast to follow" (
   ions: Ions,
   lifetime_ms: Lifetime,
@@ -110,7 +111,7 @@ test "any equipment that a file can describe gets a verdict, or is too fast to f
   cut = [0, 1].filter(id => channels[id].1 is :cut)
   add = [0, 1].filter(id => channels[id].1 is :add)
   study = sample_study(link, [Event { name: "e", cut, add }], watch_us: 2.0)
-  verdict = judge(study, setting) catch TooFast(_) { return }
+  verdict = judge(study, setting, Horizon { time_us: 2.0, rounds: 0.0 }) catch TooFast(_) { return }
   expect verdict.readings.size == 5
   for reading in verdict.readings {
     expect reading.lowest <= reading.before <= reading.highest < F64.infinity()

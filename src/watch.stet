@@ -1,4 +1,5 @@
 // Runs one event, and records what each channel does at each node on its route.
+import ./aftermath { Horizon, confirm_settling }
 import ./controller { Setting }
 import ./receiver { Reading }
 import ./simulation { Simulation }
@@ -58,7 +59,12 @@ fn Meter.settling_us(self, first_change_us: F64?, deadline_us: F64) -> F64? {
 }
 
 // Returns the readings in order of node. `event` is a position in the study's list.
-pub fn watch(study: Study, event: Size, setting: Setting) -> List<Reading> {
+pub fn watch(
+  study: Study,
+  event: Size,
+  setting: Setting,
+  horizon: Horizon = Horizon {},
+) -> List<Reading> {
   var simulation = Simulation(study.link, study.events[event], setting, study.watch_us)
   before = copy simulation.state.lights
   after = copy simulation.destination.lights
@@ -81,13 +87,13 @@ pub fn watch(study: Study, event: Size, setting: Setting) -> List<Reading> {
   }
 
   deadline_us = simulation.end_us - still_share * study.watch_us
-  var readings = List<Reading>()
+  var readings = List.filled(before.size, List<Reading>())
   for k, stage in simulation.chain.stages {
     node = k + 1
     first_change_us = simulation.chain.first_change_us(node)
     for i, id in stage.ids {
       channel = study.link.channels[id]
-      readings.push(Reading {
+      readings[k].push(Reading {
         event,
         channel: id,
         node,
@@ -103,5 +109,6 @@ pub fn watch(study: Study, event: Size, setting: Setting) -> List<Reading> {
     }
   }
 
-  readings
+  confirm_settling(edit readings, simulation, setting, study.settle_db, horizon)
+  readings.flat_map(row => row)
 }

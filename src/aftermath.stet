@@ -1,0 +1,187 @@
+// Runs an event on after its watch, with the controllers still working, to find which powers stay
+// where they should.
+//
+// It goes in stretches, each as long as all those before it. A power is cleared once the swing of
+// the amplifiers that feed it has stopped growing, and is too small to take it out of its bounds.
+// One that leaves them, or that isn't cleared by the horizon, hasn't settled.
+import ./amplifier { Sensitivity }
+import ./controller { Setting }
+import ./receiver { Reading }
+import ./simulation { Simulation, TooFast }
+import ./units { from_db, to_db }
+
+// A round is the time in which an amplifier and its controller answer a change. After this many,
+// the last stretch is long enough to show a whole cycle of their ringing.
+const rounds_to_ring = 20.0
+
+const steady_growth = 1.01  // A swing that grows by no more than this in a stretch is steady.
+
+// A swing that has paused can grow again further down the chain. So before the horizon, it has to
+// be within this share of a power's room.
+const early_share = 0.1
+
+const rounding_db = 1e-9  // A difference this small is only the arithmetic's.
+
+// How long a power is followed before it's given up on. Both have to have passed.
+pub data Horizon { time_us: F64 = 200_000.0, rounds: F64 = 1000.0 }
+
+// The controllers react at least twice in the first stretch, and a later one ends at `time_us`.
+fn Horizon.first_stretch_us(self, setting: Setting) -> F64 {
+  var stretch_us = @time_us
+  while stretch_us > 4.0 * setting.reaction_us() { stretch_us /= 2.0 }
+  stretch_us
+}
+
+// Where one channel has to stay as it leaves one amplifier, in milliwatts.
+type Bounds { stage: Size, position: Size, low: F64, final: F64, high: F64 }
+
+// A survivor that rests outside its window has failed already, and keeps its settling time.
+fn Bounds.new(stage: Size, position: Size, reading: Reading, settle_db: F64) -> Bounds {
+  var low = reading.after - settle_db, high = reading.after + settle_db
+  window = reading.window
+  if reading.fate is :survives and window.min_dbm <= reading.after <= window.max_dbm {
+    low = max(low, window.min_dbm)
+    high = min(high, window.max_dbm)
+  }
+
+  Bounds {
+    stage,
+    position,
+    low: from_db(low - rounding_db),
+    final: from_db(reading.after),
+    high: from_db(high + rounding_db),
+  }
+}
+
+fn Bounds.are_kept(self, simulation: Simulation) -> Bool {
+  @low <= simulation.state.lights[@stage].powers[@position] <= @high
+}
+
+fn Bounds.room_db(self) -> F64 { to_db(min(@high / @final, @final / @low)) }
+
+// An amplifier, with all those before it whose light can reach it.
+type Feeders {
+  last: Sensitivity?,  // the amplifier itself, or none if it ends up dark
+  has_upstream: Bool = false,
+  round_us: F64 = 0.0,  // the slowest one's
+  are_stable: Bool = true,
+  // How far their gains are from their final gains, added up, at the worst moment of a stretch. No
+  // power that they pass on was further than this from its final power.
+  swing_db: F64 = 0.0,
+  previous_swing_db: F64 = 0.0,
+}
+
+fn Feeders.are_at(self, horizon: Horizon, followed_us: F64) -> Bool {
+  followed_us >= horizon.time_us and followed_us >= horizon.rounds * @round_us
+}
+
+// Whether a power that has kept its bounds so far, and has this much room, can be trusted to go on.
+fn Feeders.clear(self, room_db: F64, horizon: Horizon, followed_us: F64) -> Bool {
+  if not (@swing_db <= @previous_swing_db * steady_growth + rounding_db) { return false }
+
+  // By now, an unstable controller whose swing is steady is just hunting in a narrow range.
+  if @are_at(horizon, followed_us) { return @swing_db <= room_db }
+
+  shows_trend = followed_us >= rounds_to_ring * @round_us or @swing_db <= rounding_db
+  @are_stable and shows_trend and @swing_db <= room_db * early_share
+}
+
+fn feeders_of(simulation: Simulation, setting: Setting) -> List<Feeders> {
+  var all = List<Feeders>()
+  for k, last in simulation.chain.sensitivities(simulation.destination) {
+    light = simulation.destination.lights[k]
+    var feeders = if simulation.chain.stages[k].relays(light) {
+      Feeders { ..all[k - 1], last, has_upstream: true }
+    } else {
+      Feeders { last }
+    }
+
+    if last is some(amplifier) {
+      is_stable = simulation.controllers[k].is_stable_at(light.flow, amplifier)
+      feeders.are_stable = feeders.are_stable and is_stable
+      feeders.round_us = max(feeders.round_us, setting.reaction_us() + amplifier.time_constant_us)
+    }
+
+    all.push(feeders)
+  }
+
+  all
+}
+
+// Runs to the simulation's end, measures the swings, and drops the bounds that are broken.
+fn run_stretch(edit simulation: Simulation, edit feeders: [Feeders], edit pending: List<Bounds>) {
+  for edit each in feeders { each.previous_swing_db = replace(edit each.swing_db, 0.0) }
+  while not simulation.is_finished() and not pending.is_empty() {
+    simulation.step()
+    pending.retain(bounds => bounds.are_kept(simulation))
+
+    var total_db = 0.0
+    for k, inversion in simulation.state.inversions {
+      amplifier = feeders[k].last else continue
+      if not feeders[k].has_upstream { total_db = 0.0 }
+      total_db += (inversion - simulation.destination.inversions[k]).abs()
+        * amplifier.db_per_inversion
+      feeders[k].swing_db = max(feeders[k].swing_db, total_db)
+    }
+  }
+}
+
+// Follows each power until it breaks its bounds, is cleared, or reaches the horizon.
+fn cleared_bounds(
+  take simulation: Simulation,
+  setting: Setting,
+  take pending: List<Bounds>,
+  horizon: Horizon,
+) -> List<Bounds> {
+  var feeders = feeders_of(simulation, setting), cleared = List<Bounds>()
+  var followed_us = 0.0, stretch_us = horizon.first_stretch_us(setting)
+  while pending.map(bounds => bounds.stage + 1).max() is some(span_count) {
+    // No time is reported from here on, so a step need only be short beside the amplifiers' own.
+    quickest_us = feeders[..span_count].filter_map(each => each.last?.time_constant_us).min()
+      else panic("a power that has bounds is lit")
+    simulation.prolong(stretch_us, span_count, quickest_us / 4.0)
+
+    // What can't be followed can't be cleared.
+    run_stretch(edit simulation, edit feeders, edit pending) catch TooFast(_) { return cleared }
+    followed_us += stretch_us
+    stretch_us = followed_us
+
+    for bounds in replace(edit pending, []) {
+      source = feeders[bounds.stage]
+      if source.clear(bounds.room_db(), horizon, followed_us) {
+        cleared.push(bounds)
+      } else if not source.are_at(horizon, followed_us) {
+        pending.push(bounds)
+      }
+    }
+  }
+
+  cleared
+}
+
+// Takes the settling time away from each reading that doesn't hold after the simulation's watch.
+// The readings are laid out as its powers are, by stage and position.
+pub fn confirm_settling(
+  edit readings: [List<Reading>],
+  take simulation: Simulation,
+  setting: Setting,
+  settle_db: F64,
+  horizon: Horizon,
+) {
+  var followed = List<Bounds>()
+  for k, row in readings {
+    for i, reading in row {
+      if reading.settling_us is not none and reading.after.is_finite() {
+        followed.push(Bounds(k, i, reading, settle_db))
+      }
+    }
+  }
+
+  cleared = cleared_bounds(simulation, setting, followed, horizon)
+  places = Set.of(cleared.map(bounds => (bounds.stage, bounds.position)))
+  for bounds in followed {
+    if not places.has((bounds.stage, bounds.position)) {
+      readings[bounds.stage][bounds.position].settling_us = none
+    }
+  }
+}

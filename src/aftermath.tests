@@ -1,0 +1,118 @@
+import ./amplifier { CurvePoint, Pump }
+import ./event { Event }
+import ./link { Channel, Link, Span, Window }
+import ./samples { no_control, sample_channel, sample_spans, sample_study }
+import ./watch { watch }
+
+// A 10 dBm channel from end to end, with a wide window, and a faint one beside it.
+fn pair_link(spans: [Span], faint_dbm: F64) -> Link {
+  window = Window { min_dbm: 0.0, max_dbm: 20.0 }
+  Link(spans, [
+    Channel { ..sample_channel("strong", 1_550_000, 0, spans.size), launch_dbm: 10.0, window },
+    Channel { ..sample_channel("faint", 1_550_100, 0, spans.size), launch_dbm: faint_dbm },
+  ])
+}
+
+const faint_cut = Event { name: "cut", cut: [1] }
+const faint_added = Event { name: "added", add: [1] }
+
+// On `pair_link`, its swing doubles with each sample.
+const unstable = Setting { name: "unstable", proportional_mw_per_db: 11.0, sample_us: 5000.0 }
+
+// Whether a channel has settled, at each node on its route.
+fn settled(link: Link, event: Event, setting: Setting, channel: Int = 0) -> List<Bool> {
+  watch(sample_study(link, [event]), 0, setting)
+    .filter(reading => reading.channel == channel)
+    .map(reading => reading.settling_us is not none)
+}
+
+test "an unstable controller doesn't settle, however faint the event" {
+  expect settled(pair_link(sample_spans(1), each(-10.0, -100.0)), faint_cut, unstable) == [false]
+}
+
+test "a swing that's still growing at the horizon doesn't settle, and one that's shrinking does" {
+  link = pair_link(sample_spans(1), -50.0)
+  simulation = Simulation(link, faint_cut, no_control, 1.0)
+  amplifier = simulation.chain.sensitivities(simulation.destination)[0] else panic("it's lit")
+  growth = each(0.9995, 1.0005)  // in each sample
+  setting = Setting { ..unstable, proportional_mw_per_db: growth / amplifier.db_per_pump_mw }
+  expect settled(link, faint_cut, setting) == [growth < 1.0]
+}
+
+test "a controller that hunts for ever, well inside the band, has settled" {
+  var spans = sample_spans(1)
+  spans[0].amplifier.pump.slew_mw_per_us = 2e-5
+  expect settled(pair_link(spans, -20.0), faint_cut, unstable) == [true]
+}
+
+test "a slow integrator that creeps on inside the band has settled, all down the chain" {
+  slow = Setting { name: "slow", integral_mw_per_db_ms: each(0.001, 0.1), sample_us: 100.0 }
+  expect settled(pair_link(sample_spans(12), -7.5), faint_cut, slow) == List.filled(12, true)
+}
+
+test "an added channel has to stay in its band, but not in its window" {
+  link = pair_link(sample_spans(1), -20.0)
+  expect settled(link, faint_added, no_control, channel: 1) == [true]
+  expect settled(link, faint_added, unstable, channel: 1) == [false]
+}
+
+// The cut raises the survivor by 0.04 dB. After the watch, the integrator takes it 0.01 dB too low.
+test "a survivor that leaves its window after the watch is unsettled, even inside its band" {
+  (min_dbm, is_kept) = each((9.997, false), (9.97, true))
+  var channels = copy pair_link(sample_spans(1), -10.0).channels
+  channels[0].window = Window { min_dbm, max_dbm: 11.0 }
+  setting = Setting { name: "s", integral_mw_per_db_ms: 0.55, sample_us: 5000.0 }
+  reading = watch(sample_study(Link(sample_spans(1), channels), [faint_cut]), 0, setting)[0]
+  expect reading.fault() == if is_kept { none } else { :unsettled }
+  expect reading.lowest.is_near(10.0, 0.001)
+}
+
+test "a controller that rings unsettles only the receivers that its light reaches" {
+  own = Channel { ..sample_channel("own", 1_555_000, 1, 2), launch_dbm: 18.0 }
+  exit = each(1, 2)
+  channels = pair_link(sample_spans(exit), -10.0).channels + [own]
+  expect settled(Link(sample_spans(2), channels), faint_cut, unstable, channel: 2) == [exit == 1]
+}
+
+// The pumps are slow, so the first swing is only just inside the band, and shrinks for a while.
+test "a swing that pauses before it grows isn't cleared early" {
+  var spans = sample_spans(4)
+  for edit span in spans {
+    span.amplifier.pump = Pump {
+      absorption_db: 54.0,
+      min_mw: 2.0,
+      max_mw: 250.0,
+      slew_mw_per_us: 0.0026,
+    }
+
+    span.amplifier.curve = [
+      CurvePoint { nm: 1550.0, absorption_db: 37.2, gain_db: 54.0, filter_db: 3.0 },
+      CurvePoint { nm: 1555.0, absorption_db: 32.4, gain_db: 51.6, filter_db: 3.05 },
+    ]
+  }
+
+  local = Channel { ..sample_channel("local", 1_550_400, 2, 4), launch_dbm: 7.0 }
+  link = Link(spans, pair_link(spans, 10.0).channels + [local])
+  var study = sample_study(link, [Event { ..faint_added, ramp_us: 5000.0 }], 5000.0)
+  study.settle_db = 1.0
+  setting = Setting {
+    name: "s",
+    feedforward: 2.5,
+    proportional_mw_per_db: 7.15,
+    integral_mw_per_db_ms: 98.0,
+    sample_us: 100.0,
+  }
+
+  readings = watch(study, 0, setting).filter(reading => reading.channel == 0)
+  expect readings.map(reading => reading.fault()) == [none, none, none, :unsettled]
+}
+
+test "what's too fast to follow after the watch isn't cleared" {
+  var spans = sample_spans(1)
+  spans[0].amplifier.pump.min_mw = 200.0
+  spans[0].amplifier.curve[0].gain_db = 300.0
+  link = Link(spans, [sample_channel("a", 1_540_000, 0, 1)])
+  flash = Simulation(link, Event { name: "e", add: [0] }, no_control, 1.0)
+  anywhere = Bounds { stage: 0, position: 0, low: 0.0, final: 1.0, high: F64.infinity() }
+  expect cleared_bounds(flash, no_control, [anywhere], Horizon {}).is_empty()
+}
