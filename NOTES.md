@@ -4,6 +4,8 @@
 - **Which chains are tried?** The spec doesn't say how a chain is made longer or shorter. Here a chain of n spans is the first n spans of the link, and a channel that goes further is received at the end of it. The search never goes past the link that was supplied.
 - **Can a chain pass when a shorter one fails?** Yes, since a shorter chain has receivers where the longer one has none. The longest that passes is the answer, and the shorter ones that fail are named beside it.
 - **Does a receiver that never settles pass?** The spec only says "only if" it stays in its window. Here it fails, since nobody knows what it does after the run ends.
+- **Has a survivor settled if it rests outside its window?** It has to "stay" in its window after the watch, but this one was never going to be there. Here it's TOO BRIGHT or TOO DIM, and keeps its settling time if it stays within `settle_db`, so that the README's example keeps its answers.
+- **Does an unstable controller pass if it never strays?** Here it does, if its swing is steady and small at the README's limit. So upstream of every change, where only rounding disturbs it, it may pass or not. An event on the first span tries it properly.
 - **Do the events follow one another?** Here they don't. Each starts from a link at rest.
 - **When are two wavelengths the same?** Here, when they're less than 0.01 nm apart, so that 1550.12 and 1550.116 aren't taken for two channels.
 
@@ -14,6 +16,8 @@
 4. The longest chain that I'm told of is protected, and no longer one is.
 5. A pump is never driven outside its limits.
 6. The surge that I'm shown is the amplifiers' own: it comes neither from the size of the time step nor from a run that ended too soon.
+7. A chain that I'm told is protected keeps every survivor in its window after the watch too, up to the limit that the README gives.
+8. A setting that has truly brought its survivors to rest within the watch, inside their windows throughout, passes.
 
 ## Other rules
 - Before an event, every amplifier has its target gain, or the nearest that its pump allows, whatever the setting. One with no light is ready to give that gain to an even mix of its channels.
@@ -21,7 +25,8 @@
 - A survivor is lit both before and after the event. Added, lost and dark receivers are shown but not judged, so a chain with no survivors passes.
 - A window applies to the power that leaves the amplifier at the receiver's node. Its edges are inside it. It applies before the event too, and to the power at which the receiver would finally rest.
 - Overshoot and undershoot are measured from the power before the event. An added channel's overshoot is measured from its final power.
-- A settling time counts from when the first change reaches the receiver's node. A receiver has settled only if it's within `settle_db` of its final power for the last quarter of the watch, and would stay there if the pumps were then held still.
+- A settling time counts from when the first change reaches the receiver's node. A receiver has settled only if it's within `settle_db` of its final power for the last quarter of the watch, would stay there if the pumps were then held still, and holds after the watch as the README says. An added receiver has to stay within `settle_db` then, but not in its window.
+- The amplifiers that feed a receiver are the one at its node, and each earlier one, as far back as each passes some light to the next after the event.
 - All of an event's changes begin together, and are linear in milliwatts. A `ramp_us` of 0 takes 1 ns. A span is cut at its start.
 - Light takes 4.897 µs for each kilometer. Its time to each node is rounded to whole samples, and a change arrives just after a controller's reading. `delay_us` is rounded up to whole samples.
 - Below -90 dBm of input, a controller sees no gain error. Its integrator also stops while it asks for more than the pump's range.

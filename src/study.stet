@@ -16,7 +16,7 @@ pub data Study {
   link: Link,
   events: List<Event>,
   settings: List<Setting>,
-  watch_us: WatchTime,    // how long a run goes on after the last change has arrived
+  watch_us: WatchTime,    // how long powers are measured after the last change has arrived
   settle_db: SettleBand,  // how near its final power a receiver has to stay to have settled
 }
 
