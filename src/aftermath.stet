@@ -7,7 +7,7 @@
 import ./amplifier { Sensitivity }
 import ./controller { Setting }
 import ./receiver { Reading }
-import ./simulation { Simulation, TooFast }
+import ./simulation { Simulation, TooFast, longest_watched_step_us }
 import ./units { from_db, to_db }
 
 // A round is the time in which an amplifier and its controller answer a change. After this many,
@@ -108,6 +108,16 @@ fn feeders_of(simulation: Simulation, setting: Setting) -> List<Feeders> {
   all
 }
 
+// No time is reported after the watch, so a step need only be short beside the amplifiers' time
+// constants. Its error grows as its square and adds up along the chain, so a longer chain takes
+// shorter steps, down to the watch's own.
+fn longest_step_us(feeders: [Feeders]) -> F64 {
+  quickest_us = feeders.filter_map(each => each.last?.time_constant_us).min()
+    else panic("a power that has bounds is lit")
+  alone_us = quickest_us / 4.0
+  min(alone_us, max(alone_us / F64(feeders.size).sqrt(), longest_watched_step_us))
+}
+
 // Runs to the simulation's end, measures the swings, and drops the bounds that are broken.
 fn run_stretch(edit simulation: Simulation, edit feeders: [Feeders], edit pending: List<Bounds>) {
   for edit each in feeders { each.previous_swing_db = replace(edit each.swing_db, 0.0) }
@@ -136,10 +146,7 @@ fn cleared_bounds(
   var feeders = feeders_of(simulation, setting), cleared = List<Bounds>()
   var followed_us = 0.0, stretch_us = horizon.first_stretch_us(setting)
   while pending.map(bounds => bounds.stage + 1).max() is some(span_count) {
-    // No time is reported from here on, so a step need only be short beside the amplifiers' own.
-    quickest_us = feeders[..span_count].filter_map(each => each.last?.time_constant_us).min()
-      else panic("a power that has bounds is lit")
-    simulation.prolong(stretch_us, span_count, quickest_us / 4.0)
+    simulation.prolong(stretch_us, span_count, longest_step_us(feeders[..span_count]))
 
     // What can't be followed can't be cleared.
     run_stretch(edit simulation, edit feeders, edit pending) catch TooFast(_) { return cleared }

@@ -116,3 +116,23 @@ test "what's too fast to follow after the watch isn't cleared" {
   anywhere = Bounds { stage: 0, position: 0, low: 0.0, final: 1.0, high: F64.infinity() }
   expect cleared_bounds(flash, no_control, [anywhere], Horizon {}).is_empty()
 }
+
+test "at the end of a long chain that rings, a late swing is as high as a longer watch shows" {
+  link = pair_link(sample_spans(40), -45.0)
+  setting = Setting {
+    name: "s",
+    feedforward: 2.0,
+    proportional_mw_per_db: 2.0,
+    sample_us: 200.0,
+    delay_us: 10.0,
+  }
+
+  seen = watch(sample_study(link, [faint_cut], 40_000.0), 0, setting)[78]
+  expect seen.settling_us is not none and 0.0001 < seen.overshoot_db() < 0.09
+
+  share = each(0.99, 1.01)
+  var channels = copy link.channels
+  channels[0].window = Window { min_dbm: 0.0, max_dbm: seen.before + share * seen.overshoot_db() }
+  unseen = watch(sample_study(Link(link.spans, channels), [faint_cut], 20.0), 0, setting)[78]
+  expect unseen.fault() == if share < 1.0 { :unsettled } else { none }
+}

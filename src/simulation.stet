@@ -13,7 +13,7 @@ import ./link { Link }
 // receiver sees the errors of all the amplifiers before it.
 const tolerance = 1e-5
 
-const longest_watched_step_us = 1.0  // This is also how finely a settling time is known.
+pub const longest_watched_step_us = 1.0  // This is also how finely a settling time is known.
 const shortest_step_us = 1e-9
 
 // The amplifiers change too fast for even the shortest step.
