@@ -29,7 +29,8 @@
 - The amplifiers that feed a receiver are the one at its node, and each earlier one, as far back as each passes some light to the next after the event.
 - All of an event's changes begin together, and are linear in milliwatts. A `ramp_us` of 0 takes 1 ns. A span is cut at its start.
 - Light takes 4.897 µs for each kilometer. Its time to each node is rounded to whole samples, and a change arrives just after a controller's reading. `delay_us` is rounded up to whole samples.
-- Below -90 dBm of input, a controller sees no gain error. Its integrator also stops while it asks for more than the pump's range.
+- Below -90 dBm of input, a controller sees no gain error.
+- An integrator stops while its controller asks for `max_mw` or more and the gain is too low, or for `min_mw` or less and the gain is too high. So it's stopped for a pump that rests exactly on its limit before the event. Within a billionth of `max_mw` counts as on a limit, so that rounding doesn't decide it.
 - Wavelengths are rounded to 0.001 nm. Dark channels hold their wavelengths too.
 - A gain curve is interpolated linearly in dB. A channel outside it is refused.
 - A file is refused if it has an unknown field, a repeated name, an empty list of amplifiers, spans, channels, events or settings, or an event that changes nothing, or that both cuts and adds a channel.

@@ -8,7 +8,7 @@ import ./amplifier { Sensitivity }
 import ./controller { Setting }
 import ./receiver { Reading }
 import ./simulation { Simulation, TooFast, longest_watched_step_us }
-import ./units { from_db, to_db }
+import ./units { from_db, rounding_db, to_db }
 
 // A round is the time in which an amplifier and its controller answer a change. After this many,
 // the last stretch is long enough to show a whole cycle of their ringing.
@@ -19,8 +19,6 @@ const steady_growth = 1.01  // A swing that grows by no more than this in a stre
 // A swing that has paused can grow again further down the chain. So before the horizon, it has to
 // be within this share of a power's room.
 const early_share = 0.1
-
-const rounding_db = 1e-9  // A difference this small is only the arithmetic's.
 
 // How long a power is followed before it's given up on. Both have to have passed.
 pub data Horizon { time_us: F64 = 200_000.0, rounds: F64 = 1000.0 }

@@ -7,7 +7,7 @@ import ./amplifier { Coil, Flow, Sensitivity }
 import ./controller { Controller, Laser, SamplePeriod, Setting, has_light, limit_for, shortfall_db }
 import ./event { Event }
 import ./link { Link, Span, leaving }
-import ./units { from_db }
+import ./units { from_db, rounding_db }
 
 const fiber_us_per_km = 4.897  // for a group index of 1.468
 
@@ -67,6 +67,15 @@ fn Stage.commissioned_inversion(self, inputs: [F64]) -> F64 {
   @coil.resting_inversion(inputs, inversion => {
     limit_for(@span.amplifier.pump, shortfall_db(@span.gain_db, @coil.flow(inversion, mix)))
   })
+}
+
+// A pump that can't reach its target rests exactly on its limit, though the power that's worked out
+// from the inversion can be a rounding error short of it.
+fn Stage.commissioned_pump_mw(self, inversion: F64, flow: Flow) -> F64 {
+  mix = if has_light(flow) { flow } else { @coil.flow(inversion, List.filled(@ids.size, 1.0)) }
+  shortfall = shortfall_db(@span.gain_db, mix)
+  if shortfall.abs() > rounding_db { return limit_for(@span.amplifier.pump, shortfall) }
+  @coil.holding_pump(inversion, flow)
 }
 
 // The time that light takes from node 0 to each node, rounded to whole samples. So every change
@@ -193,7 +202,7 @@ pub fn Chain.controllers(self, setting: Setting, before: State) -> List<Controll
   List.filled_by(@stages.size, k => {
     stage = @stages[k]
     flow = before.lights[k].flow
-    laser = Laser(stage.span.amplifier.pump, stage.coil.holding_pump(before.inversions[k], flow))
+    laser = Laser(stage.span.amplifier.pump, stage.commissioned_pump_mw(before.inversions[k], flow))
     Controller(setting, stage.span.gain_db, laser, flow.input_mw)
   })
 }

@@ -19,7 +19,20 @@ test "an amplifier whose pump is too weak rests below its target" {
   channels = sample_link(1).channels.map(each => Channel { ..each, launch_dbm: 20.0 })
   chain = Chain(Link(sample_spans(1), channels), three_cut, 1.0)
   expect gain_db(chain.before().lights[0]) < 15.0
-  expect chain.controllers(feedback, chain.before())[0].laser.power_mw.is_near(200.0, 1e-9)
+  expect chain.controllers(feedback, chain.before())[0].laser.power_mw == 200.0
+}
+
+// Nearly all its ions are excited, so the inversion says little about the pump that holds it.
+test "a pump rests exactly on its limit, in faint light or none" {
+  var spans = sample_spans(1)
+  spans[0].gain_db = 60.0
+  spans[0].amplifier.ions = 1e12
+  spans[0].amplifier.pump.max_mw = each(200.0, 777.0, 100_000.0)
+  channel = Channel { ..sample_channel("a", 1_550_000, 0, 1), launch_dbm: -60.0 }
+  event = each(Event { name: "e", cut: [0] }, Event { name: "e", add: [0] })
+  chain = Chain(Link(spans, [channel]), event, 1.0)
+  laser = chain.controllers(feedback, chain.before())[0].laser
+  expect laser.power_mw == laser.limits.max_mw
 }
 
 test "an amplifier with no light is ready to give its target gain" {

@@ -7,6 +7,10 @@ import ./units { Name, from_db, to_db }
 // Below this input power, which is -90 dBm, the controller has no gain to measure.
 const dark_mw = 1e-9
 
+// A command is at a limit if it's within this share of the pump's greatest power. One that rests
+// there is moved by far less when the last digits of its input change.
+const rounding_share = 1e-9
+
 pub type Coefficient = F64 where 0.0 <= it <= 1e9, "must be 0 to 1e9"
 pub type SamplePeriod = F64 where 0.01 <= it <= 10_000.0, "must be 0.01 to 10000"
 pub type Delay = F64 where 0.0 <= it <= 10_000.0, "must be 0 to 10000"
@@ -133,15 +137,23 @@ fn Controller.command_mw(self, input_mw: F64, shortfall: F64) -> F64 {
   @resting_pump_mw + feedforward + @setting.proportional_mw_per_db * shortfall + @integral_mw
 }
 
+// Whether a command is at or beyond the limit that this shortfall pushes it toward.
+fn is_pinned(pump: Pump, command_mw: F64, shortfall: F64) -> Bool {
+  rounding_mw = rounding_share * pump.max_mw
+  if shortfall > 0.0 {
+    command_mw >= pump.max_mw - rounding_mw
+  } else {
+    command_mw <= pump.min_mw + rounding_mw
+  }
+}
+
 // Takes one reading, and sets the pump until the next.
 pub fn Controller.sample(edit self, flow: Flow) {
   shortfall = shortfall_db(@target_db, flow)
   command = @command_mw(flow.input_mw, shortfall)
 
   // An integrator that went on pushing a pump at its limit would have to unwind before it let go.
-  limits = @laser.limits
-  is_pinned = if shortfall > 0.0 { command >= limits.max_mw } else { command <= limits.min_mw }
-  if not is_pinned {
+  if not is_pinned(@laser.limits, command, shortfall) {
     @integral_mw += @setting.integral_mw_per_db_ms * shortfall * @setting.sample_us / 1000.0
   }
 
@@ -165,6 +177,6 @@ pub fn Controller.eventual_pump_mw(self, flow: Flow) -> F64 {
 // feedback in the dark, or while the pump is held at a limit.
 pub fn Controller.is_stable_at(self, flow: Flow, amplifier: Sensitivity) -> Bool {
   limits = [@laser.limits.min_mw, @laser.limits.max_mw]
-  is_pinned = limits.any(limit => amplifier.pump_mw.is_near(limit, 1e-6))
-  is_pinned or not has_light(flow) or @setting.is_stable_on(amplifier)
+  is_held = limits.any(limit => amplifier.pump_mw.is_near(limit, 1e-6))
+  is_held or not has_light(flow) or @setting.is_stable_on(amplifier)
 }

@@ -54,6 +54,17 @@ test "the integrator doesn't wind up at a limit" {
   expect pump_powers(controller, [reading(1.0, 22.5); 3])[2] <= 160.0
 }
 
+// Each reading is 1 dB from the target, and moves an integrator that's running by 1 mW.
+test "the integrator stops at a limit, or a rounding error short of it, but no sooner" {
+  (limit_mw, inward) = each((10.0, 1.0), (200.0, -1.0))
+  (gap_mw, is_stopped) = each((0.0, true), (1e-12, true), (0.001, false))
+  setting = Setting { name: "i", integral_mw_per_db_ms: 1000.0 }
+  controller = Controller(setting, 20.0, Laser(pump, limit_mw + inward * gap_mw), 1.0)
+  (pushed, released) = (reading(1.0, 20.0 + inward), reading(1.0, 20.0 - inward))
+  moved_mw = pump_powers(controller, [pushed, pushed, released, released])[3] - limit_mw
+  expect moved_mw.is_near(inward * if is_stopped { 1.0 } else { gap_mw }, 1e-6)
+}
+
 test "in the dark, the feedback holds still" {
   setting = Setting { name: "pi", proportional_mw_per_db: 50.0, integral_mw_per_db_ms: 500.0 }
   expect pump_powers(resting(setting), [Flow {}; 2]) == [100.0, 100.0]

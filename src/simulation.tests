@@ -1,7 +1,7 @@
-import ./amplifier { Amplifier }
+import ./amplifier { Amplifier, Flow, Pump }
 import ./link { Channel, Span }
 import ./samples { feedback, no_control, sample_channel, sample_link, sample_spans, three_cut }
-import ./units { to_db }
+import ./units { from_db, to_db }
 
 fn finished(link: Link, event: Event, setting: Setting, watch_us: F64) -> Simulation {
   var simulation = Simulation(link, event, setting, watch_us)
@@ -60,5 +60,42 @@ test "a change that no step can follow is an error" {
   expect finished(link, Event { name: "e", add: [0] }, no_control, 1.0) fails TooFast {
     event: "e",
     setting: "off",
+  }
+}
+
+type Hundredths = Int where 0 <= it <= 500
+
+// The event is on the last span, so only rounding moves the others. The first amplifier is free,
+// and its jitter reaches their feedforward. An integrator that ran for even one sample would hold
+// its pump on the limit for longer.
+test "a pump that rests on a limit leaves it as soon as its gain crosses the target" (
+  limit: Hundredths,
+  is_too_weak: Bool,
+  has_feedforward: Bool,
+) {
+  var spans = sample_spans(6)
+  limit_mw = (if is_too_weak { 10.0 } else { 60.0 }) + F64(limit) / 100.0
+  excess_db = if is_too_weak { 1.0 } else { -1.0 }
+  for k in 1..6 {
+    spans[k].gain_db += F64(k) * excess_db
+    spans[k].amplifier.pump = Pump {
+      absorption_db: 50.0,
+      min_mw: if is_too_weak { 0.0 } else { limit_mw },
+      max_mw: if is_too_weak { limit_mw } else { 200.0 },
+    }
+  }
+
+  through = Channel { ..sample_channel("a", 1_550_000, 0, 6), launch_dbm: 10.0 }
+  link = Link(spans, [through, sample_channel("b", 1_551_000, 5, 6)])
+  feedforward = if has_feedforward { 2.0 } else { 0.0 }
+  setting = Setting { name: "i", feedforward, integral_mw_per_db_ms: 1000.0 }
+  simulation = finished(link, Event { name: "e", cut: [1] }, setting, 3000.0)
+
+  for k in 1..5 {
+    input_mw = simulation.state.lights[k].flow.input_mw
+    crossed = Flow { input_mw, output_mw: input_mw * from_db(spans[k].gain_db + excess_db) }
+    var controller = copy simulation.controllers[k]
+    for _ in 0..2 { controller.sample(crossed) }
+    expect controller.laser.power_mw.is_near(limit_mw - excess_db, 1e-9)
   }
 }

@@ -7,6 +7,8 @@ pub type Decibels = F64 where 0.0 <= it <= 300.0, "must be 0 to 300"
 pub type Milliwatts = F64 where 0.0 <= it <= 100_000.0, "must be 0 to 100000"
 pub type Dbm = F64 where -100.0 <= it <= 50.0, "must be -100 to 50"
 
+pub const rounding_db = 1e-9  // A difference this small is only the arithmetic's.
+
 fn is_name(text: Str) -> Bool {
   not text.is_blank() and not text.char_list().any(char => char.is_unsafe_to_print())
 }

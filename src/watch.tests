@@ -64,6 +64,21 @@ test "a surge that hasn't begun isn't taken for one that has settled" {
   expect last_reading(sample_link(1), three_cut, feedback, watch_us: 1.0).fault() == :unsettled
 }
 
+// An integrator that took one step beyond the limit before the event would make it 2.79 dB.
+test "the overshoot from a pump that rests on its limit doesn't depend on rounding" {
+  var spans = sample_spans(1)
+  spans[0].amplifier.pump.max_mw = 50.0 + F64(each(0..8)) / 1000.0
+  channels = [1_550_000, 1_551_000, 1_551_800].map(pm => Channel {
+    ..sample_channel("c{pm}", pm, 0, 1),
+    launch_dbm: 10.0,
+  })
+
+  link = Link(spans, channels)
+  setting = Setting { name: "i", integral_mw_per_db_ms: 1000.0, sample_us: 5.0 }
+  reading = last_reading(link, Event { name: "e", cut: [1, 2] }, setting, watch_us: 200.0)
+  expect reading.overshoot_db().is_near(2.55, 0.01)
+}
+
 table Route | entry: Int | exit: Int {
   whole     | 0          | 3
   first     | 0          | 1
