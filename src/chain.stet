@@ -197,8 +197,18 @@ pub fn Chain.before(self) -> State {
   @at_rest(-F64.infinity(), (k, inputs) => @stages[k].commissioned_inversion(inputs))
 }
 
+// Each amplifier has one controller, whose laser has the limits of that amplifier's pump.
+pub spec fn Chain.is_driven_by(self, controllers: [Controller], sample_us: F64) -> Bool {
+  controllers.size == @stages.size and every k, controller in controllers {
+    identical(controller.laser.limits, @stages[k].span.amplifier.pump)
+      and controller.setting.sample_us == sample_us
+  }
+}
+
 // A controller for each amplifier, with its pump set to hold it in the state before the event.
 pub fn Chain.controllers(self, setting: Setting, before: State) -> List<Controller> {
+  claim @is_driven_by(result, setting.sample_us)
+
   List.filled_by(@stages.size, k => {
     stage = @stages[k]
     flow = before.lights[k].flow

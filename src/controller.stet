@@ -96,8 +96,22 @@ pub fn Laser.new(limits: Pump, command_mw: F64) -> Laser {
   Laser { limits, power_mw: within_limits(limits, command_mw) }
 }
 
+// Whether its slew rate lets it get to this power in one period.
+pub spec fn Laser.can_reach(self, power_mw: F64, period_us: F64) -> Bool {
+  if @limits.slew_mw_per_us is some(slew) {
+    @power_mw - slew * period_us <= power_mw <= @power_mw + slew * period_us
+  }
+}
+
 fn Laser.follow(edit self, command_mw: F64, period_us: SamplePeriod) {
   claim identical(@limits, old @limits)
+  claim (old self).can_reach(@power_mw, period_us)
+
+  // It obeys any command that it can.
+  claim if @limits.min_mw <= command_mw <= @limits.max_mw
+      and (old self).can_reach(command_mw, period_us) {
+    @power_mw == command_mw
+  }
 
   var reachable = command_mw
   if @limits.slew_mw_per_us is some(slew) {
@@ -109,7 +123,7 @@ fn Laser.follow(edit self, command_mw: F64, period_us: SamplePeriod) {
 
 pub type Controller {
   pub readonly laser: Laser,
-  setting: Setting,
+  pub readonly setting: Setting,
   target_db: F64,
   resting_pump_mw: F64,
   resting_input_mw: F64,
@@ -149,6 +163,9 @@ fn is_pinned(pump: Pump, command_mw: F64, shortfall: F64) -> Bool {
 
 // Takes one reading, and sets the pump until the next.
 pub fn Controller.sample(edit self, flow: Flow) {
+  claim identical(@setting, old @setting) and identical(@laser.limits, old @laser.limits)
+  claim (old @laser).can_reach(@laser.power_mw, @setting.sample_us)
+
   shortfall = shortfall_db(@target_db, flow)
   command = @command_mw(flow.input_mw, shortfall)
 

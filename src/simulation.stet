@@ -34,6 +34,7 @@ pub type Simulation {
   rates: List<F64>,
   too_fast: TooFast,
 }
+  claim @chain.is_driven_by(@controllers, @sample_us)
 
 // It runs until `watch_us` after the last change has arrived.
 pub fn Simulation.new(link: Link, event: Event, setting: Setting, watch_us: F64) -> Simulation {
@@ -57,6 +58,9 @@ pub fn Simulation.is_finished(self) -> Bool { @time_us >= @end_us }
 
 // Puts off the end, and keeps just the first spans, which the others can't affect.
 pub fn Simulation.prolong(edit self, extra_us: F64, span_count: Size, longest_step_us: F64) {
+  claim every k, controller in @controllers { identical(controller, (old @controllers)[k]) }
+  claim identical(@time_us, old @time_us) and @sample_count == old @sample_count
+
   @end_us += extra_us
   @longest_step_us = longest_step_us
   @chain.truncate(span_count)
@@ -92,9 +96,32 @@ fn Simulation.try_step(edit self, until_us: F64) -> F64 {
   error
 }
 
+fn sample_all(edit controllers: [Controller], lights: [Light]) {
+  claim every k, before in old controllers {
+    identical(controllers[k].setting, before.setting)
+      and identical(controllers[k].laser.limits, before.laser.limits)
+      and before.laser.can_reach(controllers[k].laser.power_mw, before.setting.sample_us)
+  }
+
+  for k, edit controller in controllers { controller.sample(lights[k].flow) }
+}
+
 pub fn Simulation.step(edit self) {
+  // The pumps move only when a reading is due, and then by no more than one period's slew.
+  spec is_due = old @time_us >= F64(old @sample_count) * old @sample_us
+  claim @sample_us == old @sample_us
+  claim @sample_count == old @sample_count + if is_due { 1 } else { 0 }
+  claim if not is_due { identical(@controllers, old @controllers) }
+  claim @controllers.size == (old @controllers).size
+  claim every k, controller in old @controllers {
+    controller.laser.can_reach(@controllers[k].laser.power_mw, @sample_us)
+  }
+
+  // No step passes the time of the next reading, so they're never taken in a rush.
+  claim if succeeds { not (@time_us > F64(@sample_count) * @sample_us) }
+
   if @time_us >= @next_sample_us() {
-    for k, light in @state.lights { @controllers[k].sample(light.flow) }
+    sample_all(edit @controllers, @state.lights)
     @sample_count += 1
   }
 
