@@ -98,9 +98,16 @@ pub fn Coil.new(amplifier: Amplifier, take channels: List<Response>) -> Coil {
   Coil { lifetime_us: amplifier.lifetime_ms * 1000.0, pump, channels }
 }
 
+// What comes out in one position, if this goes in there.
+pub spec fn Coil.is_output(self, position: Int, inversion: F64, input: F64, output: F64) -> Bool {
+  @channels.get(position) is some(channel)
+    and identical(output, input * channel.fiber_gain(inversion) * channel.filter)
+}
+
 // Turns each channel's input power into its output power.
 pub fn Coil.amplify(self, inversion: F64, edit powers: [F64]) -> Flow {
   require powers.size == @channels.size
+  claim every i, power in powers { @is_output(i, inversion, (old powers)[i], power) }
 
   var flow = Flow {}
   for i, channel in @channels {

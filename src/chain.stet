@@ -6,7 +6,7 @@
 import ./amplifier { Coil, Flow, Sensitivity }
 import ./controller { Controller, Laser, SamplePeriod, Setting, has_light, limit_for, shortfall_db }
 import ./event { Event }
-import ./link { Link, Span, leaving }
+import ./link { Channel, Link, Span, are_leaving, leaving }
 import ./units { from_db, rounding_db }
 
 const fiber_us_per_km = 4.897  // for a group index of 1.468
@@ -33,12 +33,37 @@ pub type Stage {
   feeds: List<Feed>,
   transmission: Ramp,
 }
+  claim @feeds.size == @ids.size
+
+// Each channel comes from its own place upstream, or from its transmitter if it has no such place.
+spec fn Stage.continues(self, upstream_ids: [Int]) -> Bool {
+  every i, feed in @feeds {
+    match feed {
+      :launched(_) => not upstream_ids.has(@ids[i])
+      :passed(position) => position < upstream_ids.size and upstream_ids[position] == @ids[i]
+    }
+  }
+}
+
+// The power in one position that reaches the amplifier.
+spec fn Stage.arriving(self, i: Int, time_us: F64, upstream: [F64]) -> F64 {
+  feed = @feeds.get(i) else return 0.0
+  sent = match feed {
+    :launched(ramp) => ramp.at(time_us)
+    :passed(position) => upstream.get(position) else 0.0
+  }
+
+  sent * @transmission.at(time_us)
+}
 
 // What comes out of one amplifier. `powers` has the same order as its stage's `ids`.
 pub data Light { flow: Flow = Flow {}, powers: List<F64> = [] }
 
 // Sets `powers` to what reaches the amplifier.
 fn Stage.receive(self, time_us: F64, upstream: [F64], edit powers: List<F64>) {
+  claim powers.size == @ids.size
+  claim every i, power in powers { identical(power, @arriving(i, time_us, upstream)) }
+
   transmission = @transmission.at(time_us)
   powers.clear()
   for feed in @feeds {
@@ -96,10 +121,27 @@ pub type Chain {
   pub readonly clock_offsets_us: List<F64>,
   changes: List<Change>,
 }
+  claim every k, stage in @stages {
+    stage.continues(if k == 0 { [] } else { @stages[k - 1].ids })
+  }
+
+// Each span holds just the channels whose routes cross it.
+pub spec fn Chain.carries(self, channels: [Channel]) -> Bool {
+  every node, stage in @stages { are_leaving(stage.ids, channels, node) }
+}
+
+// There's one power for each channel on each span, and no other light.
+pub spec fn Chain.fits(self, lights: [Light]) -> Bool {
+  lights.size == @stages.size
+    and every k, light in lights { light.powers.size == @stages[k].ids.size }
+}
 
 type Change { node: Int, start_us: F64, end_us: F64 }
 
 pub fn Chain.new(link: Link, event: Event, sample_us: SamplePeriod) -> Chain {
+  claim result.stages.size == link.spans.size and result.carries(link.channels)
+  claim every k, stage in result.stages { identical(stage.span, link.spans[k]) }
+
   flights = flight_samples(link.spans, sample_us)
   origins = event.origins(link.channels)
   latest_flight = flights[origins.max() else 0]
@@ -171,6 +213,17 @@ fn Chain.pass_light(self, time_us: F64, edit lights: [Light], inversion_of: fn(I
 }
 
 pub fn Chain.shine(self, time_us: F64, inversions: [F64], edit lights: [Light]) {
+  require lights.size == @stages.size
+  claim @fits(lights)
+
+  // No channel is given another's light.
+  claim every k, stage in @stages {
+    every i, power in lights[k].powers {
+      input = stage.arriving(i, time_us, if k == 0 { [] } else { lights[k - 1].powers })
+      stage.coil.is_output(i, inversions[k], input, power)
+    }
+  }
+
   @pass_light(time_us, edit lights, (k, _) => inversions[k])
 }
 
@@ -183,6 +236,8 @@ pub fn State.truncate(edit self, span_count: Size) {
 }
 
 fn Chain.at_rest(self, time_us: F64, inversion_of: fn(Int, [F64]) -> F64) -> State {
+  claim @fits(result.lights)
+
   var inversions = List<F64>(), lights = List.filled(@stages.size, Light {})
   @pass_light(time_us, edit lights, (k, inputs) => {
     inversions.push(inversion_of(k, inputs))

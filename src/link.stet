@@ -86,10 +86,16 @@ fn check_routes(channels: [Channel], span_count: Size) {
   }
 }
 
+// They're just the channels that have entered by this node and not yet exited, once each.
+pub spec fn are_leaving(ids: [Int], channels: [Channel], node: Int) -> Bool {
+  (every id in ids { 0 <= id < channels.size })
+    and (every id, channel in channels { ids.has(id) == (channel.entry <= node < channel.exit) })
+    and every i in 1..ids.size { ids[i - 1] < ids[i] }
+}
+
 // The positions in `channels` of those on the span that leaves this node.
 pub fn leaving(channels: [Channel], node: Int) -> List<Int> {
-  claim every id in result { 0 <= id < channels.size }
-  claim every id, channel in channels { result.has(id) == (channel.entry <= node < channel.exit) }
+  claim are_leaving(result, channels, node)
 
   var ids = List<Int>()
   for id, channel in channels {

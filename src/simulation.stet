@@ -35,9 +35,13 @@ pub type Simulation {
   too_fast: TooFast,
 }
   claim @chain.is_driven_by(@controllers, @sample_us)
+  claim @chain.fits(@state.lights) and @chain.fits(@destination.lights)
 
 // It runs until `watch_us` after the last change has arrived.
 pub fn Simulation.new(link: Link, event: Event, setting: Setting, watch_us: F64) -> Simulation {
+  claim result.chain.stages.size == link.spans.size and result.chain.carries(link.channels)
+  claim every k, stage in result.chain.stages { identical(stage.span, link.spans[k]) }
+
   chain = Chain(link, event, setting.sample_us)
   before = chain.before()
   controllers = chain.controllers(setting, before)
@@ -58,6 +62,7 @@ pub fn Simulation.is_finished(self) -> Bool { @time_us >= @end_us }
 
 // Puts off the end, and keeps just the first spans, which the others can't affect.
 pub fn Simulation.prolong(edit self, extra_us: F64, span_count: Size, longest_step_us: F64) {
+  claim every k, stage in @chain.stages { identical(stage, (old @chain.stages)[k]) }
   claim every k, controller in @controllers { identical(controller, (old @controllers)[k]) }
   claim identical(@time_us, old @time_us) and @sample_count == old @sample_count
 
@@ -107,6 +112,8 @@ fn sample_all(edit controllers: [Controller], lights: [Light]) {
 }
 
 pub fn Simulation.step(edit self) {
+  claim identical(@chain, old @chain)
+
   // The pumps move only when a reading is due, and then by no more than one period's slew.
   spec is_due = old @time_us >= F64(old @sample_count) * old @sample_us
   claim @sample_us == old @sample_us
