@@ -173,6 +173,14 @@ pub fn confirm_settling(
   settle_db: F64,
   horizon: Horizon,
 ) {
+  // No reading is lost, and all that can happen to one is that it loses its settling time.
+  claim every k, row in old readings {
+    readings[k].size == row.size and every i, reading in row {
+      identical(readings[k][i], reading)
+        or identical(readings[k][i], Reading { ..reading, settling_us: none })
+    }
+  }
+
   var followed = List<Bounds>()
   for k, row in readings {
     for i, reading in row {

@@ -17,6 +17,10 @@ pub data Reading {
   settling_us: F64?,  // This is none if it didn't settle.
 }
 
+pub spec fn Reading.is_for(self, event: Int, channel: Int, node: Int) -> Bool {
+  @event == event and @channel == channel and @node == node
+}
+
 // An added channel had no power before, so it's measured from where it comes to rest.
 pub fn Reading.overshoot_db(self) -> F64 {
   @highest - if @fate is :added { @after } else { @before }

@@ -7,7 +7,7 @@ import ./aftermath { Horizon }
 import ./controller { Setting }
 import ./receiver { Reading }
 import ./study { Study }
-import ./watch { watch }
+import ./watch { are_complete, has_reading, is_labeled, joined, watch }
 
 pub fn is_receiver(reading: Reading, length: Int) -> Bool {
   reading.node == min(reading.exit, length)
@@ -24,9 +24,52 @@ spec fn is_protected(readings: [Reading], length: Int) -> Bool {
 // What one setting does in all the events.
 pub data Verdict { setting: Setting, span_count: Size, readings: List<Reading> }
 
+// It has a reading of every channel, in every event, at every node on its route, and no others.
+pub spec fn Verdict.is_of(self, study: Study) -> Bool {
+  @span_count == study.link.spans.size
+    and (every event in 0..study.events.size {
+      are_complete(@readings, event, study.link.channels)
+    })
+    and every reading in @readings { is_labeled(reading, study) }
+}
+
 pub fn judge(study: Study, setting: Setting, horizon: Horizon = Horizon {}) -> Verdict {
+  claim if succeeds { result.is_of(study) }
+
   by_event = parallel.filled_by(study.events.size, event => watch(study, event, setting, horizon))
-  Verdict { setting, span_count: study.link.spans.size, readings: by_event.flat_map(each => each) }
+  readings = joined(by_event)
+  prove every event in 0..study.events.size {
+    are_complete(readings, event, study.link.channels)
+  } by {
+    prove are_complete(by_event[event], event, study.link.channels)
+  }
+
+  prove every reading in readings { is_labeled(reading, study) }
+  Verdict { setting, span_count: study.link.spans.size, readings }
+}
+
+// The rule in the study's own terms: in every event, each survivor's receiver on this chain has
+// been read, stays in that channel's window, and settles.
+spec fn keeps_every_survivor(study: Study, readings: [Reading], length: Int) -> Bool {
+  every number, event in study.events {
+    every id, channel in study.link.channels {
+      node = min(channel.exit, length)
+      if channel.entry < node and event.fate(id, channel, node) == :survives {
+        has_reading(readings, number, id, node) and every reading in readings {
+          if reading.is_for(number, id, node) {
+            channel.window.min_dbm <= reading.lowest
+              and reading.highest <= channel.window.max_dbm
+              and reading.settling_us is not none
+          }
+        }
+      }
+    }
+  }
+}
+
+pub proof fn no_survivor_is_overlooked(study: Study, verdict: Verdict, length: Int) {
+  require verdict.is_of(study)
+  claim verdict.protects(length) == keeps_every_survivor(study, verdict.readings, length)
 }
 
 pub fn Verdict.protects(self, length: Int) -> Bool {

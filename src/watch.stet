@@ -1,6 +1,8 @@
 // Runs one event, and records what each channel does at each node on its route.
 import ./aftermath { Horizon, confirm_settling }
+import ./chain { Chain }
 import ./controller { Setting }
+import ./link { Channel }
 import ./receiver { Reading }
 import ./simulation { Simulation }
 import ./study { Study }
@@ -58,19 +60,34 @@ fn Meter.settling_us(self, first_change_us: F64?, deadline_us: F64) -> F64? {
   max(entered_us - (first_change_us else 0.0), 0.0)
 }
 
-// Returns the readings in order of node. `event` is a position in the study's list.
-pub fn watch(
-  study: Study,
-  event: Size,
-  setting: Setting,
-  horizon: Horizon = Horizon {},
-) -> List<Reading> {
-  var simulation = Simulation(study.link, study.events[event], setting, study.watch_us)
-  before = copy simulation.state.lights
-  after = copy simulation.destination.lights
-  band = from_db(study.settle_db)
-  var meters = List.filled_by(before.size, k => {
-    List.filled_by(before[k].powers.size, i => Meter(before[k].powers[i], after[k].powers[i], band))
+// Whether it's of a node on its channel's route, with that channel's own exit, window and fate.
+pub spec fn is_labeled(reading: Reading, study: Study) -> Bool {
+  study.events.get(reading.event) is some(event)
+    and study.link.channels.get(reading.channel) is some(channel)
+    and channel.entry < reading.node <= channel.exit
+    and reading.exit == channel.exit
+    and identical(reading.window, channel.window)
+    and reading.fate == event.fate(reading.channel, channel, reading.node)
+}
+
+pub spec fn has_reading(readings: [Reading], event: Int, channel: Int, node: Int) -> Bool {
+  any reading in readings { reading.is_for(event, channel, node) }
+}
+
+// Whether every channel is read in this event, at every node that it reaches.
+pub spec fn are_complete(readings: [Reading], event: Int, channels: [Channel]) -> Bool {
+  every id, channel in channels {
+    every node in channel.entry + 1..=channel.exit { has_reading(readings, event, id, node) }
+  }
+}
+
+// Runs the simulation to its end. The meters are laid out as its powers are, by stage and position.
+fn run_meters(edit simulation: Simulation, band: F64) -> List<List<Meter>> {
+  claim identical(simulation.chain, old simulation.chain)
+
+  var meters = List.filled_by(simulation.state.lights.size, k => {
+    (before, after) = (simulation.state.lights[k].powers, simulation.destination.lights[k].powers)
+    List.filled_by(before.size, i => Meter(before[i], after[i], band))
   })
 
   while not simulation.is_finished() {
@@ -86,29 +103,107 @@ pub fn watch(
     for i, power in light.powers { meters[k][i].check_band(simulation.time_us, power) }
   }
 
+  meters
+}
+
+// There's a row of readings for each stage, with one for each channel that it holds.
+spec fn are_laid_out(rows: [List<Reading>], chain: Chain, study: Study, event: Int) -> Bool {
+  rows.size == chain.stages.size and every k, stage in chain.stages {
+    rows[k].size == stage.ids.size and every i, reading in rows[k] {
+      reading.is_for(event, stage.ids[i], k + 1) and is_labeled(reading, study)
+    }
+  }
+}
+
+fn measure(study: Study, event: Size, edit simulation: Simulation) -> List<List<Reading>> {
+  proved require event < study.events.size and simulation.chain.carries(study.link.channels)
+  claim identical(simulation.chain, old simulation.chain)
+  claim if succeeds { are_laid_out(result, simulation.chain, study, event) }
+
+  before = copy simulation.state.lights
+  meters = run_meters(edit simulation, from_db(study.settle_db))
   deadline_us = simulation.end_us - still_share * study.watch_us
-  var readings = List.filled(before.size, List<Reading>())
-  for k, stage in simulation.chain.stages {
+  List.filled_by(simulation.chain.stages.size, k => {
     node = k + 1
+    ids = simulation.chain.stages[k].ids
     first_change_us = simulation.chain.first_change_us(node)
-    for i, id in stage.ids {
-      channel = study.link.channels[id]
-      readings[k].push(Reading {
+    List.filled_by(ids.size, i => {
+      channel = study.link.channels[ids[i]]
+      Reading {
         event,
-        channel: id,
+        channel: ids[i],
         node,
         exit: channel.exit,
         window: channel.window,
-        fate: study.events[event].fate(id, channel, node),
+        fate: study.events[event].fate(ids[i], channel, node),
         before: to_db(before[k].powers[i]),
         lowest: to_db(meters[k][i].lowest),
         highest: to_db(meters[k][i].highest),
-        after: to_db(after[k].powers[i]),
+        after: to_db(simulation.destination.lights[k].powers[i]),
         settling_us: meters[k][i].settling_us(first_change_us, deadline_us),
-      })
+      }
+    })
+  })
+}
+
+pub fn joined(rows: [List<Reading>]) -> List<Reading> {
+  claim every row in rows {
+    every reading in row {
+      any each in result { identical(each, reading) }
     }
   }
 
-  confirm_settling(edit readings, simulation, setting, study.settle_db, horizon)
-  readings.flat_map(row => row)
+  claim every each in result {
+    any row in rows {
+      any reading in row { identical(each, reading) }
+    }
+  }
+
+  rows.flat_map(row => row)
+}
+
+proof fn rows_are_complete(
+  rows: [List<Reading>],
+  readings: [Reading],
+  chain: Chain,
+  study: Study,
+  event: Int,
+) {
+  require chain.stages.size == study.link.spans.size, chain.carries(study.link.channels)
+  require are_laid_out(rows, chain, study, event)
+  require every row in rows {
+    every reading in row {
+      any each in readings { identical(each, reading) }
+    }
+  }
+
+  claim are_complete(readings, event, study.link.channels)
+
+  prove every id, channel in study.link.channels {
+    every node in channel.entry + 1..=channel.exit { has_reading(readings, event, id, node) }
+  } by {
+    prove chain.stages[node - 1].ids.find(id) is some(i)
+      and rows[node - 1][i].is_for(event, id, node)
+  }
+}
+
+// Returns the readings in order of node. `event` is a position in the study's list.
+pub fn watch(
+  study: Study,
+  event: Size,
+  setting: Setting,
+  horizon: Horizon = Horizon {},
+) -> List<Reading> {
+  claim if succeeds { are_complete(result, event, study.link.channels) }
+  claim if succeeds {
+    every reading in result { reading.event == event and is_labeled(reading, study) }
+  }
+
+  var simulation = Simulation(study.link, study.events[event], setting, study.watch_us)
+  spec chain = simulation.chain
+  var rows = measure(study, event, edit simulation)
+  confirm_settling(edit rows, simulation, setting, study.settle_db, horizon)
+  readings = joined(rows)
+  proof rows_are_complete(rows, readings, chain, study, event)
+  readings
 }
