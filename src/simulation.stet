@@ -26,6 +26,7 @@ pub type Simulation {
   pub readonly destination: State,  // where it would come to rest
   pub readonly time_us: F64 = 0.0,
   pub readonly end_us: F64,
+  pub readonly history: ProofOnly<List<List<Light>>> = proof_only([]),  // the light after each step
   sample_us: SamplePeriod,
   sample_count: Int = 0,
   step_us: F64 = longest_watched_step_us,
@@ -41,6 +42,7 @@ pub type Simulation {
 pub fn Simulation.new(link: Link, event: Event, setting: Setting, watch_us: F64) -> Simulation {
   claim result.chain.stages.size == link.spans.size and result.chain.carries(link.channels)
   claim every k, stage in result.chain.stages { identical(stage.span, link.spans[k]) }
+  claim result.history.is_empty()
 
   chain = Chain(link, event, setting.sample_us)
   before = chain.before()
@@ -65,6 +67,7 @@ pub fn Simulation.prolong(edit self, extra_us: F64, span_count: Size, longest_st
   claim every k, stage in @chain.stages { identical(stage, (old @chain.stages)[k]) }
   claim every k, controller in @controllers { identical(controller, (old @controllers)[k]) }
   claim identical(@time_us, old @time_us) and @sample_count == old @sample_count
+  claim identical(@history, old @history)
 
   @end_us += extra_us
   @longest_step_us = longest_step_us
@@ -112,7 +115,8 @@ fn sample_all(edit controllers: [Controller], lights: [Light]) {
 }
 
 pub fn Simulation.step(edit self) {
-  claim identical(@chain, old @chain)
+  claim identical(@chain, old @chain) and identical(@end_us, old @end_us)
+  claim identical(@history, if succeeds { old @history + [@state.lights] } else { old @history })
 
   // The pumps move only when a reading is due, and then by no more than one period's slew.
   spec is_due = old @time_us >= F64(old @sample_count) * old @sample_us
@@ -142,7 +146,9 @@ pub fn Simulation.step(edit self) {
       if error <= tolerance / 4.0 { @step_us = min(@step_us * 2.0, @longest_step_us) }
       @time_us = until_us
       swap(edit @state.inversions, edit @trial.inversions)
-      return @chain.shine(@time_us, @state.inversions, edit @state.lights)
+      @chain.shine(@time_us, @state.inversions, edit @state.lights)
+      @history = proof_only(@history + [@state.lights])
+      return
     }
 
     @step_us = (until_us - @time_us) / 2.0

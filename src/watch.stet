@@ -1,6 +1,6 @@
 // Runs one event, and records what each channel does at each node on its route.
 import ./aftermath { Horizon, confirm_settling }
-import ./chain { Chain }
+import ./chain { Chain, Light }
 import ./controller { Setting }
 import ./link { Channel }
 import ./receiver { Reading }
@@ -81,9 +81,64 @@ pub spec fn are_complete(readings: [Reading], event: Int, channels: [Channel]) -
   }
 }
 
+// The power at one stage and position wasn't outside its extremes at any of these moments.
+spec fn Meter.has_seen(self, history: [List<Light>], k: Int, i: Int) -> Bool {
+  every lights in history {
+    lights.get(k) is some(light)
+      and light.powers.get(i) is some(power)
+      and not (power < @lowest or power > @highest)
+  }
+}
+
+spec fn have_seen(meters: [List<Meter>], history: [List<Light>]) -> Bool {
+  every k, row in meters {
+    every i, meter in row { meter.has_seen(history, k, i) }
+  }
+}
+
+// The light that it has now, and where that would come to rest.
+spec fn ends(simulation: Simulation) -> [List<Light>] {
+  [simulation.state.lights, simulation.destination.lights]
+}
+
+fn observe_all(edit meters: [List<Meter>], time_us: F64, lights: [Light]) {
+  proved require lights.size == meters.size
+  proved require every k, row in meters { lights[k].powers.size == row.size }
+  claim every k, row in old meters {
+    meters[k].size == row.size and every i, meter in row {
+      power = lights[k].powers[i]
+      identical(meters[k][i].lowest, min(meter.lowest, power))
+        and identical(meters[k][i].highest, max(meter.highest, power))
+    }
+  }
+
+  for k, edit row in meters {
+    for i, edit meter in row { meter.observe(time_us, lights[k].powers[i]) }
+  }
+}
+
+fn check_bands(edit meters: [List<Meter>], time_us: F64, lights: [Light]) {
+  claim every k, row in old meters {
+    meters[k].size == row.size and every i, meter in row {
+      identical((meters[k][i].lowest, meters[k][i].highest), (meter.lowest, meter.highest))
+    }
+  }
+
+  for k, light in lights {
+    for i, power in light.powers { meters[k][i].check_band(time_us, power) }
+  }
+}
+
 // Runs the simulation to its end. The meters are laid out as its powers are, by stage and position.
 fn run_meters(edit simulation: Simulation, band: F64) -> List<List<Meter>> {
+  proved require simulation.history.is_empty()
   claim identical(simulation.chain, old simulation.chain)
+  claim if succeeds {
+    simulation.is_finished() and identical(simulation.end_us, old simulation.end_us)
+  }
+
+  claim if succeeds { have_seen(result, ends(old simulation)) }
+  claim if succeeds { have_seen(result, simulation.history) }
 
   var meters = List.filled_by(simulation.state.lights.size, k => {
     (before, after) = (simulation.state.lights[k].powers, simulation.destination.lights[k].powers)
@@ -91,18 +146,19 @@ fn run_meters(edit simulation: Simulation, band: F64) -> List<List<Meter>> {
   })
 
   while not simulation.is_finished() {
+    invariant have_seen(meters, ends(old simulation)) and have_seen(meters, simulation.history)
+
     simulation.step()
-    for k, light in simulation.state.lights {
-      for i, power in light.powers { meters[k][i].observe(simulation.time_us, power) }
-    }
+    observe_all(edit meters, simulation.time_us, simulation.state.lights)
   }
 
   // A power can be in its band just because its surge hasn't grown yet. If so, the pumps are still
   // far from where they'll end, and would take it out of the band.
-  for k, light in simulation.chain.coasting(simulation.controllers).lights {
-    for i, power in light.powers { meters[k][i].check_band(simulation.time_us, power) }
-  }
-
+  check_bands(
+    edit meters,
+    simulation.time_us,
+    simulation.chain.coasting(simulation.controllers).lights,
+  )
   meters
 }
 
@@ -117,8 +173,22 @@ spec fn are_laid_out(rows: [List<Reading>], chain: Chain, study: Study, event: I
 
 fn measure(study: Study, event: Size, edit simulation: Simulation) -> List<List<Reading>> {
   proved require event < study.events.size and simulation.chain.carries(study.link.channels)
+  proved require simulation.history.is_empty()
   claim identical(simulation.chain, old simulation.chain)
   claim if succeeds { are_laid_out(result, simulation.chain, study, event) }
+
+  // A reading's extremes take in the power before the event, after each step, and at the last.
+  claim if succeeds {
+    simulation.is_finished() and every k, row in result {
+      every i, reading in row {
+        any meter: Meter {
+          identical((reading.lowest, reading.highest), (to_db(meter.lowest), to_db(meter.highest)))
+            and meter.has_seen(ends(old simulation), k, i)
+            and meter.has_seen(simulation.history, k, i)
+        }
+      }
+    }
+  }
 
   before = copy simulation.state.lights
   meters = run_meters(edit simulation, from_db(study.settle_db))
