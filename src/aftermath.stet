@@ -5,6 +5,7 @@
 // the amplifiers that feed it has stopped growing, and is too small to take it out of its bounds.
 // One that leaves them, or that isn't cleared by the horizon, hasn't settled.
 import ./amplifier { Sensitivity }
+import ./chain { Light }
 import ./controller { Setting }
 import ./receiver { Reading }
 import ./simulation { Simulation, TooFast, longest_watched_step_us }
@@ -56,6 +57,34 @@ fn Bounds.are_kept(self, simulation: Simulation) -> Bool {
 }
 
 fn Bounds.room_db(self) -> F64 { to_db(min(@high / @final, @final / @low)) }
+
+spec fn Bounds.hold_in(self, lights: [Light]) -> Bool {
+  lights.get(@stage) is some(light)
+    and light.powers.get(@position) is some(power)
+    and @low <= power <= @high
+}
+
+// Whether they held after every step of a history but the first few.
+spec fn Bounds.hold_since(self, history: [List<Light>], first: Int) -> Bool {
+  every step, lights in history { step < first or @hold_in(lights) }
+}
+
+spec fn Bounds.are_for(self, readings: [List<Reading>], settle_db: F64) -> Bool {
+  readings.get(@stage) is some(row)
+    and row.get(@position) is some(reading)
+    and identical(self, Bounds(@stage, @position, reading, settle_db))
+}
+
+spec fn Bounds.are_among(self, all: [Bounds]) -> Bool {
+  any each in all { identical(each, self) }
+}
+
+// A power that needn't be followed any further, with the simulation's history up to that moment.
+pub type Clearance { bounds: Bounds, history: ProofOnly<List<List<Light>>> }
+
+spec fn Clearance.is_earned(self, followed: [Bounds], first: Int) -> Bool {
+  @bounds.are_among(followed) and @bounds.hold_since(@history, first)
+}
 
 // An amplifier, with all those before it whose light can reach it.
 type Feeders {
@@ -116,8 +145,26 @@ fn longest_step_us(feeders: [Feeders]) -> F64 {
   min(alone_us, max(alone_us / F64(feeders.size).sqrt(), longest_watched_step_us))
 }
 
+spec fn extends(history: [List<Light>], earlier: [List<Light>]) -> Bool {
+  earlier.size <= history.size
+    and every step, lights in earlier { identical(history[step], lights) }
+}
+
 // Runs to the simulation's end, measures the swings, and drops the bounds that are broken.
 fn run_stretch(edit simulation: Simulation, edit feeders: [Feeders], edit pending: List<Bounds>) {
+  spec first = (old simulation.history).size
+  claim extends(simulation.history, old simulation.history)
+  claim if succeeds { pending.is_empty() or simulation.is_finished() }
+
+  // It keeps just those that held at every step.
+  claim every bounds in pending {
+    bounds.are_among(old pending) and bounds.hold_since(simulation.history, first)
+  }
+
+  claim every bounds in old pending {
+    bounds.are_among(pending) or not bounds.hold_since(simulation.history, first)
+  }
+
   for edit each in feeders { each.previous_swing_db = replace(edit each.swing_db, 0.0) }
   while not simulation.is_finished() and not pending.is_empty() {
     simulation.step()
@@ -140,10 +187,19 @@ fn cleared_bounds(
   setting: Setting,
   take pending: List<Bounds>,
   horizon: Horizon,
-) -> List<Bounds> {
-  var feeders = feeders_of(simulation, setting), cleared = List<Bounds>()
+) -> List<Clearance> {
+  // A power that has broken its bounds is never cleared, even if it comes back.
+  spec first = (old simulation.history).size
+  claim every each in result { each.is_earned(old pending, first) }
+
+  var feeders = feeders_of(simulation, setting), cleared = List<Clearance>()
   var followed_us = 0.0, stretch_us = horizon.first_stretch_us(setting)
   while pending.map(bounds => bounds.stage + 1).max() is some(span_count) {
+    invariant every each in cleared { each.is_earned(old pending, first) }
+    invariant every bounds in pending {
+      bounds.are_among(old pending) and bounds.hold_since(simulation.history, first)
+    }
+
     simulation.prolong(stretch_us, span_count, longest_step_us(feeders[..span_count]))
 
     // What can't be followed can't be cleared.
@@ -152,9 +208,14 @@ fn cleared_bounds(
     stretch_us = followed_us
 
     for bounds in replace(edit pending, []) {
+      invariant every each in cleared { each.is_earned(old pending, first) }
+      invariant every each in pending {
+        each.are_among(old pending) and each.hold_since(simulation.history, first)
+      }
+
       source = feeders[bounds.stage]
       if source.clear(bounds.room_db(), horizon, followed_us) {
-        cleared.push(bounds)
+        cleared.push(Clearance { bounds, history: simulation.history })
       } else if not source.are_at(horizon, followed_us) {
         pending.push(bounds)
       }
@@ -164,20 +225,14 @@ fn cleared_bounds(
   cleared
 }
 
-// Takes the settling time away from each reading that doesn't hold after the simulation's watch.
-// The readings are laid out as its powers are, by stage and position.
-pub fn confirm_settling(
-  edit readings: [List<Reading>],
-  take simulation: Simulation,
-  setting: Setting,
-  settle_db: F64,
-  horizon: Horizon,
-) {
-  // No reading is lost, and all that can happen to one is that it loses its settling time.
-  claim every k, row in old readings {
-    readings[k].size == row.size and every i, reading in row {
-      identical(readings[k][i], reading)
-        or identical(readings[k][i], Reading { ..reading, settling_us: none })
+// A reading is followed if it has settled within the watch, and ends up with some light.
+fn bounds_to_follow(readings: [List<Reading>], settle_db: F64) -> List<Bounds> {
+  claim every bounds in result { bounds.are_for(readings, settle_db) }
+  claim every k, row in readings {
+    every i, reading in row {
+      if reading.settling_us is not none and reading.after.is_finite() {
+        any bounds in result { bounds.stage == k and bounds.position == i }
+      }
     }
   }
 
@@ -190,11 +245,56 @@ pub fn confirm_settling(
     }
   }
 
+  followed
+}
+
+// Takes the settling time away from each reading that doesn't hold after the simulation's watch.
+// The readings are laid out as its powers are, by stage and position. The result is for its claims.
+pub fn confirm_settling(
+  edit readings: [List<Reading>],
+  take simulation: Simulation,
+  setting: Setting,
+  settle_db: F64,
+  horizon: Horizon,
+) -> ProofOnly<List<Clearance>> {
+  // No reading is lost, and all that can happen to one is that it loses its settling time.
+  claim every k, row in old readings {
+    readings[k].size == row.size and every i, reading in row {
+      identical(readings[k][i], reading)
+        or identical(readings[k][i], Reading { ..reading, settling_us: none })
+    }
+  }
+
+  // One that ends up lit keeps it just if it's cleared.
+  claim every k, row in old readings {
+    every i, reading in row {
+      if reading.settling_us is not none and reading.after.is_finite() {
+        (readings[k][i].settling_us is not none)
+          == any each in result { each.bounds.stage == k and each.bounds.position == i }
+      }
+    }
+  }
+
+  // For that, it has to have kept its own bounds at every step from the end of the watch.
+  claim every each in result {
+    each.bounds.are_for(old readings, settle_db)
+      and each.bounds.hold_since(each.history, (old simulation.history).size)
+  }
+
+  followed = bounds_to_follow(readings, settle_db)
   cleared = cleared_bounds(simulation, setting, followed, horizon)
-  places = Set.of(cleared.map(bounds => (bounds.stage, bounds.position)))
+  places = Set.of(cleared.map(each => (each.bounds.stage, each.bounds.position)))
+  prove every each in cleared { places.has((each.bounds.stage, each.bounds.position)) }
   for bounds in followed {
+    invariant every k, row in old readings {
+      readings[k].size == row.size
+        and every i, reading in row { not places.has((k, i)) or identical(readings[k][i], reading) }
+    }
+
     if not places.has((bounds.stage, bounds.position)) {
       readings[bounds.stage][bounds.position].settling_us = none
     }
   }
+
+  proof_only(cleared)
 }

@@ -272,7 +272,7 @@ pub fn watch(
   var simulation = Simulation(study.link, study.events[event], setting, study.watch_us)
   spec chain = simulation.chain
   var rows = measure(study, event, edit simulation)
-  confirm_settling(edit rows, simulation, setting, study.settle_db, horizon)
+  _ = confirm_settling(edit rows, simulation, setting, study.settle_db, horizon)
   readings = joined(rows)
   proof rows_are_complete(rows, readings, chain, study, event)
   readings
