@@ -1,7 +1,9 @@
 import ./amplifier { CurvePoint, Pump }
 import ./event { Event }
+import ./extremes { Extreme, extreme_study }
 import ./link { Channel, Link, Span, Window }
 import ./samples { no_control, sample_channel, sample_spans, sample_study }
+import ./study { Study }
 import ./watch { watch }
 
 // A 10 dBm channel from end to end, with a wide window, and a faint one beside it.
@@ -135,4 +137,94 @@ test "at the end of a long chain that rings, a late swing is as high as a longer
   channels[0].window = Window { min_dbm: 0.0, max_dbm: seen.before + share * seen.overshoot_db() }
   unseen = watch(sample_study(Link(link.spans, channels), [faint_cut], 20.0), 0, setting)[78]
   expect unseen.fault() == if share < 1.0 { :unsettled } else { none }
+}
+
+// How far each power gets from its final power, in the order of the readings.
+type Strays { db: List<F64>, reached_limit: Bool }
+
+// Follows every power from the last quarter of the watch to the README's limit, with no stopping
+// early, unless that takes more steps than a test can afford.
+fn strays_of(study: Study) -> Strays {
+  var simulation = Simulation(study.link, study.events[0], study.settings[0], study.watch_us)
+  feeders = feeders_of(simulation, study.settings[0])
+  watch_end_us = simulation.end_us
+  still_us = watch_end_us - study.watch_us / 4.0 - 1.0
+  limits_us = feeders.map(each => watch_end_us + max(200_000.0, 1000.0 * each.round_us))
+  finals = simulation.destination.lights.map(light => copy light.powers)
+  var lows = copy finals, highs = copy finals
+  for _ in 0..100_000 {
+    if simulation.time_us == watch_end_us and feeders.any(each => each.last is not none) {
+      extra_us = (limits_us.max() else watch_end_us) - watch_end_us
+      simulation.prolong(extra_us, feeders.size, longest_step_us(feeders))
+    }
+
+    if simulation.is_finished() { break }
+    simulation.step() catch TooFast(_) { break }
+    for k, light in simulation.state.lights {
+      if not (still_us <= simulation.time_us <= limits_us[k]) { continue }
+      for i, power in light.powers {
+        lows[k][i] = min(lows[k][i], power)
+        highs[k][i] = max(highs[k][i], power)
+      }
+    }
+  }
+
+  var db = List<F64>()
+  for k, row in finals {
+    for i, final in row { db.push(to_db(max(highs[k][i] / final, final / lows[k][i]))) }
+  }
+
+  Strays { db, reached_limit: simulation.is_finished() }
+}
+
+// The readings that are called settled though they stray, or unsettled though they're at rest.
+fn misjudged(study: Study, strays: Strays) -> List<Reading> {
+  var wrong = List<Reading>()
+  for i, reading in watch(study, 0, study.settings[0]) {
+    if reading.fate is :lost { continue }
+    is_right = if reading.settling_us is none {
+      not (strays.reached_limit and strays.db[i] < 1e-10)
+    } else {
+      strays.db[i] <= study.settle_db * 1.01
+    }
+
+    if not is_right { wrong.push(reading) }
+  }
+
+  wrong
+}
+
+table Temper | proportional: F64 | integral: F64 | sample_us: F64 {
+  idle       | 0.0               | 0.0           | 100.0
+  calm       | 2.0               | 10.0          | 50.0
+  creeping   | 0.0               | 0.001         | 100.0
+  ringing    | 11.0              | 0.0           | 200.0
+}
+
+fn Temper.setting(self) -> Setting {
+  Setting {
+    name: "s",
+    proportional_mw_per_db: @proportional,
+    integral_mw_per_db_ms: @integral,
+    sample_us: @sample_us,
+  }
+}
+
+test "each extreme of the equipment is judged rightly, with the limit that users get" {
+  set_time_limit(120s)
+  study = extreme_study([each(Extreme.all)], each(Temper.all).setting(), is_added: false)
+  expect misjudged(study, strays_of(study)).is_empty()
+}
+
+// Some mixtures need billions of steps, such as a lifetime of a second in faint light, with a
+// reading every 10 ns. So only those that `strays_of` can follow to the limit are judged.
+test "any mixture of extremes is judged rightly, with the limit that users get" (
+  extremes: [Extreme; 3],
+  temper: Temper,
+  is_added: Bool,
+) {
+  set_time_limit(120s)
+  study = extreme_study(extremes, temper.setting(), is_added)
+  strays = strays_of(study)
+  if strays.reached_limit { expect misjudged(study, strays).is_empty() }
 }
