@@ -1,23 +1,41 @@
-// A slow, plain model of a link of three sample amplifiers. It calls none of the program's code.
-// It has one clock, real delays in the fiber, and Euler's method with a short, fixed step.
-
-pub const model_spans = 3
+// A slow, plain model of a short link. It calls none of the program's code.
+// It has one clock, real delays in the fiber, and a short, fixed step.
 
 pub type Action = stay | cut | add
 
 pub data ModelChannel { nm: F64, entry: Int, exit: Int, action: Action, launch_mw: F64 = 10.0 }
 
-// Every span loses 20 dB.
+// Its defaults are those of the sample amplifier. Each pair is for 1540 nm and 1560 nm.
+pub data ModelAmplifier {
+  ions: F64 = 2e14,
+  lifetime_ms: F64 = 10.0,
+  absorption_db: (F64, F64) = (40.0, 26.0),
+  gain_db: (F64, F64) = (50.0, 40.0),
+  filter_db: (F64, F64) = (3.0, 0.2),
+  pump_nm: F64 = 980.0,
+  pump_absorption_db: F64 = 50.0,
+  min_mw: F64 = 0.0,
+  max_mw: F64 = 200.0,
+  slew_mw_per_us: F64? = none,
+}
+
+pub data ModelSpan {
+  km: F64 = 0.0,
+  loss_db: F64 = 20.0,
+  gain_db: F64 = 20.0,
+  amplifier: ModelAmplifier = ModelAmplifier {},
+}
+
 pub data Model {
+  spans: List<ModelSpan>,
   channels: List<ModelChannel>,
-  flight_us: Int,  // across each span
   cut_span: Int?,
   ramp_us: F64,
   feedforward: F64,
   proportional: F64,
   integral: F64,
-  delay_us: Int,
-  sample_us: Int = 1,
+  delay_us: F64,
+  sample_us: F64 = 1.0,  // This has to be a whole number of steps.
   steps_per_us: Int = 20,
 }
 
@@ -27,36 +45,56 @@ fn photons_per_second(mw: F64, nm: F64) -> F64 {
   mw * 1e-3 * nm * 1e-9 / (6.626_070_15e-34 * 299_792_458.0)
 }
 
-fn fiber_gain(nm: F64, excited: F64) -> F64 {
-  along = (nm - 1540.0) / 20.0
-  ratio(excited * (50.0 - 10.0 * along) - (1.0 - excited) * (40.0 - 14.0 * along))
+fn at_nm(ends: (F64, F64), nm: F64) -> F64 { ends.0 + (ends.1 - ends.0) * (nm - 1540.0) / 20.0 }
+
+fn ModelAmplifier.fiber_gain(self, nm: F64, excited: F64) -> F64 {
+  ratio(excited * at_nm(@gain_db, nm) - (1.0 - excited) * at_nm(@absorption_db, nm))
 }
 
-fn filter(nm: F64) -> F64 { ratio(-3.0 + 2.8 * (nm - 1540.0) / 20.0) }
-
-fn Model.outputs(self, inputs: [F64], excited: F64) -> List<F64> {
-  List.filled_by(
-    inputs.size,
-    c => inputs[c] * fiber_gain(@channels[c].nm, excited) * filter(@channels[c].nm),
-  )
+fn ModelAmplifier.ions_per_second_per_pump_mw(self, excited: F64) -> F64 {
+  photons_per_second(1.0, @pump_nm) * (1.0 - ratio(-@pump_absorption_db * (1.0 - excited)))
 }
 
-fn Model.ions_lost_per_second(self, inputs: [F64], excited: F64) -> F64 {
-  var lost = 2e14 * excited / 0.01
+fn Model.outputs(self, amplifier: ModelAmplifier, inputs: [F64], excited: F64) -> List<F64> {
+  List.filled_by(inputs.size, c => {
+    nm = @channels[c].nm
+    inputs[c] * amplifier.fiber_gain(nm, excited) * ratio(-at_nm(amplifier.filter_db, nm))
+  })
+}
+
+fn Model.ions_lost_per_second(self, amplifier: ModelAmplifier, inputs: [F64], excited: F64) -> F64 {
+  var lost = amplifier.ions * excited / (amplifier.lifetime_ms / 1000.0)
   for c, channel in @channels {
-    lost += photons_per_second(inputs[c], channel.nm) * (fiber_gain(channel.nm, excited) - 1.0)
+    gain = amplifier.fiber_gain(channel.nm, excited)
+    lost += photons_per_second(inputs[c], channel.nm) * (gain - 1.0)
   }
 
   lost
 }
 
-fn ions_per_second_per_pump_mw(excited: F64) -> F64 {
-  photons_per_second(1.0, 980.0) * (1.0 - ratio(-50.0 * (1.0 - excited)))
+fn Model.holding_pump(self, amplifier: ModelAmplifier, inputs: [F64], excited: F64) -> F64 {
+  @ions_lost_per_second(amplifier, inputs, excited) / amplifier.ions_per_second_per_pump_mw(excited)
 }
 
-// What reaches the amplifier of a span, numbered from 1. `upstream` is the node before it, by step.
-fn Model.inputs(self, span: Int, step: Int, upstream: [List<F64>]) -> List<F64> {
-  sent_step = max(step - @flight_us * @steps_per_us, 0)
+// How far the share of excited ions would rise in one step.
+fn Model.rise(self, amplifier: ModelAmplifier, inputs: [F64], pump: F64, excited: F64) -> F64 {
+  gained = pump * amplifier.ions_per_second_per_pump_mw(excited)
+    - @ions_lost_per_second(amplifier, inputs, excited)
+  gained * 1e-6 / F64(@steps_per_us) / amplifier.ions
+}
+
+pub fn Model.steps_in(self, time_us: F64) -> Int {
+  (time_us * F64(@steps_per_us)).round().to_int() else panic("it's a short time")
+}
+
+// The time that light takes from node 0, to the nearest sample.
+pub fn Model.flight_us(self, node: Int) -> F64 {
+  (@spans[..node].map(span => span.km).sum() * 4.897 / @sample_us).round() * @sample_us
+}
+
+// What reaches the amplifier of a span, numbered from 1, if it left the node before at `sent_step`.
+// `upstream` is what left that node, by step.
+fn Model.inputs(self, span: Int, sent_step: Int, upstream: [List<F64>]) -> List<F64> {
   sent_us = F64(sent_step) / F64(@steps_per_us)
   progress = if sent_step == 0 {
     0.0
@@ -66,7 +104,7 @@ fn Model.inputs(self, span: Int, step: Int, upstream: [List<F64>]) -> List<F64> 
     sent_us / @ramp_us
   }
 
-  fiber = if @cut_span == span { 0.01 * (1.0 - progress) } else { 0.01 }
+  fiber = ratio(-@spans[span - 1].loss_db) * if @cut_span == span { 1.0 - progress } else { 1.0 }
   List.filled_by(@channels.size, c => {
     channel = @channels[c]
     if span <= channel.entry or span > channel.exit { return 0.0 }
@@ -79,59 +117,102 @@ fn Model.inputs(self, span: Int, step: Int, upstream: [List<F64>]) -> List<F64> 
   })
 }
 
-fn Model.excited_for_20_db(self, span: Int, inputs: [F64]) -> F64 {
-  routed = @channels.map(each => if each.entry < span <= each.exit { 1.0 } else { 0.0 })
-  mix = if inputs.sum() > 0.0 { copy inputs } else { routed }
-  if mix.sum() == 0.0 { return 0.0 }
-  var excited = 0.7
-  for _ in 0..40 {
-    excited += (20.0 - 10.0 * (@outputs(mix, excited).sum() / mix.sum()).log10()) / 80.0
+// The share of excited ions at which something that rises with it reaches a level.
+fn excited_for(level: F64, rising: fn(F64) -> F64) -> F64 {
+  var excited = 0.5, move = 0.25
+  for _ in 0..50 {
+    excited += if rising(excited) < level { move } else { -move }
+    move /= 2.0
   }
 
   excited
 }
 
-fn Model.run_span(self, span: Int, upstream: [List<F64>], steps: Int) -> List<List<F64>> {
+// The share of excited ions, and the pump's power, before the event.
+fn Model.at_rest(self, span: Int, inputs: [F64]) -> (F64, F64) {
+  amplifier = @spans[span - 1].amplifier
+  routed = @channels.map(each => if each.entry < span <= each.exit { 1.0 } else { 0.0 })
+  mix = if inputs.sum() > 0.0 { copy inputs } else { routed }
+  wanted = excited_for(
+    mix.sum() * ratio(@spans[span - 1].gain_db),
+    excited => @outputs(amplifier, mix, excited).sum(),
+  )
+
+  pump = @holding_pump(amplifier, inputs, wanted).clamp(amplifier.min_mw, amplifier.max_mw)
+  (excited_for(pump, excited => @holding_pump(amplifier, inputs, excited)), pump)
+}
+
+// One node's powers in milliwatts, by step and channel, and its pump's power, by step.
+pub data Course { powers: List<List<F64>> = [], pumps: List<F64> = [] }
+
+fn Model.run_span(self, span: Int, upstream: [List<F64>], steps: Int) -> Course {
+  (amplifier, target_db) = (@spans[span - 1].amplifier, @spans[span - 1].gain_db)
+  arrivals = List.filled_by(span, node => @steps_in(@flight_us(span) - @flight_us(node)))
+  flight_steps = arrivals[span - 1]
+  (sample_steps, delay_steps) = (@steps_in(@sample_us), @steps_in(@delay_us))
+  reach_mw = (amplifier.slew_mw_per_us else F64.infinity()) * @sample_us
+  hair_mw = amplifier.max_mw * 1e-9
+
   first = @inputs(span, 0, upstream)
-  var excited = @excited_for_20_db(span, first)
-  resting_pump = @ions_lost_per_second(first, excited) / ions_per_second_per_pump_mw(excited)
-  steps_per_sample = @steps_per_us * @sample_us
-  var commands = List.filled(@delay_us.ceil_div(@sample_us), resting_pump)
-  var sum = 0.0, history = List<List<F64>>()
+  (resting_excited, resting_pump) = @at_rest(span, first)
+  var commands = List.filled(delay_steps.ceil_div(sample_steps), resting_pump)
+  var excited = resting_excited, pump = resting_pump, sum = 0.0, course = Course {}
   for step in 0..steps {
-    inputs = @inputs(span, step, upstream)
-    history.push(@outputs(inputs, excited))
-    if step % steps_per_sample == 0 {
+    inputs = @inputs(span, max(step - flight_steps, 0), upstream)
+    course.powers.push(@outputs(amplifier, inputs, excited))
+    if step % sample_steps == 0 {
       error = if inputs.sum() < 1e-9 {
         0.0
       } else {
-        20.0 - 10.0 * (history[step].sum() / inputs.sum()).log10()
+        target_db - 10.0 * (course.powers[step].sum() / inputs.sum()).log10()
       }
 
       command = resting_pump
-        + @feedforward * 100.0 * (inputs.sum() - first.sum())
+        + @feedforward * ratio(target_db) * (inputs.sum() - first.sum())
         + @proportional * error
         + sum
-      if (error > 0.0 and command < 200.0) or (error < 0.0 and command > 0.0) {
-        sum += @integral * error * F64(@sample_us) / 1000.0
+      if (error > 0.0 and command < amplifier.max_mw - hair_mw)
+          or (error < 0.0 and command > amplifier.min_mw + hair_mw) {
+        sum += @integral * error * @sample_us / 1000.0
       }
 
       commands.push(command)
+      due = commands[step / sample_steps].clamp(amplifier.min_mw, amplifier.max_mw)
+      pump += (due - pump).clamp(-reach_mw, reach_mw)
     }
 
-    pump = commands[step / steps_per_sample].clamp(0.0, 200.0)
-    gained = pump * ions_per_second_per_pump_mw(excited) - @ions_lost_per_second(inputs, excited)
-    excited += gained * 1e-6 / F64(@steps_per_us) / 2e14
+    course.pumps.push(pump)
+
+    // It takes the mean of the rises at each end. With the first alone, its own error is 0.02 dB.
+    // A sudden change comes at the very end of a step, so that the next one shows its full height.
+    is_sudden = @ramp_us == 0.0 and arrivals.has(step)
+    last_step = if is_sudden { step } else { step + 1 }
+    next = @inputs(span, (last_step - flight_steps).clamp(0, steps - 1), upstream)
+    guess = @rise(amplifier, inputs, pump, excited)
+    excited += (guess + @rise(amplifier, next, pump, excited + guess)) / 2.0
   }
 
-  history
+  course
 }
 
-// The power in milliwatts, by node, step and channel.
-pub fn Model.run(self, duration_us: Int) -> List<List<List<F64>>> {
-  var nodes: List<List<List<F64>>> = [[]]
-  for span in 1..=model_spans {
-    nodes.push(@run_span(span, nodes[span - 1], duration_us * @steps_per_us))
+// Returns a course for each node.
+pub fn Model.run(self, duration_us: F64) -> List<Course> {
+  var nodes: List<Course> = [Course {}]
+  for span in 1..=@spans.size {
+    nodes.push(@run_span(span, nodes[span - 1].powers, @steps_in(duration_us)))
+  }
+
+  nodes
+}
+
+// Where the powers would rest after the event, by node and channel, with these pumps in its spans.
+pub fn Model.coast(self, pumps: [F64]) -> List<List<F64>> {
+  late = @steps_in(@ramp_us) + 1
+  var nodes: List<List<F64>> = [[]]
+  for k, span in @spans {
+    inputs = @inputs(k + 1, late, List.filled(late + 1, nodes[k]))
+    excited = excited_for(pumps[k], each => @holding_pump(span.amplifier, inputs, each))
+    nodes.push(@outputs(span.amplifier, inputs, excited))
   }
 
   nodes

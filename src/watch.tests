@@ -1,6 +1,7 @@
+import ./amplifier { Amplifier, CurvePoint, Pump }
 import ./event { Event }
 import ./link { Channel, Link, Span, Window }
-import ./model { Action, Model, ModelChannel, model_spans }
+import ./model { Action, Model, ModelAmplifier, ModelChannel, ModelSpan }
 import ./samples {
   feedback, no_control, sample_channel, sample_link, sample_spans, sample_study, three_cut,
 }
@@ -98,9 +99,33 @@ table Control | feedforward: F64 | proportional: F64 | integral: F64 | delay_us:
 type SpanNumber = Int where 1 <= it <= 3
 type ShortTime = Int where 0 <= it <= 30
 
+fn amplifier_for(model: ModelAmplifier) -> Amplifier {
+  (absorption, gain, filter) = (model.absorption_db, model.gain_db, model.filter_db)
+  Amplifier {
+    name: "a",
+    ions: model.ions,
+    lifetime_ms: model.lifetime_ms,
+    pump: Pump {
+      nm: model.pump_nm,
+      absorption_db: model.pump_absorption_db,
+      min_mw: model.min_mw,
+      max_mw: model.max_mw,
+      slew_mw_per_us: model.slew_mw_per_us,
+    },
+    curve: [
+      CurvePoint { nm: 1540.0, absorption_db: absorption.0, gain_db: gain.0, filter_db: filter.0 },
+      CurvePoint { nm: 1560.0, absorption_db: absorption.1, gain_db: gain.1, filter_db: filter.1 },
+    ],
+  }
+}
+
 // Each window reaches `leeway_db` either way from its channel's launch power.
 fn readings_for(model: Model, watch_us: F64, leeway_db: F64 = 40.0) -> List<Reading> {
-  spans = sample_spans(model_spans).map(span => Span { ..span, km: F64(model.flight_us) / 4.897 })
+  spans = model.spans.map(span => {
+    amplifier = amplifier_for(span.amplifier)
+    Span { km: span.km, loss_db: span.loss_db, gain_db: span.gain_db, amplifier }
+  })
+
   var channels = List<Channel>(), event = Event { name: "e", ramp_us: model.ramp_us }
   for id, each in model.channels {
     channel = sample_channel("c{id}", 1_544_000 + 4000 * id, each.entry, each.exit)
@@ -117,8 +142,8 @@ fn readings_for(model: Model, watch_us: F64, leeway_db: F64 = 40.0) -> List<Read
     feedforward: model.feedforward,
     proportional_mw_per_db: model.proportional,
     integral_mw_per_db_ms: model.integral,
-    sample_us: F64(model.sample_us),
-    delay_us: F64(model.delay_us),
+    sample_us: model.sample_us,
+    delay_us: model.delay_us,
   }
 
   watch(sample_study(Link(spans, channels), [event], watch_us), 0, setting)
@@ -135,39 +160,28 @@ fn origins_of(model: Model) -> List<Int> {
 fn modeled_settling_us(model: Model, node: Int, powers: [F64], final: F64, band_db: F64) -> F64 {
   step = powers.find_last_where(power => to_db(power / final).abs() > band_db) else return 0.0
   nearest = origins_of(model).filter(origin => origin < node).max() else panic("something moved it")
-  F64(step) / F64(model.steps_per_us) - F64((node - nearest) * model.flight_us)
+  F64(step) / F64(model.steps_per_us) - (model.flight_us(node) - model.flight_us(nearest))
 }
 
-test "every reading matches the plain model's" (
-  routes: [(Route, Action); 4],
-  control: Control,
-  cut_span: SpanNumber?,
-  flight_us: ShortTime,
-  ramp_us: ShortTime,
-) {
-  set_time_limit(120s)
-  model = Model {
-    channels: List.filled_by(4, id => {
-      (route, action) = routes[id]
-      ModelChannel { nm: 1544.0 + 4.0 * F64(id), entry: route.entry, exit: route.exit, action }
-    }),
-    flight_us,
-    cut_span,
-    ramp_us: F64(ramp_us),
-    feedforward: control.feedforward,
-    proportional: control.proportional,
-    integral: control.integral,
-    delay_us: control.delay_us,
-  }
+fn expect_readings_to_match(model: Model) {
+  nodes = model.run(1200.0)
+  coarse = Model { ..model, steps_per_us: 1, sample_us: model.sample_us.ceil() }
+  tails = coarse.run(60_000.0)  // Faint light takes this long to rest.
 
-  nodes = model.run(1200)
-  tails = Model { ..model, steps_per_us: 1 }.run(60_000)  // Faint light takes this long to rest.
+  // The watch ends 1 ms after the last change has arrived. A sudden change takes a moment too.
+  end_steps = List.filled_by(nodes.size, node => {
+    flight_us = model.flight_us(node) - model.flight_us(origins_of(model).min() else 0)
+    model.steps_in(flight_us + 1000.0) + max(model.steps_in(model.ramp_us), 1)
+  })
+
+  coasted =
+    model.coast(List.filled_by(model.spans.size, k => nodes[k + 1].pumps[end_steps[k + 1] - 1]))
   readings = readings_for(model, 1000.0)
   expect readings.size == model.channels.sum(each => each.exit - each.entry)
   for reading in readings {
-    end_us = (reading.node - (origins_of(model).min() else 0)) * flight_us + ramp_us + 1000
-    powers = nodes[reading.node][..end_us * model.steps_per_us].map(step => step[reading.channel])
-    (first, final) = (powers[0], tails[reading.node][59_999][reading.channel])
+    powers =
+      nodes[reading.node].powers[..end_steps[reading.node]].map(step => step[reading.channel])
+    (first, final) = (powers[0], tails[reading.node].powers[59_999][reading.channel])
     expect (reading.fate is :survives) == (first > 0.0 and final > 0.0)
     expect (reading.fate is :added) == (first == 0.0 and final > 0.0)
     if final == 0.0 { continue }
@@ -182,11 +196,119 @@ test "every reading matches the plain model's" (
     // A power may only graze the edge of its band, so the time is held between those of two others.
     earliest_us = modeled_settling_us(model, reading.node, powers, final, 0.12) - 1.0
     latest_us = modeled_settling_us(model, reading.node, powers, final, 0.08) + 1.1
+    drift_db = to_db(coasted[reading.node][reading.channel] / final).abs()
     match reading.settling_us {
-      some(settling_us) => expect earliest_us <= settling_us <= latest_us
-      none => expect latest_us > 750.0
+      some(settling_us) => expect earliest_us <= settling_us <= latest_us and drift_db < 0.12
+      none => expect latest_us > 750.0 or drift_db > 0.08
     }
   }
+}
+
+fn channels_on(routes: [(Route, Action)]) -> List<ModelChannel> {
+  List.filled_by(routes.size, id => {
+    (route, action) = routes[id]
+    ModelChannel { nm: 1544.0 + 4.0 * F64(id), entry: route.entry, exit: route.exit, action }
+  })
+}
+
+test "every reading matches the plain model's" (
+  routes: [(Route, Action); 4],
+  control: Control,
+  cut_span: SpanNumber?,
+  flight_us: ShortTime,
+  ramp_us: ShortTime,
+) {
+  set_time_limit(120s)
+  expect_readings_to_match(Model {
+    spans: List.filled(3, ModelSpan { km: F64(flight_us) / 4.897 }),
+    channels: channels_on(routes),
+    cut_span,
+    ramp_us: F64(ramp_us),
+    feedforward: control.feedforward,
+    proportional: control.proportional,
+    integral: control.integral,
+    delay_us: F64(control.delay_us),
+  })
+}
+
+type Kind = usual | sluggish | weak | idling
+
+// With 10 mW in each channel, a weak pump is at its top with two, and an idling one is at its
+// bottom with one.
+fn Kind.amplifier(self) -> ModelAmplifier {
+  match self {
+    :usual => ModelAmplifier {}
+    :sluggish => ModelAmplifier { min_mw: 1.0, slew_mw_per_us: 1.5 }
+    :weak => ModelAmplifier { ions: 1.5e14, pump_absorption_db: 30.0, max_mw: 40.0 }
+    :idling => ModelAmplifier {
+      ions: 3e14,
+      lifetime_ms: 6.0,
+      absorption_db: (20.0, 14.0),
+      gain_db: (26.0, 25.0),
+      filter_db: (1.0, 1.5),
+      pump_nm: 1480.0,
+      pump_absorption_db: 25.0,
+      min_mw: 30.0,
+      max_mw: 150.0,
+      slew_mw_per_us: 4.0,
+    }
+  }
+}
+
+table Timing | sample_us: F64 | delay_us: F64 | feedforward: F64 | proportional: F64
+    | integral: F64 {
+  rapid    | 0.25 | 0.6 | 2.0 | 30.0 | 1000.0
+  steady   | 1.0  | 0.0 | 0.0 | 20.0 | 500.0
+  drooping | 3.0  | 4.0 | 1.0 | 10.0 | 0.0
+  lagging  | 5.0  | 2.0 | 0.0 | 12.0 | 200.0
+  rare     | 20.0 | 0.0 | 1.5 | 5.0  | 100.0
+}
+
+type Distance = Int where 0 <= it <= 8
+type Offset = Int where -2 <= it <= 2
+
+test "on unlike spans, with pumps at their limits, every reading matches the plain model's" (
+  spans: [(Kind, Distance, Offset, Offset); 3],
+  routes: [(Route, Action); 4],
+  timing: Timing,
+  cut_span: SpanNumber?,
+  ramp_us: ShortTime,
+) {
+  set_time_limit(120s)
+  expect_readings_to_match(Model {
+    spans: spans.map(((kind, km, loss, gain)) => ModelSpan {
+      km: F64(km),
+      loss_db: 20.0 + F64(loss),
+      gain_db: 20.0 + F64(gain),
+      amplifier: kind.amplifier(),
+    }),
+    channels: channels_on(routes),
+    cut_span,
+    ramp_us: F64(ramp_us),
+    feedforward: timing.feedforward,
+    proportional: timing.proportional,
+    integral: timing.integral,
+    delay_us: timing.delay_us,
+    sample_us: timing.sample_us,
+  })
+}
+
+// It's within 0.08 dB of its final power from 650 µs on, but its pump is still swinging.
+test "a receiver that would drift if the pumps were held still hasn't settled" {
+  model = Model {
+    spans: [5.0, 6.0, 0.0].map(km => ModelSpan { km, loss_db: 22.0, gain_db: 19.0 }),
+    channels: channels_on([(:last, :cut), (:first, :cut), (:whole, :add), (:middle, :stay)]),
+    cut_span: none,
+    ramp_us: 0.0,
+    feedforward: 1.5,
+    proportional: 5.0,
+    integral: 100.0,
+    delay_us: 0.0,
+    sample_us: 20.0,
+  }
+
+  expect_readings_to_match(model)
+  expect readings_for(model, 1000.0)[5].settling_us is none
 }
 
 // With no control, a shorter sample period changes nothing but the steps.
@@ -231,23 +353,23 @@ test "what has settled stays put after the watch, and what's at rest has settled
   }
 
   model = Model {
+    spans: List.filled(3, ModelSpan {}),
     channels: [ModelChannel { nm: 1544.0, entry: 0, exit: 3, action: :stay }, changed],
-    flight_us: 0,
     cut_span: none,
     ramp_us: 0.0,
     feedforward: F64(feedforward),
     proportional: [0.0, 2.0, 6.0, 12.0][proportional],
     integral: [30.0, 6.0, 1.0, 0.0][integral],
-    delay_us: pace.delay_us,
-    sample_us: pace.sample_us,
+    delay_us: F64(pace.delay_us),
+    sample_us: F64(pace.sample_us),
     steps_per_us: 1,
   }
 
   watch_us = if is_brief { 20 } else { 3000 }
-  nodes = model.run(60_000)
+  nodes = model.run(60_000.0)
   for reading in readings_for(model, F64(watch_us), leeway_db: if is_narrow { 0.05 } else { 1.0 }) {
     if reading.fate is :lost { continue }
-    levels = nodes[reading.node].map(step => to_db(step[reading.channel]))
+    levels = nodes[reading.node].powers.map(step => to_db(step[reading.channel]))
     if reading.settling_us is none {
       expect levels[watch_us * 3 / 4..].any(level => (level - reading.after).abs() > 0.001)
     } else {
