@@ -141,3 +141,24 @@ test "trace has a column for each channel at its node, and no other" with scenar
       == CommandResult { exit_code: 2, stderr: "surge: there's no event named x\n" }
   })
 }
+
+test "a survivor that falls below its window is too dim" with scenarios {
+  with_tool(() => {
+    input = changed(`"cut": ["busy"]`, `"add": ["busy"]`)
+    result = run_command("receivers - --setting off", input: input)
+    expect result.exit_code == 1 and result.stdout.contains("TOO DIM")
+    expect result.stdout.ends_with("kept falls to 4.36 dBm at node 3 in \"drop\".\n")
+  })
+}
+
+test "an event that's too fast to follow exits with 2, and gives no verdict" with scenarios {
+  input = changed(`"cut": ["busy"]`, `"add": ["kept", "busy"]`)
+    .replace(`"max_mw": 200`, `"min_mw": 200, "max_mw": 200`)
+    .replace(`"gain_db": 50`, `"gain_db": 300`)
+  with_tool(() => {
+    expect run_command("receivers - --setting off", input: input) == CommandResult {
+      exit_code: 2,
+      stderr: "surge: event drop is too fast to follow with setting off\n",
+    }
+  })
+}

@@ -88,3 +88,16 @@ test "a pump that the fiber doesn't absorb is refused" {
   expect refusal(`"absorption_db": 50`, `"absorption_db": 0`)
     == `"amplifiers[0].pump.absorption_db": must be 0.01 to 300`
 }
+
+test "a link needs spans and channels" {
+  (list, next) = each(("spans", "channels"), ("channels", "events"))
+  (before, _) = sample.cut_text("\"{list}\"")
+  (_, some(after)) = sample.cut_text("\"{next}\"") else panic("the sample has every list")
+  expect parse("{before}\"{list}\": [], \"{next}\"{after}") fails Invalid {
+    message: "there are no {list}",
+  }
+}
+
+test "a group can't run past the longest wavelength" {
+  expect refusal(`"nm": 1545`, `"nm": 9999`) == "channel bank.3 is beyond 10000 nm"
+}

@@ -29,3 +29,11 @@ expect_text err 'no such file or folder'
 
 expect_exit 0 "$PROGRAM" --help
 expect_text out usage
+
+# A verdict that couldn't be written isn't a pass.
+if [ -w /dev/full ]; then
+  code=0
+  "$PROGRAM" chains "$example" > /dev/full 2> err || code=$?
+  [ "$code" = 3 ] || { echo "expected exit code 3 on a full disk, but got $code"; exit 1; }
+  expect_text err 'the output is incomplete'
+fi
