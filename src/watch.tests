@@ -196,7 +196,13 @@ fn expect_readings_to_match(model: Model) {
     // A power may only graze the edge of its band, so the time is held between those of two others.
     earliest_us = modeled_settling_us(model, reading.node, powers, final, 0.12) - 1.0
     latest_us = modeled_settling_us(model, reading.node, powers, final, 0.08) + 1.1
-    drift_db = to_db(coasted[reading.node][reading.channel] / final).abs()
+
+    // It also has to stay in its band after the watch, with the pumps held still or working.
+    var drift_db = to_db(coasted[reading.node][reading.channel] / final).abs()
+    for step in tails[reading.node].powers[end_steps[reading.node] / model.steps_per_us..] {
+      drift_db = max(drift_db, to_db(step[reading.channel] / final).abs())
+    }
+
     match reading.settling_us {
       some(settling_us) => expect earliest_us <= settling_us <= latest_us and drift_db < 0.12
       none => expect latest_us > 750.0 or drift_db > 0.08
@@ -309,6 +315,23 @@ test "a receiver that would drift if the pumps were held still hasn't settled" {
 
   expect_readings_to_match(model)
   expect readings_for(model, 1000.0)[5].settling_us is none
+}
+
+// The first amplifier is still draining, so the power at node 2 is only crossing its band.
+test "a receiver that leaves its band soon after the watch hasn't settled" {
+  model = Model {
+    spans: List.filled(3, ModelSpan {}),
+    channels: channels_on([(:early, :add), (:last, :stay), (:late, :cut), (:last, :add)]),
+    cut_span: none,
+    ramp_us: 0.0,
+    feedforward: 0.0,
+    proportional: 0.0,
+    integral: 0.0,
+    delay_us: 0.0,
+  }
+
+  expect_readings_to_match(model)
+  expect readings_for(model, 1000.0)[1].settling_us is none
 }
 
 // With no control, a shorter sample period changes nothing but the steps.
