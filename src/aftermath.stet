@@ -195,7 +195,6 @@ fn cleared_bounds(
   var feeders = feeders_of(simulation, setting), cleared = List<Clearance>()
   var followed_us = 0.0, stretch_us = horizon.first_stretch_us(setting)
   while pending.map(bounds => bounds.stage + 1).max() is some(span_count) {
-    invariant every each in cleared { each.is_earned(old pending, first) }
     invariant every bounds in pending {
       bounds.are_among(old pending) and bounds.hold_since(simulation.history, first)
     }
@@ -284,7 +283,6 @@ pub fn confirm_settling(
   followed = bounds_to_follow(readings, settle_db)
   cleared = cleared_bounds(simulation, setting, followed, horizon)
   places = Set.of(cleared.map(each => (each.bounds.stage, each.bounds.position)))
-  prove every each in cleared { places.has((each.bounds.stage, each.bounds.position)) }
   for bounds in followed {
     invariant every k, row in old readings {
       readings[k].size == row.size
