@@ -405,3 +405,15 @@ test "what has settled stays put after the watch, and what's at rest has settled
     }
   }
 }
+
+// The addition reaches node 2 a span's flight, 392 µs, before the cut that makes room for it.
+test "a slow controller doesn't hide the dip between two changes that arrive apart" {
+  link = Link(sample_spans(2).map(span => Span { ..span, km: 80.0 }), [
+    sample_channel("kept", 1_550_000, 1, 2),
+    Channel { ..sample_channel("old", 1_551_000, 0, 2), launch_dbm: 6.0 },
+    Channel { ..sample_channel("new", 1_551_400, 1, 2), launch_dbm: 6.0 },
+  ])
+
+  setting = Setting { ..no_control, sample_us: each(1.0, 1000.0) }
+  expect last_reading(link, Event { name: "swap", cut: [1], add: [2] }, setting).fault() == :too_dim
+}
