@@ -417,3 +417,43 @@ test "a slow controller doesn't hide the dip between two changes that arrive apa
   setting = Setting { ..no_control, sample_us: each(1.0, 1000.0) }
   expect last_reading(link, Event { name: "swap", cut: [1], add: [2] }, setting).fault() == :too_dim
 }
+
+type Flight = Int where 0 <= it <= 600
+type Period = Int where 2 <= it <= 10_000
+
+fn expect_same_extremes(first: [Reading], second: [Reading]) {
+  expect first.size == second.size
+  for i, reading in first {
+    if reading.fate is not :survives { continue }
+    expect reading.lowest.is_near(second[i].lowest, 0.005)
+    expect reading.highest.is_near(second[i].highest, 0.005)
+  }
+}
+
+fn uncontrolled(routes: [(Route, Action)], cut_span: Int?, ramp_us: F64) -> Model {
+  Model {
+    spans: List.filled(3, ModelSpan {}),
+    channels: channels_on(routes),
+    cut_span,
+    ramp_us,
+    feedforward: 0.0,
+    proportional: 0.0,
+    integral: 0.0,
+    delay_us: 0.0,
+  }
+}
+
+test "if the pumps never move, no surge depends on how seldom the controllers read" (
+  routes: [(Route, Action); 4],
+  flights_us: [Flight; 3],
+  cut_span: SpanNumber?,
+  ramp_us: ShortTime,
+  sample_us: Period,
+) {
+  var model = uncontrolled(routes, cut_span, F64(ramp_us))
+  model.spans = flights_us.map(flight_us => ModelSpan { km: F64(flight_us) / 4.897 })
+  expect_same_extremes(
+    readings_for(model, 500.0),
+    readings_for(Model { ..model, sample_us: F64(sample_us) }, 500.0),
+  )
+}
