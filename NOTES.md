@@ -28,7 +28,7 @@
 - A settling time counts from when the first change reaches the receiver's node. A receiver has settled only if it's within `settle_db` of its final power for the last quarter of the watch, would stay there if the pumps were then held still, and holds after the watch as the README says. An added receiver has to stay within `settle_db` then, but not in its window.
 - The amplifiers that feed a receiver are the one at its node, and each earlier one, as far back as each passes some light to the next after the event.
 - All of an event's changes begin together, and are linear in milliwatts. A `ramp_us` of 0 takes 1 ns. A span is cut at its start.
-- Light takes 4.897 µs for each kilometer. Its time to each node is rounded to whole samples, and a change arrives just after a controller's reading. `delay_us` is rounded up to whole samples.
+- Light takes 4.897 µs for each kilometer. Its time to each node is rounded to the nearest tick, which is the longest time that divides `sample_us` and is at most 1 µs. `delay_us` is rounded up to whole samples.
 - Below -90 dBm of input, a controller sees no gain error.
 - An integrator stops while its controller asks for `max_mw` or more and the gain is too low, or for `min_mw` or less and the gain is too high. So it's stopped for a pump that rests exactly on its limit before the event. Within a billionth of `max_mw` counts as on a limit, so that rounding doesn't decide it.
 - Wavelengths are rounded to 0.001 nm. Dark channels hold their wavelengths too.

@@ -2,7 +2,8 @@
 //
 // Light only goes downstream, so each node keeps its own clock, which is behind the one before it
 // by the time that light takes to cross the span. On those clocks a change crosses the whole chain
-// at once, and no span has to remember the light that's in flight. Time 0 is the earliest change.
+// at once, and no span has to remember the light that's in flight. Time 0 is the controllers' last
+// reading before any change.
 import ./amplifier { Coil, Flow, Sensitivity }
 import ./controller { Controller, Laser, SamplePeriod, Setting, has_light, limit_for, shortfall_db }
 import ./event { Event }
@@ -103,16 +104,34 @@ fn Stage.commissioned_pump_mw(self, inversion: F64, flow: Flow) -> F64 {
   @coil.holding_pump(inversion, flow)
 }
 
-// The time that light takes from node 0 to each node, rounded to whole samples. So every change
-// begins just after the controllers have taken a reading, which is the worst moment for them.
-fn flight_samples(spans: [Span], sample_us: SamplePeriod) -> List<F64> {
-  var samples: List<F64> = [0.0], km = 0.0
+// A tick is the longest time that divides a sample period and is at most 1 µs.
+fn ticks_per_sample(sample_us: SamplePeriod) -> Int {
+  sample_us.ceil().to_int() else panic("a sample period has a range")
+}
+
+// The time that light takes from node 0 to each node, to the nearest tick.
+fn flight_ticks(spans: [Span], sample_us: SamplePeriod) -> List<Int> {
+  tick_us = sample_us / F64(ticks_per_sample(sample_us))
+  var ticks: List<Int> = [0], km = 0.0
   for span in spans {
     km += span.km
-    samples.push((km * fiber_us_per_km / sample_us).round())
+    ticks.push((km * fiber_us_per_km / tick_us).round().to_int() else panic("spans have a range"))
   }
 
-  samples
+  ticks
+}
+
+// A run is timed to one node: the controllers read just before that node's change reaches them, so
+// it goes unanswered for longest. Another node's change may then come at any point in their period.
+// Returns the nodes that runs have to be timed to, from upstream, for each change to get its turn.
+pub fn timings(link: Link, event: Event, sample_us: SamplePeriod) -> List<Int> {
+  (flights, period) = (flight_ticks(link.spans, sample_us), ticks_per_sample(sample_us))
+  var nodes = List<Int>()
+  for node in event.origins(link.channels).sorted() {
+    if nodes.all(earlier => (flights[node] - flights[earlier]) % period != 0) { nodes.push(node) }
+  }
+
+  nodes
 }
 
 pub type Chain {
@@ -138,18 +157,29 @@ pub spec fn Chain.fits(self, lights: [Light]) -> Bool {
 
 type Change { node: Int, start_us: F64, end_us: F64 }
 
-pub fn Chain.new(link: Link, event: Event, sample_us: SamplePeriod) -> Chain {
+// Unless `timed_to` names a node, it's timed to the change that's furthest upstream.
+pub fn Chain.new(
+  link: Link,
+  event: Event,
+  sample_us: SamplePeriod,
+  timed_to: Int? = none,
+) -> Chain {
   claim result.stages.size == link.spans.size and result.carries(link.channels)
   claim every k, stage in result.stages { identical(stage.span, link.spans[k]) }
 
-  flights = flight_samples(link.spans, sample_us)
+  (flights, period) = (flight_ticks(link.spans, sample_us), ticks_per_sample(sample_us))
   origins = event.origins(link.channels)
   latest_flight = flights[origins.max() else 0]
+  timed_flight = flights[timed_to else origins.min() else 0]
+  zero_flight = latest_flight + (timed_flight - latest_flight).floor_mod(period)
+
+  // Dividing first puts a whole number of periods exactly on a reading.
+  event_times_us = flights.map(flight => F64(zero_flight - flight) / F64(period) * sample_us)
   ramp_us = max(event.ramp_us, shortest_ramp_us)
 
   var stages = List<Stage>(), changes = List<Change>()
   for node, span in link.spans {
-    start_us = (latest_flight - flights[node]) * sample_us
+    start_us = event_times_us[node]
     change = Change { node, start_us, end_us: start_us + ramp_us }
     if origins.has(node) { changes.push(change) }
 
@@ -168,8 +198,7 @@ pub fn Chain.new(link: Link, event: Event, sample_us: SamplePeriod) -> Chain {
     stages.push(Stage { span, coil: link.coils[node], ids, feeds, transmission })
   }
 
-  clock_offsets_us = flights.map(flight => (flight - latest_flight) * sample_us)
-  Chain { stages, clock_offsets_us, changes }
+  Chain { stages, clock_offsets_us: event_times_us.map(time_us => -time_us), changes }
 }
 
 fn Change.ramp(self, level: F64, is_on_before: Bool, is_on_after: Bool) -> Ramp {
@@ -188,10 +217,11 @@ pub fn Chain.first_change_us(self, node: Int) -> F64? {
 
 pub fn Chain.last_change_us(self) -> F64 { @changes.map(change => change.end_us).max() else 0.0 }
 
-// The next time at which a change ends.
+// The next time at which a change begins or ends.
 pub fn Chain.next_corner_us(self, time_us: F64) -> F64 {
   var next = F64.infinity()
   for change in @changes {
+    if change.start_us > time_us { next = min(next, change.start_us) }
     if change.end_us > time_us { next = min(next, change.end_us) }
   }
 

@@ -36,6 +36,7 @@ pub data Model {
   integral: F64,
   delay_us: F64,
   sample_us: F64 = 1.0,  // This has to be a whole number of steps.
+  timed_to: Int = 0,     // The controllers read as the light arrives that left this node at time 0.
   steps_per_us: Int = 20,
 }
 
@@ -87,9 +88,10 @@ pub fn Model.steps_in(self, time_us: F64) -> Int {
   (time_us * F64(@steps_per_us)).round().to_int() else panic("it's a short time")
 }
 
-// The time that light takes from node 0, to the nearest sample.
+// The time that light takes from node 0, to the nearest microsecond, or sample if that's shorter.
 pub fn Model.flight_us(self, node: Int) -> F64 {
-  (@spans[..node].map(span => span.km).sum() * 4.897 / @sample_us).round() * @sample_us
+  tick_us = min(@sample_us, 1.0)
+  (@spans[..node].map(span => span.km).sum() * 4.897 / tick_us).round() * tick_us
 }
 
 // What reaches the amplifier of a span, numbered from 1, if it left the node before at `sent_step`.
@@ -150,6 +152,7 @@ fn Model.run_span(self, span: Int, upstream: [List<F64>], steps: Int) -> Course 
   arrivals = List.filled_by(span, node => @steps_in(@flight_us(span) - @flight_us(node)))
   flight_steps = arrivals[span - 1]
   (sample_steps, delay_steps) = (@steps_in(@sample_us), @steps_in(@delay_us))
+  reading_step = @steps_in(@flight_us(span) - @flight_us(@timed_to))
   reach_mw = (amplifier.slew_mw_per_us else F64.infinity()) * @sample_us
   hair_mw = amplifier.max_mw * 1e-9
 
@@ -160,7 +163,7 @@ fn Model.run_span(self, span: Int, upstream: [List<F64>], steps: Int) -> Course 
   for step in 0..steps {
     inputs = @inputs(span, max(step - flight_steps, 0), upstream)
     course.powers.push(@outputs(amplifier, inputs, excited))
-    if step % sample_steps == 0 {
+    if (step - reading_step) % sample_steps == 0 {
       error = if inputs.sum() < 1e-9 {
         0.0
       } else {

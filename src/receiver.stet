@@ -37,6 +37,20 @@ pub spec fn Reading.is_safe(self) -> Bool {
   @window.min_dbm <= @lowest and @highest <= @window.max_dbm and @settling_us is not none
 }
 
+// Takes in another run's reading of the same receiver.
+pub fn Reading.worst_with(self, other: Reading) -> Reading {
+  claim if identical(other.window, @window) { result.is_safe() == (@is_safe() and other.is_safe()) }
+
+  Reading {
+    ..self,
+    lowest: min(@lowest, other.lowest),
+    highest: max(@highest, other.highest),
+    settling_us: later(@settling_us, other.settling_us),
+  }
+}
+
+fn later(first_us: F64?, second_us: F64?) -> F64? { max(try first_us, try second_us) }
+
 // The tests are written so that a NaN is a fault.
 pub fn Reading.fault(self) -> Fault? {
   claim (result is none) == (@fate != :survives or @is_safe())

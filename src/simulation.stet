@@ -1,7 +1,7 @@
 // Steps every amplifier's inversion and controller through one event.
 //
 // It uses Heun's method, and shortens a step until its error is small, so no link file has to
-// choose one. Steps end at each reading of the controllers and at the end of each change, where
+// choose one. Steps end at each reading of the controllers and at both ends of each change, where
 // rates jump.
 import ./chain { Chain, Light, State }
 import ./controller { Controller, SamplePeriod, Setting }
@@ -39,12 +39,18 @@ pub type Simulation {
   claim @chain.fits(@state.lights) and @chain.fits(@destination.lights)
 
 // It runs until `watch_us` after the last change has arrived.
-pub fn Simulation.new(link: Link, event: Event, setting: Setting, watch_us: F64) -> Simulation {
+pub fn Simulation.new(
+  link: Link,
+  event: Event,
+  setting: Setting,
+  watch_us: F64,
+  timed_to: Int? = none,
+) -> Simulation {
   claim result.chain.stages.size == link.spans.size and result.chain.carries(link.channels)
   claim every k, stage in result.chain.stages { identical(stage.span, link.spans[k]) }
   claim result.history.is_empty()
 
-  chain = Chain(link, event, setting.sample_us)
+  chain = Chain(link, event, setting.sample_us, timed_to)
   before = chain.before()
   controllers = chain.controllers(setting, before)
   Simulation {

@@ -1,6 +1,6 @@
 // Runs one event, and records what each channel does at each node on its route.
 import ./aftermath { Horizon, confirm_settling }
-import ./chain { Chain, Light }
+import ./chain { Chain, Light, timings }
 import ./controller { Setting }
 import ./link { Channel }
 import ./receiver { Reading }
@@ -257,7 +257,30 @@ proof fn rows_are_complete(
   }
 }
 
-// Returns the readings in order of node. `event` is a position in the study's list.
+// Runs the event with one timing of the controllers' readings.
+fn watch_once(
+  study: Study,
+  event: Size,
+  setting: Setting,
+  timed_to: Int?,
+  horizon: Horizon,
+) -> List<Reading> {
+  claim if succeeds { are_complete(result, event, study.link.channels) }
+  claim if succeeds {
+    every reading in result { reading.event == event and is_labeled(reading, study) }
+  }
+
+  var simulation = Simulation(study.link, study.events[event], setting, study.watch_us, timed_to)
+  spec chain = simulation.chain
+  var rows = measure(study, event, edit simulation)
+  _ = confirm_settling(edit rows, simulation, setting, study.settle_db, horizon)
+  readings = joined(rows)
+  proof rows_are_complete(rows, readings, chain, study, event)
+  readings
+}
+
+// Returns each receiver's worst over the event's timings, in order of node. `event` is a position
+// in the study's list.
 pub fn watch(
   study: Study,
   event: Size,
@@ -269,11 +292,20 @@ pub fn watch(
     every reading in result { reading.event == event and is_labeled(reading, study) }
   }
 
-  var simulation = Simulation(study.link, study.events[event], setting, study.watch_us)
-  spec chain = simulation.chain
-  var rows = measure(study, event, edit simulation)
-  _ = confirm_settling(edit rows, simulation, setting, study.settle_db, horizon)
-  readings = joined(rows)
-  proof rows_are_complete(rows, readings, chain, study, event)
+  nodes = timings(study.link, study.events[event], setting.sample_us)
+  var readings = watch_once(study, event, setting, nodes.first(), horizon)
+  for turn in 1..nodes.size {
+    others = watch_once(study, event, setting, nodes[turn], horizon)
+    take_in(edit readings, others, nodes[turn])
+  }
+
   readings
+}
+
+// A run counts only beyond the node that it's timed to, so that a chain is judged the same whatever
+// comes after it.
+fn take_in(edit readings: [Reading], others: [Reading], timed_to: Int) {
+  for i, edit reading in readings {
+    if reading.node > timed_to { reading = reading.worst_with(others[i]) }
+  }
 }

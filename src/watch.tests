@@ -120,7 +120,7 @@ fn amplifier_for(model: ModelAmplifier) -> Amplifier {
 }
 
 // Each window reaches `leeway_db` either way from its channel's launch power.
-fn readings_for(model: Model, watch_us: F64, leeway_db: F64 = 40.0) -> List<Reading> {
+fn study_for(model: Model, watch_us: F64, leeway_db: F64 = 40.0) -> Study {
   spans = model.spans.map(span => {
     amplifier = amplifier_for(span.amplifier)
     Span { km: span.km, loss_db: span.loss_db, gain_db: span.gain_db, amplifier }
@@ -146,7 +146,18 @@ fn readings_for(model: Model, watch_us: F64, leeway_db: F64 = 40.0) -> List<Read
     delay_us: model.delay_us,
   }
 
-  watch(sample_study(Link(spans, channels), [event], watch_us), 0, setting)
+  Study { ..sample_study(Link(spans, channels), [event], watch_us), settings: [setting] }
+}
+
+fn readings_for(model: Model, watch_us: F64, leeway_db: F64 = 40.0) -> List<Reading> {
+  study = study_for(model, watch_us, leeway_db)
+  watch(study, 0, study.settings[0])
+}
+
+// The readings of just the run that's timed as the model is.
+fn timed_readings_for(model: Model, watch_us: F64) -> List<Reading> {
+  study = study_for(model, watch_us)
+  watch_once(study, 0, study.settings[0], model.timed_to, Horizon {})
 }
 
 fn origins_of(model: Model) -> List<Int> {
@@ -176,7 +187,7 @@ fn expect_readings_to_match(model: Model) {
 
   coasted =
     model.coast(List.filled_by(model.spans.size, k => nodes[k + 1].pumps[end_steps[k + 1] - 1]))
-  readings = readings_for(model, 1000.0)
+  readings = timed_readings_for(model, 1000.0)
   expect readings.size == model.channels.sum(each => each.exit - each.entry)
   for reading in readings {
     powers =
@@ -270,6 +281,7 @@ table Timing | sample_us: F64 | delay_us: F64 | feedforward: F64 | proportional:
   rare     | 20.0 | 0.0 | 1.5 | 5.0  | 100.0
 }
 
+type Origin = Int where 0 <= it <= 2
 type Distance = Int where 0 <= it <= 8
 type Offset = Int where -2 <= it <= 2
 
@@ -277,6 +289,7 @@ test "on unlike spans, with pumps at their limits, every reading matches the pla
   spans: [(Kind, Distance, Offset, Offset); 3],
   routes: [(Route, Action); 4],
   timing: Timing,
+  timed_to: Origin,
   cut_span: SpanNumber?,
   ramp_us: ShortTime,
 ) {
@@ -296,6 +309,7 @@ test "on unlike spans, with pumps at their limits, every reading matches the pla
     integral: timing.integral,
     delay_us: timing.delay_us,
     sample_us: timing.sample_us,
+    timed_to,
   })
 }
 
@@ -456,4 +470,31 @@ test "if the pumps never move, no surge depends on how seldom the controllers re
     readings_for(model, 500.0),
     readings_for(Model { ..model, sample_us: F64(sample_us) }, 500.0),
   )
+}
+
+test "a reading is the worst of the runs that are timed to each change upstream of it" (
+  routes: [(Route, Action); 4],
+  distances: [Distance; 3],
+  timing: Timing,
+) {
+  set_time_limit(120s)
+  model = Model {
+    ..uncontrolled([(:whole, :cut)] + routes, none, 0.0),
+    spans: distances.map(km => ModelSpan { km: F64(km + 1) }),
+    feedforward: timing.feedforward,
+    proportional: timing.proportional,
+    integral: timing.integral,
+    delay_us: timing.delay_us,
+    sample_us: timing.sample_us,
+  }
+
+  runs = List.filled_by(3, timed_to => timed_readings_for(Model { ..model, timed_to }, 500.0))
+  for i, reading in readings_for(model, 500.0) {
+    if reading.fate is not :survives { continue }
+    upstream = origins_of(model).filter(node => node < reading.node).map(node => runs[node][i])
+    expect upstream.map(each => each.lowest).min() == reading.lowest
+    expect upstream.map(each => each.highest).max() == reading.highest
+    expect upstream.map(each => each.settling_us else F64.infinity()).max()
+      == (reading.settling_us else F64.infinity())
+  }
 }
