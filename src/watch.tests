@@ -498,3 +498,15 @@ test "a reading is the worst of the runs that are timed to each change upstream 
       == (reading.settling_us else F64.infinity())
   }
 }
+
+// The added light gets through only while the cut is under way.
+test "a pulse that's over within one step still dims a survivor" {
+  link = Link(sample_spans(2), [
+    sample_channel("kept", 1_550_000, 1, 2),
+    Channel { ..sample_channel("pulse", 1_551_000, 0, 2), launch_dbm: 20.0 },
+  ])
+
+  event = Event { name: "e", add: [1], cut_spans: [1], ramp_us: 1.0 }
+  setting = Setting { ..no_control, sample_us: each(0.05, 1.0) }
+  expect last_reading(link, event, setting, watch_us: 5.0).undershoot_db().is_near(0.072, 0.003)
+}
