@@ -510,3 +510,24 @@ test "a pulse that's over within one step still dims a survivor" {
   setting = Setting { ..no_control, sample_us: each(0.05, 1.0) }
   expect last_reading(link, event, setting, watch_us: 5.0).undershoot_db().is_near(0.072, 0.003)
 }
+
+type Tenths = Int where 0 <= it <= 20
+
+// With no control, a shorter sample period changes nothing but the steps.
+test "no surge depends on the step, whatever is cut and added in a brief ramp" (
+  routes: [(Route, Action); 2],
+  ramp: Tenths,
+) {
+  set_time_limit(120s)
+  var model = uncontrolled([(:last, :stay), (:whole, :add)] + routes, none, F64(ramp) / 10.0)
+  model.channels[1].launch_mw = 100.0
+  var study = study_for(model, 1.0, leeway_db: 1.0)
+  brief = Horizon { time_us: 1.0, rounds: 0.0 }
+  for cuts in 0..8 {
+    study.events[0].cut_spans = [1, 2, 3].filter(span => (cuts >> (span - 1)) % 2 == 1)
+    expect_same_extremes(
+      watch(study, 0, no_control, brief),
+      watch(study, 0, Setting { ..no_control, sample_us: 0.01 }, brief),
+    )
+  }
+}
