@@ -139,6 +139,7 @@ pub type Chain {
   // for each node, the time since the event at its time 0
   pub readonly clock_offsets_us: List<F64>,
   changes: List<Change>,
+  corners_us: List<F64>,  // in rising order
 }
   claim every k, stage in @stages {
     stage.continues(if k == 0 { [] } else { @stages[k - 1].ids })
@@ -198,7 +199,16 @@ pub fn Chain.new(
     stages.push(Stage { span, coil: link.coils[node], ids, feeds, transmission })
   }
 
-  Chain { stages, clock_offsets_us: event_times_us.map(time_us => -time_us), changes }
+  corners_us = changes.flat_map(change => change.corners_us(event)).sorted()
+  Chain { stages, clock_offsets_us: event_times_us.map(time_us => -time_us), changes, corners_us }
+}
+
+// Steps end where a change begins and ends. But light that's added while n spans on its way are cut
+// is dark at both ends, and peaks 1 / (n + 1) of the way through. So they end in between too.
+fn Change.corners_us(self, event: Event) -> List<F64> {
+  pieces = if event.add.is_empty() { 1 } else { event.cut_spans.size + 1 }
+  piece_us = (@end_us - @start_us) / F64(pieces)
+  List.filled_by(pieces, piece => @start_us + F64(piece) * piece_us) + [@end_us]
 }
 
 fn Change.ramp(self, level: F64, is_on_before: Bool, is_on_after: Bool) -> Ramp {
@@ -217,15 +227,10 @@ pub fn Chain.first_change_us(self, node: Int) -> F64? {
 
 pub fn Chain.last_change_us(self) -> F64 { @changes.map(change => change.end_us).max() else 0.0 }
 
-// The next time at which a change begins or ends.
+// The next time that no step may cross.
 pub fn Chain.next_corner_us(self, time_us: F64) -> F64 {
-  var next = F64.infinity()
-  for change in @changes {
-    if change.start_us > time_us { next = min(next, change.start_us) }
-    if change.end_us > time_us { next = min(next, change.end_us) }
-  }
-
-  next
+  @corners_us.get(@corners_us.partition_point(corner_us => corner_us <= time_us))
+    else F64.infinity()
 }
 
 // Passes the light down the chain. `inversion_of` is given each stage's position and its inputs.
