@@ -531,3 +531,15 @@ test "no surge depends on the step, whatever is cut and added in a brief ramp" (
     )
   }
 }
+
+// At node 1 it has just the 0 dBm that it was launched with, and the cut is further on.
+test "a survivor that rests on the bottom edge of its window isn't too dim" {
+  channels = [sample_channel("kept", 1_550_000, 0, 2), sample_channel("cut", 1_551_000, 1, 2)]
+  link = Link(
+    sample_spans(2),
+    channels.map(each => Channel { ..each, window: Window { min_dbm: 0.0, max_dbm: 5.0 } }),
+  )
+
+  expect watch(sample_study(link, [Event { name: "e", cut: [1] }]), 0, no_control)[0].fault()
+    is none
+}
