@@ -543,3 +543,24 @@ test "a survivor that rests on the bottom edge of its window isn't too dim" {
   expect watch(sample_study(link, [Event { name: "e", cut: [1] }]), 0, no_control)[0].fault()
     is none
 }
+
+type Hundredths = Int where -300 <= it <= 300
+
+// Each amplifier holds a lone channel's gain exactly, so its power is just a sum of decibels.
+test "a power is in a window that just touches it, and outside one that misses by a millionth" (
+  launch: Hundredths,
+  excesses: [Hundredths; 3],
+  has_feedback: Bool,
+) {
+  var spans = sample_spans(4)
+  for k, excess in excesses { spans[k].gain_db += F64(excess) / 100.0 }
+  kept = Channel { ..sample_channel("kept", 1_550_000, 0, 3), launch_dbm: F64(launch) / 100.0 }
+  setting = if has_feedback { feedback } else { no_control }
+  for miss_db in [-1e-6, 0.0, 1e-6] {
+    edge_dbm = F64(launch + excesses.sum()) / 100.0 + miss_db
+    window = Window { min_dbm: edge_dbm, max_dbm: edge_dbm }
+    link = Link(spans, [Channel { ..kept, window }, sample_channel("cut", 1_551_000, 3, 4)])
+    fault = last_reading(link, Event { name: "e", cut: [1] }, setting, watch_us: 100.0).fault()
+    expect (fault is none) == (miss_db == 0.0)
+  }
+}
