@@ -23,7 +23,7 @@
 - Before an event, every amplifier has its target gain, or the nearest that its pump allows, whatever the setting. One with no light is ready to give that gain to an even mix of its channels.
 - The channels that an event adds are dark before it. All others are lit, unless they're marked `dark`.
 - A survivor is lit both before and after the event. Added, lost and dark receivers are shown but not judged, so a chain with no survivors passes.
-- A window applies to the power that leaves the amplifier at the receiver's node. Its edges are inside it. It applies before the event too, and to the power at which the receiver would finally rest.
+- A window applies to the power that leaves the amplifier at the receiver's node. Its edges are inside it, and powers are rounded to a billionth of a dB first. It applies before the event too, and to the power at which the receiver would finally rest.
 - Overshoot and undershoot are measured from the power before the event. An added channel's overshoot is measured from its final power.
 - A settling time counts from when the first change reaches the receiver's node. A receiver has settled only if it's within `settle_db` of its final power for the last quarter of the watch, would stay there if the pumps were then held still, and holds after the watch as the README says. An added receiver has to stay within `settle_db` then, but not in its window.
 - The amplifiers that feed a receiver are the one at its node, and each earlier one, as far back as each passes some light to the next after the event.

@@ -19,5 +19,9 @@ pub fn from_db(db: F64) -> F64 { (10.0).pow(db / 10.0) }
 // Also converts milliwatts to dBm.
 pub fn to_db(ratio: F64) -> F64 { 10.0 * ratio.log10() }
 
+// Converts milliwatts to dBm, to the nearest `rounding_db`. So a power that should be exactly on
+// the edge of a window is, whatever its last digits.
+pub fn to_dbm(power_mw: F64) -> F64 { to_db(power_mw).round_to(9) }
+
 expect from_db(20.0).is_near(100.0, 1e-12)
 expect to_db(0.5).is_near(-3.0103, 1e-4)

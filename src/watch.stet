@@ -6,7 +6,7 @@ import ./link { Channel }
 import ./receiver { Reading }
 import ./simulation { Simulation }
 import ./study { Study }
-import ./units { from_db, to_db }
+import ./units { from_db, to_dbm }
 
 // A receiver has settled only if it's still for this much of the watch, at its end. Otherwise one
 // that's ringing could be caught as it passes through its final power.
@@ -182,7 +182,10 @@ fn measure(study: Study, event: Size, edit simulation: Simulation) -> List<List<
     simulation.is_finished() and every k, row in result {
       every i, reading in row {
         any meter: Meter {
-          identical((reading.lowest, reading.highest), (to_db(meter.lowest), to_db(meter.highest)))
+          identical(
+            (reading.lowest, reading.highest),
+            (to_dbm(meter.lowest), to_dbm(meter.highest)),
+          )
             and meter.has_seen(ends(old simulation), k, i)
             and meter.has_seen(simulation.history, k, i)
         }
@@ -206,10 +209,10 @@ fn measure(study: Study, event: Size, edit simulation: Simulation) -> List<List<
         exit: channel.exit,
         window: channel.window,
         fate: study.events[event].fate(ids[i], channel, node),
-        before: to_db(before[k].powers[i]),
-        lowest: to_db(meters[k][i].lowest),
-        highest: to_db(meters[k][i].highest),
-        after: to_db(simulation.destination.lights[k].powers[i]),
+        before: to_dbm(before[k].powers[i]),
+        lowest: to_dbm(meters[k][i].lowest),
+        highest: to_dbm(meters[k][i].highest),
+        after: to_dbm(simulation.destination.lights[k].powers[i]),
         settling_us: meters[k][i].settling_us(first_change_us, deadline_us),
       }
     })

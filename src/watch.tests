@@ -5,6 +5,7 @@ import ./model { Action, Model, ModelAmplifier, ModelChannel, ModelSpan }
 import ./samples {
   feedback, no_control, sample_channel, sample_link, sample_spans, sample_study, three_cut,
 }
+import ./units { to_db }
 
 // The reading of the first channel at the link's last node.
 fn last_reading(link: Link, event: Event, setting: Setting, watch_us: F64 = 3000.0) -> Reading {
