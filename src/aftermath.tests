@@ -15,6 +15,11 @@ fn pair_link(spans: [Span], faint_dbm: F64) -> Link {
   ])
 }
 
+const line_curve: List<CurvePoint> = [
+  CurvePoint { nm: 1550.0, absorption_db: 37.2, gain_db: 54.0, filter_db: 3.0 },
+  CurvePoint { nm: 1555.0, absorption_db: 32.4, gain_db: 51.6, filter_db: 3.05 },
+]
+
 const faint_cut = Event { name: "cut", cut: [1] }
 const faint_added = Event { name: "added", add: [1] }
 
@@ -87,10 +92,7 @@ test "a swing that pauses before it grows isn't cleared early" {
       slew_mw_per_us: 0.0026,
     }
 
-    span.amplifier.curve = [
-      CurvePoint { nm: 1550.0, absorption_db: 37.2, gain_db: 54.0, filter_db: 3.0 },
-      CurvePoint { nm: 1555.0, absorption_db: 32.4, gain_db: 51.6, filter_db: 3.05 },
-    ]
+    span.amplifier.curve = line_curve
   }
 
   local = Channel { ..sample_channel("local", 1_550_400, 2, 4), launch_dbm: 7.0 }
@@ -227,4 +229,38 @@ test "any mixture of extremes is judged rightly, with the limit that users get" 
   study = extreme_study(extremes, temper.setting(), is_added)
   strays = strays_of(study)
   if strays.reached_limit { expect misjudged(study, strays).is_empty() }
+}
+
+// Each pump's least power is just more than the light needs. So after the first few spans, every
+// amplifier rests both on that limit and all but on its target.
+fn idling_study(launch_dbm: F64, faint_dbm: F64, setting: Setting, settle_db: F64) -> Study {
+  var spans = sample_spans(30)
+  for edit span in spans {
+    span.amplifier.pump = Pump { absorption_db: 54.0, min_mw: 8.0, max_mw: 250.0 }
+    span.amplifier.curve = line_curve
+  }
+
+  window = Window { min_dbm: 0.0, max_dbm: 4.2 }
+  link = Link(spans, [
+    Channel { ..sample_channel("kept", 1_550_000, 0, 30), launch_dbm, window },
+    Channel { ..sample_channel("faint", 1_550_400, 0, 30), launch_dbm: faint_dbm },
+  ])
+
+  events: List<Event> = [Event { ..faint_cut, ramp_us: 3000.0 }]
+  Study { link, events, settings: [setting], watch_us: 1000.0, settle_db }
+}
+
+const twitchy = Setting {
+  name: "twitchy",
+  proportional_mw_per_db: 12.0,
+  integral_mw_per_db_ms: 1.1,
+  sample_us: 100.0,
+  delay_us: 100.0,
+}
+
+// Its swing pauses after 12 ms, and takes the survivor out of its window after 100 ms.
+test "an unstable controller doesn't pass because its pumps would rest on their limit" {
+  study = idling_study(2.08, -17.0, twitchy, 2.0)
+  expect watch(Study { ..study, watch_us: 200_000.0 }, 0, twitchy)[58].fault() == :too_bright
+  expect watch(study, 0, twitchy)[58].fault() == :unsettled
 }
