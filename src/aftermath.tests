@@ -264,3 +264,25 @@ test "an unstable controller doesn't pass because its pumps would rest on their 
   expect watch(Study { ..study, watch_us: 200_000.0 }, 0, twitchy)[58].fault() == :too_bright
   expect watch(study, 0, twitchy)[58].fault() == :unsettled
 }
+
+type Level = Int where 0 <= it <= 10
+
+test "on a long chain of pumps at their limit, whatever strays is unsettled, for any band" (
+  launch: Level,
+  faint: Level,
+  proportional: Level,
+  integral: Level,
+) {
+  set_time_limit(120s)
+  setting = Setting {
+    ..twitchy,
+    proportional_mw_per_db: 2.0 * F64(proportional),
+    integral_mw_per_db_ms: F64(integral) / 4.0,
+  }
+
+  study = idling_study(2.0 + F64(launch) / 50.0, F64(faint) - 25.0, setting, 0.1)
+  strays = strays_of(study)
+  for settle_db in [0.01, 0.03, 0.1, 0.3, 1.0, 3.0] {
+    expect misjudged(Study { ..study, settle_db }, strays).is_empty()
+  }
+}
