@@ -160,8 +160,7 @@ pub fn Coil.resting_inversion(self, inputs: [F64], pump_at: fn(F64) -> F64) -> F
 
 // How a lit amplifier that's at rest answers small changes.
 pub data Sensitivity {
-  pump_mw: F64,           // the power that holds it there
-  time_constant_us: F64,  // how soon it recovers, with that pump
+  time_constant_us: F64,  // how soon it recovers, with its pump held still
   db_per_pump_mw: F64,    // how far 1 mW more would move its total gain in the end
   db_per_inversion: F64,  // how steeply the gain rises, for the channel where that's steepest
 }
@@ -174,7 +173,6 @@ pub fn Coil.sensitivity(self, inversion: F64, inputs: [F64]) -> Sensitivity {
   inversion_per_mw = @pump_yield(inversion) * time_constant_us
   steepest = @channels.map(channel => channel.slope).max() else panic("it's lit")
   Sensitivity {
-    pump_mw,
     time_constant_us,
     db_per_pump_mw: to_db(flow.output_mw / nudged.output_mw) / nudge * inversion_per_mw,
     db_per_inversion: to_db(steepest.exp()),

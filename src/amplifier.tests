@@ -58,7 +58,7 @@ test "an amplifier's sensitivity says what a little more pump does" {
   first_rate = coil.rate(rest, 60.001, coil.flow(rest, inputs))
 
   sensitivity = coil.sensitivity(rest, inputs)
-  expect sensitivity.pump_mw.is_near(60.0, 1e-6)
+  expect coil.holding_pump(rest, coil.flow(rest, inputs)).is_near(60.0, 1e-6)
   expect (sensitivity.db_per_pump_mw * 0.001 / rise_db).is_near(1.0, 1e-3)
   expect (sensitivity.time_constant_us * first_rate / (raised - rest)).is_near(1.0, 1e-3)
   expect sensitivity.db_per_inversion.is_near(90.0, 1e-9)

@@ -191,9 +191,7 @@ pub fn Controller.eventual_pump_mw(self, flow: Flow) -> F64 {
 }
 
 // Whether a small swing would die away, for an amplifier that rests with this flow. There's no
-// feedback in the dark, or while the pump is held at a limit.
+// feedback in the dark. A pump that rests on a limit isn't let off, since a swing can lift it.
 pub fn Controller.is_stable_at(self, flow: Flow, amplifier: Sensitivity) -> Bool {
-  limits = [@laser.limits.min_mw, @laser.limits.max_mw]
-  is_held = limits.any(limit => amplifier.pump_mw.is_near(limit, 1e-6))
-  is_held or not has_light(flow) or @setting.is_stable_on(amplifier)
+  not has_light(flow) or @setting.is_stable_on(amplifier)
 }

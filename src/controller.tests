@@ -92,12 +92,7 @@ test "a setting is called stable just if a small swing dies away" {
     delay_us: each(0.0, 20.0),
   }
 
-  amplifier = Sensitivity {
-    pump_mw: 100.0,
-    time_constant_us: 50.0,
-    db_per_pump_mw: 0.1,
-    db_per_inversion: 90.0,
-  }
+  amplifier = Sensitivity { time_constant_us: 50.0, db_per_pump_mw: 0.1, db_per_inversion: 90.0 }
 
   kept = (-setting.sample_us / 50.0).exp()
   var controller = resting(setting), excess_db = 0.001, last_swing_db = 0.0
@@ -110,16 +105,11 @@ test "a setting is called stable just if a small swing dies away" {
   expect setting.is_stable_on(amplifier) == (last_swing_db < 0.001)
 }
 
-test "a controller can't ring in the dark, or with its pump at a limit" {
-  controller = resting(Setting { name: "wild", proportional_mw_per_db: 20.0, sample_us: 1000.0 })
-  pump_mw = each(10.0, 100.0, 200.0)
-  amplifier = Sensitivity {
-    pump_mw,
-    time_constant_us: 50.0,
-    db_per_pump_mw: 0.1,
-    db_per_inversion: 90.0,
-  }
+test "a controller can't ring in the dark, but can with its pump at a limit" {
+  wild = Setting { name: "wild", proportional_mw_per_db: 20.0, sample_us: 1000.0 }
+  controller = Controller(wild, 20.0, Laser(pump, each(10.0, 100.0, 200.0)), 1.0)
+  amplifier = Sensitivity { time_constant_us: 50.0, db_per_pump_mw: 0.1, db_per_inversion: 90.0 }
 
-  expect controller.is_stable_at(reading(1.0, 19.0), amplifier) == (pump_mw != 100.0)
+  expect not controller.is_stable_at(reading(1.0, 19.0), amplifier)
   expect controller.is_stable_at(reading(1e-10, 19.0), amplifier)
 }
