@@ -286,3 +286,9 @@ test "on a long chain of pumps at their limit, whatever strays is unsettled, for
     expect misjudged(Study { ..study, settle_db }, strays).is_empty()
   }
 }
+
+// At node 22 it strays by 0.04 dB, about 50 ms after the watch.
+test "longer steps after the watch don't hide an unstable chain's swing" {
+  setting = Setting { ..twitchy, integral_mw_per_db_ms: 2.5 }
+  expect watch(idling_study(2.18, -24.0, setting, 0.03), 0, setting)[42].fault() == :unsettled
+}
