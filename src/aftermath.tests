@@ -292,3 +292,24 @@ test "longer steps after the watch don't hide an unstable chain's swing" {
   setting = Setting { ..twitchy, integral_mw_per_db_ms: 2.5 }
   expect watch(idling_study(2.18, -24.0, setting, 0.03), 0, setting)[42].fault() == :unsettled
 }
+
+test "stable or not, all down a chain, what a longer watch would fail does not pass" {
+  set_time_limit(120s)
+  setting = Setting {
+    ..twitchy,
+    proportional_mw_per_db: each(4.0, 12.0),
+    integral_mw_per_db_ms: each(2.5, 20.0),
+  }
+
+  study = idling_study(each(2.08, 2.18), -24.0, setting, 10.0)
+  brief = Horizon { time_us: 1.0, rounds: 0.0 }
+  seen = watch(Study { ..study, watch_us: 100_000.0 }, 0, setting, brief)
+  for node in [10, 16, 22, 28] {
+    reading = seen[2 * (node - 1)]
+    if reading.highest - reading.after < 1e-4 { continue }
+    var channels = copy study.link.channels
+    channels[0].window.max_dbm = reading.after + 0.97 * (reading.highest - reading.after)
+    unseen = watch(Study { ..study, link: Link(study.link.spans, channels) }, 0, setting)
+    expect unseen[2 * (node - 1)].fault() is not none
+  }
+}
