@@ -5,7 +5,7 @@
 - **Can a chain pass when a shorter one fails?** Yes, since a shorter chain has receivers where the longer one has none. The longest that passes is the answer, and the shorter ones that fail are named beside it.
 - **Does a receiver that never settles pass?** The spec only says "only if" it stays in its window. Here it fails, since nobody knows what it does after the run ends.
 - **Has a survivor settled if it rests outside its window?** It has to "stay" in its window after the watch, but this one was never going to be there. Here it's TOO BRIGHT or TOO DIM, and keeps its settling time if it stays within `settle_db`, so that the README's example keeps its answers.
-- **Does an unstable controller pass if it never strays?** Here it does, if its swing is steady and small at the README's limit. So upstream of every change, where only rounding disturbs it, it may pass or not. An event on the first span tries it properly.
+- **Does an unstable controller pass if it never strays?** Here it does, if its swing is steady at the README's limit, and never grew to more than half its room. So upstream of every change, where only rounding disturbs it, it may pass or not. An event on the first span tries it properly.
 - **Do the events follow one another?** Here they don't. Each starts from a link at rest.
 - **When are two wavelengths the same?** Here, when they're less than 0.01 nm apart, so that 1550.12 and 1550.116 aren't taken for two channels.
 

@@ -21,6 +21,10 @@ const steady_growth = 1.01  // A swing that grows by no more than this in a stre
 // be within this share of a power's room.
 const early_share = 0.1
 
+// Behind an unstable loop, a swing that grows can be chaotic: the least change to the steps moves
+// its peak by a quarter. So it has to have been within this share of a power's room.
+const hunting_share = 0.5
+
 // How long a power is followed before it's given up on. Both have to have passed.
 pub data Horizon { time_us: F64 = 200_000.0, rounds: F64 = 1000.0 }
 
@@ -96,6 +100,11 @@ type Feeders {
   // power that they pass on was further than this from its final power.
   swing_db: F64 = 0.0,
   previous_swing_db: F64 = 0.0,
+  grown_swing_db: F64 = 0.0,  // the most that it has grown to, from one stretch to the next
+}
+
+fn Feeders.are_steady(self) -> Bool {
+  @swing_db <= @previous_swing_db * steady_growth + rounding_db
 }
 
 fn Feeders.are_at(self, horizon: Horizon, followed_us: F64) -> Bool {
@@ -104,7 +113,8 @@ fn Feeders.are_at(self, horizon: Horizon, followed_us: F64) -> Bool {
 
 // Whether a power that has kept its bounds so far, and has this much room, can be trusted to go on.
 fn Feeders.clear(self, room_db: F64, horizon: Horizon, followed_us: F64) -> Bool {
-  if not (@swing_db <= @previous_swing_db * steady_growth + rounding_db) { return false }
+  if not @are_steady() { return false }
+  if not @are_stable and @grown_swing_db > room_db * hunting_share { return false }
 
   // By now, an unstable controller whose swing is steady is just hunting in a narrow range.
   if @are_at(horizon, followed_us) { return @swing_db <= room_db }
@@ -203,6 +213,12 @@ fn cleared_bounds(
 
     // What can't be followed can't be cleared.
     run_stretch(edit simulation, edit feeders, edit pending) catch TooFast(_) { return cleared }
+    for edit each in feeders {
+      if followed_us > 0.0 and not each.are_steady() {
+        each.grown_swing_db = max(each.grown_swing_db, each.swing_db)
+      }
+    }
+
     followed_us += stretch_us
     stretch_us = followed_us
 
