@@ -99,3 +99,20 @@ test "a pump that rests on a limit leaves it as soon as its gain crosses the tar
     expect controller.laser.power_mw.is_near(limit_mw - excess_db, 1e-9)
   }
 }
+
+// How far from its predicted power a survivor ends, when the strong channel beside it is cut.
+fn prediction_error_db(launch_dbm: F64, ramp_us: F64, setting: Setting) -> F64 {
+  var spans = sample_spans(2)
+  for edit span in spans { span.amplifier.lifetime_ms = 0.2 }  // so that it soon rests
+  link = Link(spans, [
+    Channel { ..sample_channel("kept", 1_550_000, 0, 2), launch_dbm },
+    Channel { ..sample_channel("strong", 1_551_000, 0, 2), launch_dbm: 10.0 },
+  ])
+
+  simulation = finished(link, Event { name: "e", cut: [1], ramp_us }, setting, 5000.0)
+  (simulation.survivor_dbm(2) - to_db(simulation.destination.lights[1].powers[0])).abs()
+}
+
+test "a survivor that's too faint for its controllers ends where it was predicted to" {
+  expect prediction_error_db(-75.0, 1000.0, feedback) < 0.001
+}
