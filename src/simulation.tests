@@ -116,3 +116,16 @@ fn prediction_error_db(launch_dbm: F64, ramp_us: F64, setting: Setting) -> F64 {
 test "a survivor that's too faint for its controllers ends where it was predicted to" {
   expect prediction_error_db(-75.0, 1000.0, feedback) < 0.001
 }
+
+type Tenth = Int where 0 <= it <= 10
+
+test "a run ends where it was predicted to, for a survivor of any power" (
+  power: Tenth,
+  ramp: Tenth,
+  feedforward: Tenth,
+  has_integral: Bool,
+) {
+  var setting = Setting { ..feedback, feedforward: F64(feedforward) / 4.0 }
+  if not has_integral { setting.integral_mw_per_db_ms = 0.0 }
+  expect prediction_error_db(F64(power) * 10.0 - 95.0, F64(ramp) * 100.0, setting) < 0.001
+}
