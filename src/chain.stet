@@ -307,7 +307,8 @@ pub fn Chain.controllers(self, setting: Setting, before: State) -> List<Controll
   })
 }
 
-// The state in which these controllers would end, if they're stable. They mustn't have run yet.
+// The state in which these controllers would end, if they're stable, and if no integrator that ends
+// in the dark moves any more.
 pub fn Chain.after(self, controllers: [Controller]) -> State {
   @at_rest(F64.infinity(), (k, inputs) => {
     coil = @stages[k].coil

@@ -180,7 +180,7 @@ pub fn Controller.sample(edit self, flow: Flow) {
   }
 }
 
-// The pump power that a new controller would end at, if this reading never changed.
+// The pump power that it would end at, if this reading never changed.
 pub fn Controller.eventual_pump_mw(self, flow: Flow) -> F64 {
   shortfall = shortfall_db(@target_db, flow)
   if @setting.integral_mw_per_db_ms > 0.0 and has_light(flow) {
@@ -188,6 +188,12 @@ pub fn Controller.eventual_pump_mw(self, flow: Flow) -> F64 {
   } else {
     within_limits(@laser.limits, @command_mw(flow.input_mw, shortfall))
   }
+}
+
+// Whether, with this flow, some light is amplified by a pump that depends on the past. In the dark,
+// an integrator keeps whatever it has gathered.
+pub fn Controller.remembers_at(self, flow: Flow) -> Bool {
+  @setting.integral_mw_per_db_ms > 0.0 and flow.input_mw > 0.0 and not has_light(flow)
 }
 
 // Whether a small swing would die away, for an amplifier that rests with this flow. There's no

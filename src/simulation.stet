@@ -53,7 +53,7 @@ pub fn Simulation.new(
   chain = Chain(link, event, setting.sample_us, timed_to)
   before = chain.before()
   controllers = chain.controllers(setting, before)
-  Simulation {
+  var simulation = Simulation {
     destination: chain.after(controllers),
     end_us: chain.last_change_us() + watch_us,
     chain,
@@ -64,6 +64,29 @@ pub fn Simulation.new(
     rates: List.filled(link.spans.size, 0.0),
     too_fast: TooFast { event: event.name, setting: setting.name },
   }
+
+  if simulation.depends_on_path() {
+    simulation.destination = chain.after((copy simulation).rehearse())
+  }
+
+  simulation
+}
+
+fn Simulation.depends_on_path(self) -> Bool {
+  for k, light in @destination.lights {
+    if @controllers[k].remembers_at(light.flow) { return true }
+  }
+
+  false
+}
+
+// Returns the controllers as they'll be at the end of the watch.
+fn Simulation.rehearse(take self) -> List<Controller> {
+  while not @is_finished() {
+    @step() catch TooFast(_) { break }  // The real run will fail at the same step.
+  }
+
+  @controllers
 }
 
 pub fn Simulation.is_finished(self) -> Bool { @time_us >= @end_us }
