@@ -101,3 +101,17 @@ test "a link needs spans and channels" {
 test "a group can't run past the longest wavelength" {
   expect refusal(`"nm": 1545`, `"nm": 9999`) == "channel bank.3 is beyond 10000 nm"
 }
+
+// The sample, with `local` on an end of the gain curve, and moved by this much.
+fn refusal_at_end(end_nm: F64, offset_nm: F64 = 0.0) -> Text {
+  source = sample
+    .replace("1550.12", "LOCAL")
+    .replace(if end_nm < 1545.0 { "1540" } else { "1560" }, "{end_nm}")
+    .replace("LOCAL", "{end_nm + offset_nm}")
+  _ = parse(source) catch e { return e.message }
+  "accepted"
+}
+
+test "a channel on the first point of a curve is accepted, with four decimals" {
+  expect refusal_at_end(1530.3341) == "accepted"
+}
