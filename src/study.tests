@@ -115,3 +115,13 @@ fn refusal_at_end(end_nm: F64, offset_nm: F64 = 0.0) -> Text {
 test "a channel on the first point of a curve is accepted, with four decimals" {
   expect refusal_at_end(1530.3341) == "accepted"
 }
+
+type Fraction = Int where 0 <= it <= 99_999
+
+test "a curve takes in both its ends and no more, however they're written" (fraction: Fraction) {
+  for (whole_nm, outward) in [(1530.0, -1.0), (1560.0, 1.0)] {
+    end_nm = whole_nm + F64(fraction) / 100_000.0
+    expect refusal_at_end(end_nm) == "accepted"
+    expect refusal_at_end(end_nm, outward * 0.0011).contains("outside the gain curve")
+  }
+}
