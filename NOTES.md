@@ -31,6 +31,6 @@
 - Light takes 4.897 µs for each kilometer. Its time to each node is rounded to the nearest tick, which is the longest time that divides `sample_us` and is at most 1 µs. `delay_us` is rounded up to whole samples.
 - Below -90 dBm of input, a controller sees no gain error.
 - An integrator stops while its controller asks for `max_mw` or more and the gain is too low, or for `min_mw` or less and the gain is too high. So it's stopped for a pump that rests exactly on its limit before the event. Within a billionth of `max_mw` counts as on a limit, so that rounding doesn't decide it.
-- Wavelengths are rounded to 0.001 nm. Dark channels hold their wavelengths too.
+- Wavelengths are rounded to 0.001 nm, in channels and curves alike. Dark channels hold their wavelengths too.
 - A gain curve is interpolated linearly in dB. A channel outside it is refused.
 - A file is refused if it has an unknown field, a repeated name, an empty list of amplifiers, spans, channels, events or settings, or an event that changes nothing, or that both cuts and adds a channel.

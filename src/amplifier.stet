@@ -21,6 +21,9 @@ pub data CurvePoint {
   filter_db: Decibels = 0.0,
 }
 
+// It's rounded as a channel's is, so that a channel on the end of a curve stays on it.
+fn CurvePoint.rounded_nm(self) -> F64 { @nm.round_to(3) }
+
 pub type Curve = List<CurvePoint>
   where it.size > 0 and every i in 1..it.size { it[i - 1].nm < it[i].nm },
     "must have at least one point, in rising order of wavelength"
@@ -71,9 +74,10 @@ fn between(low: F64, high: F64, share: F64) -> F64 { low + share * (high - low) 
 
 // Interpolates the gain curve. Returns none outside it, where any answer would be a guess.
 pub fn Amplifier.response(self, nm: F64) -> Response? {
-  below = @curve[try @curve.find_last_where(point => point.nm <= nm)]
-  above = @curve[try @curve.find_where(point => point.nm >= nm)]
-  share = if above.nm == below.nm { 0.0 } else { (nm - below.nm) / (above.nm - below.nm) }
+  below = @curve[try @curve.find_last_where(point => point.rounded_nm() <= nm)]
+  above = @curve[try @curve.find_where(point => point.rounded_nm() >= nm)]
+  (low_nm, high_nm) = (below.rounded_nm(), above.rounded_nm())
+  share = if high_nm == low_nm { 0.0 } else { (nm - low_nm) / (high_nm - low_nm) }
   Response(
     @ions,
     nm,
