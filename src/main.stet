@@ -28,14 +28,18 @@ data Receivers {
 data Trace {
   setting: Text,
   event: Text,
-  node: Int?,  // follow the amplifier at this node, and not the last
+  node: Int?,      // follow the amplifier at this node, and not the last
+  timed_to: Int?,  // time the controllers to the change that begins at this node
 }
 
 Options is cli.Cli { command as "COMMAND" }
 Receivers is cli.Cli { setting as "--setting NAME", spans as "--spans N" }
 
 Trace is cli.Cli {
-  setting as "--setting NAME", event as "--event NAME", node as "--node N"
+  setting as "--setting NAME",
+  event as "--event NAME",
+  node as "--node N",
+  timed_to as "--timed-to N"
 }
 
 fn read_study(file: cli.FileOrDash) -> Study {
@@ -86,10 +90,12 @@ fn print_trace(plan: Study, options: Trace) -> u8 {
   setting = find_setting(plan, options.setting)
   event = plan.events.first_where(each => each.name == options.event)
     else fail Invalid { message: "there's no event named {options.event}" }
-  io.with_stdout(add => {
-    waveform.write(plan.link, Simulation(plan.link, event, setting, plan.watch_us), node, add)
-  })
+  if options.timed_to is some(origin) and not event.origins(plan.link.channels).has(origin) {
+    fail Invalid { message: "event {event.name} has no change that begins at node {origin}" }
+  }
 
+  simulation = Simulation(plan.link, event, setting, plan.watch_us, options.timed_to)
+  io.with_stdout(add => waveform.write(plan.link, simulation, node, add))
   0
 }
 

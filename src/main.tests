@@ -162,3 +162,29 @@ test "an event that's too fast to follow exits with 2, and gives no verdict" wit
     }
   })
 }
+
+// The spare is cut at node 1, 49 µs before the other cut gets there.
+test "trace shows each timing, and receivers reports the worst" with scenarios {
+  input = changed(`"dark": true, "launch_dbm": 0`, `"launch_dbm": 15`)
+    .replace(`["busy"]`, `["busy", "spare"]`)
+    .replace(
+      `"feedforward": 2, "proportional_mw_per_db": 60,`,
+      `"feedforward": 2, "sample_us": 50,`,
+    )
+    .replace("2000", "0")
+  with_tool(() => {
+    peaks = ["", " --timed-to 0", " --timed-to 1"].map(option => {
+      rows = run_command("trace - --setting hard --event drop{option}", input: input).stdout
+      levels = rows.lines()[1..].filter_map(line => (try line.split(',').get(4)).to_float())
+      levels.max() else panic("the survivor is lit")
+    })
+
+    expect peaks[0] == peaks[1] and (peaks[1] - peaks[2]).abs() > 0.05
+    expect run_command("receivers - --setting hard", input: input).stdout
+      .contains("kept rises to {max(peaks[1], peaks[2]).to_fixed(2)} dBm")
+    expect run_command("trace link --setting hard --event drop --timed-to 1") == CommandResult {
+      exit_code: 2,
+      stderr: "surge: event drop has no change that begins at node 1\n",
+    }
+  })
+}
