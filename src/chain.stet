@@ -247,17 +247,19 @@ fn Chain.pass_light(self, time_us: F64, edit lights: [Light], inversion_of: fn(I
   }
 }
 
-pub fn Chain.shine(self, time_us: F64, inversions: [F64], edit lights: [Light]) {
-  require lights.size == @stages.size
-  claim @fits(lights)
-
-  // No channel is given another's light.
-  claim every k, stage in @stages {
+// Each power is its own channel's, from its transmitter or the node before, amplified.
+pub spec fn Chain.is_lit(self, time_us: F64, inversions: [F64], lights: [Light]) -> Bool {
+  @fits(lights) and every k, stage in @stages {
     every i, power in lights[k].powers {
       input = stage.arriving(i, time_us, if k == 0 { [] } else { lights[k - 1].powers })
-      stage.coil.is_output(i, inversions[k], input, power)
+      inversions.get(k) is some(inversion) and stage.coil.is_output(i, inversion, input, power)
     }
   }
+}
+
+pub fn Chain.shine(self, time_us: F64, inversions: [F64], edit lights: [Light]) {
+  require lights.size == @stages.size
+  claim @is_lit(time_us, inversions, lights)
 
   @pass_light(time_us, edit lights, (k, _) => inversions[k])
 }

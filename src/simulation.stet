@@ -147,6 +147,9 @@ pub fn Simulation.step(edit self) {
   claim identical(@chain, old @chain) and identical(@end_us, old @end_us)
   claim identical(@history, if succeeds { old @history + [@state.lights] } else { old @history })
 
+  // The light that's read after a step is the light of that moment.
+  claim if succeeds { @chain.is_lit(@time_us, @state.inversions, @state.lights) }
+
   // The pumps move only when a reading is due, and then by no more than one period's slew.
   spec is_due = old @time_us >= F64(old @sample_count) * old @sample_us
   claim @sample_us == old @sample_us

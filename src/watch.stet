@@ -308,6 +308,13 @@ pub fn watch(
 // A run counts only beyond the node that it's timed to, so that a chain is judged the same whatever
 // comes after it.
 fn take_in(edit readings: [Reading], others: [Reading], timed_to: Int) {
+  // No fault in either run is lost, and none is made up.
+  claim every i, before in old readings {
+    if others.get(i) is some(other) and identical(other.window, before.window) {
+      readings[i].is_safe() == (before.is_safe() and (before.node <= timed_to or other.is_safe()))
+    }
+  }
+
   for i, edit reading in readings {
     if reading.node > timed_to { reading = reading.worst_with(others[i]) }
   }
