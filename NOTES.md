@@ -6,6 +6,11 @@
 - **Does a receiver that never settles pass?** The spec only says "only if" it stays in its window. Here it fails, since nobody knows what it does after the run ends.
 - **Has a survivor settled if it rests outside its window?** It has to "stay" in its window after the watch, but this one was never going to be there. Here it's TOO BRIGHT or TOO DIM, and keeps its settling time if it stays within `settle_db`, so that the README's example keeps its answers.
 - **Does an unstable controller pass if it never strays?** Here it does, if its swing is steady at the README's limit, and never grew to more than half its room. So upstream of every change, where only rounding disturbs it, it may pass or not. An event on the first span tries it properly.
+- **Is a pump's slew limit a step or a slope?** Here the pump jumps by a whole sample's worth at each reading. A laser that slopes is later by half a sample, so a slow sampler looks better than it is: 1.83 dB of overshoot for 2.11, at 20 µs and 2 mW/µs.
+- **Should a chain be judged when only a longer one is too fast to follow?** Here no chain or setting gets a verdict, even with `--spans 1`. Relighting the example's amplifiers from dark does that from 7 spans on, if `min_mw` is 10. The alternative is to judge the spans that can be followed, and fail the rest.
+- **Should a chain with no survivors pass?** Here it does, so if the only event cuts every channel, any setting protects the whole link. The alternative is to warn, or refuse the file.
+- **Should a run's work have a cap?** Here it has none. A lifetime of a second in faint light, with a 10 ns sample, needs billions of steps. A cap would fail some settings that should pass.
+- **Does a fraction of a microsecond between two nodes' changes matter?** Here flights are rounded to as much as 1 µs, which hid a 0.3 dB dip when 50 mW was swapped across 100 m. Exact flights would cost a run for each node that changes, even at the default `sample_us`.
 - **Do the events follow one another?** Here they don't. Each starts from a link at rest.
 - **When are two wavelengths the same?** Here, when they're less than 0.01 nm apart, so that 1550.12 and 1550.116 aren't taken for two channels.
 
@@ -33,4 +38,4 @@
 - An integrator stops while its controller asks for `max_mw` or more and the gain is too low, or for `min_mw` or less and the gain is too high. So it's stopped for a pump that rests exactly on its limit before the event. Within a billionth of `max_mw` counts as on a limit, so that rounding doesn't decide it.
 - Wavelengths are rounded to 0.001 nm, in channels and curves alike. Dark channels hold their wavelengths too.
 - A gain curve is interpolated linearly in dB. A channel outside it is refused.
-- A file is refused if it has an unknown field, a repeated name, an empty list of amplifiers, spans, channels, events or settings, or an event that changes nothing, or that both cuts and adds a channel.
+- A file is refused if it has an unknown field, a repeated name, an empty list of amplifiers, spans, channels, events or settings, or an event that changes nothing, or that both cuts and adds a channel. Cutting a span counts as a change, even if it carries no light.
