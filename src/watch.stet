@@ -298,6 +298,9 @@ pub fn watch(
   nodes = timings(study.link, study.events[event], setting.sample_us)
   var readings = watch_once(study, event, setting, nodes.first(), horizon)
   for turn in 1..nodes.size {
+    invariant are_complete(readings, event, study.link.channels)
+    invariant every reading in readings { reading.event == event and is_labeled(reading, study) }
+
     others = watch_once(study, event, setting, nodes[turn], horizon)
     take_in(edit readings, others, nodes[turn])
   }
@@ -308,6 +311,12 @@ pub fn watch(
 // A run counts only beyond the node that it's timed to, so that a chain is judged the same whatever
 // comes after it.
 fn take_in(edit readings: [Reading], others: [Reading], timed_to: Int) {
+  claim every i, before in old readings {
+    readings[i].is_for(before.event, before.channel, before.node)
+      and (readings[i].exit, readings[i].fate) == (before.exit, before.fate)
+      and identical(readings[i].window, before.window)
+  }
+
   // No fault in either run is lost, and none is made up.
   claim every i, before in old readings {
     if others.get(i) is some(other) and identical(other.window, before.window) {
