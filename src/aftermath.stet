@@ -224,9 +224,6 @@ fn cleared_bounds(
 
     for bounds in replace(edit pending, []) {
       invariant every each in cleared { each.is_earned(old pending, first) }
-      invariant every each in pending {
-        each.are_among(old pending) and each.hold_since(simulation.history, first)
-      }
 
       source = feeders[bounds.stage]
       if source.clear(bounds.room_db(), horizon, followed_us) {

@@ -298,6 +298,7 @@ pub fn watch(
   nodes = timings(study.link, study.events[event], setting.sample_us)
   var readings = watch_once(study, event, setting, nodes.first(), horizon)
   for turn in 1..nodes.size {
+    // Taking in another run neither drops a receiver nor relabels one.
     invariant are_complete(readings, event, study.link.channels)
     invariant every reading in readings { reading.event == event and is_labeled(reading, study) }
 
