@@ -38,13 +38,19 @@ pub fn judge(study: Study, setting: Setting, horizon: Horizon = Horizon {}) -> V
 
   by_event = parallel.filled_by(study.events.size, event => watch(study, event, setting, horizon))
   readings = joined(by_event)
+
+  // Each came from some event's run, which labeled it.
+  prove every row in by_event {
+    every reading in row { is_labeled(reading, study) }
+  }
+
+  prove every reading in readings { is_labeled(reading, study) }
   prove every event in 0..study.events.size {
     are_complete(readings, event, study.link.channels)
   } by {
     prove are_complete(by_event[event], event, study.link.channels)
   }
 
-  prove every reading in readings { is_labeled(reading, study) }
   Verdict { setting, span_count: study.link.spans.size, readings }
 }
 
