@@ -188,3 +188,66 @@ test "trace shows each timing, and receivers reports the worst" with scenarios {
     }
   })
 }
+
+const line_template = `
+  {
+    "amplifiers": [{
+      "name": "line", "ions": 2e14, "pump": {"absorption_db": 54, "max_mw": 250, PUMP},
+      "curve": [
+        {"nm": 1540, "absorption_db": 48.0, "gain_db": 56.4, "filter_db": 0.9},
+        {"nm": 1545, "absorption_db": 43.2, "gain_db": 55.2, "filter_db": 1.75},
+        {"nm": 1550, "absorption_db": 37.2, "gain_db": 54.0, "filter_db": 3.0},
+        {"nm": 1555, "absorption_db": 32.4, "gain_db": 51.6, "filter_db": 3.05},
+        {"nm": 1560, "absorption_db": 26.4, "gain_db": 48.0, "filter_db": 2.7}
+      ]
+    }],
+    "spans": [{"count": COUNT, "km": 80, "loss_db": 20, "amplifier": "line"}],
+    REST
+  }
+  `
+
+// A link file with the README's amplifier. `pump` has its pump's lower limit and any slew limit,
+// and `rest` has the fields that follow the spans.
+fn line_link(pump: Str, span_count: Int, rest: Str) -> Text {
+  line_template.replace("PUMP", pump).replace("COUNT", "{span_count}").replace("REST", rest)
+}
+
+// `lines` are those below the table's heading.
+fn expect_chains(link: Str, exit_code: u8, lines: [Str]) {
+  result = run_command("chains -", input: link)
+  expect result.stdout.lines()[1..] == lines
+  expect (result.exit_code, result.stderr) == (exit_code, "")
+}
+
+const budget_fields = `
+  "channels": [
+    {"name": "express", "nm": 1543.73, "count": 6, "launch_dbm": 3,
+      "window": {"min_dbm": 1, "max_dbm": 5.5}},
+    {"name": "bank", "nm": 1555.75, "launch_dbm": 3, "window": {"min_dbm": 1, "max_dbm": 5.5}}
+  ],
+  "events": [{"name": "express fails", "cut": ["express"], "ramp_us": 10}],
+  "settings": [{"name": "budget", "feedforward": 2.7, "proportional_mw_per_db": 10,
+    "integral_mw_per_db_ms": 100, "sample_us": 10}],
+  "watch_us": 2000
+  `
+
+test "a slow sampler gets no head start on its pump's slew limit" with scenarios {
+  link = line_link(`"min_mw": 2, "slew_mw_per_us": 2`, 4, budget_fields)
+  row = `budget   FAIL               3 of 4  bank rises to 5.63 dBm at node 4 in "express fails"`
+  with_tool(() => expect_chains(link, 1, [row]))
+}
+
+test "trace shows a pump sloping at its slew limit between two readings" with scenarios {
+  input =
+    line_link(`"min_mw": 2, "slew_mw_per_us": 2`, 4, budget_fields).replace("express fails", "drop")
+  with_tool(() => {
+    rows = run_command("trace - --setting budget --event drop --node 1", input: input).stdout
+      .lines()[1..]
+      .map(line => line.split(',').filter_map(cell => cell.to_float()))
+
+    // The cut arrives after 392 µs, and is first read 10 µs later.
+    sloping = rows.filter(row => 402.0 < row[0] <= 412.0)
+    expect sloping.size >= 10
+    expect sloping.all(row => row[1].is_near(rows[0][1] - 2.0 * (row[0] - 402.0), 0.001))
+  })
+}
