@@ -144,7 +144,7 @@ fn Model.at_rest(self, span: Int, inputs: [F64]) -> (F64, F64) {
   (excited_for(pump, excited => @holding_pump(amplifier, inputs, excited)), pump)
 }
 
-// One node's powers in milliwatts, by step and channel, and its pump's power, by step.
+// One node's powers in milliwatts, by step and channel, and its pump's power after each step.
 pub data Course { powers: List<List<F64>> = [], pumps: List<F64> = [] }
 
 fn Model.run_span(self, span: Int, upstream: [List<F64>], steps: Int) -> Course {
@@ -153,13 +153,13 @@ fn Model.run_span(self, span: Int, upstream: [List<F64>], steps: Int) -> Course 
   flight_steps = arrivals[span - 1]
   (sample_steps, delay_steps) = (@steps_in(@sample_us), @steps_in(@delay_us))
   reading_step = @steps_in(@flight_us(span) - @flight_us(@timed_to))
-  reach_mw = (amplifier.slew_mw_per_us else F64.infinity()) * @sample_us
   hair_mw = amplifier.max_mw * 1e-9
 
   first = @inputs(span, 0, upstream)
   (resting_excited, resting_pump) = @at_rest(span, first)
   var commands = List.filled(delay_steps.ceil_div(sample_steps), resting_pump)
-  var excited = resting_excited, pump = resting_pump, sum = 0.0, course = Course {}
+  var excited = resting_excited, pump = resting_pump, due = resting_pump
+  var sum = 0.0, course = Course {}
   for step in 0..steps {
     inputs = @inputs(span, max(step - flight_steps, 0), upstream)
     course.powers.push(@outputs(amplifier, inputs, excited))
@@ -181,9 +181,12 @@ fn Model.run_span(self, span: Int, upstream: [List<F64>], steps: Int) -> Course 
 
       commands.push(command)
       due = commands[step / sample_steps].clamp(amplifier.min_mw, amplifier.max_mw)
-      pump += (due - pump).clamp(-reach_mw, reach_mw)
     }
 
+    // The pump slopes toward its latest due command, or jumps to it if it has no slew limit.
+    first_pump = if amplifier.slew_mw_per_us is none { due } else { pump }
+    reach_mw = (amplifier.slew_mw_per_us else F64.infinity()) / F64(@steps_per_us)
+    pump += (due - pump).clamp(-reach_mw, reach_mw)
     course.pumps.push(pump)
 
     // It takes the mean of the rises at each end. With the first alone, its own error is 0.02 dB.
@@ -191,7 +194,7 @@ fn Model.run_span(self, span: Int, upstream: [List<F64>], steps: Int) -> Course 
     is_sudden = @ramp_us == 0.0 and arrivals.has(step)
     last_step = if is_sudden { step } else { step + 1 }
     next = @inputs(span, (last_step - flight_steps).clamp(0, steps - 1), upstream)
-    guess = @rise(amplifier, inputs, pump, excited)
+    guess = @rise(amplifier, inputs, first_pump, excited)
     excited += (guess + @rise(amplifier, next, pump, excited + guess)) / 2.0
   }
 

@@ -160,6 +160,13 @@ pub fn Simulation.step(edit self) {
     controller.laser.can_reach(@controllers[k].laser.power_mw, @sample_us)
   }
 
+  // No pump moves further than its slew limit allows in the time that has passed.
+  claim if succeeds {
+    every k, controller in old @controllers {
+      controller.laser.can_reach(@controllers[k].laser.power_mw, @time_us - old @time_us)
+    }
+  }
+
   // No step passes the time of the next reading, so they're never taken in a rush.
   claim if succeeds { not (@time_us > F64(@sample_count) * @sample_us) }
 

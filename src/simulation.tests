@@ -129,3 +129,42 @@ test "a run ends where it was predicted to, for a survivor of any power" (
   if not has_integral { setting.integral_mw_per_db_ms = 0.0 }
   expect prediction_error_db(F64(power) * 10.0 - 95.0, F64(ramp) * 100.0, setting) < 0.001
 }
+
+// The pump is driven hard, so that it's often sloping, turning back or on a limit. With the longer
+// steps, it's as it would be after the watch.
+test "between any two moments, a pump keeps to its slew limit and its range" (
+  slew: Tenth,
+  period: Tenth,
+  delay: Tenth,
+  proportional: Tenth,
+  has_long_steps: Bool,
+) {
+  slew_mw_per_us = 0.01 * (3.0).powi(slew)
+  var spans = sample_spans(2)
+  for edit span in spans {
+    span.amplifier.pump = Pump { absorption_db: 50.0, min_mw: 5.0, max_mw: 20.0, slew_mw_per_us }
+  }
+
+  setting = Setting {
+    ..feedback,
+    feedforward: 2.0,
+    proportional_mw_per_db: 30.0 * F64(proportional),
+    sample_us: 0.3 + 2.5 * F64(period),
+    delay_us: F64(delay),
+  }
+
+  var simulation = Simulation(Link(spans, sample_link(2).channels), three_cut, setting, 60.0)
+  if has_long_steps { simulation.prolong(100.0, 2, 20.0) }
+  var moments = List<(F64, List<F64>)>()
+  while not simulation.is_finished() {
+    moments.push((simulation.time_us, simulation.controllers.map(each => each.laser.power_mw)))
+    simulation.step()
+    for k, controller in simulation.controllers {
+      power_mw = controller.laser.power_mw
+      expect 5.0 <= power_mw <= 20.0
+      expect moments.all(((time_us, powers)) => {
+        (power_mw - powers[k]).abs() <= slew_mw_per_us * (simulation.time_us - time_us) + 1e-9
+      })
+    }
+  }
+}
