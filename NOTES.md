@@ -6,7 +6,6 @@
 - **Does a receiver that never settles pass?** The spec only says "only if" it stays in its window. Here it fails, since nobody knows what it does after the run ends.
 - **Has a survivor settled if it rests outside its window?** It has to "stay" in its window after the watch, but this one was never going to be there. Here it's TOO BRIGHT or TOO DIM, and keeps its settling time if it stays within `settle_db`, so that the README's example keeps its answers.
 - **Does an unstable controller pass if it never strays?** Here it does, if its swing is steady at the README's limit, and never grew to more than half its room. So upstream of every change, where only rounding disturbs it, it may pass or not. An event on the first span tries it properly.
-- **Is a pump's slew limit a step or a slope?** Here the pump jumps by a whole sample's worth at each reading. A laser that slopes is later by half a sample, so a slow sampler looks better than it is: 1.83 dB of overshoot for 2.11, at 20 µs and 2 mW/µs.
 - **Should a chain be judged when only a longer one is too fast to follow?** Here no chain or setting gets a verdict, even with `--spans 1`. Relighting the example's amplifiers from dark does that from 7 spans on, if `min_mw` is 10. The alternative is to judge the spans that can be followed, and fail the rest.
 - **Should a chain with no survivors pass?** Here it does, so if the only event cuts every channel, any setting protects the whole link. The alternative is to warn, or refuse the file.
 - **Should a run's work have a cap?** Here it has none. A lifetime of a second in faint light, with a 10 ns sample, needs billions of steps. A cap would fail some settings that should pass.
@@ -19,7 +18,7 @@
 2. No two channels share a wavelength on one span.
 3. A setting passes only if every surviving receiver stays within its power window in every listed event.
 4. The longest chain that I'm told of is protected, and no longer one is.
-5. A pump is never driven outside its limits.
+5. Between any two moments, a pump's power changes by no more than its slew limit allows in that time, and it's never outside its limits.
 6. The surge that I'm shown is the amplifiers' own: it comes neither from the size of the time step nor from a run that ended too soon.
 7. A chain that I'm told is protected keeps every survivor in its window after the watch too, up to the limit that the README gives.
 8. A setting that has truly brought its survivors to rest within the watch, inside their windows throughout, passes.

@@ -98,7 +98,7 @@ test "a swing that pauses before it grows isn't cleared early" {
   local = Channel { ..sample_channel("local", 1_550_400, 2, 4), launch_dbm: 7.0 }
   link = Link(spans, pair_link(spans, 10.0).channels + [local])
   var study = sample_study(link, [Event { ..faint_added, ramp_us: 5000.0 }], 5000.0)
-  study.settle_db = 1.0
+  study.settle_db = 0.92
   setting = Setting {
     name: "s",
     feedforward: 2.5,

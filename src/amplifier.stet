@@ -133,7 +133,7 @@ pub fn Coil.flow(self, inversion: F64, inputs: [F64]) -> Flow {
 }
 
 // The inversion that 1 mW of pump light adds in each microsecond.
-fn Coil.pump_yield(self, inversion: F64) -> F64 {
+pub fn Coil.pump_yield(self, inversion: F64) -> F64 {
   (1.0 - @pump.fiber_gain(inversion)) * @pump.photon_rate
 }
 

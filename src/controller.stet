@@ -1,5 +1,5 @@
 // An amplifier's gain controller. It's digital: it reads the total power going in and coming out
-// once in each sample period, and the pump holds steady between two readings.
+// once in each sample period, and its pump heads for the latest command that's due.
 import math { pi }
 import ./amplifier { Flow, Pump, Sensitivity }
 import ./units { Name, from_db, to_db }
@@ -82,9 +82,12 @@ pub fn limit_for(pump: Pump, shortfall: F64) -> F64 {
   if shortfall > 0.0 { pump.max_mw } else { pump.min_mw }
 }
 
-// A pump laser, which only follows a command as far as its limits allow.
-pub type Laser { pub readonly limits: Pump, pub readonly power_mw: F64 }
+// A pump laser. It heads for its goal in a straight line, as fast as its slew limit allows, and
+// then stays there. With no slew limit, it jumps.
+pub type Laser { pub readonly limits: Pump, pub readonly power_mw: F64, pub readonly goal_mw: F64 }
   claim @limits.min_mw <= @power_mw <= @limits.max_mw
+  claim @limits.min_mw <= @goal_mw <= @limits.max_mw
+  claim @limits.slew_mw_per_us is not none or @power_mw == @goal_mw
 
 fn within_limits(pump: Pump, command_mw: F64) -> F64 {
   require not command_mw.is_nan()
@@ -93,32 +96,62 @@ fn within_limits(pump: Pump, command_mw: F64) -> F64 {
 }
 
 pub fn Laser.new(limits: Pump, command_mw: F64) -> Laser {
-  Laser { limits, power_mw: within_limits(limits, command_mw) }
+  power_mw = within_limits(limits, command_mw)
+  Laser { limits, power_mw, goal_mw: power_mw }
 }
 
-// Whether its slew rate lets it get to this power in one period.
-pub spec fn Laser.can_reach(self, power_mw: F64, period_us: F64) -> Bool {
+// Whether its slew limit lets it get to this power in this time.
+pub spec fn Laser.can_reach(self, power_mw: F64, elapsed_us: F64) -> Bool {
   if @limits.slew_mw_per_us is some(slew) {
-    @power_mw - slew * period_us <= power_mw <= @power_mw + slew * period_us
+    @power_mw - slew * elapsed_us <= power_mw <= @power_mw + slew * elapsed_us
   }
 }
 
-fn Laser.follow(edit self, command_mw: F64, period_us: SamplePeriod) {
-  claim identical(@limits, old @limits)
-  claim (old self).can_reach(@power_mw, period_us)
+// Whether it's now at its goal, or has gone toward it at full speed since it had this power.
+pub spec fn Laser.has_sloped_from(self, power_mw: F64, elapsed_us: F64) -> Bool {
+  slew = @limits.slew_mw_per_us else return @power_mw == @goal_mw
+  @power_mw == @goal_mw
+    or (@power_mw < @goal_mw and @power_mw == power_mw + slew * elapsed_us)
+    or (@power_mw > @goal_mw and @power_mw == power_mw - slew * elapsed_us)
+}
 
-  // It obeys any command that it can.
-  claim if @limits.min_mw <= command_mw <= @limits.max_mw
-      and (old self).can_reach(command_mw, period_us) {
-    @power_mw == command_mw
-  }
+// Whether it's the same laser as an earlier one, and hasn't moved unless it can jump.
+pub spec fn Laser.is_as_it_was(self, earlier: Laser) -> Bool {
+  identical(@limits, earlier.limits)
+    and (@limits.slew_mw_per_us is none or identical(@power_mw, earlier.power_mw))
+}
 
-  var reachable = command_mw
-  if @limits.slew_mw_per_us is some(slew) {
-    reachable = command_mw.clamp(@power_mw - slew * period_us, @power_mw + slew * period_us)
-  }
+fn Laser.aim(edit self, command_mw: F64) {
+  claim @is_as_it_was(old self)
 
-  @power_mw = within_limits(@limits, reachable)
+  // It takes any command that's within its limits.
+  claim if @limits.min_mw <= command_mw <= @limits.max_mw { @goal_mw == command_mw }
+
+  @goal_mw = within_limits(@limits, command_mw)
+  if @limits.slew_mw_per_us is none { @power_mw = @goal_mw }
+}
+
+pub fn Laser.power_after(self, elapsed_us: F64) -> F64 {
+  require elapsed_us >= 0.0
+
+  slew = @limits.slew_mw_per_us else return @goal_mw
+  @goal_mw.clamp(@power_mw - slew * elapsed_us, @power_mw + slew * elapsed_us)
+}
+
+// How much more light it gives in this time than if it had begun at the power that it ends at. A
+// nanojoule is 1 mW for 1 µs.
+pub fn Laser.surplus_nanojoules(self, elapsed_us: F64) -> F64 {
+  slew = @limits.slew_mw_per_us else return 0.0
+  fall_mw = @power_mw - @power_after(elapsed_us)
+  sloping_us = fall_mw.abs() / slew
+  fall_mw * sloping_us / 2.0
+}
+
+fn Laser.advance(edit self, elapsed_us: F64) {
+  claim (old self).can_reach(@power_mw, elapsed_us)
+  claim @has_sloped_from(old @power_mw, elapsed_us)
+
+  @power_mw = @power_after(elapsed_us)
 }
 
 pub type Controller {
@@ -161,10 +194,9 @@ fn is_pinned(pump: Pump, command_mw: F64, shortfall: F64) -> Bool {
   }
 }
 
-// Takes one reading, and sets the pump until the next.
+// Takes one reading, and aims the pump until the next.
 pub fn Controller.sample(edit self, flow: Flow) {
-  claim identical(@setting, old @setting) and identical(@laser.limits, old @laser.limits)
-  claim (old @laser).can_reach(@laser.power_mw, @setting.sample_us)
+  claim identical(@setting, old @setting) and @laser.is_as_it_was(old @laser)
 
   shortfall = shortfall_db(@target_db, flow)
   command = @command_mw(flow.input_mw, shortfall)
@@ -175,10 +207,11 @@ pub fn Controller.sample(edit self, flow: Flow) {
   }
 
   @delayed.push_back(command)
-  if @delayed.size > @delay_samples and @delayed.pop_front() is some(due) {
-    @laser.follow(due, @setting.sample_us)
-  }
+  if @delayed.size > @delay_samples and @delayed.pop_front() is some(due) { @laser.aim(due) }
 }
+
+// Lets time pass with no reading, so that only the pump moves.
+pub fn Controller.advance(edit self, elapsed_us: F64) { @laser.advance(elapsed_us) }
 
 // The pump power that it would end at, if this reading never changed.
 pub fn Controller.eventual_pump_mw(self, flow: Flow) -> F64 {

@@ -9,11 +9,12 @@ fn reading(input_mw: F64, gain_db: F64) -> Flow {
   Flow { input_mw, output_mw: input_mw * from_db(gain_db) }
 }
 
-// The pump's power after each reading.
+// The pump's power one period after each reading.
 fn pump_powers(take controller: Controller, readings: [Flow]) -> List<F64> {
   var powers = List<F64>()
   for flow in readings {
     controller.sample(flow)
+    controller.advance(controller.setting.sample_us)
     powers.push(controller.laser.power_mw.round_to(6))
   }
 
@@ -48,6 +49,15 @@ test "the pump moves no faster than its slew rate, and stops at its limits" {
   expect pump_powers(controller, [reading(1.0, 15.0); 3]) == [140.0, 180.0, 200.0]
 }
 
+test "a pump slopes to its goal in a straight line, and stays there" {
+  var laser = Laser(Pump { ..pump, slew_mw_per_us: 20.0 }, 100.0)
+  laser.aim(-500.0)
+  expect [0.0, 1.0, 4.5, 9.0].map(time_us => laser.power_after(time_us))
+    == [100.0, 80.0, 10.0, 10.0]
+  expect [0.0, 1.0, 4.5, 9.0].map(time_us => laser.surplus_nanojoules(time_us))
+    == [0.0, 10.0, 202.5, 202.5]
+}
+
 test "the integrator doesn't wind up at a limit" {
   var controller = resting(Setting { name: "i", integral_mw_per_db_ms: 10_000.0 })
   for _ in 0..1000 { controller.sample(reading(1.0, 19.0)) }
@@ -79,6 +89,8 @@ test "no setting and no readings drive a pump outside its limits" (
   var controller = resting(setting, limits)
   for (microwatts, gain_db) in readings {
     controller.sample(reading(F64(microwatts) / 1000.0, F64(gain_db)))
+    expect limits.min_mw <= controller.laser.power_mw <= limits.max_mw
+    controller.advance(setting.sample_us)
     expect limits.min_mw <= controller.laser.power_mw <= limits.max_mw
   }
 }

@@ -2,7 +2,7 @@
 //
 // It uses Heun's method, and shortens a step until its error is small, so no link file has to
 // choose one. Steps end at each reading of the controllers and at both ends of each change, where
-// rates jump.
+// rates jump. They needn't end where a pump stops sloping, since its light is added up exactly.
 import ./chain { Chain, Light, State }
 import ./controller { Controller, SamplePeriod, Setting }
 import ./event { Event }
@@ -110,24 +110,33 @@ pub fn Simulation.prolong(edit self, extra_us: F64, span_count: Size, longest_st
 
 fn Simulation.next_sample_us(self) -> F64 { F64(@sample_count) * @sample_us }
 
-fn Simulation.rate(self, k: Int, state: State) -> F64 {
-  pump_mw = @controllers[k].laser.power_mw
+fn Simulation.rate(self, k: Int, state: State, pump_mw: F64) -> F64 {
   @chain.stages[k].coil.rate(state.inversions[k], pump_mw, state.lights[k].flow)
 }
 
 // Leaves the inversions for a later time in `trial`, and returns their error. That's infinite if
 // one isn't a share from 0 to 1, which also catches a NaN.
+//
+// Both rates take each pump as it is at the end of the step. What it gave on its way there is a
+// second correction, which counts as error too, or a peak could hide inside a step.
 fn Simulation.try_step(edit self, until_us: F64) -> F64 {
   length = until_us - @time_us
-  for k, inversion in @state.inversions { @trial.inversions[k] = inversion + length * @rates[k] }
+  for k, inversion in @state.inversions {
+    @rates[k] = @rate(k, @state, @controllers[k].laser.power_after(length))
+    @trial.inversions[k] = inversion + length * @rates[k]
+  }
+
   @chain.shine(until_us, @trial.inversions, edit @trial.lights)
 
   var error = 0.0
-  for k in 0..@rates.size {
-    correction = length * (@rate(k, @trial) - @rates[k]) / 2.0
-    @trial.inversions[k] += correction
+  for k, controller in @controllers {
+    laser = controller.laser
+    correction = length * (@rate(k, @trial, laser.power_after(length)) - @rates[k]) / 2.0
+    surplus =
+      laser.surplus_nanojoules(length) * @chain.stages[k].coil.pump_yield(@state.inversions[k])
+    @trial.inversions[k] += correction + surplus
     if not (0.0 <= @trial.inversions[k] <= 1.0) { return F64.infinity() }
-    error += correction.abs()
+    error += correction.abs() + surplus.abs()
   }
 
   error
@@ -136,11 +145,22 @@ fn Simulation.try_step(edit self, until_us: F64) -> F64 {
 fn sample_all(edit controllers: [Controller], lights: [Light]) {
   claim every k, before in old controllers {
     identical(controllers[k].setting, before.setting)
-      and identical(controllers[k].laser.limits, before.laser.limits)
-      and before.laser.can_reach(controllers[k].laser.power_mw, before.setting.sample_us)
+      and controllers[k].laser.is_as_it_was(before.laser)
   }
 
   for k, edit controller in controllers { controller.sample(lights[k].flow) }
+}
+
+fn advance_all(edit controllers: [Controller], elapsed_us: F64) {
+  claim every k, before in old controllers {
+    laser = controllers[k].laser
+    identical(controllers[k].setting, before.setting)
+      and identical((laser.limits, laser.goal_mw), (before.laser.limits, before.laser.goal_mw))
+      and before.laser.can_reach(laser.power_mw, elapsed_us)
+      and laser.has_sloped_from(before.laser.power_mw, elapsed_us)
+  }
+
+  for edit controller in controllers { controller.advance(elapsed_us) }
 }
 
 pub fn Simulation.step(edit self) {
@@ -150,21 +170,27 @@ pub fn Simulation.step(edit self) {
   // The light that's read after a step is the light of that moment.
   claim if succeeds { @chain.is_lit(@time_us, @state.inversions, @state.lights) }
 
-  // The pumps move only when a reading is due, and then by no more than one period's slew.
+  // A pump's goal changes only when a reading is due.
   spec is_due = old @time_us >= F64(old @sample_count) * old @sample_us
   claim @sample_us == old @sample_us
   claim @sample_count == old @sample_count + if is_due { 1 } else { 0 }
-  claim if not is_due { identical(@controllers, old @controllers) }
   claim @controllers.size == (old @controllers).size
   claim every k, controller in old @controllers {
-    controller.laser.can_reach(@controllers[k].laser.power_mw, @sample_us)
+    is_due or identical(@controllers[k].laser.goal_mw, controller.laser.goal_mw)
   }
 
-  // No pump moves further than its slew limit allows in the time that has passed.
+  // Each pump heads for its goal, and no further than its slew limit allows in the time that
+  // passes.
   claim if succeeds {
     every k, controller in old @controllers {
-      controller.laser.can_reach(@controllers[k].laser.power_mw, @time_us - old @time_us)
+      (laser, elapsed_us) = (@controllers[k].laser, @time_us - old @time_us)
+      controller.laser.can_reach(laser.power_mw, elapsed_us)
+        and laser.has_sloped_from(controller.laser.power_mw, elapsed_us)
     }
+  }
+
+  claim if fails {
+    every k, controller in old @controllers { @controllers[k].laser.is_as_it_was(controller.laser) }
   }
 
   // No step passes the time of the next reading, so they're never taken in a rush.
@@ -175,7 +201,6 @@ pub fn Simulation.step(edit self) {
     @sample_count += 1
   }
 
-  for k in 0..@rates.size { @rates[k] = @rate(k, @state) }
   stop_us = min(min(@next_sample_us(), @chain.next_corner_us(@time_us)), @end_us)
   loop {
     until_us = min(@time_us + @step_us, stop_us)
@@ -183,6 +208,7 @@ pub fn Simulation.step(edit self) {
     if error <= tolerance {
       // The error grows as the square of the step.
       if error <= tolerance / 4.0 { @step_us = min(@step_us * 2.0, @longest_step_us) }
+      advance_all(edit @controllers, until_us - @time_us)
       @time_us = until_us
       swap(edit @state.inversions, edit @trial.inversions)
       @chain.shine(@time_us, @state.inversions, edit @state.lights)
