@@ -46,10 +46,10 @@ test "a swing that's still growing at the horizon doesn't settle, and one that's
   expect settled(link, faint_cut, setting) == [growth < 1.0]
 }
 
-test "a controller that hunts for ever, well inside the band, has settled" {
+test "a controller that hunts for ever hasn't settled, even well inside the band" {
   var spans = sample_spans(1)
   spans[0].amplifier.pump.slew_mw_per_us = 2e-5
-  expect settled(pair_link(spans, -20.0), faint_cut, unstable) == [true]
+  expect settled(pair_link(spans, -20.0), faint_cut, unstable) == [false]
 }
 
 test "a slow integrator that creeps on inside the band has settled, all down the chain" {

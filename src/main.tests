@@ -251,3 +251,45 @@ test "trace shows a pump sloping at its slew limit between two readings" with sc
     expect sloping.all(row => row[1].is_near(rows[0][1] - 2.0 * (row[0] - 402.0), 0.001))
   })
 }
+
+const example_pump = `"min_mw": 2, "slew_mw_per_us": 50`
+
+const unnudged_fields = `
+  "channels": [
+    {"name": "near", "nm": 1550, "exit": 1, "launch_dbm": 6, "window": {"min_dbm": 4, "max_dbm": 8}},
+    {"name": "far", "nm": 1550, "entry": 1, "launch_dbm": 6, "window": {"min_dbm": 4, "max_dbm": 8}}
+  ],
+  "events": [{"name": "far fails", "cut": ["far"]}],
+  "settings": [
+    {"name": "eager", "proportional_mw_per_db": 10, "sample_us": 1000},
+    {"name": "mild", "proportional_mw_per_db": 1, "sample_us": 1000}
+  ]
+  `
+
+test "an unstable controller fails though no event nudges it" with scenarios {
+  with_tool(() => expect_chains(line_link(example_pump, 2, unnudged_fields), 0, [
+    `eager    FAIL               0 of 2  near doesn't settle at node 1 in "far fails"`,
+    `mild     pass               2 of 2  -`,
+  ]))
+}
+
+const returning_fields = `
+  "channels": [
+    {"name": "express", "nm": 1543.73, "count": 6, "launch_dbm": 3,
+      "window": {"min_dbm": 1, "max_dbm": 5}},
+    {"name": "bank", "nm": 1555.75, "launch_dbm": 3, "window": {"min_dbm": 1, "max_dbm": 5}}
+  ],
+  "events": [{"name": "express returns", "add": ["express"], "ramp_us": 100}],
+  "settings": [
+    {"name": "eager", "feedforward": 2.7, "integral_mw_per_db_ms": 500, "delay_us": 10},
+    {"name": "damped", "feedforward": 2.7, "proportional_mw_per_db": 15,
+      "integral_mw_per_db_ms": 500, "delay_us": 10}
+  ]
+  `
+
+test "a controller that would be ringing before the event fails" with scenarios {
+  with_tool(() => expect_chains(line_link(example_pump, 1, returning_fields), 0, [
+    `eager    FAIL               0 of 1  bank doesn't settle at node 1 in "express returns"`,
+    `damped   pass               1 of 1  -`,
+  ]))
+}
