@@ -5,7 +5,6 @@
 - **Can a chain pass when a shorter one fails?** Yes, since a shorter chain has receivers where the longer one has none. The longest that passes is the answer, and the shorter ones that fail are named beside it.
 - **Does a receiver that never settles pass?** The spec only says "only if" it stays in its window. Here it fails, since nobody knows what it does after the run ends.
 - **Has a survivor settled if it rests outside its window?** It has to "stay" in its window after the watch, but this one was never going to be there. Here it's TOO BRIGHT or TOO DIM, and keeps its settling time if it stays within `settle_db`, so that the README's example keeps its answers.
-- **Does an unstable controller pass if it never strays?** Here it does, if its swing is steady at the README's limit, and never grew to more than half its room. So upstream of every change, where only rounding disturbs it, it may pass or not. An event on the first span tries it properly.
 - **Should a chain be judged when only a longer one is too fast to follow?** Here no chain or setting gets a verdict, even with `--spans 1`. Relighting the example's amplifiers from dark does that from 7 spans on, if `min_mw` is 10. The alternative is to judge the spans that can be followed, and fail the rest.
 - **Should a chain with no survivors pass?** Here it does, so if the only event cuts every channel, any setting protects the whole link. The alternative is to warn, or refuse the file.
 - **Should a run's work have a cap?** Here it has none. A lifetime of a second in faint light, with a 10 ns sample, needs billions of steps. A cap would fail some settings that should pass.
@@ -21,7 +20,8 @@
 5. Between any two moments, a pump's power changes by no more than its slew limit allows in that time, and it's never outside its limits.
 6. The surge that I'm shown is the amplifiers' own: it comes neither from the size of the time step nor from a run that ended too soon.
 7. A chain that I'm told is protected keeps every survivor in its window after the watch too, up to the limit that the README gives.
-8. A setting that has truly brought its survivors to rest within the watch, inside their windows throughout, passes.
+8. A setting that has truly brought its survivors to rest within the watch, inside their windows throughout, passes, unless rule 9 fails it.
+9. No setting passes with an unstable loop, off its pump's limits, feeding a survivor.
 
 ## Other rules
 - Before an event, every amplifier has its target gain, or the nearest that its pump allows, whatever the setting. One with no light is ready to give that gain to an even mix of its channels.
@@ -29,12 +29,11 @@
 - A survivor is lit both before and after the event. Added, lost and dark receivers are shown but not judged, so a chain with no survivors passes.
 - A window applies to the power that leaves the amplifier at the receiver's node. Its edges are inside it, and powers are rounded to a billionth of a dB first. It applies before the event too, and to the power at which the receiver would finally rest.
 - Overshoot and undershoot are measured from the power before the event. An added channel's overshoot is measured from its final power.
-- A settling time counts from when the first change reaches the receiver's node. A receiver has settled only if it's within `settle_db` of its final power for the last quarter of the watch, would stay there if the pumps were then held still, and holds after the watch as the README says. An added receiver has to stay within `settle_db` then, but not in its window.
-- The amplifiers that feed a receiver are the one at its node, and each earlier one, as far back as each passes some light to the next after the event.
+- A settling time counts from when the first change reaches the receiver's node. A receiver has settled only if it's within `settle_db` of its final power for the last quarter of the watch, would stay there if the pumps were then held still, has no unstable feeder, and holds after the watch, as the README says. An added receiver has to stay within `settle_db` then, but not in its window.
 - All of an event's changes begin together, and are linear in milliwatts. A `ramp_us` of 0 takes 1 ns. A span is cut at its start.
 - Light takes 4.897 µs for each kilometer. Its time to each node is rounded to the nearest tick, which is the longest time that divides `sample_us` and is at most 1 µs. `delay_us` is rounded up to whole samples.
 - Below -90 dBm of input, a controller sees no gain error.
-- An integrator stops while its controller asks for `max_mw` or more and the gain is too low, or for `min_mw` or less and the gain is too high. So it's stopped for a pump that rests exactly on its limit before the event. Within a billionth of `max_mw` counts as on a limit, so that rounding doesn't decide it.
+- An integrator stops while its controller asks for `max_mw` or more and the gain is too low, or for `min_mw` or less and the gain is too high. So it's stopped for a pump that rests exactly on its limit before the event. Within a billionth of `max_mw` counts as on a limit, here and for stability, so that rounding doesn't decide it.
 - Wavelengths are rounded to 0.001 nm, in channels and curves alike. Dark channels hold their wavelengths too.
 - A gain curve is interpolated linearly in dB. A channel outside it is refused.
 - A file is refused if it has an unknown field, a repeated name, an empty list of amplifiers, spans, channels, events or settings, or an event that changes nothing, or that both cuts and adds a channel. Cutting a span counts as a change, even if it carries no light.

@@ -3,7 +3,8 @@
 //
 // It goes in stretches, each as long as all those before it. A power is cleared once the swing of
 // the amplifiers that feed it has stopped growing, and is too small to take it out of its bounds.
-// One that leaves them, or that isn't cleared by the horizon, hasn't settled.
+// One that leaves them, or that isn't cleared by the horizon, hasn't settled. Nor has one
+// that's fed by an amplifier which would ring, and that isn't followed at all.
 import ./amplifier { Sensitivity }
 import ./chain { Light }
 import ./controller { Setting }
@@ -116,7 +117,7 @@ fn Feeders.clear(self, room_db: F64, horizon: Horizon, followed_us: F64) -> Bool
   if not @are_steady() { return false }
   if not @are_stable and @grown_swing_db > room_db * hunting_share { return false }
 
-  // By now, an unstable controller whose swing is steady is just hunting in a narrow range.
+  // By now, an unstable controller whose swing is steady is held in check by its pump's limit.
   if @are_at(horizon, followed_us) { return @swing_db <= room_db }
 
   shows_trend = followed_us >= rounds_to_ring * @round_us or @swing_db <= rounding_db
@@ -260,6 +261,30 @@ fn bounds_to_follow(readings: [List<Reading>], settle_db: F64) -> List<Bounds> {
   followed
 }
 
+// Whether, in the end, each amplifier from the first passes some light to the next, up to the last.
+spec fn feeds(simulation: Simulation, first: Int, last: Int) -> Bool {
+  first <= last and every k, stage in simulation.chain.stages {
+    if first < k <= last { stage.relays(simulation.destination.lights[k]) }
+  }
+}
+
+spec fn has_ringing_feeder(simulation: Simulation, stage: Int) -> Bool {
+  any k, would_ring in simulation.would_ring { would_ring and feeds(simulation, k, stage) }
+}
+
+// For each stage, whether its own amplifier or any that feeds it would ring.
+fn fed_by_ringing(simulation: Simulation) -> List<Bool> {
+  claim every k, is_fed in result { is_fed == has_ringing_feeder(simulation, k) }
+
+  var found = List<Bool>()
+  for k, would_ring in simulation.would_ring {
+    relays = simulation.chain.stages[k].relays(simulation.destination.lights[k])
+    found.push(would_ring or (relays and found[k - 1]))
+  }
+
+  found
+}
+
 // Takes the settling time away from each reading that doesn't hold after the simulation's watch.
 // The readings are laid out as its powers are, by stage and position. The result is for its claims.
 pub fn confirm_settling(
@@ -293,8 +318,13 @@ pub fn confirm_settling(
       and each.bounds.hold_since(each.history, (old simulation.history).size)
   }
 
+  // And no amplifier that feeds it may be one that would ring, however still it has been.
+  claim every each in result { not has_ringing_feeder(old simulation, each.bounds.stage) }
+
   followed = bounds_to_follow(readings, settle_db)
-  cleared = cleared_bounds(simulation, setting, followed, horizon)
+  is_ruled_out = fed_by_ringing(simulation)
+  hopeful = followed.filter(bounds => not is_ruled_out[bounds.stage])
+  cleared = cleared_bounds(simulation, setting, hopeful, horizon)
   places = Set.of(cleared.map(each => (each.bounds.stage, each.bounds.position)))
   for bounds in followed {
     invariant every k, row in old readings {

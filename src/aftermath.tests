@@ -313,3 +313,22 @@ test "stable or not, all down a chain, what a longer watch would fail does not p
     expect unseen[2 * (node - 1)].fault() is not none
   }
 }
+
+// With no integrator, the pump ends where its other terms put it, if its limit allows.
+// The loop is stable at the load before the event, and unstable at the load after it.
+test "an unstable loop isn't ruled out where its pump rests on a limit" {
+  (min_mw, is_settled) = each((0.0, false), (12.0, true))
+  var spans = sample_spans(1)
+  spans[0].amplifier.pump.min_mw = min_mw
+  link = Link(spans, [
+    Channel { ..sample_channel("kept", 1_550_000, 0, 1), launch_dbm: 0.0 },
+    Channel { ..sample_channel("cut", 1_551_000, 0, 1), launch_dbm: 13.0 },
+  ])
+
+  setting = Setting { name: "s", feedforward: 2.2, proportional_mw_per_db: 6.0, sample_us: 1000.0 }
+  simulation = Simulation(link, faint_cut, setting, 1.0)
+  expect not feeders_of(simulation, setting)[0].are_stable
+  expect simulation.would_ring == [not is_settled]
+  reading = watch(sample_study(link, [faint_cut], 20_000.0), 0, setting)[0]
+  expect (reading.settling_us is not none) == is_settled
+}

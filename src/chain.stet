@@ -325,11 +325,10 @@ pub fn Chain.coasting(self, controllers: [Controller]) -> State {
   })
 }
 
-// Each amplifier's sensitivity as it rests after the event, or none if it's dark.
-pub fn Chain.sensitivities(self, after: State) -> List<Sensitivity?> {
+fn Chain.sensitivities_at(self, time_us: F64, rest: State) -> List<Sensitivity?> {
   var found = List<Sensitivity?>()
-  _ = @at_rest(F64.infinity(), (k, inputs) => {
-    inversion = after.inversions[k]
+  _ = @at_rest(time_us, (k, inputs) => {
+    inversion = rest.inversions[k]
     found.push(
       if inputs.sum() > 0.0 { @stages[k].coil.sensitivity(inversion, inputs) } else { none }
     )
@@ -337,6 +336,36 @@ pub fn Chain.sensitivities(self, after: State) -> List<Sensitivity?> {
   })
 
   found
+}
+
+// Each amplifier's sensitivity as it rests after the event, or none if it's dark.
+pub fn Chain.sensitivities(self, after: State) -> List<Sensitivity?> {
+  @sensitivities_at(F64.infinity(), after)
+}
+
+// Whether the least nudge would set each amplifier ringing, where it rests before the event or
+// after it. A rest in the dark, or with the pump on a limit, doesn't count.
+pub fn Chain.would_ring(
+  self,
+  controllers: [Controller],
+  before: State,
+  after: State,
+) -> List<Bool> {
+  (earlier, later) = (@sensitivities_at(-F64.infinity(), before), @sensitivities(after))
+  List.filled_by(@stages.size, k => {
+    (stage, controller) = (@stages[k], controllers[k])
+    (first, final) = (before.lights[k].flow, after.lights[k].flow)
+
+    // An integrator ends as it began: at its target gain, or on the limit that's nearest to it.
+    final_mw = if controller.setting.has_integrator() {
+      stage.commissioned_pump_mw(after.inversions[k], final)
+    } else {
+      controller.eventual_pump_mw(final)
+    }
+
+    controller.rings_at(stage.commissioned_pump_mw(before.inversions[k], first), first, earlier[k])
+      or controller.rings_at(final_mw, final, later[k])
+  })
 }
 
 pub fn Chain.truncate(edit self, span_count: Size) { @stages.truncate(span_count) }

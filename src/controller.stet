@@ -30,6 +30,8 @@ fn Setting.delay_samples(self) -> Int {
   (@delay_us / @sample_us).round_to(6).ceil().to_int() else panic("both times have a range")
 }
 
+pub fn Setting.has_integrator(self) -> Bool { @integral_mw_per_db_ms > 0.0 }
+
 // The longest that a change can go unanswered.
 pub fn Setting.reaction_us(self) -> F64 { F64(@delay_samples() + 1) * @sample_us }
 
@@ -194,6 +196,10 @@ fn is_pinned(pump: Pump, command_mw: F64, shortfall: F64) -> Bool {
   }
 }
 
+fn is_on_limit(pump: Pump, power_mw: F64) -> Bool {
+  is_pinned(pump, power_mw, 1.0) or is_pinned(pump, power_mw, -1.0)
+}
+
 // Takes one reading, and aims the pump until the next.
 pub fn Controller.sample(edit self, flow: Flow) {
   claim identical(@setting, old @setting) and @laser.is_as_it_was(old @laser)
@@ -216,7 +222,7 @@ pub fn Controller.advance(edit self, elapsed_us: F64) { @laser.advance(elapsed_u
 // The pump power that it would end at, if this reading never changed.
 pub fn Controller.eventual_pump_mw(self, flow: Flow) -> F64 {
   shortfall = shortfall_db(@target_db, flow)
-  if @setting.integral_mw_per_db_ms > 0.0 and has_light(flow) {
+  if @setting.has_integrator() and has_light(flow) {
     limit_for(@laser.limits, shortfall)
   } else {
     within_limits(@laser.limits, @command_mw(flow.input_mw, shortfall))
@@ -226,11 +232,18 @@ pub fn Controller.eventual_pump_mw(self, flow: Flow) -> F64 {
 // Whether, with this flow, some light is amplified by a pump that depends on the past. In the dark,
 // an integrator keeps whatever it has gathered.
 pub fn Controller.remembers_at(self, flow: Flow) -> Bool {
-  @setting.integral_mw_per_db_ms > 0.0 and flow.input_mw > 0.0 and not has_light(flow)
+  @setting.has_integrator() and flow.input_mw > 0.0 and not has_light(flow)
 }
 
 // Whether a small swing would die away, for an amplifier that rests with this flow. There's no
 // feedback in the dark. A pump that rests on a limit isn't let off, since a swing can lift it.
 pub fn Controller.is_stable_at(self, flow: Flow, amplifier: Sensitivity) -> Bool {
   not has_light(flow) or @setting.is_stable_on(amplifier)
+}
+
+// Whether it's unstable with its pump free to swing both ways, at a rest with this pump and flow.
+pub fn Controller.rings_at(self, pump_mw: F64, flow: Flow, amplifier: Sensitivity?) -> Bool {
+  amplifier is some(lit)
+    and not is_on_limit(@laser.limits, pump_mw)
+    and not @is_stable_at(flow, lit)
 }

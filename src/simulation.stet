@@ -24,6 +24,8 @@ pub type Simulation {
   pub readonly controllers: List<Controller>,
   pub readonly state: State,
   pub readonly destination: State,  // where it would come to rest
+  // for each amplifier, at rest before the event or after it
+  pub readonly would_ring: List<Bool> = [],
   pub readonly time_us: F64 = 0.0,
   pub readonly end_us: F64,
   pub readonly history: ProofOnly<List<List<Light>>> = proof_only([]),  // the light after each step
@@ -69,6 +71,7 @@ pub fn Simulation.new(
     simulation.destination = chain.after((copy simulation).rehearse())
   }
 
+  simulation.would_ring = chain.would_ring(controllers, before, simulation.destination)
   simulation
 }
 
@@ -104,6 +107,7 @@ pub fn Simulation.prolong(edit self, extra_us: F64, span_count: Size, longest_st
   @controllers.truncate(span_count)
   @state.truncate(span_count)
   @destination.truncate(span_count)
+  @would_ring.truncate(span_count)
   @trial.truncate(span_count)
   @rates.truncate(span_count)
 }
