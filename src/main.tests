@@ -293,3 +293,78 @@ test "a controller that would be ringing before the event fails" with scenarios 
     `damped   pass               1 of 1  -`,
   ]))
 }
+
+const relight_fields = `
+  "channels": [
+    {"name": "local", "nm": 1555, "exit": 1, "launch_dbm": 6,
+      "window": {"min_dbm": 4, "max_dbm": 8}},
+    {"name": "long", "nm": 1550, "launch_dbm": -20, "window": {"min_dbm": -22, "max_dbm": -18}}
+  ],
+  "events": [{"name": "relight", "add": ["long"]}],
+  "settings": [{"name": "off"}],
+  "settle_db": 0.5
+  `
+
+const relight_receivers = """
+  Setting off, event "relight"
+  receiver  node            window  before  overshoot  undershoot   after  settling  result
+                               dBm     dBm         dB          dB     dBm        µs
+  local        1      4.00 to 8.00    6.00       0.00        0.01    5.99         0  ok
+  long         1  -22.00 to -18.00       -       0.01           -  -20.01         1  added
+
+  Setting off passes on 1 span.
+
+  """
+
+test "spans that are too fast to follow don't cost a shorter chain its answer" with scenarios {
+  input = line_link(`"min_mw": 10`, 12, relight_fields)
+  with_tool(() => {
+    expect run_command("receivers - --spans 1", input: input)
+      == CommandResult { stdout: relight_receivers }
+    expect run_command("trace - --setting off --event relight --node 1", input: input).exit_code
+      == 0
+  })
+}
+
+// At its first reading, after the watch, the second amplifier's gain leaps. The third then empties
+// its great store into the fourth. None of that touches the channel on the first span.
+const late_flash_link = `
+  {
+    "amplifiers": [
+      {"name": "line", "ions": 2e14, "pump": {"absorption_db": 50, "max_mw": 200},
+        "curve": [{"nm": 1550, "absorption_db": 37, "gain_db": 54},
+          {"nm": 1551, "absorption_db": 37, "gain_db": 54}]},
+      {"name": "tiny", "ions": 1e12, "pump": {"absorption_db": 300, "max_mw": 100000},
+        "curve": [{"nm": 1550, "absorption_db": 300, "gain_db": 300},
+          {"nm": 1551, "absorption_db": 300, "gain_db": 300}]},
+      {"name": "vast", "ions": 1e18, "pump": {"absorption_db": 300, "max_mw": 100000},
+        "curve": [{"nm": 1550, "absorption_db": 10, "gain_db": 300},
+          {"nm": 1551, "absorption_db": 10, "gain_db": 300}]}
+    ],
+    "spans": [
+      {"km": 0, "loss_db": 20, "amplifier": "line"},
+      {"km": 0, "loss_db": 0, "amplifier": "tiny"},
+      {"km": 0, "loss_db": 0, "gain_db": 100, "amplifier": "vast"},
+      {"km": 0, "loss_db": 0, "gain_db": 3, "amplifier": "tiny"},
+      {"km": 0, "loss_db": 20, "amplifier": "line"}
+    ],
+    "channels": [
+      {"name": "near", "nm": 1550, "exit": 1, "launch_dbm": 0,
+        "window": {"min_dbm": -1, "max_dbm": 1}},
+      {"name": "far", "nm": 1550, "entry": 1, "exit": 4, "launch_dbm": -80,
+        "window": {"min_dbm": -100, "max_dbm": 50}},
+      {"name": "new", "nm": 1551, "entry": 1, "exit": 2, "launch_dbm": -40,
+        "window": {"min_dbm": -100, "max_dbm": 50}},
+      {"name": "last", "nm": 1550, "entry": 4, "launch_dbm": 0,
+        "window": {"min_dbm": -1, "max_dbm": 1}}
+    ],
+    "events": [{"name": "e", "add": ["new"]}],
+    "settings": [{"name": "s", "feedforward": 1e9, "sample_us": 1.01}],
+    "watch_us": 1
+  }
+  `
+
+test "a flash after the watch doesn't unsettle a receiver upstream of it" with scenarios {
+  row = `s        FAIL               1 of 5  far doesn't settle at node 2 in "e"`
+  with_tool(() => expect_chains(late_flash_link, 1, [row]))
+}
