@@ -332,3 +332,28 @@ test "an unstable loop isn't ruled out where its pump rests on a limit" {
   reading = watch(sample_study(link, [faint_cut], 20_000.0), 0, setting)[0]
   expect (reading.settling_us is not none) == is_settled
 }
+
+type Place = Int where 0 <= it <= 3
+
+// Each span has a channel of its own. Those that are added flash, as soon as the run goes on.
+test "after the watch, a power is cleared just if the spans up to it can be followed" (
+  flashes: [Bool; 4],
+  unfollowed: Place,
+) {
+  var spans = sample_spans(4), event = Event { name: "e" }
+  for k, has_flash in flashes {
+    if not has_flash { continue }
+    spans[k].amplifier.pump.min_mw = 200.0
+    spans[k].amplifier.curve[0].gain_db = 300.0
+    event.add.push(k)
+  }
+
+  link = Link(spans, List.filled_by(4, k => sample_channel("c{k}", 1_540_000, k, k + 1)))
+  stages = [0, 1, 2, 3].filter(stage => stage != unfollowed)
+  pending =
+    stages.map(stage => Bounds { stage, position: 0, low: 0.0, final: 1.0, high: F64.infinity() })
+  cleared =
+    cleared_bounds(Simulation(link, event, no_control, 1.0), no_control, pending, Horizon {})
+  expect cleared.map(each => each.bounds.stage).sorted()
+    == stages.filter(stage => not flashes[..stage + 1].has(true))
+}

@@ -1,4 +1,5 @@
 // These tests run the real main on a simulated machine.
+import json
 import server/scenarios { CommandResult, run_command, start_command }
 
 const small_link: [u8] = embed "../test/small.json"
@@ -367,4 +368,94 @@ const late_flash_link = `
 test "a flash after the watch doesn't unsettle a receiver upstream of it" with scenarios {
   row = `s        FAIL               1 of 5  far doesn't settle at node 2 in "e"`
   with_tool(() => expect_chains(late_flash_link, 1, [row]))
+}
+
+type Node = Int where 0 <= it <= 3
+type Change = stay | cut | add
+data Route { entry: Node, extra_spans: Node, change: Change }
+
+const drawn_channel = `
+  {"name": "NAME", "nm": NM, "entry": ENTRY, "exit": EXIT, "launch_dbm": 6,
+    "window": {"min_dbm": 4, "max_dbm": 8}}
+  `
+
+// The first spans of a link of twelve, as its owner would write them out. Its event always cuts
+// the first channel. The last is added from node 3 to the end, and its flash is too fast to follow.
+fn drawn_link(routes: [Route], cut_span: Node, setting: Str, length: Int) -> Text {
+  plans = [(0, 2, Change.cut)]
+    + routes.map(route => (route.entry, min(route.entry + 1 + route.extra_spans, 4), route.change))
+    + [(3, 12, Change.add)]
+  var channels = List<Text>(), cut = List<Text>(), add = List<Text>()
+  for id, (entry, exit, change) in plans {
+    if entry >= length { continue }
+    channels.push(
+      drawn_channel
+        .replace("NAME", "c{id}")
+        .replace("NM", "{1545 + id}")
+        .replace("ENTRY", "{entry}")
+        .replace("EXIT", "{min(exit, length)}")
+    )
+    if change is :cut { cut.push("c{id}") }
+    if change is :add { add.push("c{id}") }
+  }
+
+  cut_spans = [cut_span].filter(span => 1 <= span <= length)
+  line_link(`"min_mw": 10, "slew_mw_per_us": 2`, length, """
+    "channels": [{channels.join(", ")}],
+    "events": [\{"name": "e", "cut": {json.encode(cut)}, "add": {json.encode(add)},
+      "cut_spans": {json.encode(cut_spans)}}],
+    "settings": [\{"name": "s", {setting}}],
+    "watch_us": 200
+    """)
+}
+
+table Control | fields: Str {
+  off         | `"sample_us": 1`
+  firm        | `"feedforward": 2.7, "proportional_mw_per_db": 40, "integral_mw_per_db_ms": 500`
+  slow        | `"feedforward": 2.7, "proportional_mw_per_db": 2, "sample_us": 50`
+}
+
+test "a shorter chain is shown just as a link that ends there is" (
+  routes: [Route; 3],
+  cut_span: Node,
+  control: Control,
+  last: Node,
+) with scenarios {
+  set_time_limit(120s)
+  length = last + 1
+  (whole, short) = (
+    drawn_link(routes, cut_span, control.fields, 12),
+    drawn_link(routes, cut_span, control.fields, length),
+  )
+  with_tool(() => {
+    for (command, option) in [
+      ("receivers -", "--spans"),
+      ("trace - --setting s --event e", "--node"),
+    ] {
+      alone = run_command(command, input: short)
+      expect alone.stderr == ""
+      expect run_command("{command} {option} {length}", input: whole) == alone
+    }
+  })
+}
+
+test "a refusal names the first node that can't be followed" (
+  routes: [Route; 3],
+  control: Control,
+  beyond: Node,
+) with scenarios {
+  set_time_limit(120s)
+  input = drawn_link(routes, 0, control.fields, 12).replace(`"watch_us": 200`, `"watch_us": 1`)
+  with_tool(() => {
+    refusal = run_command("chains -", input: input)
+    prefix = "surge: event e is too fast to follow with setting s, first at node "
+    node = refusal.stderr.strip_prefix(prefix)?.trim().to_int() else panic("it names a node")
+    expect refusal.exit_code == 2 and refusal.stdout == ""
+    expect run_command("receivers - --spans {node - 1}", input: input).stderr == ""
+
+    length = min(node + beyond, 12)
+    expect run_command("receivers - --spans {length}", input: input) == refusal
+    traced = run_command("trace - --setting s --event e --node {length}", input: input)
+    expect (traced.exit_code, traced.stderr) == (2, refusal.stderr)
+  })
 }
