@@ -5,7 +5,6 @@
 - **Can a chain pass when a shorter one fails?** Yes, since a shorter chain has receivers where the longer one has none. The longest that passes is the answer, and the shorter ones that fail are named beside it.
 - **Does a receiver that never settles pass?** The spec only says "only if" it stays in its window. Here it fails, since nobody knows what it does after the run ends.
 - **Has a survivor settled if it rests outside its window?** It has to "stay" in its window after the watch, but this one was never going to be there. Here it's TOO BRIGHT or TOO DIM, and keeps its settling time if it stays within `settle_db`, so that the README's example keeps its answers.
-- **Should a chain be judged when only a longer one is too fast to follow?** Here no chain or setting gets a verdict, even with `--spans 1`. Relighting the example's amplifiers from dark does that from 7 spans on, if `min_mw` is 10. The alternative is to judge the spans that can be followed, and fail the rest.
 - **Should a chain with no survivors pass?** Here it does, so if the only event cuts every channel, any setting protects the whole link. The alternative is to warn, or refuse the file.
 - **Should a run's work have a cap?** Here it has none. A lifetime of a second in faint light, with a 10 ns sample, needs billions of steps. A cap would fail some settings that should pass.
 - **Does a fraction of a microsecond between two nodes' changes matter?** Here flights are rounded to as much as 1 µs, which hid a 0.3 dB dip when 50 mW was swapped across 100 m. Exact flights would cost a run for each node that changes, even at the default `sample_us`.
@@ -22,6 +21,7 @@
 7. A chain that I'm told is protected keeps every survivor in its window after the watch too, up to the limit that the README gives.
 8. A setting that has truly brought its survivors to rest within the watch, inside their windows throughout, passes, unless rule 9 fails it.
 9. No setting passes with an unstable loop, off its pump's limits, feeding a survivor.
+10. A chain's verdict doesn't depend on the spans beyond it.
 
 ## Other rules
 - Before an event, every amplifier has its target gain, or the nearest that its pump allows, whatever the setting. One with no light is ready to give that gain to an even mix of its channels.
@@ -37,3 +37,5 @@
 - Wavelengths are rounded to 0.001 nm, in channels and curves alike. Dark channels hold their wavelengths too.
 - A gain curve is interpolated linearly in dB. A channel outside it is refused.
 - A file is refused if it has an unknown field, a repeated name, an empty list of amplifiers, spans, channels, events or settings, or an event that changes nothing, or that both cuts and adds a channel. Cutting a span counts as a change, even if it carries no light.
+- A shorter chain gets an answer even if an event changes nothing on it, or no channel has entered yet. `trace --timed-to` can name a change beyond `--node`.
+- `chains` refuses the whole file if any event is too fast to follow on the whole link, with any setting. `trace` keeps the rows that it printed before a refusal.

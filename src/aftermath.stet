@@ -161,24 +161,37 @@ spec fn extends(history: [List<Light>], earlier: [List<Light>]) -> Bool {
     and every step, lights in earlier { identical(history[step], lights) }
 }
 
-// Runs to the simulation's end, measures the swings, and drops the bounds that are broken.
+// Puts off the simulation's end, for just the spans that these bounds need.
+fn prolong_for(edit simulation: Simulation, extra_us: F64, feeders: [Feeders], pending: [Bounds]) {
+  span_count = pending.map(bounds => bounds.stage + 1).max() else return
+  simulation.prolong(extra_us, span_count, longest_step_us(feeders[..span_count]))
+}
+
+// Runs to the simulation's end, measures the swings, and drops the bounds that are broken or that
+// can't be followed.
 fn run_stretch(edit simulation: Simulation, edit feeders: [Feeders], edit pending: List<Bounds>) {
   spec first = (old simulation.history).size
   claim extends(simulation.history, old simulation.history)
-  claim if succeeds { pending.is_empty() or simulation.is_finished() }
+  claim pending.is_empty() or simulation.is_finished()
 
   // It keeps just those that held at every step.
   claim every bounds in pending {
     bounds.are_among(old pending) and bounds.hold_since(simulation.history, first)
   }
 
-  claim every bounds in old pending {
+  claim Simulation.step failed TooFast or every bounds in old pending {
     bounds.are_among(pending) or not bounds.hold_since(simulation.history, first)
   }
 
   for edit each in feeders { each.previous_swing_db = replace(edit each.swing_db, 0.0) }
   while not simulation.is_finished() and not pending.is_empty() {
-    simulation.step()
+    simulation.step() catch TooFast(_) {
+      // The last span is given up on, and the step is tried again for those before it.
+      pending.retain(bounds => bounds.stage + 1 < simulation.chain.stages.size)
+      prolong_for(edit simulation, 0.0, feeders, pending)
+      continue
+    }
+
     pending.retain(bounds => bounds.are_kept(simulation))
 
     var total_db = 0.0
@@ -205,15 +218,13 @@ fn cleared_bounds(
 
   var feeders = feeders_of(simulation, setting), cleared = List<Clearance>()
   var followed_us = 0.0, stretch_us = horizon.first_stretch_us(setting)
-  while pending.map(bounds => bounds.stage + 1).max() is some(span_count) {
+  while not pending.is_empty() {
     invariant every bounds in pending {
       bounds.are_among(old pending) and bounds.hold_since(simulation.history, first)
     }
 
-    simulation.prolong(stretch_us, span_count, longest_step_us(feeders[..span_count]))
-
-    // What can't be followed can't be cleared.
-    run_stretch(edit simulation, edit feeders, edit pending) catch TooFast(_) { return cleared }
+    prolong_for(edit simulation, stretch_us, feeders, pending)
+    run_stretch(edit simulation, edit feeders, edit pending)
     for edit each in feeders {
       if followed_us > 0.0 and not each.are_steady() {
         each.grown_swing_db = max(each.grown_swing_db, each.swing_db)

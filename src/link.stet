@@ -132,6 +132,21 @@ pub fn Link.new(take spans: List<Span>, take channels: List<Channel>) -> Link {
   Link { spans, channels, coils }
 }
 
+// The positions of the channels that have entered before this node.
+pub fn Link.entered_before(self, node: Int) -> List<Int> {
+  List.filled_by(@channels.size, id => id).filter(id => @channels[id].entry < node)
+}
+
+// The link that ends at this node. It has the channels that `entered_before` lists, and those that
+// would go further exit there.
+pub fn Link.ending_at(self, node: Size) -> Link {
+  require node <= @spans.size
+
+  channels = @entered_before(node)
+    .map(id => Channel { ..@channels[id], exit: min(@channels[id].exit, node) })
+  Link(copy @spans[..node], channels) catch _ { panic("a shorter route breaks no rule") }
+}
+
 // No span of any link carries one wavelength twice.
 pub proof fn no_span_is_shared(link: Link, node: Int, first: Size, second: Size) {
   require first < second < link.channels.size

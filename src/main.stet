@@ -8,6 +8,7 @@ import ./report
 import ./simulation { Simulation, TooFast }
 import ./study { Invalid, Study }
 import ./verdict { Verdict, judge }
+import ./watch { first_too_fast_node }
 import ./waveform
 
 // Follows power surges down a chain of optical amplifiers, and tests whether each setting of their
@@ -52,6 +53,19 @@ fn find_setting(plan: Study, name: Str) -> Setting {
     else fail Invalid { message: "there's no setting named {name}" }
 }
 
+fn find_event(plan: Study, name: Str) -> Size {
+  plan.events.find_where(event => event.name == name)
+    else fail Invalid { message: "there's no event named {name}" }
+}
+
+fn refusal(plan: Study, failure: TooFast) -> Invalid {
+  (event, setting) = (failure.event, failure.setting)
+  node = first_too_fast_node(plan, find_event(plan, event), find_setting(plan, setting))
+  Invalid {
+    message: "event {event} is too fast to follow with setting {setting}, first at node {node}",
+  }
+}
+
 // An option that counts spans, and is the whole link if it's left out.
 fn span_option(plan: Study, option: Str, given: Int?) -> Size {
   last = plan.link.spans.size
@@ -66,36 +80,48 @@ fn exit_code(verdicts: [Verdict], length: Int) -> u8 {
   if verdicts.any(each => each.protects(length)) { 0 } else { 1 }
 }
 
+fn judge_each(plan: Study, settings: [Setting]) -> List<Verdict> {
+  parallel.map(settings, setting => judge(plan, setting)) catch TooFast(e) { fail refusal(plan, e) }
+}
+
 fn print_chains(plan: Study) -> u8 {
-  verdicts = parallel.map(plan.settings, setting => judge(plan, setting))
+  verdicts = judge_each(plan, plan.settings)
   io.with_stdout(add => add(report.chains(plan, verdicts)))
   exit_code(verdicts, plan.link.spans.size)
 }
 
-fn print_receivers(plan: Study, options: Receivers) -> u8 {
-  length = span_option(plan, "--spans", options.spans)
+fn print_receivers(whole: Study, options: Receivers) -> u8 {
+  length = span_option(whole, "--spans", options.spans)
+  plan = whole.ending_at(length)
   settings: List<Setting> = if options.setting is some(name) {
     [find_setting(plan, name)]
   } else {
-    plan.settings
+    copy plan.settings
   }
 
-  verdicts = parallel.map(settings, setting => judge(plan, setting))
+  verdicts = judge_each(plan, settings)
   io.with_stdout(add => add(verdicts.map(each => report.receivers(plan, each, length)).join("\n")))
   exit_code(verdicts, length)
 }
 
-fn print_trace(plan: Study, options: Trace) -> u8 {
-  node = span_option(plan, "--node", options.node)
-  setting = find_setting(plan, options.setting)
-  event = plan.events.first_where(each => each.name == options.event)
-    else fail Invalid { message: "there's no event named {options.event}" }
-  if options.timed_to is some(origin) and not event.origins(plan.link.channels).has(origin) {
-    fail Invalid { message: "event {event.name} has no change that begins at node {origin}" }
+fn print_trace(whole: Study, options: Trace) -> u8 {
+  node = span_option(whole, "--node", options.node)
+  setting = find_setting(whole, options.setting)
+  event = find_event(whole, options.event)
+  origins = whole.events[event].origins(whole.link.channels)
+  if options.timed_to is some(origin) and not origins.has(origin) {
+    fail Invalid { message: "event {options.event} has no change that begins at node {origin}" }
   }
 
-  simulation = Simulation(plan.link, event, setting, plan.watch_us, options.timed_to)
-  io.with_stdout(add => waveform.write(plan.link, simulation, node, add))
+  // Any spans beyond the node only give the light's time to the change that the run is timed to.
+  plan = whole.ending_at(max(node, options.timed_to else 0))
+  var simulation =
+    Simulation(plan.link, plan.events[event], setting, plan.watch_us, options.timed_to)
+  simulation.truncate(node)
+  io.with_stdout(add => waveform.write(plan.link, simulation, node, add)) catch TooFast(e) {
+    fail refusal(whole.ending_at(node), e)
+  }
+
   0
 }
 
@@ -116,8 +142,6 @@ fn main() -> u8 {
   run(options.command) catch failure {
     match failure {
       Invalid(e) => report_error(2, e.message)
-      TooFast(e) =>
-        report_error(2, "event {e.event} is too fast to follow with setting {e.setting}")
       io.Error(e) => report_error(3, "the output is incomplete: {e}")
     }
   }

@@ -159,7 +159,7 @@ test "an event that's too fast to follow exits with 2, and gives no verdict" wit
   with_tool(() => {
     expect run_command("receivers - --setting off", input: input) == CommandResult {
       exit_code: 2,
-      stderr: "surge: event drop is too fast to follow with setting off\n",
+      stderr: "surge: event drop is too fast to follow with setting off, first at node 1\n",
     }
   })
 }
@@ -457,5 +457,33 @@ test "a refusal names the first node that can't be followed" (
     expect run_command("receivers - --spans {length}", input: input) == refusal
     traced = run_command("trace - --setting s --event e --node {length}", input: input)
     expect (traced.exit_code, traced.stderr) == (2, refusal.stderr)
+  })
+}
+
+test "a chain that ends before any change, or before any channel, gets an answer" with scenarios {
+  input = line_link(example_pump, 2, unnudged_fields).replace("far fails", "e")
+  empty =
+    input.replace(`"exit": 1,`, `"entry": 1,`).replace(`"near", "nm": 1550`, `"near", "nm": 1551`)
+  with_tool(() => {
+    for link in [input, empty] {
+      expect run_command("receivers - --setting mild --spans 1", input: link).stdout
+        .contains("Setting mild passes on 1 span.\n")
+      expect run_command("trace - --setting mild --event e --node 1", input: link).exit_code == 0
+    }
+  })
+}
+
+// Light takes 392 µs to node 1, and 1,175 µs to node 3. With a reading every 50 µs, the cut at node
+// 0 is then first read after 25 µs.
+test "trace can be timed to a change beyond its node, on spans that can't be followed"
+    with scenarios {
+  route = Route { entry: 0, extra_spans: 0, change: :stay }
+  input = drawn_link([route], 0, Control.slow.fields, 12)
+  with_tool(() => {
+    result = run_command("trace - --setting s --event e --node 1 --timed-to 3", input: input)
+    rows =
+      result.stdout.lines()[1..].map(line => line.split(',').filter_map(cell => cell.to_float()))
+    expect result.exit_code == 0
+    expect rows.last_where(row => row[1] == rows[0][1])?.get(0) == 417.0
   })
 }

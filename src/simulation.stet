@@ -94,7 +94,18 @@ fn Simulation.rehearse(take self) -> List<Controller> {
 
 pub fn Simulation.is_finished(self) -> Bool { @time_us >= @end_us }
 
-// Puts off the end, and keeps just the first spans, which the others can't affect.
+// Keeps just the first spans, which the others can't affect.
+pub fn Simulation.truncate(edit self, span_count: Size) {
+  @chain.truncate(span_count)
+  @controllers.truncate(span_count)
+  @state.truncate(span_count)
+  @destination.truncate(span_count)
+  @would_ring.truncate(span_count)
+  @trial.truncate(span_count)
+  @rates.truncate(span_count)
+}
+
+// Puts off the end, for just the first spans.
 pub fn Simulation.prolong(edit self, extra_us: F64, span_count: Size, longest_step_us: F64) {
   claim every k, stage in @chain.stages { identical(stage, (old @chain.stages)[k]) }
   claim every k, controller in @controllers { identical(controller, (old @controllers)[k]) }
@@ -103,13 +114,7 @@ pub fn Simulation.prolong(edit self, extra_us: F64, span_count: Size, longest_st
 
   @end_us += extra_us
   @longest_step_us = longest_step_us
-  @chain.truncate(span_count)
-  @controllers.truncate(span_count)
-  @state.truncate(span_count)
-  @destination.truncate(span_count)
-  @would_ring.truncate(span_count)
-  @trial.truncate(span_count)
-  @rates.truncate(span_count)
+  @truncate(span_count)
 }
 
 fn Simulation.next_sample_us(self) -> F64 { F64(@sample_count) * @sample_us }
@@ -220,7 +225,8 @@ pub fn Simulation.step(edit self) {
       return
     }
 
-    @step_us = (until_us - @time_us) / 2.0
-    if @step_us < shortest_step_us or @time_us + @step_us * 0.25 == @time_us { fail @too_fast }
+    shorter_us = (until_us - @time_us) / 2.0
+    if shorter_us < shortest_step_us or @time_us + shorter_us * 0.25 == @time_us { fail @too_fast }
+    @step_us = shorter_us
   }
 }

@@ -20,6 +20,19 @@ pub data Study {
   settle_db: SettleBand,  // how near its final power a receiver has to stay to have settled
 }
 
+// The same study of a link that ends at this node. An event may be left with nothing to change.
+pub fn Study.ending_at(self, node: Size) -> Study {
+  kept = @link.entered_before(node)
+  events = @events.map(event => Event {
+    ..event,
+    cut: event.cut.filter_map(id => kept.find(id)),
+    add: event.add.filter_map(id => kept.find(id)),
+    cut_spans: event.cut_spans.filter(span => span <= node),
+  })
+
+  Study { ..self, link: @link.ending_at(node), events }
+}
+
 pub data Invalid { message: Text }
 
 fn invalid(message: Str) -> Invalid { Invalid { message } }

@@ -118,3 +118,33 @@ test "any equipment that a file can describe gets a verdict, or is too fast to f
     expect reading.lowest <= reading.after <= reading.highest
   }
 }
+
+type Node = Int where 0 <= it <= 3
+
+test "one run of the whole link judges each chain as its own run does" (
+  routes: [(Node, Node, Change); 4],
+  cut_span: Node?,
+  control: Node,
+) {
+  set_time_limit(120s)
+  spans = sample_spans(4).map(span => Span { ..span, km: 7.3 })
+  channels = List.filled_by(4, id => {
+    (entry, extra_spans, _) = routes[id]
+    sample_channel("c{id}", 1_547_000 + 2000 * id, entry, min(entry + 1 + extra_spans, 4))
+  })
+
+  event = Event {
+    name: "e",
+    cut: [0, 1, 2, 3].filter(id => routes[id].2 is :cut),
+    add: [0, 1, 2, 3].filter(id => routes[id].2 is :add),
+    cut_spans: if cut_span is some(node) { [node + 1] } else { [] },
+  }
+
+  slow = Setting { name: "slow", feedforward: 2.0, proportional_mw_per_db: 3.0, sample_us: 50.0 }
+  setting = [no_control, weak, feedback, slow][control]
+  study = sample_study(Link(spans, channels), [event], watch_us: 1500.0)
+  whole = judge(study, setting)
+  for length in 1..4 {
+    expect whole.protects(length) == judge(study.ending_at(length), setting).protects(length)
+  }
+}

@@ -4,7 +4,7 @@ import ./chain { Chain, Light, timings }
 import ./controller { Setting }
 import ./link { Channel }
 import ./receiver { Reading }
-import ./simulation { Simulation }
+import ./simulation { Simulation, TooFast }
 import ./study { Study }
 import ./units { from_db, to_dbm }
 
@@ -328,4 +328,22 @@ fn take_in(edit readings: [Reading], others: [Reading], timed_to: Int) {
   for i, edit reading in readings {
     if reading.node > timed_to { reading = reading.worst_with(others[i]) }
   }
+}
+
+// For an event that's too fast to follow on the whole link, finds the node where that begins. A
+// longer chain only adds to a step's error, so it can go by halves.
+pub fn first_too_fast_node(study: Study, event: Size, setting: Setting) -> Size {
+  no_time = Horizon { time_us: 0.0, rounds: 0.0 }  // Nothing after the watch is refused.
+  var followed = 0, refused = study.link.spans.size
+  while refused - followed > 1 {
+    node = (followed + refused) / 2
+    _ = watch(study.ending_at(node), event, setting, no_time) catch TooFast(_) {
+      refused = node
+      continue
+    }
+
+    followed = node
+  }
+
+  refused
 }
