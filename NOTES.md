@@ -5,7 +5,6 @@
 - **Can a chain pass when a shorter one fails?** Yes, since a shorter chain has receivers where the longer one has none. The longest that passes is the answer, and the shorter ones that fail are named beside it.
 - **Does a receiver that never settles pass?** The spec only says "only if" it stays in its window. Here it fails, since nobody knows what it does after the run ends.
 - **Has a survivor settled if it rests outside its window?** It has to "stay" in its window after the watch, but this one was never going to be there. Here it's TOO BRIGHT or TOO DIM, and keeps its settling time if it stays within `settle_db`, so that the README's example keeps its answers.
-- **Should a chain with no survivors pass?** Here it does, so if the only event cuts every channel, any setting protects the whole link. The alternative is to warn, or refuse the file.
 - **Should a run's work have a cap?** Here it has none. A lifetime of a second in faint light, with a 10 ns sample, needs billions of steps. A cap would fail some settings that should pass.
 - **Does a fraction of a microsecond between two nodes' changes matter?** Here flights are rounded to as much as 1 µs, which hid a 0.3 dB dip when 50 mW was swapped across 100 m. Exact flights would cost a run for each node that changes, even at the default `sample_us`.
 - **Do the events follow one another?** Here they don't. Each starts from a link at rest.
@@ -26,7 +25,7 @@
 ## Other rules
 - Before an event, every amplifier has its target gain, or the nearest that its pump allows, whatever the setting. One with no light is ready to give that gain to an even mix of its channels.
 - The channels that an event adds are dark before it. All others are lit, unless they're marked `dark`.
-- A survivor is lit both before and after the event. Added, lost and dark receivers are shown but not judged, so a chain with no survivors passes.
+- A survivor is lit both before and after the event. Added, lost and dark receivers are shown but not judged.
 - A window applies to the power that leaves the amplifier at the receiver's node. Its edges are inside it, and powers are rounded to a billionth of a dB first. It applies before the event too, and to the power at which the receiver would finally rest.
 - Overshoot and undershoot are measured from the power before the event. An added channel's overshoot is measured from its final power.
 - A settling time counts from when the first change reaches the receiver's node. A receiver has settled only if it's within `settle_db` of its final power for the last quarter of the watch, would stay there if the pumps were then held still, has no unstable feeder, and holds after the watch, as the README says. An added receiver has to stay within `settle_db` then, but not in its window.

@@ -487,3 +487,66 @@ test "trace can be timed to a change beyond its node, on spans that can't be fol
     expect rows.last_where(row => row[1] == rows[0][1])?.get(0) == 417.0
   })
 }
+
+const backhoe_fields = `
+  "channels": [{"name": "express", "nm": 1543.73, "count": 6, "launch_dbm": 3,
+    "window": {"min_dbm": 1, "max_dbm": 5}}],
+  "events": [{"name": "backhoe", "cut_spans": [1], "ramp_us": 50}],
+  "settings": [
+    {"name": "off"},
+    {"name": "firm", "proportional_mw_per_db": 40, "integral_mw_per_db_ms": 500, "delay_us": 2}
+  ]
+  `
+
+test "a chain with no survivors passes, with a note" with scenarios {
+  link = line_link(example_pump, 3, backhoe_fields)
+  with_tool(() => {
+    expect_chains(link, 0, [
+      "off      pass               3 of 3  -",
+      "firm     pass               3 of 3  -",
+      "Note: off has no survivor to protect on 3 spans.",
+      "Note: firm has no survivor to protect on 3 spans.",
+    ])
+
+    result = run_command("receivers - --setting off --spans 1", input: link)
+    expect result.exit_code == 0
+    expect result.stdout.ends_with(
+      "Setting off passes on 1 span.\nNote: off has no survivor to protect on 1 span.\n"
+    )
+  })
+}
+
+// The channels are too dim at node 1, and never reach node 2.
+test "the note goes by the chain's own receivers, and follows its setting's other note"
+    with scenarios {
+  link = line_link(example_pump, 2, backhoe_fields)
+    .replace(`"cut_spans": [1]`, `"cut_spans": [2]`)
+    .replace(`"min_dbm": 1`, `"min_dbm": 4`)
+  with_tool(() => {
+    expect_chains(link, 0, [
+      "off      pass               2 of 2  -",
+      "firm     pass               2 of 2  -",
+      "Note: off fails on shorter chains, of length 1.",
+      "Note: off has no survivor to protect on 2 spans.",
+      "Note: firm fails on shorter chains, of length 1.",
+      "Note: firm has no survivor to protect on 2 spans.",
+    ])
+
+    expect not run_command("receivers - --spans 1", input: link).stdout.contains("Note")
+  })
+}
+
+test "the note is for the longest chain, and one survivor in one event is enough" with scenarios {
+  late = line_link(example_pump, 2, unnudged_fields)
+    .replace(`"far fails", "cut": ["far"]`, `"near fails", "cut": ["near"]`)
+  with_tool(() => {
+    expect_chains(late, 0, [
+      `eager    FAIL               1 of 2  far doesn't settle at node 2 in "near fails"`,
+      "mild     pass               2 of 2  -",
+      "Note: eager has no survivor to protect on 1 span.",
+    ])
+
+    both = late.replace(`["near"]}`, `["near"]}, {"name": "all fail", "cut": ["near", "far"]}`)
+    expect run_command("chains -", input: both).stdout.count("Note") == 1
+  })
+}

@@ -52,6 +52,13 @@ fn chain_row(study: Study, verdict: Verdict) -> List<Text> {
   ]
 }
 
+// This is empty if the chain has a survivor.
+fn no_survivor_note(verdict: Verdict, length: Int) -> Text {
+  if verdict.has_survivor(length) { return "" }
+  chain = length.with_noun("span", "spans")
+  "Note: {verdict.setting.name} has no survivor to protect on {chain}.\n"
+}
+
 // A line for each setting, with the longest chain that it protects.
 pub fn chains(study: Study, verdicts: [Verdict]) -> Text {
   var rows: List<List<Text>> = [["setting", "whole link", "longest chain", "with one more span"]]
@@ -59,11 +66,14 @@ pub fn chains(study: Study, verdicts: [Verdict]) -> Text {
 
   var text = unicode.format_table(rows, [:left, :left, :right, :left])
   for verdict in verdicts {
-    lengths = List.filled_by(verdict.longest_chain(), k => k + 1)
+    longest = verdict.longest_chain()
+    lengths = List.filled_by(longest, k => k + 1)
     gaps = lengths.filter(length => not verdict.protects(length))
     if not gaps.is_empty() {
       text.add("Note: {verdict.setting.name} fails on shorter chains, of length {ranges(gaps)}.\n")
     }
+
+    if longest > 0 { text.add(no_survivor_note(verdict, longest)) }
   }
 
   text
@@ -123,7 +133,7 @@ pub fn receivers(study: Study, verdict: Verdict, length: Int) -> Text {
 
   chain = length.with_noun("span", "spans")
   text + match verdict.worst_fault(length) {
-    none => "Setting {name} passes on {chain}.\n"
+    none => "Setting {name} passes on {chain}.\n{no_survivor_note(verdict, length)}"
     some(reading) => "Setting {name} FAILS on {chain}: {describe_fault(study, reading)}.\n"
   }
 }

@@ -95,6 +95,11 @@ pub fn Verdict.protects(self, length: Int) -> Bool {
   @readings.all(reading => not is_receiver(reading, length) or reading.fault() is none)
 }
 
+// Whether any of a chain's receivers survives any event. If none does, it passes with any setting.
+pub fn Verdict.has_survivor(self, length: Int) -> Bool {
+  @readings.any(reading => is_receiver(reading, length) and reading.fate is :survives)
+}
+
 // Returns 0 if it protects no chain.
 pub fn Verdict.longest_chain(self) -> Size {
   claim result <= @span_count
