@@ -87,6 +87,11 @@ spec fn Bounds.are_among(self, all: [Bounds]) -> Bool {
 // A power that needn't be followed any further, with the simulation's history up to that moment.
 pub type Clearance { bounds: Bounds, history: ProofOnly<List<List<Light>>> }
 
+pub spec fn Clearance.is_for(self, reading: Reading, settle_db: F64) -> Bool {
+  @bounds.stage + 1 == reading.node
+    and identical(@bounds, Bounds(@bounds.stage, @bounds.position, reading, settle_db))
+}
+
 spec fn Clearance.is_earned(self, followed: [Bounds], first: Int) -> Bool {
   @bounds.are_among(followed) and @bounds.hold_since(@history, first)
 }

@@ -550,3 +550,35 @@ test "the note is for the longest chain, and one survivor in one event is enough
     expect run_command("chains -", input: both).stdout.count("Note") == 1
   })
 }
+
+// Beside a channel that's kept, a faint one enters at node 0 and another at node 1.
+const three_channels = `
+  "channels": [
+    {"name": "kept", "nm": 1550, KEPT},
+    {"name": "west", "nm": 1551, "launch_dbm": WEST, "window": {"min_dbm": -40, "max_dbm": 10}},
+    {"name": "east", "nm": 1552, "entry": 1, "launch_dbm": EAST,
+      "window": {"min_dbm": -40, "max_dbm": 10}}
+  ],
+  "watch_us": 20,
+  `
+
+fn three_channel_link(span_count: Int, kept: Str, west_dbm: Int, east_dbm: Int, rest: Str) -> Text {
+  channels =
+    three_channels.replace("KEPT", kept).replace("WEST", "{west_dbm}").replace("EAST", "{east_dbm}")
+  line_link(`"min_mw": 2`, span_count, channels + rest)
+}
+
+const snug = `"launch_dbm": 3, "window": {"min_dbm": 2.7, "max_dbm": 3.3}`
+
+const sleepy_fields = `
+  "events": [{"name": "both fail", "cut": ["west", "east"]}],
+  "settings": [{"name": "sleepy", "feedforward": 2.7, "proportional_mw_per_db": 0.5,
+    "sample_us": 5000}],
+  "settle_db": 0.5
+  `
+
+// It reaches 3.49 dBm in the run that's timed to node 1.
+test "a survivor that strays after the watch in only the second timing fails" with scenarios {
+  row = `sleepy   FAIL               1 of 2  kept doesn't settle at node 2 in "both fail"`
+  with_tool(() => expect_chains(three_channel_link(2, snug, -11, -8, sleepy_fields), 1, [row]))
+}

@@ -273,6 +273,18 @@ fn watch_once(
     every reading in result { reading.event == event and is_labeled(reading, study) }
   }
 
+  // Whatever the timing, a reading that ends up lit is settled only if it was cleared after the
+  // watch, with this horizon.
+  claim if succeeds {
+    any confirm_settling(horizon: limit) returned cleared {
+      identical(limit, horizon) and every reading in result {
+        if reading.settling_us is not none and reading.after.is_finite() {
+          any each in cleared { each.is_for(reading, study.settle_db) }
+        }
+      }
+    }
+  }
+
   var simulation = Simulation(study.link, study.events[event], setting, study.watch_us, timed_to)
   spec chain = simulation.chain
   var rows = measure(study, event, edit simulation)

@@ -643,3 +643,46 @@ test "a receiver settles just if no nudge would set ringing any amplifier that f
     }
   }
 }
+
+// A change begins at each node, and the watch ends long before any controller answers. In each
+// window, the survivor is a little short of room for the worst that a longer watch shows.
+test "whichever timing would take a survivor out of its window after the watch, it fails" (
+  changes: [(Notch, Bool); 3],
+  distances: [Distance; 3],
+  feedforward: Notch,
+) {
+  set_time_limit(120s)
+  var model = Model {
+    ..uncontrolled([(:whole, :stay), (:whole, :cut), (:late, :cut), (:last, :cut)], none, 0.0),
+    spans: distances.map(km => ModelSpan { km: F64(km + 1) }),
+    feedforward: 1.5 + 0.3 * F64(feedforward),
+    proportional: 0.5,
+    sample_us: 400.0,
+  }
+
+  for k, (level, is_added) in changes {
+    model.channels[k + 1].launch_mw = 0.1 * F64(level + 1)
+    if is_added { model.channels[k + 1].action = :add }
+  }
+
+  study = Study { ..study_for(model, 1.0, leeway_db: 10.0), settle_db: 10.0 }
+  expect_late_strays_to_fail(study, long_watch_us: 1500.0)
+}
+
+// Narrows the first channel's window at each node, so that a longer watch would just fail it.
+fn expect_late_strays_to_fail(study: Study, long_watch_us: F64) {
+  setting = study.settings[0]
+  no_time = Horizon { time_us: 0.0, rounds: 0.0 }
+  for i, seen in watch(Study { ..study, watch_us: long_watch_us }, 0, setting, no_time) {
+    if seen.channel != 0 { continue }
+    for window in [
+      Window { ..seen.window, max_dbm: seen.highest - 0.03 * (seen.highest - seen.after) - 1e-4 },
+      Window { ..seen.window, min_dbm: seen.lowest + 0.03 * (seen.after - seen.lowest) + 1e-4 },
+    ] {
+      var channels = copy study.link.channels
+      channels[0].window = window
+      narrowed = Study { ..study, link: Link(study.link.spans, channels) }
+      expect watch(narrowed, 0, setting)[i].fault() is not none
+    }
+  }
+}
