@@ -119,6 +119,11 @@ fn Feeders.are_at(self, horizon: Horizon, followed_us: F64) -> Bool {
 
 // Whether a power that has kept its bounds so far, and has this much room, can be trusted to go on.
 fn Feeders.clear(self, room_db: F64, horizon: Horizon, followed_us: F64) -> Bool {
+  // Before the horizon, nothing that has moved is cleared until its ringing has had time to show.
+  claim if result and not @are_at(horizon, followed_us) and @swing_db > 1e-9 {
+    followed_us >= 20.0 * @round_us
+  }
+
   if not @are_steady() { return false }
   if not @are_stable and @grown_swing_db > room_db * hunting_share { return false }
 

@@ -582,3 +582,16 @@ test "a survivor that strays after the watch in only the second timing fails" wi
   row = `sleepy   FAIL               1 of 2  kept doesn't settle at node 2 in "both fail"`
   with_tool(() => expect_chains(three_channel_link(2, snug, -11, -8, sleepy_fields), 1, [row]))
 }
+
+const edgy_fields = `
+  "events": [{"name": "both fail", "cut": ["west", "east"]}],
+  "settings": [{"name": "edgy", "feedforward": 2.7, "proportional_mw_per_db": 0.5,
+    "integral_mw_per_db_ms": 10, "sample_us": 200}],
+  "settle_db": 0.5
+  `
+
+// At node 3, it later swings by 0.68 dB.
+test "a survivor whose ringing builds up slowly isn't cleared before it shows" with scenarios {
+  row = `edgy     FAIL               2 of 4  kept doesn't settle at node 3 in "both fail"`
+  with_tool(() => expect_chains(three_channel_link(4, snug, -22, -22, edgy_fields), 1, [row]))
+}

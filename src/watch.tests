@@ -669,6 +669,33 @@ test "whichever timing would take a survivor out of its window after the watch, 
   expect_late_strays_to_fail(study, long_watch_us: 1500.0)
 }
 
+// Each loop is stable, but only just, so a faint event's ringing grows from node to node for many
+// rounds. The amplifiers are ten times as quick as usual, only so that the longer watch is brief.
+test "however late a stable chain's ringing would take a survivor out of its window, it fails" (
+  feedforward: Notch,
+  proportional: Notch,
+  integral: Notch,
+  is_added: Bool,
+) {
+  set_time_limit(120s)
+  kept = ModelChannel { nm: 1550.0, entry: 0, exit: 4, action: :stay, launch_mw: 2.0 }
+  action: Action = if is_added { :add } else { :cut }
+  critical_integral = 58.8 + 12.5 * F64(proportional)  // With any more, it's unstable.
+  model = Model {
+    ..uncontrolled([], none, 0.0),
+    spans: List.filled(4, ModelSpan { amplifier: ModelAmplifier { ions: 2e13, lifetime_ms: 1.0 } }),
+    channels: [kept, ModelChannel { ..kept, nm: 1551.0, action, launch_mw: 0.002 }],
+    feedforward: 1.1 * F64(feedforward),
+    proportional: 0.25 * F64(proportional),
+    integral: (0.9 + 0.02 * F64(integral)) * critical_integral,
+    sample_us: 20.0,
+  }
+
+  study = Study { ..study_for(model, 1.0, leeway_db: 10.0), settle_db: 10.0 }
+  expect watch(study, 0, study.settings[0]).all(reading => reading.fault() is none)
+  expect_late_strays_to_fail(study, long_watch_us: 6000.0)
+}
+
 // Narrows the first channel's window at each node, so that a longer watch would just fail it.
 fn expect_late_strays_to_fail(study: Study, long_watch_us: F64) {
   setting = study.settings[0]
