@@ -114,6 +114,11 @@ fn Feeders.are_steady(self) -> Bool {
 }
 
 fn Feeders.are_at(self, horizon: Horizon, followed_us: F64) -> Bool {
+  // The limit that users get is the README's: 200 ms, or 1,000 rounds if that's longer.
+  claim if identical(horizon, Horizon {}) {
+    result == (followed_us >= 200_000.0 and followed_us >= 1000.0 * @round_us)
+  }
+
   followed_us >= horizon.time_us and followed_us >= horizon.rounds * @round_us
 }
 

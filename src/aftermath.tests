@@ -4,6 +4,7 @@ import ./extremes { Extreme, extreme_study }
 import ./link { Channel, Link, Span, Window }
 import ./samples { no_control, sample_channel, sample_spans, sample_study }
 import ./study { Study }
+import ./verdict { judge }
 import ./watch { watch }
 
 // A 10 dBm channel from end to end, with a wide window, and a faint one beside it.
@@ -356,4 +357,34 @@ test "after the watch, a power is cleared just if the spans up to it can be foll
     cleared_bounds(Simulation(link, event, no_control, 1.0), no_control, pending, Horizon {})
   expect cleared.map(each => each.bounds.stage).sorted()
     == stages.filter(stage => not flashes[..stage + 1].has(true))
+}
+
+// The cut raises the survivor, and a slow integrator brings it back from above, so it never strays.
+// The bottom of its window gives it just the room for its swing at some moment. The last stretch
+// begins no sooner than half way to the limit, and no later than the limit.
+test "a creeping power is followed for 200 ms or 1,000 rounds, and for less than twice that" (
+  period: Level,
+  delay_samples: Place,
+  brightness: Place,
+) {
+  set_time_limit(120s)
+  launch_dbm = 7.0 + 3.0 * F64(brightness)
+  var channels = copy pair_link(sample_spans(1), launch_dbm - 20.0).channels
+  channels[0].launch_dbm = launch_dbm
+  idle = Simulation(Link(sample_spans(1), channels), faint_cut, no_control, 1.0)
+  amplifier = idle.chain.sensitivities(idle.destination)[0] else panic("it's lit")
+  rise_db = to_db(idle.destination.lights[0].powers[0]) - launch_dbm
+
+  sample_us = 10.0 * (1.5).powi(period)
+  delay_us = F64(delay_samples) * sample_us
+  limit_us = max(200_000.0, 1000.0 * (sample_us + delay_us + amplifier.time_constant_us))
+
+  // With this integrator, the rise falls by a factor of e on the way to the limit.
+  integral_mw_per_db_ms = 1000.0 / limit_us / amplifier.db_per_pump_mw
+  setting = Setting { name: "s", integral_mw_per_db_ms, sample_us, delay_us }
+  for (share_of_limit, passes) in [(0.47, true), (1.03, false)] {
+    channels[0].window.min_dbm = launch_dbm - rise_db * (-share_of_limit).exp()
+    study = sample_study(Link(sample_spans(1), channels), [faint_cut], 20.0)
+    expect judge(study, setting).protects(1) == passes
+  }
 }

@@ -595,3 +595,15 @@ test "a survivor whose ringing builds up slowly isn't cleared before it shows" w
   row = `edgy     FAIL               2 of 4  kept doesn't settle at node 3 in "both fail"`
   with_tool(() => expect_chains(three_channel_link(4, snug, -22, -22, edgy_fields), 1, [row]))
 }
+
+const creep_fields = `
+  "events": [{"name": "swap", "cut": ["west"], "add": ["east"]}],
+  "settings": [{"name": "creep", "integral_mw_per_db_ms": 0.005, "sample_us": 100}],
+  "settle_db": 0.1
+  `
+
+test "a survivor that creeps home is followed for long enough to pass" with scenarios {
+  kept = `"launch_dbm": 6, "window": {"min_dbm": 5.95, "max_dbm": 6.05}`
+  link = three_channel_link(2, kept, -14, -14, creep_fields)
+  with_tool(() => expect_chains(link, 0, ["creep    pass               2 of 2  -"]))
+}
