@@ -388,3 +388,12 @@ test "a creeping power is followed for 200 ms or 1,000 rounds, and for less than
     expect judge(study, setting).protects(1) == passes
   }
 }
+
+test "with no feedback, no mixture of extremes would ring" (
+  extremes: [Extreme; 3],
+  is_added: Bool,
+) {
+  study = extreme_study(extremes, no_control, is_added)
+  setting = Setting { ..study.settings[0], proportional_mw_per_db: 0.0, integral_mw_per_db_ms: 0.0 }
+  expect Simulation(study.link, study.events[0], setting, 1.0).would_ring == [false, false]
+}
