@@ -216,6 +216,12 @@ pub fn Controller.sample(edit self, flow: Flow) {
   if @delayed.size > @delay_samples and @delayed.pop_front() is some(due) { @laser.aim(due) }
 }
 
+// Whether nothing has changed since then, but for its pump's power.
+pub spec fn Controller.has_only_waited(self, earlier: Controller) -> Bool {
+  identical(self, Controller { ..earlier, laser: @laser })
+    and identical((@laser.limits, @laser.goal_mw), (earlier.laser.limits, earlier.laser.goal_mw))
+}
+
 // Lets time pass with no reading, so that only the pump moves.
 pub fn Controller.advance(edit self, elapsed_us: F64) { @laser.advance(elapsed_us) }
 

@@ -163,8 +163,7 @@ fn sample_all(edit controllers: [Controller], lights: [Light]) {
 fn advance_all(edit controllers: [Controller], elapsed_us: F64) {
   claim every k, before in old controllers {
     laser = controllers[k].laser
-    identical(controllers[k].setting, before.setting)
-      and identical((laser.limits, laser.goal_mw), (before.laser.limits, before.laser.goal_mw))
+    controllers[k].has_only_waited(before)
       and before.laser.can_reach(laser.power_mw, elapsed_us)
       and laser.has_sloped_from(before.laser.power_mw, elapsed_us)
   }
@@ -179,13 +178,13 @@ pub fn Simulation.step(edit self) {
   // The light that's read after a step is the light of that moment.
   claim if succeeds { @chain.is_lit(@time_us, @state.inversions, @state.lights) }
 
-  // A pump's goal changes only when a reading is due.
+  // A controller and its pump's goal change only when a reading is due.
   spec is_due = old @time_us >= F64(old @sample_count) * old @sample_us
   claim @sample_us == old @sample_us
   claim @sample_count == old @sample_count + if is_due { 1 } else { 0 }
   claim @controllers.size == (old @controllers).size
   claim every k, controller in old @controllers {
-    is_due or identical(@controllers[k].laser.goal_mw, controller.laser.goal_mw)
+    is_due or @controllers[k].has_only_waited(controller)
   }
 
   // Each pump heads for its goal, and no further than its slew limit allows in the time that
