@@ -168,3 +168,24 @@ test "between any two moments, a pump keeps to its slew limit and its range" (
     }
   }
 }
+
+// The feedforward overdoes it, so each gain turns back while its pump is still sloping.
+test "with sloping pumps, a surge doesn't depend on the step" (slew: Tenth, period: Tenth) {
+  set_time_limit(120s)
+  var spans = sample_spans(8)
+  for edit span in spans { span.amplifier.pump.slew_mw_per_us = 5.0 * (1.6).powi(slew) }
+  link = Link(spans, sample_link(8).channels.map(each => Channel { ..each, launch_dbm: 10.0 }))
+  setting = Setting { ..feedback, feedforward: 2.6, sample_us: 1.0 + F64(period) }
+  extremes = [longest_watched_step_us, 0.01].map(longest_step_us => {
+    var simulation = Simulation(link, three_cut, setting, 25.0), levels = List<F64>()
+    simulation.prolong(0.0, 8, longest_step_us)
+    while not simulation.is_finished() {
+      simulation.step()
+      levels.push(simulation.survivor_dbm(8))
+    }
+
+    [levels.min(), levels.max(), levels.last()].map(level => level else panic("it took a step"))
+  })
+
+  for i, level in extremes[0] { expect level.is_near(extremes[1][i], 0.005) }
+}
