@@ -1,8 +1,7 @@
 # Notes
 
 ## Open questions about the spec
-- **Does an amplifier feed a survivor if its light reaches it only before the event?** Here it doesn't, since feeding has always gone by the light after the event. So a setting can pass with an unstable amplifier upstream, if every event cuts all the light that joins it to the survivor. In one such link, a nudge would have swung that survivor by 3 dB. Counting the light before the event too would fail it.
-- **Should `chains` run each length by itself?** Here it reads every length from one run, whose steps suit the whole link. That falls short of rule 10 where the steps decide a verdict: 2 of 25,000 random links, both with a pump hunting at its slew limit. `receivers --spans` is exact. A run for each length would make `chains` about 12 times as slow on 24 spans.
+- **Does "any run's watch" take in a run that's timed to a change at or beyond the receiver's node?** Here it doesn't. An OSNR goes by the same runs as a power does, so that rule 10 holds.
 
 ## Rules that must always hold
 1. A channel is present only between its entry and its exit.
@@ -12,16 +11,19 @@
 5. Between any two moments, a pump's power changes by no more than its slew limit allows in that time, and it's never outside its limits.
 6. The surge that I'm shown is the amplifiers' own: it comes neither from the size of the time step nor from a run that ended too soon.
 7. A chain that I'm told is protected keeps every survivor in its window after the watch too, up to the limit that the README gives.
-8. A setting that has truly brought its survivors to rest within the watch, inside their windows throughout, passes, unless rule 9 fails it.
+8. A setting that has truly brought its survivors to rest within the watch, inside their windows throughout, passes, unless rule 9 or 11 fails it.
 9. No setting passes with an unstable loop, off its pump's limits, feeding a survivor.
-10. A chain's verdict doesn't depend on the spans beyond it.
+10. A chain's verdict doesn't depend on the spans beyond it, but for the README's limit on `chains`.
+11. No setting passes with a survivor below its OSNR floor, before any listed event, during its watch or at rest after it.
+12. A channel's OSNR never improves along its route.
+13. Noise costs a file nothing, in its answers or its speed, unless it has `noise` or `noise_offset_uw`.
 
 ## Other rules
 - The search for the longest chain never goes past the link that was supplied. A chain can pass where a shorter one fails. The longest that passes is the answer, and the shorter ones that fail are named beside it.
 - Events don't follow one another. Each starts from a link at rest.
 - Two wavelengths are the same if they're less than 0.01 nm apart.
 - A survivor that rests outside its window is TOO BRIGHT or TOO DIM. It keeps its settling time if it stays within `settle_db` and has no unstable feeder.
-- Before an event, every amplifier has its target gain, or the nearest that its pump allows, whatever the setting. One with no light is ready to give that gain to an even mix of its channels.
+- Before an event, every amplifier has its target gain as its controller measures it, or the nearest that its pump allows. Only `noise_offset_uw` makes that depend on the setting. One that's dark is ready to give that gain to an even mix of its channels, with no noise or offset counted, or idles at `min_mw` if it has none.
 - The channels that an event adds are dark before it. All others are lit, unless they're marked `dark`.
 - A survivor is lit both before and after the event. Added, lost and dark receivers are shown but not judged.
 - A window applies to the power that leaves the amplifier at the receiver's node. Its edges are inside it, and powers are rounded to a billionth of a dB first. It applies before the event too, and to the power at which the receiver would finally rest.
@@ -29,10 +31,14 @@
 - A settling time counts from when the first change reaches the receiver's node. A receiver has settled only if it's within `settle_db` of its final power for the last quarter of the watch, would stay there if the pumps were then held still, has no unstable feeder, and holds after the watch, as the README says. An added receiver has to stay within `settle_db` then, but not in its window.
 - All of an event's changes begin together, and are linear in milliwatts. A `ramp_us` of 0 takes 1 ns. A span is cut at its start.
 - Light takes 4.897 µs for each kilometer. `delay_us` is rounded up to whole samples.
-- Below -90 dBm of input, a controller sees no gain error.
+- An amplifier that's unstable before the event unsettles the receivers that its light reaches before the event or after it. One that's unstable only after the event unsettles those that its light reaches then. Noise counts as light.
+- Below -90 dBm of input, a controller sees no gain error. That input includes noise, but not `noise_offset_uw`.
+- An OSNR is rounded to a billionth of a dB, and its floor is inside. A floor can be any finite number.
+- TOO NOISY ranks after TOO BRIGHT and TOO DIM, and before UNSETTLED, in a row and in naming a chain's fault. Of noisy receivers, the one that's furthest below its floor is named.
 - An integrator stops while its controller asks for `max_mw` or more and the gain is too low, or for `min_mw` or less and the gain is too high. So it's stopped for a pump that rests exactly on its limit before the event. Within a billionth of `max_mw` counts as on a limit, here and for stability, so that rounding doesn't decide it.
-- Wavelengths are rounded to 0.001 nm, in channels and curves alike. Dark channels hold their wavelengths too.
+- Wavelengths are rounded to 0.001 nm, in channels, curves and the ends of the noise's range alike. Dark channels hold their wavelengths too.
 - A gain curve is interpolated linearly in dB. A channel outside it is refused.
 - A file is refused if it has an unknown field, a repeated name, an empty list of amplifiers, spans, channels, events or settings, or an event that changes nothing, or that both cuts and adds a channel. Cutting a span counts as a change, even if it carries no light.
+- A file is refused if it has a floor but no `noise`, or if the noise's range is empty or goes beyond the curve of any span's amplifier.
 - A shorter chain gets an answer even if an event changes nothing on it, or no channel has entered yet. `trace --timed-to` can name a change beyond `--node`.
 - `chains` refuses the whole file if any event is too fast to follow on the whole link, with any setting. `trace` keeps the rows that it printed before a refusal.
