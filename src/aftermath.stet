@@ -6,7 +6,7 @@
 // One that leaves them, or that isn't cleared by the horizon, hasn't settled. Nor has one
 // that's fed by an amplifier which would ring, and that isn't followed at all.
 import ./amplifier { Sensitivity }
-import ./chain { Light }
+import ./chain { Chain, Light, State }
 import ./controller { Setting }
 import ./receiver { Reading }
 import ./simulation { Simulation, TooFast, longest_watched_step_us }
@@ -287,28 +287,46 @@ fn bounds_to_follow(readings: [List<Reading>], settle_db: F64) -> List<Bounds> {
   followed
 }
 
-// Whether, in the end, each amplifier from the first passes some light to the next, up to the last.
-spec fn feeds(simulation: Simulation, first: Int, last: Int) -> Bool {
-  first <= last and every k, stage in simulation.chain.stages {
-    if first < k <= last { stage.relays(simulation.destination.lights[k]) }
+// Whether, at this rest, each amplifier from the first passes some light to the next, up to the
+// last.
+spec fn feeds(chain: Chain, rest: State, first: Int, last: Int) -> Bool {
+  first <= last and every k, stage in chain.stages {
+    if first < k <= last { stage.relays(rest.lights[k]) }
   }
 }
 
+// Light from before the event counts only if its amplifier would ring then.
 spec fn has_ringing_feeder(simulation: Simulation, stage: Int) -> Bool {
-  any k, would_ring in simulation.would_ring { would_ring and feeds(simulation, k, stage) }
+  any k, rings in simulation.would_ring {
+    (rings.before and feeds(simulation.chain, simulation.start, k, stage))
+      or ((rings.before or rings.after)
+        and feeds(simulation.chain, simulation.destination, k, stage))
+  }
+}
+
+// For each stage, whether its own amplifier is marked, or any that feeds it at this rest.
+fn fed_by(chain: Chain, rest: State, marked: [Bool]) -> List<Bool> {
+  claim result.size == marked.size
+  claim every last, is_fed in result {
+    is_fed == any k, is_marked in marked { is_marked and feeds(chain, rest, k, last) }
+  }
+
+  var found = List<Bool>()
+  for k, is_marked in marked {
+    found.push(is_marked or (chain.stages[k].relays(rest.lights[k]) and found[k - 1]))
+  }
+
+  found
 }
 
 // For each stage, whether its own amplifier or any that feeds it would ring.
 fn fed_by_ringing(simulation: Simulation) -> List<Bool> {
   claim every k, is_fed in result { is_fed == has_ringing_feeder(simulation, k) }
 
-  var found = List<Bool>()
-  for k, would_ring in simulation.would_ring {
-    relays = simulation.chain.stages[k].relays(simulation.destination.lights[k])
-    found.push(would_ring or (relays and found[k - 1]))
-  }
-
-  found
+  (chain, rings) = (simulation.chain, simulation.would_ring)
+  before = fed_by(chain, simulation.start, rings.map(each => each.before))
+  after = fed_by(chain, simulation.destination, rings.map(each => each.before or each.after))
+  List.filled_by(rings.size, k => before[k] or after[k])
 }
 
 // Takes the settling time away from each reading that doesn't hold after the simulation's watch.

@@ -1,4 +1,5 @@
 import ./amplifier { CurvePoint, Pump }
+import ./chain { Ringing }
 import ./event { Event }
 import ./extremes { Extreme, extreme_study }
 import ./link { Channel, Link, Span, Window }
@@ -329,7 +330,7 @@ test "an unstable loop isn't ruled out where its pump rests on a limit" {
   setting = Setting { name: "s", feedforward: 2.2, proportional_mw_per_db: 6.0, sample_us: 1000.0 }
   simulation = Simulation(link, faint_cut, setting, 1.0)
   expect not feeders_of(simulation, setting)[0].are_stable
-  expect simulation.would_ring == [not is_settled]
+  expect simulation.would_ring == [Ringing { before: false, after: not is_settled }]
   reading = watch(sample_study(link, [faint_cut], 20_000.0), 0, setting)[0]
   expect (reading.settling_us is not none) == is_settled
 }
@@ -395,5 +396,6 @@ test "with no feedback, no mixture of extremes would ring" (
 ) {
   study = extreme_study(extremes, no_control, is_added)
   setting = Setting { ..study.settings[0], proportional_mw_per_db: 0.0, integral_mw_per_db_ms: 0.0 }
-  expect Simulation(study.link, study.events[0], setting, 1.0).would_ring == [false, false]
+  expect Simulation(study.link, study.events[0], setting, 1.0).would_ring
+    == List.filled(2, Ringing { before: false, after: false })
 }

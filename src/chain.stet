@@ -343,14 +343,16 @@ pub fn Chain.sensitivities(self, after: State) -> List<Sensitivity?> {
   @sensitivities_at(F64.infinity(), after)
 }
 
-// Whether the least nudge would set each amplifier ringing, where it rests before the event or
-// after it. A rest in the dark, or with the pump on a limit, doesn't count.
+// Whether the least nudge would set an amplifier ringing, where it rests before the event and after
+// it. A rest in the dark, or with the pump on a limit, doesn't count.
+pub data Ringing { before: Bool, after: Bool }
+
 pub fn Chain.would_ring(
   self,
   controllers: [Controller],
   before: State,
   after: State,
-) -> List<Bool> {
+) -> List<Ringing> {
   (earlier, later) = (@sensitivities_at(-F64.infinity(), before), @sensitivities(after))
   List.filled_by(@stages.size, k => {
     (stage, controller) = (@stages[k], controllers[k])
@@ -363,8 +365,11 @@ pub fn Chain.would_ring(
       controller.eventual_pump_mw(final)
     }
 
-    controller.rings_at(stage.commissioned_pump_mw(before.inversions[k], first), first, earlier[k])
-      or controller.rings_at(final_mw, final, later[k])
+    first_mw = stage.commissioned_pump_mw(before.inversions[k], first)
+    Ringing {
+      before: controller.rings_at(first_mw, first, earlier[k]),
+      after: controller.rings_at(final_mw, final, later[k]),
+    }
   })
 }
 

@@ -607,3 +607,55 @@ test "a survivor that creeps home is followed for long enough to pass" with scen
   link = three_channel_link(2, kept, -14, -14, creep_fields)
   with_tool(() => expect_chains(link, 0, ["creep    pass               2 of 2  -"]))
 }
+
+const wide_amplifier = `
+  {
+    "name": "NAME", "ions": IONS,
+    "pump": {"absorption_db": 54, "min_mw": 2, "max_mw": 250, "slew_mw_per_us": 50},
+    "curve": [
+      {"nm": 1530, "absorption_db": 75.6, "gain_db": 72.0, "filter_db": 1.8},
+      {"nm": 1535, "absorption_db": 67.2, "gain_db": 70.8, "filter_db": 3.9},
+      {"nm": 1540, "absorption_db": 48.0, "gain_db": 56.4, "filter_db": 0.9},
+      {"nm": 1545, "absorption_db": 43.2, "gain_db": 55.2, "filter_db": 1.75},
+      {"nm": 1550, "absorption_db": 37.2, "gain_db": 54.0, "filter_db": 3.0},
+      {"nm": 1555, "absorption_db": 32.4, "gain_db": 51.6, "filter_db": 3.05},
+      {"nm": 1560, "absorption_db": 26.4, "gain_db": 48.0, "filter_db": 2.7}
+    ]
+  }
+  `
+
+// A link file with the README's amplifier and its whole curve. "short" has a fifth of its ions.
+fn wide_link(amplifiers: [Str], rest: Str) -> Text {
+  kinds = [("line", "2e14"), ("short", "4e13")].map(
+    ((name, ions)) => wide_amplifier.replace("NAME", name).replace("IONS", ions)
+  )
+  spans =
+    amplifiers.map(name => `{"km": 80, "loss_db": 20, "amplifier": "NAME"}`.replace("NAME", name))
+  "\{\"amplifiers\": [{kinds.join(", ")}], \"spans\": [{spans.join(", ")}], {rest}}"
+}
+
+const parted_fields = `
+  "channels": [
+    {"name": "express", "nm": 1543.73, "count": 6, "launch_dbm": 3,
+      "window": {"min_dbm": 1, "max_dbm": 5}},
+    {"name": "coast", "nm": 1550.12, "entry": 1, "launch_dbm": 3,
+      "window": {"min_dbm": -3, "max_dbm": 9}}
+  ],
+  "events": [{"name": "express fails", "cut": ["express"], "ramp_us": 100}],
+  "settings": [
+    {"name": "eager", "feedforward": 2.7, "proportional_mw_per_db": 40,
+      "integral_mw_per_db_ms": 500, "delay_us": 4},
+    {"name": "mild", "feedforward": 2.7, "proportional_mw_per_db": 10,
+      "integral_mw_per_db_ms": 100, "delay_us": 4}
+  ],
+  "watch_us": 3000
+  `
+
+test "an unstable amplifier unsettles a receiver that its light reaches only before the event"
+    with scenarios {
+  with_tool(() => expect_chains(wide_link(["short", "line"], parted_fields), 0, [
+    `eager    FAIL               1 of 2  coast doesn't settle at node 2 in "express fails"`,
+    `mild     pass               2 of 2  -`,
+    `Note: eager has no survivor to protect on 1 span.`,
+  ]))
+}

@@ -3,7 +3,7 @@
 // It uses Heun's method, and shortens a step until its error is small, so no link file has to
 // choose one. Steps end at each reading of the controllers and at both ends of each change, where
 // rates jump. They needn't end where a pump stops sloping, since its light is added up exactly.
-import ./chain { Chain, Light, State }
+import ./chain { Chain, Light, Ringing, State }
 import ./controller { Controller, SamplePeriod, Setting }
 import ./event { Event }
 import ./link { Link }
@@ -23,9 +23,9 @@ pub type Simulation {
   pub readonly chain: Chain,
   pub readonly controllers: List<Controller>,
   pub readonly state: State,
-  pub readonly destination: State,  // where it would come to rest
-  // for each amplifier, at rest before the event or after it
-  pub readonly would_ring: List<Bool> = [],
+  pub readonly start: State,                    // where it rested before the event
+  pub readonly destination: State,              // where it would come to rest
+  pub readonly would_ring: List<Ringing> = [],  // for each amplifier
   pub readonly time_us: F64 = 0.0,
   pub readonly end_us: F64,
   pub readonly history: ProofOnly<List<List<Light>>> = proof_only([]),  // the light after each step
@@ -61,6 +61,7 @@ pub fn Simulation.new(
     chain,
     controllers,
     state: before,
+    start: before,
     sample_us: setting.sample_us,
     trial: before,
     rates: List.filled(link.spans.size, 0.0),
@@ -99,6 +100,7 @@ pub fn Simulation.truncate(edit self, span_count: Size) {
   @chain.truncate(span_count)
   @controllers.truncate(span_count)
   @state.truncate(span_count)
+  @start.truncate(span_count)
   @destination.truncate(span_count)
   @would_ring.truncate(span_count)
   @trial.truncate(span_count)

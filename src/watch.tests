@@ -629,17 +629,18 @@ test "a receiver settles just if no nudge would set ringing any amplifier that f
 
   study = Study { ..study_for(model, 3000.0, leeway_db: 30.0), settle_db: 10.0 }
   readings = watch(study, 0, study.settings[0], Horizon { time_us: 4000.0, rounds: 0.0 })
-  var is_fed_by_ringing = false
+  var is_fed_before = false, is_fed_after = false
   for node in 1..=3 {
     here = readings.filter(each => each.node == node)
     before = here.filter(each => each.fate is :survives | :lost).map(each => each.channel)
     after = here.filter(each => each.fate is :survives | :added).map(each => each.channel)
+    was_joined = before.any(id => channels[id].entry < node - 1)
     is_joined = after.any(id => channels[id].entry < node - 1)
-    is_fed_by_ringing = (is_joined and is_fed_by_ringing)
-      or rings_when_nudged(model, node, before)
-      or rings_when_nudged(model, node, after)
+    rang = rings_when_nudged(model, node, before)
+    is_fed_before = (was_joined and is_fed_before) or rang
+    is_fed_after = (is_joined and is_fed_after) or rang or rings_when_nudged(model, node, after)
     for reading in here.filter(each => after.has(each.channel)) {
-      expect (reading.settling_us is none) == is_fed_by_ringing
+      expect (reading.settling_us is none) == (is_fed_before or is_fed_after)
     }
   }
 }
