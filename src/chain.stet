@@ -86,20 +86,24 @@ pub fn Stage.relays(self, light: Light) -> Bool {
   false
 }
 
-// Before an event, an amplifier has its target gain, or the nearest that its pump allows. If it has
-// no light, it's ready to give that gain to an even mix of its channels.
-fn Stage.commissioned_inversion(self, inputs: [F64]) -> F64 {
-  mix = if has_light(@coil.flow(0.0, inputs)) { copy inputs } else { List.filled(inputs.size, 1.0) }
+// Before an event, an amplifier has its target gain, or the nearest that its pump allows. If it's
+// dark, it's ready to give that gain to an even mix of its channels.
+fn Stage.commissioning_shortfall_db(self, inversion: F64, flow: Flow, offset_mw: F64) -> F64 {
+  if has_light(flow) { return shortfall_db(@span.gain_db, flow, offset_mw) }
+  shortfall_db(@span.gain_db, @coil.flow(inversion, List.filled(@ids.size, 1.0)), 0.0)
+}
+
+fn Stage.commissioned_inversion(self, inputs: [F64], offset_mw: F64) -> F64 {
   @coil.resting_inversion(inputs, inversion => {
-    limit_for(@span.amplifier.pump, shortfall_db(@span.gain_db, @coil.flow(inversion, mix)))
+    flow = @coil.flow(inversion, inputs)
+    limit_for(@span.amplifier.pump, @commissioning_shortfall_db(inversion, flow, offset_mw))
   })
 }
 
 // A pump that can't reach its target rests exactly on its limit, though the power that's worked out
 // from the inversion can be a rounding error short of it.
-fn Stage.commissioned_pump_mw(self, inversion: F64, flow: Flow) -> F64 {
-  mix = if has_light(flow) { flow } else { @coil.flow(inversion, List.filled(@ids.size, 1.0)) }
-  shortfall = shortfall_db(@span.gain_db, mix)
+fn Stage.commissioned_pump_mw(self, inversion: F64, flow: Flow, offset_mw: F64) -> F64 {
+  shortfall = @commissioning_shortfall_db(inversion, flow, offset_mw)
   if shortfall.abs() > rounding_db { return limit_for(@span.amplifier.pump, shortfall) }
   @coil.holding_pump(inversion, flow)
 }
@@ -284,9 +288,9 @@ fn Chain.at_rest(self, time_us: F64, inversion_of: fn(Int, [F64]) -> F64) -> Sta
   State { inversions, lights }
 }
 
-// The state before the event, which is the same for every setting.
-pub fn Chain.before(self) -> State {
-  @at_rest(-F64.infinity(), (k, inputs) => @stages[k].commissioned_inversion(inputs))
+// The state before the event, which depends on nothing in a setting but its offset.
+pub fn Chain.before(self, offset_mw: F64) -> State {
+  @at_rest(-F64.infinity(), (k, inputs) => @stages[k].commissioned_inversion(inputs, offset_mw))
 }
 
 // Each amplifier has one controller, whose laser has the limits of that amplifier's pump.
@@ -304,7 +308,8 @@ pub fn Chain.controllers(self, setting: Setting, before: State) -> List<Controll
   List.filled_by(@stages.size, k => {
     stage = @stages[k]
     flow = before.lights[k].flow
-    laser = Laser(stage.span.amplifier.pump, stage.commissioned_pump_mw(before.inversions[k], flow))
+    pump_mw = stage.commissioned_pump_mw(before.inversions[k], flow, setting.offset_mw())
+    laser = Laser(stage.span.amplifier.pump, pump_mw)
     Controller(setting, stage.span.gain_db, laser, flow.input_mw)
   })
 }
@@ -357,15 +362,16 @@ pub fn Chain.would_ring(
   List.filled_by(@stages.size, k => {
     (stage, controller) = (@stages[k], controllers[k])
     (first, final) = (before.lights[k].flow, after.lights[k].flow)
+    offset_mw = controller.setting.offset_mw()
 
     // An integrator ends as it began: at its target gain, or on the limit that's nearest to it.
     final_mw = if controller.setting.has_integrator() {
-      stage.commissioned_pump_mw(after.inversions[k], final)
+      stage.commissioned_pump_mw(after.inversions[k], final, offset_mw)
     } else {
       controller.eventual_pump_mw(final)
     }
 
-    first_mw = stage.commissioned_pump_mw(before.inversions[k], first)
+    first_mw = stage.commissioned_pump_mw(before.inversions[k], first, offset_mw)
     Ringing {
       before: controller.rings_at(first_mw, first, earlier[k]),
       after: controller.rings_at(final_mw, final, later[k]),

@@ -6,11 +6,11 @@ fn gain_db(light: Light) -> F64 { to_db(light.flow.output_mw / light.flow.input_
 
 fn after(link: Link, setting: Setting) -> State {
   chain = Chain(link, three_cut, 1.0)
-  chain.after(chain.controllers(setting, chain.before()))
+  chain.after(chain.controllers(setting, chain.before(0.0)))
 }
 
 test "before an event, each amplifier has its target gain" {
-  for light in Chain(sample_link(3), three_cut, 1.0).before().lights {
+  for light in Chain(sample_link(3), three_cut, 1.0).before(0.0).lights {
     expect gain_db(light).is_near(20.0, 1e-9)
   }
 }
@@ -18,8 +18,8 @@ test "before an event, each amplifier has its target gain" {
 test "an amplifier whose pump is too weak rests below its target" {
   channels = sample_link(1).channels.map(each => Channel { ..each, launch_dbm: 20.0 })
   chain = Chain(Link(sample_spans(1), channels), three_cut, 1.0)
-  expect gain_db(chain.before().lights[0]) < 15.0
-  expect chain.controllers(feedback, chain.before())[0].laser.power_mw == 200.0
+  expect gain_db(chain.before(0.0).lights[0]) < 15.0
+  expect chain.controllers(feedback, chain.before(0.0))[0].laser.power_mw == 200.0
 }
 
 // Nearly all its ions are excited, so the inversion says little about the pump that holds it.
@@ -31,15 +31,15 @@ test "a pump rests exactly on its limit, in faint light or none" {
   channel = Channel { ..sample_channel("a", 1_550_000, 0, 1), launch_dbm: -60.0 }
   event = each(Event { name: "e", cut: [0] }, Event { name: "e", add: [0] })
   chain = Chain(Link(spans, [channel]), event, 1.0)
-  laser = chain.controllers(feedback, chain.before())[0].laser
+  laser = chain.controllers(feedback, chain.before(0.0))[0].laser
   expect laser.power_mw == laser.limits.max_mw
 }
 
 test "an amplifier with no light is ready to give its target gain" {
   chain = Chain(sample_link(1), Event { name: "all on", add: [0, 1, 2, 3] }, 1.0)
   lit = Chain(sample_link(1), three_cut, 1.0)
-  expect chain.before().lights[0].flow.input_mw == 0.0
-  expect chain.before().inversions[0].is_near(lit.before().inversions[0], 1e-9)
+  expect chain.before(0.0).lights[0].flow.input_mw == 0.0
+  expect chain.before(0.0).inversions[0].is_near(lit.before(0.0).inversions[0], 1e-9)
 }
 
 test "an integrator ends at the target gain, and with no control the survivor takes all the power" {
@@ -54,7 +54,7 @@ test "a channel lights only the spans of its route, and its wavelength's next us
   next = Channel { ..sample_channel("next", 1_550_000, 3, 4), launch_dbm: -10.0 }
   chain = Chain(Link(sample_spans(5), [first, next]), Event { name: "e", cut: [0] }, 1.0)
   expect chain.stages.map(stage => stage.ids) == [[], [0], [0], [1], []]
-  expect chain.before().lights.map(light => light.flow.output_mw.round_to(9))
+  expect chain.before(0.0).lights.map(light => light.flow.output_mw.round_to(9))
     == [0.0, 1.0, 1.0, 0.1, 0.0]
 }
 
@@ -65,4 +65,13 @@ test "a change further upstream reaches a node later, by its time in the fiber" 
   expect chain.clock_offsets_us == [-979.0, -489.0, 0.0, 490.0, 980.0]
   expect [0, 2, 3].map(node => chain.first_change_us(node)) == [none, 979.0, 0.0]
   expect chain.last_change_us() == 984.0
+}
+
+// The four channels bring 40 µW.
+test "an offset raises the gain before an event, unless the amplifier is dark" {
+  lit = Chain(sample_link(1), three_cut, 1.0)
+  expect gain_db(lit.before(0.04).lights[0]).is_near(20.0 + to_db(2.0), 1e-9)
+
+  dark = Chain(sample_link(1), Event { name: "all on", add: [0, 1, 2, 3] }, 1.0)
+  expect dark.before(0.04).inversions == dark.before(0.0).inversions
 }

@@ -14,6 +14,7 @@ const rounding_share = 1e-9
 pub type Coefficient = F64 where 0.0 <= it <= 1e9, "must be 0 to 1e9"
 pub type SamplePeriod = F64 where 0.01 <= it <= 10_000.0, "must be 0.01 to 10000"
 pub type Delay = F64 where 0.0 <= it <= 10_000.0, "must be 0 to 10000"
+pub type Microwatts = F64 where 0.0 <= it <= F64.max_value(), "must be 0 or more"
 
 // With all three coefficients at 0, the pump never moves.
 pub data Setting {
@@ -23,7 +24,10 @@ pub data Setting {
   integral_mw_per_db_ms: Coefficient = 0.0,
   sample_us: SamplePeriod = 1.0,
   delay_us: Delay = 0.0,
+  noise_offset_uw: Microwatts = 0.0,  // It's added to the input, to allow for noise in the output.
 }
+
+pub fn Setting.offset_mw(self) -> F64 { @noise_offset_uw / 1000.0 }
 
 // Rounds up, but not for the error in a division such as 1.1 / 0.1.
 fn Setting.delay_samples(self) -> Int {
@@ -74,9 +78,15 @@ fn Setting.around_loop(self, amplifier: Sensitivity, frequency: F64) -> LoopResp
 
 pub fn has_light(flow: Flow) -> Bool { flow.input_mw >= dark_mw }
 
-// How far the gain is below its target.
-pub fn shortfall_db(target_db: F64, flow: Flow) -> F64 {
-  if has_light(flow) { target_db - to_db(flow.output_mw / flow.input_mw) } else { 0.0 }
+// The gain that a controller measures, which is output / (input + offset).
+pub fn measured_gain_db(flow: Flow, offset_mw: F64) -> F64 {
+  if offset_mw == 0.0 { return to_db(flow.output_mw / flow.input_mw) }
+  to_db(flow.output_mw) - to_db(flow.input_mw + offset_mw)  // A quotient could underflow to 0.
+}
+
+// How far that gain is below its target.
+pub fn shortfall_db(target_db: F64, flow: Flow, offset_mw: F64) -> F64 {
+  if has_light(flow) { target_db - measured_gain_db(flow, offset_mw) } else { 0.0 }
 }
 
 // The pump power that an integrator heads for, for as long as this shortfall lasts.
@@ -204,7 +214,7 @@ fn is_on_limit(pump: Pump, power_mw: F64) -> Bool {
 pub fn Controller.sample(edit self, flow: Flow) {
   claim identical(@setting, old @setting) and @laser.is_as_it_was(old @laser)
 
-  shortfall = shortfall_db(@target_db, flow)
+  shortfall = shortfall_db(@target_db, flow, @setting.offset_mw())
   command = @command_mw(flow.input_mw, shortfall)
 
   // An integrator that went on pushing a pump at its limit would have to unwind before it let go.
@@ -227,7 +237,7 @@ pub fn Controller.advance(edit self, elapsed_us: F64) { @laser.advance(elapsed_u
 
 // The pump power that it would end at, if this reading never changed.
 pub fn Controller.eventual_pump_mw(self, flow: Flow) -> F64 {
-  shortfall = shortfall_db(@target_db, flow)
+  shortfall = shortfall_db(@target_db, flow, @setting.offset_mw())
   if @setting.has_integrator() and has_light(flow) {
     limit_for(@laser.limits, shortfall)
   } else {

@@ -36,6 +36,20 @@ test "each term moves the pump by its own units" {
   expect pump_powers(integral, [reading(1.0, 21.0); 3]) == [100.0, 98.0, 96.0]
 }
 
+test "feedback adds the offset to the input, but darkness doesn't" {
+  setting = Setting { name: "p", proportional_mw_per_db: 1.0, noise_offset_uw: 9000.0 }
+  expect pump_powers(resting(setting), [
+    reading(1.0, 30.0),
+    reading(1.0, 20.0),
+    reading(1e-10, 20.0),
+  ]) == [100.0, 110.0, 100.0]
+}
+
+test "no offset is too great for a gain to be measured" {
+  setting = Setting { name: "off", noise_offset_uw: F64.max_value() }
+  expect pump_powers(resting(setting), [reading(1e-9, -600.0)]) == [100.0]
+}
+
 test "a delay is rounded up to whole samples" {
   setting = Setting { name: "late", proportional_mw_per_db: 1.0, delay_us: 1.2 }
   expect pump_powers(resting(setting), [reading(1.0, 21.0); 3]) == [100.0, 100.0, 99.0]

@@ -659,3 +659,13 @@ test "an unstable amplifier unsettles a receiver that its light reaches only bef
     `Note: eager has no survivor to protect on 1 span.`,
   ]))
 }
+
+// The three channels bring 300 µW, and the survivor alone brings 100.
+test "trace shows the gain that a controller measures with its offset" with scenarios {
+  input = changed(`"name": "soft"`, `"name": "soft", "noise_offset_uw": 100`)
+  with_tool(() => {
+    rows = run_command("trace - --setting soft --event drop --node 1", input: input).stdout.lines()
+    expect rows[1].ends_with(",20.0000,11.2676,11.2481,11.2325")  // Their mean is 4/3 of 10 mW.
+    expect rows[rows.size - 1].ends_with(",20.0000,13.0103,,")
+  })
+}

@@ -38,6 +38,7 @@ pub data Model {
   sample_us: F64 = 1.0,  // This has to be a whole number of steps.
   timed_to: Int = 0,     // The controllers read as the light arrives that left this node at time 0.
   steps_per_us: Int = 20,
+  offset_uw: F64 = 0.0,
 }
 
 fn ratio(db: F64) -> F64 { (db * 0.230_258_509_299_404_6).exp() }
@@ -134,9 +135,14 @@ fn excited_for(level: F64, rising: fn(F64) -> F64) -> F64 {
 fn Model.at_rest(self, span: Int, inputs: [F64]) -> (F64, F64) {
   amplifier = @spans[span - 1].amplifier
   routed = @channels.map(each => if each.entry < span <= each.exit { 1.0 } else { 0.0 })
-  mix = if inputs.sum() > 0.0 { copy inputs } else { routed }
+  (mix, offset_mw) = if inputs.sum() > 0.0 {
+    (copy inputs, @offset_uw / 1000.0)
+  } else {
+    (routed, 0.0)
+  }
+
   wanted = excited_for(
-    mix.sum() * ratio(@spans[span - 1].gain_db),
+    (mix.sum() + offset_mw) * ratio(@spans[span - 1].gain_db),
     excited => @outputs(amplifier, mix, excited).sum(),
   )
 
@@ -167,7 +173,8 @@ fn Model.run_span(self, span: Int, upstream: [List<F64>], steps: Int) -> Course 
       error = if inputs.sum() < 1e-9 {
         0.0
       } else {
-        target_db - 10.0 * (course.powers[step].sum() / inputs.sum()).log10()
+        target_db
+          - 10.0 * (course.powers[step].sum() / (inputs.sum() + @offset_uw / 1000.0)).log10()
       }
 
       command = resting_pump

@@ -53,7 +53,7 @@ pub fn Simulation.new(
   claim result.history.is_empty()
 
   chain = Chain(link, event, setting.sample_us, timed_to)
-  before = chain.before()
+  before = chain.before(setting.offset_mw())
   controllers = chain.controllers(setting, before)
   var simulation = Simulation {
     destination: chain.after(controllers),

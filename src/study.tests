@@ -52,6 +52,8 @@ test "a bad value is refused, with its place in the file" {
   expect refusal("ramp_us", "ramp").ends_with("Did you mean ramp_us?")
   expect refusal(`"nm": 1560`, `"nm": 1540`).contains("in rising order of wavelength")
   expect refusal(`"max_mw": 200`, `"max_mw": 2, "min_mw": 3`).contains("min_mw above max_mw")
+  expect refusal(`"off"`, `"off", "noise_offset_uw": -1`)
+    == `"settings[0].noise_offset_uw": must be 0 or more`
   expect refusal(`"max_dbm": 1`, `"max_dbm": -4`).contains("min_dbm above max_dbm")
 }
 

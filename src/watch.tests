@@ -146,6 +146,7 @@ fn study_for(model: Model, watch_us: F64, leeway_db: F64 = 40.0) -> Study {
     integral_mw_per_db_ms: model.integral,
     sample_us: model.sample_us,
     delay_us: model.delay_us,
+    noise_offset_uw: model.offset_uw,
   }
 
   Study { ..sample_study(Link(spans, channels), [event], watch_us), settings: [setting] }
@@ -286,12 +287,14 @@ table Timing | sample_us: F64 | delay_us: F64 | feedforward: F64 | proportional:
 type Origin = Int where 0 <= it <= 2
 type Distance = Int where 0 <= it <= 8
 type Offset = Int where -2 <= it <= 2
+type SmallPower = Int where 1 <= it <= 30
 
 test "on unlike spans, with pumps at their limits, every reading matches the plain model's" (
   spans: [(Kind, Distance, Offset, Offset); 3],
   routes: [(Route, Action); 4],
   timing: Timing,
   timed_to: Origin,
+  offset_uw: SmallPower?,
   cut_span: SpanNumber?,
   ramp_us: ShortTime,
 ) {
@@ -312,6 +315,7 @@ test "on unlike spans, with pumps at their limits, every reading matches the pla
     delay_us: timing.delay_us,
     sample_us: timing.sample_us,
     timed_to,
+    offset_uw: F64(offset_uw else 0),
   })
 }
 

@@ -1,5 +1,6 @@
 // Writes what one amplifier does during one event, as CSV with a row for each step.
 import csv
+import ./controller { measured_gain_db }
 import ./simulation { Simulation }
 import ./link { Link }
 import ./units { to_db }
@@ -11,23 +12,22 @@ fn line(cells: [Text]) -> Text {
 }
 
 // The cell is empty where there's no light to measure.
-fn decibel_cell(ratio: F64) -> Text {
-  level = to_db(ratio)
+fn decibel_cell(level: F64) -> Text {
   if level.is_finite() { level.round_to(4).to_fixed(4) } else { "" }
 }
 
 fn row(simulation: Simulation, k: Size, time_us: F64) -> List<Text> {
-  light = simulation.state.lights[k]
+  (light, controller) = (simulation.state.lights[k], simulation.controllers[k])
   stored =
     simulation.chain.stages[k].span.amplifier.stored_microjoules(simulation.state.inversions[k])
   cells: List<Text> = [
     time_us.to_fixed(4),
-    simulation.controllers[k].laser.power_mw.to_fixed(4),
+    controller.laser.power_mw.to_fixed(4),
     stored.to_fixed(4),
-    decibel_cell(light.flow.output_mw / light.flow.input_mw),
+    decibel_cell(measured_gain_db(light.flow, controller.setting.offset_mw())),
   ]
 
-  cells + light.powers.map(power => decibel_cell(power))
+  cells + light.powers.map(power => decibel_cell(to_db(power)))
 }
 
 // Follows the amplifier at `node`. Times count from the event, so they include the light's flight.
