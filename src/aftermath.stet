@@ -98,7 +98,7 @@ spec fn Clearance.is_earned(self, followed: [Bounds], first: Int) -> Bool {
 
 // An amplifier, with all those before it whose light can reach it.
 type Feeders {
-  last: Sensitivity?,  // the amplifier itself, or none if it ends up dark
+  last: Sensitivity?,  // the amplifier itself, or none if it ends up giving no light
   has_upstream: Bool = false,
   round_us: F64 = 0.0,  // the slowest one's
   are_stable: Bool = true,

@@ -1,5 +1,6 @@
 // An erbium-doped fiber amplifier, as one reservoir of excited ions that the pump fills and all the
-// channels drain (Bononi and Rusch, J. Lightwave Technol. 16(5), 1998).
+// channels drain (Bononi and Rusch, J. Lightwave Technol. 16(5), 1998). So does any noise, whether
+// it comes from upstream or is the amplifier's own spontaneous emission.
 //
 // Its only state is the inversion, which is the share of its ions that are excited. Powers are in
 // milliwatts, and times in microseconds.
@@ -54,6 +55,7 @@ pub type Response {
   absorption: F64,
   filter: F64,       // the share of the light that the filter passes
   photon_rate: F64,  // the photons that 1 mW brings in 1 µs, for each ion
+  photon_millijoules: F64,
 }
 
 fn photon_joules(nm: F64) -> F64 { planck_times_light_speed / (nm * 1e-9) }
@@ -65,10 +67,23 @@ fn Response.new(ions: F64, nm: F64, absorption_db: F64, gain_db: F64, filter_db:
     absorption: absorption_db * exponent_per_db,
     filter: from_db(-filter_db),
     photon_rate: 1e-9 / photon_joules(nm) / ions,
+    photon_millijoules: photon_joules(nm) * 1000.0,
   }
 }
 
-fn Response.fiber_gain(self, inversion: F64) -> F64 { (@slope * inversion - @absorption).exp() }
+fn Response.exponent(self, inversion: F64) -> F64 { @slope * inversion - @absorption }
+
+fn Response.fiber_gain(self, inversion: F64) -> F64 { @exponent(inversion).exp() }
+
+// The noise that the fiber emits each way, before the filter, which is 2n(G - 1) photons a second
+// for each hertz. n is what the excited ions add to the exponent, over the whole exponent. `gain`
+// is G, which callers have worked out already.
+fn Response.emission_mw(self, inversion: F64, gain: F64, width_hz: F64) -> F64 {
+  // Where G is 1, n is infinite. Beside that, a series is more exact than the quotient.
+  exponent = @exponent(inversion)
+  mean_gain = if exponent.abs() < 1e-5 { 1.0 + exponent / 2.0 } else { (gain - 1.0) / exponent }
+  2.0 * (@slope - @absorption) * inversion * mean_gain * width_hz * @photon_millijoules
+}
 
 fn between(low: F64, high: F64, share: F64) -> F64 { low + share * (high - low) }
 
@@ -94,13 +109,38 @@ pub fn Amplifier.stored_microjoules(self, inversion: F64) -> F64 {
 // The total light through an amplifier, and the inversion that it uses up in each microsecond.
 pub data Flow { input_mw: F64 = 0.0, output_mw: F64 = 0.0, drain: F64 = 0.0 }
 
-// An amplifier's doped fiber, with a response for each channel that passes through it.
-pub type Coil { lifetime_us: F64, pump: Response, channels: List<Response> }
-
-pub fn Coil.new(amplifier: Amplifier, take channels: List<Response>) -> Coil {
-  pump = Response(amplifier.ions, amplifier.pump.nm, amplifier.pump.absorption_db, 0.0, 0.0)
-  Coil { lifetime_us: amplifier.lifetime_ms * 1000.0, pump, channels }
+pub fn Flow.plus(self, other: Flow) -> Flow {
+  Flow {
+    input_mw: @input_mw + other.input_mw,
+    output_mw: @output_mw + other.output_mw,
+    drain: @drain + other.drain,
+  }
 }
+
+// How an amplifier treats one slice of the noise.
+pub data SliceResponse { response: Response, width_hz: F64 }
+
+// An amplifier's doped fiber, with a response for each channel that passes through it, and for each
+// slice of any noise.
+pub type Coil {
+  lifetime_us: F64,
+  pump: Response,
+  channels: List<Response>,
+  slices: List<SliceResponse>,
+}
+
+pub fn Coil.new(
+  amplifier: Amplifier,
+  take channels: List<Response>,
+  take slices: List<SliceResponse> = [],
+) -> Coil {
+  pump = Response(amplifier.ions, amplifier.pump.nm, amplifier.pump.absorption_db, 0.0, 0.0)
+  Coil { lifetime_us: amplifier.lifetime_ms * 1000.0, pump, channels, slices }
+}
+
+pub fn Coil.slice_count(self) -> Size { @slices.size }
+
+pub fn Coil.is_noisy(self) -> Bool { not @slices.is_empty() }
 
 // What comes out in one position, if this goes in there.
 pub spec fn Coil.is_output(self, position: Int, inversion: F64, input: F64, output: F64) -> Bool {
@@ -126,10 +166,36 @@ pub fn Coil.amplify(self, inversion: F64, edit powers: [F64]) -> Flow {
   flow
 }
 
+// Turns the noise that comes in, slice by slice, into the noise that goes on.
+pub fn Coil.amplify_noise(self, inversion: F64, edit noise: [F64]) -> Flow {
+  require noise.size == @slices.size
+
+  var flow = Flow {}
+  for i, slice in @slices {
+    (input, response) = (noise[i], slice.response)
+    gain = response.fiber_gain(inversion)
+    emitted = response.emission_mw(inversion, gain, slice.width_hz)
+    noise[i] = (input * gain + emitted) * response.filter
+    flow.input_mw += input
+    flow.output_mw += noise[i]
+
+    // As much is emitted backward. It's lost, but it uses up excited ions too.
+    flow.drain += (input * gain - input + 2.0 * emitted) * response.photon_rate
+  }
+
+  flow
+}
+
 // What `amplify` would return, with the powers left as they are.
-pub fn Coil.flow(self, inversion: F64, inputs: [F64]) -> Flow {
+pub fn Coil.channel_flow(self, inversion: F64, inputs: [F64]) -> Flow {
   var powers = copy inputs
   @amplify(inversion, edit powers)
+}
+
+// The flow of the channels and the noise together.
+pub fn Coil.flow(self, inversion: F64, inputs: [F64], noise: [F64] = []) -> Flow {
+  var slices = copy noise
+  @channel_flow(inversion, inputs).plus(@amplify_noise(inversion, edit slices))
 }
 
 // The inversion that 1 mW of pump light adds in each microsecond.
@@ -151,31 +217,34 @@ pub fn Coil.holding_pump(self, inversion: F64, flow: Flow) -> F64 {
 
 // Finds the inversion at which the amplifier comes to rest, by bisection. `pump_at` gives the pump
 // power at an inversion, and mustn't rise with it, so that there's only one answer.
-pub fn Coil.resting_inversion(self, inputs: [F64], pump_at: fn(F64) -> F64) -> F64 {
+pub fn Coil.resting_inversion(self, inputs: [F64], noise: [F64], pump_at: fn(F64) -> F64) -> F64 {
+  // There's a pass for each bit of an F64's fraction. Noise is in proportion to the inversion,
+  // which can be tiny, so it needs as many again.
   var low = 0.0, high = 1.0
-  for _ in 0..52 {  // One pass for each bit of an F64's fraction.
+  for _ in 0..if @is_noisy() { 104 } else { 52 } {
     middle = (low + high) / 2.0
-    is_rising = @rate(middle, pump_at(middle), @flow(middle, inputs)) > 0.0
+    is_rising = @rate(middle, pump_at(middle), @flow(middle, inputs, noise)) > 0.0
     if is_rising { low = middle } else { high = middle }
   }
 
   low
 }
 
-// How a lit amplifier that's at rest answers small changes.
+// How an amplifier that gives light answers small changes, when it's at rest.
 pub data Sensitivity {
   time_constant_us: F64,  // how soon it recovers, with its pump held still
   db_per_pump_mw: F64,    // how far 1 mW more would move its total gain in the end
-  db_per_inversion: F64,  // how steeply the gain rises, for the channel where that's steepest
+  db_per_inversion: F64,  // how steeply the gain rises, for the light where that's steepest
 }
 
-pub fn Coil.sensitivity(self, inversion: F64, inputs: [F64]) -> Sensitivity {
-  nudge = 1e-7
-  (flow, nudged) = (@flow(inversion, inputs), @flow(inversion - nudge, inputs))
+pub fn Coil.sensitivity(self, inversion: F64, inputs: [F64], noise: [F64] = []) -> Sensitivity {
+  nudge = if inversion < 1e-6 { -1e-7 } else { 1e-7 }  // Below 0, the noise would be negative.
+  (flow, nudged) = (@flow(inversion, inputs, noise), @flow(inversion - nudge, inputs, noise))
   pump_mw = @holding_pump(inversion, flow)
   time_constant_us = nudge / @rate(inversion - nudge, pump_mw, nudged)
   inversion_per_mw = @pump_yield(inversion) * time_constant_us
-  steepest = @channels.map(channel => channel.slope).max() else panic("it's lit")
+  slopes = @channels.map(channel => channel.slope) + @slices.map(slice => slice.response.slope)
+  steepest = slopes.max() else panic("it gives light")
   Sensitivity {
     time_constant_us,
     db_per_pump_mw: to_db(flow.output_mw / nudged.output_mw) / nudge * inversion_per_mw,

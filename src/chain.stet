@@ -58,7 +58,12 @@ spec fn Stage.arriving(self, i: Int, time_us: F64, upstream: [F64]) -> F64 {
 }
 
 // What comes out of one amplifier. `powers` has the same order as its stage's `ids`.
-pub data Light { flow: Flow = Flow {}, powers: List<F64> = [] }
+pub data Light {
+  flow: Flow = Flow {},  // of the channels and the noise together
+  powers: List<F64> = [],
+  noise_flow: Flow = Flow {},
+  noise: List<F64> = [],  // the power in each slice
+}
 
 // Sets `powers` to what reaches the amplifier.
 fn Stage.receive(self, time_us: F64, upstream: [F64], edit powers: List<F64>) {
@@ -77,6 +82,12 @@ fn Stage.receive(self, time_us: F64, upstream: [F64], edit powers: List<F64>) {
   }
 }
 
+// Sets `noise` to what reaches the amplifier.
+fn Stage.receive_noise(self, time_us: F64, upstream: [F64], edit noise: [F64]) {
+  transmission = @transmission.at(time_us)
+  for i, edit power in noise { power = upstream[i] * transmission }
+}
+
 // Whether any of this light, which leaves its amplifier, came from the one before.
 pub fn Stage.relays(self, light: Light) -> Bool {
   for i, feed in @feeds {
@@ -90,12 +101,12 @@ pub fn Stage.relays(self, light: Light) -> Bool {
 // dark, it's ready to give that gain to an even mix of its channels.
 fn Stage.commissioning_shortfall_db(self, inversion: F64, flow: Flow, offset_mw: F64) -> F64 {
   if has_light(flow) { return shortfall_db(@span.gain_db, flow, offset_mw) }
-  shortfall_db(@span.gain_db, @coil.flow(inversion, List.filled(@ids.size, 1.0)), 0.0)
+  shortfall_db(@span.gain_db, @coil.channel_flow(inversion, List.filled(@ids.size, 1.0)), 0.0)
 }
 
-fn Stage.commissioned_inversion(self, inputs: [F64], offset_mw: F64) -> F64 {
-  @coil.resting_inversion(inputs, inversion => {
-    flow = @coil.flow(inversion, inputs)
+fn Stage.commissioned_inversion(self, inputs: [F64], noise: [F64], offset_mw: F64) -> F64 {
+  @coil.resting_inversion(inputs, noise, inversion => {
+    flow = @coil.flow(inversion, inputs, noise)
     limit_for(@span.amplifier.pump, @commissioning_shortfall_db(inversion, flow, offset_mw))
   })
 }
@@ -237,17 +248,29 @@ pub fn Chain.next_corner_us(self, time_us: F64) -> F64 {
     else F64.infinity()
 }
 
-// Passes the light down the chain. `inversion_of` is given each stage's position and its inputs.
-fn Chain.pass_light(self, time_us: F64, edit lights: [Light], inversion_of: fn(Int, [F64]) -> F64) {
+// Passes the light down the chain. `inversion_of` is given each stage's position, and the channels
+// and the noise that reach it.
+fn Chain.pass_light(
+  self,
+  time_us: F64,
+  edit lights: [Light],
+  inversion_of: fn(Int, [F64], [F64]) -> F64,
+) {
   for k, stage in @stages {
     if k == 0 {
       stage.receive(time_us, [], edit lights[0].powers)
+      lights[0].noise.fill(0.0)
     } else {
       stage.receive(time_us, lights[k - 1].powers, edit lights[k].powers)
+      stage.receive_noise(time_us, lights[k - 1].noise, edit lights[k].noise)
     }
 
-    inversion = inversion_of(k, lights[k].powers)
+    inversion = inversion_of(k, lights[k].powers, lights[k].noise)
     lights[k].flow = stage.coil.amplify(inversion, edit lights[k].powers)
+    if stage.coil.is_noisy() {
+      lights[k].noise_flow = stage.coil.amplify_noise(inversion, edit lights[k].noise)
+      lights[k].flow = lights[k].flow.plus(lights[k].noise_flow)
+    }
   }
 }
 
@@ -265,7 +288,7 @@ pub fn Chain.shine(self, time_us: F64, inversions: [F64], edit lights: [Light]) 
   require lights.size == @stages.size
   claim @is_lit(time_us, inversions, lights)
 
-  @pass_light(time_us, edit lights, (k, _) => inversions[k])
+  @pass_light(time_us, edit lights, (k, _, _) => inversions[k])
 }
 
 // Each amplifier's inversion, and the light that leaves it.
@@ -276,12 +299,13 @@ pub fn State.truncate(edit self, span_count: Size) {
   @lights.truncate(span_count)
 }
 
-fn Chain.at_rest(self, time_us: F64, inversion_of: fn(Int, [F64]) -> F64) -> State {
+fn Chain.at_rest(self, time_us: F64, inversion_of: fn(Int, [F64], [F64]) -> F64) -> State {
   claim @fits(result.lights)
 
-  var inversions = List<F64>(), lights = List.filled(@stages.size, Light {})
-  @pass_light(time_us, edit lights, (k, inputs) => {
-    inversions.push(inversion_of(k, inputs))
+  var inversions = List<F64>()
+  var lights = @stages.map(stage => Light { noise: List.filled(stage.coil.slice_count(), 0.0) })
+  @pass_light(time_us, edit lights, (k, inputs, noise) => {
+    inversions.push(inversion_of(k, inputs, noise))
     inversions[k]
   })
 
@@ -290,7 +314,10 @@ fn Chain.at_rest(self, time_us: F64, inversion_of: fn(Int, [F64]) -> F64) -> Sta
 
 // The state before the event, which depends on nothing in a setting but its offset.
 pub fn Chain.before(self, offset_mw: F64) -> State {
-  @at_rest(-F64.infinity(), (k, inputs) => @stages[k].commissioned_inversion(inputs, offset_mw))
+  @at_rest(
+    -F64.infinity(),
+    (k, inputs, noise) => @stages[k].commissioned_inversion(inputs, noise, offset_mw),
+  )
 }
 
 // Each amplifier has one controller, whose laser has the limits of that amplifier's pump.
@@ -317,33 +344,34 @@ pub fn Chain.controllers(self, setting: Setting, before: State) -> List<Controll
 // The state in which these controllers would end, if they're stable, and if no integrator that ends
 // in the dark moves any more.
 pub fn Chain.after(self, controllers: [Controller]) -> State {
-  @at_rest(F64.infinity(), (k, inputs) => {
+  @at_rest(F64.infinity(), (k, inputs, noise) => {
     coil = @stages[k].coil
-    coil.resting_inversion(inputs, each => controllers[k].eventual_pump_mw(coil.flow(each, inputs)))
+    coil.resting_inversion(inputs, noise, each => {
+      controllers[k].eventual_pump_mw(coil.flow(each, inputs, noise))
+    })
   })
 }
 
 // The state in which the amplifiers would end if every pump stayed as it is now.
 pub fn Chain.coasting(self, controllers: [Controller]) -> State {
-  @at_rest(F64.infinity(), (k, inputs) => {
-    @stages[k].coil.resting_inversion(inputs, _ => controllers[k].laser.power_mw)
+  @at_rest(F64.infinity(), (k, inputs, noise) => {
+    @stages[k].coil.resting_inversion(inputs, noise, _ => controllers[k].laser.power_mw)
   })
 }
 
 fn Chain.sensitivities_at(self, time_us: F64, rest: State) -> List<Sensitivity?> {
   var found = List<Sensitivity?>()
-  _ = @at_rest(time_us, (k, inputs) => {
-    inversion = rest.inversions[k]
-    found.push(
-      if inputs.sum() > 0.0 { @stages[k].coil.sensitivity(inversion, inputs) } else { none }
-    )
+  _ = @at_rest(time_us, (k, inputs, noise) => {
+    (coil, inversion) = (@stages[k].coil, rest.inversions[k])
+    gives_light = inputs.sum() > 0.0 or coil.is_noisy()
+    found.push(if gives_light { coil.sensitivity(inversion, inputs, noise) } else { none })
     inversion
   })
 
   found
 }
 
-// Each amplifier's sensitivity as it rests after the event, or none if it's dark.
+// Each amplifier's sensitivity as it rests after the event, or none if it gives no light.
 pub fn Chain.sensitivities(self, after: State) -> List<Sensitivity?> {
   @sensitivities_at(F64.infinity(), after)
 }

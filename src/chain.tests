@@ -1,5 +1,7 @@
 import ./link { Channel }
-import ./samples { feedback, no_control, sample_channel, sample_link, sample_spans, three_cut }
+import ./samples {
+  feedback, no_control, sample_channel, sample_link, sample_noise, sample_spans, three_cut,
+}
 import ./units { to_db }
 
 fn gain_db(light: Light) -> F64 { to_db(light.flow.output_mw / light.flow.input_mw) }
@@ -74,4 +76,43 @@ test "an offset raises the gain before an event, unless the amplifier is dark" {
 
   dark = Chain(sample_link(1), Event { name: "all on", add: [0, 1, 2, 3] }, 1.0)
   expect dark.before(0.04).inversions == dark.before(0.0).inversions
+}
+
+test "noise goes on past every exit to the link's end, unless a span is cut" {
+  link = Link(sample_spans(3), [sample_channel("a", 1_550_000, 0, 1)], sample_noise)
+  chain = Chain(link, Event { name: "e", cut_spans: [3] }, 1.0)
+  before = chain.before(0.0)
+  for k in 1..3 {
+    sent_mw = before.lights[k - 1].noise_flow.output_mw
+    expect sent_mw > 0.0 and (before.lights[k].flow.input_mw / sent_mw).is_near(0.01, 1e-12)
+    expect gain_db(before.lights[k]).is_near(20.0, 1e-9)
+  }
+
+  last = chain.after(chain.controllers(no_control, before)).lights[2]
+  expect last.flow.input_mw == 0.0 and last.flow.output_mw > 0.0
+}
+
+test "with noise, a dark amplifier is readied by its channels' own gain, or idles if it has none" {
+  var spans = sample_spans(1)
+  spans[0].amplifier.pump.min_mw = 1.0
+  all_on = Event { name: "all on", add: [0, 1, 2, 3] }
+  noisy = Chain(Link(spans, sample_link(1).channels, sample_noise), all_on, 1.0)
+  quiet = Chain(sample_link(1), all_on, 1.0)
+  expect noisy.before(0.04).inversions[0].is_near(quiet.before(0.0).inversions[0], 1e-12)
+
+  empty = Chain(Link(spans, [], sample_noise), Event { name: "e", cut_spans: [1] }, 1.0)
+  expect empty.controllers(feedback, empty.before(0.0))[0].laser.power_mw.is_near(1.0, 1e-9)
+}
+
+// Its own noise is nearly all its output, so a millionth of its ions is enough.
+test "an amplifier that's barely lit rests on its target, and not on a limit" {
+  var spans = sample_spans(1)
+  spans[0].gain_db = 0.0
+  channel = Channel {
+    ..sample_channel("a", 1_550_000, 0, 1),
+    launch_dbm: -69.0 - F64(each(0..9)) / 10.0,
+  }
+
+  chain = Chain(Link(spans, [channel], sample_noise), Event { name: "e", cut: [0] }, 1.0)
+  expect 0.0 < chain.controllers(feedback, chain.before(0.0))[0].laser.power_mw < 0.001
 }

@@ -2,7 +2,8 @@
 //
 // Nodes are numbered from 0. Span 1 runs from node 0 to node 1, and ends in an amplifier. So
 // `spans[k]` is the span that leaves node k, which users know as span k + 1.
-import ./amplifier { Amplifier, Coil, Response }
+import ./amplifier { Amplifier, Coil, Response, SliceResponse }
+import ./noise { Band }
 import ./units { Dbm, Decibels, Name }
 
 // Wavelengths that are closer than this are two spellings of the same one.
@@ -56,6 +57,7 @@ pub type RouteError =
   | bad_route(channel: Text, last_node: Int)
   | shared_wavelength(first: Text, second: Text, span: Int)
   | off_curve(channel: Text, amplifier: Text, span: Int)
+  | noise_off_curve(amplifier: Text, span: Int)
 
 pub fn RouteError.message(self) -> Text {
   match self {
@@ -65,6 +67,8 @@ pub fn RouteError.message(self) -> Text {
       "channels {first} and {second} share a wavelength on span {span}"
     :off_curve(channel, amplifier, span) =>
       "channel {channel} is outside the gain curve of amplifier {amplifier}, on span {span}"
+    :noise_off_curve(amplifier, span) =>
+      "the range of noise goes beyond the gain curve of amplifier {amplifier}, on span {span}"
   }
 }
 
@@ -105,9 +109,20 @@ pub fn leaving(channels: [Channel], node: Int) -> List<Int> {
   ids
 }
 
+fn slices_for(amplifier: Amplifier, band: Band, node: Size) -> List<SliceResponse> {
+  if band.ends_nm().any(nm => amplifier.response(nm) is none) {
+    fail RouteError.noise_off_curve(amplifier.name, node + 1)
+  }
+
+  band.cut().map(slice => SliceResponse {
+    response: amplifier.response(slice.nm) else panic("it's between the ends"),
+    width_hz: slice.width_hz,
+  })
+}
+
 // Makes the coil at the end of the span that leaves this node, for the channels that `leaving`
 // lists.
-fn coil_for(amplifier: Amplifier, channels: [Channel], node: Size) -> Coil {
+fn coil_for(amplifier: Amplifier, channels: [Channel], noise: Band?, node: Size) -> Coil {
   var responses = List<Response>()
   for id in leaving(channels, node) {
     response = amplifier.response(channels[id].nm())
@@ -115,21 +130,26 @@ fn coil_for(amplifier: Amplifier, channels: [Channel], node: Size) -> Coil {
     responses.push(response)
   }
 
-  Coil(amplifier, responses)
+  Coil(
+    amplifier,
+    responses,
+    if noise is some(band) { slices_for(amplifier, band, node) } else { [] },
+  )
 }
 
 pub type Link {
   pub readonly spans: List<Span>,
   pub readonly channels: List<Channel>,
+  pub readonly noise: Band?,       // This is none if its amplifiers make no noise.
   pub readonly coils: List<Coil>,  // one for each span
 }
   claim are_routable(@channels, @spans.size)
 
-pub fn Link.new(take spans: List<Span>, take channels: List<Channel>) -> Link {
+pub fn Link.new(take spans: List<Span>, take channels: List<Channel>, noise: Band? = none) -> Link {
   check_routes(channels, spans.size)
   var coils = List<Coil>()
-  for node, span in spans { coils.push(coil_for(span.amplifier, channels, node)) }
-  Link { spans, channels, coils }
+  for node, span in spans { coils.push(coil_for(span.amplifier, channels, noise, node)) }
+  Link { spans, channels, noise, coils }
 }
 
 // The positions of the channels that have entered before this node.
@@ -144,7 +164,7 @@ pub fn Link.ending_at(self, node: Size) -> Link {
 
   channels = @entered_before(node)
     .map(id => Channel { ..@channels[id], exit: min(@channels[id].exit, node) })
-  Link(copy @spans[..node], channels) catch _ { panic("a shorter route breaks no rule") }
+  Link(copy @spans[..node], channels, @noise) catch _ { panic("a shorter route breaks no rule") }
 }
 
 // No span of any link carries one wavelength twice.

@@ -3,6 +3,7 @@ import ./amplifier { Amplifier, CurvePoint, Pump }
 import ./controller { Setting }
 import ./event { Event }
 import ./link { Channel, Link, Span, Window }
+import ./noise { Band }
 import ./study { Study }
 
 // It has 20 dB of gain at both ends of its curve when 70% of its ions are excited.
@@ -36,6 +37,8 @@ pub fn sample_link(span_count: Size) -> Link {
     List.filled_by(4, id => sample_channel("c{id}", 1_547_000 + 2000 * id, 0, span_count)),
   )
 }
+
+pub const sample_noise = Band { min_nm: 1540.0, max_nm: 1560.0, slices: 4 }
 
 // Only the first of `sample_link`'s channels survives.
 pub const three_cut = Event { name: "three cut", cut: [1, 2, 3] }
