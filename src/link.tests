@@ -1,4 +1,4 @@
-import ./samples { sample_channel, sample_spans }
+import ./samples { sample_channel, sample_noise, sample_spans }
 
 fn link_with(first: (Int, Size, Size), second: (Int, Size, Size)) -> Link {
   Link(sample_spans(4), [
@@ -25,4 +25,10 @@ test "a route has to go forward, and stay on the link" {
 
 test "a channel has to be on the curve of each amplifier that it passes" {
   expect link_with((1_550_000, 0, 4), (1_561_000, 1, 2)) fails :off_curve("b", "line", 2)
+}
+
+test "noise has to be on the curve of every span's amplifier, even one with no channels" {
+  var spans = sample_spans(3)
+  spans[2].amplifier.curve[1].nm = 1559.0
+  expect Link(spans, [], sample_noise) fails :noise_off_curve("line", 3)
 }

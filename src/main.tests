@@ -1,6 +1,7 @@
 // These tests run the real main on a simulated machine.
 import json
 import server/scenarios { CommandResult, run_command, start_command }
+import ./units { from_db, to_db }
 
 const small_link: [u8] = embed "../test/small.json"
 
@@ -667,5 +668,75 @@ test "trace shows the gain that a controller measures with its offset" with scen
     rows = run_command("trace - --setting soft --event drop --node 1", input: input).stdout.lines()
     expect rows[1].ends_with(",20.0000,11.2676,11.2481,11.2325")  // Their mean is 4/3 of 10 mW.
     expect rows[rows.size - 1].ends_with(",20.0000,13.0103,,")
+  })
+}
+
+const fooled_fields = `
+  "channels": [
+    {"name": "express", "nm": 1543.73, "count": 6, "launch_dbm": 3,
+      "window": {"min_dbm": 1, "max_dbm": 5}},
+    {"name": "metro", "nm": 1550.12, "exit": 2, "launch_dbm": 3,
+      "window": {"min_dbm": 1, "max_dbm": 5}},
+    {"name": "coast", "nm": 1550.12, "entry": 2, "launch_dbm": 3,
+      "window": {"min_dbm": 1, "max_dbm": 5}},
+    {"name": "bank", "nm": 1555.75, "launch_dbm": 3, "window": {"min_dbm": 1, "max_dbm": 5}}
+  ],
+  "events": [{"name": "express fails", "cut": ["express"], "ramp_us": 10}],
+  "settings": [
+    {"name": "bare", "feedforward": 2.7, "proportional_mw_per_db": 40,
+      "integral_mw_per_db_ms": 500, "delay_us": 2},
+    {"name": "trimmed", "feedforward": 2.7, "proportional_mw_per_db": 40,
+      "integral_mw_per_db_ms": 500, "delay_us": 2, "noise_offset_uw": 1.7}
+  ],
+  "noise": {"min_nm": 1530, "max_nm": 1560},
+  "watch_us": 1500
+  `
+
+test "noise fools a controller once few channels are left, unless it has an offset" with scenarios {
+  with_tool(() => expect_chains(wide_link(["line"; 24], fooled_fields), 0, [
+    `bare     FAIL              9 of 24  bank falls to 0.83 dBm at node 10 in "express fails"`,
+    `trimmed  pass             24 of 24  -`,
+  ]))
+}
+
+const glowing_fields = `
+  "channels": [
+    {"name": "express", "nm": 1543.73, "count": 6, "launch_dbm": 3,
+      "window": {"min_dbm": 1, "max_dbm": 5}},
+    {"name": "coast", "nm": 1550.12, "entry": 6, "launch_dbm": 3.5,
+      "window": {"min_dbm": 2.4, "max_dbm": 5}}
+  ],
+  "events": [{"name": "relight", "add": ["express"]}],
+  "settings": [{"name": "off"}],
+  "noise": {"min_nm": 1530, "max_nm": 1560, "slices": 6},
+  "watch_us": 3000
+  `
+
+test "amplifiers that only noise has lit can be relit" with scenarios {
+  link = wide_link(["line"; 8], glowing_fields).replace(`"min_mw": 2`, `"min_mw": 5`)
+  row = `off      FAIL               7 of 8  coast falls to 2.12 dBm at node 8 in "relight"`
+  with_tool(() => expect_chains(link, 1, [row]))
+}
+
+test "noise beyond the curve is refused, though a shorter chain is asked for" with scenarios {
+  input = wide_link(["line"; 8], glowing_fields).replace(`"max_nm": 1560`, `"max_nm": 1565`)
+  with_tool(() => {
+    expect run_command(each("chains -", "receivers - --spans 1"), input: input) == CommandResult {
+      exit_code: 2,
+      stderr: "surge: the range of noise goes beyond the gain curve of amplifier line, on span 1\n",
+    }
+  })
+}
+
+test "trace has a column for the noise, which makes up the rest of the output" with scenarios {
+  input = changed(`"watch_us"`, `"noise": {"min_nm": 1540, "max_nm": 1560}, "watch_us"`)
+  with_tool(() => {
+    lines = run_command("trace - --setting off --event drop --node 1", input: input).stdout.lines()
+    expect lines[0] == "time_us,pump_mw,stored_uj,gain_db,noise_dbm,kept_dbm,busy.1_dbm,busy.2_dbm"
+    for (line, input_mw) in [(lines[1], 0.3), (lines[lines.size - 1], 0.1)] {
+      cells = line.split(',').filter_map(cell => cell.to_float())
+      output_mw = cells[4..].map(level => from_db(level)).sum()
+      expect cells[4] > -20.0 and to_db(output_mw / input_mw).is_near(cells[3], 2e-4)
+    }
   })
 }

@@ -4,6 +4,7 @@ import ./amplifier { Amplifier }
 import ./controller { Setting }
 import ./event { Event, RampTime }
 import ./link { Channel, Kilometers, Link, Picometers, Span, Window }
+import ./noise { Band }
 import ./units { Dbm, Decibels, Name, Nanometers }
 
 pub type WatchTime = F64 where 1.0 <= it <= 1e7, "must be 1 to 10000000"
@@ -71,6 +72,7 @@ data LinkFile {
   channels: List<ChannelEntry>,
   events: List<EventEntry>,
   settings: List<Setting>,
+  noise: Band? = none,
   watch_us: WatchTime = 5000.0,
   settle_db: SettleBand = 0.1,
 }
@@ -174,7 +176,7 @@ pub fn parse(source: [u8]) -> Study {
 
   spans = spans_of(file)
   (channels, directory) = channels_of(file.channels, spans.size)
-  link = Link(spans, channels) catch e { fail invalid(e.message()) }
+  link = Link(spans, channels, file.noise) catch e { fail invalid(e.message()) }
   events = file.events.map(entry => entry.resolve(link, directory))
   Study {
     link,

@@ -127,3 +127,31 @@ test "a curve takes in both its ends and no more, however they're written" (frac
     expect refusal_at_end(end_nm, outward * 0.0011).contains("outside the gain curve")
   }
 }
+
+// The message for the sample with these fields in its noise.
+fn noise_refusal(fields: Str) -> Text {
+  refusal(`"settings"`, `"noise": {FIELDS}, "settings"`.replace("FIELDS", fields))
+}
+
+test "noise has 30 slices unless it says otherwise, and a shorter link keeps it" {
+  study =
+    parse(sample.replace(`"settings"`, `"noise": {"min_nm": 1540, "max_nm": 1560}, "settings"`))
+  expect study.ending_at(each(1, 3)).link.coils.all(coil => coil.slice_count() == 30)
+  for (slices, is_accepted) in [(0, false), (1, true), (1000, true), (1001, false)] {
+    message = noise_refusal(`"min_nm": 1540, "max_nm": 1560, "slices": ` + "{slices}")
+    expect if is_accepted { message == "accepted" } else { message.starts_with(`"noise.slices"`) }
+  }
+}
+
+test "the range of noise can't be empty" {
+  expect noise_refusal(`"min_nm": 1550, "max_nm": ` + each("1550", "1549", "1550.0001"))
+    == `"noise": must have min_nm below max_nm`
+}
+
+// The middle of the one slice is on the curve.
+test "the range of noise has to be on the curve, to the nearest 0.001 nm" {
+  expect noise_refusal(`"min_nm": 1539.9996, "max_nm": 1560.0004`) == "accepted"
+  range = each(`"min_nm": 1539.999, "max_nm": 1560`, `"min_nm": 1540, "max_nm": 1560.001`)
+  expect noise_refusal(range + `, "slices": 1`)
+    == "the range of noise goes beyond the gain curve of amplifier line, on span 1"
+}

@@ -16,17 +16,18 @@ fn decibel_cell(level: F64) -> Text {
   if level.is_finite() { level.round_to(4).to_fixed(4) } else { "" }
 }
 
-fn row(simulation: Simulation, k: Size, time_us: F64) -> List<Text> {
+fn row(link: Link, simulation: Simulation, k: Size, time_us: F64) -> List<Text> {
   (light, controller) = (simulation.state.lights[k], simulation.controllers[k])
   stored =
     simulation.chain.stages[k].span.amplifier.stored_microjoules(simulation.state.inversions[k])
-  cells: List<Text> = [
+  var cells: List<Text> = [
     time_us.to_fixed(4),
     controller.laser.power_mw.to_fixed(4),
     stored.to_fixed(4),
     decibel_cell(measured_gain_db(light.flow, controller.setting.offset_mw())),
   ]
 
+  if link.noise is not none { cells.push(decibel_cell(to_db(light.noise_flow.output_mw))) }
   cells + light.powers.map(power => decibel_cell(to_db(power)))
 }
 
@@ -35,16 +36,17 @@ pub fn write<E>(link: Link, take simulation: Simulation, node: Size, add: fn([u8
   require 1 <= node <= link.spans.size
 
   k = node - 1
-  header: List<Text> = ["time_us", "pump_mw", "stored_uj", "gain_db"]
+  var header: List<Text> = ["time_us", "pump_mw", "stored_uj", "gain_db"]
+  if link.noise is not none { header.push("noise_dbm") }
   add(line(header + simulation.chain.stages[k].ids.map(id => "{link.channels[id].name}_dbm")))
-  add(line(row(simulation, k, 0.0)))
+  add(line(row(link, simulation, k, 0.0)))
 
   // The amplifier is at rest from the event until its own clock's time 0.
   offset_us = simulation.chain.clock_offsets_us[node]
-  if offset_us > 0.0 { add(line(row(simulation, k, offset_us))) }
+  if offset_us > 0.0 { add(line(row(link, simulation, k, offset_us))) }
   while not simulation.is_finished() {
     simulation.step()
     time_us = simulation.time_us + offset_us
-    if time_us > 0.0 { add(line(row(simulation, k, time_us))) }
+    if time_us > 0.0 { add(line(row(link, simulation, k, time_us))) }
   }
 }
