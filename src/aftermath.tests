@@ -3,7 +3,7 @@ import ./chain { Ringing }
 import ./event { Event }
 import ./extremes { Extreme, extreme_study }
 import ./link { Channel, Link, Span, Window }
-import ./samples { no_control, sample_channel, sample_spans, sample_study }
+import ./samples { no_control, sample_channel, sample_noise, sample_spans, sample_study }
 import ./study { Study }
 import ./verdict { judge }
 import ./watch { watch }
@@ -398,4 +398,17 @@ test "with no feedback, no mixture of extremes would ring" (
   setting = Setting { ..study.settings[0], proportional_mw_per_db: 0.0, integral_mw_per_db_ms: 0.0 }
   expect Simulation(study.link, study.events[0], setting, 1.0).would_ring
     == List.filled(2, Ringing { before: false, after: false })
+}
+
+// The first amplifier is unstable, and the third has load enough not to be. The second has no
+// channels, and its pump rests on a limit. No channel joins any two of them.
+test "an unstable amplifier's noise unsettles the receivers that it reaches" {
+  var spans = sample_spans(3)
+  spans[1].amplifier.pump.min_mw = 20.0
+  own = Channel { ..sample_channel("own", 1_555_000, 2, 3), launch_dbm: 18.0 }
+  channels = pair_link(spans[..1], -10.0).channels + [own]
+  event = each(faint_cut, Event { name: "dig", cut_spans: [2] })
+  expect settled(Link(spans, channels), event, unstable, channel: 2) == [true]
+  expect settled(Link(spans, channels, sample_noise), event, unstable, channel: 2) == [false]
+  expect settled(Link(spans, channels, sample_noise), event, no_control, channel: 2) == [true]
 }

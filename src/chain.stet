@@ -88,8 +88,9 @@ fn Stage.receive_noise(self, time_us: F64, upstream: [F64], edit noise: [F64]) {
   for i, edit power in noise { power = upstream[i] * transmission }
 }
 
-// Whether any of this light, which leaves its amplifier, came from the one before.
+// Whether any of this light, which leaves its amplifier, came from the one before. Noise counts.
 pub fn Stage.relays(self, light: Light) -> Bool {
+  if light.noise_flow.input_mw > 0.0 { return true }
   for i, feed in @feeds {
     if feed is :passed(_) and light.powers[i] > 0.0 { return true }
   }
