@@ -245,10 +245,10 @@ pub fn Controller.eventual_pump_mw(self, flow: Flow) -> F64 {
   }
 }
 
-// Whether, with this flow, some light is amplified by a pump that depends on the past. In the dark,
-// an integrator keeps whatever it has gathered.
+// Whether, with this flow, its pump depends on the past. In the dark, an integrator keeps whatever
+// it has gathered.
 pub fn Controller.remembers_at(self, flow: Flow) -> Bool {
-  @setting.has_integrator() and flow.input_mw > 0.0 and not has_light(flow)
+  @setting.has_integrator() and not has_light(flow)
 }
 
 // Whether a small swing would die away, for an amplifier that rests with this flow. There's no

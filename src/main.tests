@@ -740,3 +740,22 @@ test "trace has a column for the noise, which makes up the rest of the output" w
     }
   })
 }
+
+const severed_fields = `
+  "channels": [
+    {"name": "express", "nm": 1543.73, "count": 6, "launch_dbm": 3,
+      "window": {"min_dbm": 1, "max_dbm": 5}},
+    {"name": "coast", "nm": 1550.12, "entry": 2, "launch_dbm": 3,
+      "window": {"min_dbm": 1.6, "max_dbm": 5}}
+  ],
+  "events": [{"name": "backhoe", "cut_spans": [2], "ramp_us": 50}],
+  "settings": [{"name": "bare", "feedforward": 2.7, "proportional_mw_per_db": 40,
+    "integral_mw_per_db_ms": 500, "delay_us": 2, "sample_us": 2}],
+  "noise": {"min_nm": 1530, "max_nm": 1560, "slices": 6},
+  "watch_us": 3000
+  `
+
+test "an amplifier that a cut leaves dark goes on making noise" with scenarios {
+  row = `bare     FAIL               5 of 6  coast falls to 1.45 dBm at node 6 in "backhoe"`
+  with_tool(() => expect_chains(wide_link(["line"; 6], severed_fields), 1, [row]))
+}

@@ -76,9 +76,11 @@ pub fn Simulation.new(
   simulation
 }
 
+// Whether any light, in the end, is amplified or emitted by a pump that depends on the past.
 fn Simulation.depends_on_path(self) -> Bool {
   for k, light in @destination.lights {
-    if @controllers[k].remembers_at(light.flow) { return true }
+    gives_light = light.flow.input_mw > 0.0 or @chain.stages[k].coil.is_noisy()
+    if gives_light and @controllers[k].remembers_at(light.flow) { return true }
   }
 
   false

@@ -1,6 +1,8 @@
 import ./amplifier { Amplifier, Flow, Pump }
 import ./link { Channel, Span }
-import ./samples { feedback, no_control, sample_channel, sample_link, sample_spans, three_cut }
+import ./samples {
+  feedback, no_control, sample_channel, sample_link, sample_noise, sample_spans, three_cut,
+}
 import ./units { from_db, to_db }
 
 fn finished(link: Link, event: Event, setting: Setting, watch_us: F64) -> Simulation {
@@ -188,4 +190,37 @@ test "with sloping pumps, a surge doesn't depend on the step" (slew: Tenth, peri
   })
 
   for i, level in extremes[0] { expect level.is_near(extremes[1][i], 0.005) }
+}
+
+// The first span is cut, and the survivor enters after the second. Returns how far any amplifier is
+// from its predicted inversion, long after the watch.
+fn error_behind_a_cut(setting: Setting, min_mw: F64, ramp_us: F64) -> F64 {
+  var spans = sample_spans(3)
+  for edit span in spans {
+    span.amplifier.lifetime_ms = 0.2  // so that it soon rests
+    span.amplifier.ions = 2e13
+    span.amplifier.pump.min_mw = min_mw
+  }
+
+  link = Link(
+    spans,
+    [
+      Channel { ..sample_channel("lost", 1_551_000, 0, 3), launch_dbm: 10.0 },
+      sample_channel("kept", 1_550_000, 2, 3),
+    ],
+    sample_noise,
+  )
+
+  var simulation = finished(link, Event { name: "e", cut_spans: [1], ramp_us }, setting, 20.0)
+  simulation.prolong(10_000.0, 3, longest_watched_step_us)
+  while not simulation.is_finished() { simulation.step() }
+  errors =
+    List.filled_by(3, k => simulation.state.inversions[k] - simulation.destination.inversions[k])
+  errors.map(error => error.abs()).max() else panic("there are three")
+}
+
+const gentle = Setting { name: "gentle", proportional_mw_per_db: 2.0, integral_mw_per_db_ms: 50.0 }
+
+test "a dark amplifier's noise ends where its integrator leaves it" {
+  expect error_behind_a_cut(gentle, 2.0, 200.0) < 1e-6
 }
