@@ -759,3 +759,30 @@ test "an amplifier that a cut leaves dark goes on making noise" with scenarios {
   row = `bare     FAIL               5 of 6  coast falls to 1.45 dBm at node 6 in "backhoe"`
   with_tool(() => expect_chains(wide_link(["line"; 6], severed_fields), 1, [row]))
 }
+
+// The cut span's pump goes off, and its noise takes 75 ms to leave the next amplifier dark.
+fn fading_link(entry: Int) -> Text {
+  wide_link(["line"; 6], severed_fields)
+    .replace(`"min_mw": 2`, `"min_mw": 0`)
+    .replace(`"entry": 2`, "\"entry\": {entry}")
+    .replace(`"min_dbm": 1.6`, `"min_dbm": -9`)
+}
+
+test "a survivor that's at rest passes, though the noise that feeds it fades after the watch"
+    with scenarios {
+  set_time_limit(120s)
+  with_tool(() => expect_chains(fading_link(3), 0, ["bare     pass               6 of 6  -"]))
+}
+
+// The third amplifier's pump ends just above 0, so the fourth is barely lit, and hunts for ever.
+test "a loop that's unstable once the noise has faded fails" with scenarios {
+  set_time_limit(120s)
+  link = fading_link(4)
+    .replace(`2.7, "proportional_mw_per_db": 40`, `4, "proportional_mw_per_db": 10`)
+    .replace(`"integral_mw_per_db_ms": 500`, `"integral_mw_per_db_ms": 100`)
+  row = `bare     FAIL               4 of 6  coast doesn't settle at node 5 in "backhoe"`
+  with_tool(() => expect_chains(link, 1, [
+    row,
+    "Note: bare has no survivor to protect on 4 spans.",
+  ]))
+}

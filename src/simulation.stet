@@ -4,7 +4,7 @@
 // choose one. Steps end at each reading of the controllers and at both ends of each change, where
 // rates jump. They needn't end where a pump stops sloping, since its light is added up exactly.
 import ./chain { Chain, Light, Ringing, State }
-import ./controller { Controller, SamplePeriod, Setting }
+import ./controller { Controller, SamplePeriod, Setting, has_light }
 import ./event { Event }
 import ./link { Link }
 
@@ -15,6 +15,10 @@ const tolerance = 1e-5
 
 pub const longest_watched_step_us = 1.0  // This is also how finely a settling time is known.
 const shortest_step_us = 1e-9
+
+// Noise that no pump keeps up is gone in a few dozen lifetimes. An amplifier that's lit for longer
+// than this is kept so by a controller that's hunting or creeping, which may never stop.
+const longest_fade_rounds = 100
 
 // The amplifiers change too fast for even the shortest step.
 pub data TooFast { event: Text, setting: Text }
@@ -68,9 +72,7 @@ pub fn Simulation.new(
     too_fast: TooFast { event: event.name, setting: setting.name },
   }
 
-  if simulation.depends_on_path() {
-    simulation.destination = chain.after((copy simulation).rehearse())
-  }
+  if simulation.depends_on_path() { simulation.destination = (copy simulation).rehearse(setting) }
 
   simulation.would_ring = chain.would_ring(controllers, before, simulation.destination)
   simulation
@@ -86,13 +88,36 @@ fn Simulation.depends_on_path(self) -> Bool {
   false
 }
 
-// Returns the controllers as they'll be at the end of the watch.
-fn Simulation.rehearse(take self) -> List<Controller> {
-  while not @is_finished() {
-    @step() catch TooFast(_) { break }  // The real run will fail at the same step.
+// Whether an integrator that will end in the dark is still being moved by noise that's dying away.
+fn Simulation.is_fading_to(self, rest: State) -> Bool {
+  for k, light in @state.lights {
+    ends_dark = @controllers[k].remembers_at(rest.lights[k].flow)
+    if ends_dark and has_light(light.flow) and @chain.stages[k].coil.is_noisy() { return true }
   }
 
-  @controllers
+  false
+}
+
+// Returns where it comes to rest, with what its integrators have gathered by the end of the watch.
+// Behind a cut, noise can take much longer than that to fade, so it waits for that too.
+fn Simulation.rehearse(take self, setting: Setting) -> State {
+  claim (old @chain).fits(result.lights)
+
+  lifetime_ms = @chain.stages.map(stage => stage.span.amplifier.lifetime_ms).max()
+    else panic("it has an amplifier that remembers")
+  round_us = setting.reaction_us() + lifetime_ms * 1000.0
+  var rounds = 0
+  loop {
+    while not @is_finished() {
+      // If a step is too fast to follow, the real run will get no further.
+      @step() catch TooFast(_) { return @chain.after(@controllers) }
+    }
+
+    rest = @chain.after(@controllers)
+    if rounds == longest_fade_rounds or not @is_fading_to(rest) { return rest }
+    @end_us += round_us
+    rounds += 1
+  }
 }
 
 pub fn Simulation.is_finished(self) -> Bool { @time_us >= @end_us }

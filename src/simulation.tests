@@ -224,3 +224,19 @@ const gentle = Setting { name: "gentle", proportional_mw_per_db: 2.0, integral_m
 test "a dark amplifier's noise ends where its integrator leaves it" {
   expect error_behind_a_cut(gentle, 2.0, 200.0) < 1e-6
 }
+
+// The first pump goes off, and its noise keeps the second amplifier lit for long after the watch.
+test "an integrator that ends in the dark is followed until the noise that lights it has faded" (
+  feedforward: Tenth,
+  ramp: Tenth,
+  has_offset: Bool,
+) {
+  set_time_limit(120s)
+  setting = Setting {
+    ..gentle,
+    feedforward: 4.0 + F64(feedforward) / 5.0,
+    noise_offset_uw: if has_offset { 1.7 } else { 0.0 },
+  }
+
+  expect error_behind_a_cut(setting, 0.0, 10.0 * F64(ramp)) < 1e-6
+}
