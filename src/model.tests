@@ -24,6 +24,7 @@ pub data ModelSpan {
   loss_db: F64 = 20.0,
   gain_db: F64 = 20.0,
   amplifier: ModelAmplifier = ModelAmplifier {},
+  dark_pump_mw: F64? = none,  // If it's given, the pump is held there in the dark, after 200 µs.
 }
 
 pub data Model {
@@ -39,6 +40,7 @@ pub data Model {
   timed_to: Int = 0,     // The controllers read as the light arrives that left this node at time 0.
   steps_per_us: Int = 20,
   offset_uw: F64 = 0.0,
+  slices: Int = 0,  // of noise, from 1540 nm to 1560 nm
 }
 
 fn ratio(db: F64) -> F64 { (db * 0.230_258_509_299_404_6).exp() }
@@ -57,18 +59,46 @@ fn ModelAmplifier.ions_per_second_per_pump_mw(self, excited: F64) -> F64 {
   photons_per_second(1.0, @pump_nm) * (1.0 - ratio(-@pump_absorption_db * (1.0 - excited)))
 }
 
+// Photons in each second and each hertz, in one direction.
+fn ModelAmplifier.emission(self, nm: F64, excited: F64) -> F64 {
+  gain = @fiber_gain(nm, excited)
+  n = at_nm(@gain_db, nm) * excited / (10.0 * gain.log10())
+  if gain == 1.0 {
+    2.0 * at_nm(@gain_db, nm) * excited * 0.230_258_5
+  } else {
+    2.0 * n * (gain - 1.0)
+  }
+}
+
+// A list of powers has the channels, and then the slices.
+fn Model.beam_count(self) -> Int { @channels.size + @slices }
+
+// Returns a beam's wavelength, and the hertz of emission that it takes in.
+fn Model.beam(self, b: Int) -> (F64, F64) {
+  if b < @channels.size { return (@channels[b].nm, 0.0) }
+  low = 1540.0 + 20.0 * F64(b - @channels.size) / F64(@slices)
+  high = low + 20.0 / F64(@slices)
+  ((low + high) / 2.0, 299_792_458e9 / low - 299_792_458e9 / high)
+}
+
 fn Model.outputs(self, amplifier: ModelAmplifier, inputs: [F64], excited: F64) -> List<F64> {
-  List.filled_by(inputs.size, c => {
-    nm = @channels[c].nm
-    inputs[c] * amplifier.fiber_gain(nm, excited) * ratio(-at_nm(amplifier.filter_db, nm))
+  List.filled_by(inputs.size, b => {
+    (nm, hertz) = @beam(b)
+    var power = inputs[b] * amplifier.fiber_gain(nm, excited)
+    if hertz > 0.0 {
+      power += amplifier.emission(nm, excited) * hertz / photons_per_second(1.0, nm)
+    }
+
+    power * ratio(-at_nm(amplifier.filter_db, nm))
   })
 }
 
 fn Model.ions_lost_per_second(self, amplifier: ModelAmplifier, inputs: [F64], excited: F64) -> F64 {
   var lost = amplifier.ions * excited / (amplifier.lifetime_ms / 1000.0)
-  for c, channel in @channels {
-    gain = amplifier.fiber_gain(channel.nm, excited)
-    lost += photons_per_second(inputs[c], channel.nm) * (gain - 1.0)
+  for b in 0..@beam_count() {
+    (nm, hertz) = @beam(b)
+    lost += photons_per_second(inputs[b], nm) * (amplifier.fiber_gain(nm, excited) - 1.0)
+    if hertz > 0.0 { lost += 2.0 * amplifier.emission(nm, excited) * hertz }
   }
 
   lost
@@ -108,7 +138,11 @@ fn Model.inputs(self, span: Int, sent_step: Int, upstream: [List<F64>]) -> List<
   }
 
   fiber = ratio(-@spans[span - 1].loss_db) * if @cut_span == span { 1.0 - progress } else { 1.0 }
-  List.filled_by(@channels.size, c => {
+  List.filled_by(@beam_count(), c => {
+    if c >= @channels.size {
+      return if span == 1 { 0.0 } else { fiber * upstream[sent_step][c] }
+    }
+
     channel = @channels[c]
     if span <= channel.entry or span > channel.exit { return 0.0 }
     if span > channel.entry + 1 { return fiber * upstream[sent_step][c] }
@@ -135,7 +169,7 @@ fn excited_for(level: F64, rising: fn(F64) -> F64) -> F64 {
 fn Model.at_rest(self, span: Int, inputs: [F64]) -> (F64, F64) {
   amplifier = @spans[span - 1].amplifier
   routed = @channels.map(each => if each.entry < span <= each.exit { 1.0 } else { 0.0 })
-  (mix, offset_mw) = if inputs.sum() > 0.0 {
+  (mix, offset_mw) = if inputs.sum() >= 1e-9 {
     (copy inputs, @offset_uw / 1000.0)
   } else {
     (routed, 0.0)
@@ -188,6 +222,12 @@ fn Model.run_span(self, span: Int, upstream: [List<F64>], steps: Int) -> Course 
 
       commands.push(command)
       due = commands[step / sample_steps].clamp(amplifier.min_mw, amplifier.max_mw)
+    }
+
+    if @spans[span - 1].dark_pump_mw is some(held_mw)
+        and inputs.sum() < 1e-9
+        and step >= @steps_in(200.0) {
+      due = held_mw
     }
 
     // The pump slopes toward its latest due command, or jumps to it if it has no slew limit.

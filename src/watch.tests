@@ -2,8 +2,10 @@ import ./amplifier { Amplifier, CurvePoint, Pump }
 import ./event { Event }
 import ./link { Channel, Link, Span, Window }
 import ./model { Action, Model, ModelAmplifier, ModelChannel, ModelSpan }
+import ./noise { Band }
 import ./samples {
-  feedback, no_control, sample_channel, sample_link, sample_spans, sample_study, three_cut,
+  feedback, no_control, sample_channel, sample_link, sample_noise, sample_spans, sample_study,
+  three_cut,
 }
 import ./units { to_db }
 
@@ -149,7 +151,8 @@ fn study_for(model: Model, watch_us: F64, leeway_db: F64 = 40.0) -> Study {
     noise_offset_uw: model.offset_uw,
   }
 
-  Study { ..sample_study(Link(spans, channels), [event], watch_us), settings: [setting] }
+  noise = if model.slices > 0 { Band { ..sample_noise, slices: model.slices } } else { none }
+  Study { ..sample_study(Link(spans, channels, noise), [event], watch_us), settings: [setting] }
 }
 
 fn readings_for(model: Model, watch_us: F64, leeway_db: F64 = 40.0) -> List<Reading> {
@@ -179,7 +182,11 @@ fn modeled_settling_us(model: Model, node: Int, powers: [F64], final: F64, band_
 
 fn expect_readings_to_match(model: Model) {
   nodes = model.run(1200.0)
-  coarse = Model { ..model, steps_per_us: 1, sample_us: model.sample_us.ceil() }
+  var coarse = Model { ..model, steps_per_us: 1, sample_us: model.sample_us.ceil() }
+
+  // A dark amplifier's noise goes by what its integrator gathered, which coarser samples would
+  // change.
+  for k, edit span in coarse.spans { span.dark_pump_mw = nodes[k + 1].pumps.last() }
   tails = coarse.run(60_000.0)  // Faint light takes this long to rest.
 
   // The watch ends 1 ms after the last change has arrived. A sudden change takes a moment too.
@@ -316,6 +323,37 @@ test "on unlike spans, with pumps at their limits, every reading matches the pla
     sample_us: timing.sample_us,
     timed_to,
     offset_uw: F64(offset_uw else 0),
+  })
+}
+
+// The channels are faint enough for noise to matter. Every pump idles above 0, since the plain
+// model isn't run for long enough to see noise fade to nothing.
+test "with noise, every reading matches the plain model's" (
+  spans: [(Kind, Distance, Offset); 3],
+  routes: [(Route, Action); 3],
+  timing: Timing,
+  slices: SpanNumber,
+  offset_uw: SpanNumber?,
+  cut_span: SpanNumber?,
+  ramp_us: ShortTime,
+) {
+  set_time_limit(120s)
+  expect_readings_to_match(Model {
+    spans: spans.map(((kind, km, gain)) => ModelSpan {
+      km: F64(km),
+      gain_db: 20.0 + F64(gain),
+      amplifier: ModelAmplifier { ..kind.amplifier(), min_mw: max(kind.amplifier().min_mw, 2.0) },
+    }),
+    channels: channels_on(routes).map(each => ModelChannel { ..each, launch_mw: 2.0 }),
+    cut_span,
+    ramp_us: F64(ramp_us),
+    feedforward: timing.feedforward,
+    proportional: timing.proportional,
+    integral: timing.integral,
+    delay_us: timing.delay_us,
+    sample_us: timing.sample_us,
+    offset_uw: F64(offset_uw else 0),
+    slices,
   })
 }
 
