@@ -8,6 +8,7 @@ import ./units { Decibels, Milliwatts, Name, Nanometers, from_db, to_db }
 
 const planck_times_light_speed = 1.986_445_857e-25  // in joule meters
 const excited_ion_nm = 1530.0  // An excited ion holds the energy of one photon of this wavelength.
+const osnr_width_hz = 12.5e9
 
 pub type Ions = F64 where 1e12 <= it <= 1e18, "must be 1e12 to 1e18"
 pub type Lifetime = F64 where 0.001 <= it <= 1000.0, "must be 0.001 to 1000"
@@ -184,6 +185,13 @@ pub fn Coil.amplify_noise(self, inversion: F64, edit noise: [F64]) -> Flow {
   }
 
   flow
+}
+
+// The noise that it adds in 12.5 GHz around one channel, over that channel's output power.
+pub fn Coil.added_noise_ratio(self, position: Int, inversion: F64, output_mw: F64) -> F64 {
+  channel = @channels[position]
+  emitted = channel.emission_mw(inversion, channel.fiber_gain(inversion), osnr_width_hz)
+  emitted * channel.filter / output_mw
 }
 
 // What `amplify` would return, with the powers left as they are.

@@ -63,6 +63,9 @@ pub data Light {
   powers: List<F64> = [],
   noise_flow: Flow = Flow {},
   noise: List<F64> = [],  // the power in each slice
+  // For each channel, the noise in 12.5 GHz around it, over its power. It's empty if there's no
+  // noise, and means nothing for a dark channel.
+  noise_ratios: List<F64> = [],
 }
 
 // Sets `powers` to what reaches the amplifier.
@@ -86,6 +89,15 @@ fn Stage.receive(self, time_us: F64, upstream: [F64], edit powers: List<F64>) {
 fn Stage.receive_noise(self, time_us: F64, upstream: [F64], edit noise: [F64]) {
   transmission = @transmission.at(time_us)
   for i, edit power in noise { power = upstream[i] * transmission }
+}
+
+// Spans and amplifiers treat a channel and the noise around it alike. So its ratio is the one that
+// it came with, plus what this amplifier adds. It has none at its entry.
+fn Stage.noise_ratios(self, inversion: F64, powers: [F64], upstream: [F64]) -> List<F64> {
+  List.filled_by(@feeds.size, i => {
+    carried = if @feeds[i] is :passed(position) { upstream[position] } else { 0.0 }
+    carried + @coil.added_noise_ratio(i, inversion, powers[i])
+  })
 }
 
 // Whether any of this light, which leaves its amplifier, came from the one before. Noise counts.
@@ -292,6 +304,19 @@ pub fn Chain.shine(self, time_us: F64, inversions: [F64], edit lights: [Light]) 
   @pass_light(time_us, edit lights, (k, _, _) => inversions[k])
 }
 
+// Works out the noise ratios of light that `shine` has made. They don't act on anything, so a trial
+// step can do without them.
+pub fn Chain.gauge_noise(self, inversions: [F64], edit lights: [Light]) {
+  for k, stage in @stages {
+    if not stage.coil.is_noisy() { continue }
+    lights[k].noise_ratios = if k == 0 {
+      stage.noise_ratios(inversions[k], lights[k].powers, [])
+    } else {
+      stage.noise_ratios(inversions[k], lights[k].powers, lights[k - 1].noise_ratios)
+    }
+  }
+}
+
 // Each amplifier's inversion, and the light that leaves it.
 pub data State { inversions: List<F64>, lights: List<Light> }
 
@@ -310,6 +335,7 @@ fn Chain.at_rest(self, time_us: F64, inversion_of: fn(Int, [F64], [F64]) -> F64)
     inversions[k]
   })
 
+  @gauge_noise(inversions, edit lights)
   State { inversions, lights }
 }
 

@@ -786,3 +786,24 @@ test "a loop that's unstable once the noise has faded fails" with scenarios {
     "Note: bare has no survivor to protect on 4 spans.",
   ]))
 }
+
+// The slices are far from the channels. With no gain in its curve, an amplifier emits nothing.
+test "receivers shows an OSNR whatever the slices cover, or - if no noise was emitted"
+    with scenarios {
+  input =
+    changed(`"watch_us"`, `"noise": {"min_nm": 1559, "max_nm": 1560, "slices": 1}, "watch_us"`)
+  passive = input.replace(`"gain_db": 50`, `"gain_db": 0`).replace(`"gain_db": 40`, `"gain_db": 0`)
+  with_tool(() => {
+    columns = [input, passive].map(link => {
+      rows = run_command("receivers - --setting hard", input: link).stdout.lines()
+      rows
+        .filter(row => row.contains(" to ") and not row.starts_with("Setting"))
+        .map(row => "{row.words().get(9) else ""}")
+    })
+
+    // By the usual rule of thumb, it's 58 dB, plus the input in dBm, less a noise figure of 4.7 dB,
+    // and less 4.8 dB for three spans.
+    expect columns[0] == ["38.56", "-", "-", "-", "38.56", "38.58", "38.60", "33.22"]
+    expect columns[1] == List.filled(8, "-")
+  })
+}

@@ -70,12 +70,16 @@ fn ModelAmplifier.emission(self, nm: F64, excited: F64) -> F64 {
   }
 }
 
-// A list of powers has the channels, and then the slices.
-fn Model.beam_count(self) -> Int { @channels.size + @slices }
+// A list of powers has the channels, and then the slices. If there are any, it goes on with the
+// noise in 12.5 GHz around each channel, which is only measured.
+pub fn Model.beam_count(self) -> Int { @channels.size + @slices }
+
+fn Model.total(self, powers: [F64]) -> F64 { powers[..@beam_count()].sum() }
 
 // Returns a beam's wavelength, and the hertz of emission that it takes in.
 fn Model.beam(self, b: Int) -> (F64, F64) {
   if b < @channels.size { return (@channels[b].nm, 0.0) }
+  if b >= @beam_count() { return (@channels[b - @beam_count()].nm, 12.5e9) }
   low = 1540.0 + 20.0 * F64(b - @channels.size) / F64(@slices)
   high = low + 20.0 / F64(@slices)
   ((low + high) / 2.0, 299_792_458e9 / low - 299_792_458e9 / high)
@@ -138,7 +142,8 @@ fn Model.inputs(self, span: Int, sent_step: Int, upstream: [List<F64>]) -> List<
   }
 
   fiber = ratio(-@spans[span - 1].loss_db) * if @cut_span == span { 1.0 - progress } else { 1.0 }
-  List.filled_by(@beam_count(), c => {
+  List.filled_by(@beam_count() + if @slices > 0 { @channels.size } else { 0 }, c => {
+    if c >= @beam_count() and span <= @channels[c - @beam_count()].entry + 1 { return 0.0 }
     if c >= @channels.size {
       return if span == 1 { 0.0 } else { fiber * upstream[sent_step][c] }
     }
@@ -169,8 +174,8 @@ fn excited_for(level: F64, rising: fn(F64) -> F64) -> F64 {
 fn Model.at_rest(self, span: Int, inputs: [F64]) -> (F64, F64) {
   amplifier = @spans[span - 1].amplifier
   routed = @channels.map(each => if each.entry < span <= each.exit { 1.0 } else { 0.0 })
-  (mix, offset_mw) = if inputs.sum() >= 1e-9 {
-    (copy inputs, @offset_uw / 1000.0)
+  (mix, offset_mw) = if @total(inputs) >= 1e-9 {
+    (copy inputs[..@beam_count()], @offset_uw / 1000.0)
   } else {
     (routed, 0.0)
   }
@@ -204,15 +209,15 @@ fn Model.run_span(self, span: Int, upstream: [List<F64>], steps: Int) -> Course 
     inputs = @inputs(span, max(step - flight_steps, 0), upstream)
     course.powers.push(@outputs(amplifier, inputs, excited))
     if (step - reading_step) % sample_steps == 0 {
-      error = if inputs.sum() < 1e-9 {
+      error = if @total(inputs) < 1e-9 {
         0.0
       } else {
         target_db
-          - 10.0 * (course.powers[step].sum() / (inputs.sum() + @offset_uw / 1000.0)).log10()
+          - 10.0 * (@total(course.powers[step]) / (@total(inputs) + @offset_uw / 1000.0)).log10()
       }
 
       command = resting_pump
-        + @feedforward * ratio(target_db) * (inputs.sum() - first.sum())
+        + @feedforward * ratio(target_db) * (@total(inputs) - @total(first))
         + @proportional * error
         + sum
       if (error > 0.0 and command < amplifier.max_mw - hair_mw)
@@ -225,7 +230,7 @@ fn Model.run_span(self, span: Int, upstream: [List<F64>], steps: Int) -> Course 
     }
 
     if @spans[span - 1].dark_pump_mw is some(held_mw)
-        and inputs.sum() < 1e-9
+        and @total(inputs) < 1e-9
         and step >= @steps_in(200.0) {
       due = held_mw
     }

@@ -13,8 +13,10 @@ pub data Reading {
   before: F64,
   lowest: F64,
   highest: F64,
-  after: F64,         // where it would come to rest
-  settling_us: F64?,  // This is none if it didn't settle.
+  after: F64,           // where it would come to rest
+  settling_us: F64?,    // This is none if it didn't settle.
+  lowest_osnr_db: F64,  // An OSNR is infinite if there's no noise.
+  after_osnr_db: F64,
 }
 
 pub spec fn Reading.is_for(self, event: Int, channel: Int, node: Int) -> Bool {
@@ -45,6 +47,7 @@ pub fn Reading.worst_with(self, other: Reading) -> Reading {
     ..self,
     lowest: min(@lowest, other.lowest),
     highest: max(@highest, other.highest),
+    lowest_osnr_db: min(@lowest_osnr_db, other.lowest_osnr_db),
     settling_us: later(@settling_us, other.settling_us),
   }
 }

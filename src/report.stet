@@ -4,7 +4,7 @@ import ./receiver { Fault, Reading }
 import ./study { Study }
 import ./verdict { Verdict, is_receiver }
 
-// Light that has faded to nothing has no level in decibels.
+// Light that has faded to nothing has no level in decibels, and light with no noise has no OSNR.
 fn decibels(value: F64) -> Text {
   if value.is_finite() { value.round_to(2).to_fixed(2) } else { "-" }
 }
@@ -93,14 +93,16 @@ fn receiver_row(study: Study, reading: Reading) -> List<Text> {
   window = "{decibels(reading.window.min_dbm)} to {decibels(reading.window.max_dbm)}"
   (before, after) = (decibels(reading.before), decibels(reading.after))
   overshoot = decibels(reading.overshoot_db())
+  (lowest_osnr, after_osnr) = (decibels(reading.lowest_osnr_db), decibels(reading.after_osnr_db))
   measures: List<Text> = match reading.fate {
     :survives => {
       outcome = if reading.fault() is some(fault) { fault_label(fault) } else { "ok" }
-      [before, overshoot, decibels(reading.undershoot_db()), after, settling(reading), outcome]
+      undershoot = decibels(reading.undershoot_db())
+      [before, overshoot, undershoot, after, lowest_osnr, settling(reading), outcome]
     }
-    :added => ["-", overshoot, "-", after, settling(reading), "added"]
-    :lost => [before, "-", "-", "-", "-", "lost"]
-    :dark => ["-", "-", "-", "-", "-", "dark"]
+    :added => ["-", overshoot, "-", after, after_osnr, settling(reading), "added"]
+    :lost => [before, "-", "-", "-", "-", "-", "lost"]
+    :dark => ["-", "-", "-", "-", "-", "-", "dark"]
   }
 
   [study.link.channels[reading.channel].name, "{reading.node}", window] + measures
@@ -109,17 +111,24 @@ fn receiver_row(study: Study, reading: Reading) -> List<Text> {
 fn receiver_table(study: Study, readings: [Reading]) -> Text {
   var rows: List<List<Text>> = [
     [
-      "receiver", "node", "window", "before", "overshoot", "undershoot", "after", "settling",
-      "result",
+      "receiver", "node", "window", "before", "overshoot", "undershoot", "after", "OSNR",
+      "settling", "result",
     ],
-    ["", "", "dBm", "dBm", "dB", "dB", "dBm", "µs"],
+    ["", "", "dBm", "dBm", "dB", "dB", "dBm", "dB", "µs"],
   ]
 
   for reading in readings.sorted_by(each => each.channel) {
     rows.push(receiver_row(study, reading))
   }
 
-  unicode.format_table(rows, [:left, :right, :right, :right, :right, :right, :right, :right, :left])
+  if study.link.noise is none {
+    column = rows[0].find("OSNR") else panic("it's in the heading")
+    for edit row in rows { _ = row.remove(column) }
+  }
+
+  unicode.format_table(rows, List.filled_by(rows[0].size, column => {
+    if column == 0 or column == rows[0].size - 1 { :left } else { :right }
+  }))
 }
 
 // A table of a chain's receivers for each event, and then the setting's verdict.

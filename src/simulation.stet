@@ -249,6 +249,7 @@ pub fn Simulation.step(edit self) {
       @time_us = until_us
       swap(edit @state.inversions, edit @trial.inversions)
       @chain.shine(@time_us, @state.inversions, edit @state.lights)
+      @chain.gauge_noise(@state.inversions, edit @state.lights)
       @history = proof_only(@history + [@state.lights])
       return
     }

@@ -23,5 +23,8 @@ pub fn to_db(ratio: F64) -> F64 { 10.0 * ratio.log10() }
 // the edge of a window is, whatever its last digits.
 pub fn to_dbm(power_mw: F64) -> F64 { to_db(power_mw).round_to(9) }
 
+// Converts a channel's noise over its power to an OSNR, which is rounded in the same way.
+pub fn to_osnr_db(noise_ratio: F64) -> F64 { -to_dbm(noise_ratio) }
+
 expect from_db(20.0).is_near(100.0, 1e-12)
 expect to_db(0.5).is_near(-3.0103, 1e-4)

@@ -6,19 +6,20 @@ import ./link { Channel }
 import ./receiver { Reading }
 import ./simulation { Simulation, TooFast }
 import ./study { Study }
-import ./units { from_db, to_dbm }
+import ./units { from_db, to_dbm, to_osnr_db }
 
 // A receiver has settled only if it's still for this much of the watch, at its end. Otherwise one
 // that's ringing could be caught as it passes through its final power.
 const still_share = 0.25
 
-// Follows one power, in milliwatts.
+// Follows one power, in milliwatts, and the noise around it.
 type Meter {
   lowest: F64,
   highest: F64,
   band_low: F64,
   band_high: F64,
   entered_band_us: F64?,  // since when it has been in the band, or none if it's outside
+  highest_noise_ratio: F64 = 0.0,
 }
 
 // The extremes count the final power too, so that a slow drift can't outlast the run unseen.
@@ -117,6 +118,14 @@ fn observe_all(edit meters: [List<Meter>], time_us: F64, lights: [Light]) {
   }
 }
 
+fn observe_noise(edit meters: [List<Meter>], lights: [Light]) {
+  for k, edit row in meters {
+    for i, ratio in lights[k].noise_ratios {
+      row[i].highest_noise_ratio = max(row[i].highest_noise_ratio, ratio)
+    }
+  }
+}
+
 fn check_bands(edit meters: [List<Meter>], time_us: F64, lights: [Light]) {
   claim every k, row in old meters {
     meters[k].size == row.size and every i, meter in row {
@@ -145,11 +154,14 @@ fn run_meters(edit simulation: Simulation, band: F64) -> List<List<Meter>> {
     List.filled_by(before.size, i => Meter(before[i], after[i], band))
   })
 
+  observe_noise(edit meters, simulation.state.lights)
+  observe_noise(edit meters, simulation.destination.lights)
   while not simulation.is_finished() {
     invariant have_seen(meters, ends(old simulation)) and have_seen(meters, simulation.history)
 
     simulation.step()
     observe_all(edit meters, simulation.time_us, simulation.state.lights)
+    observe_noise(edit meters, simulation.state.lights)
   }
 
   // A power can be in its band just because its surge hasn't grown yet. If so, the pumps are still
@@ -199,6 +211,7 @@ fn measure(study: Study, event: Size, edit simulation: Simulation) -> List<List<
   List.filled_by(simulation.chain.stages.size, k => {
     node = k + 1
     ids = simulation.chain.stages[k].ids
+    final = simulation.destination.lights[k]
     first_change_us = simulation.chain.first_change_us(node)
     List.filled_by(ids.size, i => {
       channel = study.link.channels[ids[i]]
@@ -212,8 +225,10 @@ fn measure(study: Study, event: Size, edit simulation: Simulation) -> List<List<
         before: to_dbm(before[k].powers[i]),
         lowest: to_dbm(meters[k][i].lowest),
         highest: to_dbm(meters[k][i].highest),
-        after: to_dbm(simulation.destination.lights[k].powers[i]),
+        after: to_dbm(final.powers[i]),
         settling_us: meters[k][i].settling_us(first_change_us, deadline_us),
+        lowest_osnr_db: to_osnr_db(meters[k][i].highest_noise_ratio),
+        after_osnr_db: to_osnr_db(final.noise_ratios.get(i) else 0.0),
       }
     })
   })

@@ -214,6 +214,18 @@ fn expect_readings_to_match(model: Model) {
       expect reading.lowest.is_near(to_db(min(powers.min() else final, final)), 0.02)
     }
 
+    if model.slices > 0 {
+      (c, around) = (reading.channel, model.beam_count() + reading.channel)
+      rest = tails[reading.node].powers[59_999]
+      osnrs = (nodes[reading.node].powers[..end_steps[reading.node]] + [rest]).map(
+        step => to_db(step[c] / step[around])
+      )
+      expect reading.after_osnr_db.is_near(to_db(rest[c] / rest[around]), 0.01)
+      if first > 0.0 {
+        expect reading.lowest_osnr_db.is_near(osnrs.min() else F64.nan(), 0.02)
+      }
+    }
+
     // A power may only graze the edge of its band, so the time is held between those of two others.
     earliest_us = modeled_settling_us(model, reading.node, powers, final, 0.12) - 1.0
     latest_us = modeled_settling_us(model, reading.node, powers, final, 0.08) + 1.1
@@ -520,6 +532,7 @@ test "a reading is the worst of the runs that are timed to each change upstream 
   routes: [(Route, Action); 4],
   distances: [Distance; 3],
   timing: Timing,
+  is_noisy: Bool,
 ) {
   set_time_limit(120s)
   model = Model {
@@ -530,6 +543,7 @@ test "a reading is the worst of the runs that are timed to each change upstream 
     integral: timing.integral,
     delay_us: timing.delay_us,
     sample_us: timing.sample_us,
+    slices: if is_noisy { 1 } else { 0 },
   }
 
   runs = List.filled_by(3, timed_to => timed_readings_for(Model { ..model, timed_to }, 500.0))
@@ -538,6 +552,7 @@ test "a reading is the worst of the runs that are timed to each change upstream 
     upstream = origins_of(model).filter(node => node < reading.node).map(node => runs[node][i])
     expect upstream.map(each => each.lowest).min() == reading.lowest
     expect upstream.map(each => each.highest).max() == reading.highest
+    expect upstream.map(each => each.lowest_osnr_db).min() == reading.lowest_osnr_db
     expect upstream.map(each => each.settling_us else F64.infinity()).max()
       == (reading.settling_us else F64.infinity())
   }
@@ -753,6 +768,40 @@ fn expect_late_strays_to_fail(study: Study, long_watch_us: F64) {
       channels[0].window = window
       narrowed = Study { ..study, link: Link(study.link.spans, channels) }
       expect watch(narrowed, 0, setting)[i].fault() is not none
+    }
+  }
+}
+
+test "a channel's OSNR never improves along its route" (
+  spans: [(Kind, Distance, Offset, Offset); 3],
+  routes: [(Route, Action); 4],
+  timing: Timing,
+  cut_span: SpanNumber?,
+) {
+  set_time_limit(120s)
+  model = Model {
+    ..uncontrolled(routes, cut_span, 0.0),
+    spans: spans.map(((kind, km, loss, gain)) => ModelSpan {
+      km: F64(km),
+      loss_db: 20.0 + 10.0 * F64(loss),
+      gain_db: 20.0 + 10.0 * F64(gain),
+      amplifier: kind.amplifier(),
+    }),
+    feedforward: timing.feedforward,
+    proportional: timing.proportional,
+    integral: timing.integral,
+    sample_us: timing.sample_us,
+    slices: 1,
+  }
+
+  study = study_for(model, 100.0)
+  readings = watch(study, 0, study.settings[0], Horizon { time_us: 0.0, rounds: 0.0 })
+  for later in readings {
+    for earlier in readings.filter(
+      each => each.channel == later.channel and each.node < later.node
+    ) {
+      if later.fate is :survives { expect later.lowest_osnr_db <= earlier.lowest_osnr_db }
+      if later.fate is :survives | :added { expect later.after_osnr_db <= earlier.after_osnr_db }
     }
   }
 }
