@@ -14,8 +14,11 @@ pub type Picometers = Int where 0 <= it <= 10_000_000
 
 pub data Span { km: Kilometers, loss_db: Decibels, gain_db: Decibels, amplifier: Amplifier }
 
-// The powers that a receiver can work with.
-pub data Window { min_dbm: Dbm, max_dbm: Dbm } where min_dbm <= max_dbm, "has min_dbm above max_dbm"
+pub type OsnrFloor = F64 where it.is_finite(), "must be a finite number"
+
+// The powers that a receiver can work with, and any floor on their OSNR.
+pub data Window { min_dbm: Dbm, max_dbm: Dbm, min_osnr_db: OsnrFloor? = none }
+  where min_dbm <= max_dbm, "has min_dbm above max_dbm"
 
 pub data Channel {
   name: Name,

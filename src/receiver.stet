@@ -33,10 +33,17 @@ pub fn Reading.undershoot_db(self) -> F64 { @before - @lowest }
 // How near it came to the edge of its window. This is negative if it left the window.
 pub fn Reading.margin_db(self) -> F64 { min(@window.max_dbm - @highest, @lowest - @window.min_dbm) }
 
-pub type Fault = too_bright | too_dim | unsettled
+pub type Fault = too_bright | too_dim | too_noisy | unsettled
+
+pub spec fn Reading.keeps_floor(self, window: Window) -> Bool {
+  if window.min_osnr_db is some(floor) { floor <= @lowest_osnr_db }
+}
 
 pub spec fn Reading.is_safe(self) -> Bool {
-  @window.min_dbm <= @lowest and @highest <= @window.max_dbm and @settling_us is not none
+  @window.min_dbm <= @lowest
+    and @highest <= @window.max_dbm
+    and @keeps_floor(@window)
+    and @settling_us is not none
 }
 
 // Takes in another run's reading of the same receiver.
@@ -61,6 +68,16 @@ pub fn Reading.fault(self) -> Fault? {
   if @fate is not :survives { return none }
   if not (@highest <= @window.max_dbm) { return :too_bright }
   if not (@lowest >= @window.min_dbm) { return :too_dim }
+  if @window.min_osnr_db is some(floor) and not (@lowest_osnr_db >= floor) { return :too_noisy }
   if @settling_us is none { return :unsettled }
   none
+}
+
+// A key that puts the gravest of several faults first.
+pub fn Reading.fault_order(self) -> (Int, F64) {
+  match @fault() {
+    some(:too_bright | :too_dim) => (0, @margin_db())
+    some(:too_noisy) => (1, @lowest_osnr_db - (@window.min_osnr_db else panic("it's below one")))
+    some(:unsettled) | none => (2, @margin_db())
+  }
 }

@@ -14,6 +14,7 @@ fn describe_fault(study: Study, reading: Reading) -> Text {
   what = match fault {
     :too_bright => "rises to {decibels(reading.highest)} dBm"
     :too_dim => "falls to {decibels(reading.lowest)} dBm"
+    :too_noisy => "has an OSNR of {decibels(reading.lowest_osnr_db)} dB"
     :unsettled => "doesn't settle"
   }
 
@@ -82,6 +83,7 @@ pub fn chains(study: Study, verdicts: [Verdict]) -> Text {
 table fault_label(fault: Fault) -> Str {
   :too_bright => "TOO BRIGHT"
   :too_dim    => "TOO DIM"
+  :too_noisy  => "TOO NOISY"
   :unsettled  => "UNSETTLED"
 }
 

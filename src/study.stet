@@ -176,6 +176,11 @@ pub fn parse(source: [u8]) -> Study {
 
   spans = spans_of(file)
   (channels, directory) = channels_of(file.channels, spans.size)
+  if file.noise is none
+      and file.channels.first_where(each => each.window.min_osnr_db is not none) is some(entry) {
+    fail invalid("channel {entry.name} has min_osnr_db, but the file has no noise")
+  }
+
   link = Link(spans, channels, file.noise) catch e { fail invalid(e.message()) }
   events = file.events.map(entry => entry.resolve(link, directory))
   Study {

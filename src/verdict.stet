@@ -55,7 +55,7 @@ pub fn judge(study: Study, setting: Setting, horizon: Horizon = Horizon {}) -> V
 }
 
 // The rule in the study's own terms: in every event, each survivor's receiver on this chain has
-// been read, stays in that channel's window, and settles.
+// been read, stays in that channel's window and at or above its floor, and settles.
 spec fn keeps_every_survivor(study: Study, readings: [Reading], length: Int) -> Bool {
   every number, event in study.events {
     every id, channel in study.link.channels {
@@ -65,6 +65,7 @@ spec fn keeps_every_survivor(study: Study, readings: [Reading], length: Int) -> 
           if reading.is_for(number, id, node) {
             channel.window.min_dbm <= reading.lowest
               and reading.highest <= channel.window.max_dbm
+              and reading.keeps_floor(channel.window)
               and reading.settling_us is not none
           }
         }
@@ -81,13 +82,16 @@ pub proof fn no_survivor_is_overlooked(study: Study, verdict: Verdict, length: I
 pub fn Verdict.protects(self, length: Int) -> Bool {
   claim result == is_protected(@readings, length)
 
-  // A setting that passes the whole link hasn't blinded or starved any survivor's own receiver.
+  // A setting that passes the whole link hasn't blinded, starved or drowned any survivor's own
+  // receiver.
   claim if result and length == @span_count {
     every reading in @readings {
       if reading.fate == :survives
           and reading.node == reading.exit
           and reading.exit <= @span_count {
-        reading.highest <= reading.window.max_dbm and reading.lowest >= reading.window.min_dbm
+        reading.highest <= reading.window.max_dbm
+          and reading.lowest >= reading.window.min_dbm
+          and if reading.window.min_osnr_db is some(floor) { reading.lowest_osnr_db >= floor }
       }
     }
   }
@@ -113,11 +117,12 @@ pub fn Verdict.longest_chain(self) -> Size {
   length
 }
 
-// The receiver that's furthest outside its window, or else one that didn't settle.
+// The receiver that's furthest outside its window, or else furthest below its OSNR floor, or else
+// one that didn't settle.
 pub fn Verdict.worst_fault(self, length: Int) -> Reading? {
   claim (result is none) == is_protected(@readings, length)
 
   @readings
     .filter(reading => is_receiver(reading, length) and reading.fault() is not none)
-    .min_by(reading => reading.margin_db())
+    .min_by(reading => reading.fault_order())
 }

@@ -4,7 +4,8 @@ import ./units { Dbm, Decibels }
 import ./event { Event }
 import ./link { Channel, Link, Span, Window }
 import ./samples {
-  feedback, no_control, sample_channel, sample_link, sample_spans, sample_study, three_cut,
+  feedback, no_control, sample_channel, sample_link, sample_noise, sample_spans, sample_study,
+  three_cut,
 }
 
 const weak = Setting {
@@ -97,6 +98,7 @@ test "any equipment that a file can describe gets a verdict, or is too fast to f
   spans: [(Decibels, Decibels); 3],
   channels: [(Dbm, Change); 2],
   setting: Setting,
+  is_noisy: Bool,
 ) {
   set_time_limit(120s)
   curve: List<CurvePoint> = [CurvePoint { ..point, nm: 1500.0 }, CurvePoint { ..point, nm: 1600.0 }]
@@ -106,6 +108,7 @@ test "any equipment that a file can describe gets a verdict, or is too fast to f
     List.filled_by(2, id => {
       Channel { ..sample_channel("c{id}", 1_550_000 + 800 * id, id, 3), launch_dbm: channels[id].0 }
     }),
+    if is_noisy { sample_noise } else { none },
   )
 
   cut = [0, 1].filter(id => channels[id].1 is :cut)
@@ -116,6 +119,7 @@ test "any equipment that a file can describe gets a verdict, or is too fast to f
   for reading in verdict.readings {
     expect reading.lowest <= reading.before <= reading.highest < F64.infinity()
     expect reading.lowest <= reading.after <= reading.highest
+    if reading.fate is :survives { expect reading.lowest_osnr_db <= reading.after_osnr_db }
   }
 }
 
@@ -146,5 +150,67 @@ test "one run of the whole link judges each chain as its own run does" (
   whole = judge(study, setting)
   for length in 1..4 {
     expect whole.protects(length) == judge(study.ending_at(length), setting).protects(length)
+  }
+}
+
+// A survivor at node 1, whose window is -1 to 1 dBm.
+fn reading_of(channel: Int, highest: F64, osnr_db: F64, floor: F64?, settling_us: F64?) -> Reading {
+  Reading {
+    event: 0,
+    channel,
+    node: 1,
+    exit: 1,
+    window: Window { min_dbm: -1.0, max_dbm: 1.0, min_osnr_db: floor },
+    fate: :survives,
+    before: 0.0,
+    lowest: 0.0,
+    highest,
+    after: 0.0,
+    settling_us,
+    lowest_osnr_db: osnr_db,
+    after_osnr_db: 40.0,
+  }
+}
+
+test "noise ranks after a power outside its window, and before not settling" {
+  gravest_first = [
+    reading_of(0, 1.01, 29.9, 30.0, none),
+    reading_of(1, 0.0, 25.0, 30.0, 0.0),
+    reading_of(2, 0.5, 10.0, 11.0, none),
+    reading_of(3, 0.99, 30.0, 30.0, none),
+  ]
+
+  expect gravest_first.map(each => each.fault())
+    == [:too_bright, :too_noisy, :too_noisy, :unsettled]
+  first = each(0..4)
+  verdict = Verdict {
+    setting: no_control,
+    span_count: 1,
+    readings: gravest_first[first..].reversed(),
+  }
+
+  expect verdict.worst_fault(1)?.channel == first
+}
+
+// The first channel's lowest OSNR is before the event if the others are cut. If they're added, it's
+// during the watch with feedback, and at rest without it.
+test "a survivor passes with a floor at its lowest OSNR, whenever that is, and not with a higher one" {
+  added = Event { name: "added", add: [1, 2, 3] }
+  (event, setting, watch_us) =
+    each((three_cut, no_control, 9000.0), (added, weak, 9000.0), (added, no_control, 1.0))
+  var channels = copy sample_link(3).channels
+  for edit channel in channels { channel.window = Window { min_dbm: -20.0, max_dbm: 20.0 } }
+  study = Study {
+    ..sample_study(Link(sample_spans(3), channels, sample_noise), [event], watch_us),
+    settle_db: 10.0,
+  }
+
+  seen =
+    judge(study, setting).readings.last_where(each => each.channel == 0) else panic("it's read")
+  expect (seen.lowest_osnr_db == seen.after_osnr_db) == (watch_us == 1.0)
+  for excess_db in [0.0, 1e-6] {
+    channels[0].window.min_osnr_db = seen.lowest_osnr_db + excess_db
+    verdict = judge(Study { ..study, link: Link(sample_spans(3), channels, sample_noise) }, setting)
+    expect verdict.longest_chain() == if excess_db == 0.0 { 3 } else { 2 }
   }
 }
