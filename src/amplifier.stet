@@ -56,7 +56,6 @@ pub type Response {
   absorption: F64,
   filter: F64,       // the share of the light that the filter passes
   photon_rate: F64,  // the photons that 1 mW brings in 1 µs, for each ion
-  photon_millijoules: F64,
 }
 
 fn photon_joules(nm: F64) -> F64 { planck_times_light_speed / (nm * 1e-9) }
@@ -68,7 +67,6 @@ fn Response.new(ions: F64, nm: F64, absorption_db: F64, gain_db: F64, filter_db:
     absorption: absorption_db * exponent_per_db,
     filter: from_db(-filter_db),
     photon_rate: 1e-9 / photon_joules(nm) / ions,
-    photon_millijoules: photon_joules(nm) * 1000.0,
   }
 }
 
@@ -76,14 +74,14 @@ fn Response.exponent(self, inversion: F64) -> F64 { @slope * inversion - @absorp
 
 fn Response.fiber_gain(self, inversion: F64) -> F64 { @exponent(inversion).exp() }
 
-// The noise that the fiber emits each way, before the filter, which is 2n(G - 1) photons a second
-// for each hertz. n is what the excited ions add to the exponent, over the whole exponent. `gain`
-// is G, which callers have worked out already.
-fn Response.emission_mw(self, inversion: F64, gain: F64, width_hz: F64) -> F64 {
+// The photons that the fiber emits each way, in each second and each hertz, which is 2n(G - 1). n
+// is what the excited ions add to the exponent, over the whole exponent. `gain` is G, which callers
+// have worked out already.
+fn Response.emission(self, inversion: F64, gain: F64) -> F64 {
   // Where G is 1, n is infinite. Beside that, a series is more exact than the quotient.
   exponent = @exponent(inversion)
   mean_gain = if exponent.abs() < 1e-5 { 1.0 + exponent / 2.0 } else { (gain - 1.0) / exponent }
-  2.0 * (@slope - @absorption) * inversion * mean_gain * width_hz * @photon_millijoules
+  2.0 * (@slope - @absorption) * inversion * mean_gain
 }
 
 fn between(low: F64, high: F64, share: F64) -> F64 { low + share * (high - low) }
@@ -119,11 +117,19 @@ pub fn Flow.plus(self, other: Flow) -> Flow {
 }
 
 // How an amplifier treats one slice of the noise.
-pub data SliceResponse { response: Response, width_hz: F64 }
+pub type SliceResponse {
+  response: Response,
+  photon_mw: F64,  // the power of one photon a second for each hertz of its width
+}
+
+pub fn SliceResponse.new(response: Response, nm: F64, width_hz: F64) -> SliceResponse {
+  SliceResponse { response, photon_mw: photon_joules(nm) * width_hz * 1000.0 }
+}
 
 // An amplifier's doped fiber, with a response for each channel that passes through it, and for each
 // slice of any noise.
 pub type Coil {
+  ions: F64,
   lifetime_us: F64,
   pump: Response,
   channels: List<Response>,
@@ -136,7 +142,7 @@ pub fn Coil.new(
   take slices: List<SliceResponse> = [],
 ) -> Coil {
   pump = Response(amplifier.ions, amplifier.pump.nm, amplifier.pump.absorption_db, 0.0, 0.0)
-  Coil { lifetime_us: amplifier.lifetime_ms * 1000.0, pump, channels, slices }
+  Coil { ions: amplifier.ions, lifetime_us: amplifier.lifetime_ms * 1000.0, pump, channels, slices }
 }
 
 pub fn Coil.slice_count(self) -> Size { @slices.size }
@@ -175,7 +181,7 @@ pub fn Coil.amplify_noise(self, inversion: F64, edit noise: [F64]) -> Flow {
   for i, slice in @slices {
     (input, response) = (noise[i], slice.response)
     gain = response.fiber_gain(inversion)
-    emitted = response.emission_mw(inversion, gain, slice.width_hz)
+    emitted = response.emission(inversion, gain) * slice.photon_mw
     noise[i] = (input * gain + emitted) * response.filter
     flow.input_mw += input
     flow.output_mw += noise[i]
@@ -190,8 +196,9 @@ pub fn Coil.amplify_noise(self, inversion: F64, edit noise: [F64]) -> Flow {
 // The noise that it adds in 12.5 GHz around one channel, over that channel's output power.
 pub fn Coil.added_noise_ratio(self, position: Int, inversion: F64, output_mw: F64) -> F64 {
   channel = @channels[position]
-  emitted = channel.emission_mw(inversion, channel.fiber_gain(inversion), osnr_width_hz)
-  emitted * channel.filter / output_mw
+  emitted = channel.emission(inversion, channel.fiber_gain(inversion)) * osnr_width_hz
+  output = output_mw * channel.photon_rate * @ions * 1e6  // Both are photons a second.
+  emitted * channel.filter / output
 }
 
 // What `amplify` would return, with the powers left as they are.

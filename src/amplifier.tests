@@ -68,7 +68,7 @@ test "an amplifier's sensitivity says what a little more pump does" {
 fn noisy_coil() -> Coil {
   amplifier = sample_amplifier()
   response = amplifier.response(1540.0) else panic("it's on the curve")
-  Coil(amplifier, [], [SliceResponse { response, width_hz: 1e12 }])
+  Coil(amplifier, [], [SliceResponse(response, 1540.0, 1e12)])
 }
 
 test "an amplifier emits 2n(G - 1) photons for each hertz, each way" {

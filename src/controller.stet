@@ -79,7 +79,7 @@ fn Setting.around_loop(self, amplifier: Sensitivity, frequency: F64) -> LoopResp
 pub fn has_light(flow: Flow) -> Bool { flow.input_mw >= dark_mw }
 
 // The gain that a controller measures, which is output / (input + offset).
-pub fn measured_gain_db(flow: Flow, offset_mw: F64) -> F64 {
+pub inline fn measured_gain_db(flow: Flow, offset_mw: F64) -> F64 {
   if offset_mw == 0.0 { return to_db(flow.output_mw / flow.input_mw) }
   to_db(flow.output_mw) - to_db(flow.input_mw + offset_mw)  // A quotient could underflow to 0.
 }

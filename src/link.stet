@@ -117,9 +117,9 @@ fn slices_for(amplifier: Amplifier, band: Band, node: Size) -> List<SliceRespons
     fail RouteError.noise_off_curve(amplifier.name, node + 1)
   }
 
-  band.cut().map(slice => SliceResponse {
-    response: amplifier.response(slice.nm) else panic("it's between the ends"),
-    width_hz: slice.width_hz,
+  band.cut().map(slice => {
+    response = amplifier.response(slice.nm) else panic("it's between the ends")
+    SliceResponse(response, slice.nm, slice.width_hz)
   })
 }
 
