@@ -291,7 +291,7 @@ fn bounds_to_follow(readings: [List<Reading>], settle_db: F64) -> List<Bounds> {
 // last.
 spec fn feeds(chain: Chain, rest: State, first: Int, last: Int) -> Bool {
   first <= last and every k, stage in chain.stages {
-    if first < k <= last { stage.relays(rest.lights[k]) }
+    if first < k <= last { rest.lights.get(k) is some(light) and stage.relays(light) }
   }
 }
 

@@ -193,8 +193,11 @@ pub fn Coil.amplify_noise(self, inversion: F64, edit noise: [F64]) -> Flow {
   flow
 }
 
+pub type AddedNoise = F64 where not (it < 0.0)
+
 // The noise that it adds in 12.5 GHz around one channel, over that channel's output power.
-pub fn Coil.added_noise_ratio(self, position: Int, inversion: F64, output_mw: F64) -> F64 {
+pub fn Coil.added_noise_ratio(self, position: Int, inversion: F64, output_mw: F64) -> AddedNoise {
+  if output_mw <= 0.0 { return F64.infinity() }  // There's no signal.
   channel = @channels[position]
   emitted = channel.emission(inversion, channel.fiber_gain(inversion)) * osnr_width_hz
   output = output_mw * channel.photon_rate * @ions * 1e6  // Both are photons a second.

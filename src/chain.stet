@@ -64,7 +64,7 @@ pub data Light {
   noise_flow: Flow = Flow {},
   noise: List<F64> = [],  // the power in each slice
   // For each channel, the noise in 12.5 GHz around it, over its power. It's empty if there's no
-  // noise, and means nothing for a dark channel.
+  // noise, and infinite for a dark channel.
   noise_ratios: List<F64> = [],
 }
 
@@ -91,9 +91,20 @@ fn Stage.receive_noise(self, time_us: F64, upstream: [F64], edit noise: [F64]) {
   for i, edit power in noise { power = upstream[i] * transmission }
 }
 
+// No channel that's passed on has less noise for its power than it had at the node before.
+spec fn Stage.keeps_noise(self, ratios: [F64], upstream: [F64]) -> Bool {
+  ratios.size == @feeds.size and every i, feed in @feeds {
+    if feed is :passed(position) {
+      upstream.get(position) is some(earlier) and not (ratios[i] < earlier)
+    }
+  }
+}
+
 // Spans and amplifiers treat a channel and the noise around it alike. So its ratio is the one that
 // it came with, plus what this amplifier adds. It has none at its entry.
 fn Stage.noise_ratios(self, inversion: F64, powers: [F64], upstream: [F64]) -> List<F64> {
+  claim @keeps_noise(result, upstream)
+
   List.filled_by(@feeds.size, i => {
     carried = if @feeds[i] is :passed(position) { upstream[position] } else { 0.0 }
     carried + @coil.added_noise_ratio(i, inversion, powers[i])
@@ -304,9 +315,25 @@ pub fn Chain.shine(self, time_us: F64, inversions: [F64], edit lights: [Light]) 
   @pass_light(time_us, edit lights, (k, _, _) => inversions[k])
 }
 
+// With noise, each channel has an OSNR at each node of its route, and it never improves.
+pub spec fn Chain.is_gauged(self, lights: [Light]) -> Bool {
+  lights.size == @stages.size and every k, stage in @stages {
+    if stage.coil.is_noisy() {
+      stage.keeps_noise(
+        lights[k].noise_ratios,
+        if k == 0 { [] } else { lights[k - 1].noise_ratios },
+      )
+    }
+  }
+}
+
 // Works out the noise ratios of light that `shine` has made. They don't act on anything, so a trial
 // step can do without them.
 pub fn Chain.gauge_noise(self, inversions: [F64], edit lights: [Light]) {
+  require lights.size == @stages.size
+  claim @is_gauged(lights)
+  claim every k, before in old lights { identical(lights[k].powers, before.powers) }
+
   for k, stage in @stages {
     if not stage.coil.is_noisy() { continue }
     lights[k].noise_ratios = if k == 0 {
@@ -326,7 +353,7 @@ pub fn State.truncate(edit self, span_count: Size) {
 }
 
 fn Chain.at_rest(self, time_us: F64, inversion_of: fn(Int, [F64], [F64]) -> F64) -> State {
-  claim @fits(result.lights)
+  claim @fits(result.lights) and @is_gauged(result.lights)
 
   var inversions = List<F64>()
   var lights = @stages.map(stage => Light { noise: List.filled(stage.coil.slice_count(), 0.0) })

@@ -55,6 +55,8 @@ pub fn Simulation.new(
   claim result.chain.stages.size == link.spans.size and result.chain.carries(link.channels)
   claim every k, stage in result.chain.stages { identical(stage.span, link.spans[k]) }
   claim result.history.is_empty()
+  claim result.chain.is_gauged(result.state.lights)
+    and result.chain.is_gauged(result.destination.lights)
 
   chain = Chain(link, event, setting.sample_us, timed_to)
   before = chain.before(setting.offset_mw())
@@ -101,7 +103,7 @@ fn Simulation.is_fading_to(self, rest: State) -> Bool {
 // Returns where it comes to rest, with what its integrators have gathered by the end of the watch.
 // Behind a cut, noise can take much longer than that to fade, so it waits for that too.
 fn Simulation.rehearse(take self, setting: Setting) -> State {
-  claim (old @chain).fits(result.lights)
+  claim (old @chain).fits(result.lights) and (old @chain).is_gauged(result.lights)
 
   lifetime_ms = @chain.stages.map(stage => stage.span.amplifier.lifetime_ms).max()
     else panic("it has an amplifier that remembers")
@@ -206,6 +208,7 @@ pub fn Simulation.step(edit self) {
 
   // The light that's read after a step is the light of that moment.
   claim if succeeds { @chain.is_lit(@time_us, @state.inversions, @state.lights) }
+  claim if succeeds { @chain.is_gauged(@state.lights) }
 
   // A controller and its pump's goal change only when a reading is due.
   spec is_due = old @time_us >= F64(old @sample_count) * old @sample_us

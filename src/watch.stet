@@ -91,6 +91,21 @@ spec fn Meter.has_seen(self, history: [List<Light>], k: Int, i: Int) -> Bool {
   }
 }
 
+// Nor was the noise around it ever above its highest.
+spec fn Meter.has_heard(self, history: [List<Light>], k: Int, i: Int) -> Bool {
+  every lights in history {
+    if lights.get(k) is some(light) and light.noise_ratios.get(i) is some(ratio) {
+      not (ratio > @highest_noise_ratio)
+    }
+  }
+}
+
+spec fn have_heard(meters: [List<Meter>], history: [List<Light>]) -> Bool {
+  every k, row in meters {
+    every i, meter in row { meter.has_heard(history, k, i) }
+  }
+}
+
 spec fn have_seen(meters: [List<Meter>], history: [List<Light>]) -> Bool {
   every k, row in meters {
     every i, meter in row { meter.has_seen(history, k, i) }
@@ -110,6 +125,7 @@ fn observe_all(edit meters: [List<Meter>], time_us: F64, lights: [Light]) {
       power = lights[k].powers[i]
       identical(meters[k][i].lowest, min(meter.lowest, power))
         and identical(meters[k][i].highest, max(meter.highest, power))
+        and identical(meters[k][i].highest_noise_ratio, meter.highest_noise_ratio)
     }
   }
 
@@ -119,6 +135,19 @@ fn observe_all(edit meters: [List<Meter>], time_us: F64, lights: [Light]) {
 }
 
 fn observe_noise(edit meters: [List<Meter>], lights: [Light]) {
+  proved require lights.size == meters.size
+  claim every k, row in old meters {
+    meters[k].size == row.size and every i, meter in row {
+      highest = if lights[k].noise_ratios.get(i) is some(ratio) {
+        max(meter.highest_noise_ratio, ratio)
+      } else {
+        meter.highest_noise_ratio
+      }
+
+      identical(meters[k][i], Meter { ..meter, highest_noise_ratio: highest })
+    }
+  }
+
   for k, edit row in meters {
     for i, ratio in lights[k].noise_ratios {
       row[i].highest_noise_ratio = max(row[i].highest_noise_ratio, ratio)
@@ -130,6 +159,7 @@ fn check_bands(edit meters: [List<Meter>], time_us: F64, lights: [Light]) {
   claim every k, row in old meters {
     meters[k].size == row.size and every i, meter in row {
       identical((meters[k][i].lowest, meters[k][i].highest), (meter.lowest, meter.highest))
+        and identical(meters[k][i].highest_noise_ratio, meter.highest_noise_ratio)
     }
   }
 
@@ -148,6 +178,8 @@ fn run_meters(edit simulation: Simulation, band: F64) -> List<List<Meter>> {
 
   claim if succeeds { have_seen(result, ends(old simulation)) }
   claim if succeeds { have_seen(result, simulation.history) }
+  claim if succeeds { have_heard(result, ends(old simulation)) }
+  claim if succeeds { have_heard(result, simulation.history) }
 
   var meters = List.filled_by(simulation.state.lights.size, k => {
     (before, after) = (simulation.state.lights[k].powers, simulation.destination.lights[k].powers)
@@ -158,6 +190,7 @@ fn run_meters(edit simulation: Simulation, band: F64) -> List<List<Meter>> {
   observe_noise(edit meters, simulation.destination.lights)
   while not simulation.is_finished() {
     invariant have_seen(meters, ends(old simulation)) and have_seen(meters, simulation.history)
+    invariant have_heard(meters, ends(old simulation)) and have_heard(meters, simulation.history)
 
     simulation.step()
     observe_all(edit meters, simulation.time_us, simulation.state.lights)
@@ -200,6 +233,19 @@ fn measure(study: Study, event: Size, edit simulation: Simulation) -> List<List<
           )
             and meter.has_seen(ends(old simulation), k, i)
             and meter.has_seen(simulation.history, k, i)
+        }
+      }
+    }
+  }
+
+  // So does its lowest OSNR.
+  claim if succeeds {
+    every k, row in result {
+      every i, reading in row {
+        any meter: Meter {
+          identical(reading.lowest_osnr_db, to_osnr_db(meter.highest_noise_ratio))
+            and meter.has_heard(ends(old simulation), k, i)
+            and meter.has_heard(simulation.history, k, i)
         }
       }
     }
