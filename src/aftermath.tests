@@ -220,15 +220,23 @@ test "each extreme of the equipment is judged rightly, with the limit that users
   expect misjudged(study, strays_of(study)).is_empty()
 }
 
+test "so is each extreme with noise" {
+  set_time_limit(120s)
+  setting = each(Temper.all).setting()
+  study = extreme_study([each(Extreme.all)], setting, is_added: false, is_noisy: true)
+  expect misjudged(study, strays_of(study)).is_empty()
+}
+
 // Some mixtures need billions of steps, such as a lifetime of a second in faint light, with a
 // reading every 10 ns. So only those that `strays_of` can follow to the limit are judged.
 test "any mixture of extremes is judged rightly, with the limit that users get" (
   extremes: [Extreme; 3],
   temper: Temper,
   is_added: Bool,
+  is_noisy: Bool,
 ) {
   set_time_limit(120s)
-  study = extreme_study(extremes, temper.setting(), is_added)
+  study = extreme_study(extremes, temper.setting(), is_added, is_noisy)
   strays = strays_of(study)
   if strays.reached_limit { expect misjudged(study, strays).is_empty() }
 }
@@ -393,8 +401,9 @@ test "a creeping power is followed for 200 ms or 1,000 rounds, and for less than
 test "with no feedback, no mixture of extremes would ring" (
   extremes: [Extreme; 3],
   is_added: Bool,
+  is_noisy: Bool,
 ) {
-  study = extreme_study(extremes, no_control, is_added)
+  study = extreme_study(extremes, no_control, is_added, is_noisy)
   setting = Setting { ..study.settings[0], proportional_mw_per_db: 0.0, integral_mw_per_db_ms: 0.0 }
   expect Simulation(study.link, study.events[0], setting, 1.0).would_ring
     == List.filled(2, Ringing { before: false, after: false })

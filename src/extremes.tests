@@ -3,7 +3,7 @@ import ./amplifier { CurvePoint, Pump }
 import ./controller { Setting }
 import ./event { Event }
 import ./link { Channel, Link, Window }
-import ./samples { sample_channel, sample_spans }
+import ./samples { sample_channel, sample_noise, sample_spans }
 import ./study { Study }
 
 pub type Extreme =
@@ -38,12 +38,18 @@ pub type Extreme =
   | quick_sample
   | slow_sample
   | long_delay
+  | huge_offset
   | narrow_band
   | wide_band
 
 // Two spans carry a strong channel and a faint one, which the event cuts or adds. Their windows
 // are out of reach, so only the band decides whether they settle.
-pub fn extreme_study(extremes: [Extreme], take setting: Setting, is_added: Bool) -> Study {
+pub fn extreme_study(
+  extremes: [Extreme],
+  take setting: Setting,
+  is_added: Bool,
+  is_noisy: Bool = false,
+) -> Study {
   var span = sample_spans(1)[0], launches = [10.0, -20.0], settle_db = 0.1
   var amplifier = copy span.amplifier, point = amplifier.curve[0]
   for extreme in extremes {
@@ -79,6 +85,7 @@ pub fn extreme_study(extremes: [Extreme], take setting: Setting, is_added: Bool)
       :quick_sample => setting.sample_us = 0.01
       :slow_sample => setting.sample_us = 10_000.0
       :long_delay => setting.delay_us = 10_000.0
+      :huge_offset => setting.noise_offset_uw = F64.max_value()
       :narrow_band => settle_db = 0.01
       :wide_band => settle_db = 10.0
     }
@@ -96,6 +103,6 @@ pub fn extreme_study(extremes: [Extreme], take setting: Setting, is_added: Bool)
   })
 
   event = if is_added { Event { name: "e", add: [1] } } else { Event { name: "e", cut: [1] } }
-  link = Link([span, span], channels)
+  link = Link([span, span], channels, if is_noisy { sample_noise } else { none })
   Study { link, events: [event], settings: [setting], watch_us: 20.0, settle_db }
 }
