@@ -42,3 +42,12 @@ awk '$1 == "red.1" { found = $7 > 1.595 && $7 < 1.625; exit } END { exit !found 
 "$PROGRAM" trace ocean.json --setting fed --event drop > trace.csv
 [ "$(head -n 1 trace.csv | tr ',' '\n' | wc -l)" -eq 100 ]
 tail -n 1 trace.csv | grep -q '^49173\.0000,'  # 44,073 µs of flight, the ramp and the watch
+
+# With noise in the most slices that a file may ask for, the survivors sag on the last spans. Their
+# OSNR is near the rule of thumb's 14 dB: 58, less 18.5 for the input, 4.5 for the noise figure and
+# 21 for the spans.
+sed 's/^  "settings"/  "noise": {"min_nm": 1525, "max_nm": 1570, "slices": 1000}, "settings"/' \
+  ocean.json > noisy.json
+"$PROGRAM" receivers noisy.json --setting fed > receivers || [ $? = 1 ]
+grep -q '^Setting fed FAILS on 120 spans: red.1 falls to -5.8. dBm at node 120' receivers
+awk '$1 == "red.1" { found = $10 > 13.6 && $10 < 13.8; exit } END { exit !found }' receivers
