@@ -2,6 +2,7 @@
 
 ## Open questions about the spec
 - **Does "any run's watch" take in a run that's timed to a change at or beyond the receiver's node?** Here it doesn't. An OSNR goes by the same runs as a power does, so that rule 10 holds.
+- **Should an amplifier that only faint noise lights be able to fail a setting?** Here it can, by rule 9, since noise counts as light. Behind a cut, with `min_mw` at 0, one can end up just above -90 dBm of input, where its feedback is unstable. That fails every survivor downstream, though the hunting is far too faint to move them.
 
 ## Rules that must always hold
 1. A channel is present only between its entry and its exit.
@@ -40,5 +41,6 @@
 - A gain curve is interpolated linearly in dB. A channel outside it is refused.
 - A file is refused if it has an unknown field, a repeated name, an empty list of amplifiers, spans, channels, events or settings, or an event that changes nothing, or that both cuts and adds a channel. Cutting a span counts as a change, even if it carries no light.
 - A file is refused if it has a floor but no `noise`, or if the noise's range is empty or goes beyond the curve of any span's amplifier.
+- In `trace`, a channel that's named `noise` has the same heading as the noise, whose column comes first.
 - A shorter chain gets an answer even if an event changes nothing on it, or no channel has entered yet. `trace --timed-to` can name a change beyond `--node`.
 - `chains` refuses the whole file if any event is too fast to follow on the whole link, with any setting. `trace` keeps the rows that it printed before a refusal.
