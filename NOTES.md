@@ -1,8 +1,7 @@
 # Notes
 
 ## Open questions about the spec
-- **Does "any run's watch" take in a run that's timed to a change at or beyond the receiver's node?** Here it doesn't. An OSNR goes by the same runs as a power does, so that rule 10 holds.
-- **Should an amplifier that only faint noise lights be able to fail a setting?** Here it can, by rule 9, since noise counts as light. Behind a cut, with `min_mw` at 0, one can end up just above -90 dBm of input, where its feedback is unstable. That fails every survivor downstream, though the hunting is far too faint to move them.
+- **With `--event` or `--channel`, does the closing line still judge what isn't shown?** Here it does, and so does the exit code, since rule 3 lets no setting pass on only some of its events or receivers. So a setting can FAIL below rows that are all ok, and every event is still run. The ticket's cases give the same answers either way.
 
 ## Rules that must always hold
 1. A channel is present only between its entry and its exit.
@@ -18,6 +17,7 @@
 11. No setting passes with a survivor below its OSNR floor, before any listed event, during its watch or at rest after it.
 12. A channel's OSNR never improves along its route.
 13. Noise costs a file nothing, in its answers or its speed, unless it has `noise` or `noise_offset_uw`.
+14. A row that `receivers` shows with `--event` or `--channel` has the same figures and result as it has without them.
 
 ## Other rules
 - The search for the longest chain never goes past the link that was supplied. A chain can pass where a shorter one fails. The longest that passes is the answer, and the shorter ones that fail are named beside it.
@@ -34,6 +34,8 @@
 - Light takes 4.897 µs for each kilometer. `delay_us` is rounded up to whole samples.
 - An amplifier that's unstable before the event unsettles the receivers that its light reaches before the event or after it. One that's unstable only after the event unsettles those that its light reaches then. Noise counts as light.
 - Below -90 dBm of input, a controller sees no gain error. That input includes noise, but not `noise_offset_uw`.
+- An amplifier that only faint noise lights can fail a setting if it's unstable.
+- An OSNR goes by the same runs as a power does: those that are timed to a node before the receiver.
 - An OSNR is rounded to a billionth of a dB, and its floor is inside. A floor can be any finite number.
 - TOO NOISY ranks after TOO BRIGHT and TOO DIM, and before UNSETTLED, in a row and in naming a chain's fault. Of noisy receivers, the one that's furthest below its floor is named.
 - An integrator stops while its controller asks for `max_mw` or more and the gain is too low, or for `min_mw` or less and the gain is too high. So it's stopped for a pump that rests exactly on its limit before the event. Within a billionth of `max_mw` counts as on a limit, here and for stability, so that rounding doesn't decide it.
@@ -44,3 +46,6 @@
 - In `trace`, a channel that's named `noise` has the same heading as the noise, whose column comes first.
 - A shorter chain gets an answer even if an event changes nothing on it, or no channel has entered yet. `trace --timed-to` can name a change beyond `--node`.
 - `chains` refuses the whole file if any event is too fast to follow on the whole link, with any setting. `trace` keeps the rows that it printed before a refusal.
+- `--channel` takes a name just as an event's `cut` does. So a group stands for its own members, and not for another channel whose name looks like one of theirs. A channel that enters at the chain's last node hasn't entered before its end, and is refused.
+- `receivers` checks its options before it runs anything. If one is given twice, the last counts. It refuses an event that's too fast to follow even if `--event` names another.
+- The table's columns are as wide as their headings and the rows that are shown need. The note that there's no survivor goes by all events and channels, shown or not.
