@@ -34,8 +34,6 @@
 - Light takes 4.897 µs for each kilometer. `delay_us` is rounded up to whole samples.
 - An amplifier that's unstable before the event unsettles the receivers that its light reaches before the event or after it. One that's unstable only after the event unsettles those that its light reaches then. Noise counts as light.
 - Below -90 dBm of input, a controller sees no gain error. That input includes noise, but not `noise_offset_uw`.
-- An amplifier that only faint noise lights can fail a setting if it's unstable.
-- An OSNR goes by the same runs as a power does: those that are timed to a node before the receiver.
 - An OSNR is rounded to a billionth of a dB, and its floor is inside. A floor can be any finite number.
 - TOO NOISY ranks after TOO BRIGHT and TOO DIM, and before UNSETTLED, in a row and in naming a chain's fault. Of noisy receivers, the one that's furthest below its floor is named.
 - An integrator stops while its controller asks for `max_mw` or more and the gain is too low, or for `min_mw` or less and the gain is too high. So it's stopped for a pump that rests exactly on its limit before the event. Within a billionth of `max_mw` counts as on a limit, here and for stability, so that rounding doesn't decide it.
