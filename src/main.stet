@@ -4,7 +4,7 @@ import io
 import parallel
 import system
 import ./controller { Setting }
-import ./report
+import ./report { Selection }
 import ./simulation { Simulation, TooFast }
 import ./study { Invalid, Study }
 import ./verdict { Verdict, judge }
@@ -23,6 +23,7 @@ type Command =
 
 data Receivers {
   setting: Text?,  // show only this setting
+  event: Text?,    // show only this event, though the verdict covers them all
   spans: Int?,     // show the chain of the first N spans, and not the whole link
 }
 
@@ -34,7 +35,10 @@ data Trace {
 }
 
 Options is cli.Cli { command as "COMMAND" }
-Receivers is cli.Cli { setting as "--setting NAME", spans as "--spans N" }
+
+Receivers is cli.Cli {
+  setting as "--setting NAME", event as "--event NAME", spans as "--spans N"
+}
 
 Trace is cli.Cli {
   setting as "--setting NAME",
@@ -99,8 +103,12 @@ fn print_receivers(whole: Study, options: Receivers) -> u8 {
     copy plan.settings
   }
 
+  selection = Selection { event: options.event.map(name => find_event(plan, name)) }
+
+  // A setting has to protect what isn't shown too, so the whole plan is judged.
   verdicts = judge_each(plan, settings)
-  io.with_stdout(add => add(verdicts.map(each => report.receivers(plan, each, length)).join("\n")))
+  reports = verdicts.map(each => report.receivers(plan, each, length, selection))
+  io.with_stdout(add => add(reports.join("\n")))
   exit_code(verdicts, length)
 }
 

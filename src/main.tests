@@ -887,3 +887,87 @@ test "a floor is refused in a file with no noise" with scenarios {
     }
   })
 }
+
+const four_settings = `
+  "settings": [
+    {"name": "off"},
+    {"name": "gentle", "proportional_mw_per_db": 10, "integral_mw_per_db_ms": 100, "delay_us": 2},
+    {"name": "firm", "proportional_mw_per_db": 40, "integral_mw_per_db_ms": 500, "delay_us": 2},
+    {"name": "feedforward", "feedforward": 2.7, "proportional_mw_per_db": 40,
+      "integral_mw_per_db_ms": 500, "delay_us": 2}
+  ]
+  `
+
+const backbone_fields = `
+  "channels": [
+    {"name": "express", "nm": 1543.73, "count": 6, "launch_dbm": 3,
+      "window": {"min_dbm": 1, "max_dbm": 5}},
+    {"name": "metro", "nm": 1550.12, "exit": 2, "launch_dbm": 3,
+      "window": {"min_dbm": 1, "max_dbm": 5}},
+    {"name": "coast", "nm": 1550.12, "entry": 2, "launch_dbm": 3,
+      "window": {"min_dbm": 1, "max_dbm": 5}},
+    {"name": "bank", "nm": 1555.75, "launch_dbm": 3, "window": {"min_dbm": 1, "max_dbm": 5}}
+  ],
+  "events": [
+    {"name": "express fails", "cut": ["express"], "ramp_us": 10},
+    {"name": "express returns", "add": ["express"], "ramp_us": 100},
+    {"name": "backhoe", "cut_spans": [2], "ramp_us": 50}
+  ],
+  "watch_us": 2000,
+  `
+
+fn backbone_receivers(options: Str) -> CommandResult {
+  input = wide_link(["line"; 4], backbone_fields + four_settings)
+  run_command("receivers - {options}", input: input)
+}
+
+const backhoe_receivers = """
+  Setting feedforward, event "backhoe"
+  receiver   node        window  before  overshoot  undershoot  after  settling  result
+                            dBm     dBm         dB          dB    dBm        µs
+  express.1     4  1.00 to 5.00    3.01          -           -      -         -  lost
+  express.2     4  1.00 to 5.00    3.01          -           -      -         -  lost
+  express.3     4  1.00 to 5.00    3.00          -           -      -         -  lost
+  express.4     4  1.00 to 5.00    3.00          -           -      -         -  lost
+  express.5     4  1.00 to 5.00    3.00          -           -      -         -  lost
+  express.6     4  1.00 to 5.00    3.00          -           -      -         -  lost
+  metro         2  1.00 to 5.00    3.00          -           -      -         -  lost
+  coast         4  1.00 to 5.00    3.00       0.05        0.07   3.00         0  ok
+  bank          4  1.00 to 5.00    2.99          -           -      -         -  lost
+
+  Setting feedforward passes on 4 spans.
+
+  """
+
+test "--event shows just that event's table" with scenarios {
+  with_tool(() => {
+    expect backbone_receivers("--setting feedforward --event backhoe")
+      == CommandResult { stdout: backhoe_receivers }
+  })
+}
+
+test "--event has to be the whole name of an event" with scenarios {
+  name = each("shark", "express")
+  with_tool(() => {
+    expect backbone_receivers("--event {name}")
+      == CommandResult { exit_code: 2, stderr: "surge: there's no event named {name}\n" }
+  })
+}
+
+test "a setting fails for an event that isn't shown" with scenarios {
+  (_, some(rest)) = soft_receivers.cut_text("\n\n") else panic("it has two tables")
+  with_tool(() => {
+    expect run_command("receivers link --setting soft --event grow")
+      == CommandResult { exit_code: 1, stdout: rest }
+  })
+}
+
+test "there's no verdict if an event that isn't shown is too fast to follow" with scenarios {
+  input = line_link(`"min_mw": 10`, 12, relight_fields)
+    .replace(`"events": [`, `"events": [{"name": "calm", "cut": ["local"]}, `)
+  with_tool(() => {
+    result = run_command("receivers - --event calm", input: input)
+    expect (result.exit_code, result.stdout) == (2, "")
+    expect result.stderr.starts_with("surge: event relight is too fast to follow")
+  })
+}

@@ -133,11 +133,18 @@ fn receiver_table(study: Study, readings: [Reading]) -> Text {
   }))
 }
 
-// A table of a chain's receivers for each event, and then the setting's verdict.
-pub fn receivers(study: Study, verdict: Verdict, length: Int) -> Text {
+// What `receivers` shows, by position in the study's lists. A field that's none leaves nothing out.
+pub data Selection { event: Int? }
+
+fn Selection.has_event(self, position: Int) -> Bool { @event is none or @event == position }
+
+// A table of a chain's receivers for each selected event, and then the setting's verdict, which
+// doesn't depend on the selection.
+pub fn receivers(study: Study, verdict: Verdict, length: Int, selection: Selection) -> Text {
   name = verdict.setting.name
   var text = ""
   for position, event in study.events {
+    if not selection.has_event(position) { continue }
     readings = verdict.readings.filter(each => each.event == position and is_receiver(each, length))
     text.add("Setting {name}, event \"{event.name}\"\n{receiver_table(study, readings)}\n")
   }
