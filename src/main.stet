@@ -24,6 +24,7 @@ type Command =
 data Receivers {
   setting: Text?,  // show only this setting
   event: Text?,    // show only this event, though the verdict covers them all
+  channel: Text?,  // show only this channel or group, though the verdict covers them all
   spans: Int?,     // show the chain of the first N spans, and not the whole link
 }
 
@@ -37,7 +38,10 @@ data Trace {
 Options is cli.Cli { command as "COMMAND" }
 
 Receivers is cli.Cli {
-  setting as "--setting NAME", event as "--event NAME", spans as "--spans N"
+  setting as "--setting NAME",
+  event as "--event NAME",
+  channel as "--channel NAME",
+  spans as "--spans N"
 }
 
 Trace is cli.Cli {
@@ -60,6 +64,17 @@ fn find_setting(plan: Study, name: Str) -> Setting {
 fn find_event(plan: Study, name: Str) -> Size {
   plan.events.find_where(event => event.name == name)
     else fail Invalid { message: "there's no event named {name}" }
+}
+
+fn find_channels(plan: Study, name: Str) -> List<Int> {
+  ids = plan.directory.ids.get(name)
+    else fail Invalid { message: "there's no channel named {name}" }
+  if ids.is_empty() {
+    end = plan.link.spans.size
+    fail Invalid { message: "channel {name} doesn't enter before node {end}, where the chain ends" }
+  }
+
+  ids
 }
 
 fn refusal(plan: Study, failure: TooFast) -> Invalid {
@@ -103,7 +118,10 @@ fn print_receivers(whole: Study, options: Receivers) -> u8 {
     copy plan.settings
   }
 
-  selection = Selection { event: options.event.map(name => find_event(plan, name)) }
+  selection = Selection {
+    event: options.event.map(name => find_event(plan, name)),
+    channels: options.channel.map(name => find_channels(plan, name)),
+  }
 
   // A setting has to protect what isn't shown too, so the whole plan is judged.
   verdicts = judge_each(plan, settings)

@@ -971,3 +971,201 @@ test "there's no verdict if an event that isn't shown is too fast to follow" wit
     expect result.stderr.starts_with("surge: event relight is too fast to follow")
   })
 }
+
+const bank_receivers = """
+  Setting firm, event "express fails"
+  receiver  node        window  before  overshoot  undershoot  after  settling  result
+                           dBm     dBm         dB          dB    dBm        µs
+  bank         4  1.00 to 5.00    2.99       2.13        0.00   3.00       285  TOO BRIGHT
+
+  Setting firm, event "express returns"
+  receiver  node        window  before  overshoot  undershoot  after  settling  result
+                           dBm     dBm         dB          dB    dBm        µs
+  bank         4  1.00 to 5.00    3.00       0.00        1.17   2.99       391  ok
+
+  Setting firm, event "backhoe"
+  receiver  node        window  before  overshoot  undershoot  after  settling  result
+                           dBm     dBm         dB          dB    dBm        µs
+  bank         4  1.00 to 5.00    2.99          -           -      -         -  lost
+
+  Setting firm FAILS on 4 spans: bank rises to 5.12 dBm at node 4 in "express fails".
+
+  """
+
+test "--channel shows just that channel's row in each event" with scenarios {
+  with_tool(() => {
+    expect backbone_receivers("--setting firm --channel bank")
+      == CommandResult { exit_code: 1, stdout: bank_receivers }
+  })
+}
+
+const metro_receivers = """
+  Setting off, event "express fails"
+  receiver  node        window  before  overshoot  undershoot  after  settling  result
+                           dBm     dBm         dB          dB    dBm        µs
+  metro        2  1.00 to 5.00    3.00       6.15        0.00   8.50       289  TOO BRIGHT
+
+  Setting off FAILS on 2 spans: metro rises to 9.15 dBm at node 2 in "express fails".
+
+  Setting gentle, event "express fails"
+  receiver  node        window  before  overshoot  undershoot  after  settling  result
+                           dBm     dBm         dB          dB    dBm        µs
+  metro        2  1.00 to 5.00    3.00       3.07        0.00   3.00       497  TOO BRIGHT
+
+  Setting gentle FAILS on 2 spans: metro rises to 6.07 dBm at node 2 in "express fails".
+
+  Setting firm, event "express fails"
+  receiver  node        window  before  overshoot  undershoot  after  settling  result
+                           dBm     dBm         dB          dB    dBm        µs
+  metro        2  1.00 to 5.00    3.00       1.21        0.00   3.00       231  ok
+
+  Setting firm passes on 2 spans.
+
+  Setting feedforward, event "express fails"
+  receiver  node        window  before  overshoot  undershoot  after  settling  result
+                           dBm     dBm         dB          dB    dBm        µs
+  metro        2  1.00 to 5.00    3.00       0.20        0.12   3.00        66  ok
+
+  Setting feedforward passes on 2 spans.
+
+  """
+
+test "--event and --channel work together, for each setting on a shorter chain" with scenarios {
+  with_tool(() => {
+    expect backbone_receivers(`--spans 2 --event "express fails" --channel metro`)
+      == CommandResult { stdout: metro_receivers }
+  })
+}
+
+// The first channel isn't on a chain of three spans, so the others have new positions there.
+const video_fields = `
+  "channels": [
+    {"name": "late", "nm": 1558, "entry": 3, "launch_dbm": 3,
+      "window": {"min_dbm": 1, "max_dbm": 5}},
+    {"name": "express", "nm": 1543.73, "count": 6, "launch_dbm": 3,
+      "window": {"min_dbm": 1, "max_dbm": 5}},
+    {"name": "video", "nm": 1550.12, "count": 2, "launch_dbm": 3,
+      "window": {"min_dbm": 1, "max_dbm": 5 FLOOR}},
+    {"name": "videolink", "nm": 1555.75, "launch_dbm": 3, "window": {"min_dbm": 1, "max_dbm": 5}}
+  ],
+  "events": [
+    {"name": "express fails", "cut": ["express"], "ramp_us": 10},
+    {"name": "express returns", "add": ["express"], "ramp_us": 100}
+  ],
+  "watch_us": 2000,
+  `
+
+const video_receivers = """
+  Setting feedforward, event "express fails"
+  receiver  node        window  before  overshoot  undershoot  after  settling  result
+                           dBm     dBm         dB          dB    dBm        µs
+  video.1      3  1.00 to 5.00    2.99       0.29        0.17   3.00        94  ok
+  video.2      3  1.00 to 5.00    2.99       0.29        0.16   3.00        93  ok
+
+  Setting feedforward, event "express returns"
+  receiver  node        window  before  overshoot  undershoot  after  settling  result
+                           dBm     dBm         dB          dB    dBm        µs
+  video.1      3  1.00 to 5.00    3.00       0.10        0.03   2.99       127  ok
+  video.2      3  1.00 to 5.00    3.00       0.10        0.03   2.99       125  ok
+
+  Setting feedforward passes on 3 spans.
+
+  """
+
+test "a group's name stands for its own channels, and not for others that are named like them"
+    with scenarios {
+  fields = video_fields.replace("FLOOR", "").replace("videolink", each("videolink", "video.3"))
+  input = wide_link(["line"; 4], fields + four_settings)
+  with_tool(() => {
+    expect run_command("receivers - --setting feedforward --spans 3 --channel video", input: input)
+      == CommandResult { stdout: video_receivers }
+  })
+}
+
+const noisy_video_fields = `
+  "settings": [{"name": "feedforward", "feedforward": 2.7, "proportional_mw_per_db": 40,
+    "integral_mw_per_db_ms": 500, "delay_us": 2, "noise_offset_uw": 2}],
+  "noise": {"min_nm": 1530, "max_nm": 1560, "slices": 6}
+  `
+
+const noisy_video_receivers = """
+  Setting feedforward, event "express fails"
+  receiver  node        window  before  overshoot  undershoot  after   OSNR  settling  result
+                           dBm     dBm         dB          dB    dBm     dB        µs
+  video.1      4  1.00 to 5.00    3.02       0.39        0.15   3.09  30.00       114  TOO NOISY
+
+  Setting feedforward FAILS on 4 spans: video.1 has an OSNR of 30.00 dB at node 4 in "express fails".
+
+  """
+
+test "--channel can name one of a group, which keeps its OSNR" with scenarios {
+  fields = video_fields.replace("FLOOR", `, "min_osnr_db": 31`) + noisy_video_fields
+  input = wide_link(["line"; 4], fields)
+  with_tool(() => {
+    expect run_command(`receivers - --event "express fails" --channel video.1`, input: input)
+      == CommandResult { exit_code: 1, stdout: noisy_video_receivers }
+  })
+}
+
+test "--channel has to be the whole name of a channel or a group" with scenarios {
+  name = each("express.7", "expres", "express.", "bank.1")
+  with_tool(() => {
+    expect backbone_receivers("--channel {name}")
+      == CommandResult { exit_code: 2, stderr: "surge: there's no channel named {name}\n" }
+  })
+}
+
+test "a channel or a group has to have entered before the chain's end" with scenarios {
+  late_group = changed(`"count": 2`, `"count": 2, "entry": 2`)
+  (name, length) = (each("busy", "busy.2"), each(1, 2))
+  with_tool(() => {
+    expect backbone_receivers("--spans 2 --channel coast") == CommandResult {
+      exit_code: 2,
+      stderr: "surge: channel coast doesn't enter before node 2, where the chain ends\n",
+    }
+
+    expect run_command("receivers - --spans {length} --channel {name}", input: late_group)
+      == CommandResult {
+        exit_code: 2,
+        stderr: "surge: channel {name} doesn't enter before node {length}, where the chain ends\n",
+      }
+  })
+}
+
+const spare_receivers = """
+  Setting soft, event "drop"
+  receiver  node         window  before  overshoot  undershoot  after  settling  result
+                            dBm     dBm         dB          dB    dBm        µs
+  spare        2  -1.00 to 1.00       -          -           -      -         -  dark
+
+  Setting soft, event "grow"
+  receiver  node         window  before  overshoot  undershoot  after  settling  result
+                            dBm     dBm         dB          dB    dBm        µs
+  spare        2  -1.00 to 1.00       -       0.00           -   0.00         5  added
+
+  Setting soft FAILS on 3 spans: kept rises to 11.45 dBm at node 3 in "drop".
+
+  """
+
+test "a dark or added channel has its row, and a setting fails for one that isn't shown"
+    with scenarios {
+  with_tool(() => {
+    expect run_command("receivers link --setting soft --channel spare")
+      == CommandResult { exit_code: 1, stdout: spare_receivers }
+  })
+}
+
+test "the help gives both options, and the other commands don't gain them" with scenarios {
+  with_tool(() => {
+    help = run_command("receivers --help").stdout
+    expect help.contains("--event NAME") and help.contains("--channel NAME")
+    for command in [
+      "chains link --event drop",
+      "chains link --channel kept",
+      "trace link --setting off --event drop --channel kept",
+    ] {
+      result = run_command(command)
+      expect (result.exit_code, result.stdout) == (2, "")
+    }
+  })
+}

@@ -134,9 +134,25 @@ fn receiver_table(study: Study, readings: [Reading]) -> Text {
 }
 
 // What `receivers` shows, by position in the study's lists. A field that's none leaves nothing out.
-pub data Selection { event: Int? }
+pub data Selection { event: Int?, channels: List<Int>? }
 
 fn Selection.has_event(self, position: Int) -> Bool { @event is none or @event == position }
+
+fn Selection.has_channel(self, id: Int) -> Bool {
+  if @channels is some(ids) { ids.has(id) } else { true }
+}
+
+// The readings that have a row in this event's table.
+fn shown_readings(
+  verdict: Verdict,
+  length: Int,
+  event: Int,
+  selection: Selection,
+) -> List<Reading> {
+  verdict.readings.filter(each => {
+    each.event == event and is_receiver(each, length) and selection.has_channel(each.channel)
+  })
+}
 
 // A table of a chain's receivers for each selected event, and then the setting's verdict, which
 // doesn't depend on the selection.
@@ -145,7 +161,7 @@ pub fn receivers(study: Study, verdict: Verdict, length: Int, selection: Selecti
   var text = ""
   for position, event in study.events {
     if not selection.has_event(position) { continue }
-    readings = verdict.readings.filter(each => each.event == position and is_receiver(each, length))
+    readings = shown_readings(verdict, length, position, selection)
     text.add("Setting {name}, event \"{event.name}\"\n{receiver_table(study, readings)}\n")
   }
 

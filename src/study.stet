@@ -19,6 +19,7 @@ pub data Study {
   settings: List<Setting>,
   watch_us: WatchTime,    // how long powers are measured after the last change has arrived
   settle_db: SettleBand,  // how near its final power a receiver has to stay to have settled
+  directory: Directory = Directory {},
 }
 
 // The same study of a link that ends at this node. An event may be left with nothing to change.
@@ -31,7 +32,7 @@ pub fn Study.ending_at(self, node: Size) -> Study {
     cut_spans: event.cut_spans.filter(span => span <= node),
   })
 
-  Study { ..self, link: @link.ending_at(node), events }
+  Study { ..self, link: @link.ending_at(node), events, directory: @directory.keeping(kept) }
 }
 
 pub data Invalid { message: Text }
@@ -119,8 +120,15 @@ fn ChannelEntry.member(self, index: Size, last_node: Size) -> Channel {
   }
 }
 
-// The channels that each name stands for.
-type Directory { ids: Map<Text, List<Int>> = Map() }
+// The channels that each name stands for, by their positions in the link's list.
+pub data Directory { ids: Map<Text, List<Int>> = Map() }
+
+// The same names for a link with only the channels in `kept`. A name may be left with none.
+fn Directory.keeping(self, kept: [Int]) -> Directory {
+  Directory {
+    ids: Map.of_pairs(@ids.map((name, ids) => (name, ids.filter_map(id => kept.find(id))))),
+  }
+}
 
 fn Directory.define(edit self, name: Str, take ids: List<Int>) {
   if @ids.has(name) { fail invalid("two channels are named {name}") }
@@ -189,5 +197,6 @@ pub fn parse(source: [u8]) -> Study {
     settings: file.settings,
     watch_us: file.watch_us,
     settle_db: file.settle_db,
+    directory,
   }
 }

@@ -155,3 +155,10 @@ test "the range of noise has to be on the curve, to the nearest 0.001 nm" {
   expect noise_refusal(range + `, "slices": 1`)
     == "the range of noise goes beyond the gain curve of amplifier line, on span 1"
 }
+
+test "on a shorter link, a name stands for the same channels, or for none if they haven't entered" {
+  whole = parse(sample.replace(`"exit": 2`, `"entry": 2`))
+  expect whole.ending_at(3).directory == whole.directory
+  expect whole.ending_at(2).directory.ids.map((name, ids) => "{name} {ids}")
+    == ["bank []", "bank.1 []", "bank.2 []", "bank.3 []", "local [0]"]
+}
