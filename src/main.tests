@@ -1169,3 +1169,52 @@ test "the help gives both options, and the other commands don't gain them" with 
     }
   })
 }
+
+// Each line's words, so that the columns' widths don't count.
+fn words_by_line(report: Str) -> List<List<Text>> {
+  report.lines().map(line => line.words().map(word => "{word}"))
+}
+
+// Strikes out the other events' tables, and the other channels' rows. Only a row begins with "c".
+fn narrowed(report: Str, event: Str?, channel: Str?) -> List<List<Text>> {
+  parts = report.split_text("\n\n").filter(part => {
+    event is none or not part.contains(", event ") or part.contains(", event \"{event else ""}\"")
+  })
+
+  words_by_line(parts.join("\n\n")).filter(words => {
+    channel is none or words.is_empty() or not words[0].starts_with("c") or words[0] == channel
+  })
+}
+
+test "--event and --channel leave rows out, and change no figure, verdict or exit code" (
+  routes: [Route; 3],
+  cut_span: Node,
+  control: Control,
+  last: Node,
+  is_first_event: Bool?,
+  chosen: Node?,
+) with scenarios {
+  set_time_limit(120s)
+  input = drawn_link(routes, cut_span, control.fields, 4)
+    .replace(`"events": [`, `"events": [{"name": "dig", "cut_spans": [2]}, `)
+  event = is_first_event.map(is_first => if is_first { "dig" } else { "e" })
+  channel = chosen.map(id => "c{id}")
+  has_entered = if chosen is some(id) and id > 0 { routes[id - 1].entry <= last } else { true }
+
+  command = "receivers - --spans {last + 1}"
+  var options = ""
+  if event is some(name) { options.add(" --event {name}") }
+  if channel is some(name) { options.add(" --channel {name}") }
+  with_tool(() => {
+    shown = run_command(command + options, input: input)
+    if not has_entered {
+      expect (shown.exit_code, shown.stdout) == (2, "")
+      expect shown.stderr.contains("doesn't enter")
+      return
+    }
+
+    all = run_command(command, input: input)
+    expect (all.stderr, shown.stderr, shown.exit_code) == ("", "", all.exit_code)
+    expect words_by_line(shown.stdout) == narrowed(all.stdout, event, channel)
+  })
+}
