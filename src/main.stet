@@ -100,6 +100,10 @@ fn exit_code(verdicts: [Verdict], length: Int) -> u8 {
 }
 
 fn judge_each(plan: Study, settings: [Setting]) -> List<Verdict> {
+  claim if succeeds {
+    every verdict in result { verdict.is_of(plan) }
+  }
+
   parallel.map(settings, setting => judge(plan, setting)) catch TooFast(e) { fail refusal(plan, e) }
 }
 
@@ -110,6 +114,15 @@ fn print_chains(plan: Study) -> u8 {
 }
 
 fn print_receivers(whole: Study, options: Receivers) -> u8 {
+  // Whatever is shown, the exit code goes by every event and every channel of the chain.
+  claim if succeeds {
+    spans = options.spans else whole.link.spans.size
+    any judge_each returned judged {
+      (every verdict in judged { verdict.is_of(whole.ending_at(spans)) })
+        and (result == 0) == judged.any(verdict => verdict.protects(spans))
+    }
+  }
+
   length = span_option(whole, "--spans", options.spans)
   plan = whole.ending_at(length)
   settings: List<Setting> = if options.setting is some(name) {

@@ -149,6 +149,22 @@ fn shown_readings(
   event: Int,
   selection: Selection,
 ) -> List<Reading> {
+  // No reading is altered or made up, and none is of a channel that wasn't selected.
+  claim every shown in result {
+    shown.event == event
+      and shown.node == min(shown.exit, length)
+      and (if selection.channels is some(ids) { ids.has(shown.channel) })
+      and any reading in verdict.readings { identical(reading, shown) }
+  }
+
+  // No selected channel's receiver is hidden, whatever its fate.
+  claim every reading in verdict.readings {
+    is_selected = if selection.channels is some(ids) { ids.has(reading.channel) }
+    if is_selected and reading.event == event and reading.node == min(reading.exit, length) {
+      any shown in result { identical(shown, reading) }
+    }
+  }
+
   verdict.readings.filter(each => {
     each.event == event and is_receiver(each, length) and selection.has_channel(each.channel)
   })
