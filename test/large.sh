@@ -39,6 +39,12 @@ grep -q '^fed  *pass  *120 of 120' chains
 # exact enough for each amplifier, but not for the whole chain, give 1.78.
 awk '$1 == "red.1" { found = $7 > 1.595 && $7 < 1.625; exit } END { exit !found }' receivers
 
+# One group in one event has the rows that it has in the whole report, and the same closing line.
+"$PROGRAM" receivers ocean.json --setting fed --event add --channel red > chosen
+sed -n '/event "add"/,$p' receivers | grep -v '^blue' | tr -s ' ' > expected
+[ "$(grep -c '^red' chosen)" = 48 ]
+tr -s ' ' < chosen | cmp - expected
+
 "$PROGRAM" trace ocean.json --setting fed --event drop > trace.csv
 [ "$(head -n 1 trace.csv | tr ',' '\n' | wc -l)" -eq 100 ]
 tail -n 1 trace.csv | grep -q '^49173\.0000,'  # 44,073 µs of flight, the ramp and the watch
