@@ -33,7 +33,7 @@ The README's rule on the swing, and the notes' "if the pumps were then held stil
 - **One event on 24 spans can take two minutes, with nothing printed.** Take the bug's input with 24 spans, `entry` 23, `min_mw` 1, 30 slices and the default watch. Cut span 8 over 50 µs instead, and give the setting a `proportional_mw_per_db` of 0.1 and a `delay_us` of 2. It passes after 126 s, though `late` settles in 2750 µs.
 
 ### What I tried
-- A separate model with fixed steps, on about 5,000 generated links of 2 to 16 spans, with and without noise, run for 0.4 to 1.5 s past the watch. Survivors' powers and OSNRs agreed to 0.04 dB, and none that was called ok strayed. Five relit dark chains differed. I reran two with finer steps in my model, and both then agreed.
+- A separate model with fixed steps, on about 5,000 generated links of 2 to 16 spans, with and without noise, run for 0.4 to 1.5 s past the watch. No survivor that was called ok strayed, and final powers agreed. On the 4,000 links of up to 7 spans, so did settled survivors' peaks and OSNRs, to 0.04 dB. Five relit dark chains agreed only once my model took finer steps.
 - `chains` against `receivers --spans` at every length, and `--event` with `--channel` against the full report, on over 1,000 generated links. They had dead and fixed pumps, dark channels, groups, floors, several cuts, and samples of 0.3 to 1000 µs. Nothing differed. Some with noise and a `max_mw` of 0 took up to a minute or so.
 - `trace` against `receivers`, and against the slew and pump limits, on several hundred links.
 - Odd names in the file and the options (dashes, commas, quotes, spaces, wide and combining characters), and names that nearly match.
