@@ -611,7 +611,7 @@ test "a survivor that creeps home is followed for long enough to pass" with scen
 
 const wide_amplifier = `
   {
-    "name": "NAME", "ions": IONS,
+    "name": "NAME", "ions": IONS, "lifetime_ms": LIFETIME,
     "pump": {"absorption_db": 54, "min_mw": 2, "max_mw": 250, "slew_mw_per_us": 50},
     "curve": [
       {"nm": 1530, "absorption_db": 75.6, "gain_db": 72.0, "filter_db": 1.8},
@@ -625,10 +625,13 @@ const wide_amplifier = `
   }
   `
 
-// A link file with the README's amplifier and its whole curve. "short" has a fifth of its ions.
+// A link file with the README's amplifier and its whole curve. "short" has a fifth of its ions,
+// and those of "slow" last a fifth longer.
 fn wide_link(amplifiers: [Str], rest: Str) -> Text {
-  kinds = [("line", "2e14"), ("short", "4e13")].map(
-    ((name, ions)) => wide_amplifier.replace("NAME", name).replace("IONS", ions)
+  kinds = [("line", "2e14", "10"), ("short", "4e13", "10"), ("slow", "2e14", "12")].map(
+    ((name, ions, lifetime)) => {
+      wide_amplifier.replace("NAME", name).replace("IONS", ions).replace("LIFETIME", lifetime)
+    }
   )
   spans =
     amplifiers.map(name => `{"km": 80, "loss_db": 20, "amplifier": "NAME"}`.replace("NAME", name))
@@ -785,6 +788,41 @@ test "a loop that's unstable once the noise has faded fails" with scenarios {
     row,
     "Note: bare has no survivor to protect on 4 spans.",
   ]))
+}
+
+const flaring_fields = `
+  "channels": [
+    {"name": "a", "nm": 1543, "count": 12, "exit": JOIN, "launch_dbm": 3,
+      "window": {"min_dbm": 1, "max_dbm": 5}},
+    {"name": "late", "nm": 1550, "count": 8, "entry": JOIN, "launch_dbm": 3,
+      "window": {"min_dbm": 1, "max_dbm": 5}}
+  ],
+  "events": [{"name": "backhoe", "cut_spans": [1], "ramp_us": 2000}],
+  "settings": [{"name": "s", "feedforward": 3.5, "proportional_mw_per_db": 10, "sample_us": 20,
+    "delay_us": 80}],
+  "noise": {"min_nm": 1530, "max_nm": 1560, "slices": 2}
+  `
+
+// The first span is cut, and the survivors are on just the last.
+fn flaring_link(first: Str, span_count: Int, min_mw: F64) -> Text {
+  amplifiers = List.filled_by(span_count, k => if k == 0 { first } else { "line" })
+  wide_link(amplifiers, flaring_fields.replace("JOIN", "{span_count - 1}"))
+    .replace(`"min_mw": 2`, "\"min_mw\": {min_mw}")
+}
+
+// The pumps behind the cut go off, and their noise all but fades. At 60 ms, it takes the survivors
+// to 8.7 dBm.
+test "a burst of noise long after a cut fails the setting" with scenarios {
+  with_tool(() => expect_chains(flaring_link("slow", 11, 0.0), 1, [
+    `s        FAIL             10 of 11  late.1 doesn't settle at node 11 in "backhoe"`,
+    "Note: s has no survivor to protect on 10 spans.",
+  ]))
+}
+
+test "a setting passes if the noise behind a cut is kept up, or only fades" with scenarios {
+  set_time_limit(120s)
+  link = each(flaring_link("slow", 5, 0.5), flaring_link("line", 5, 0.0))
+  with_tool(() => expect_chains(link, 0, ["s        pass               5 of 5  -"]))
 }
 
 // The slices are far from the channels. With no gain in its curve, an amplifier emits nothing.
