@@ -3,6 +3,7 @@ import ./chain { Ringing }
 import ./event { Event }
 import ./extremes { Extreme, extreme_study }
 import ./link { Channel, Link, Span, Window }
+import ./noise { Band }
 import ./samples { no_control, sample_channel, sample_noise, sample_spans, sample_study }
 import ./study { Study }
 import ./verdict { judge }
@@ -420,4 +421,66 @@ test "an unstable amplifier's noise unsettles the receivers that it reaches" {
   expect settled(Link(spans, channels), event, unstable, channel: 2) == [true]
   expect settled(Link(spans, channels, sample_noise), event, unstable, channel: 2) == [false]
   expect settled(Link(spans, channels, sample_noise), event, no_control, channel: 2) == [true]
+}
+
+// The first span is cut, and eight survivors are on just the last. The amplifiers are ten times as
+// quick as usual, only so that their noise soon fades.
+fn fading_study(span_count: Size, first_lifetime_ms: F64, min_mw: F64, setting: Setting) -> Study {
+  var spans = sample_spans(span_count)
+  for k, edit span in spans {
+    span.amplifier.ions = 2e13
+    span.amplifier.lifetime_ms = if k == 0 { first_lifetime_ms } else { 1.0 }
+    span.amplifier.pump.min_mw = min_mw
+  }
+
+  join = span_count - 1
+  channels = List
+    .filled_by(20, id => {
+      (entry, exit) = if id < 8 { (join, span_count) } else { (0, join) }
+      Channel { ..sample_channel("c{id}", 1_543_000 + 800 * id, entry, exit), launch_dbm: 3.0 }
+    })
+    .map(each => Channel { ..each, window: Window { min_dbm: 1.0, max_dbm: 5.0 } })
+
+  link = Link(spans, channels, Band { ..sample_noise, slices: 1 })
+  events: List<Event> = [Event { name: "e", cut_spans: [1], ramp_us: 300.0 }]
+  Study { link, events, settings: [setting], watch_us: 500.0, settle_db: 1.5 }
+}
+
+// Whether the first channel at the last node leaves its window in a watch of ten lifetimes.
+fn leaves_window(study: Study, extra_ramp_us: F64) -> Bool {
+  event = Event { ..study.events[0], ramp_us: study.events[0].ramp_us + extra_ramp_us }
+  var simulation = Simulation(study.link, event, study.settings[0], 10_000.0)
+  window = study.link.channels[0].window
+  while not simulation.is_finished() {
+    simulation.step()
+    level = to_db(simulation.state.lights[study.link.spans.size - 1].powers[0])
+    if not (window.min_dbm <= level <= window.max_dbm) { return true }
+  }
+
+  false
+}
+
+// Bursts of noise are chaotic, so a ramp that's a nanosecond longer can have quite different ones.
+test "behind a cut, no survivor passes that a burst of noise could take out of its window" (
+  length: Level,
+  slowness: Place,
+  idling: Place,
+  feedforward: Level,
+  has_offset: Bool,
+) {
+  set_time_limit(120s)
+  setting = Setting {
+    name: "s",
+    feedforward: 3.0 + F64(feedforward) / 10.0,
+    proportional_mw_per_db: 10.0,
+    sample_us: 2.0,
+    delay_us: 8.0,
+    noise_offset_uw: if has_offset { 1e-4 } else { 0.0 },
+  }
+
+  min_mw = [0.0, 0.0, 1e-5, 1e-3][idling]
+  study = fading_study(6 + length, 1.0 + F64(slowness) / 10.0, min_mw, setting)
+  if [0.0, 0.001, 0.002].any(extra_us => leaves_window(study, extra_us)) {
+    expect not judge(study, setting).protects(study.link.spans.size)
+  }
 }
