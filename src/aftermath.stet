@@ -3,11 +3,12 @@
 //
 // It goes in stretches, each as long as all those before it. A power is cleared once the swing of
 // the amplifiers that feed it has stopped growing, and is too small to take it out of its bounds.
-// One that leaves them, or that isn't cleared by the horizon, hasn't settled. Nor has one
-// that's fed by an amplifier which would ring, and that isn't followed at all.
+// One that leaves them, that's fed by a flare of noise, or that isn't cleared by the horizon,
+// hasn't settled. Nor has one that's fed by an amplifier which would ring, and that isn't followed
+// at all.
 import ./amplifier { Sensitivity }
 import ./chain { Chain, Light, State }
-import ./controller { Setting }
+import ./controller { Setting, has_light }
 import ./receiver { Reading }
 import ./simulation { Simulation, TooFast, longest_watched_step_us }
 import ./units { from_db, rounding_db, to_db }
@@ -25,6 +26,11 @@ const early_share = 0.1
 // Behind an unstable loop, a swing that grows can be chaotic: the least change to the steps moves
 // its peak by a quarter. So it has to have been within this share of a power's room.
 const hunting_share = 0.5
+
+// A controller that hunts as its noise fades can set off a burst in the next amplifier, and a
+// bigger one in the next. That's so chaotic that one run can have no trace of a burst that another
+// has. So noise that rises again by a tenth counts as a flare, whatever comes of it.
+const flare_growth = 1.1
 
 // How long a power is followed before it's given up on. Both have to have passed.
 pub data Horizon { time_us: F64 = 200_000.0, rounds: F64 = 1000.0 }
@@ -96,7 +102,7 @@ spec fn Clearance.is_earned(self, followed: [Bounds], first: Int) -> Bool {
   @bounds.are_among(followed) and @bounds.hold_since(@history, first)
 }
 
-// An amplifier, with all those before it whose light can reach it.
+// An amplifier, with all those before it whose light can reach it, if only as their noise fades.
 type Feeders {
   last: Sensitivity?,  // the amplifier itself, or none if it ends up giving no light
   has_upstream: Bool = false,
@@ -107,6 +113,16 @@ type Feeders {
   swing_db: F64 = 0.0,
   previous_swing_db: F64 = 0.0,
   grown_swing_db: F64 = 0.0,  // the most that it has grown to, from one stretch to the next
+  is_fading: Bool = false,  // The last ends with little but noise, and no stable feedback.
+  least_noise_mw: F64 = F64.infinity(),  // the least that the last has given while it was lit
+  have_flared: Bool = false,
+}
+
+// Takes in the light that leaves the last amplifier. Noise may rise to its final level.
+fn Feeders.look_for_flare(edit self, light: Light, final: Light) {
+  noise_mw = max(light.noise_flow.output_mw, final.noise_flow.output_mw)
+  if noise_mw > @least_noise_mw * flare_growth { @have_flared = true }
+  if has_light(light.flow) { @least_noise_mw = min(@least_noise_mw, noise_mw) }
 }
 
 fn Feeders.are_steady(self) -> Bool {
@@ -142,8 +158,8 @@ fn Feeders.clear(self, room_db: F64, horizon: Horizon, followed_us: F64) -> Bool
 fn feeders_of(simulation: Simulation, setting: Setting) -> List<Feeders> {
   var all = List<Feeders>()
   for k, last in simulation.chain.sensitivities(simulation.destination) {
-    light = simulation.destination.lights[k]
-    var feeders = if simulation.chain.stages[k].relays(light) {
+    (stage, light) = (simulation.chain.stages[k], simulation.destination.lights[k])
+    var feeders = if stage.relays(light) or (k > 0 and stage.lets_noise_in()) {
       Feeders { ..all[k - 1], last, has_upstream: true }
     } else {
       Feeders { last }
@@ -152,6 +168,9 @@ fn feeders_of(simulation: Simulation, setting: Setting) -> List<Feeders> {
     if last is some(amplifier) {
       is_stable = simulation.controllers[k].is_stable_at(light.flow, amplifier)
       feeders.are_stable = feeders.are_stable and is_stable
+      feeders.is_fading = stage.coil.is_noisy()
+        and light.noise_flow.output_mw >= light.powers.sum()
+        and not (has_light(light.flow) and is_stable)
       feeders.round_us = max(feeders.round_us, setting.reaction_us() + amplifier.time_constant_us)
     }
 
@@ -182,6 +201,24 @@ fn prolong_for(edit simulation: Simulation, extra_us: F64, feeders: [Feeders], p
   simulation.prolong(extra_us, span_count, longest_step_us(feeders[..span_count]))
 }
 
+fn observe_swings(edit feeders: [Feeders], state: State, destination: State) {
+  var total_db = 0.0, has_flare = false
+  for k, inversion in state.inversions {
+    edit each = feeders[k]
+    amplifier = each.last else continue
+    if not each.has_upstream {
+      total_db = 0.0
+      has_flare = false
+    }
+
+    total_db += (inversion - destination.inversions[k]).abs() * amplifier.db_per_inversion
+    each.swing_db = max(each.swing_db, total_db)
+    if each.is_fading { each.look_for_flare(state.lights[k], destination.lights[k]) }
+    has_flare = has_flare or each.have_flared
+    each.have_flared = has_flare
+  }
+}
+
 // Runs to the simulation's end, measures the swings, and drops the bounds that are broken or that
 // can't be followed.
 fn run_stretch(edit simulation: Simulation, edit feeders: [Feeders], edit pending: List<Bounds>) {
@@ -208,19 +245,12 @@ fn run_stretch(edit simulation: Simulation, edit feeders: [Feeders], edit pendin
     }
 
     pending.retain(bounds => bounds.are_kept(simulation))
-
-    var total_db = 0.0
-    for k, inversion in simulation.state.inversions {
-      amplifier = feeders[k].last else continue
-      if not feeders[k].has_upstream { total_db = 0.0 }
-      total_db += (inversion - simulation.destination.inversions[k]).abs()
-        * amplifier.db_per_inversion
-      feeders[k].swing_db = max(feeders[k].swing_db, total_db)
-    }
+    observe_swings(edit feeders, simulation.state, simulation.destination)
   }
 }
 
-// Follows each power until it breaks its bounds, is cleared, or reaches the horizon.
+// Follows each power until it breaks its bounds, is fed by a flare, is cleared, or reaches the
+// horizon.
 fn cleared_bounds(
   take simulation: Simulation,
   setting: Setting,
@@ -253,6 +283,7 @@ fn cleared_bounds(
       invariant every each in cleared { each.is_earned(old pending, first) }
 
       source = feeders[bounds.stage]
+      if source.have_flared { continue }
       if source.clear(bounds.room_db(), horizon, followed_us) {
         cleared.push(Clearance { bounds, history: simulation.history })
       } else if not source.are_at(horizon, followed_us) {

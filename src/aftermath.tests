@@ -460,6 +460,21 @@ fn leaves_window(study: Study, extra_ramp_us: F64) -> Bool {
   false
 }
 
+const jumpy = Setting {
+  name: "jumpy",
+  feedforward: 4.0,
+  proportional_mw_per_db: 10.0,
+  sample_us: 2.0,
+  delay_us: 8.0,
+}
+
+// With the steps that are taken after the watch, no gain turns back by even 1 dB.
+test "a slight flare fails a setting, since other steps can make a burst of it" {
+  study = fading_study(9, 1.2, 0.0, jumpy)
+  expect leaves_window(study, 0.0)
+  expect not judge(study, jumpy).protects(9)
+}
+
 // Bursts of noise are chaotic, so a ramp that's a nanosecond longer can have quite different ones.
 test "behind a cut, no survivor passes that a burst of noise could take out of its window" (
   length: Level,
@@ -470,11 +485,8 @@ test "behind a cut, no survivor passes that a burst of noise could take out of i
 ) {
   set_time_limit(120s)
   setting = Setting {
-    name: "s",
+    ..jumpy,
     feedforward: 3.0 + F64(feedforward) / 10.0,
-    proportional_mw_per_db: 10.0,
-    sample_us: 2.0,
-    delay_us: 8.0,
     noise_offset_uw: if has_offset { 1e-4 } else { 0.0 },
   }
 

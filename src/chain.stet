@@ -121,6 +121,9 @@ pub fn Stage.relays(self, light: Light) -> Bool {
   false
 }
 
+// Whether noise that's sent down its span after the event would reach its amplifier.
+pub fn Stage.lets_noise_in(self) -> Bool { @coil.is_noisy() and @transmission.after > 0.0 }
+
 // Before an event, an amplifier has its target gain, or the nearest that its pump allows. If it's
 // dark, it's ready to give that gain to an even mix of its channels.
 fn Stage.commissioning_shortfall_db(self, inversion: F64, flow: Flow, offset_mw: F64) -> F64 {
