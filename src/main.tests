@@ -959,6 +959,25 @@ fn backbone_receivers(options: Str) -> CommandResult {
   run_command("receivers - {options}", input: input)
 }
 
+const retuned_setting = `
+  "settings": [{"name": "s", "feedforward": 2.7, "proportional_mw_per_db": 5,
+    "integral_mw_per_db_ms": 2000, "delay_us": 2}]
+  `
+
+// Its pumps are still swinging when each watch ends, though the survivor hardly is.
+test "a survivor that has settled passes, whenever the watch ends" with scenarios {
+  watch_us = each(4000, 4500, 4900, 5000, 5500, 6000)
+  fields = backbone_fields.replace(`"watch_us": 2000`, "\"watch_us\": {watch_us}")
+  input = wide_link(["line"; 10], fields + retuned_setting)
+  with_tool(() => {
+    result = run_command("receivers - --spans 4 --event backhoe --channel coast", input: input)
+    expect result.exit_code == 0 and result.stdout.contains(" 1251  ok\n")
+    if watch_us == 5000 {
+      expect_chains(input, 0, ["s        pass             10 of 10  -"])
+    }
+  })
+}
+
 const backhoe_receivers = """
   Setting feedforward, event "backhoe"
   receiver   node        window  before  overshoot  undershoot  after  settling  result
