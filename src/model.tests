@@ -262,16 +262,3 @@ pub fn Model.run(self, duration_us: F64) -> List<Course> {
 
   nodes
 }
-
-// Where the powers would rest after the event, by node and channel, with these pumps in its spans.
-pub fn Model.coast(self, pumps: [F64]) -> List<List<F64>> {
-  late = @steps_in(@ramp_us) + 1
-  var nodes: List<List<F64>> = [[]]
-  for k, span in @spans {
-    inputs = @inputs(k + 1, late, List.filled(late + 1, nodes[k]))
-    excited = excited_for(pumps[k], each => @holding_pump(span.amplifier, inputs, each))
-    nodes.push(@outputs(span.amplifier, inputs, excited))
-  }
-
-  nodes
-}

@@ -195,8 +195,6 @@ fn expect_readings_to_match(model: Model) {
     model.steps_in(flight_us + 1000.0) + max(model.steps_in(model.ramp_us), 1)
   })
 
-  coasted =
-    model.coast(List.filled_by(model.spans.size, k => nodes[k + 1].pumps[end_steps[k + 1] - 1]))
   readings = timed_readings_for(model, 1000.0)
   expect readings.size == model.channels.sum(each => each.exit - each.entry)
   for reading in readings {
@@ -230,8 +228,8 @@ fn expect_readings_to_match(model: Model) {
     earliest_us = modeled_settling_us(model, reading.node, powers, final, 0.12) - 1.0
     latest_us = modeled_settling_us(model, reading.node, powers, final, 0.08) + 1.1
 
-    // It also has to stay in its band after the watch, with the pumps held still or working.
-    var drift_db = to_db(coasted[reading.node][reading.channel] / final).abs()
+    // It also has to stay in its band after the watch.
+    var drift_db = 0.0
     for step in tails[reading.node].powers[end_steps[reading.node] / model.steps_per_us..] {
       drift_db = max(drift_db, to_db(step[reading.channel] / final).abs())
     }
@@ -370,7 +368,7 @@ test "with noise, every reading matches the plain model's" (
 }
 
 // It's within 0.08 dB of its final power from 650 µs on, but its pump is still swinging.
-test "a receiver that would drift if the pumps were held still hasn't settled" {
+test "an added receiver has settled, though it would drift if the pumps were held still" {
   model = Model {
     spans: [5.0, 6.0, 0.0].map(km => ModelSpan { km, loss_db: 22.0, gain_db: 19.0 }),
     channels: channels_on([(:last, :cut), (:first, :cut), (:whole, :add), (:middle, :stay)]),
@@ -384,7 +382,7 @@ test "a receiver that would drift if the pumps were held still hasn't settled" {
   }
 
   expect_readings_to_match(model)
-  expect readings_for(model, 1000.0)[5].settling_us is none
+  expect readings_for(model, 1000.0)[5].settling_us is not none
 }
 
 // The first amplifier is still draining, so the power at node 2 is only crossing its band.
@@ -474,6 +472,34 @@ test "what has settled stays put after the watch, and what's at rest has settled
       expect levels.all(level => window.min_dbm - 0.005 <= level <= window.max_dbm + 0.005)
     }
   }
+}
+
+type Extra = Int where 0 <= it <= 1000
+
+// The integrator rings as it brings the powers home, so a watch can end anywhere in a swing.
+test "any watch that's long enough gives the settling time that a far longer one does" (
+  proportional: Notch,
+  integral: Notch,
+  is_added: Bool,
+  extra_us: Extra,
+) {
+  set_time_limit(120s)
+  action: Action = if is_added { :add } else { :cut }
+  model = Model {
+    ..uncontrolled([], none, 0.0),
+    channels: channels_on([(:whole, :stay), (:whole, action)])
+      .map(each => ModelChannel { ..each, launch_mw: 2.0 }),
+    proportional: 3.0 + F64(proportional),
+    integral: 500.0 * F64(integral + 1),
+  }
+
+  seen = readings_for(model, 10_000.0).filter(each => each.fate is not :lost)
+  slowest_us = seen.map(each => each.settling_us else panic("it's stable")).max() else 0.0
+  watch_us = slowest_us / 0.75 + 1.0 + F64(extra_us)
+  expect readings_for(model, watch_us)
+      .filter(each => each.fate is not :lost)
+      .map(each => each.settling_us)
+    == seen.map(each => each.settling_us)
 }
 
 // The addition reaches node 2 a span's flight, 392 µs, before the cut that makes room for it.
