@@ -11,7 +11,7 @@
 5. Between any two moments, a pump's power changes by no more than its slew limit allows in that time, and it's never outside its limits.
 6. The surge that I'm shown is the amplifiers' own: it comes neither from the size of the time step nor from a run that ended too soon.
 7. A chain that I'm told is protected keeps every survivor in its window after the watch too, up to the limit that the README gives.
-8. A setting that has truly brought its survivors to rest within the watch, inside their windows throughout, passes, unless rule 9 or 11 fails it.
+8. A setting that has truly brought its survivors to rest within the watch, inside their windows throughout, passes, unless rule 9 or 11 fails it, or the README's rule for after the watch does. That rule may call a resting survivor UNSETTLED, as when stable amplifiers that only noise lights keep ringing, or fading noise flares.
 9. No setting passes with an unstable loop, off its pump's limits, feeding a survivor.
 10. A chain's verdict doesn't depend on the spans beyond it, but for the README's limit on `chains`.
 11. No setting passes with a survivor below its OSNR floor, before any listed event, during its watch or at rest after it.
@@ -29,7 +29,7 @@
 - A survivor is lit both before and after the event. Added, lost and dark receivers are shown but not judged.
 - A window applies to the power that leaves the amplifier at the receiver's node. Its edges are inside it, and powers are rounded to a billionth of a dB first. It applies before the event too, and to the power at which the receiver would finally rest.
 - Overshoot and undershoot are measured from the power before the event. An added channel's overshoot is measured from its final power.
-- A settling time counts from when the first change reaches the receiver's node. A receiver has settled only if it's within `settle_db` of its final power for the last quarter of the watch, would stay there if the pumps were then held still, has no unstable feeder, and holds after the watch, as the README says. An added receiver has to stay within `settle_db` then, but not in its window.
+- A settling time counts from when the first change reaches the receiver's node. A receiver has settled only if it's within `settle_db` of its final power for the last quarter of the watch, has no unstable feeder, and holds after the watch, as the README says. An added receiver has to stay within `settle_db` then, but not in its window.
 - All of an event's changes begin together, and are linear in milliwatts. A `ramp_us` of 0 takes 1 ns. A span is cut at its start.
 - Light takes 4.897 µs for each kilometer. `delay_us` is rounded up to whole samples.
 - An amplifier that's unstable before the event unsettles the receivers that its light reaches before the event or after it. One that's unstable only after the event unsettles those that its light reaches then. Noise counts as light.

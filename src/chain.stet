@@ -409,13 +409,6 @@ pub fn Chain.after(self, controllers: [Controller]) -> State {
   })
 }
 
-// The state in which the amplifiers would end if every pump stayed as it is now.
-pub fn Chain.coasting(self, controllers: [Controller]) -> State {
-  @at_rest(F64.infinity(), (k, inputs, noise) => {
-    @stages[k].coil.resting_inversion(inputs, noise, _ => controllers[k].laser.power_mw)
-  })
-}
-
 fn Chain.sensitivities_at(self, time_us: F64, rest: State) -> List<Sensitivity?> {
   var found = List<Sensitivity?>()
   _ = @at_rest(time_us, (k, inputs, noise) => {

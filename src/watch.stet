@@ -43,10 +43,6 @@ fn Meter.observe(edit self, time_us: F64, power: F64) {
 
   @lowest = min(@lowest, power)
   @highest = max(@highest, power)
-  @check_band(time_us, power)
-}
-
-fn Meter.check_band(edit self, time_us: F64, power: F64) {
   if not (@band_low <= power <= @band_high) {
     @entered_band_us = none
   } else if @entered_band_us is none {
@@ -155,19 +151,6 @@ fn observe_noise(edit meters: [List<Meter>], lights: [Light]) {
   }
 }
 
-fn check_bands(edit meters: [List<Meter>], time_us: F64, lights: [Light]) {
-  claim every k, row in old meters {
-    meters[k].size == row.size and every i, meter in row {
-      identical((meters[k][i].lowest, meters[k][i].highest), (meter.lowest, meter.highest))
-        and identical(meters[k][i].highest_noise_ratio, meter.highest_noise_ratio)
-    }
-  }
-
-  for k, light in lights {
-    for i, power in light.powers { meters[k][i].check_band(time_us, power) }
-  }
-}
-
 // Runs the simulation to its end. The meters are laid out as its powers are, by stage and position.
 fn run_meters(edit simulation: Simulation, band: F64) -> List<List<Meter>> {
   proved require simulation.history.is_empty()
@@ -197,13 +180,6 @@ fn run_meters(edit simulation: Simulation, band: F64) -> List<List<Meter>> {
     observe_noise(edit meters, simulation.state.lights)
   }
 
-  // A power can be in its band just because its surge hasn't grown yet. If so, the pumps are still
-  // far from where they'll end, and would take it out of the band.
-  check_bands(
-    edit meters,
-    simulation.time_us,
-    simulation.chain.coasting(simulation.controllers).lights,
-  )
   meters
 }
 
