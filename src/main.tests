@@ -609,6 +609,56 @@ test "a survivor that creeps home is followed for long enough to pass" with scen
   with_tool(() => expect_chains(link, 0, ["creep    pass               2 of 2  -"]))
 }
 
+const close_swap_fields = `
+  "channels": [
+    {"name": "old", "nm": 1550, "launch_dbm": 17, "window": {"min_dbm": -30, "max_dbm": 30}},
+    {"name": "new", "nm": 1550.1, "entry": 1, "launch_dbm": 17,
+      "window": {"min_dbm": -30, "max_dbm": 30}},
+    {"name": "bank", "nm": 1555, "entry": 1, "launch_dbm": 0,
+      "window": {"min_dbm": -0.1, "max_dbm": 3}}
+  ],
+  "events": [{"name": "swap", "cut": ["old"], "add": ["new"]}],
+  "settings": [{"name": "off"}, {"name": "quick", "sample_us": 0.1}],
+  "watch_us": 200
+  `
+
+test "a dip shows between two changes that arrive under a microsecond apart" with scenarios {
+  link = line_link(example_pump, 2, close_swap_fields).replace(`"km": 80`, `"km": 0.09`)
+  with_tool(() => expect_chains(link, 1, [
+    `off      FAIL               1 of 2  bank falls to -0.14 dBm at node 2 in "swap"`,
+    `quick    FAIL               1 of 2  bank falls to -0.14 dBm at node 2 in "swap"`,
+    "Note: off has no survivor to protect on 1 span.",
+    "Note: quick has no survivor to protect on 1 span.",
+  ]))
+}
+
+const two_cut_fields = `
+  "channels": [
+    {"name": "local", "nm": 1550, "exit": 1, "launch_dbm": 3,
+      "window": {"min_dbm": 1, "max_dbm": 5}},
+    {"name": "six", "nm": 1543, "count": 6, "entry": 1, "launch_dbm": 3,
+      "window": {"min_dbm": 1, "max_dbm": 5}},
+    {"name": "bank", "nm": 1555, "entry": 1, "launch_dbm": 3,
+      "window": {"min_dbm": 1, "max_dbm": 3.45}}
+  ],
+  "events": [{"name": "both fail", "cut": ["local", "six"]}],
+  "settings": [{"name": "s", "feedforward": 2.7, "proportional_mw_per_db": 40,
+    "integral_mw_per_db_ms": 500}],
+  "watch_us": 1500
+  `
+
+// A link file like `line_link`'s, with one more span before the others.
+fn led_link(first_km: F64, other_spans: Int, rest: Str) -> Text {
+  first = "\{\"km\": {first_km}, \"loss_db\": 20, \"amplifier\": \"line\"}"
+  line_link(example_pump, other_spans, rest).replace(`"spans": [`, "\"spans\": [{first}, ")
+}
+
+// In the run that's timed to node 0, the six are read 0.15 µs after they're cut.
+test "each change gets its own run, even with a reading every microsecond" with scenarios {
+  row = `s        FAIL               7 of 8  bank rises to 3.49 dBm at node 8 in "both fail"`
+  with_tool(() => expect_chains(led_link(80.08, 7, two_cut_fields), 1, [row]))
+}
+
 const wide_amplifier = `
   {
     "name": "NAME", "ions": IONS, "lifetime_ms": LIFETIME,
