@@ -123,10 +123,9 @@ pub fn Model.steps_in(self, time_us: F64) -> Int {
   (time_us * F64(@steps_per_us)).round().to_int() else panic("it's a short time")
 }
 
-// The time that light takes from node 0, to the nearest microsecond, or sample if that's shorter.
+// The time that light takes from node 0. That should be a whole number of steps, and is made one.
 pub fn Model.flight_us(self, node: Int) -> F64 {
-  tick_us = min(@sample_us, 1.0)
-  (@spans[..node].map(span => span.km).sum() * 4.897 / tick_us).round() * tick_us
+  F64(@steps_in(@spans[..node].map(span => span.km).sum() * 4.897)) / F64(@steps_per_us)
 }
 
 // What reaches the amplifier of a span, numbered from 1, if it left the node before at `sent_step`.

@@ -306,6 +306,9 @@ type Distance = Int where 0 <= it <= 8
 type Offset = Int where -2 <= it <= 2
 type SmallPower = Int where 1 <= it <= 30
 
+// Light crosses each of these in 4.9 µs, which is a whole number of the plain model's steps.
+fn about_km(count: Int) -> F64 { F64(count) * 4.9 / 4.897 }
+
 test "on unlike spans, with pumps at their limits, every reading matches the plain model's" (
   spans: [(Kind, Distance, Offset, Offset); 3],
   routes: [(Route, Action); 4],
@@ -318,7 +321,7 @@ test "on unlike spans, with pumps at their limits, every reading matches the pla
   set_time_limit(120s)
   expect_readings_to_match(Model {
     spans: spans.map(((kind, km, loss, gain)) => ModelSpan {
-      km: F64(km),
+      km: about_km(km),
       loss_db: 20.0 + F64(loss),
       gain_db: 20.0 + F64(gain),
       amplifier: kind.amplifier(),
@@ -350,7 +353,7 @@ test "with noise, every reading matches the plain model's" (
   set_time_limit(120s)
   expect_readings_to_match(Model {
     spans: spans.map(((kind, km, gain)) => ModelSpan {
-      km: F64(km),
+      km: about_km(km),
       gain_db: 20.0 + F64(gain),
       amplifier: ModelAmplifier { ..kind.amplifier(), min_mw: max(kind.amplifier().min_mw, 2.0) },
     }),
@@ -370,7 +373,7 @@ test "with noise, every reading matches the plain model's" (
 // It's within 0.08 dB of its final power from 650 µs on, but its pump is still swinging.
 test "an added receiver has settled, though it would drift if the pumps were held still" {
   model = Model {
-    spans: [5.0, 6.0, 0.0].map(km => ModelSpan { km, loss_db: 22.0, gain_db: 19.0 }),
+    spans: [5, 6, 0].map(km => ModelSpan { km: about_km(km), loss_db: 22.0, gain_db: 19.0 }),
     channels: channels_on([(:last, :cut), (:first, :cut), (:whole, :add), (:middle, :stay)]),
     cut_span: none,
     ramp_us: 0.0,
@@ -551,6 +554,27 @@ test "if the pumps never move, no surge depends on how seldom the controllers re
   expect_same_extremes(
     readings_for(model, 500.0),
     readings_for(Model { ..model, sample_us: F64(sample_us) }, 500.0),
+  )
+}
+
+type Meters = Int where 0 <= it <= 1000
+type Octave = Int where -6 <= it <= 6
+
+// The channels are strong, so that a few nanoseconds between two changes count.
+test "if the pumps never move, no surge depends on the readings, however close the changes are" (
+  routes: [(Route, Action); 2],
+  lengths: [Meters; 3],
+  period: Octave,
+) {
+  set_time_limit(120s)
+  var model = uncontrolled([(:late, :stay), (:whole, :cut), (:late, :add)] + routes, none, 0.0)
+  model.spans = lengths.map(meters => ModelSpan { km: F64(meters) / 1000.0 })
+  for edit channel in model.channels[1..] { channel.launch_mw = 50.0 }
+  study = study_for(model, 20.0, leeway_db: 10.0)
+  brief = Horizon { time_us: 1.0, rounds: 0.0 }
+  expect_same_extremes(
+    watch(study, 0, no_control, brief),
+    watch(study, 0, Setting { ..no_control, sample_us: (2.1).powi(period) }, brief),
   )
 }
 
