@@ -146,34 +146,15 @@ fn Stage.commissioned_pump_mw(self, inversion: F64, flow: Flow, offset_mw: F64) 
   @coil.holding_pump(inversion, flow)
 }
 
-// A tick is the longest time that divides a sample period and is at most 1 µs.
-fn ticks_per_sample(sample_us: SamplePeriod) -> Int {
-  sample_us.ceil().to_int() else panic("a sample period has a range")
-}
-
-// The time that light takes from node 0 to each node, to the nearest tick.
-fn flight_ticks(spans: [Span], sample_us: SamplePeriod) -> List<Int> {
-  tick_us = sample_us / F64(ticks_per_sample(sample_us))
-  var ticks: List<Int> = [0], km = 0.0
+// The time that light takes from node 0 to each node.
+fn flight_times_us(spans: [Span]) -> List<F64> {
+  var times_us: List<F64> = [0.0], km = 0.0
   for span in spans {
     km += span.km
-    ticks.push((km * fiber_us_per_km / tick_us).round().to_int() else panic("spans have a range"))
+    times_us.push(km * fiber_us_per_km)
   }
 
-  ticks
-}
-
-// A run is timed to one node: the controllers read just before that node's change reaches them, so
-// it goes unanswered for longest. Another node's change may then come at any point in their period.
-// Returns the nodes that runs have to be timed to, from upstream, for each change to get its turn.
-pub fn timings(link: Link, event: Event, sample_us: SamplePeriod) -> List<Int> {
-  (flights, period) = (flight_ticks(link.spans, sample_us), ticks_per_sample(sample_us))
-  var nodes = List<Int>()
-  for node in event.origins(link.channels).sorted() {
-    if nodes.all(earlier => (flights[node] - flights[earlier]) % period != 0) { nodes.push(node) }
-  }
-
-  nodes
+  times_us
 }
 
 pub type Chain {
@@ -200,7 +181,9 @@ pub spec fn Chain.fits(self, lights: [Light]) -> Bool {
 
 type Change { node: Int, start_us: F64, end_us: F64 }
 
-// Unless `timed_to` names a node, it's timed to the change that's furthest upstream.
+// A run is timed to one node: the controllers read just before that node's change reaches them.
+// Another node's change may then come at any point in their period. Unless `timed_to` names a node,
+// it's timed to the change that's furthest upstream.
 pub fn Chain.new(
   link: Link,
   event: Event,
@@ -210,14 +193,15 @@ pub fn Chain.new(
   claim result.stages.size == link.spans.size and result.carries(link.channels)
   claim every k, stage in result.stages { identical(stage.span, link.spans[k]) }
 
-  (flights, period) = (flight_ticks(link.spans, sample_us), ticks_per_sample(sample_us))
+  flights_us = flight_times_us(link.spans)
   origins = event.origins(link.channels)
-  latest_flight = flights[origins.max() else 0]
-  timed_flight = flights[timed_to else origins.min() else 0]
-  zero_flight = latest_flight + (timed_flight - latest_flight).floor_mod(period)
+  timed_flight_us = flights_us[timed_to else origins.min() else 0]
 
-  // Dividing first puts a whole number of periods exactly on a reading.
-  event_times_us = flights.map(flight => F64(zero_flight - flight) / F64(period) * sample_us)
+  // The change that's furthest downstream comes first on these clocks. The timed one comes a whole
+  // number of periods after time 0, so that it's exactly on a reading.
+  lead_us = flights_us[origins.max() else 0] - timed_flight_us
+  timed_us = (lead_us / sample_us).ceil() * sample_us
+  event_times_us = flights_us.map(flight_us => timed_us + (timed_flight_us - flight_us))
   ramp_us = max(event.ramp_us, shortest_ramp_us)
 
   var stages = List<Stage>(), changes = List<Change>()

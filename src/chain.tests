@@ -64,9 +64,10 @@ test "a change further upstream reaches a node later, by its time in the fiber" 
   spans = sample_spans(4).map(span => Span { ..span, km: 100.0 })
   link = Link(spans, sample_link(4).channels)
   chain = Chain(link, Event { name: "e", cut: [1], cut_spans: [3], ramp_us: 5.0 }, 1.0)
-  expect chain.clock_offsets_us == [-979.0, -489.0, 0.0, 490.0, 980.0]
-  expect [0, 2, 3].map(node => chain.first_change_us(node)) == [none, 979.0, 0.0]
-  expect chain.last_change_us() == 984.0
+  expect chain.clock_offsets_us.map(time_us => time_us.round_to(9))
+    == [-980.0, -490.3, -0.6, 489.1, 978.8]
+  expect [0, 2, 3].map(node => chain.first_change_us(node)?.round_to(9)) == [none, 980.0, 0.6]
+  expect chain.last_change_us() == 985.0
 }
 
 // The four channels bring 40 µW.

@@ -44,12 +44,15 @@ pub fn Event.fate(self, id: Int, channel: Channel, node: Int) -> Fate {
   fate_of(@sends_before(id, channel), @sends_after(id, channel) and not is_severed)
 }
 
-// The nodes where something changes. A fiber is cut at the start of its span.
+// The nodes where something changes, once each, from upstream. A fiber is cut at the start of its
+// span.
 pub fn Event.origins(self, channels: [Channel]) -> List<Int> {
   var nodes = @cut_spans.map(span => span - 1)
   for id, channel in channels {
     if @sends_before(id, channel) != @sends_after(id, channel) { nodes.push(channel.entry) }
   }
 
+  nodes.sort()
+  nodes.dedup()
   nodes
 }

@@ -25,6 +25,6 @@ test "a cut transmitter loses its channel, and a spare stays dark" {
 }
 
 test "an event starts where a transmitter changes or a span is cut" {
-  expect Event { name: "e", cut: [0], cut_spans: [5] }.origins([lit]) == [4, 2]
+  expect Event { name: "e", cut: [0], cut_spans: [5, 3] }.origins([lit]) == [2, 4]
   expect Event { name: "e", cut: [0] }.origins([spare]) == []
 }

@@ -124,8 +124,8 @@ test "trace follows one amplifier, from the event until it's at rest again" with
     expect result.exit_code == 0
     expect lines[0] == "time_us,pump_mw,stored_uj,gain_db,kept_dbm,busy.1_dbm,busy.2_dbm"
     expect lines[1] == "0.0000,71.2253,18.1766,20.0000,10.0000,10.0000,10.0000"
-    expect lines[2].starts_with("147.0000,")  // Light takes this long to go 30 km.
-    expect lines.last() == "747.0010,26.3752,18.1766,20.0000,10.0000,,"
+    expect lines[2].starts_with("146.9100,")  // Light takes this long to go 30 km.
+    expect lines.last() == "746.9110,26.3752,18.1766,20.0000,10.0000,,"
 
     // Its peak is the one that the other commands report.
     peak = lines[1..].filter_map(line => (try line.split(',').get(4)).to_float()).max()
@@ -247,10 +247,10 @@ test "trace shows a pump sloping at its slew limit between two readings" with sc
       .lines()[1..]
       .map(line => line.split(',').filter_map(cell => cell.to_float()))
 
-    // The cut arrives after 392 µs, and is first read 10 µs later.
-    sloping = rows.filter(row => 402.0 < row[0] <= 412.0)
+    // The cut arrives after 391.76 µs, and is first read 10 µs later.
+    sloping = rows.filter(row => 401.76 < row[0] <= 411.76)
     expect sloping.size >= 10
-    expect sloping.all(row => row[1].is_near(rows[0][1] - 2.0 * (row[0] - 402.0), 0.001))
+    expect sloping.all(row => row[1].is_near(rows[0][1] - 2.0 * (row[0] - 401.76), 0.001))
   })
 }
 
@@ -474,8 +474,8 @@ test "a chain that ends before any change, or before any channel, gets an answer
   })
 }
 
-// Light takes 392 µs to node 1, and 1,175 µs to node 3. With a reading every 50 µs, the cut at node
-// 0 is then first read after 25 µs.
+// Light takes 391.76 µs to node 1, and 1,175.28 µs to node 3. With a reading every 50 µs, the cut
+// at node 0 is then first read after 24.72 µs.
 test "trace can be timed to a change beyond its node, on spans that can't be followed"
     with scenarios {
   route = Route { entry: 0, extra_spans: 0, change: :stay }
@@ -485,7 +485,7 @@ test "trace can be timed to a change beyond its node, on spans that can't be fol
     rows =
       result.stdout.lines()[1..].map(line => line.split(',').filter_map(cell => cell.to_float()))
     expect result.exit_code == 0
-    expect rows.last_where(row => row[1] == rows[0][1])?.get(0) == 417.0
+    expect rows.last_where(row => row[1] == rows[0][1])?.get(0) == 416.48
   })
 }
 

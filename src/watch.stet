@@ -1,6 +1,6 @@
 // Runs one event, and records what each channel does at each node on its route.
 import ./aftermath { Horizon, confirm_settling }
-import ./chain { Chain, Light, timings }
+import ./chain { Chain, Light }
 import ./controller { Setting }
 import ./link { Channel }
 import ./receiver { Reading }
@@ -331,8 +331,8 @@ fn watch_once(
   readings
 }
 
-// Returns each receiver's worst over the event's timings, in order of node. `event` is a position
-// in the study's list.
+// Returns each receiver's worst over a run for each node where a change begins, in order of node.
+// `event` is a position in the study's list.
 pub fn watch(
   study: Study,
   event: Size,
@@ -344,7 +344,7 @@ pub fn watch(
     every reading in result { reading.event == event and is_labeled(reading, study) }
   }
 
-  nodes = timings(study.link, study.events[event], setting.sample_us)
+  nodes = study.events[event].origins(study.link.channels)
   var readings = watch_once(study, event, setting, nodes.first(), horizon)
   for turn in 1..nodes.size {
     // Taking in another run neither drops a receiver nor relabels one.
