@@ -659,6 +659,44 @@ test "each change gets its own run, even with a reading every microsecond" with 
   with_tool(() => expect_chains(led_link(80.08, 7, two_cut_fields), 1, [row]))
 }
 
+const late_cut_fields = `
+  "channels": [
+    {"name": "six", "nm": 1543, "count": 6, "entry": 1, "launch_dbm": 3,
+      "window": {"min_dbm": -2, "max_dbm": 10}},
+    {"name": "bank", "nm": 1555, "entry": 1, "launch_dbm": 3,
+      "window": {"min_dbm": -2, "max_dbm": 10}}
+  ],
+  "events": [{"name": "e", "cut": ["six"], "ramp_us": 50}],
+  "settings": [{"name": "s", "feedforward": 2, "proportional_mw_per_db": 5,
+    "integral_mw_per_db_ms": 100, "sample_us": 50}]
+  `
+
+// Just after a reading, the cut takes it to 9.11 dBm at node 9.
+test "a surge fails a setting, though it needs a cut between two readings" with scenarios {
+  row = `s        FAIL               7 of 9  bank rises to 10.38 dBm at node 8 in "e"`
+  with_tool(() => expect_chains(led_link(5.4, 8, late_cut_fields), 1, [row]))
+}
+
+const late_dip_fields = `
+  "channels": [
+    {"name": "local", "nm": 1550, "exit": 1, "launch_dbm": 3,
+      "window": {"min_dbm": -2, "max_dbm": 14}},
+    {"name": "six", "nm": 1543, "count": 6, "entry": 1, "launch_dbm": 3,
+      "window": {"min_dbm": -2, "max_dbm": 14}},
+    {"name": "bank", "nm": 1555, "entry": 1, "launch_dbm": 3,
+      "window": {"min_dbm": 0.3, "max_dbm": 14}}
+  ],
+  "events": [{"name": "both fail", "cut": ["local", "six"], "ramp_us": 5}],
+  "settings": [{"name": "s", "feedforward": 2.5, "proportional_mw_per_db": 8,
+    "integral_mw_per_db_ms": 100, "sample_us": 50}],
+  "watch_us": 4000
+  `
+
+test "a dip fails a setting, though it needs two cuts between readings" with scenarios {
+  row = `s        FAIL               5 of 6  bank falls to 0.24 dBm at node 6 in "both fail"`
+  with_tool(() => expect_chains(line_link(example_pump, 6, late_dip_fields), 1, [row]))
+}
+
 const wide_amplifier = `
   {
     "name": "NAME", "ions": IONS, "lifetime_ms": LIFETIME,
