@@ -38,6 +38,7 @@ pub data Model {
   delay_us: F64,
   sample_us: F64 = 1.0,  // This has to be a whole number of steps.
   timed_to: Int = 0,     // The controllers read as the light arrives that left this node at time 0.
+  early_us: F64 = 0.0,   // Or they read this much sooner.
   steps_per_us: Int = 20,
   offset_uw: F64 = 0.0,
   slices: Int = 0,  // of noise, from 1540 nm to 1560 nm
@@ -196,7 +197,7 @@ fn Model.run_span(self, span: Int, upstream: [List<F64>], steps: Int) -> Course 
   arrivals = List.filled_by(span, node => @steps_in(@flight_us(span) - @flight_us(node)))
   flight_steps = arrivals[span - 1]
   (sample_steps, delay_steps) = (@steps_in(@sample_us), @steps_in(@delay_us))
-  reading_step = @steps_in(@flight_us(span) - @flight_us(@timed_to))
+  reading_step = @steps_in(@flight_us(span) - @flight_us(@timed_to) - @early_us)
   hair_mw = amplifier.max_mw * 1e-9
 
   first = @inputs(span, 0, upstream)

@@ -608,6 +608,49 @@ test "a reading is the worst of the runs that are timed to each change upstream 
   }
 }
 
+// An eighth of each period is a whole number of the plain model's steps.
+test "a survivor's extremes are the plain model's, over every eighth of a period" (
+  actions: [Action; 2],
+  distance: Distance,
+  period: Notch,
+  feedforward: Notch,
+  ramp_us: ShortTime,
+) {
+  set_time_limit(120s)
+  changes = [(Route.early, actions[0]), (Route.middle, actions[1])]
+  model = Model {
+    ..uncontrolled([(:early, :stay), (:early, :cut)] + changes, none, F64(ramp_us)),
+    spans: List.filled(2, ModelSpan { km: about_km(distance) }),
+    feedforward: F64(feedforward),
+    proportional: 5.0,
+    integral: 100.0,
+    sample_us: [1.2, 6.0, 20.0, 30.0][period],
+  }
+
+  study = study_for(model, 100.0)
+  readings = watch(study, 0, study.settings[0], Horizon { time_us: 0.0, rounds: 0.0 })
+  var levels = readings.map(reading => List.filled(1, reading.after))
+  for timed_to in Set.of(origins_of(model)) {
+    for eighths in 0..8 {
+      early_us = model.sample_us * F64(eighths) / 8.0
+      nodes = Model { ..model, timed_to, early_us }.run(220.0)
+      for i, reading in readings {
+        if reading.node <= timed_to { continue }
+        end = model.steps_in(model.flight_us(reading.node) + model.ramp_us + 100.0)
+        for step in nodes[reading.node].powers[..end + 1] {
+          levels[i].push(to_db(step[reading.channel]))
+        }
+      }
+    }
+  }
+
+  for i, reading in readings {
+    if reading.fate is not :survives { continue }
+    expect reading.lowest.is_near(levels[i].min() else F64.nan(), 0.02)
+    expect reading.highest.is_near(levels[i].max() else F64.nan(), 0.02)
+  }
+}
+
 // The added light gets through only while the cut is under way.
 test "a pulse that's over within one step still dims a survivor" {
   link = Link(sample_spans(2), [
