@@ -1,5 +1,5 @@
 import ./amplifier { CurvePoint, Pump }
-import ./chain { Ringing }
+import ./chain { Eighths, Phase, Ringing }
 import ./event { Event }
 import ./extremes { Extreme, extreme_study }
 import ./link { Channel, Link, Span, Window }
@@ -7,7 +7,7 @@ import ./noise { Band }
 import ./samples { no_control, sample_channel, sample_noise, sample_spans, sample_study }
 import ./study { Study }
 import ./verdict { judge }
-import ./watch { watch }
+import ./watch { watch, watch_once }
 
 // A 10 dBm channel from end to end, with a wide window, and a faint one beside it.
 fn pair_link(spans: [Span], faint_dbm: F64) -> Link {
@@ -145,12 +145,13 @@ test "at the end of a long chain that rings, a late swing is as high as a longer
 }
 
 // How far each power gets from its final power, in the order of the readings.
-type Strays { db: List<F64>, reached_limit: Bool }
+type Strays { phase: Phase, db: List<F64>, reached_limit: Bool }
 
-// Follows every power from the last quarter of the watch to the README's limit, with no stopping
-// early, unless that takes more steps than a test can afford.
-fn strays_of(study: Study) -> Strays {
-  var simulation = Simulation(study.link, study.events[0], study.settings[0], study.watch_us)
+// Follows every power in one run, from the last quarter of the watch to the README's limit, with no
+// stopping early, unless that takes more steps than a test can afford.
+fn strays_of(study: Study, eighths: Eighths = 0) -> Strays {
+  phase = Phase { eighths }
+  var simulation = Simulation(study.link, study.events[0], study.settings[0], study.watch_us, phase)
   feeders = feeders_of(simulation, study.settings[0])
   watch_end_us = simulation.end_us
   still_us = watch_end_us - study.watch_us / 4.0 - 1.0
@@ -179,13 +180,14 @@ fn strays_of(study: Study) -> Strays {
     for i, final in row { db.push(to_db(max(highs[k][i] / final, final / lows[k][i]))) }
   }
 
-  Strays { db, reached_limit: simulation.is_finished() }
+  Strays { phase, db, reached_limit: simulation.is_finished() }
 }
 
-// The readings that are called settled though they stray, or unsettled though they're at rest.
+// That run's readings that are called settled though they stray, or unsettled though they're at
+// rest.
 fn misjudged(study: Study, strays: Strays) -> List<Reading> {
   var wrong = List<Reading>()
-  for i, reading in watch(study, 0, study.settings[0]) {
+  for i, reading in watch_once(study, 0, study.settings[0], strays.phase, Horizon {}) {
     if reading.fate is :lost { continue }
     is_right = if reading.settling_us is none {
       not (strays.reached_limit and strays.db[i] < 1e-10)
@@ -235,10 +237,11 @@ test "any mixture of extremes is judged rightly, with the limit that users get" 
   temper: Temper,
   is_added: Bool,
   is_noisy: Bool,
+  eighths: Eighths,
 ) {
   set_time_limit(120s)
   study = extreme_study(extremes, temper.setting(), is_added, is_noisy)
-  strays = strays_of(study)
+  strays = strays_of(study, eighths)
   if strays.reached_limit { expect misjudged(study, strays).is_empty() }
 }
 
@@ -271,6 +274,7 @@ const twitchy = Setting {
 
 // Its swing pauses after 12 ms, and takes the survivor out of its window after 100 ms.
 test "an unstable controller doesn't pass because its pumps would rest on their limit" {
+  set_time_limit(120s)
   study = idling_study(2.08, -17.0, twitchy, 2.0)
   expect watch(Study { ..study, watch_us: 200_000.0 }, 0, twitchy)[58].fault() == :too_bright
   expect watch(study, 0, twitchy)[58].fault() == :unsettled
@@ -283,6 +287,7 @@ test "on a long chain of pumps at their limit, whatever strays is unsettled, for
   faint: Level,
   proportional: Level,
   integral: Level,
+  eighths: Eighths,
 ) {
   set_time_limit(120s)
   setting = Setting {
@@ -292,7 +297,7 @@ test "on a long chain of pumps at their limit, whatever strays is unsettled, for
   }
 
   study = idling_study(2.0 + F64(launch) / 50.0, F64(faint) - 25.0, setting, 0.1)
-  strays = strays_of(study)
+  strays = strays_of(study, eighths)
   for settle_db in [0.01, 0.03, 0.1, 0.3, 1.0, 3.0] {
     expect misjudged(Study { ..study, settle_db }, strays).is_empty()
   }

@@ -181,26 +181,48 @@ pub spec fn Chain.fits(self, lights: [Light]) -> Bool {
 
 type Change { node: Int, start_us: F64, end_us: F64 }
 
-// A run is timed to one node: the controllers read just before that node's change reaches them.
-// Another node's change may then come at any point in their period. Unless `timed_to` names a node,
-// it's timed to the change that's furthest upstream.
+pub type Eighths = Int where 0 <= it <= 7, "must be 0 to 7"
+
+// When the changes come, against the controllers' readings. The one that begins at `node` reaches
+// them this many eighths of a period after they've read. Another node's change may then come at any
+// point in their period.
+pub data Phase {
+  node: Int? = none,  // If it's none, it's that of the change that's furthest upstream.
+  eighths: Eighths = 0,
+}
+
+// The runs that an event needs, in the order of the nodes where its changes begin.
+// Controllers that read every microsecond, or more often, are tried at just one moment.
+pub fn phases(origins: [Int], sample_us: SamplePeriod) -> List<Phase> {
+  claim every phase in result { phase.node is some(node) and origins.has(node) }
+  claim every node in origins {
+    every eighths in 0..8 {
+      result.has(Phase { node, eighths }) == (eighths == 0 or sample_us > 1.0)
+    }
+  }
+
+  count = if sample_us > 1.0 { 8 } else { 1 }
+  origins.flat_map(node => List.filled_by(count, eighths => Phase { node, eighths }))
+}
+
 pub fn Chain.new(
   link: Link,
   event: Event,
   sample_us: SamplePeriod,
-  timed_to: Int? = none,
+  phase: Phase = Phase {},
 ) -> Chain {
   claim result.stages.size == link.spans.size and result.carries(link.channels)
   claim every k, stage in result.stages { identical(stage.span, link.spans[k]) }
 
   flights_us = flight_times_us(link.spans)
   origins = event.origins(link.channels)
-  timed_flight_us = flights_us[timed_to else origins.min() else 0]
+  timed_flight_us = flights_us[phase.node else origins.min() else 0]
 
-  // The change that's furthest downstream comes first on these clocks. The timed one comes a whole
-  // number of periods after time 0, so that it's exactly on a reading.
+  // The change that's furthest downstream comes first on these clocks. The timed one is counted
+  // from a whole number of periods, so that with no eighths it's exactly on a reading.
   lead_us = flights_us[origins.max() else 0] - timed_flight_us
-  timed_us = (lead_us / sample_us).ceil() * sample_us
+  late_us = F64(phase.eighths) / 8.0 * sample_us
+  timed_us = ((lead_us - late_us) / sample_us).ceil() * sample_us + late_us
   event_times_us = flights_us.map(flight_us => timed_us + (timed_flight_us - flight_us))
   ramp_us = max(event.ramp_us, shortest_ramp_us)
 

@@ -3,6 +3,7 @@ import cli
 import io
 import parallel
 import system
+import ./chain { Eighths, Phase }
 import ./controller { Setting }
 import ./report { Selection }
 import ./simulation { Simulation, TooFast }
@@ -31,8 +32,9 @@ data Receivers {
 data Trace {
   setting: Text,
   event: Text,
-  node: Int?,      // follow the amplifier at this node, and not the last
-  timed_to: Int?,  // time the controllers to the change that begins at this node
+  node: Int?,            // follow the amplifier at this node, and not the last
+  timed_to: Int?,        // time the controllers to the change that begins at this node
+  eighths: Eighths = 0,  // make the changes this many eighths of a sample period later
 }
 
 Options is cli.Cli { command as "COMMAND" }
@@ -48,7 +50,8 @@ Trace is cli.Cli {
   setting as "--setting NAME",
   event as "--event NAME",
   node as "--node N",
-  timed_to as "--timed-to N"
+  timed_to as "--timed-to N",
+  eighths as "--eighths K"
 }
 
 fn read_study(file: cli.FileOrDash) -> Study {
@@ -154,8 +157,8 @@ fn print_trace(whole: Study, options: Trace) -> u8 {
 
   // Any spans beyond the node only give the light's time to the change that the run is timed to.
   plan = whole.ending_at(max(node, options.timed_to else 0))
-  var simulation =
-    Simulation(plan.link, plan.events[event], setting, plan.watch_us, options.timed_to)
+  phase = Phase { node: options.timed_to, eighths: options.eighths }
+  var simulation = Simulation(plan.link, plan.events[event], setting, plan.watch_us, phase)
   simulation.truncate(node)
   io.with_stdout(add => waveform.write(plan.link, simulation, node, add)) catch TooFast(e) {
     fail refusal(whole.ending_at(node), e)

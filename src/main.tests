@@ -175,7 +175,12 @@ test "trace shows each timing, and receivers reports the worst" with scenarios {
     )
     .replace("2000", "0")
   with_tool(() => {
-    peaks = ["", " --timed-to 0", " --timed-to 1"].map(option => {
+    var options: List<Text> = [""]
+    for eighths in 0..8 {
+      for node in 0..2 { options.push(" --timed-to {node} --eighths {eighths}") }
+    }
+
+    peaks = options.map(option => {
       rows = run_command("trace - --setting hard --event drop{option}", input: input).stdout
       levels = rows.lines()[1..].filter_map(line => (try line.split(',').get(4)).to_float())
       levels.max() else panic("the survivor is lit")
@@ -183,11 +188,34 @@ test "trace shows each timing, and receivers reports the worst" with scenarios {
 
     expect peaks[0] == peaks[1] and (peaks[1] - peaks[2]).abs() > 0.05
     expect run_command("receivers - --setting hard", input: input).stdout
-      .contains("kept rises to {max(peaks[1], peaks[2]).to_fixed(2)} dBm")
+      .contains("kept rises to {(peaks.max() else F64.nan()).to_fixed(2)} dBm")
     expect run_command("trace link --setting hard --event drop --timed-to 1") == CommandResult {
       exit_code: 2,
       stderr: "surge: event drop has no change that begins at node 1\n",
     }
+  })
+}
+
+// The cut reaches node 1 after 48.97 µs, and the pump jumps as soon as it's read.
+test "trace can make the changes later against the readings, with any period" with scenarios {
+  (sample_us, eighths) = (each(0.4, 1.0, 40.0), each(0..8))
+  input = changed(`"feedforward": 2,`, "\"feedforward\": 2, \"sample_us\": {sample_us},")
+  with_tool(() => {
+    command = "trace - --setting hard --event drop --node 1 --eighths {eighths}"
+    rows = run_command(command, input: input).stdout
+      .lines()[1..]
+      .map(line => line.split(',').filter_map(cell => cell.to_float()))
+    read_us = rows.last_where(row => row[1] == rows[0][1])?.get(0) else panic("it starts there")
+    expect read_us.is_near(48.97 + sample_us * F64(8 - eighths) / 8.0, 1e-4)
+    expect rows.last()?.get(0) == 648.971  // The watch still counts from the cut.
+  })
+}
+
+test "--eighths has to be a whole number from 0 to 7" with scenarios {
+  value = each("8", "-1", "1.5", "half", `""`)
+  with_tool(() => {
+    result = run_command("trace link --setting off --event drop --eighths {value}")
+    expect (result.exit_code, result.stdout) == (2, "") and result.stderr.contains("--eighths")
   })
 }
 
@@ -328,8 +356,9 @@ test "spans that are too fast to follow don't cost a shorter chain its answer" w
   })
 }
 
-// At its first reading, after the watch, the second amplifier's gain leaps. The third then empties
-// its great store into the fourth. None of that touches the channel on the first span.
+// At its first reading, which is after the watch in every run, the second amplifier's gain leaps.
+// The third then empties its great store into the fourth. None of that touches the channel on the
+// first span.
 const late_flash_link = `
   {
     "amplifiers": [
@@ -361,7 +390,7 @@ const late_flash_link = `
         "window": {"min_dbm": -1, "max_dbm": 1}}
     ],
     "events": [{"name": "e", "add": ["new"]}],
-    "settings": [{"name": "s", "feedforward": 1e9, "sample_us": 1.01}],
+    "settings": [{"name": "s", "feedforward": 1e9, "sample_us": 8.1}],
     "watch_us": 1
   }
   `

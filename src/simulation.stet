@@ -3,7 +3,7 @@
 // It uses Heun's method, and shortens a step until its error is small, so no link file has to
 // choose one. Steps end at each reading of the controllers and at both ends of each change, where
 // rates jump. They needn't end where a pump stops sloping, since its light is added up exactly.
-import ./chain { Chain, Light, Ringing, State }
+import ./chain { Chain, Light, Phase, Ringing, State }
 import ./controller { Controller, SamplePeriod, Setting, has_light }
 import ./event { Event }
 import ./link { Link }
@@ -30,7 +30,7 @@ pub type Simulation {
   pub readonly start: State,                    // where it rested before the event
   pub readonly destination: State,              // where it would come to rest
   pub readonly would_ring: List<Ringing> = [],  // for each amplifier
-  pub readonly time_us: F64 = 0.0,
+  pub readonly time_us: F64,
   pub readonly end_us: F64,
   pub readonly history: ProofOnly<List<List<Light>>> = proof_only([]),  // the light after each step
   sample_us: SamplePeriod,
@@ -44,13 +44,14 @@ pub type Simulation {
   claim @chain.is_driven_by(@controllers, @sample_us)
   claim @chain.fits(@state.lights) and @chain.fits(@destination.lights)
 
-// It runs until `watch_us` after the last change has arrived.
+// It runs from the first change until `watch_us` after the last has arrived. Nothing moves between
+// time 0 and that change, so the reading of time 0 is taken as it starts.
 pub fn Simulation.new(
   link: Link,
   event: Event,
   setting: Setting,
   watch_us: F64,
-  timed_to: Int? = none,
+  phase: Phase = Phase {},
 ) -> Simulation {
   claim result.chain.stages.size == link.spans.size and result.chain.carries(link.channels)
   claim every k, stage in result.chain.stages { identical(stage.span, link.spans[k]) }
@@ -58,11 +59,13 @@ pub fn Simulation.new(
   claim result.chain.is_gauged(result.state.lights)
     and result.chain.is_gauged(result.destination.lights)
 
-  chain = Chain(link, event, setting.sample_us, timed_to)
+  chain = Chain(link, event, setting.sample_us, phase)
   before = chain.before(setting.offset_mw())
   controllers = chain.controllers(setting, before)
+  first_change_us = chain.first_change_us(link.spans.size) else 0.0
   var simulation = Simulation {
     destination: chain.after(controllers),
+    time_us: min(first_change_us, setting.sample_us),  // Rounding mustn't take it past a reading.
     end_us: chain.last_change_us() + watch_us,
     chain,
     controllers,

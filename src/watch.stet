@@ -1,6 +1,6 @@
 // Runs one event, and records what each channel does at each node on its route.
 import ./aftermath { Horizon, confirm_settling }
-import ./chain { Chain, Light }
+import ./chain { Chain, Light, Phase, phases }
 import ./controller { Setting }
 import ./link { Channel }
 import ./receiver { Reading }
@@ -298,11 +298,11 @@ proof fn rows_are_complete(
 }
 
 // Runs the event with one timing of the controllers' readings.
-fn watch_once(
+pub fn watch_once(
   study: Study,
   event: Size,
   setting: Setting,
-  timed_to: Int?,
+  phase: Phase,
   horizon: Horizon,
 ) -> List<Reading> {
   claim if succeeds { are_complete(result, event, study.link.channels) }
@@ -322,7 +322,7 @@ fn watch_once(
     }
   }
 
-  var simulation = Simulation(study.link, study.events[event], setting, study.watch_us, timed_to)
+  var simulation = Simulation(study.link, study.events[event], setting, study.watch_us, phase)
   spec chain = simulation.chain
   var rows = measure(study, event, edit simulation)
   _ = confirm_settling(edit rows, simulation, setting, study.settle_db, horizon)
@@ -331,7 +331,7 @@ fn watch_once(
   readings
 }
 
-// Returns each receiver's worst over a run for each node where a change begins, in order of node.
+// Returns each receiver's worst over the event's runs, in order of node.
 // `event` is a position in the study's list.
 pub fn watch(
   study: Study,
@@ -344,15 +344,15 @@ pub fn watch(
     every reading in result { reading.event == event and is_labeled(reading, study) }
   }
 
-  nodes = study.events[event].origins(study.link.channels)
-  var readings = watch_once(study, event, setting, nodes.first(), horizon)
-  for turn in 1..nodes.size {
+  runs = phases(study.events[event].origins(study.link.channels), setting.sample_us)
+  var readings = watch_once(study, event, setting, runs.first() else Phase {}, horizon)
+  for turn in 1..runs.size {
     // Taking in another run neither drops a receiver nor relabels one.
     invariant are_complete(readings, event, study.link.channels)
     invariant every reading in readings { reading.event == event and is_labeled(reading, study) }
 
-    others = watch_once(study, event, setting, nodes[turn], horizon)
-    take_in(edit readings, others, nodes[turn])
+    others = watch_once(study, event, setting, runs[turn], horizon)
+    take_in(edit readings, others, runs[turn].node else panic("each run is timed to a change"))
   }
 
   readings

@@ -162,8 +162,9 @@ fn readings_for(model: Model, watch_us: F64, leeway_db: F64 = 40.0) -> List<Read
 
 // The readings of just the run that's timed as the model is.
 fn timed_readings_for(model: Model, watch_us: F64) -> List<Reading> {
+  eighths = (model.early_us / model.sample_us * 8.0).round().to_int() else panic("it's 0 to 7")
   study = study_for(model, watch_us)
-  watch_once(study, 0, study.settings[0], model.timed_to, Horizon {})
+  watch_once(study, 0, study.settings[0], Phase { node: model.timed_to, eighths }, Horizon {})
 }
 
 fn origins_of(model: Model) -> List<Int> {
@@ -578,7 +579,7 @@ test "if the pumps never move, no surge depends on the readings, however close t
   )
 }
 
-test "a reading is the worst of the runs that are timed to each change upstream of it" (
+test "a reading is the worst of the runs that are timed to each change upstream of it, at each eighth" (
   routes: [(Route, Action); 4],
   distances: [Distance; 3],
   timing: Timing,
@@ -596,10 +597,18 @@ test "a reading is the worst of the runs that are timed to each change upstream 
     slices: if is_noisy { 1 } else { 0 },
   }
 
-  runs = List.filled_by(3, timed_to => timed_readings_for(Model { ..model, timed_to }, 500.0))
+  runs = List.filled_by(3, timed_to => {
+    List.filled_by(if model.sample_us > 1.0 { 8 } else { 1 }, eighths => {
+      early_us = model.sample_us * F64(eighths) / 8.0
+      timed_readings_for(Model { ..model, timed_to, early_us }, 500.0)
+    })
+  })
+
   for i, reading in readings_for(model, 500.0) {
     if reading.fate is not :survives { continue }
-    upstream = origins_of(model).filter(node => node < reading.node).map(node => runs[node][i])
+    upstream = origins_of(model)
+      .filter(node => node < reading.node)
+      .flat_map(node => runs[node].map(run => run[i]))
     expect upstream.map(each => each.lowest).min() == reading.lowest
     expect upstream.map(each => each.highest).max() == reading.highest
     expect upstream.map(each => each.lowest_osnr_db).min() == reading.lowest_osnr_db

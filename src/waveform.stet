@@ -41,9 +41,10 @@ pub fn write<E>(link: Link, take simulation: Simulation, node: Size, add: fn([u8
   add(line(header + simulation.chain.stages[k].ids.map(id => "{link.channels[id].name}_dbm")))
   add(line(row(link, simulation, k, 0.0)))
 
-  // The amplifier is at rest from the event until its own clock's time 0.
+  // The amplifier is at rest from the event until the simulation starts.
   offset_us = simulation.chain.clock_offsets_us[node]
-  if offset_us > 0.0 { add(line(row(link, simulation, k, offset_us))) }
+  start_us = simulation.time_us + offset_us
+  if start_us > 0.0 { add(line(row(link, simulation, k, start_us))) }
   while not simulation.is_finished() {
     simulation.step()
     time_us = simulation.time_us + offset_us
