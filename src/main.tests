@@ -1344,6 +1344,26 @@ test "the help gives both options, and the other commands don't gain them" with 
   })
 }
 
+test "an option that's given twice is refused by name, in every command" with scenarios {
+  traced = "trace link --setting off --event drop"
+  (command, option) = each(
+    ("receivers link --channel kept --channel busy", "--channel"),
+    ("receivers link --event drop --event=grow", "--event"),
+    ("receivers --setting off link --setting off", "--setting"),
+    ("receivers link --spans 1 --spans 2", "--spans"),
+    ("{traced} --setting soft", "--setting"),
+    ("{traced} --event grow", "--event"),
+    ("{traced} --node 1 --node 2", "--node"),
+    ("{traced} --timed-to 0 --timed-to 0", "--timed-to"),
+    ("{traced} --eighths 0 --eighths 1", "--eighths"),
+  )
+  with_tool(() => {
+    result = run_command(command)
+    expect (result.exit_code, result.stdout) == (2, "")
+    expect result.stderr.contains("{option} was given twice")
+  })
+}
+
 // Each line's words, so that the columns' widths don't count.
 fn words_by_line(report: Str) -> List<List<Text>> {
   report.lines().map(line => line.words().map(word => "{word}"))
