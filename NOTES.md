@@ -45,5 +45,5 @@
 - A shorter chain gets an answer even if an event changes nothing on it, or no channel has entered yet. `trace --timed-to` can name a change beyond `--node`.
 - `chains` refuses the whole file if any event is too fast to follow on the whole link, with any setting. `trace` keeps the rows that it printed before a refusal.
 - `--channel` takes a name just as an event's `cut` does. So a group stands for its own members, and not for another channel whose name looks like one of theirs. A channel that enters at the chain's last node hasn't entered before its end, and is refused.
-- `receivers` checks its options before it runs anything. If one is given twice, the last counts. It refuses an event that's too fast to follow even if `--event` names another.
+- `receivers` checks its options before it runs anything. It refuses an event that's too fast to follow even if `--event` names another.
 - The table's columns are as wide as their headings and the rows that are shown need. The note that there's no survivor goes by all events and channels, shown or not.

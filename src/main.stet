@@ -180,7 +180,7 @@ fn report_error(code: u8, message: Str) -> u8 {
 }
 
 fn main() -> u8 {
-  options = cli.read<Options>("surge") catch e { return cli.report(e) }
+  options = cli.read<Options>("surge", reject_repeats: true) catch e { return cli.report(e) }
   run(options.command) catch failure {
     match failure {
       Invalid(e) => report_error(2, e.message)
