@@ -1,7 +1,7 @@
 # Notes
 
 ## Open questions about the spec
-- **With `--event` or `--channel`, does the closing line still judge what isn't shown?** Here it does, and so does the exit code, since rule 3 lets no setting pass on only some of its events or receivers. So a setting can FAIL below rows that are all ok, and every event is still run. The ticket's cases give the same answers either way.
+None.
 
 ## Rules that must always hold
 1. A channel is present only between its entry and its exit.
@@ -10,14 +10,15 @@
 4. The longest chain that I'm told of is protected, and no longer one is.
 5. Between any two moments, a pump's power changes by no more than its slew limit allows in that time, and it's never outside its limits.
 6. The surge that I'm shown is the amplifiers' own: it comes neither from the size of the time step nor from a run that ended too soon.
-7. A chain that I'm told is protected keeps every survivor in its window after the watch too, up to the limit that the README gives.
+7. A chain that I'm told is protected keeps every survivor in its window in every run of every event, and after the watch too, up to the limit that the README gives.
 8. A setting that has truly brought its survivors to rest within the watch, inside their windows throughout, passes, unless rule 9 or 11 fails it, or the README's rule for after the watch does. That rule may call a resting survivor UNSETTLED, as when stable amplifiers that only noise lights keep ringing, or fading noise flares.
 9. No setting passes with an unstable loop, off its pump's limits, feeding a survivor.
 10. A chain's verdict doesn't depend on the spans beyond it, but for the README's limit on `chains`.
 11. No setting passes with a survivor below its OSNR floor, before any listed event, during its watch or at rest after it.
 12. A channel's OSNR never improves along its route.
 13. Noise costs a file nothing, in its answers or its speed, unless it has `noise` or `noise_offset_uw`.
-14. A row that `receivers` shows with `--event` or `--channel` has the same figures and result as it has without them.
+14. A row that `receivers` shows with `--event` or `--channel` has the same figures and result as it has without them. The closing line and the exit code go by every receiver in every event.
+15. If the pumps never move, a survivor's surge doesn't depend on `sample_us`, wherever the changes begin.
 
 ## Other rules
 - The search for the longest chain never goes past the link that was supplied. A chain can pass where a shorter one fails. The longest that passes is the answer, and the shorter ones that fail are named beside it.
@@ -31,7 +32,7 @@
 - Overshoot and undershoot are measured from the power before the event. An added channel's overshoot is measured from its final power.
 - A settling time counts from when the first change reaches the receiver's node. A receiver has settled only if it's within `settle_db` of its final power for the last quarter of the watch, has no unstable feeder, and holds after the watch, as the README says. An added receiver has to stay within `settle_db` then, but not in its window.
 - All of an event's changes begin together, and are linear in milliwatts. A `ramp_us` of 0 takes 1 ns. A span is cut at its start.
-- Light takes 4.897 µs for each kilometer. `delay_us` is rounded up to whole samples.
+- Light takes 4.897 µs for each kilometer, and its time between nodes isn't rounded. `delay_us` is rounded up to whole samples.
 - An amplifier that's unstable before the event unsettles the receivers that its light reaches before the event or after it. One that's unstable only after the event unsettles those that its light reaches then. Noise counts as light.
 - Below -90 dBm of input, a controller sees no gain error. That input includes noise, but not `noise_offset_uw`.
 - An OSNR is rounded to a billionth of a dB, and its floor is inside. A floor can be any finite number.
