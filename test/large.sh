@@ -49,6 +49,11 @@ tr -s ' ' < chosen | cmp - expected
 [ "$(head -n 1 trace.csv | tr ',' '\n' | wc -l)" -eq 100 ]
 tail -n 1 trace.csv | grep -q '^49173\.0000,'  # 44,073 µs of flight, the ramp and the watch
 
+# With a reading every 2 µs, each event is run eight times.
+sed 's/"name": "fed",/"name": "fed", "sample_us": 2,/' ocean.json > slower.json
+"$PROGRAM" chains slower.json > chains || [ $? = 1 ]
+grep -q '^fed  *FAIL  *91 of 120' chains
+
 # With noise in the most slices that a file may ask for, the survivors sag on the last spans. Their
 # OSNR is near the rule of thumb's 14 dB: 58, less 18.5 for the input, 4.5 for the noise figure and
 # 21 for the spans.
