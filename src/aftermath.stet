@@ -9,7 +9,7 @@
 import ./amplifier { Sensitivity }
 import ./chain { Chain, Light, State }
 import ./controller { Setting, has_light }
-import ./receiver { Reading }
+import ./receiver { Outcome }
 import ./simulation { Simulation, TooFast, longest_watched_step_us }
 import ./units { from_db, rounding_db, to_db }
 
@@ -46,10 +46,10 @@ fn Horizon.first_stretch_us(self, setting: Setting) -> F64 {
 type Bounds { stage: Size, position: Size, low: F64, final: F64, high: F64 }
 
 // A survivor that rests outside its window has failed already, and keeps its settling time.
-fn Bounds.new(stage: Size, position: Size, reading: Reading, settle_db: F64) -> Bounds {
-  var low = reading.after - settle_db, high = reading.after + settle_db
-  window = reading.window
-  if reading.fate is :survives and window.min_dbm <= reading.after <= window.max_dbm {
+fn Bounds.new(stage: Size, position: Size, outcome: Outcome, settle_db: F64) -> Bounds {
+  var low = outcome.after - settle_db, high = outcome.after + settle_db
+  window = outcome.window
+  if outcome.fate is :survives and window.min_dbm <= outcome.after <= window.max_dbm {
     low = max(low, window.min_dbm)
     high = min(high, window.max_dbm)
   }
@@ -58,7 +58,7 @@ fn Bounds.new(stage: Size, position: Size, reading: Reading, settle_db: F64) -> 
     stage,
     position,
     low: from_db(low - rounding_db),
-    final: from_db(reading.after),
+    final: from_db(outcome.after),
     high: from_db(high + rounding_db),
   }
 }
@@ -80,10 +80,10 @@ spec fn Bounds.hold_since(self, history: [List<Light>], first: Int) -> Bool {
   every step, lights in history { step < first or @hold_in(lights) }
 }
 
-spec fn Bounds.are_for(self, readings: [List<Reading>], settle_db: F64) -> Bool {
-  readings.get(@stage) is some(row)
-    and row.get(@position) is some(reading)
-    and identical(self, Bounds(@stage, @position, reading, settle_db))
+spec fn Bounds.are_for(self, outcomes: [List<Outcome>], settle_db: F64) -> Bool {
+  outcomes.get(@stage) is some(row)
+    and row.get(@position) is some(outcome)
+    and identical(self, Bounds(@stage, @position, outcome, settle_db))
 }
 
 spec fn Bounds.are_among(self, all: [Bounds]) -> Bool {
@@ -93,9 +93,9 @@ spec fn Bounds.are_among(self, all: [Bounds]) -> Bool {
 // A power that needn't be followed any further, with the simulation's history up to that moment.
 pub type Clearance { bounds: Bounds, history: ProofOnly<List<List<Light>>> }
 
-pub spec fn Clearance.is_for(self, reading: Reading, settle_db: F64) -> Bool {
-  @bounds.stage + 1 == reading.node
-    and identical(@bounds, Bounds(@bounds.stage, @bounds.position, reading, settle_db))
+pub spec fn Clearance.is_for(self, outcome: Outcome, settle_db: F64) -> Bool {
+  @bounds.stage + 1 == outcome.node
+    and identical(@bounds, Bounds(@bounds.stage, @bounds.position, outcome, settle_db))
 }
 
 spec fn Clearance.is_earned(self, followed: [Bounds], first: Int) -> Bool {
@@ -295,22 +295,22 @@ fn cleared_bounds(
   cleared
 }
 
-// A reading is followed if it has settled within the watch, and ends up with some light.
-fn bounds_to_follow(readings: [List<Reading>], settle_db: F64) -> List<Bounds> {
-  claim every bounds in result { bounds.are_for(readings, settle_db) }
-  claim every k, row in readings {
-    every i, reading in row {
-      if reading.settling_us is not none and reading.after.is_finite() {
+// An outcome is followed if it has settled within the watch, and ends up with some light.
+fn bounds_to_follow(outcomes: [List<Outcome>], settle_db: F64) -> List<Bounds> {
+  claim every bounds in result { bounds.are_for(outcomes, settle_db) }
+  claim every k, row in outcomes {
+    every i, outcome in row {
+      if outcome.settling_us is not none and outcome.after.is_finite() {
         any bounds in result { bounds.stage == k and bounds.position == i }
       }
     }
   }
 
   var followed = List<Bounds>()
-  for k, row in readings {
-    for i, reading in row {
-      if reading.settling_us is not none and reading.after.is_finite() {
-        followed.push(Bounds(k, i, reading, settle_db))
+  for k, row in outcomes {
+    for i, outcome in row {
+      if outcome.settling_us is not none and outcome.after.is_finite() {
+        followed.push(Bounds(k, i, outcome, settle_db))
       }
     }
   }
@@ -360,28 +360,28 @@ fn fed_by_ringing(simulation: Simulation) -> List<Bool> {
   List.filled_by(rings.size, k => before[k] or after[k])
 }
 
-// Takes the settling time away from each reading that doesn't hold after the simulation's watch.
-// The readings are laid out as its powers are, by stage and position. The result is for its claims.
+// Takes the settling time away from each outcome that doesn't hold after the simulation's watch.
+// The outcomes are laid out as its powers are, by stage and position. The result is for its claims.
 pub fn confirm_settling(
-  edit readings: [List<Reading>],
+  edit outcomes: [List<Outcome>],
   take simulation: Simulation,
   setting: Setting,
   settle_db: F64,
   horizon: Horizon,
 ) -> ProofOnly<List<Clearance>> {
-  // No reading is lost, and all that can happen to one is that it loses its settling time.
-  claim every k, row in old readings {
-    readings[k].size == row.size and every i, reading in row {
-      identical(readings[k][i], reading)
-        or identical(readings[k][i], Reading { ..reading, settling_us: none })
+  // No outcome is lost, and all that can happen to one is that it loses its settling time.
+  claim every k, row in old outcomes {
+    outcomes[k].size == row.size and every i, outcome in row {
+      identical(outcomes[k][i], outcome)
+        or identical(outcomes[k][i], Outcome { ..outcome, settling_us: none })
     }
   }
 
   // One that ends up lit keeps it just if it's cleared.
-  claim every k, row in old readings {
-    every i, reading in row {
-      if reading.settling_us is not none and reading.after.is_finite() {
-        (readings[k][i].settling_us is not none)
+  claim every k, row in old outcomes {
+    every i, outcome in row {
+      if outcome.settling_us is not none and outcome.after.is_finite() {
+        (outcomes[k][i].settling_us is not none)
           == any each in result { each.bounds.stage == k and each.bounds.position == i }
       }
     }
@@ -389,26 +389,26 @@ pub fn confirm_settling(
 
   // For that, it has to have kept its own bounds at every step from the end of the watch.
   claim every each in result {
-    each.bounds.are_for(old readings, settle_db)
+    each.bounds.are_for(old outcomes, settle_db)
       and each.bounds.hold_since(each.history, (old simulation.history).size)
   }
 
   // And no amplifier that feeds it may be one that would ring, however still it has been.
   claim every each in result { not has_ringing_feeder(old simulation, each.bounds.stage) }
 
-  followed = bounds_to_follow(readings, settle_db)
+  followed = bounds_to_follow(outcomes, settle_db)
   is_ruled_out = fed_by_ringing(simulation)
   hopeful = followed.filter(bounds => not is_ruled_out[bounds.stage])
   cleared = cleared_bounds(simulation, setting, hopeful, horizon)
   places = Set.of(cleared.map(each => (each.bounds.stage, each.bounds.position)))
   for bounds in followed {
-    invariant every k, row in old readings {
-      readings[k].size == row.size
-        and every i, reading in row { not places.has((k, i)) or identical(readings[k][i], reading) }
+    invariant every k, row in old outcomes {
+      outcomes[k].size == row.size
+        and every i, outcome in row { not places.has((k, i)) or identical(outcomes[k][i], outcome) }
     }
 
     if not places.has((bounds.stage, bounds.position)) {
-      readings[bounds.stage][bounds.position].settling_us = none
+      outcomes[bounds.stage][bounds.position].settling_us = none
     }
   }
 

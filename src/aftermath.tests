@@ -32,8 +32,8 @@ const unstable = Setting { name: "unstable", proportional_mw_per_db: 11.0, sampl
 // Whether a channel has settled, at each node on its route.
 fn settled(link: Link, event: Event, setting: Setting, channel: Int = 0) -> List<Bool> {
   watch(sample_study(link, [event]), 0, setting)
-    .filter(reading => reading.channel == channel)
-    .map(reading => reading.settling_us is not none)
+    .filter(outcome => outcome.channel == channel)
+    .map(outcome => outcome.settling_us is not none)
 }
 
 test "an unstable controller doesn't settle, however faint the event" {
@@ -72,9 +72,9 @@ test "a survivor that leaves its window after the watch is unsettled, even insid
   var channels = copy pair_link(sample_spans(1), -10.0).channels
   channels[0].window = Window { min_dbm, max_dbm: 11.0 }
   setting = Setting { name: "s", integral_mw_per_db_ms: 0.55, sample_us: 5000.0 }
-  reading = watch(sample_study(Link(sample_spans(1), channels), [faint_cut]), 0, setting)[0]
-  expect reading.fault() == if is_kept { none } else { :unsettled }
-  expect reading.lowest.is_near(10.0, 0.001)
+  outcome = watch(sample_study(Link(sample_spans(1), channels), [faint_cut]), 0, setting)[0]
+  expect outcome.fault() == if is_kept { none } else { :unsettled }
+  expect outcome.lowest.is_near(10.0, 0.001)
 }
 
 test "a controller that rings unsettles only the receivers that its light reaches" {
@@ -110,8 +110,8 @@ test "a swing that pauses before it grows isn't cleared early" {
     sample_us: 100.0,
   }
 
-  readings = watch(study, 0, setting).filter(reading => reading.channel == 0)
-  expect readings.map(reading => reading.fault()) == [none, none, none, :unsettled]
+  outcomes = watch(study, 0, setting).filter(outcome => outcome.channel == 0)
+  expect outcomes.map(outcome => outcome.fault()) == [none, none, none, :unsettled]
 }
 
 test "what's too fast to follow after the watch isn't cleared" {
@@ -144,7 +144,7 @@ test "at the end of a long chain that rings, a late swing is as high as a longer
   expect unseen.fault() == if share < 1.0 { :unsettled } else { none }
 }
 
-// How far each power gets from its final power, in the order of the readings.
+// How far each power gets from its final power, in the order of the outcomes.
 type Strays { phase: Phase, db: List<F64>, reached_limit: Bool }
 
 // Follows every power in one run, from the last quarter of the watch to the README's limit, with no
@@ -183,19 +183,19 @@ fn strays_of(study: Study, eighths: Eighths = 0) -> Strays {
   Strays { phase, db, reached_limit: simulation.is_finished() }
 }
 
-// That run's readings that are called settled though they stray, or unsettled though they're at
+// That run's outcomes that are called settled though they stray, or unsettled though they're at
 // rest.
-fn misjudged(study: Study, strays: Strays) -> List<Reading> {
-  var wrong = List<Reading>()
-  for i, reading in watch_once(study, 0, study.settings[0], strays.phase, Horizon {}) {
-    if reading.fate is :lost { continue }
-    is_right = if reading.settling_us is none {
+fn misjudged(study: Study, strays: Strays) -> List<Outcome> {
+  var wrong = List<Outcome>()
+  for i, outcome in watch_once(study, 0, study.settings[0], strays.phase, Horizon {}) {
+    if outcome.fate is :lost { continue }
+    is_right = if outcome.settling_us is none {
       not (strays.reached_limit and strays.db[i] < 1e-10)
     } else {
       strays.db[i] <= study.settle_db * 1.01
     }
 
-    if not is_right { wrong.push(reading) }
+    if not is_right { wrong.push(outcome) }
   }
 
   wrong
@@ -321,10 +321,10 @@ test "stable or not, all down a chain, what a longer watch would fail does not p
   brief = Horizon { time_us: 1.0, rounds: 0.0 }
   seen = watch(Study { ..study, watch_us: 100_000.0 }, 0, setting, brief)
   for node in [10, 16, 22, 28] {
-    reading = seen[2 * (node - 1)]
-    if reading.highest - reading.after < 1e-4 { continue }
+    outcome = seen[2 * (node - 1)]
+    if outcome.highest - outcome.after < 1e-4 { continue }
     var channels = copy study.link.channels
-    channels[0].window.max_dbm = reading.after + 0.97 * (reading.highest - reading.after)
+    channels[0].window.max_dbm = outcome.after + 0.97 * (outcome.highest - outcome.after)
     unseen = watch(Study { ..study, link: Link(study.link.spans, channels) }, 0, setting)
     expect unseen[2 * (node - 1)].fault() is not none
   }
@@ -345,8 +345,8 @@ test "an unstable loop isn't ruled out where its pump rests on a limit" {
   simulation = Simulation(link, faint_cut, setting, 1.0)
   expect not feeders_of(simulation, setting)[0].are_stable
   expect simulation.would_ring == [Ringing { before: false, after: not is_settled }]
-  reading = watch(sample_study(link, [faint_cut], 20_000.0), 0, setting)[0]
-  expect (reading.settling_us is not none) == is_settled
+  outcome = watch(sample_study(link, [faint_cut], 20_000.0), 0, setting)[0]
+  expect (outcome.settling_us is not none) == is_settled
 }
 
 type Place = Int where 0 <= it <= 3

@@ -3,7 +3,7 @@ import ./event { Fate }
 import ./link { Window }
 
 // One channel at one node on its route, in one event. Powers are in dBm.
-pub data Reading {
+pub data Outcome {
   event: Int,
   channel: Int,
   node: Int,
@@ -19,38 +19,38 @@ pub data Reading {
   after_osnr_db: F64,
 }
 
-pub spec fn Reading.is_for(self, event: Int, channel: Int, node: Int) -> Bool {
+pub spec fn Outcome.is_for(self, event: Int, channel: Int, node: Int) -> Bool {
   @event == event and @channel == channel and @node == node
 }
 
 // An added channel had no power before, so it's measured from where it comes to rest.
-pub fn Reading.overshoot_db(self) -> F64 {
+pub fn Outcome.overshoot_db(self) -> F64 {
   @highest - if @fate is :added { @after } else { @before }
 }
 
-pub fn Reading.undershoot_db(self) -> F64 { @before - @lowest }
+pub fn Outcome.undershoot_db(self) -> F64 { @before - @lowest }
 
 // How near it came to the edge of its window. This is negative if it left the window.
-pub fn Reading.margin_db(self) -> F64 { min(@window.max_dbm - @highest, @lowest - @window.min_dbm) }
+pub fn Outcome.margin_db(self) -> F64 { min(@window.max_dbm - @highest, @lowest - @window.min_dbm) }
 
 pub type Fault = too_bright | too_dim | too_noisy | unsettled
 
-pub spec fn Reading.keeps_floor(self, window: Window) -> Bool {
+pub spec fn Outcome.keeps_floor(self, window: Window) -> Bool {
   if window.min_osnr_db is some(floor) { floor <= @lowest_osnr_db }
 }
 
-pub spec fn Reading.is_safe(self) -> Bool {
+pub spec fn Outcome.is_safe(self) -> Bool {
   @window.min_dbm <= @lowest
     and @highest <= @window.max_dbm
     and @keeps_floor(@window)
     and @settling_us is not none
 }
 
-// Takes in another run's reading of the same receiver.
-pub fn Reading.worst_with(self, other: Reading) -> Reading {
+// Takes in another run's outcome for the same receiver.
+pub fn Outcome.worst_with(self, other: Outcome) -> Outcome {
   claim if identical(other.window, @window) { result.is_safe() == (@is_safe() and other.is_safe()) }
 
-  Reading {
+  Outcome {
     ..self,
     lowest: min(@lowest, other.lowest),
     highest: max(@highest, other.highest),
@@ -62,7 +62,7 @@ pub fn Reading.worst_with(self, other: Reading) -> Reading {
 fn later(first_us: F64?, second_us: F64?) -> F64? { max(try first_us, try second_us) }
 
 // The tests are written so that a NaN is a fault.
-pub fn Reading.fault(self) -> Fault? {
+pub fn Outcome.fault(self) -> Fault? {
   claim (result is none) == (@fate != :survives or @is_safe())
 
   if @fate is not :survives { return none }
@@ -74,7 +74,7 @@ pub fn Reading.fault(self) -> Fault? {
 }
 
 // A key that puts the gravest of several faults first.
-pub fn Reading.fault_order(self) -> (Int, F64) {
+pub fn Outcome.fault_order(self) -> (Int, F64) {
   match @fault() {
     some(:too_bright | :too_dim) => (0, @margin_db())
     some(:too_noisy) => (1, @lowest_osnr_db - (@window.min_osnr_db else panic("it's below one")))

@@ -1,6 +1,6 @@
 // Words the verdicts as tables.
 import unicode
-import ./receiver { Fault, Reading }
+import ./receiver { Fault, Outcome }
 import ./study { Study }
 import ./verdict { Verdict, is_receiver }
 
@@ -9,17 +9,17 @@ fn decibels(value: F64) -> Text {
   if value.is_finite() { value.round_to(2).to_fixed(2) } else { "-" }
 }
 
-fn describe_fault(study: Study, reading: Reading) -> Text {
-  fault = reading.fault() else panic("only a reading with a fault is described")
+fn describe_fault(study: Study, outcome: Outcome) -> Text {
+  fault = outcome.fault() else panic("only an outcome with a fault is described")
   what = match fault {
-    :too_bright => "rises to {decibels(reading.highest)} dBm"
-    :too_dim => "falls to {decibels(reading.lowest)} dBm"
-    :too_noisy => "has an OSNR of {decibels(reading.lowest_osnr_db)} dB"
+    :too_bright => "rises to {decibels(outcome.highest)} dBm"
+    :too_dim => "falls to {decibels(outcome.lowest)} dBm"
+    :too_noisy => "has an OSNR of {decibels(outcome.lowest_osnr_db)} dB"
     :unsettled => "doesn't settle"
   }
 
-  channel = study.link.channels[reading.channel].name
-  "{channel} {what} at node {reading.node} in \"{study.events[reading.event].name}\""
+  channel = study.link.channels[outcome.channel].name
+  "{channel} {what} at node {outcome.node} in \"{study.events[outcome.event].name}\""
 }
 
 // Lists rising numbers, with each run as a range, as in "1-3, 7".
@@ -87,30 +87,30 @@ table fault_label(fault: Fault) -> Str {
   :unsettled  => "UNSETTLED"
 }
 
-fn settling(reading: Reading) -> Text {
-  if reading.settling_us is some(time) { time.ceil().to_fixed(0) } else { "not yet" }
+fn settling(outcome: Outcome) -> Text {
+  if outcome.settling_us is some(time) { time.ceil().to_fixed(0) } else { "not yet" }
 }
 
-fn receiver_row(study: Study, reading: Reading) -> List<Text> {
-  window = "{decibels(reading.window.min_dbm)} to {decibels(reading.window.max_dbm)}"
-  (before, after) = (decibels(reading.before), decibels(reading.after))
-  overshoot = decibels(reading.overshoot_db())
-  (lowest_osnr, after_osnr) = (decibels(reading.lowest_osnr_db), decibels(reading.after_osnr_db))
-  measures: List<Text> = match reading.fate {
+fn receiver_row(study: Study, outcome: Outcome) -> List<Text> {
+  window = "{decibels(outcome.window.min_dbm)} to {decibels(outcome.window.max_dbm)}"
+  (before, after) = (decibels(outcome.before), decibels(outcome.after))
+  overshoot = decibels(outcome.overshoot_db())
+  (lowest_osnr, after_osnr) = (decibels(outcome.lowest_osnr_db), decibels(outcome.after_osnr_db))
+  measures: List<Text> = match outcome.fate {
     :survives => {
-      outcome = if reading.fault() is some(fault) { fault_label(fault) } else { "ok" }
-      undershoot = decibels(reading.undershoot_db())
-      [before, overshoot, undershoot, after, lowest_osnr, settling(reading), outcome]
+      label = if outcome.fault() is some(fault) { fault_label(fault) } else { "ok" }
+      undershoot = decibels(outcome.undershoot_db())
+      [before, overshoot, undershoot, after, lowest_osnr, settling(outcome), label]
     }
-    :added => ["-", overshoot, "-", after, after_osnr, settling(reading), "added"]
+    :added => ["-", overshoot, "-", after, after_osnr, settling(outcome), "added"]
     :lost => [before, "-", "-", "-", "-", "-", "lost"]
     :dark => ["-", "-", "-", "-", "-", "-", "dark"]
   }
 
-  [study.link.channels[reading.channel].name, "{reading.node}", window] + measures
+  [study.link.channels[outcome.channel].name, "{outcome.node}", window] + measures
 }
 
-fn receiver_table(study: Study, readings: [Reading]) -> Text {
+fn receiver_table(study: Study, outcomes: [Outcome]) -> Text {
   var rows: List<List<Text>> = [
     [
       "receiver", "node", "window", "before", "overshoot", "undershoot", "after", "OSNR",
@@ -119,8 +119,8 @@ fn receiver_table(study: Study, readings: [Reading]) -> Text {
     ["", "", "dBm", "dBm", "dB", "dB", "dBm", "dB", "µs"],
   ]
 
-  for reading in readings.sorted_by(each => each.channel) {
-    rows.push(receiver_row(study, reading))
+  for outcome in outcomes.sorted_by(each => each.channel) {
+    rows.push(receiver_row(study, outcome))
   }
 
   if study.link.noise is none {
@@ -142,30 +142,30 @@ fn Selection.has_channel(self, id: Int) -> Bool {
   if @channels is some(ids) { ids.has(id) } else { true }
 }
 
-// The readings that have a row in this event's table.
-fn shown_readings(
+// The outcomes that have a row in this event's table.
+fn shown_outcomes(
   verdict: Verdict,
   length: Int,
   event: Int,
   selection: Selection,
-) -> List<Reading> {
-  // No reading is altered or made up, and none is of a channel that wasn't selected.
+) -> List<Outcome> {
+  // No outcome is altered or made up, and none is of a channel that wasn't selected.
   claim every shown in result {
     shown.event == event
       and shown.node == min(shown.exit, length)
       and (if selection.channels is some(ids) { ids.has(shown.channel) })
-      and any reading in verdict.readings { identical(reading, shown) }
+      and any outcome in verdict.outcomes { identical(outcome, shown) }
   }
 
   // No selected channel's receiver is hidden, whatever its fate.
-  claim every reading in verdict.readings {
-    is_selected = if selection.channels is some(ids) { ids.has(reading.channel) }
-    if is_selected and reading.event == event and reading.node == min(reading.exit, length) {
-      any shown in result { identical(shown, reading) }
+  claim every outcome in verdict.outcomes {
+    is_selected = if selection.channels is some(ids) { ids.has(outcome.channel) }
+    if is_selected and outcome.event == event and outcome.node == min(outcome.exit, length) {
+      any shown in result { identical(shown, outcome) }
     }
   }
 
-  verdict.readings.filter(each => {
+  verdict.outcomes.filter(each => {
     each.event == event and is_receiver(each, length) and selection.has_channel(each.channel)
   })
 }
@@ -177,13 +177,13 @@ pub fn receivers(study: Study, verdict: Verdict, length: Int, selection: Selecti
   var text = ""
   for position, event in study.events {
     if not selection.has_event(position) { continue }
-    readings = shown_readings(verdict, length, position, selection)
-    text.add("Setting {name}, event \"{event.name}\"\n{receiver_table(study, readings)}\n")
+    outcomes = shown_outcomes(verdict, length, position, selection)
+    text.add("Setting {name}, event \"{event.name}\"\n{receiver_table(study, outcomes)}\n")
   }
 
   chain = length.with_noun("span", "spans")
   text + match verdict.worst_fault(length) {
     none => "Setting {name} passes on {chain}.\n{no_survivor_note(verdict, length)}"
-    some(reading) => "Setting {name} FAILS on {chain}: {describe_fault(study, reading)}.\n"
+    some(outcome) => "Setting {name} FAILS on {chain}: {describe_fault(study, outcome)}.\n"
   }
 }

@@ -71,17 +71,17 @@ test "a chain's receivers see what they would on a link that ends there" {
 
   seen = [whole, short].map(link => {
     ids = ["c1", "c4"].filter_map(name => link.channels.find_where(each => each.name == name))
-    readings = judge(sample_study(link, [Event { name: "e", cut: ids }]), feedback).readings
-    readings.filter(reading => is_receiver(reading, length))
+    outcomes = judge(sample_study(link, [Event { name: "e", cut: ids }]), feedback).outcomes
+    outcomes.filter(outcome => is_receiver(outcome, length))
   })
 
   expect seen[0].size == kept.size and seen[1].size == kept.size
-  for i, reading in seen[0] {
+  for i, outcome in seen[0] {
     alone = seen[1][i]
-    expect (reading.node, reading.fate, reading.fault()) == (alone.node, alone.fate, alone.fault())
-    if reading.fate is :survives {
-      expect reading.highest.is_near(alone.highest, 0.001)
-      expect reading.lowest.is_near(alone.lowest, 0.001)
+    expect (outcome.node, outcome.fate, outcome.fault()) == (alone.node, alone.fate, alone.fault())
+    if outcome.fate is :survives {
+      expect outcome.highest.is_near(alone.highest, 0.001)
+      expect outcome.lowest.is_near(alone.lowest, 0.001)
     }
   }
 }
@@ -115,11 +115,11 @@ test "any equipment that a file can describe gets a verdict, or is too fast to f
   add = [0, 1].filter(id => channels[id].1 is :add)
   study = sample_study(link, [Event { name: "e", cut, add }], watch_us: 2.0)
   verdict = judge(study, setting, Horizon { time_us: 2.0, rounds: 0.0 }) catch TooFast(_) { return }
-  expect verdict.readings.size == 5
-  for reading in verdict.readings {
-    expect reading.lowest <= reading.before <= reading.highest < F64.infinity()
-    expect reading.lowest <= reading.after <= reading.highest
-    if reading.fate is :survives { expect reading.lowest_osnr_db <= reading.after_osnr_db }
+  expect verdict.outcomes.size == 5
+  for outcome in verdict.outcomes {
+    expect outcome.lowest <= outcome.before <= outcome.highest < F64.infinity()
+    expect outcome.lowest <= outcome.after <= outcome.highest
+    if outcome.fate is :survives { expect outcome.lowest_osnr_db <= outcome.after_osnr_db }
   }
 }
 
@@ -154,8 +154,8 @@ test "one run of the whole link judges each chain as its own run does" (
 }
 
 // A survivor at node 1, whose window is -1 to 1 dBm.
-fn reading_of(channel: Int, highest: F64, osnr_db: F64, floor: F64?, settling_us: F64?) -> Reading {
-  Reading {
+fn outcome_of(channel: Int, highest: F64, osnr_db: F64, floor: F64?, settling_us: F64?) -> Outcome {
+  Outcome {
     event: 0,
     channel,
     node: 1,
@@ -174,10 +174,10 @@ fn reading_of(channel: Int, highest: F64, osnr_db: F64, floor: F64?, settling_us
 
 test "noise ranks after a power outside its window, and before not settling" {
   gravest_first = [
-    reading_of(0, 1.01, 29.9, 30.0, none),
-    reading_of(1, 0.0, 25.0, 30.0, 0.0),
-    reading_of(2, 0.5, 10.0, 11.0, none),
-    reading_of(3, 0.99, 30.0, 30.0, none),
+    outcome_of(0, 1.01, 29.9, 30.0, none),
+    outcome_of(1, 0.0, 25.0, 30.0, 0.0),
+    outcome_of(2, 0.5, 10.0, 11.0, none),
+    outcome_of(3, 0.99, 30.0, 30.0, none),
   ]
 
   expect gravest_first.map(each => each.fault())
@@ -186,7 +186,7 @@ test "noise ranks after a power outside its window, and before not settling" {
   verdict = Verdict {
     setting: no_control,
     span_count: 1,
-    readings: gravest_first[first..].reversed(),
+    outcomes: gravest_first[first..].reversed(),
   }
 
   expect verdict.worst_fault(1)?.channel == first
@@ -206,7 +206,7 @@ test "a survivor passes with a floor at its lowest OSNR, whenever that is, and n
   }
 
   seen =
-    judge(study, setting).readings.last_where(each => each.channel == 0) else panic("it's read")
+    judge(study, setting).outcomes.last_where(each => each.channel == 0) else panic("it's read")
   expect (seen.lowest_osnr_db == seen.after_osnr_db) == (watch_us == 1.0)
   for excess_db in [0.0, 1e-6] {
     channels[0].window.min_osnr_db = seen.lowest_osnr_db + excess_db

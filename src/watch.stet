@@ -3,7 +3,7 @@ import ./aftermath { Horizon, confirm_settling }
 import ./chain { Chain, Light, Phase, phases }
 import ./controller { Setting }
 import ./link { Channel }
-import ./receiver { Reading }
+import ./receiver { Outcome }
 import ./simulation { Simulation, TooFast }
 import ./study { Study }
 import ./units { from_db, to_dbm, to_osnr_db }
@@ -58,23 +58,23 @@ fn Meter.settling_us(self, first_change_us: F64?, deadline_us: F64) -> F64? {
 }
 
 // Whether it's of a node on its channel's route, with that channel's own exit, window and fate.
-pub spec fn is_labeled(reading: Reading, study: Study) -> Bool {
-  study.events.get(reading.event) is some(event)
-    and study.link.channels.get(reading.channel) is some(channel)
-    and channel.entry < reading.node <= channel.exit
-    and reading.exit == channel.exit
-    and identical(reading.window, channel.window)
-    and reading.fate == event.fate(reading.channel, channel, reading.node)
+pub spec fn is_labeled(outcome: Outcome, study: Study) -> Bool {
+  study.events.get(outcome.event) is some(event)
+    and study.link.channels.get(outcome.channel) is some(channel)
+    and channel.entry < outcome.node <= channel.exit
+    and outcome.exit == channel.exit
+    and identical(outcome.window, channel.window)
+    and outcome.fate == event.fate(outcome.channel, channel, outcome.node)
 }
 
-pub spec fn has_reading(readings: [Reading], event: Int, channel: Int, node: Int) -> Bool {
-  any reading in readings { reading.is_for(event, channel, node) }
+pub spec fn has_outcome(outcomes: [Outcome], event: Int, channel: Int, node: Int) -> Bool {
+  any outcome in outcomes { outcome.is_for(event, channel, node) }
 }
 
 // Whether every channel is read in this event, at every node that it reaches.
-pub spec fn are_complete(readings: [Reading], event: Int, channels: [Channel]) -> Bool {
+pub spec fn are_complete(outcomes: [Outcome], event: Int, channels: [Channel]) -> Bool {
   every id, channel in channels {
-    every node in channel.entry + 1..=channel.exit { has_reading(readings, event, id, node) }
+    every node in channel.entry + 1..=channel.exit { has_outcome(outcomes, event, id, node) }
   }
 }
 
@@ -183,28 +183,28 @@ fn run_meters(edit simulation: Simulation, band: F64) -> List<List<Meter>> {
   meters
 }
 
-// There's a row of readings for each stage, with one for each channel that it holds.
-spec fn are_laid_out(rows: [List<Reading>], chain: Chain, study: Study, event: Int) -> Bool {
+// There's a row of outcomes for each stage, with one for each channel that it holds.
+spec fn are_laid_out(rows: [List<Outcome>], chain: Chain, study: Study, event: Int) -> Bool {
   rows.size == chain.stages.size and every k, stage in chain.stages {
-    rows[k].size == stage.ids.size and every i, reading in rows[k] {
-      reading.is_for(event, stage.ids[i], k + 1) and is_labeled(reading, study)
+    rows[k].size == stage.ids.size and every i, outcome in rows[k] {
+      outcome.is_for(event, stage.ids[i], k + 1) and is_labeled(outcome, study)
     }
   }
 }
 
-fn measure(study: Study, event: Size, edit simulation: Simulation) -> List<List<Reading>> {
+fn measure(study: Study, event: Size, edit simulation: Simulation) -> List<List<Outcome>> {
   proved require event < study.events.size and simulation.chain.carries(study.link.channels)
   proved require simulation.history.is_empty()
   claim identical(simulation.chain, old simulation.chain)
   claim if succeeds { are_laid_out(result, simulation.chain, study, event) }
 
-  // A reading's extremes take in the power before the event, after each step, and at the last.
+  // An outcome's extremes take in the power before the event, after each step, and at the last.
   claim if succeeds {
     simulation.is_finished() and every k, row in result {
-      every i, reading in row {
+      every i, outcome in row {
         any meter: Meter {
           identical(
-            (reading.lowest, reading.highest),
+            (outcome.lowest, outcome.highest),
             (to_dbm(meter.lowest), to_dbm(meter.highest)),
           )
             and meter.has_seen(ends(old simulation), k, i)
@@ -217,9 +217,9 @@ fn measure(study: Study, event: Size, edit simulation: Simulation) -> List<List<
   // So does its lowest OSNR.
   claim if succeeds {
     every k, row in result {
-      every i, reading in row {
+      every i, outcome in row {
         any meter: Meter {
-          identical(reading.lowest_osnr_db, to_osnr_db(meter.highest_noise_ratio))
+          identical(outcome.lowest_osnr_db, to_osnr_db(meter.highest_noise_ratio))
             and meter.has_heard(ends(old simulation), k, i)
             and meter.has_heard(simulation.history, k, i)
         }
@@ -237,7 +237,7 @@ fn measure(study: Study, event: Size, edit simulation: Simulation) -> List<List<
     first_change_us = simulation.chain.first_change_us(node)
     List.filled_by(ids.size, i => {
       channel = study.link.channels[ids[i]]
-      Reading {
+      Outcome {
         event,
         channel: ids[i],
         node,
@@ -256,16 +256,16 @@ fn measure(study: Study, event: Size, edit simulation: Simulation) -> List<List<
   })
 }
 
-pub fn joined(rows: [List<Reading>]) -> List<Reading> {
+pub fn joined(rows: [List<Outcome>]) -> List<Outcome> {
   claim every row in rows {
-    every reading in row {
-      any each in result { identical(each, reading) }
+    every outcome in row {
+      any each in result { identical(each, outcome) }
     }
   }
 
   claim every each in result {
     any row in rows {
-      any reading in row { identical(each, reading) }
+      any outcome in row { identical(each, outcome) }
     }
   }
 
@@ -273,8 +273,8 @@ pub fn joined(rows: [List<Reading>]) -> List<Reading> {
 }
 
 proof fn rows_are_complete(
-  rows: [List<Reading>],
-  readings: [Reading],
+  rows: [List<Outcome>],
+  outcomes: [Outcome],
   chain: Chain,
   study: Study,
   event: Int,
@@ -282,15 +282,15 @@ proof fn rows_are_complete(
   require chain.stages.size == study.link.spans.size, chain.carries(study.link.channels)
   require are_laid_out(rows, chain, study, event)
   require every row in rows {
-    every reading in row {
-      any each in readings { identical(each, reading) }
+    every outcome in row {
+      any each in outcomes { identical(each, outcome) }
     }
   }
 
-  claim are_complete(readings, event, study.link.channels)
+  claim are_complete(outcomes, event, study.link.channels)
 
   prove every id, channel in study.link.channels {
-    every node in channel.entry + 1..=channel.exit { has_reading(readings, event, id, node) }
+    every node in channel.entry + 1..=channel.exit { has_outcome(outcomes, event, id, node) }
   } by {
     prove chain.stages[node - 1].ids.find(id) is some(i)
       and rows[node - 1][i].is_for(event, id, node)
@@ -304,19 +304,19 @@ pub fn watch_once(
   setting: Setting,
   phase: Phase,
   horizon: Horizon,
-) -> List<Reading> {
+) -> List<Outcome> {
   claim if succeeds { are_complete(result, event, study.link.channels) }
   claim if succeeds {
-    every reading in result { reading.event == event and is_labeled(reading, study) }
+    every outcome in result { outcome.event == event and is_labeled(outcome, study) }
   }
 
-  // Whatever the timing, a reading that ends up lit is settled only if it was cleared after the
+  // Whatever the timing, an outcome that ends up lit is settled only if it was cleared after the
   // watch, with this horizon.
   claim if succeeds {
     any confirm_settling(horizon: limit) returned cleared {
-      identical(limit, horizon) and every reading in result {
-        if reading.settling_us is not none and reading.after.is_finite() {
-          any each in cleared { each.is_for(reading, study.settle_db) }
+      identical(limit, horizon) and every outcome in result {
+        if outcome.settling_us is not none and outcome.after.is_finite() {
+          any each in cleared { each.is_for(outcome, study.settle_db) }
         }
       }
     }
@@ -326,9 +326,9 @@ pub fn watch_once(
   spec chain = simulation.chain
   var rows = measure(study, event, edit simulation)
   _ = confirm_settling(edit rows, simulation, setting, study.settle_db, horizon)
-  readings = joined(rows)
-  proof rows_are_complete(rows, readings, chain, study, event)
-  readings
+  outcomes = joined(rows)
+  proof rows_are_complete(rows, outcomes, chain, study, event)
+  outcomes
 }
 
 // Returns each receiver's worst over the event's runs, in order of node.
@@ -338,44 +338,44 @@ pub fn watch(
   event: Size,
   setting: Setting,
   horizon: Horizon = Horizon {},
-) -> List<Reading> {
+) -> List<Outcome> {
   claim if succeeds { are_complete(result, event, study.link.channels) }
   claim if succeeds {
-    every reading in result { reading.event == event and is_labeled(reading, study) }
+    every outcome in result { outcome.event == event and is_labeled(outcome, study) }
   }
 
   runs = phases(study.events[event].origins(study.link.channels), setting.sample_us)
-  var readings = watch_once(study, event, setting, runs.first() else Phase {}, horizon)
+  var outcomes = watch_once(study, event, setting, runs.first() else Phase {}, horizon)
   for turn in 1..runs.size {
     // Taking in another run neither drops a receiver nor relabels one.
-    invariant are_complete(readings, event, study.link.channels)
-    invariant every reading in readings { reading.event == event and is_labeled(reading, study) }
+    invariant are_complete(outcomes, event, study.link.channels)
+    invariant every outcome in outcomes { outcome.event == event and is_labeled(outcome, study) }
 
     others = watch_once(study, event, setting, runs[turn], horizon)
-    take_in(edit readings, others, runs[turn].node else panic("each run is timed to a change"))
+    take_in(edit outcomes, others, runs[turn].node else panic("each run is timed to a change"))
   }
 
-  readings
+  outcomes
 }
 
 // A run counts only beyond the node that it's timed to, so that a chain is judged the same whatever
 // comes after it.
-fn take_in(edit readings: [Reading], others: [Reading], timed_to: Int) {
-  claim every i, before in old readings {
-    readings[i].is_for(before.event, before.channel, before.node)
-      and (readings[i].exit, readings[i].fate) == (before.exit, before.fate)
-      and identical(readings[i].window, before.window)
+fn take_in(edit outcomes: [Outcome], others: [Outcome], timed_to: Int) {
+  claim every i, before in old outcomes {
+    outcomes[i].is_for(before.event, before.channel, before.node)
+      and (outcomes[i].exit, outcomes[i].fate) == (before.exit, before.fate)
+      and identical(outcomes[i].window, before.window)
   }
 
   // No fault in either run is lost, and none is made up.
-  claim every i, before in old readings {
+  claim every i, before in old outcomes {
     if others.get(i) is some(other) and identical(other.window, before.window) {
-      readings[i].is_safe() == (before.is_safe() and (before.node <= timed_to or other.is_safe()))
+      outcomes[i].is_safe() == (before.is_safe() and (before.node <= timed_to or other.is_safe()))
     }
   }
 
-  for i, edit reading in readings {
-    if reading.node > timed_to { reading = reading.worst_with(others[i]) }
+  for i, edit outcome in outcomes {
+    if outcome.node > timed_to { outcome = outcome.worst_with(others[i]) }
   }
 }
 

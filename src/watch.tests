@@ -9,10 +9,10 @@ import ./samples {
 }
 import ./units { to_db }
 
-// The reading of the first channel at the link's last node.
-fn last_reading(link: Link, event: Event, setting: Setting, watch_us: F64 = 3000.0) -> Reading {
-  readings = watch(sample_study(link, [event], watch_us), 0, setting)
-  readings.last_where(reading => reading.channel == 0) else panic("there's always a first channel")
+// The outcome of the first channel at the link's last node.
+fn last_outcome(link: Link, event: Event, setting: Setting, watch_us: F64 = 3000.0) -> Outcome {
+  outcomes = watch(sample_study(link, [event], watch_us), 0, setting)
+  outcomes.last_where(outcome => outcome.channel == 0) else panic("there's always a first channel")
 }
 
 test "a meter settles when it enters its band for the last time" {
@@ -24,48 +24,48 @@ test "a meter settles when it enters its band for the last time" {
 }
 
 test "with no control, a survivor leaves its window, and feedback keeps it in" {
-  loose = last_reading(sample_link(4), three_cut, no_control)
+  loose = last_outcome(sample_link(4), three_cut, no_control)
   expect loose.fault() == :too_bright
   expect loose.overshoot_db() > 6.0
 
-  held = last_reading(sample_link(4), three_cut, feedback)
+  held = last_outcome(sample_link(4), three_cut, feedback)
   expect held.fault() is none
   expect 0.1 < held.overshoot_db() < 1.0
 }
 
 test "an addition dims the survivor, and the added channels aren't judged" {
   study = sample_study(sample_link(1), [Event { name: "e", add: [1, 2, 3] }])
-  readings = watch(study, 0, no_control)
-  expect readings.map(reading => reading.fate) == [:survives, :added, :added, :added]
-  expect readings.map(reading => reading.fault()) == [:too_dim, none, none, none]
-  expect readings[1].overshoot_db() > 4.0
+  outcomes = watch(study, 0, no_control)
+  expect outcomes.map(outcome => outcome.fate) == [:survives, :added, :added, :added]
+  expect outcomes.map(outcome => outcome.fault()) == [:too_dim, none, none, none]
+  expect outcomes[1].overshoot_db() > 4.0
 }
 
 test "a run that ends before the surge has grown doesn't pass" {
-  expect last_reading(sample_link(1), three_cut, no_control, watch_us: 1.0).fault() == :too_bright
+  expect last_outcome(sample_link(1), three_cut, no_control, watch_us: 1.0).fault() == :too_bright
 }
 
 test "a controller that rings for ever doesn't pass, even inside a wide window" {
   window = Window { min_dbm: -50.0, max_dbm: 50.0 }
   link = Link(sample_spans(1), sample_link(1).channels.map(each => Channel { ..each, window }))
   ringing = Setting { name: "late", proportional_mw_per_db: 100.0, delay_us: 50.0 }
-  expect last_reading(link, three_cut, ringing).fault() == :unsettled
-  expect last_reading(link, three_cut, Setting { ..ringing, delay_us: 0.0 }).fault() is none
+  expect last_outcome(link, three_cut, ringing).fault() == :unsettled
+  expect last_outcome(link, three_cut, Setting { ..ringing, delay_us: 0.0 }).fault() is none
 }
 
 test "settling doesn't count the time that light spends in the fiber" {
   far = Link(sample_spans(4).map(span => Span { ..span, km: 500.0 }), sample_link(4).channels)
-  near = last_reading(sample_link(4), three_cut, feedback).settling_us else panic("it settles")
+  near = last_outcome(sample_link(4), three_cut, feedback).settling_us else panic("it settles")
   expect near > 10.0
-  expect last_reading(far, three_cut, feedback).settling_us == near
+  expect last_outcome(far, three_cut, feedback).settling_us == near
 }
 
 // The power is still where it began, and an integrator would bring it back there in the end.
 test "a surge that hasn't begun isn't taken for one that has settled" {
   slow = Setting { name: "slow", integral_mw_per_db_ms: 5.0 }
-  expect last_reading(sample_link(1), three_cut, slow).fault() == :too_bright
-  expect last_reading(sample_link(1), three_cut, slow, watch_us: 1.0).fault() is not none
-  expect last_reading(sample_link(1), three_cut, feedback, watch_us: 1.0).fault() == :unsettled
+  expect last_outcome(sample_link(1), three_cut, slow).fault() == :too_bright
+  expect last_outcome(sample_link(1), three_cut, slow, watch_us: 1.0).fault() is not none
+  expect last_outcome(sample_link(1), three_cut, feedback, watch_us: 1.0).fault() == :unsettled
 }
 
 // An integrator that took one step beyond the limit before the event would make it 2.79 dB.
@@ -79,8 +79,8 @@ test "the overshoot from a pump that rests on its limit doesn't depend on roundi
 
   link = Link(spans, channels)
   setting = Setting { name: "i", integral_mw_per_db_ms: 1000.0, sample_us: 5.0 }
-  reading = last_reading(link, Event { name: "e", cut: [1, 2] }, setting, watch_us: 200.0)
-  expect reading.overshoot_db().is_near(2.55, 0.01)
+  outcome = last_outcome(link, Event { name: "e", cut: [1, 2] }, setting, watch_us: 200.0)
+  expect outcome.overshoot_db().is_near(2.55, 0.01)
 }
 
 table Route | entry: Int | exit: Int {
@@ -155,13 +155,13 @@ fn study_for(model: Model, watch_us: F64, leeway_db: F64 = 40.0) -> Study {
   Study { ..sample_study(Link(spans, channels, noise), [event], watch_us), settings: [setting] }
 }
 
-fn readings_for(model: Model, watch_us: F64, leeway_db: F64 = 40.0) -> List<Reading> {
+fn outcomes_for(model: Model, watch_us: F64, leeway_db: F64 = 40.0) -> List<Outcome> {
   study = study_for(model, watch_us, leeway_db)
   watch(study, 0, study.settings[0])
 }
 
-// The readings of just the run that's timed as the model is.
-fn timed_readings_for(model: Model, watch_us: F64) -> List<Reading> {
+// The outcomes of just the run that's timed as the model is.
+fn timed_outcomes_for(model: Model, watch_us: F64) -> List<Outcome> {
   eighths = (model.early_us / model.sample_us * 8.0).round().to_int() else panic("it's 0 to 7")
   study = study_for(model, watch_us)
   watch_once(study, 0, study.settings[0], Phase { node: model.timed_to, eighths }, Horizon {})
@@ -181,7 +181,7 @@ fn modeled_settling_us(model: Model, node: Int, powers: [F64], final: F64, band_
   F64(step) / F64(model.steps_per_us) - (model.flight_us(node) - model.flight_us(nearest))
 }
 
-fn expect_readings_to_match(model: Model) {
+fn expect_outcomes_to_match(model: Model) {
   nodes = model.run(1200.0)
   var coarse = Model { ..model, steps_per_us: 1, sample_us: model.sample_us.ceil() }
 
@@ -196,46 +196,46 @@ fn expect_readings_to_match(model: Model) {
     model.steps_in(flight_us + 1000.0) + max(model.steps_in(model.ramp_us), 1)
   })
 
-  readings = timed_readings_for(model, 1000.0)
-  expect readings.size == model.channels.sum(each => each.exit - each.entry)
-  for reading in readings {
+  outcomes = timed_outcomes_for(model, 1000.0)
+  expect outcomes.size == model.channels.sum(each => each.exit - each.entry)
+  for outcome in outcomes {
     powers =
-      nodes[reading.node].powers[..end_steps[reading.node]].map(step => step[reading.channel])
-    (first, final) = (powers[0], tails[reading.node].powers[59_999][reading.channel])
-    expect (reading.fate is :survives) == (first > 0.0 and final > 0.0)
-    expect (reading.fate is :added) == (first == 0.0 and final > 0.0)
+      nodes[outcome.node].powers[..end_steps[outcome.node]].map(step => step[outcome.channel])
+    (first, final) = (powers[0], tails[outcome.node].powers[59_999][outcome.channel])
+    expect (outcome.fate is :survives) == (first > 0.0 and final > 0.0)
+    expect (outcome.fate is :added) == (first == 0.0 and final > 0.0)
     if final == 0.0 { continue }
 
-    expect reading.after.is_near(to_db(final), 0.01)
-    expect reading.highest.is_near(to_db(max(powers.max() else final, final)), 0.02)
+    expect outcome.after.is_near(to_db(final), 0.01)
+    expect outcome.highest.is_near(to_db(max(powers.max() else final, final)), 0.02)
     if first > 0.0 {
-      expect reading.before.is_near(to_db(first), 1e-6)
-      expect reading.lowest.is_near(to_db(min(powers.min() else final, final)), 0.02)
+      expect outcome.before.is_near(to_db(first), 1e-6)
+      expect outcome.lowest.is_near(to_db(min(powers.min() else final, final)), 0.02)
     }
 
     if model.slices > 0 {
-      (c, around) = (reading.channel, model.beam_count() + reading.channel)
-      rest = tails[reading.node].powers[59_999]
-      osnrs = (nodes[reading.node].powers[..end_steps[reading.node]] + [rest]).map(
+      (c, around) = (outcome.channel, model.beam_count() + outcome.channel)
+      rest = tails[outcome.node].powers[59_999]
+      osnrs = (nodes[outcome.node].powers[..end_steps[outcome.node]] + [rest]).map(
         step => to_db(step[c] / step[around])
       )
-      expect reading.after_osnr_db.is_near(to_db(rest[c] / rest[around]), 0.01)
+      expect outcome.after_osnr_db.is_near(to_db(rest[c] / rest[around]), 0.01)
       if first > 0.0 {
-        expect reading.lowest_osnr_db.is_near(osnrs.min() else F64.nan(), 0.02)
+        expect outcome.lowest_osnr_db.is_near(osnrs.min() else F64.nan(), 0.02)
       }
     }
 
     // A power may only graze the edge of its band, so the time is held between those of two others.
-    earliest_us = modeled_settling_us(model, reading.node, powers, final, 0.12) - 1.0
-    latest_us = modeled_settling_us(model, reading.node, powers, final, 0.08) + 1.1
+    earliest_us = modeled_settling_us(model, outcome.node, powers, final, 0.12) - 1.0
+    latest_us = modeled_settling_us(model, outcome.node, powers, final, 0.08) + 1.1
 
     // It also has to stay in its band after the watch.
     var drift_db = 0.0
-    for step in tails[reading.node].powers[end_steps[reading.node] / model.steps_per_us..] {
-      drift_db = max(drift_db, to_db(step[reading.channel] / final).abs())
+    for step in tails[outcome.node].powers[end_steps[outcome.node] / model.steps_per_us..] {
+      drift_db = max(drift_db, to_db(step[outcome.channel] / final).abs())
     }
 
-    match reading.settling_us {
+    match outcome.settling_us {
       some(settling_us) => expect earliest_us <= settling_us <= latest_us and drift_db < 0.12
       none => expect latest_us > 750.0 or drift_db > 0.08
     }
@@ -249,7 +249,7 @@ fn channels_on(routes: [(Route, Action)]) -> List<ModelChannel> {
   })
 }
 
-test "every reading matches the plain model's" (
+test "every outcome matches the plain model's" (
   routes: [(Route, Action); 4],
   control: Control,
   cut_span: SpanNumber?,
@@ -257,7 +257,7 @@ test "every reading matches the plain model's" (
   ramp_us: ShortTime,
 ) {
   set_time_limit(120s)
-  expect_readings_to_match(Model {
+  expect_outcomes_to_match(Model {
     spans: List.filled(3, ModelSpan { km: F64(flight_us) / 4.897 }),
     channels: channels_on(routes),
     cut_span,
@@ -310,7 +310,7 @@ type SmallPower = Int where 1 <= it <= 30
 // Light crosses each of these in 4.9 µs, which is a whole number of the plain model's steps.
 fn about_km(count: Int) -> F64 { F64(count) * 4.9 / 4.897 }
 
-test "on unlike spans, with pumps at their limits, every reading matches the plain model's" (
+test "on unlike spans, with pumps at their limits, every outcome matches the plain model's" (
   spans: [(Kind, Distance, Offset, Offset); 3],
   routes: [(Route, Action); 4],
   timing: Timing,
@@ -320,7 +320,7 @@ test "on unlike spans, with pumps at their limits, every reading matches the pla
   ramp_us: ShortTime,
 ) {
   set_time_limit(120s)
-  expect_readings_to_match(Model {
+  expect_outcomes_to_match(Model {
     spans: spans.map(((kind, km, loss, gain)) => ModelSpan {
       km: about_km(km),
       loss_db: 20.0 + F64(loss),
@@ -342,7 +342,7 @@ test "on unlike spans, with pumps at their limits, every reading matches the pla
 
 // The channels are faint enough for noise to matter. Every pump idles above 0, since the plain
 // model isn't run for long enough to see noise fade to nothing.
-test "with noise, every reading matches the plain model's" (
+test "with noise, every outcome matches the plain model's" (
   spans: [(Kind, Distance, Offset); 3],
   routes: [(Route, Action); 3],
   timing: Timing,
@@ -352,7 +352,7 @@ test "with noise, every reading matches the plain model's" (
   ramp_us: ShortTime,
 ) {
   set_time_limit(120s)
-  expect_readings_to_match(Model {
+  expect_outcomes_to_match(Model {
     spans: spans.map(((kind, km, gain)) => ModelSpan {
       km: about_km(km),
       gain_db: 20.0 + F64(gain),
@@ -385,8 +385,8 @@ test "an added receiver has settled, though it would drift if the pumps were hel
     sample_us: 20.0,
   }
 
-  expect_readings_to_match(model)
-  expect readings_for(model, 1000.0)[5].settling_us is not none
+  expect_outcomes_to_match(model)
+  expect outcomes_for(model, 1000.0)[5].settling_us is not none
 }
 
 // The first amplifier is still draining, so the power at node 2 is only crossing its band.
@@ -402,8 +402,8 @@ test "a receiver that leaves its band soon after the watch hasn't settled" {
     delay_us: 0.0,
   }
 
-  expect_readings_to_match(model)
-  expect readings_for(model, 1000.0)[1].settling_us is none
+  expect_outcomes_to_match(model)
+  expect outcomes_for(model, 1000.0)[1].settling_us is none
 }
 
 // With no control, a shorter sample period changes nothing but the steps.
@@ -413,8 +413,8 @@ test "at the end of a long chain, the surge doesn't depend on the step" {
     sample_link(100).channels.map(each => Channel { ..each, launch_dbm: 10.0 }),
   )
   event = Event { ..three_cut, ramp_us: 20.0 }
-  usual = last_reading(link, event, no_control, watch_us: 100.0)
-  fine = last_reading(link, event, Setting { ..no_control, sample_us: 0.01 }, watch_us: 100.0)
+  usual = last_outcome(link, event, no_control, watch_us: 100.0)
+  fine = last_outcome(link, event, Setting { ..no_control, sample_us: 0.01 }, watch_us: 100.0)
   expect usual.highest.is_near(fine.highest, 0.01)
 }
 
@@ -462,17 +462,17 @@ test "what has settled stays put after the watch, and what's at rest has settled
 
   watch_us = if is_brief { 20 } else { 3000 }
   nodes = model.run(60_000.0)
-  for reading in readings_for(model, F64(watch_us), leeway_db: if is_narrow { 0.05 } else { 1.0 }) {
-    if reading.fate is :lost { continue }
-    levels = nodes[reading.node].powers.map(step => to_db(step[reading.channel]))
-    if reading.settling_us is none {
-      expect levels[watch_us * 3 / 4..].any(level => (level - reading.after).abs() > 0.001)
+  for outcome in outcomes_for(model, F64(watch_us), leeway_db: if is_narrow { 0.05 } else { 1.0 }) {
+    if outcome.fate is :lost { continue }
+    levels = nodes[outcome.node].powers.map(step => to_db(step[outcome.channel]))
+    if outcome.settling_us is none {
+      expect levels[watch_us * 3 / 4..].any(level => (level - outcome.after).abs() > 0.001)
     } else {
-      expect levels[watch_us..].all(level => (level - reading.after).abs() <= 0.105)
+      expect levels[watch_us..].all(level => (level - outcome.after).abs() <= 0.105)
     }
 
-    if reading.fate is :survives and reading.fault() is none {
-      window = reading.window
+    if outcome.fate is :survives and outcome.fault() is none {
+      window = outcome.window
       expect levels.all(level => window.min_dbm - 0.005 <= level <= window.max_dbm + 0.005)
     }
   }
@@ -497,10 +497,10 @@ test "any watch that's long enough gives the settling time that a far longer one
     integral: 500.0 * F64(integral + 1),
   }
 
-  seen = readings_for(model, 10_000.0).filter(each => each.fate is not :lost)
+  seen = outcomes_for(model, 10_000.0).filter(each => each.fate is not :lost)
   slowest_us = seen.map(each => each.settling_us else panic("it's stable")).max() else 0.0
   watch_us = slowest_us / 0.75 + 1.0 + F64(extra_us)
-  expect readings_for(model, watch_us)
+  expect outcomes_for(model, watch_us)
       .filter(each => each.fate is not :lost)
       .map(each => each.settling_us)
     == seen.map(each => each.settling_us)
@@ -515,18 +515,18 @@ test "a slow controller doesn't hide the dip between two changes that arrive apa
   ])
 
   setting = Setting { ..no_control, sample_us: each(1.0, 1000.0) }
-  expect last_reading(link, Event { name: "swap", cut: [1], add: [2] }, setting).fault() == :too_dim
+  expect last_outcome(link, Event { name: "swap", cut: [1], add: [2] }, setting).fault() == :too_dim
 }
 
 type Flight = Int where 0 <= it <= 600
 type Period = Int where 2 <= it <= 10_000
 
-fn expect_same_extremes(first: [Reading], second: [Reading]) {
+fn expect_same_extremes(first: [Outcome], second: [Outcome]) {
   expect first.size == second.size
-  for i, reading in first {
-    if reading.fate is not :survives { continue }
-    expect reading.lowest.is_near(second[i].lowest, 0.005)
-    expect reading.highest.is_near(second[i].highest, 0.005)
+  for i, outcome in first {
+    if outcome.fate is not :survives { continue }
+    expect outcome.lowest.is_near(second[i].lowest, 0.005)
+    expect outcome.highest.is_near(second[i].highest, 0.005)
   }
 }
 
@@ -553,8 +553,8 @@ test "if the pumps never move, no surge depends on how seldom the controllers re
   var model = uncontrolled(routes, cut_span, F64(ramp_us))
   model.spans = flights_us.map(flight_us => ModelSpan { km: F64(flight_us) / 4.897 })
   expect_same_extremes(
-    readings_for(model, 500.0),
-    readings_for(Model { ..model, sample_us: F64(sample_us) }, 500.0),
+    outcomes_for(model, 500.0),
+    outcomes_for(Model { ..model, sample_us: F64(sample_us) }, 500.0),
   )
 }
 
@@ -579,7 +579,7 @@ test "if the pumps never move, no surge depends on the readings, however close t
   )
 }
 
-test "a reading is the worst of the runs that are timed to each change upstream of it, at each eighth" (
+test "an outcome is the worst of the runs that are timed to each change upstream of it, at each eighth" (
   routes: [(Route, Action); 4],
   distances: [Distance; 3],
   timing: Timing,
@@ -600,20 +600,20 @@ test "a reading is the worst of the runs that are timed to each change upstream 
   runs = List.filled_by(3, timed_to => {
     List.filled_by(if model.sample_us > 1.0 { 8 } else { 1 }, eighths => {
       early_us = model.sample_us * F64(eighths) / 8.0
-      timed_readings_for(Model { ..model, timed_to, early_us }, 500.0)
+      timed_outcomes_for(Model { ..model, timed_to, early_us }, 500.0)
     })
   })
 
-  for i, reading in readings_for(model, 500.0) {
-    if reading.fate is not :survives { continue }
+  for i, outcome in outcomes_for(model, 500.0) {
+    if outcome.fate is not :survives { continue }
     upstream = origins_of(model)
-      .filter(node => node < reading.node)
+      .filter(node => node < outcome.node)
       .flat_map(node => runs[node].map(run => run[i]))
-    expect upstream.map(each => each.lowest).min() == reading.lowest
-    expect upstream.map(each => each.highest).max() == reading.highest
-    expect upstream.map(each => each.lowest_osnr_db).min() == reading.lowest_osnr_db
+    expect upstream.map(each => each.lowest).min() == outcome.lowest
+    expect upstream.map(each => each.highest).max() == outcome.highest
+    expect upstream.map(each => each.lowest_osnr_db).min() == outcome.lowest_osnr_db
     expect upstream.map(each => each.settling_us else F64.infinity()).max()
-      == (reading.settling_us else F64.infinity())
+      == (outcome.settling_us else F64.infinity())
   }
 }
 
@@ -637,26 +637,26 @@ test "a survivor's extremes are the plain model's, over every eighth of a period
   }
 
   study = study_for(model, 100.0)
-  readings = watch(study, 0, study.settings[0], Horizon { time_us: 0.0, rounds: 0.0 })
-  var levels = readings.map(reading => List.filled(1, reading.after))
+  outcomes = watch(study, 0, study.settings[0], Horizon { time_us: 0.0, rounds: 0.0 })
+  var levels = outcomes.map(outcome => List.filled(1, outcome.after))
   for timed_to in Set.of(origins_of(model)) {
     for eighths in 0..8 {
       early_us = model.sample_us * F64(eighths) / 8.0
       nodes = Model { ..model, timed_to, early_us }.run(220.0)
-      for i, reading in readings {
-        if reading.node <= timed_to { continue }
-        end = model.steps_in(model.flight_us(reading.node) + model.ramp_us + 100.0)
-        for step in nodes[reading.node].powers[..end + 1] {
-          levels[i].push(to_db(step[reading.channel]))
+      for i, outcome in outcomes {
+        if outcome.node <= timed_to { continue }
+        end = model.steps_in(model.flight_us(outcome.node) + model.ramp_us + 100.0)
+        for step in nodes[outcome.node].powers[..end + 1] {
+          levels[i].push(to_db(step[outcome.channel]))
         }
       }
     }
   }
 
-  for i, reading in readings {
-    if reading.fate is not :survives { continue }
-    expect reading.lowest.is_near(levels[i].min() else F64.nan(), 0.02)
-    expect reading.highest.is_near(levels[i].max() else F64.nan(), 0.02)
+  for i, outcome in outcomes {
+    if outcome.fate is not :survives { continue }
+    expect outcome.lowest.is_near(levels[i].min() else F64.nan(), 0.02)
+    expect outcome.highest.is_near(levels[i].max() else F64.nan(), 0.02)
   }
 }
 
@@ -669,7 +669,7 @@ test "a pulse that's over within one step still dims a survivor" {
 
   event = Event { name: "e", add: [1], cut_spans: [1], ramp_us: 1.0 }
   setting = Setting { ..no_control, sample_us: each(0.05, 1.0) }
-  expect last_reading(link, event, setting, watch_us: 5.0).undershoot_db().is_near(0.072, 0.003)
+  expect last_outcome(link, event, setting, watch_us: 5.0).undershoot_db().is_near(0.072, 0.003)
 }
 
 type Tenths = Int where 0 <= it <= 20
@@ -721,7 +721,7 @@ test "a power is in a window that just touches it, and outside one that misses b
     edge_dbm = F64(launch + excesses.sum()) / 100.0 + miss_db
     window = Window { min_dbm: edge_dbm, max_dbm: edge_dbm }
     link = Link(spans, [Channel { ..kept, window }, sample_channel("cut", 1_551_000, 3, 4)])
-    fault = last_reading(link, Event { name: "e", cut: [1] }, setting, watch_us: 100.0).fault()
+    fault = last_outcome(link, Event { name: "e", cut: [1] }, setting, watch_us: 100.0).fault()
     expect (fault is none) == (miss_db == 0.0)
   }
 }
@@ -787,10 +787,10 @@ test "a receiver settles just if no nudge would set ringing any amplifier that f
   }
 
   study = Study { ..study_for(model, 3000.0, leeway_db: 30.0), settle_db: 10.0 }
-  readings = watch(study, 0, study.settings[0], Horizon { time_us: 4000.0, rounds: 0.0 })
+  outcomes = watch(study, 0, study.settings[0], Horizon { time_us: 4000.0, rounds: 0.0 })
   var is_fed_before = false, is_fed_after = false
   for node in 1..=3 {
-    here = readings.filter(each => each.node == node)
+    here = outcomes.filter(each => each.node == node)
     before = here.filter(each => each.fate is :survives | :lost).map(each => each.channel)
     after = here.filter(each => each.fate is :survives | :added).map(each => each.channel)
     was_joined = before.any(id => channels[id].entry < node - 1)
@@ -798,8 +798,8 @@ test "a receiver settles just if no nudge would set ringing any amplifier that f
     rang = rings_when_nudged(model, node, before)
     is_fed_before = (was_joined and is_fed_before) or rang
     is_fed_after = (is_joined and is_fed_after) or rang or rings_when_nudged(model, node, after)
-    for reading in here.filter(each => after.has(each.channel)) {
-      expect (reading.settling_us is none) == (is_fed_before or is_fed_after)
+    for outcome in here.filter(each => after.has(each.channel)) {
+      expect (outcome.settling_us is none) == (is_fed_before or is_fed_after)
     }
   }
 }
@@ -852,7 +852,7 @@ test "however late a stable chain's ringing would take a survivor out of its win
   }
 
   study = Study { ..study_for(model, 1.0, leeway_db: 10.0), settle_db: 10.0 }
-  expect watch(study, 0, study.settings[0]).all(reading => reading.fault() is none)
+  expect watch(study, 0, study.settings[0]).all(outcome => outcome.fault() is none)
   expect_late_strays_to_fail(study, long_watch_us: 6000.0)
 }
 
@@ -897,9 +897,9 @@ test "a channel's OSNR never improves along its route" (
   }
 
   study = study_for(model, 100.0)
-  readings = watch(study, 0, study.settings[0], Horizon { time_us: 0.0, rounds: 0.0 })
-  for later in readings {
-    for earlier in readings.filter(
+  outcomes = watch(study, 0, study.settings[0], Horizon { time_us: 0.0, rounds: 0.0 })
+  for later in outcomes {
+    for earlier in outcomes.filter(
       each => each.channel == later.channel and each.node < later.node
     ) {
       if later.fate is :survives { expect later.lowest_osnr_db <= earlier.lowest_osnr_db }
