@@ -1,11 +1,12 @@
 import ./amplifier { CurvePoint, Pump }
-import ./chain { Eighths, Phase, Ringing }
+import ./chain { Ringing }
 import ./event { Event }
 import ./extremes { Extreme, extreme_study }
 import ./link { Channel, Link, Span, Window }
 import ./noise { Band }
 import ./samples { no_control, sample_channel, sample_noise, sample_spans, sample_study }
 import ./study { Study }
+import ./timing { Eighths, Phase }
 import ./verdict { judge }
 import ./watch { watch, watch_once }
 

@@ -1,27 +1,11 @@
-// The light along a link during one event, for given inversions of its amplifiers.
-//
-// Light only goes downstream, so each node keeps its own clock, which is behind the one before it
-// by the time that light takes to cross the span. On those clocks a change crosses the whole chain
-// at once, and no span has to remember the light that's in flight. Time 0 is the controllers' last
-// reading before any change.
+// The light along a link during one event, for given inversions of its amplifiers. Times are on the
+// nodes' own clocks, on which a change crosses the whole chain at once (see timing.stet).
 import ./amplifier { Coil, Flow, Sensitivity }
-import ./controller { Controller, Laser, SamplePeriod, Setting, has_light, limit_for, shortfall_db }
+import ./controller { Controller, Laser, Setting, has_light, limit_for, shortfall_db }
 import ./event { Event }
 import ./link { Channel, Link, Span, are_leaving, leaving }
+import ./timing { Ramp, Timing }
 import ./units { from_db, rounding_db }
-
-const fiber_us_per_km = 4.897  // for a group index of 1.468
-
-// A sudden change takes this long, so that the light never has two values at one time.
-const shortest_ramp_us = 0.001
-
-type Ramp { before: F64, after: F64, start_us: F64, end_us: F64 }
-
-fn Ramp.at(self, time_us: F64) -> F64 {
-  if time_us <= @start_us { return @before }
-  if time_us >= @end_us { return @after }
-  @before + (@after - @before) * (time_us - @start_us) / (@end_us - @start_us)
-}
 
 // A channel comes from its transmitter, or from a position in the previous amplifier's outputs.
 type Feed = launched(Ramp) | passed(Size)
@@ -146,24 +130,7 @@ fn Stage.commissioned_pump_mw(self, inversion: F64, flow: Flow, offset_mw: F64) 
   @coil.holding_pump(inversion, flow)
 }
 
-// The time that light takes from node 0 to each node.
-fn flight_times_us(spans: [Span]) -> List<F64> {
-  var times_us: List<F64> = [0.0], km = 0.0
-  for span in spans {
-    km += span.km
-    times_us.push(km * fiber_us_per_km)
-  }
-
-  times_us
-}
-
-pub type Chain {
-  pub readonly stages: List<Stage>,
-  // for each node, the time since the event at its time 0
-  pub readonly clock_offsets_us: List<F64>,
-  changes: List<Change>,
-  corners_us: List<F64>,  // in rising order
-}
+pub type Chain { pub readonly stages: List<Stage> }
   claim every k, stage in @stages {
     stage.continues(if k == 0 { [] } else { @stages[k - 1].ids })
   }
@@ -179,59 +146,12 @@ pub spec fn Chain.fits(self, lights: [Light]) -> Bool {
     and every k, light in lights { light.powers.size == @stages[k].ids.size }
 }
 
-type Change { node: Int, start_us: F64, end_us: F64 }
-
-pub type Eighths = Int where 0 <= it <= 7, "must be 0 to 7"
-
-// When the changes come, against the controllers' readings. The one that begins at `node` reaches
-// them this many eighths of a period after they've read. Another node's change may then come at any
-// point in their period.
-pub data Phase {
-  node: Int? = none,  // If it's none, it's that of the change that's furthest upstream.
-  eighths: Eighths = 0,
-}
-
-// The runs that an event needs, in the order of the nodes where its changes begin.
-// Controllers that read every microsecond, or more often, are tried at just one moment.
-pub fn phases(origins: [Int], sample_us: SamplePeriod) -> List<Phase> {
-  claim every phase in result { phase.node is some(node) and origins.has(node) }
-  claim every node in origins {
-    every eighths in 0..8 {
-      result.has(Phase { node, eighths }) == (eighths == 0 or sample_us > 1.0)
-    }
-  }
-
-  count = if sample_us > 1.0 { 8 } else { 1 }
-  origins.flat_map(node => List.filled_by(count, eighths => Phase { node, eighths }))
-}
-
-pub fn Chain.new(
-  link: Link,
-  event: Event,
-  sample_us: SamplePeriod,
-  phase: Phase = Phase {},
-) -> Chain {
+pub fn Chain.new(link: Link, event: Event, timing: Timing) -> Chain {
   claim result.stages.size == link.spans.size and result.carries(link.channels)
   claim every k, stage in result.stages { identical(stage.span, link.spans[k]) }
 
-  flights_us = flight_times_us(link.spans)
-  origins = event.origins(link.channels)
-  timed_flight_us = flights_us[phase.node else origins.min() else 0]
-
-  // The change that's furthest downstream comes first on these clocks. The timed one is counted
-  // from a whole number of periods, so that with no eighths it's exactly on a reading.
-  lead_us = flights_us[origins.max() else 0] - timed_flight_us
-  late_us = F64(phase.eighths) / 8.0 * sample_us
-  timed_us = ((lead_us - late_us) / sample_us).ceil() * sample_us + late_us
-  event_times_us = flights_us.map(flight_us => timed_us + (timed_flight_us - flight_us))
-  ramp_us = max(event.ramp_us, shortest_ramp_us)
-
-  var stages = List<Stage>(), changes = List<Change>()
+  var stages = List<Stage>()
   for node, span in link.spans {
-    start_us = event_times_us[node]
-    change = Change { node, start_us, end_us: start_us + ramp_us }
-    if origins.has(node) { changes.push(change) }
-
     ids = leaving(link.channels, node)
     feeds = ids.map(id => {
       channel = link.channels[id]
@@ -239,46 +159,16 @@ pub fn Chain.new(
         return Feed.passed(stages[node - 1].ids.find(id) else panic("a route has no gaps"))
       }
 
-      power = from_db(channel.launch_dbm)
-      :launched(change.ramp(power, event.sends_before(id, channel), event.sends_after(id, channel)))
+      (before, after) = (event.sends_before(id, channel), event.sends_after(id, channel))
+      :launched(timing.ramp(node, from_db(channel.launch_dbm), before, after))
     })
 
-    transmission = change.ramp(from_db(-span.loss_db), true, not event.cut_spans.has(node + 1))
+    is_cut = event.cut_spans.has(node + 1)
+    transmission = timing.ramp(node, from_db(-span.loss_db), true, not is_cut)
     stages.push(Stage { span, coil: link.coils[node], ids, feeds, transmission })
   }
 
-  corners_us = changes.flat_map(change => change.corners_us(event)).sorted()
-  Chain { stages, clock_offsets_us: event_times_us.map(time_us => -time_us), changes, corners_us }
-}
-
-// Steps end where a change begins and ends. But light that's added while n spans on its way are cut
-// is dark at both ends, and peaks 1 / (n + 1) of the way through. So they end in between too.
-fn Change.corners_us(self, event: Event) -> List<F64> {
-  pieces = if event.add.is_empty() { 1 } else { event.cut_spans.size + 1 }
-  piece_us = (@end_us - @start_us) / F64(pieces)
-  List.filled_by(pieces, piece => @start_us + F64(piece) * piece_us) + [@end_us]
-}
-
-fn Change.ramp(self, level: F64, is_on_before: Bool, is_on_after: Bool) -> Ramp {
-  Ramp {
-    before: if is_on_before { level } else { 0.0 },
-    after: if is_on_after { level } else { 0.0 },
-    start_us: @start_us,
-    end_us: @end_us,
-  }
-}
-
-// When a node first sees a change, or none if they all happen at it or beyond it.
-pub fn Chain.first_change_us(self, node: Int) -> F64? {
-  @changes.filter(change => change.node < node).map(change => change.start_us).min()
-}
-
-pub fn Chain.last_change_us(self) -> F64 { @changes.map(change => change.end_us).max() else 0.0 }
-
-// The next time that no step may cross.
-pub fn Chain.next_corner_us(self, time_us: F64) -> F64 {
-  @corners_us.get(@corners_us.partition_point(corner_us => corner_us <= time_us))
-    else F64.infinity()
+  Chain { stages }
 }
 
 // Passes the light down the chain. `inversion_of` is given each stage's position, and the channels

@@ -1,25 +1,26 @@
 import ./link { Channel }
 import ./samples {
-  feedback, no_control, sample_channel, sample_link, sample_noise, sample_spans, three_cut,
+  feedback, no_control, sample_chain, sample_channel, sample_link, sample_noise, sample_spans,
+  three_cut,
 }
 import ./units { to_db }
 
 fn gain_db(light: Light) -> F64 { to_db(light.flow.output_mw / light.flow.input_mw) }
 
 fn after(link: Link, setting: Setting) -> State {
-  chain = Chain(link, three_cut, 1.0)
+  chain = sample_chain(link, three_cut)
   chain.after(chain.controllers(setting, chain.before(0.0)))
 }
 
 test "before an event, each amplifier has its target gain" {
-  for light in Chain(sample_link(3), three_cut, 1.0).before(0.0).lights {
+  for light in sample_chain(sample_link(3), three_cut).before(0.0).lights {
     expect gain_db(light).is_near(20.0, 1e-9)
   }
 }
 
 test "an amplifier whose pump is too weak rests below its target" {
   channels = sample_link(1).channels.map(each => Channel { ..each, launch_dbm: 20.0 })
-  chain = Chain(Link(sample_spans(1), channels), three_cut, 1.0)
+  chain = sample_chain(Link(sample_spans(1), channels), three_cut)
   expect gain_db(chain.before(0.0).lights[0]) < 15.0
   expect chain.controllers(feedback, chain.before(0.0))[0].laser.power_mw == 200.0
 }
@@ -32,14 +33,14 @@ test "a pump rests exactly on its limit, in faint light or none" {
   spans[0].amplifier.pump.max_mw = each(200.0, 777.0, 100_000.0)
   channel = Channel { ..sample_channel("a", 1_550_000, 0, 1), launch_dbm: -60.0 }
   event = each(Event { name: "e", cut: [0] }, Event { name: "e", add: [0] })
-  chain = Chain(Link(spans, [channel]), event, 1.0)
+  chain = sample_chain(Link(spans, [channel]), event)
   laser = chain.controllers(feedback, chain.before(0.0))[0].laser
   expect laser.power_mw == laser.limits.max_mw
 }
 
 test "an amplifier with no light is ready to give its target gain" {
-  chain = Chain(sample_link(1), Event { name: "all on", add: [0, 1, 2, 3] }, 1.0)
-  lit = Chain(sample_link(1), three_cut, 1.0)
+  chain = sample_chain(sample_link(1), Event { name: "all on", add: [0, 1, 2, 3] })
+  lit = sample_chain(sample_link(1), three_cut)
   expect chain.before(0.0).lights[0].flow.input_mw == 0.0
   expect chain.before(0.0).inversions[0].is_near(lit.before(0.0).inversions[0], 1e-9)
 }
@@ -54,34 +55,24 @@ test "an integrator ends at the target gain, and with no control the survivor ta
 test "a channel lights only the spans of its route, and its wavelength's next user starts afresh" {
   first = sample_channel("first", 1_550_000, 1, 3)
   next = Channel { ..sample_channel("next", 1_550_000, 3, 4), launch_dbm: -10.0 }
-  chain = Chain(Link(sample_spans(5), [first, next]), Event { name: "e", cut: [0] }, 1.0)
+  chain = sample_chain(Link(sample_spans(5), [first, next]), Event { name: "e", cut: [0] })
   expect chain.stages.map(stage => stage.ids) == [[], [0], [0], [1], []]
   expect chain.before(0.0).lights.map(light => light.flow.output_mw.round_to(9))
     == [0.0, 1.0, 1.0, 0.1, 0.0]
 }
 
-test "a change further upstream reaches a node later, by its time in the fiber" {
-  spans = sample_spans(4).map(span => Span { ..span, km: 100.0 })
-  link = Link(spans, sample_link(4).channels)
-  chain = Chain(link, Event { name: "e", cut: [1], cut_spans: [3], ramp_us: 5.0 }, 1.0)
-  expect chain.clock_offsets_us.map(time_us => time_us.round_to(9))
-    == [-980.0, -490.3, -0.6, 489.1, 978.8]
-  expect [0, 2, 3].map(node => chain.first_change_us(node)?.round_to(9)) == [none, 980.0, 0.6]
-  expect chain.last_change_us() == 985.0
-}
-
 // The four channels bring 40 µW.
 test "an offset raises the gain before an event, unless the amplifier is dark" {
-  lit = Chain(sample_link(1), three_cut, 1.0)
+  lit = sample_chain(sample_link(1), three_cut)
   expect gain_db(lit.before(0.04).lights[0]).is_near(20.0 + to_db(2.0), 1e-9)
 
-  dark = Chain(sample_link(1), Event { name: "all on", add: [0, 1, 2, 3] }, 1.0)
+  dark = sample_chain(sample_link(1), Event { name: "all on", add: [0, 1, 2, 3] })
   expect dark.before(0.04).inversions == dark.before(0.0).inversions
 }
 
 test "noise goes on past every exit to the link's end, unless a span is cut" {
   link = Link(sample_spans(3), [sample_channel("a", 1_550_000, 0, 1)], sample_noise)
-  chain = Chain(link, Event { name: "e", cut_spans: [3] }, 1.0)
+  chain = sample_chain(link, Event { name: "e", cut_spans: [3] })
   before = chain.before(0.0)
   for k in 1..3 {
     sent_mw = before.lights[k - 1].noise_flow.output_mw
@@ -97,11 +88,11 @@ test "with noise, a dark amplifier is readied by its channels' own gain, or idle
   var spans = sample_spans(1)
   spans[0].amplifier.pump.min_mw = 1.0
   all_on = Event { name: "all on", add: [0, 1, 2, 3] }
-  noisy = Chain(Link(spans, sample_link(1).channels, sample_noise), all_on, 1.0)
-  quiet = Chain(sample_link(1), all_on, 1.0)
+  noisy = sample_chain(Link(spans, sample_link(1).channels, sample_noise), all_on)
+  quiet = sample_chain(sample_link(1), all_on)
   expect noisy.before(0.04).inversions[0].is_near(quiet.before(0.0).inversions[0], 1e-12)
 
-  empty = Chain(Link(spans, [], sample_noise), Event { name: "e", cut_spans: [1] }, 1.0)
+  empty = sample_chain(Link(spans, [], sample_noise), Event { name: "e", cut_spans: [1] })
   expect empty.controllers(feedback, empty.before(0.0))[0].laser.power_mw.is_near(1.0, 1e-9)
 }
 
@@ -114,6 +105,6 @@ test "an amplifier that's barely lit rests on its target, and not on a limit" {
     launch_dbm: -69.0 - F64(each(0..9)) / 10.0,
   }
 
-  chain = Chain(Link(spans, [channel], sample_noise), Event { name: "e", cut: [0] }, 1.0)
+  chain = sample_chain(Link(spans, [channel], sample_noise), Event { name: "e", cut: [0] })
   expect 0.0 < chain.controllers(feedback, chain.before(0.0))[0].laser.power_mw < 0.001
 }

@@ -3,11 +3,11 @@ import cli
 import io
 import parallel
 import system
-import ./chain { Eighths, Phase }
 import ./controller { Setting }
 import ./report { Selection }
 import ./simulation { Simulation, TooFast }
 import ./study { Invalid, Study }
+import ./timing { Eighths, Phase }
 import ./verdict { Verdict, judge }
 import ./watch { first_too_fast_node }
 import ./waveform

@@ -1,10 +1,12 @@
 // Equipment that several modules' tests share.
 import ./amplifier { Amplifier, CurvePoint, Pump }
+import ./chain { Chain }
 import ./controller { Setting }
 import ./event { Event }
 import ./link { Channel, Link, Span, Window }
 import ./noise { Band }
 import ./study { Study }
+import ./timing { Timing }
 
 // It has 20 dB of gain at both ends of its curve when 70% of its ions are excited.
 pub fn sample_amplifier() -> Amplifier {
@@ -36,6 +38,10 @@ pub fn sample_link(span_count: Size) -> Link {
     sample_spans(span_count),
     List.filled_by(4, id => sample_channel("c{id}", 1_547_000 + 2000 * id, 0, span_count)),
   )
+}
+
+pub fn sample_chain(link: Link, event: Event) -> Chain {
+  Chain(link, event, Timing(link, event, 1.0))
 }
 
 pub const sample_noise = Band { min_nm: 1540.0, max_nm: 1560.0, slices: 4 }

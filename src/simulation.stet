@@ -3,10 +3,11 @@
 // It uses Heun's method, and shortens a step until its error is small, so no link file has to
 // choose one. Steps end at each reading of the controllers and at both ends of each change, where
 // rates jump. They needn't end where a pump stops sloping, since its light is added up exactly.
-import ./chain { Chain, Light, Phase, Ringing, State }
+import ./chain { Chain, Light, Ringing, State }
 import ./controller { Controller, SamplePeriod, Setting, has_light }
 import ./event { Event }
 import ./link { Link }
+import ./timing { Phase, Timing }
 
 // The most by which a step's inversions may differ from those of Euler's method, which is much less
 // exact. In typical amplifiers, that's 0.001 dB of gain. It's a total for the whole chain, since a
@@ -24,6 +25,7 @@ const longest_fade_rounds = 100
 pub data TooFast { event: Text, setting: Text }
 
 pub type Simulation {
+  pub readonly timing: Timing,
   pub readonly chain: Chain,
   pub readonly controllers: List<Controller>,
   pub readonly state: State,
@@ -59,14 +61,16 @@ pub fn Simulation.new(
   claim result.chain.is_gauged(result.state.lights)
     and result.chain.is_gauged(result.destination.lights)
 
-  chain = Chain(link, event, setting.sample_us, phase)
+  timing = Timing(link, event, setting.sample_us, phase)
+  chain = Chain(link, event, timing)
   before = chain.before(setting.offset_mw())
   controllers = chain.controllers(setting, before)
-  first_change_us = chain.first_change_us(link.spans.size) else 0.0
+  first_change_us = timing.first_change_us(link.spans.size) else 0.0
   var simulation = Simulation {
     destination: chain.after(controllers),
     time_us: min(first_change_us, setting.sample_us),  // Rounding mustn't take it past a reading.
-    end_us: chain.last_change_us() + watch_us,
+    end_us: timing.last_change_us() + watch_us,
+    timing,
     chain,
     controllers,
     state: before,
@@ -127,7 +131,9 @@ fn Simulation.rehearse(take self, setting: Setting) -> State {
 
 pub fn Simulation.is_finished(self) -> Bool { @time_us >= @end_us }
 
-// Keeps just the first spans, which the others can't affect.
+// Keeps just the first spans, which the others can't affect. The timing stays that of the whole
+// link, since the readings may be timed to a change that's beyond them, and the watch counts from
+// the last change.
 pub fn Simulation.truncate(edit self, span_count: Size) {
   @chain.truncate(span_count)
   @controllers.truncate(span_count)
@@ -244,7 +250,7 @@ pub fn Simulation.step(edit self) {
     @sample_count += 1
   }
 
-  stop_us = min(min(@next_sample_us(), @chain.next_corner_us(@time_us)), @end_us)
+  stop_us = min(min(@next_sample_us(), @timing.next_corner_us(@time_us)), @end_us)
   loop {
     until_us = min(@time_us + @step_us, stop_us)
     error = @try_step(until_us)

@@ -1,11 +1,12 @@
 // Runs one event, and records what each channel does at each node on its route.
 import ./aftermath { Horizon, confirm_settling }
-import ./chain { Chain, Light, Phase, phases }
+import ./chain { Chain, Light }
 import ./controller { Setting }
 import ./link { Channel }
 import ./receiver { Outcome }
 import ./simulation { Simulation, TooFast }
 import ./study { Study }
+import ./timing { Phase, phases }
 import ./units { from_db, to_dbm, to_osnr_db }
 
 // A receiver has settled only if it's still for this much of the watch, at its end. Otherwise one
@@ -234,7 +235,7 @@ fn measure(study: Study, event: Size, edit simulation: Simulation) -> List<List<
     node = k + 1
     ids = simulation.chain.stages[k].ids
     final = simulation.destination.lights[k]
-    first_change_us = simulation.chain.first_change_us(node)
+    first_change_us = simulation.timing.first_change_us(node)
     List.filled_by(ids.size, i => {
       channel = study.link.channels[ids[i]]
       Outcome {

@@ -42,7 +42,7 @@ pub fn write<E>(link: Link, take simulation: Simulation, node: Size, add: fn([u8
   add(line(row(link, simulation, k, 0.0)))
 
   // The amplifier is at rest from the event until the simulation starts.
-  offset_us = simulation.chain.clock_offsets_us[node]
+  offset_us = simulation.timing.clock_offset_us(node)
   start_us = simulation.time_us + offset_us
   if start_us > 0.0 { add(line(row(link, simulation, k, start_us))) }
   while not simulation.is_finished() {
