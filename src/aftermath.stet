@@ -4,13 +4,14 @@
 // It goes in stretches, each as long as all those before it. A power is cleared once the swing of
 // the amplifiers that feed it has stopped growing, and is too small to take it out of its bounds.
 // One that leaves them, that's fed by a flare of noise, or that isn't cleared by the horizon,
-// hasn't settled. Nor has one that's fed by an amplifier which would ring, and that isn't followed
+// hasn't settled. Nor has one that's fed by an unstable amplifier, and that isn't followed
 // at all.
 import ./amplifier { Sensitivity }
-import ./chain { Chain, Light, State }
+import ./chain { Light, State }
 import ./controller { Setting, has_light }
 import ./receiver { Outcome }
 import ./simulation { Simulation, TooFast, longest_watched_step_us }
+import ./stability { fed_by_unstable, final_sensitivities, has_unstable_feeder }
 import ./units { from_db, rounding_db, to_db }
 
 // A round is the time in which an amplifier and its controller answer a change. After this many,
@@ -157,7 +158,7 @@ fn Feeders.clear(self, room_db: F64, horizon: Horizon, followed_us: F64) -> Bool
 
 fn feeders_of(simulation: Simulation, setting: Setting) -> List<Feeders> {
   var all = List<Feeders>()
-  for k, last in simulation.chain.sensitivities(simulation.destination) {
+  for k, last in final_sensitivities(simulation.chain, simulation.destination) {
     (stage, light) = (simulation.chain.stages[k], simulation.destination.lights[k])
     var feeders = if stage.relays(light) or (k > 0 and stage.lets_noise_in()) {
       Feeders { ..all[k - 1], last, has_upstream: true }
@@ -318,48 +319,6 @@ fn bounds_to_follow(outcomes: [List<Outcome>], settle_db: F64) -> List<Bounds> {
   followed
 }
 
-// Whether, at this rest, each amplifier from the first passes some light to the next, up to the
-// last.
-spec fn feeds(chain: Chain, rest: State, first: Int, last: Int) -> Bool {
-  first <= last and every k, stage in chain.stages {
-    if first < k <= last { rest.lights.get(k) is some(light) and stage.relays(light) }
-  }
-}
-
-// Light from before the event counts only if its amplifier would ring then.
-spec fn has_ringing_feeder(simulation: Simulation, stage: Int) -> Bool {
-  any k, rings in simulation.would_ring {
-    (rings.before and feeds(simulation.chain, simulation.start, k, stage))
-      or ((rings.before or rings.after)
-        and feeds(simulation.chain, simulation.destination, k, stage))
-  }
-}
-
-// For each stage, whether its own amplifier is marked, or any that feeds it at this rest.
-fn fed_by(chain: Chain, rest: State, marked: [Bool]) -> List<Bool> {
-  claim result.size == marked.size
-  claim every last, is_fed in result {
-    is_fed == any k, is_marked in marked { is_marked and feeds(chain, rest, k, last) }
-  }
-
-  var found = List<Bool>()
-  for k, is_marked in marked {
-    found.push(is_marked or (chain.stages[k].relays(rest.lights[k]) and found[k - 1]))
-  }
-
-  found
-}
-
-// For each stage, whether its own amplifier or any that feeds it would ring.
-fn fed_by_ringing(simulation: Simulation) -> List<Bool> {
-  claim every k, is_fed in result { is_fed == has_ringing_feeder(simulation, k) }
-
-  (chain, rings) = (simulation.chain, simulation.would_ring)
-  before = fed_by(chain, simulation.start, rings.map(each => each.before))
-  after = fed_by(chain, simulation.destination, rings.map(each => each.before or each.after))
-  List.filled_by(rings.size, k => before[k] or after[k])
-}
-
 // Takes the settling time away from each outcome that doesn't hold after the simulation's watch.
 // The outcomes are laid out as its powers are, by stage and position. The result is for its claims.
 pub fn confirm_settling(
@@ -393,11 +352,21 @@ pub fn confirm_settling(
       and each.bounds.hold_since(each.history, (old simulation.history).size)
   }
 
-  // And no amplifier that feeds it may be one that would ring, however still it has been.
-  claim every each in result { not has_ringing_feeder(old simulation, each.bounds.stage) }
+  // And no amplifier that feeds it may be unstable, however still it has been.
+  claim every each in result {
+    not has_unstable_feeder(
+      old simulation.chain,
+      old simulation.start,
+      old simulation.destination,
+      old simulation.instabilities,
+      each.bounds.stage,
+    )
+  }
 
   followed = bounds_to_follow(outcomes, settle_db)
-  is_ruled_out = fed_by_ringing(simulation)
+  is_ruled_out = fed_by_unstable(
+    simulation.chain, simulation.start, simulation.destination, simulation.instabilities,
+  )
   hopeful = followed.filter(bounds => not is_ruled_out[bounds.stage])
   cleared = cleared_bounds(simulation, setting, hopeful, horizon)
   places = Set.of(cleared.map(each => (each.bounds.stage, each.bounds.position)))

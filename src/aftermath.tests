@@ -1,10 +1,10 @@
 import ./amplifier { CurvePoint, Pump }
-import ./chain { Ringing }
 import ./event { Event }
 import ./extremes { Extreme, extreme_study }
 import ./link { Channel, Link, Span, Window }
 import ./noise { Band }
 import ./samples { no_control, sample_channel, sample_noise, sample_spans, sample_study }
+import ./stability { Instability }
 import ./study { Study }
 import ./timing { Eighths, Phase }
 import ./verdict { judge }
@@ -44,7 +44,8 @@ test "an unstable controller doesn't settle, however faint the event" {
 test "a swing that's still growing at the horizon doesn't settle, and one that's shrinking does" {
   link = pair_link(sample_spans(1), -50.0)
   simulation = Simulation(link, faint_cut, no_control, 1.0)
-  amplifier = simulation.chain.sensitivities(simulation.destination)[0] else panic("it's lit")
+  amplifier =
+    final_sensitivities(simulation.chain, simulation.destination)[0] else panic("it's lit")
   growth = each(0.9995, 1.0005)  // in each sample
   setting = Setting { ..unstable, proportional_mw_per_db: growth / amplifier.db_per_pump_mw }
   expect settled(link, faint_cut, setting) == [growth < 1.0]
@@ -78,7 +79,7 @@ test "a survivor that leaves its window after the watch is unsettled, even insid
   expect outcome.lowest.is_near(10.0, 0.001)
 }
 
-test "a controller that rings unsettles only the receivers that its light reaches" {
+test "an unstable controller unsettles only the receivers that its light reaches" {
   own = Channel { ..sample_channel("own", 1_555_000, 1, 2), launch_dbm: 18.0 }
   exit = each(1, 2)
   channels = pair_link(sample_spans(exit), -10.0).channels + [own]
@@ -345,7 +346,7 @@ test "an unstable loop isn't ruled out where its pump rests on a limit" {
   setting = Setting { name: "s", feedforward: 2.2, proportional_mw_per_db: 6.0, sample_us: 1000.0 }
   simulation = Simulation(link, faint_cut, setting, 1.0)
   expect not feeders_of(simulation, setting)[0].are_stable
-  expect simulation.would_ring == [Ringing { before: false, after: not is_settled }]
+  expect simulation.instabilities == [Instability { before: false, after: not is_settled }]
   outcome = watch(sample_study(link, [faint_cut], 20_000.0), 0, setting)[0]
   expect (outcome.settling_us is not none) == is_settled
 }
@@ -388,7 +389,7 @@ test "a creeping power is followed for 200 ms or 1,000 rounds, and for less than
   var channels = copy pair_link(sample_spans(1), launch_dbm - 20.0).channels
   channels[0].launch_dbm = launch_dbm
   idle = Simulation(Link(sample_spans(1), channels), faint_cut, no_control, 1.0)
-  amplifier = idle.chain.sensitivities(idle.destination)[0] else panic("it's lit")
+  amplifier = final_sensitivities(idle.chain, idle.destination)[0] else panic("it's lit")
   rise_db = to_db(idle.destination.lights[0].powers[0]) - launch_dbm
 
   sample_us = 10.0 * (1.5).powi(period)
@@ -405,15 +406,15 @@ test "a creeping power is followed for 200 ms or 1,000 rounds, and for less than
   }
 }
 
-test "with no feedback, no mixture of extremes would ring" (
+test "with no feedback, no mixture of extremes is unstable" (
   extremes: [Extreme; 3],
   is_added: Bool,
   is_noisy: Bool,
 ) {
   study = extreme_study(extremes, no_control, is_added, is_noisy)
   setting = Setting { ..study.settings[0], proportional_mw_per_db: 0.0, integral_mw_per_db_ms: 0.0 }
-  expect Simulation(study.link, study.events[0], setting, 1.0).would_ring
-    == List.filled(2, Ringing { before: false, after: false })
+  expect Simulation(study.link, study.events[0], setting, 1.0).instabilities
+    == List.filled(2, Instability { before: false, after: false })
 }
 
 // The first amplifier is unstable, and the third has load enough not to be. The second has no

@@ -1,6 +1,6 @@
 // The light along a link during one event, for given inversions of its amplifiers. Times are on the
 // nodes' own clocks, on which a change crosses the whole chain at once (see timing.stet).
-import ./amplifier { Coil, Flow, Sensitivity }
+import ./amplifier { Coil, Flow }
 import ./controller { Controller, Laser, Setting, has_light, limit_for, shortfall_db }
 import ./event { Event }
 import ./link { Channel, Link, Span, are_leaving, leaving }
@@ -105,6 +105,9 @@ pub fn Stage.relays(self, light: Light) -> Bool {
   false
 }
 
+// Whether its amplifier gives any light, with this flow through it. Its own noise counts.
+pub fn Stage.gives_light(self, flow: Flow) -> Bool { flow.input_mw > 0.0 or @coil.is_noisy() }
+
 // Whether noise that's sent down its span after the event would reach its amplifier.
 pub fn Stage.lets_noise_in(self) -> Bool { @coil.is_noisy() and @transmission.after > 0.0 }
 
@@ -124,7 +127,7 @@ fn Stage.commissioned_inversion(self, inputs: [F64], noise: [F64], offset_mw: F6
 
 // A pump that can't reach its target rests exactly on its limit, though the power that's worked out
 // from the inversion can be a rounding error short of it.
-fn Stage.commissioned_pump_mw(self, inversion: F64, flow: Flow, offset_mw: F64) -> F64 {
+pub fn Stage.commissioned_pump_mw(self, inversion: F64, flow: Flow, offset_mw: F64) -> F64 {
   shortfall = @commissioning_shortfall_db(inversion, flow, offset_mw)
   if shortfall.abs() > rounding_db { return limit_for(@span.amplifier.pump, shortfall) }
   @coil.holding_pump(inversion, flow)
@@ -195,6 +198,20 @@ fn Chain.pass_light(
       lights[k].flow = lights[k].flow.plus(lights[k].noise_flow)
     }
   }
+}
+
+// The channels and the noise that reach one amplifier, if those before it give these lights.
+pub fn Chain.inputs(self, k: Size, time_us: F64, lights: [Light]) -> (List<F64>, List<F64>) {
+  stage = @stages[k]
+  var powers = List<F64>(), noise = List.filled(stage.coil.slice_count(), 0.0)
+  if k == 0 {
+    stage.receive(time_us, [], edit powers)
+  } else {
+    stage.receive(time_us, lights[k - 1].powers, edit powers)
+    stage.receive_noise(time_us, lights[k - 1].noise, edit noise)
+  }
+
+  (powers, noise)
 }
 
 // Each power is its own channel's, from its transmitter or the node before, amplified.
@@ -302,54 +319,6 @@ pub fn Chain.after(self, controllers: [Controller]) -> State {
     coil.resting_inversion(inputs, noise, each => {
       controllers[k].eventual_pump_mw(coil.flow(each, inputs, noise))
     })
-  })
-}
-
-fn Chain.sensitivities_at(self, time_us: F64, rest: State) -> List<Sensitivity?> {
-  var found = List<Sensitivity?>()
-  _ = @at_rest(time_us, (k, inputs, noise) => {
-    (coil, inversion) = (@stages[k].coil, rest.inversions[k])
-    gives_light = inputs.sum() > 0.0 or coil.is_noisy()
-    found.push(if gives_light { coil.sensitivity(inversion, inputs, noise) } else { none })
-    inversion
-  })
-
-  found
-}
-
-// Each amplifier's sensitivity as it rests after the event, or none if it gives no light.
-pub fn Chain.sensitivities(self, after: State) -> List<Sensitivity?> {
-  @sensitivities_at(F64.infinity(), after)
-}
-
-// Whether the least nudge would set an amplifier ringing, where it rests before the event and after
-// it. A rest in the dark, or with the pump on a limit, doesn't count.
-pub data Ringing { before: Bool, after: Bool }
-
-pub fn Chain.would_ring(
-  self,
-  controllers: [Controller],
-  before: State,
-  after: State,
-) -> List<Ringing> {
-  (earlier, later) = (@sensitivities_at(-F64.infinity(), before), @sensitivities(after))
-  List.filled_by(@stages.size, k => {
-    (stage, controller) = (@stages[k], controllers[k])
-    (first, final) = (before.lights[k].flow, after.lights[k].flow)
-    offset_mw = controller.setting.offset_mw()
-
-    // An integrator ends as it began: at its target gain, or on the limit that's nearest to it.
-    final_mw = if controller.setting.has_integrator() {
-      stage.commissioned_pump_mw(after.inversions[k], final, offset_mw)
-    } else {
-      controller.eventual_pump_mw(final)
-    }
-
-    first_mw = stage.commissioned_pump_mw(before.inversions[k], first, offset_mw)
-    Ringing {
-      before: controller.rings_at(first_mw, first, earlier[k]),
-      after: controller.rings_at(final_mw, final, later[k]),
-    }
   })
 }
 

@@ -258,7 +258,12 @@ pub fn Controller.is_stable_at(self, flow: Flow, amplifier: Sensitivity) -> Bool
 }
 
 // Whether it's unstable with its pump free to swing both ways, at a rest with this pump and flow.
-pub fn Controller.rings_at(self, pump_mw: F64, flow: Flow, amplifier: Sensitivity?) -> Bool {
+pub fn Controller.is_unstable_off_limits(
+  self,
+  pump_mw: F64,
+  flow: Flow,
+  amplifier: Sensitivity?,
+) -> Bool {
   amplifier is some(lit)
     and not is_on_limit(@laser.limits, pump_mw)
     and not @is_stable_at(flow, lit)

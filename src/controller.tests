@@ -131,7 +131,7 @@ test "a setting is called stable just if a small swing dies away" {
   expect setting.is_stable_on(amplifier) == (last_swing_db < 0.001)
 }
 
-test "a controller can't ring in the dark, but can with its pump at a limit" {
+test "a controller can't be unstable in the dark, but can with its pump at a limit" {
   wild = Setting { name: "wild", proportional_mw_per_db: 20.0, sample_us: 1000.0 }
   controller = Controller(wild, 20.0, Laser(pump, each(10.0, 100.0, 200.0)), 1.0)
   amplifier = Sensitivity { time_constant_us: 50.0, db_per_pump_mw: 0.1, db_per_inversion: 90.0 }

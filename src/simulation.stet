@@ -3,10 +3,11 @@
 // It uses Heun's method, and shortens a step until its error is small, so no link file has to
 // choose one. Steps end at each reading of the controllers and at both ends of each change, where
 // rates jump. They needn't end where a pump stops sloping, since its light is added up exactly.
-import ./chain { Chain, Light, Ringing, State }
+import ./chain { Chain, Light, State }
 import ./controller { Controller, SamplePeriod, Setting, has_light }
 import ./event { Event }
 import ./link { Link }
+import ./stability { Instability, find_instabilities }
 import ./timing { Phase, Timing }
 
 // The most by which a step's inversions may differ from those of Euler's method, which is much less
@@ -29,9 +30,9 @@ pub type Simulation {
   pub readonly chain: Chain,
   pub readonly controllers: List<Controller>,
   pub readonly state: State,
-  pub readonly start: State,                    // where it rested before the event
-  pub readonly destination: State,              // where it would come to rest
-  pub readonly would_ring: List<Ringing> = [],  // for each amplifier
+  pub readonly start: State,                           // where it rested before the event
+  pub readonly destination: State,                     // where it would come to rest
+  pub readonly instabilities: List<Instability> = [],  // for each amplifier
   pub readonly time_us: F64,
   pub readonly end_us: F64,
   pub readonly history: ProofOnly<List<List<Light>>> = proof_only([]),  // the light after each step
@@ -83,14 +84,14 @@ pub fn Simulation.new(
 
   if simulation.depends_on_path() { simulation.destination = (copy simulation).rehearse(setting) }
 
-  simulation.would_ring = chain.would_ring(controllers, before, simulation.destination)
+  simulation.instabilities = find_instabilities(chain, controllers, before, simulation.destination)
   simulation
 }
 
 // Whether any light, in the end, is amplified or emitted by a pump that depends on the past.
 fn Simulation.depends_on_path(self) -> Bool {
   for k, light in @destination.lights {
-    gives_light = light.flow.input_mw > 0.0 or @chain.stages[k].coil.is_noisy()
+    gives_light = @chain.stages[k].gives_light(light.flow)
     if gives_light and @controllers[k].remembers_at(light.flow) { return true }
   }
 
@@ -140,7 +141,7 @@ pub fn Simulation.truncate(edit self, span_count: Size) {
   @state.truncate(span_count)
   @start.truncate(span_count)
   @destination.truncate(span_count)
-  @would_ring.truncate(span_count)
+  @instabilities.truncate(span_count)
   @trial.truncate(span_count)
   @rates.truncate(span_count)
 }
