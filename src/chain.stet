@@ -1,11 +1,10 @@
 // The light along a link during one event, for given inversions of its amplifiers. Times are on the
 // nodes' own clocks, on which a change crosses the whole chain at once (see timing.stet).
 import ./amplifier { Coil, Flow }
-import ./controller { Controller, Laser, Setting, has_light, limit_for, shortfall_db }
 import ./event { Event }
 import ./link { Channel, Link, Span, are_leaving, leaving }
 import ./timing { Ramp, Timing }
-import ./units { from_db, rounding_db }
+import ./units { from_db }
 
 // A channel comes from its transmitter, or from a position in the previous amplifier's outputs.
 type Feed = launched(Ramp) | passed(Size)
@@ -111,28 +110,6 @@ pub fn Stage.gives_light(self, flow: Flow) -> Bool { flow.input_mw > 0.0 or @coi
 // Whether noise that's sent down its span after the event would reach its amplifier.
 pub fn Stage.lets_noise_in(self) -> Bool { @coil.is_noisy() and @transmission.after > 0.0 }
 
-// Before an event, an amplifier has its target gain, or the nearest that its pump allows. If it's
-// dark, it's ready to give that gain to an even mix of its channels.
-fn Stage.commissioning_shortfall_db(self, inversion: F64, flow: Flow, offset_mw: F64) -> F64 {
-  if has_light(flow) { return shortfall_db(@span.gain_db, flow, offset_mw) }
-  shortfall_db(@span.gain_db, @coil.channel_flow(inversion, List.filled(@ids.size, 1.0)), 0.0)
-}
-
-fn Stage.commissioned_inversion(self, inputs: [F64], noise: [F64], offset_mw: F64) -> F64 {
-  @coil.resting_inversion(inputs, noise, inversion => {
-    flow = @coil.flow(inversion, inputs, noise)
-    limit_for(@span.amplifier.pump, @commissioning_shortfall_db(inversion, flow, offset_mw))
-  })
-}
-
-// A pump that can't reach its target rests exactly on its limit, though the power that's worked out
-// from the inversion can be a rounding error short of it.
-pub fn Stage.commissioned_pump_mw(self, inversion: F64, flow: Flow, offset_mw: F64) -> F64 {
-  shortfall = @commissioning_shortfall_db(inversion, flow, offset_mw)
-  if shortfall.abs() > rounding_db { return limit_for(@span.amplifier.pump, shortfall) }
-  @coil.holding_pump(inversion, flow)
-}
-
 pub type Chain { pub readonly stages: List<Stage> }
   claim every k, stage in @stages {
     stage.continues(if k == 0 { [] } else { @stages[k - 1].ids })
@@ -174,9 +151,11 @@ pub fn Chain.new(link: Link, event: Event, timing: Timing) -> Chain {
   Chain { stages }
 }
 
+pub fn Chain.truncate(edit self, span_count: Size) { @stages.truncate(span_count) }
+
 // Passes the light down the chain. `inversion_of` is given each stage's position, and the channels
 // and the noise that reach it.
-fn Chain.pass_light(
+pub fn Chain.pass_light(
   self,
   time_us: F64,
   edit lights: [Light],
@@ -267,59 +246,3 @@ pub fn State.truncate(edit self, span_count: Size) {
   @inversions.truncate(span_count)
   @lights.truncate(span_count)
 }
-
-fn Chain.at_rest(self, time_us: F64, inversion_of: fn(Int, [F64], [F64]) -> F64) -> State {
-  claim @fits(result.lights) and @is_gauged(result.lights)
-
-  var inversions = List<F64>()
-  var lights = @stages.map(stage => Light { noise: List.filled(stage.coil.slice_count(), 0.0) })
-  @pass_light(time_us, edit lights, (k, inputs, noise) => {
-    inversions.push(inversion_of(k, inputs, noise))
-    inversions[k]
-  })
-
-  @gauge_noise(inversions, edit lights)
-  State { inversions, lights }
-}
-
-// The state before the event, which depends on nothing in a setting but its offset.
-pub fn Chain.before(self, offset_mw: F64) -> State {
-  @at_rest(
-    -F64.infinity(),
-    (k, inputs, noise) => @stages[k].commissioned_inversion(inputs, noise, offset_mw),
-  )
-}
-
-// Each amplifier has one controller, whose laser has the limits of that amplifier's pump.
-pub spec fn Chain.is_driven_by(self, controllers: [Controller], sample_us: F64) -> Bool {
-  controllers.size == @stages.size and every k, controller in controllers {
-    identical(controller.laser.limits, @stages[k].span.amplifier.pump)
-      and controller.setting.sample_us == sample_us
-  }
-}
-
-// A controller for each amplifier, with its pump set to hold it in the state before the event.
-pub fn Chain.controllers(self, setting: Setting, before: State) -> List<Controller> {
-  claim @is_driven_by(result, setting.sample_us)
-
-  List.filled_by(@stages.size, k => {
-    stage = @stages[k]
-    flow = before.lights[k].flow
-    pump_mw = stage.commissioned_pump_mw(before.inversions[k], flow, setting.offset_mw())
-    laser = Laser(stage.span.amplifier.pump, pump_mw)
-    Controller(setting, stage.span.gain_db, laser, flow.input_mw)
-  })
-}
-
-// The state in which these controllers would end, if they're stable, and if no integrator that ends
-// in the dark moves any more.
-pub fn Chain.after(self, controllers: [Controller]) -> State {
-  @at_rest(F64.infinity(), (k, inputs, noise) => {
-    coil = @stages[k].coil
-    coil.resting_inversion(inputs, noise, each => {
-      controllers[k].eventual_pump_mw(coil.flow(each, inputs, noise))
-    })
-  })
-}
-
-pub fn Chain.truncate(edit self, span_count: Size) { @stages.truncate(span_count) }

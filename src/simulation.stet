@@ -7,6 +7,7 @@ import ./chain { Chain, Light, State }
 import ./controller { Controller, SamplePeriod, Setting, has_light }
 import ./event { Event }
 import ./link { Link }
+import ./rest { is_driven_by, rest_after, rest_before, resting_controllers }
 import ./stability { Instability, find_instabilities }
 import ./timing { Phase, Timing }
 
@@ -44,7 +45,7 @@ pub type Simulation {
   rates: List<F64>,
   too_fast: TooFast,
 }
-  claim @chain.is_driven_by(@controllers, @sample_us)
+  claim is_driven_by(@chain, @controllers, @sample_us)
   claim @chain.fits(@state.lights) and @chain.fits(@destination.lights)
 
 // It runs from the first change until `watch_us` after the last has arrived. Nothing moves between
@@ -64,11 +65,11 @@ pub fn Simulation.new(
 
   timing = Timing(link, event, setting.sample_us, phase)
   chain = Chain(link, event, timing)
-  before = chain.before(setting.offset_mw())
-  controllers = chain.controllers(setting, before)
+  before = rest_before(chain, setting.offset_mw())
+  controllers = resting_controllers(chain, setting, before)
   first_change_us = timing.first_change_us(link.spans.size) else 0.0
   var simulation = Simulation {
-    destination: chain.after(controllers),
+    destination: rest_after(chain, controllers),
     time_us: min(first_change_us, setting.sample_us),  // Rounding mustn't take it past a reading.
     end_us: timing.last_change_us() + watch_us,
     timing,
@@ -120,10 +121,10 @@ fn Simulation.rehearse(take self, setting: Setting) -> State {
   loop {
     while not @is_finished() {
       // If a step is too fast to follow, the real run will get no further.
-      @step() catch TooFast(_) { return @chain.after(@controllers) }
+      @step() catch TooFast(_) { return rest_after(@chain, @controllers) }
     }
 
-    rest = @chain.after(@controllers)
+    rest = rest_after(@chain, @controllers)
     if rounds == longest_fade_rounds or not @is_fading_to(rest) { return rest }
     @end_us += round_us
     rounds += 1

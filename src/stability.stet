@@ -2,6 +2,7 @@
 import ./amplifier { Sensitivity }
 import ./chain { Chain, State }
 import ./controller { Controller }
+import ./rest { commissioned_pump_mw }
 
 fn sensitivities_at(chain: Chain, time_us: F64, rest: State) -> List<Sensitivity?> {
   List.filled_by(chain.stages.size, k => {
@@ -36,12 +37,12 @@ pub fn find_instabilities(
 
     // An integrator ends as it began: at its target gain, or on the limit that's nearest to it.
     final_mw = if controller.setting.has_integrator() {
-      stage.commissioned_pump_mw(after.inversions[k], final, offset_mw)
+      commissioned_pump_mw(stage, after.inversions[k], final, offset_mw)
     } else {
       controller.eventual_pump_mw(final)
     }
 
-    first_mw = stage.commissioned_pump_mw(before.inversions[k], first, offset_mw)
+    first_mw = commissioned_pump_mw(stage, before.inversions[k], first, offset_mw)
     Instability {
       before: controller.is_unstable_off_limits(first_mw, first, earlier[k]),
       after: controller.is_unstable_off_limits(final_mw, final, later[k]),
