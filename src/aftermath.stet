@@ -156,7 +156,7 @@ fn Feeders.clear(self, room_db: F64, horizon: Horizon, followed_us: F64) -> Bool
   @are_stable and shows_trend and @swing_db <= room_db * early_share
 }
 
-fn feeders_of(simulation: Simulation, setting: Setting) -> List<Feeders> {
+fn feeders_of(simulation: Simulation) -> List<Feeders> {
   var all = List<Feeders>()
   for k, last in final_sensitivities(simulation.chain, simulation.destination) {
     (stage, light) = (simulation.chain.stages[k], simulation.destination.lights[k])
@@ -172,7 +172,8 @@ fn feeders_of(simulation: Simulation, setting: Setting) -> List<Feeders> {
       feeders.is_fading = stage.coil.is_noisy()
         and light.noise_flow.output_mw >= light.powers.sum()
         and not (has_light(light.flow) and is_stable)
-      feeders.round_us = max(feeders.round_us, setting.reaction_us() + amplifier.time_constant_us)
+      feeders.round_us =
+        max(feeders.round_us, simulation.setting.reaction_us() + amplifier.time_constant_us)
     }
 
     all.push(feeders)
@@ -196,10 +197,11 @@ spec fn extends(history: [List<Light>], earlier: [List<Light>]) -> Bool {
     and every step, lights in earlier { identical(history[step], lights) }
 }
 
-// Puts off the simulation's end, for just the spans that these bounds need.
-fn prolong_for(edit simulation: Simulation, extra_us: F64, feeders: [Feeders], pending: [Bounds]) {
+// Keeps just the spans that these bounds need, with steps as long as those spans allow.
+fn narrow_to(edit simulation: Simulation, feeders: [Feeders], pending: [Bounds]) {
   span_count = pending.map(bounds => bounds.stage + 1).max() else return
-  simulation.prolong(extra_us, span_count, longest_step_us(feeders[..span_count]))
+  simulation.truncate(span_count)
+  simulation.set_longest_step(longest_step_us(feeders[..span_count]))
 }
 
 fn observe_swings(edit feeders: [Feeders], state: State, destination: State) {
@@ -241,7 +243,7 @@ fn run_stretch(edit simulation: Simulation, edit feeders: [Feeders], edit pendin
     simulation.step() catch TooFast(_) {
       // The last span is given up on, and the step is tried again for those before it.
       pending.retain(bounds => bounds.stage + 1 < simulation.chain.stages.size)
-      prolong_for(edit simulation, 0.0, feeders, pending)
+      narrow_to(edit simulation, feeders, pending)
       continue
     }
 
@@ -254,7 +256,6 @@ fn run_stretch(edit simulation: Simulation, edit feeders: [Feeders], edit pendin
 // horizon.
 fn cleared_bounds(
   take simulation: Simulation,
-  setting: Setting,
   take pending: List<Bounds>,
   horizon: Horizon,
 ) -> List<Clearance> {
@@ -262,14 +263,15 @@ fn cleared_bounds(
   spec first = (old simulation.history).size
   claim every each in result { each.is_earned(old pending, first) }
 
-  var feeders = feeders_of(simulation, setting), cleared = List<Clearance>()
-  var followed_us = 0.0, stretch_us = horizon.first_stretch_us(setting)
+  var feeders = feeders_of(simulation), cleared = List<Clearance>()
+  var followed_us = 0.0, stretch_us = horizon.first_stretch_us(simulation.setting)
   while not pending.is_empty() {
     invariant every bounds in pending {
       bounds.are_among(old pending) and bounds.hold_since(simulation.history, first)
     }
 
-    prolong_for(edit simulation, stretch_us, feeders, pending)
+    narrow_to(edit simulation, feeders, pending)
+    simulation.extend(stretch_us)
     run_stretch(edit simulation, edit feeders, edit pending)
     for edit each in feeders {
       if followed_us > 0.0 and not each.are_steady() {
@@ -324,7 +326,6 @@ fn bounds_to_follow(outcomes: [List<Outcome>], settle_db: F64) -> List<Bounds> {
 pub fn confirm_settling(
   edit outcomes: [List<Outcome>],
   take simulation: Simulation,
-  setting: Setting,
   settle_db: F64,
   horizon: Horizon,
 ) -> ProofOnly<List<Clearance>> {
@@ -368,7 +369,7 @@ pub fn confirm_settling(
     simulation.chain, simulation.start, simulation.destination, simulation.instabilities,
   )
   hopeful = followed.filter(bounds => not is_ruled_out[bounds.stage])
-  cleared = cleared_bounds(simulation, setting, hopeful, horizon)
+  cleared = cleared_bounds(simulation, hopeful, horizon)
   places = Set.of(cleared.map(each => (each.bounds.stage, each.bounds.position)))
   for bounds in followed {
     invariant every k, row in old outcomes {

@@ -123,7 +123,7 @@ test "what's too fast to follow after the watch isn't cleared" {
   link = Link(spans, [sample_channel("a", 1_540_000, 0, 1)])
   flash = Simulation(link, Event { name: "e", add: [0] }, no_control, 1.0)
   anywhere = Bounds { stage: 0, position: 0, low: 0.0, final: 1.0, high: F64.infinity() }
-  expect cleared_bounds(flash, no_control, [anywhere], Horizon {}).is_empty()
+  expect cleared_bounds(flash, [anywhere], Horizon {}).is_empty()
 }
 
 test "at the end of a long chain that rings, a late swing is as high as a longer watch shows" {
@@ -154,7 +154,7 @@ type Strays { phase: Phase, db: List<F64>, reached_limit: Bool }
 fn strays_of(study: Study, eighths: Eighths = 0) -> Strays {
   phase = Phase { eighths }
   var simulation = Simulation(study.link, study.events[0], study.settings[0], study.watch_us, phase)
-  feeders = feeders_of(simulation, study.settings[0])
+  feeders = feeders_of(simulation)
   watch_end_us = simulation.end_us
   still_us = watch_end_us - study.watch_us / 4.0 - 1.0
   limits_us = feeders.map(each => watch_end_us + max(200_000.0, 1000.0 * each.round_us))
@@ -162,8 +162,8 @@ fn strays_of(study: Study, eighths: Eighths = 0) -> Strays {
   var lows = copy finals, highs = copy finals
   for _ in 0..100_000 {
     if simulation.time_us == watch_end_us and feeders.any(each => each.last is not none) {
-      extra_us = (limits_us.max() else watch_end_us) - watch_end_us
-      simulation.prolong(extra_us, feeders.size, longest_step_us(feeders))
+      simulation.extend((limits_us.max() else watch_end_us) - watch_end_us)
+      simulation.set_longest_step(longest_step_us(feeders))
     }
 
     if simulation.is_finished() { break }
@@ -345,7 +345,7 @@ test "an unstable loop isn't ruled out where its pump rests on a limit" {
 
   setting = Setting { name: "s", feedforward: 2.2, proportional_mw_per_db: 6.0, sample_us: 1000.0 }
   simulation = Simulation(link, faint_cut, setting, 1.0)
-  expect not feeders_of(simulation, setting)[0].are_stable
+  expect not feeders_of(simulation)[0].are_stable
   expect simulation.instabilities == [Instability { before: false, after: not is_settled }]
   outcome = watch(sample_study(link, [faint_cut], 20_000.0), 0, setting)[0]
   expect (outcome.settling_us is not none) == is_settled
@@ -370,8 +370,7 @@ test "after the watch, a power is cleared just if the spans up to it can be foll
   stages = [0, 1, 2, 3].filter(stage => stage != unfollowed)
   pending =
     stages.map(stage => Bounds { stage, position: 0, low: 0.0, final: 1.0, high: F64.infinity() })
-  cleared =
-    cleared_bounds(Simulation(link, event, no_control, 1.0), no_control, pending, Horizon {})
+  cleared = cleared_bounds(Simulation(link, event, no_control, 1.0), pending, Horizon {})
   expect cleared.map(each => each.bounds.stage).sorted()
     == stages.filter(stage => not flashes[..stage + 1].has(true))
 }

@@ -4,7 +4,7 @@
 // choose one. Steps end at each reading of the controllers and at both ends of each change, where
 // rates jump. They needn't end where a pump stops sloping, since its light is added up exactly.
 import ./chain { Chain, Light, State }
-import ./controller { Controller, SamplePeriod, Setting, has_light }
+import ./controller { Controller, Setting, has_light }
 import ./event { Event }
 import ./link { Link }
 import ./rest { is_driven_by, rest_after, rest_before, resting_controllers }
@@ -27,6 +27,7 @@ const longest_fade_rounds = 100
 pub data TooFast { event: Text, setting: Text }
 
 pub type Simulation {
+  pub readonly setting: Setting,
   pub readonly timing: Timing,
   pub readonly chain: Chain,
   pub readonly controllers: List<Controller>,
@@ -37,15 +38,14 @@ pub type Simulation {
   pub readonly time_us: F64,
   pub readonly end_us: F64,
   pub readonly history: ProofOnly<List<List<Light>>> = proof_only([]),  // the light after each step
-  sample_us: SamplePeriod,
+  event_name: Text,
   sample_count: Int = 0,
   step_us: F64 = longest_watched_step_us,
   longest_step_us: F64 = longest_watched_step_us,
   trial: State,  // This and `rates` are scratch space for `step`.
   rates: List<F64>,
-  too_fast: TooFast,
 }
-  claim is_driven_by(@chain, @controllers, @sample_us)
+  claim is_driven_by(@chain, @controllers, @setting.sample_us)
   claim @chain.fits(@state.lights) and @chain.fits(@destination.lights)
 
 // It runs from the first change until `watch_us` after the last has arrived. Nothing moves between
@@ -72,18 +72,18 @@ pub fn Simulation.new(
     destination: rest_after(chain, controllers),
     time_us: min(first_change_us, setting.sample_us),  // Rounding mustn't take it past a reading.
     end_us: timing.last_change_us() + watch_us,
+    setting,
     timing,
     chain,
     controllers,
     state: before,
     start: before,
-    sample_us: setting.sample_us,
     trial: before,
     rates: List.filled(link.spans.size, 0.0),
-    too_fast: TooFast { event: event.name, setting: setting.name },
+    event_name: event.name,
   }
 
-  if simulation.depends_on_path() { simulation.destination = (copy simulation).rehearse(setting) }
+  if simulation.depends_on_path() { simulation.destination = (copy simulation).rehearse() }
 
   simulation.instabilities = find_instabilities(chain, controllers, before, simulation.destination)
   simulation
@@ -111,12 +111,12 @@ fn Simulation.is_fading_to(self, rest: State) -> Bool {
 
 // Returns where it comes to rest, with what its integrators have gathered by the end of the watch.
 // Behind a cut, noise can take much longer than that to fade, so it waits for that too.
-fn Simulation.rehearse(take self, setting: Setting) -> State {
+fn Simulation.rehearse(take self) -> State {
   claim (old @chain).fits(result.lights) and (old @chain).is_gauged(result.lights)
 
   lifetime_ms = @chain.stages.map(stage => stage.span.amplifier.lifetime_ms).max()
     else panic("it has an amplifier that remembers")
-  round_us = setting.reaction_us() + lifetime_ms * 1000.0
+  round_us = @setting.reaction_us() + lifetime_ms * 1000.0
   var rounds = 0
   loop {
     while not @is_finished() {
@@ -137,6 +137,11 @@ pub fn Simulation.is_finished(self) -> Bool { @time_us >= @end_us }
 // link, since the readings may be timed to a change that's beyond them, and the watch counts from
 // the last change.
 pub fn Simulation.truncate(edit self, span_count: Size) {
+  claim every k, stage in @chain.stages { identical(stage, (old @chain.stages)[k]) }
+  claim every k, controller in @controllers { identical(controller, (old @controllers)[k]) }
+  claim identical(@time_us, old @time_us) and @sample_count == old @sample_count
+  claim identical(@history, old @history)
+
   @chain.truncate(span_count)
   @controllers.truncate(span_count)
   @state.truncate(span_count)
@@ -147,19 +152,20 @@ pub fn Simulation.truncate(edit self, span_count: Size) {
   @rates.truncate(span_count)
 }
 
-// Puts off the end, for just the first spans.
-pub fn Simulation.prolong(edit self, extra_us: F64, span_count: Size, longest_step_us: F64) {
-  claim every k, stage in @chain.stages { identical(stage, (old @chain.stages)[k]) }
-  claim every k, controller in @controllers { identical(controller, (old @controllers)[k]) }
-  claim identical(@time_us, old @time_us) and @sample_count == old @sample_count
-  claim identical(@history, old @history)
+// Puts off the end.
+pub fn Simulation.extend(edit self, extra_us: F64) {
+  claim identical(self, Simulation { ..old self, end_us: @end_us })
 
   @end_us += extra_us
-  @longest_step_us = longest_step_us
-  @truncate(span_count)
 }
 
-fn Simulation.next_sample_us(self) -> F64 { F64(@sample_count) * @sample_us }
+pub fn Simulation.set_longest_step(edit self, step_us: F64) {
+  claim identical(self, Simulation { ..old self, longest_step_us: step_us })
+
+  @longest_step_us = step_us
+}
+
+fn Simulation.next_sample_us(self) -> F64 { F64(@sample_count) * @setting.sample_us }
 
 fn Simulation.rate(self, k: Int, state: State, pump_mw: F64) -> F64 {
   @chain.stages[k].coil.rate(state.inversions[k], pump_mw, state.lights[k].flow)
@@ -222,8 +228,8 @@ pub fn Simulation.step(edit self) {
   claim if succeeds { @chain.is_gauged(@state.lights) }
 
   // A controller and its pump's goal change only when a reading is due.
-  spec is_due = old @time_us >= F64(old @sample_count) * old @sample_us
-  claim @sample_us == old @sample_us
+  spec is_due = old @time_us >= F64(old @sample_count) * old @setting.sample_us
+  claim identical(@setting, old @setting)
   claim @sample_count == old @sample_count + if is_due { 1 } else { 0 }
   claim @controllers.size == (old @controllers).size
   claim every k, controller in old @controllers {
@@ -245,7 +251,7 @@ pub fn Simulation.step(edit self) {
   }
 
   // No step passes the time of the next reading, so they're never taken in a rush.
-  claim if succeeds { not (@time_us > F64(@sample_count) * @sample_us) }
+  claim if succeeds { not (@time_us > F64(@sample_count) * @setting.sample_us) }
 
   if @time_us >= @next_sample_us() {
     sample_all(edit @controllers, @state.lights)
@@ -269,7 +275,10 @@ pub fn Simulation.step(edit self) {
     }
 
     shorter_us = (until_us - @time_us) / 2.0
-    if shorter_us < shortest_step_us or @time_us + shorter_us * 0.25 == @time_us { fail @too_fast }
+    if shorter_us < shortest_step_us or @time_us + shorter_us * 0.25 == @time_us {
+      fail TooFast { event: @event_name, setting: @setting.name }
+    }
+
     @step_us = shorter_us
   }
 }

@@ -156,7 +156,11 @@ test "between any two moments, a pump keeps to its slew limit and its range" (
   }
 
   var simulation = Simulation(Link(spans, sample_link(2).channels), three_cut, setting, 60.0)
-  if has_long_steps { simulation.prolong(100.0, 2, 20.0) }
+  if has_long_steps {
+    simulation.extend(100.0)
+    simulation.set_longest_step(20.0)
+  }
+
   var moments = List<(F64, List<F64>)>()
   while not simulation.is_finished() {
     moments.push((simulation.time_us, simulation.controllers.map(each => each.laser.power_mw)))
@@ -180,7 +184,7 @@ test "with sloping pumps, a surge doesn't depend on the step" (slew: Tenth, peri
   setting = Setting { ..feedback, feedforward: 2.6, sample_us: 1.0 + F64(period) }
   extremes = [longest_watched_step_us, 0.01].map(longest_step_us => {
     var simulation = Simulation(link, three_cut, setting, 25.0), levels = List<F64>()
-    simulation.prolong(0.0, 8, longest_step_us)
+    simulation.set_longest_step(longest_step_us)
     while not simulation.is_finished() {
       simulation.step()
       levels.push(simulation.survivor_dbm(8))
@@ -212,7 +216,7 @@ fn error_behind_a_cut(setting: Setting, min_mw: F64, ramp_us: F64) -> F64 {
   )
 
   var simulation = finished(link, Event { name: "e", cut_spans: [1], ramp_us }, setting, 20.0)
-  simulation.prolong(10_000.0, 3, longest_watched_step_us)
+  simulation.extend(10_000.0)
   while not simulation.is_finished() { simulation.step() }
   errors =
     List.filled_by(3, k => simulation.state.inversions[k] - simulation.destination.inversions[k])

@@ -326,7 +326,7 @@ pub fn watch_once(
   var simulation = Simulation(study.link, study.events[event], setting, study.watch_us, phase)
   spec chain = simulation.chain
   var rows = measure(study, event, edit simulation)
-  _ = confirm_settling(edit rows, simulation, setting, study.settle_db, horizon)
+  _ = confirm_settling(edit rows, simulation, study.settle_db, horizon)
   outcomes = joined(rows)
   proof rows_are_complete(rows, outcomes, chain, study, event)
   outcomes
