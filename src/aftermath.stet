@@ -9,9 +9,10 @@
 import ./amplifier { Sensitivity }
 import ./chain { Light, State }
 import ./controller { Setting, has_light }
+import ./forecast { Forecast }
 import ./receiver { Outcome }
 import ./simulation { Simulation, TooFast, longest_watched_step_us }
-import ./stability { fed_by_unstable, final_sensitivities, has_unstable_feeder }
+import ./stability { final_sensitivities }
 import ./units { from_db, rounding_db, to_db }
 
 // A round is the time in which an amplifier and its controller answer a change. After this many,
@@ -156,10 +157,10 @@ fn Feeders.clear(self, room_db: F64, horizon: Horizon, followed_us: F64) -> Bool
   @are_stable and shows_trend and @swing_db <= room_db * early_share
 }
 
-fn feeders_of(simulation: Simulation) -> List<Feeders> {
+fn feeders_of(simulation: Simulation, destination: State) -> List<Feeders> {
   var all = List<Feeders>()
-  for k, last in final_sensitivities(simulation.chain, simulation.destination) {
-    (stage, light) = (simulation.chain.stages[k], simulation.destination.lights[k])
+  for k, last in final_sensitivities(simulation.chain, destination) {
+    (stage, light) = (simulation.chain.stages[k], destination.lights[k])
     var feeders = if stage.relays(light) or (k > 0 and stage.lets_noise_in()) {
       Feeders { ..all[k - 1], last, has_upstream: true }
     } else {
@@ -224,7 +225,12 @@ fn observe_swings(edit feeders: [Feeders], state: State, destination: State) {
 
 // Runs to the simulation's end, measures the swings, and drops the bounds that are broken or that
 // can't be followed.
-fn run_stretch(edit simulation: Simulation, edit feeders: [Feeders], edit pending: List<Bounds>) {
+fn run_stretch(
+  edit simulation: Simulation,
+  destination: State,
+  edit feeders: [Feeders],
+  edit pending: List<Bounds>,
+) {
   spec first = (old simulation.history).size
   claim extends(simulation.history, old simulation.history)
   claim pending.is_empty() or simulation.is_finished()
@@ -248,7 +254,7 @@ fn run_stretch(edit simulation: Simulation, edit feeders: [Feeders], edit pendin
     }
 
     pending.retain(bounds => bounds.are_kept(simulation))
-    observe_swings(edit feeders, simulation.state, simulation.destination)
+    observe_swings(edit feeders, simulation.state, destination)
   }
 }
 
@@ -256,6 +262,7 @@ fn run_stretch(edit simulation: Simulation, edit feeders: [Feeders], edit pendin
 // horizon.
 fn cleared_bounds(
   take simulation: Simulation,
+  destination: State,
   take pending: List<Bounds>,
   horizon: Horizon,
 ) -> List<Clearance> {
@@ -263,7 +270,7 @@ fn cleared_bounds(
   spec first = (old simulation.history).size
   claim every each in result { each.is_earned(old pending, first) }
 
-  var feeders = feeders_of(simulation), cleared = List<Clearance>()
+  var feeders = feeders_of(simulation, destination), cleared = List<Clearance>()
   var followed_us = 0.0, stretch_us = horizon.first_stretch_us(simulation.setting)
   while not pending.is_empty() {
     invariant every bounds in pending {
@@ -272,7 +279,7 @@ fn cleared_bounds(
 
     narrow_to(edit simulation, feeders, pending)
     simulation.extend(stretch_us)
-    run_stretch(edit simulation, edit feeders, edit pending)
+    run_stretch(edit simulation, destination, edit feeders, edit pending)
     for edit each in feeders {
       if followed_us > 0.0 and not each.are_steady() {
         each.grown_swing_db = max(each.grown_swing_db, each.swing_db)
@@ -326,6 +333,7 @@ fn bounds_to_follow(outcomes: [List<Outcome>], settle_db: F64) -> List<Bounds> {
 pub fn confirm_settling(
   edit outcomes: [List<Outcome>],
   take simulation: Simulation,
+  forecast: Forecast,
   settle_db: F64,
   horizon: Horizon,
 ) -> ProofOnly<List<Clearance>> {
@@ -355,21 +363,13 @@ pub fn confirm_settling(
 
   // And no amplifier that feeds it may be unstable, however still it has been.
   claim every each in result {
-    not has_unstable_feeder(
-      old simulation.chain,
-      old simulation.start,
-      old simulation.destination,
-      old simulation.instabilities,
-      each.bounds.stage,
-    )
+    not forecast.has_unstable_feeder(old simulation.chain, each.bounds.stage)
   }
 
   followed = bounds_to_follow(outcomes, settle_db)
-  is_ruled_out = fed_by_unstable(
-    simulation.chain, simulation.start, simulation.destination, simulation.instabilities,
-  )
+  is_ruled_out = forecast.fed_by_unstable(simulation.chain)
   hopeful = followed.filter(bounds => not is_ruled_out[bounds.stage])
-  cleared = cleared_bounds(simulation, hopeful, horizon)
+  cleared = cleared_bounds(simulation, forecast.destination, hopeful, horizon)
   places = Set.of(cleared.map(each => (each.bounds.stage, each.bounds.position)))
   for bounds in followed {
     invariant every k, row in old outcomes {

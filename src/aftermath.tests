@@ -44,8 +44,8 @@ test "an unstable controller doesn't settle, however faint the event" {
 test "a swing that's still growing at the horizon doesn't settle, and one that's shrinking does" {
   link = pair_link(sample_spans(1), -50.0)
   simulation = Simulation(link, faint_cut, no_control, 1.0)
-  amplifier =
-    final_sensitivities(simulation.chain, simulation.destination)[0] else panic("it's lit")
+  amplifier = final_sensitivities(simulation.chain, Forecast(simulation).destination)[0]
+    else panic("it's lit")
   growth = each(0.9995, 1.0005)  // in each sample
   setting = Setting { ..unstable, proportional_mw_per_db: growth / amplifier.db_per_pump_mw }
   expect settled(link, faint_cut, setting) == [growth < 1.0]
@@ -123,7 +123,7 @@ test "what's too fast to follow after the watch isn't cleared" {
   link = Link(spans, [sample_channel("a", 1_540_000, 0, 1)])
   flash = Simulation(link, Event { name: "e", add: [0] }, no_control, 1.0)
   anywhere = Bounds { stage: 0, position: 0, low: 0.0, final: 1.0, high: F64.infinity() }
-  expect cleared_bounds(flash, [anywhere], Horizon {}).is_empty()
+  expect cleared_bounds(flash, Forecast(flash).destination, [anywhere], Horizon {}).is_empty()
 }
 
 test "at the end of a long chain that rings, a late swing is as high as a longer watch shows" {
@@ -154,11 +154,12 @@ type Strays { phase: Phase, db: List<F64>, reached_limit: Bool }
 fn strays_of(study: Study, eighths: Eighths = 0) -> Strays {
   phase = Phase { eighths }
   var simulation = Simulation(study.link, study.events[0], study.settings[0], study.watch_us, phase)
-  feeders = feeders_of(simulation)
+  destination = Forecast(simulation).destination
+  feeders = feeders_of(simulation, destination)
   watch_end_us = simulation.end_us
   still_us = watch_end_us - study.watch_us / 4.0 - 1.0
   limits_us = feeders.map(each => watch_end_us + max(200_000.0, 1000.0 * each.round_us))
-  finals = simulation.destination.lights.map(light => copy light.powers)
+  finals = destination.lights.map(light => copy light.powers)
   var lows = copy finals, highs = copy finals
   for _ in 0..100_000 {
     if simulation.time_us == watch_end_us and feeders.any(each => each.last is not none) {
@@ -345,8 +346,9 @@ test "an unstable loop isn't ruled out where its pump rests on a limit" {
 
   setting = Setting { name: "s", feedforward: 2.2, proportional_mw_per_db: 6.0, sample_us: 1000.0 }
   simulation = Simulation(link, faint_cut, setting, 1.0)
-  expect not feeders_of(simulation)[0].are_stable
-  expect simulation.instabilities == [Instability { before: false, after: not is_settled }]
+  forecast = Forecast(simulation)
+  expect not feeders_of(simulation, forecast.destination)[0].are_stable
+  expect forecast.instabilities == [Instability { before: false, after: not is_settled }]
   outcome = watch(sample_study(link, [faint_cut], 20_000.0), 0, setting)[0]
   expect (outcome.settling_us is not none) == is_settled
 }
@@ -370,7 +372,8 @@ test "after the watch, a power is cleared just if the spans up to it can be foll
   stages = [0, 1, 2, 3].filter(stage => stage != unfollowed)
   pending =
     stages.map(stage => Bounds { stage, position: 0, low: 0.0, final: 1.0, high: F64.infinity() })
-  cleared = cleared_bounds(Simulation(link, event, no_control, 1.0), pending, Horizon {})
+  simulation = Simulation(link, event, no_control, 1.0)
+  cleared = cleared_bounds(simulation, Forecast(simulation).destination, pending, Horizon {})
   expect cleared.map(each => each.bounds.stage).sorted()
     == stages.filter(stage => not flashes[..stage + 1].has(true))
 }
@@ -388,8 +391,9 @@ test "a creeping power is followed for 200 ms or 1,000 rounds, and for less than
   var channels = copy pair_link(sample_spans(1), launch_dbm - 20.0).channels
   channels[0].launch_dbm = launch_dbm
   idle = Simulation(Link(sample_spans(1), channels), faint_cut, no_control, 1.0)
-  amplifier = final_sensitivities(idle.chain, idle.destination)[0] else panic("it's lit")
-  rise_db = to_db(idle.destination.lights[0].powers[0]) - launch_dbm
+  destination = Forecast(idle).destination
+  amplifier = final_sensitivities(idle.chain, destination)[0] else panic("it's lit")
+  rise_db = to_db(destination.lights[0].powers[0]) - launch_dbm
 
   sample_us = 10.0 * (1.5).powi(period)
   delay_us = F64(delay_samples) * sample_us
@@ -412,7 +416,7 @@ test "with no feedback, no mixture of extremes is unstable" (
 ) {
   study = extreme_study(extremes, no_control, is_added, is_noisy)
   setting = Setting { ..study.settings[0], proportional_mw_per_db: 0.0, integral_mw_per_db_ms: 0.0 }
-  expect Simulation(study.link, study.events[0], setting, 1.0).instabilities
+  expect Forecast(Simulation(study.link, study.events[0], setting, 1.0)).instabilities
     == List.filled(2, Instability { before: false, after: false })
 }
 

@@ -4,11 +4,10 @@
 // choose one. Steps end at each reading of the controllers and at both ends of each change, where
 // rates jump. They needn't end where a pump stops sloping, since its light is added up exactly.
 import ./chain { Chain, Light, State }
-import ./controller { Controller, Setting, has_light }
+import ./controller { Controller, Setting }
 import ./event { Event }
 import ./link { Link }
-import ./rest { is_driven_by, rest_after, rest_before, resting_controllers }
-import ./stability { Instability, find_instabilities }
+import ./rest { is_driven_by, rest_before, resting_controllers }
 import ./timing { Phase, Timing }
 
 // The most by which a step's inversions may differ from those of Euler's method, which is much less
@@ -19,10 +18,6 @@ const tolerance = 1e-5
 pub const longest_watched_step_us = 1.0  // This is also how finely a settling time is known.
 const shortest_step_us = 1e-9
 
-// Noise that no pump keeps up is gone in a few dozen lifetimes. An amplifier that's lit for longer
-// than this is kept so by a controller that's hunting or creeping, which may never stop.
-const longest_fade_rounds = 100
-
 // The amplifiers change too fast for even the shortest step.
 pub data TooFast { event: Text, setting: Text }
 
@@ -32,9 +27,6 @@ pub type Simulation {
   pub readonly chain: Chain,
   pub readonly controllers: List<Controller>,
   pub readonly state: State,
-  pub readonly start: State,                           // where it rested before the event
-  pub readonly destination: State,                     // where it would come to rest
-  pub readonly instabilities: List<Instability> = [],  // for each amplifier
   pub readonly time_us: F64,
   pub readonly end_us: F64,
   pub readonly history: ProofOnly<List<List<Light>>> = proof_only([]),  // the light after each step
@@ -46,7 +38,7 @@ pub type Simulation {
   rates: List<F64>,
 }
   claim is_driven_by(@chain, @controllers, @setting.sample_us)
-  claim @chain.fits(@state.lights) and @chain.fits(@destination.lights)
+  claim @chain.fits(@state.lights)
 
 // It runs from the first change until `watch_us` after the last has arrived. Nothing moves between
 // time 0 and that change, so the reading of time 0 is taken as it starts.
@@ -61,73 +53,22 @@ pub fn Simulation.new(
   claim every k, stage in result.chain.stages { identical(stage.span, link.spans[k]) }
   claim result.history.is_empty()
   claim result.chain.is_gauged(result.state.lights)
-    and result.chain.is_gauged(result.destination.lights)
 
   timing = Timing(link, event, setting.sample_us, phase)
   chain = Chain(link, event, timing)
   before = rest_before(chain, setting.offset_mw())
-  controllers = resting_controllers(chain, setting, before)
   first_change_us = timing.first_change_us(link.spans.size) else 0.0
-  var simulation = Simulation {
-    destination: rest_after(chain, controllers),
+  Simulation {
     time_us: min(first_change_us, setting.sample_us),  // Rounding mustn't take it past a reading.
     end_us: timing.last_change_us() + watch_us,
     setting,
     timing,
+    controllers: resting_controllers(chain, setting, before),
     chain,
-    controllers,
     state: before,
-    start: before,
     trial: before,
     rates: List.filled(link.spans.size, 0.0),
     event_name: event.name,
-  }
-
-  if simulation.depends_on_path() { simulation.destination = (copy simulation).rehearse() }
-
-  simulation.instabilities = find_instabilities(chain, controllers, before, simulation.destination)
-  simulation
-}
-
-// Whether any light, in the end, is amplified or emitted by a pump that depends on the past.
-fn Simulation.depends_on_path(self) -> Bool {
-  for k, light in @destination.lights {
-    gives_light = @chain.stages[k].gives_light(light.flow)
-    if gives_light and @controllers[k].remembers_at(light.flow) { return true }
-  }
-
-  false
-}
-
-// Whether an integrator that will end in the dark is still being moved by noise that's dying away.
-fn Simulation.is_fading_to(self, rest: State) -> Bool {
-  for k, light in @state.lights {
-    ends_dark = @controllers[k].remembers_at(rest.lights[k].flow)
-    if ends_dark and has_light(light.flow) and @chain.stages[k].coil.is_noisy() { return true }
-  }
-
-  false
-}
-
-// Returns where it comes to rest, with what its integrators have gathered by the end of the watch.
-// Behind a cut, noise can take much longer than that to fade, so it waits for that too.
-fn Simulation.rehearse(take self) -> State {
-  claim (old @chain).fits(result.lights) and (old @chain).is_gauged(result.lights)
-
-  lifetime_ms = @chain.stages.map(stage => stage.span.amplifier.lifetime_ms).max()
-    else panic("it has an amplifier that remembers")
-  round_us = @setting.reaction_us() + lifetime_ms * 1000.0
-  var rounds = 0
-  loop {
-    while not @is_finished() {
-      // If a step is too fast to follow, the real run will get no further.
-      @step() catch TooFast(_) { return rest_after(@chain, @controllers) }
-    }
-
-    rest = rest_after(@chain, @controllers)
-    if rounds == longest_fade_rounds or not @is_fading_to(rest) { return rest }
-    @end_us += round_us
-    rounds += 1
   }
 }
 
@@ -145,9 +86,6 @@ pub fn Simulation.truncate(edit self, span_count: Size) {
   @chain.truncate(span_count)
   @controllers.truncate(span_count)
   @state.truncate(span_count)
-  @start.truncate(span_count)
-  @destination.truncate(span_count)
-  @instabilities.truncate(span_count)
   @trial.truncate(span_count)
   @rates.truncate(span_count)
 }

@@ -1,8 +1,7 @@
 import ./amplifier { Amplifier, Flow, Pump }
+import ./forecast { miss_db }
 import ./link { Channel, Span }
-import ./samples {
-  feedback, no_control, sample_channel, sample_link, sample_noise, sample_spans, three_cut,
-}
+import ./samples { feedback, no_control, sample_channel, sample_link, sample_spans, three_cut }
 import ./units { from_db, to_db }
 
 fn finished(link: Link, event: Event, setting: Setting, watch_us: F64) -> Simulation {
@@ -30,18 +29,11 @@ test "at first, the surge after n amplifiers rises n times as fast as after one"
   expect (rises[1] / rises[0]).is_near(8.0, 0.1)
 }
 
-test "a run ends where it was predicted to" {
-  proportional = Setting { name: "p", feedforward: 1.0, proportional_mw_per_db: 5.0 }
-  simulation = finished(sample_link(4), three_cut, each(no_control, feedback, proportional), 6000.0)
-  expect simulation.survivor_dbm(4).is_near(to_db(simulation.destination.lights[3].powers[0]), 1e-4)
-}
-
 test "an amplifier that's far faster than the longest step stays steady" {
   spans = sample_spans(3)
     .map(span => Span { ..span, amplifier: Amplifier { ..span.amplifier, ions: 1e12 } })
-  simulation = finished(Link(spans, sample_link(3).channels), three_cut, no_control, 50.0)
-  expect simulation.survivor_dbm(3)
-    .is_near(to_db(simulation.destination.lights[2].powers[0]), 0.002)
+  link = Link(spans, sample_link(3).channels)
+  expect miss_db(Simulation(link, three_cut, no_control, 50.0)) <= 0.002
 }
 
 // An idle pump that can't be turned down leaves a great deal of gain for the first light.
@@ -49,9 +41,7 @@ test "a flash into a fully charged amplifier is followed" {
   var spans = sample_spans(2)
   for edit span in spans { span.amplifier.pump.min_mw = 200.0 }
   link = Link(spans, [Channel { ..sample_channel("a", 1_540_000, 0, 2), launch_dbm: 10.0 }])
-  simulation = finished(link, Event { name: "e", add: [0] }, no_control, 200.0)
-  expect simulation.survivor_dbm(2)
-    .is_near(to_db(simulation.destination.lights[1].powers[0]), 0.002)
+  expect miss_db(Simulation(link, Event { name: "e", add: [0] }, no_control, 200.0)) <= 0.002
 }
 
 test "a change that no step can follow is an error" {
@@ -102,35 +92,7 @@ test "a pump that rests on a limit leaves it as soon as its gain crosses the tar
   }
 }
 
-// How far from its predicted power a survivor ends, when the strong channel beside it is cut.
-fn prediction_error_db(launch_dbm: F64, ramp_us: F64, setting: Setting) -> F64 {
-  var spans = sample_spans(2)
-  for edit span in spans { span.amplifier.lifetime_ms = 0.2 }  // so that it soon rests
-  link = Link(spans, [
-    Channel { ..sample_channel("kept", 1_550_000, 0, 2), launch_dbm },
-    Channel { ..sample_channel("strong", 1_551_000, 0, 2), launch_dbm: 10.0 },
-  ])
-
-  simulation = finished(link, Event { name: "e", cut: [1], ramp_us }, setting, 5000.0)
-  (simulation.survivor_dbm(2) - to_db(simulation.destination.lights[1].powers[0])).abs()
-}
-
-test "a survivor that's too faint for its controllers ends where it was predicted to" {
-  expect prediction_error_db(-75.0, 1000.0, feedback) < 0.001
-}
-
 type Tenth = Int where 0 <= it <= 10
-
-test "a run ends where it was predicted to, for a survivor of any power" (
-  power: Tenth,
-  ramp: Tenth,
-  feedforward: Tenth,
-  has_integral: Bool,
-) {
-  var setting = Setting { ..feedback, feedforward: F64(feedforward) / 4.0 }
-  if not has_integral { setting.integral_mw_per_db_ms = 0.0 }
-  expect prediction_error_db(F64(power) * 10.0 - 95.0, F64(ramp) * 100.0, setting) < 0.001
-}
 
 // The pump is driven hard, so that it's often sloping, turning back or on a limit. With the longer
 // steps, it's as it would be after the watch.
@@ -194,53 +156,4 @@ test "with sloping pumps, a surge doesn't depend on the step" (slew: Tenth, peri
   })
 
   for i, level in extremes[0] { expect level.is_near(extremes[1][i], 0.005) }
-}
-
-// The first span is cut, and the survivor enters after the second. Returns how far any amplifier is
-// from its predicted inversion, long after the watch.
-fn error_behind_a_cut(setting: Setting, min_mw: F64, ramp_us: F64) -> F64 {
-  var spans = sample_spans(3)
-  for edit span in spans {
-    span.amplifier.lifetime_ms = 0.2  // so that it soon rests
-    span.amplifier.ions = 2e13
-    span.amplifier.pump.min_mw = min_mw
-  }
-
-  link = Link(
-    spans,
-    [
-      Channel { ..sample_channel("lost", 1_551_000, 0, 3), launch_dbm: 10.0 },
-      sample_channel("kept", 1_550_000, 2, 3),
-    ],
-    sample_noise,
-  )
-
-  var simulation = finished(link, Event { name: "e", cut_spans: [1], ramp_us }, setting, 20.0)
-  simulation.extend(10_000.0)
-  while not simulation.is_finished() { simulation.step() }
-  errors =
-    List.filled_by(3, k => simulation.state.inversions[k] - simulation.destination.inversions[k])
-  errors.map(error => error.abs()).max() else panic("there are three")
-}
-
-const gentle = Setting { name: "gentle", proportional_mw_per_db: 2.0, integral_mw_per_db_ms: 50.0 }
-
-test "a dark amplifier's noise ends where its integrator leaves it" {
-  expect error_behind_a_cut(gentle, 2.0, 200.0) < 1e-6
-}
-
-// The first pump goes off, and its noise keeps the second amplifier lit for long after the watch.
-test "an integrator that ends in the dark is followed until the noise that lights it has faded" (
-  feedforward: Tenth,
-  ramp: Tenth,
-  has_offset: Bool,
-) {
-  set_time_limit(120s)
-  setting = Setting {
-    ..gentle,
-    feedforward: 4.0 + F64(feedforward) / 5.0,
-    noise_offset_uw: if has_offset { 1.7 } else { 0.0 },
-  }
-
-  expect error_behind_a_cut(setting, 0.0, 10.0 * F64(ramp)) < 1e-6
 }

@@ -52,14 +52,14 @@ pub fn find_instabilities(
 
 // Whether, at this rest, each amplifier from the first passes some light to the next, up to the
 // last. Noise that has faded to nothing by then doesn't count.
-spec fn feeds_at_rest(chain: Chain, rest: State, first: Int, last: Int) -> Bool {
+pub spec fn feeds_at_rest(chain: Chain, rest: State, first: Int, last: Int) -> Bool {
   first <= last and every k, stage in chain.stages {
     if first < k <= last { rest.lights.get(k) is some(light) and stage.relays(light) }
   }
 }
 
 // For each stage, whether its own amplifier is marked, or any that feeds it at this rest.
-fn fed_at_rest_by(chain: Chain, rest: State, marked: [Bool]) -> List<Bool> {
+pub fn fed_at_rest_by(chain: Chain, rest: State, marked: [Bool]) -> List<Bool> {
   claim result.size == marked.size
   claim every last, is_fed in result {
     is_fed == any k, is_marked in marked { is_marked and feeds_at_rest(chain, rest, k, last) }
@@ -71,34 +71,4 @@ fn fed_at_rest_by(chain: Chain, rest: State, marked: [Bool]) -> List<Bool> {
   }
 
   found
-}
-
-// Light from before the event counts only if its amplifier is unstable then.
-pub spec fn has_unstable_feeder(
-  chain: Chain,
-  before: State,
-  after: State,
-  instabilities: [Instability],
-  stage: Int,
-) -> Bool {
-  any k, unstable in instabilities {
-    (unstable.before and feeds_at_rest(chain, before, k, stage))
-      or ((unstable.before or unstable.after) and feeds_at_rest(chain, after, k, stage))
-  }
-}
-
-// For each stage, whether its own amplifier is unstable, or any that feeds it at either rest.
-pub fn fed_by_unstable(
-  chain: Chain,
-  before: State,
-  after: State,
-  instabilities: [Instability],
-) -> List<Bool> {
-  claim every k, is_fed in result {
-    is_fed == has_unstable_feeder(chain, before, after, instabilities, k)
-  }
-
-  earlier = fed_at_rest_by(chain, before, instabilities.map(each => each.before))
-  later = fed_at_rest_by(chain, after, instabilities.map(each => each.before or each.after))
-  List.filled_by(instabilities.size, k => earlier[k] or later[k])
 }

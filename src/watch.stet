@@ -2,6 +2,7 @@
 import ./aftermath { Horizon, confirm_settling }
 import ./chain { Chain, Light }
 import ./controller { Setting }
+import ./forecast { Forecast }
 import ./link { Channel }
 import ./receiver { Outcome }
 import ./simulation { Simulation, TooFast }
@@ -110,8 +111,8 @@ spec fn have_seen(meters: [List<Meter>], history: [List<Light>]) -> Bool {
 }
 
 // The light that it has now, and where that would come to rest.
-spec fn ends(simulation: Simulation) -> [List<Light>] {
-  [simulation.state.lights, simulation.destination.lights]
+spec fn ends(simulation: Simulation, forecast: Forecast) -> [List<Light>] {
+  [simulation.state.lights, forecast.destination.lights]
 }
 
 fn observe_all(edit meters: [List<Meter>], time_us: F64, lights: [Light]) {
@@ -153,28 +154,31 @@ fn observe_noise(edit meters: [List<Meter>], lights: [Light]) {
 }
 
 // Runs the simulation to its end. The meters are laid out as its powers are, by stage and position.
-fn run_meters(edit simulation: Simulation, band: F64) -> List<List<Meter>> {
+fn run_meters(edit simulation: Simulation, forecast: Forecast, band: F64) -> List<List<Meter>> {
   proved require simulation.history.is_empty()
+    and simulation.chain.fits(forecast.destination.lights)
   claim identical(simulation.chain, old simulation.chain)
   claim if succeeds {
     simulation.is_finished() and identical(simulation.end_us, old simulation.end_us)
   }
 
-  claim if succeeds { have_seen(result, ends(old simulation)) }
+  claim if succeeds { have_seen(result, ends(old simulation, forecast)) }
   claim if succeeds { have_seen(result, simulation.history) }
-  claim if succeeds { have_heard(result, ends(old simulation)) }
+  claim if succeeds { have_heard(result, ends(old simulation, forecast)) }
   claim if succeeds { have_heard(result, simulation.history) }
 
   var meters = List.filled_by(simulation.state.lights.size, k => {
-    (before, after) = (simulation.state.lights[k].powers, simulation.destination.lights[k].powers)
+    (before, after) = (simulation.state.lights[k].powers, forecast.destination.lights[k].powers)
     List.filled_by(before.size, i => Meter(before[i], after[i], band))
   })
 
   observe_noise(edit meters, simulation.state.lights)
-  observe_noise(edit meters, simulation.destination.lights)
+  observe_noise(edit meters, forecast.destination.lights)
   while not simulation.is_finished() {
-    invariant have_seen(meters, ends(old simulation)) and have_seen(meters, simulation.history)
-    invariant have_heard(meters, ends(old simulation)) and have_heard(meters, simulation.history)
+    invariant have_seen(meters, ends(old simulation, forecast))
+      and have_seen(meters, simulation.history)
+    invariant have_heard(meters, ends(old simulation, forecast))
+      and have_heard(meters, simulation.history)
 
     simulation.step()
     observe_all(edit meters, simulation.time_us, simulation.state.lights)
@@ -193,9 +197,15 @@ spec fn are_laid_out(rows: [List<Outcome>], chain: Chain, study: Study, event: I
   }
 }
 
-fn measure(study: Study, event: Size, edit simulation: Simulation) -> List<List<Outcome>> {
+fn measure(
+  study: Study,
+  event: Size,
+  edit simulation: Simulation,
+  forecast: Forecast,
+) -> List<List<Outcome>> {
   proved require event < study.events.size and simulation.chain.carries(study.link.channels)
   proved require simulation.history.is_empty()
+    and simulation.chain.fits(forecast.destination.lights)
   claim identical(simulation.chain, old simulation.chain)
   claim if succeeds { are_laid_out(result, simulation.chain, study, event) }
 
@@ -208,7 +218,7 @@ fn measure(study: Study, event: Size, edit simulation: Simulation) -> List<List<
             (outcome.lowest, outcome.highest),
             (to_dbm(meter.lowest), to_dbm(meter.highest)),
           )
-            and meter.has_seen(ends(old simulation), k, i)
+            and meter.has_seen(ends(old simulation, forecast), k, i)
             and meter.has_seen(simulation.history, k, i)
         }
       }
@@ -221,7 +231,7 @@ fn measure(study: Study, event: Size, edit simulation: Simulation) -> List<List<
       every i, outcome in row {
         any meter: Meter {
           identical(outcome.lowest_osnr_db, to_osnr_db(meter.highest_noise_ratio))
-            and meter.has_heard(ends(old simulation), k, i)
+            and meter.has_heard(ends(old simulation, forecast), k, i)
             and meter.has_heard(simulation.history, k, i)
         }
       }
@@ -229,12 +239,12 @@ fn measure(study: Study, event: Size, edit simulation: Simulation) -> List<List<
   }
 
   before = copy simulation.state.lights
-  meters = run_meters(edit simulation, from_db(study.settle_db))
+  meters = run_meters(edit simulation, forecast, from_db(study.settle_db))
   deadline_us = simulation.end_us - still_share * study.watch_us
   List.filled_by(simulation.chain.stages.size, k => {
     node = k + 1
     ids = simulation.chain.stages[k].ids
-    final = simulation.destination.lights[k]
+    final = forecast.destination.lights[k]
     first_change_us = simulation.timing.first_change_us(node)
     List.filled_by(ids.size, i => {
       channel = study.link.channels[ids[i]]
@@ -325,8 +335,9 @@ pub fn watch_once(
 
   var simulation = Simulation(study.link, study.events[event], setting, study.watch_us, phase)
   spec chain = simulation.chain
-  var rows = measure(study, event, edit simulation)
-  _ = confirm_settling(edit rows, simulation, study.settle_db, horizon)
+  forecast = Forecast(simulation)
+  var rows = measure(study, event, edit simulation, forecast)
+  _ = confirm_settling(edit rows, simulation, forecast, study.settle_db, horizon)
   outcomes = joined(rows)
   proof rows_are_complete(rows, outcomes, chain, study, event)
   outcomes
