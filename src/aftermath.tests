@@ -1,10 +1,11 @@
 import ./amplifier { CurvePoint, Pump }
+import ./controller { Setting }
 import ./event { Event }
 import ./extremes { Extreme, extreme_study }
 import ./link { Channel, Link, Span, Window }
 import ./noise { Band }
 import ./samples { no_control, sample_channel, sample_noise, sample_spans, sample_study }
-import ./stability { Instability }
+import ./stability { Instability, final_sensitivities }
 import ./study { Study }
 import ./timing { Eighths, Phase }
 import ./verdict { judge }
@@ -155,7 +156,7 @@ fn strays_of(study: Study, eighths: Eighths = 0) -> Strays {
   phase = Phase { eighths }
   var simulation = Simulation(study.link, study.events[0], study.settings[0], study.watch_us, phase)
   destination = Forecast(simulation).destination
-  feeders = feeders_of(simulation, destination)
+  feeders = feeders_with_fading_noise(simulation, destination)
   watch_end_us = simulation.end_us
   still_us = watch_end_us - study.watch_us / 4.0 - 1.0
   limits_us = feeders.map(each => watch_end_us + max(200_000.0, 1000.0 * each.round_us))
@@ -347,7 +348,7 @@ test "an unstable loop isn't ruled out where its pump rests on a limit" {
   setting = Setting { name: "s", feedforward: 2.2, proportional_mw_per_db: 6.0, sample_us: 1000.0 }
   simulation = Simulation(link, faint_cut, setting, 1.0)
   forecast = Forecast(simulation)
-  expect not feeders_of(simulation, forecast.destination)[0].are_stable
+  expect not feeders_with_fading_noise(simulation, forecast.destination)[0].are_stable
   expect forecast.instabilities == [Instability { before: false, after: not is_settled }]
   outcome = watch(sample_study(link, [faint_cut], 20_000.0), 0, setting)[0]
   expect (outcome.settling_us is not none) == is_settled

@@ -3,8 +3,8 @@
 // A chain is the link's first spans, with a receiver at its end for each channel that would go
 // further. Nothing travels upstream, so one run of the whole link has the outcomes for every chain.
 import parallel
-import ./aftermath { Horizon }
 import ./controller { Setting }
+import ./outlook { Horizon }
 import ./receiver { Outcome }
 import ./study { Study }
 import ./watch { are_complete, has_outcome, is_labeled, joined, watch }

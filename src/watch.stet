@@ -1,9 +1,10 @@
 // Runs one event, and records what each channel does at each node on its route.
-import ./aftermath { Horizon, confirm_settling }
+import ./aftermath { confirm_settling }
 import ./chain { Chain, Light }
 import ./controller { Setting }
 import ./forecast { Forecast }
 import ./link { Channel }
+import ./outlook { Horizon }
 import ./receiver { Outcome }
 import ./simulation { Simulation, TooFast }
 import ./study { Study }
