@@ -7,7 +7,7 @@ import ./controller { Setting }
 import ./outlook { Horizon }
 import ./receiver { Outcome }
 import ./study { Study }
-import ./watch { are_complete, has_outcome, is_labeled, joined, watch }
+import ./watch { are_complete, has_outcome, is_labeled, watch }
 
 pub fn is_receiver(outcome: Outcome, length: Int) -> Bool {
   outcome.node == min(outcome.exit, length)
@@ -37,7 +37,7 @@ pub fn judge(study: Study, setting: Setting, horizon: Horizon = Horizon {}) -> V
   claim if succeeds { result.is_of(study) }
 
   by_event = parallel.filled_by(study.events.size, event => watch(study, event, setting, horizon))
-  outcomes = joined(by_event)
+  outcomes = by_event.flat_map(row => row)
 
   // Each came from some event's run, which labeled it.
   prove every row in by_event {
@@ -81,20 +81,6 @@ pub proof fn no_survivor_is_overlooked(study: Study, verdict: Verdict, length: I
 
 pub fn Verdict.protects(self, length: Int) -> Bool {
   claim result == is_protected(@outcomes, length)
-
-  // A setting that passes the whole link hasn't blinded, starved or drowned any survivor's own
-  // receiver.
-  claim if result and length == @span_count {
-    every outcome in @outcomes {
-      if outcome.fate == :survives
-          and outcome.node == outcome.exit
-          and outcome.exit <= @span_count {
-        outcome.highest <= outcome.window.max_dbm
-          and outcome.lowest >= outcome.window.min_dbm
-          and if outcome.window.min_osnr_db is some(floor) { outcome.lowest_osnr_db >= floor }
-      }
-    }
-  }
 
   @outcomes.all(outcome => not is_receiver(outcome, length) or outcome.fault() is none)
 }

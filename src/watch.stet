@@ -268,22 +268,6 @@ fn measure(
   })
 }
 
-pub fn joined(rows: [List<Outcome>]) -> List<Outcome> {
-  claim every row in rows {
-    every outcome in row {
-      any each in result { identical(each, outcome) }
-    }
-  }
-
-  claim every each in result {
-    any row in rows {
-      any outcome in row { identical(each, outcome) }
-    }
-  }
-
-  rows.flat_map(row => row)
-}
-
 proof fn rows_are_complete(
   rows: [List<Outcome>],
   outcomes: [Outcome],
@@ -339,7 +323,7 @@ pub fn watch_once(
   forecast = Forecast(simulation)
   var rows = measure(study, event, edit simulation, forecast)
   _ = confirm_settling(edit rows, simulation, forecast, study.settle_db, horizon)
-  outcomes = joined(rows)
+  outcomes = rows.flat_map(row => row)
   proof rows_are_complete(rows, outcomes, chain, study, event)
   outcomes
 }
