@@ -91,46 +91,59 @@ fn settling(outcome: Outcome) -> Text {
   if outcome.settling_us is some(time) { time.ceil().to_fixed(0) } else { "not yet" }
 }
 
-fn receiver_row(study: Study, outcome: Outcome) -> List<Text> {
-  window = "{decibels(outcome.window.min_dbm)} to {decibels(outcome.window.max_dbm)}"
-  (before, after) = (decibels(outcome.before), decibels(outcome.after))
-  overshoot = decibels(outcome.overshoot_db())
-  (lowest_osnr, after_osnr) = (decibels(outcome.lowest_osnr_db), decibels(outcome.after_osnr_db))
-  measures: List<Text> = match outcome.fate {
-    :survives => {
-      label = if outcome.fault() is some(fault) { fault_label(fault) } else { "ok" }
-      undershoot = decibels(outcome.undershoot_db())
-      [before, overshoot, undershoot, after, lowest_osnr, settling(outcome), label]
-    }
-    :added => ["-", overshoot, "-", after, after_osnr, settling(outcome), "added"]
-    :lost => [before, "-", "-", "-", "-", "-", "lost"]
-    :dark => ["-", "-", "-", "-", "-", "-", "dark"]
-  }
+// The columns of a table of receivers.
+table Column | heading: Str | unit: Str | align: unicode.Align {
+  receiver   | "receiver"   | ""        | :left
+  node       | "node"       | ""        | :right
+  window     | "window"     | "dBm"     | :right
+  before     | "before"     | "dBm"     | :right
+  overshoot  | "overshoot"  | "dB"      | :right
+  undershoot | "undershoot" | "dB"      | :right
+  after      | "after"      | "dBm"     | :right
+  osnr       | "OSNR"       | "dB"      | :right
+  settling   | "settling"   | "µs"      | :right
+  result     | "result"     | ""        | :left
+}
 
-  [study.link.channels[outcome.channel].name, "{outcome.node}", window] + measures
+fn result_label(outcome: Outcome) -> Str {
+  match outcome.fate {
+    :survives => if outcome.fault() is some(fault) { fault_label(fault) } else { "ok" }
+    :added => "added"
+    :lost => "lost"
+    :dark => "dark"
+  }
+}
+
+// A figure that means nothing for this receiver's fate is shown as "-".
+fn cell(study: Study, outcome: Outcome, column: Column) -> Text {
+  match (column, outcome.fate) {
+    (:receiver, _) => study.link.channels[outcome.channel].name
+    (:node, _) => "{outcome.node}"
+    (:window, _) => "{decibels(outcome.window.min_dbm)} to {decibels(outcome.window.max_dbm)}"
+    (:before, :survives | :lost) => decibels(outcome.before)
+    (:overshoot, :survives | :added) => decibels(outcome.overshoot_db())
+    (:undershoot, :survives) => decibels(outcome.undershoot_db())
+    (:after, :survives | :added) => decibels(outcome.after)
+    (:osnr, :survives) => decibels(outcome.lowest_osnr_db)
+    (:osnr, :added) => decibels(outcome.after_osnr_db)
+    (:settling, :survives | :added) => settling(outcome)
+    (:result, _) => result_label(outcome)
+    else => "-"
+  }
 }
 
 fn receiver_table(study: Study, outcomes: [Outcome]) -> Text {
+  columns = Column.all.filter(column => column is not :osnr or study.link.noise is not none)
   var rows: List<List<Text>> = [
-    [
-      "receiver", "node", "window", "before", "overshoot", "undershoot", "after", "OSNR",
-      "settling", "result",
-    ],
-    ["", "", "dBm", "dBm", "dB", "dB", "dBm", "dB", "µs"],
+    columns.map(column => "{column.heading}"),
+    columns.map(column => "{column.unit}"),
   ]
 
   for outcome in outcomes.sorted_by(each => each.channel) {
-    rows.push(receiver_row(study, outcome))
+    rows.push(columns.map(column => cell(study, outcome, column)))
   }
 
-  if study.link.noise is none {
-    column = rows[0].find("OSNR") else panic("it's in the heading")
-    for edit row in rows { _ = row.remove(column) }
-  }
-
-  unicode.format_table(rows, List.filled_by(rows[0].size, column => {
-    if column == 0 or column == rows[0].size - 1 { :left } else { :right }
-  }))
+  unicode.format_table(rows, columns.map(column => column.align))
 }
 
 // What `receivers` shows, by position in the study's lists. A field that's none leaves nothing out.
