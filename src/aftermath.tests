@@ -4,7 +4,11 @@ import ./event { Event }
 import ./extremes { Extreme, extreme_study }
 import ./link { Channel, Link, Span, Window }
 import ./noise { Band }
-import ./samples { no_control, sample_channel, sample_noise, sample_spans, sample_study }
+import ./outlook { no_aftermath }
+import ./samples {
+  flashing_amplifier, flashing_link, no_control, sample_channel, sample_noise, sample_spans,
+  sample_study,
+}
 import ./stability { Instability, final_sensitivities }
 import ./study { Study }
 import ./timing { Eighths, Phase }
@@ -118,11 +122,7 @@ test "a swing that pauses before it grows isn't cleared early" {
 }
 
 test "what's too fast to follow after the watch isn't cleared" {
-  var spans = sample_spans(1)
-  spans[0].amplifier.pump.min_mw = 200.0
-  spans[0].amplifier.curve[0].gain_db = 300.0
-  link = Link(spans, [sample_channel("a", 1_540_000, 0, 1)])
-  flash = Simulation(link, Event { name: "e", add: [0] }, no_control, 1.0)
+  flash = Simulation(flashing_link(), Event { name: "e", add: [0] }, no_control, 1.0)
   anywhere = Bounds { stage: 0, position: 0, low: 0.0, final: 1.0, high: F64.infinity() }
   expect cleared_bounds(flash, Forecast(flash).destination, [anywhere], Horizon {}).is_empty()
 }
@@ -285,6 +285,7 @@ test "an unstable controller doesn't pass because its pumps would rest on their 
 }
 
 type Level = Int where 0 <= it <= 10
+type Notch = Int where 0 <= it <= 3
 
 test "on a long chain of pumps at their limit, whatever strays is unsettled, for any band" (
   launch: Level,
@@ -322,8 +323,7 @@ test "stable or not, all down a chain, what a longer watch would fail does not p
   }
 
   study = idling_study(each(2.08, 2.18), -24.0, setting, 10.0)
-  brief = Horizon { time_us: 1.0, rounds: 0.0 }
-  seen = watch(Study { ..study, watch_us: 100_000.0 }, 0, setting, brief)
+  seen = watch(Study { ..study, watch_us: 100_000.0 }, 0, setting, no_aftermath)
   for node in [10, 16, 22, 28] {
     outcome = seen[2 * (node - 1)]
     if outcome.highest - outcome.after < 1e-4 { continue }
@@ -364,8 +364,7 @@ test "after the watch, a power is cleared just if the spans up to it can be foll
   var spans = sample_spans(4), event = Event { name: "e" }
   for k, has_flash in flashes {
     if not has_flash { continue }
-    spans[k].amplifier.pump.min_mw = 200.0
-    spans[k].amplifier.curve[0].gain_db = 300.0
+    spans[k].amplifier = flashing_amplifier()
     event.add.push(k)
   }
 
@@ -384,8 +383,8 @@ test "after the watch, a power is cleared just if the spans up to it can be foll
 // begins no sooner than half way to the limit, and no later than the limit.
 test "a creeping power is followed for 200 ms or 1,000 rounds, and for less than twice that" (
   period: Level,
-  delay_samples: Place,
-  brightness: Place,
+  delay_samples: Notch,
+  brightness: Notch,
 ) {
   set_time_limit(120s)
   launch_dbm = 7.0 + 3.0 * F64(brightness)
@@ -489,8 +488,8 @@ test "a slight flare fails a setting, since other steps can make a burst of it" 
 // Bursts of noise are chaotic, so a ramp that's a nanosecond longer can have quite different ones.
 test "behind a cut, no survivor passes that a burst of noise could take out of its window" (
   length: Level,
-  slowness: Place,
-  idling: Place,
+  slowness: Notch,
+  idling: Notch,
   feedforward: Level,
   has_offset: Bool,
 ) {

@@ -27,15 +27,16 @@ pub data ModelSpan {
   dark_pump_mw: F64? = none,  // If it's given, the pump is held there in the dark, after 200 µs.
 }
 
+// By default, it has three spans of no length, its changes are sudden, and its pumps never move.
 pub data Model {
-  spans: List<ModelSpan>,
+  spans: List<ModelSpan> = [ModelSpan {}, ModelSpan {}, ModelSpan {}],
   channels: List<ModelChannel>,
-  cut_span: Int?,
-  ramp_us: F64,
-  feedforward: F64,
-  proportional: F64,
-  integral: F64,
-  delay_us: F64,
+  cut_span: Int? = none,
+  ramp_us: F64 = 0.0,
+  feedforward: F64 = 0.0,
+  proportional: F64 = 0.0,
+  integral: F64 = 0.0,
+  delay_us: F64 = 0.0,
   sample_us: F64 = 1.0,  // This has to be a whole number of steps.
   timed_to: Int = 0,     // The controllers read as the light arrives that left this node at time 0.
   early_us: F64 = 0.0,   // Or they read this much sooner.

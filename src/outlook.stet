@@ -28,6 +28,9 @@ const flare_growth = 1.1
 // How long a power is followed before it's given up on. Both have to have passed.
 pub data Horizon { time_us: F64 = 200_000.0, rounds: F64 = 1000.0 }
 
+// Nothing is followed after the watch. It's for when only the watch's own figures are wanted.
+pub const no_aftermath = Horizon { time_us: 0.0, rounds: 0.0 }
+
 // The controllers react at least twice in the first stretch, and a later one ends at `time_us`.
 pub fn Horizon.first_stretch_us(self, setting: Setting) -> F64 {
   var stretch_us = @time_us

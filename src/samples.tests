@@ -21,6 +21,15 @@ pub fn sample_amplifier() -> Amplifier {
   }
 }
 
+// It stores so much in the dark that the first light at 1540 nm makes a flash that's too fast to
+// follow.
+pub fn flashing_amplifier() -> Amplifier {
+  var amplifier = sample_amplifier()
+  amplifier.pump.min_mw = 200.0
+  amplifier.curve[0].gain_db = 300.0
+  amplifier
+}
+
 // Each has no length, so that a change reaches every node at once.
 pub fn sample_spans(count: Size) -> List<Span> {
   List.filled(count, Span { km: 0.0, loss_db: 20.0, gain_db: 20.0, amplifier: sample_amplifier() })
@@ -38,6 +47,12 @@ pub fn sample_link(span_count: Size) -> Link {
     sample_spans(span_count),
     List.filled_by(4, id => sample_channel("c{id}", 1_547_000 + 2000 * id, 0, span_count)),
   )
+}
+
+// One span, which flashes when its one channel is added.
+pub fn flashing_link() -> Link {
+  span = Span { ..sample_spans(1)[0], amplifier: flashing_amplifier() }
+  Link([span], [sample_channel("a", 1_540_000, 0, 1)])
 }
 
 pub fn sample_chain(link: Link, event: Event) -> Chain {

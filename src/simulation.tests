@@ -1,7 +1,9 @@
 import ./amplifier { Amplifier, Flow, Pump }
 import ./forecast { miss_db }
 import ./link { Channel, Span }
-import ./samples { feedback, no_control, sample_channel, sample_link, sample_spans, three_cut }
+import ./samples {
+  feedback, flashing_link, no_control, sample_channel, sample_link, sample_spans, three_cut,
+}
 import ./units { from_db, to_db }
 
 fn finished(link: Link, event: Event, setting: Setting, watch_us: F64) -> Simulation {
@@ -45,11 +47,7 @@ test "a flash into a fully charged amplifier is followed" {
 }
 
 test "a change that no step can follow is an error" {
-  var spans = sample_spans(1)
-  spans[0].amplifier.pump.min_mw = 200.0
-  spans[0].amplifier.curve[0].gain_db = 300.0
-  link = Link(spans, [sample_channel("a", 1_540_000, 0, 1)])
-  expect finished(link, Event { name: "e", add: [0] }, no_control, 1.0) fails TooFast {
+  expect finished(flashing_link(), Event { name: "e", add: [0] }, no_control, 1.0) fails TooFast {
     event: "e",
     setting: "off",
   }

@@ -124,11 +124,13 @@ test "any equipment that a file can describe gets a verdict, or is too fast to f
 }
 
 type Node = Int where 0 <= it <= 3
+type ExtraSpans = Int where 0 <= it <= 3
+type SettingNumber = Int where 0 <= it <= 3
 
 test "one run of the whole link judges each chain as its own run does" (
-  routes: [(Node, Node, Change); 4],
+  routes: [(Node, ExtraSpans, Change); 4],
   cut_span: Node?,
-  control: Node,
+  control: SettingNumber,
 ) {
   set_time_limit(120s)
   spans = sample_spans(4).map(span => Span { ..span, km: 7.3 })

@@ -4,7 +4,7 @@ import ./chain { Chain, Light }
 import ./controller { Setting }
 import ./forecast { Forecast }
 import ./link { Channel }
-import ./outlook { Horizon }
+import ./outlook { Horizon, no_aftermath }
 import ./receiver { Outcome }
 import ./simulation { Simulation, TooFast }
 import ./study { Study }
@@ -377,13 +377,13 @@ fn take_in(edit outcomes: [Outcome], others: [Outcome], timed_to: Int) {
 }
 
 // For an event that's too fast to follow on the whole link, finds the node where that begins. A
-// longer chain only adds to a step's error, so it can go by halves.
+// longer chain only adds to a step's error, so it can go by halves. Nothing after the watch is
+// refused, so that isn't run.
 pub fn first_too_fast_node(study: Study, event: Size, setting: Setting) -> Size {
-  no_time = Horizon { time_us: 0.0, rounds: 0.0 }  // Nothing after the watch is refused.
   var followed = 0, refused = study.link.spans.size
   while refused - followed > 1 {
     node = (followed + refused) / 2
-    _ = watch(study.ending_at(node), event, setting, no_time) catch TooFast(_) {
+    _ = watch(study.ending_at(node), event, setting, no_aftermath) catch TooFast(_) {
       refused = node
       continue
     }

@@ -340,14 +340,17 @@ test "on unlike spans, with pumps at their limits, every outcome matches the pla
   })
 }
 
+type FewSlices = Int where 1 <= it <= 3
+type FewMicrowatts = Int where 1 <= it <= 3
+
 // The channels are faint enough for noise to matter. Every pump idles above 0, since the plain
 // model isn't run for long enough to see noise fade to nothing.
 test "with noise, every outcome matches the plain model's" (
   spans: [(Kind, Distance, Offset); 3],
   routes: [(Route, Action); 3],
   timing: Timing,
-  slices: SpanNumber,
-  offset_uw: SpanNumber?,
+  slices: FewSlices,
+  offset_uw: FewMicrowatts?,
   cut_span: SpanNumber?,
   ramp_us: ShortTime,
 ) {
@@ -371,17 +374,14 @@ test "with noise, every outcome matches the plain model's" (
   })
 }
 
-// It's within 0.08 dB of its final power from 650 µs on, but its pump is still swinging.
-test "an added receiver has settled, though it would drift if the pumps were held still" {
+// It's within 0.08 dB of its final power from 650 µs on.
+test "an added receiver has settled, though its pump is still swinging" {
   model = Model {
     spans: [5, 6, 0].map(km => ModelSpan { km: about_km(km), loss_db: 22.0, gain_db: 19.0 }),
     channels: channels_on([(:last, :cut), (:first, :cut), (:whole, :add), (:middle, :stay)]),
-    cut_span: none,
-    ramp_us: 0.0,
     feedforward: 1.5,
     proportional: 5.0,
     integral: 100.0,
-    delay_us: 0.0,
     sample_us: 20.0,
   }
 
@@ -392,14 +392,7 @@ test "an added receiver has settled, though it would drift if the pumps were hel
 // The first amplifier is still draining, so the power at node 2 is only crossing its band.
 test "a receiver that leaves its band soon after the watch hasn't settled" {
   model = Model {
-    spans: List.filled(3, ModelSpan {}),
     channels: channels_on([(:early, :add), (:last, :stay), (:late, :cut), (:last, :add)]),
-    cut_span: none,
-    ramp_us: 0.0,
-    feedforward: 0.0,
-    proportional: 0.0,
-    integral: 0.0,
-    delay_us: 0.0,
   }
 
   expect_outcomes_to_match(model)
@@ -448,10 +441,7 @@ test "what has settled stays put after the watch, and what's at rest has settled
   }
 
   model = Model {
-    spans: List.filled(3, ModelSpan {}),
     channels: [ModelChannel { nm: 1544.0, entry: 0, exit: 3, action: :stay }, changed],
-    cut_span: none,
-    ramp_us: 0.0,
     feedforward: F64(feedforward),
     proportional: [0.0, 2.0, 6.0, 12.0][proportional],
     integral: [30.0, 6.0, 1.0, 0.0][integral],
@@ -490,7 +480,6 @@ test "any watch that's long enough gives the settling time that a far longer one
   set_time_limit(120s)
   action: Action = if is_added { :add } else { :cut }
   model = Model {
-    ..uncontrolled([], none, 0.0),
     channels: channels_on([(:whole, :stay), (:whole, action)])
       .map(each => ModelChannel { ..each, launch_mw: 2.0 }),
     proportional: 3.0 + F64(proportional),
@@ -530,19 +519,6 @@ fn expect_same_extremes(first: [Outcome], second: [Outcome]) {
   }
 }
 
-fn uncontrolled(routes: [(Route, Action)], cut_span: Int?, ramp_us: F64) -> Model {
-  Model {
-    spans: List.filled(3, ModelSpan {}),
-    channels: channels_on(routes),
-    cut_span,
-    ramp_us,
-    feedforward: 0.0,
-    proportional: 0.0,
-    integral: 0.0,
-    delay_us: 0.0,
-  }
-}
-
 test "if the pumps never move, no surge depends on how seldom the controllers read" (
   routes: [(Route, Action); 4],
   flights_us: [Flight; 3],
@@ -550,7 +526,7 @@ test "if the pumps never move, no surge depends on how seldom the controllers re
   ramp_us: ShortTime,
   sample_us: Period,
 ) {
-  var model = uncontrolled(routes, cut_span, F64(ramp_us))
+  var model = Model { channels: channels_on(routes), cut_span, ramp_us: F64(ramp_us) }
   model.spans = flights_us.map(flight_us => ModelSpan { km: F64(flight_us) / 4.897 })
   expect_same_extremes(
     outcomes_for(model, 500.0),
@@ -568,14 +544,16 @@ test "if the pumps never move, no surge depends on the readings, however close t
   period: Octave,
 ) {
   set_time_limit(120s)
-  var model = uncontrolled([(:late, :stay), (:whole, :cut), (:late, :add)] + routes, none, 0.0)
+  var model = Model {
+    channels: channels_on([(:late, :stay), (:whole, :cut), (:late, :add)] + routes),
+  }
+
   model.spans = lengths.map(meters => ModelSpan { km: F64(meters) / 1000.0 })
   for edit channel in model.channels[1..] { channel.launch_mw = 50.0 }
   study = study_for(model, 20.0, leeway_db: 10.0)
-  brief = Horizon { time_us: 1.0, rounds: 0.0 }
   expect_same_extremes(
-    watch(study, 0, no_control, brief),
-    watch(study, 0, Setting { ..no_control, sample_us: (2.1).powi(period) }, brief),
+    watch(study, 0, no_control, no_aftermath),
+    watch(study, 0, Setting { ..no_control, sample_us: (2.1).powi(period) }, no_aftermath),
   )
 }
 
@@ -587,7 +565,7 @@ test "an outcome is the worst of the runs that are timed to each change upstream
 ) {
   set_time_limit(120s)
   model = Model {
-    ..uncontrolled([(:whole, :cut)] + routes, none, 0.0),
+    channels: channels_on([(:whole, :cut)] + routes),
     spans: distances.map(km => ModelSpan { km: F64(km + 1) }),
     feedforward: timing.feedforward,
     proportional: timing.proportional,
@@ -628,7 +606,8 @@ test "a survivor's extremes are the plain model's, over every eighth of a period
   set_time_limit(120s)
   changes = [(Route.early, actions[0]), (Route.middle, actions[1])]
   model = Model {
-    ..uncontrolled([(:early, :stay), (:early, :cut)] + changes, none, F64(ramp_us)),
+    channels: channels_on([(:early, :stay), (:early, :cut)] + changes),
+    ramp_us: F64(ramp_us),
     spans: List.filled(2, ModelSpan { km: about_km(distance) }),
     feedforward: F64(feedforward),
     proportional: 5.0,
@@ -637,7 +616,7 @@ test "a survivor's extremes are the plain model's, over every eighth of a period
   }
 
   study = study_for(model, 100.0)
-  outcomes = watch(study, 0, study.settings[0], Horizon { time_us: 0.0, rounds: 0.0 })
+  outcomes = watch(study, 0, study.settings[0], no_aftermath)
   var levels = outcomes.map(outcome => List.filled(1, outcome.after))
   for timed_to in Set.of(origins_of(model)) {
     for eighths in 0..8 {
@@ -680,15 +659,18 @@ test "no surge depends on the step, whatever is cut and added in a brief ramp" (
   ramp: Tenths,
 ) {
   set_time_limit(120s)
-  var model = uncontrolled([(:last, :stay), (:whole, :add)] + routes, none, F64(ramp) / 10.0)
+  var model = Model {
+    channels: channels_on([(:last, :stay), (:whole, :add)] + routes),
+    ramp_us: F64(ramp) / 10.0,
+  }
+
   model.channels[1].launch_mw = 100.0
   var study = study_for(model, 1.0, leeway_db: 1.0)
-  brief = Horizon { time_us: 1.0, rounds: 0.0 }
   for cuts in 0..8 {
     study.events[0].cut_spans = [1, 2, 3].filter(span => (cuts >> (span - 1)) % 2 == 1)
     expect_same_extremes(
-      watch(study, 0, no_control, brief),
-      watch(study, 0, Setting { ..no_control, sample_us: 0.01 }, brief),
+      watch(study, 0, no_control, no_aftermath),
+      watch(study, 0, Setting { ..no_control, sample_us: 0.01 }, no_aftermath),
     )
   }
 }
@@ -742,14 +724,20 @@ fn rings_when_nudged(model: Model, span: Int, lit: [Int]) -> Bool {
   powers[2500..].any(step => to_db(step[0] / powers[0][0]).abs() > 0.001)
 }
 
+// These are stable at both of the next test's loads, at just the heavy one, and at neither.
+table Eagerness | proportional: F64 {
+  mild          | 1.0
+  keen          | 7.0
+  wild          | 30.0
+}
+
 // Each span has its own steady 2 mW, and may have 18 mW more. A faint channel may join it to the
-// next. The three settings are stable at both loads, at just the heavy one, and at neither. A pump
-// that can't go below 20 mW rests on that limit at the light load.
+// next. A pump that can't go below 20 mW rests on that limit at the light load.
 test "a receiver settles just if no nudge would set ringing any amplifier that feeds it" (
   loads: [Action?; 3],
   joins: [Action?; 2],
   are_idling: [Bool; 3],
-  eagerness: Origin,
+  eagerness: Eagerness,
   cut_span: SpanNumber?,
 ) {
   set_time_limit(120s)
@@ -775,12 +763,12 @@ test "a receiver settles just if no nudge would set ringing any amplifier that f
 
   quick = ModelAmplifier { ions: 2e13, lifetime_ms: 1.0 }
   model = Model {
-    ..uncontrolled([], cut_span, 0.0),
+    cut_span,
     spans: are_idling.map(is_idling => ModelSpan {
       amplifier: ModelAmplifier { ..quick, min_mw: if is_idling { 20.0 } else { 0.0 } },
     }),
     channels,
-    proportional: [1.0, 7.0, 30.0][eagerness],
+    proportional: eagerness.proportional,
     integral: 20.0,
     sample_us: 50.0,
     steps_per_us: 1,
@@ -813,7 +801,7 @@ test "whichever timing would take a survivor out of its window after the watch, 
 ) {
   set_time_limit(120s)
   var model = Model {
-    ..uncontrolled([(:whole, :stay), (:whole, :cut), (:late, :cut), (:last, :cut)], none, 0.0),
+    channels: channels_on([(:whole, :stay), (:whole, :cut), (:late, :cut), (:last, :cut)]),
     spans: distances.map(km => ModelSpan { km: F64(km + 1) }),
     feedforward: 1.5 + 0.3 * F64(feedforward),
     proportional: 0.5,
@@ -842,7 +830,6 @@ test "however late a stable chain's ringing would take a survivor out of its win
   action: Action = if is_added { :add } else { :cut }
   critical_integral = 58.8 + 12.5 * F64(proportional)  // With any more, it's unstable.
   model = Model {
-    ..uncontrolled([], none, 0.0),
     spans: List.filled(4, ModelSpan { amplifier: ModelAmplifier { ions: 2e13, lifetime_ms: 1.0 } }),
     channels: [kept, ModelChannel { ..kept, nm: 1551.0, action, launch_mw: 0.002 }],
     feedforward: 1.1 * F64(feedforward),
@@ -859,8 +846,7 @@ test "however late a stable chain's ringing would take a survivor out of its win
 // Narrows the first channel's window at each node, so that a longer watch would just fail it.
 fn expect_late_strays_to_fail(study: Study, long_watch_us: F64) {
   setting = study.settings[0]
-  no_time = Horizon { time_us: 0.0, rounds: 0.0 }
-  for i, seen in watch(Study { ..study, watch_us: long_watch_us }, 0, setting, no_time) {
+  for i, seen in watch(Study { ..study, watch_us: long_watch_us }, 0, setting, no_aftermath) {
     if seen.channel != 0 { continue }
     for window in [
       Window { ..seen.window, max_dbm: seen.highest - 0.03 * (seen.highest - seen.after) - 1e-4 },
@@ -882,7 +868,8 @@ test "a channel's OSNR never improves along its route" (
 ) {
   set_time_limit(120s)
   model = Model {
-    ..uncontrolled(routes, cut_span, 0.0),
+    channels: channels_on(routes),
+    cut_span,
     spans: spans.map(((kind, km, loss, gain)) => ModelSpan {
       km: F64(km),
       loss_db: 20.0 + 10.0 * F64(loss),
@@ -897,7 +884,7 @@ test "a channel's OSNR never improves along its route" (
   }
 
   study = study_for(model, 100.0)
-  outcomes = watch(study, 0, study.settings[0], Horizon { time_us: 0.0, rounds: 0.0 })
+  outcomes = watch(study, 0, study.settings[0], no_aftermath)
   for later in outcomes {
     for earlier in outcomes.filter(
       each => each.channel == later.channel and each.node < later.node
