@@ -3,6 +3,7 @@ import ./controller { Setting }
 import ./event { Event }
 import ./extremes { Extreme, extreme_study }
 import ./link { Channel, Link, Span, Window }
+import ./modeled { Notch }
 import ./noise { Band }
 import ./outlook { no_aftermath }
 import ./samples {
@@ -285,7 +286,6 @@ test "an unstable controller doesn't pass because its pumps would rest on their 
 }
 
 type Level = Int where 0 <= it <= 10
-type Notch = Int where 0 <= it <= 3
 
 test "on a long chain of pumps at their limit, whatever strays is unsettled, for any band" (
   launch: Level,

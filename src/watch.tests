@@ -1,11 +1,12 @@
-import ./amplifier { Amplifier, CurvePoint, Pump }
 import ./event { Event }
 import ./link { Channel, Link, Span, Window }
 import ./model { Action, Model, ModelAmplifier, ModelChannel, ModelSpan }
-import ./noise { Band }
+import ./modeled {
+  Distance, Notch, Route, SpanNumber, about_km, channels_on, expect_outcomes_to_match, origins_of,
+  outcomes_for, study_for, timed_outcomes_for,
+}
 import ./samples {
-  feedback, no_control, sample_channel, sample_link, sample_noise, sample_spans, sample_study,
-  three_cut,
+  feedback, no_control, sample_channel, sample_link, sample_spans, sample_study, three_cut,
 }
 import ./units { to_db }
 
@@ -83,15 +84,6 @@ test "the overshoot from a pump that rests on its limit doesn't depend on roundi
   expect outcome.overshoot_db().is_near(2.55, 0.01)
 }
 
-table Route | entry: Int | exit: Int {
-  whole     | 0          | 3
-  first     | 0          | 1
-  early     | 0          | 2
-  middle    | 1          | 2
-  late      | 1          | 3
-  last      | 2          | 3
-}
-
 table Control | feedforward: F64 | proportional: F64 | integral: F64 | delay_us: Int {
   off         | 0.0              | 0.0               | 0.0           | 0
   drooping    | 0.0              | 10.0              | 0.0           | 3
@@ -99,155 +91,7 @@ table Control | feedforward: F64 | proportional: F64 | integral: F64 | delay_us:
   combined    | 2.0              | 30.0              | 1000.0        | 2
 }
 
-type SpanNumber = Int where 1 <= it <= 3
 type ShortTime = Int where 0 <= it <= 30
-
-fn amplifier_for(model: ModelAmplifier) -> Amplifier {
-  (absorption, gain, filter) = (model.absorption_db, model.gain_db, model.filter_db)
-  Amplifier {
-    name: "a",
-    ions: model.ions,
-    lifetime_ms: model.lifetime_ms,
-    pump: Pump {
-      nm: model.pump_nm,
-      absorption_db: model.pump_absorption_db,
-      min_mw: model.min_mw,
-      max_mw: model.max_mw,
-      slew_mw_per_us: model.slew_mw_per_us,
-    },
-    curve: [
-      CurvePoint { nm: 1540.0, absorption_db: absorption.0, gain_db: gain.0, filter_db: filter.0 },
-      CurvePoint { nm: 1560.0, absorption_db: absorption.1, gain_db: gain.1, filter_db: filter.1 },
-    ],
-  }
-}
-
-// Each window reaches `leeway_db` either way from its channel's launch power.
-fn study_for(model: Model, watch_us: F64, leeway_db: F64 = 40.0) -> Study {
-  spans = model.spans.map(span => {
-    amplifier = amplifier_for(span.amplifier)
-    Span { km: span.km, loss_db: span.loss_db, gain_db: span.gain_db, amplifier }
-  })
-
-  var channels = List<Channel>(), event = Event { name: "e", ramp_us: model.ramp_us }
-  for id, each in model.channels {
-    picometers = (each.nm * 1000.0).round().to_int() else panic("it's a wavelength")
-    channel = sample_channel("c{id}", picometers, each.entry, each.exit)
-    launch_dbm = to_db(each.launch_mw)
-    window = Window { min_dbm: launch_dbm - leeway_db, max_dbm: launch_dbm + leeway_db }
-    channels.push(Channel { ..channel, launch_dbm, window })
-    if each.action is :cut { event.cut.push(id) }
-    if each.action is :add { event.add.push(id) }
-  }
-
-  if model.cut_span is some(span) { event.cut_spans.push(span) }
-  setting = Setting {
-    name: "s",
-    feedforward: model.feedforward,
-    proportional_mw_per_db: model.proportional,
-    integral_mw_per_db_ms: model.integral,
-    sample_us: model.sample_us,
-    delay_us: model.delay_us,
-    noise_offset_uw: model.offset_uw,
-  }
-
-  noise = if model.slices > 0 { Band { ..sample_noise, slices: model.slices } } else { none }
-  Study { ..sample_study(Link(spans, channels, noise), [event], watch_us), settings: [setting] }
-}
-
-fn outcomes_for(model: Model, watch_us: F64, leeway_db: F64 = 40.0) -> List<Outcome> {
-  study = study_for(model, watch_us, leeway_db)
-  watch(study, 0, study.settings[0])
-}
-
-// The outcomes of just the run that's timed as the model is.
-fn timed_outcomes_for(model: Model, watch_us: F64) -> List<Outcome> {
-  eighths = (model.early_us / model.sample_us * 8.0).round().to_int() else panic("it's 0 to 7")
-  study = study_for(model, watch_us)
-  watch_once(study, 0, study.settings[0], Phase { node: model.timed_to, eighths }, Horizon {})
-}
-
-fn origins_of(model: Model) -> List<Int> {
-  var origins = model.channels.filter(each => each.action is not :stay).map(each => each.entry)
-  if model.cut_span is some(span) { origins.push(span - 1) }
-  origins
-}
-
-// The time from a change's first arrival at the node until the power was last `band_db` from
-// `final`.
-fn modeled_settling_us(model: Model, node: Int, powers: [F64], final: F64, band_db: F64) -> F64 {
-  step = powers.find_last_where(power => to_db(power / final).abs() > band_db) else return 0.0
-  nearest = origins_of(model).filter(origin => origin < node).max() else panic("something moved it")
-  F64(step) / F64(model.steps_per_us) - (model.flight_us(node) - model.flight_us(nearest))
-}
-
-fn expect_outcomes_to_match(model: Model) {
-  nodes = model.run(1200.0)
-  var coarse = Model { ..model, steps_per_us: 1, sample_us: model.sample_us.ceil() }
-
-  // A dark amplifier's noise goes by what its integrator gathered, which coarser samples would
-  // change.
-  for k, edit span in coarse.spans { span.dark_pump_mw = nodes[k + 1].pumps.last() }
-  tails = coarse.run(60_000.0)  // Faint light takes this long to rest.
-
-  // The watch ends 1 ms after the last change has arrived. A sudden change takes a moment too.
-  end_steps = List.filled_by(nodes.size, node => {
-    flight_us = model.flight_us(node) - model.flight_us(origins_of(model).min() else 0)
-    model.steps_in(flight_us + 1000.0) + max(model.steps_in(model.ramp_us), 1)
-  })
-
-  outcomes = timed_outcomes_for(model, 1000.0)
-  expect outcomes.size == model.channels.sum(each => each.exit - each.entry)
-  for outcome in outcomes {
-    powers =
-      nodes[outcome.node].powers[..end_steps[outcome.node]].map(step => step[outcome.channel])
-    (first, final) = (powers[0], tails[outcome.node].powers[59_999][outcome.channel])
-    expect (outcome.fate is :survives) == (first > 0.0 and final > 0.0)
-    expect (outcome.fate is :added) == (first == 0.0 and final > 0.0)
-    if final == 0.0 { continue }
-
-    expect outcome.after.is_near(to_db(final), 0.01)
-    expect outcome.highest.is_near(to_db(max(powers.max() else final, final)), 0.02)
-    if first > 0.0 {
-      expect outcome.before.is_near(to_db(first), 1e-6)
-      expect outcome.lowest.is_near(to_db(min(powers.min() else final, final)), 0.02)
-    }
-
-    if model.slices > 0 {
-      (c, around) = (outcome.channel, model.beam_count() + outcome.channel)
-      rest = tails[outcome.node].powers[59_999]
-      osnrs = (nodes[outcome.node].powers[..end_steps[outcome.node]] + [rest]).map(
-        step => to_db(step[c] / step[around])
-      )
-      expect outcome.after_osnr_db.is_near(to_db(rest[c] / rest[around]), 0.01)
-      if first > 0.0 {
-        expect outcome.lowest_osnr_db.is_near(osnrs.min() else F64.nan(), 0.02)
-      }
-    }
-
-    // A power may only graze the edge of its band, so the time is held between those of two others.
-    earliest_us = modeled_settling_us(model, outcome.node, powers, final, 0.12) - 1.0
-    latest_us = modeled_settling_us(model, outcome.node, powers, final, 0.08) + 1.1
-
-    // It also has to stay in its band after the watch.
-    var drift_db = 0.0
-    for step in tails[outcome.node].powers[end_steps[outcome.node] / model.steps_per_us..] {
-      drift_db = max(drift_db, to_db(step[outcome.channel] / final).abs())
-    }
-
-    match outcome.settling_us {
-      some(settling_us) => expect earliest_us <= settling_us <= latest_us and drift_db < 0.12
-      none => expect latest_us > 750.0 or drift_db > 0.08
-    }
-  }
-}
-
-fn channels_on(routes: [(Route, Action)]) -> List<ModelChannel> {
-  List.filled_by(routes.size, id => {
-    (route, action) = routes[id]
-    ModelChannel { nm: 1544.0 + 4.0 * F64(id), entry: route.entry, exit: route.exit, action }
-  })
-}
 
 test "every outcome matches the plain model's" (
   routes: [(Route, Action); 4],
@@ -293,7 +137,7 @@ fn Kind.amplifier(self) -> ModelAmplifier {
   }
 }
 
-table Timing | sample_us: F64 | delay_us: F64 | feedforward: F64 | proportional: F64
+table Tuning | sample_us: F64 | delay_us: F64 | feedforward: F64 | proportional: F64
     | integral: F64 {
   rapid    | 0.25 | 0.6 | 2.0 | 30.0 | 1000.0
   steady   | 1.0  | 0.0 | 0.0 | 20.0 | 500.0
@@ -303,17 +147,13 @@ table Timing | sample_us: F64 | delay_us: F64 | feedforward: F64 | proportional:
 }
 
 type Origin = Int where 0 <= it <= 2
-type Distance = Int where 0 <= it <= 8
 type Offset = Int where -2 <= it <= 2
 type SmallPower = Int where 1 <= it <= 30
-
-// Light crosses each of these in 4.9 µs, which is a whole number of the plain model's steps.
-fn about_km(count: Int) -> F64 { F64(count) * 4.9 / 4.897 }
 
 test "on unlike spans, with pumps at their limits, every outcome matches the plain model's" (
   spans: [(Kind, Distance, Offset, Offset); 3],
   routes: [(Route, Action); 4],
-  timing: Timing,
+  tuning: Tuning,
   timed_to: Origin,
   offset_uw: SmallPower?,
   cut_span: SpanNumber?,
@@ -330,11 +170,11 @@ test "on unlike spans, with pumps at their limits, every outcome matches the pla
     channels: channels_on(routes),
     cut_span,
     ramp_us: F64(ramp_us),
-    feedforward: timing.feedforward,
-    proportional: timing.proportional,
-    integral: timing.integral,
-    delay_us: timing.delay_us,
-    sample_us: timing.sample_us,
+    feedforward: tuning.feedforward,
+    proportional: tuning.proportional,
+    integral: tuning.integral,
+    delay_us: tuning.delay_us,
+    sample_us: tuning.sample_us,
     timed_to,
     offset_uw: F64(offset_uw else 0),
   })
@@ -348,7 +188,7 @@ type FewMicrowatts = Int where 1 <= it <= 3
 test "with noise, every outcome matches the plain model's" (
   spans: [(Kind, Distance, Offset); 3],
   routes: [(Route, Action); 3],
-  timing: Timing,
+  tuning: Tuning,
   slices: FewSlices,
   offset_uw: FewMicrowatts?,
   cut_span: SpanNumber?,
@@ -364,11 +204,11 @@ test "with noise, every outcome matches the plain model's" (
     channels: channels_on(routes).map(each => ModelChannel { ..each, launch_mw: 2.0 }),
     cut_span,
     ramp_us: F64(ramp_us),
-    feedforward: timing.feedforward,
-    proportional: timing.proportional,
-    integral: timing.integral,
-    delay_us: timing.delay_us,
-    sample_us: timing.sample_us,
+    feedforward: tuning.feedforward,
+    proportional: tuning.proportional,
+    integral: tuning.integral,
+    delay_us: tuning.delay_us,
+    sample_us: tuning.sample_us,
     offset_uw: F64(offset_uw else 0),
     slices,
   })
@@ -417,8 +257,6 @@ table Pace | sample_us: Int | delay_us: Int {
   slow     | 500            | 0
   sluggish | 1000           | 10
 }
-
-type Notch = Int where 0 <= it <= 3
 
 // The event is so small that a bad controller can take far longer than the watch to do harm.
 test "what has settled stays put after the watch, and what's at rest has settled" (
@@ -560,18 +398,18 @@ test "if the pumps never move, no surge depends on the readings, however close t
 test "an outcome is the worst of the runs that are timed to each change upstream of it, at each eighth" (
   routes: [(Route, Action); 4],
   distances: [Distance; 3],
-  timing: Timing,
+  tuning: Tuning,
   is_noisy: Bool,
 ) {
   set_time_limit(120s)
   model = Model {
     channels: channels_on([(:whole, :cut)] + routes),
     spans: distances.map(km => ModelSpan { km: F64(km + 1) }),
-    feedforward: timing.feedforward,
-    proportional: timing.proportional,
-    integral: timing.integral,
-    delay_us: timing.delay_us,
-    sample_us: timing.sample_us,
+    feedforward: tuning.feedforward,
+    proportional: tuning.proportional,
+    integral: tuning.integral,
+    delay_us: tuning.delay_us,
+    sample_us: tuning.sample_us,
     slices: if is_noisy { 1 } else { 0 },
   }
 
@@ -863,7 +701,7 @@ fn expect_late_strays_to_fail(study: Study, long_watch_us: F64) {
 test "a channel's OSNR never improves along its route" (
   spans: [(Kind, Distance, Offset, Offset); 3],
   routes: [(Route, Action); 4],
-  timing: Timing,
+  tuning: Tuning,
   cut_span: SpanNumber?,
 ) {
   set_time_limit(120s)
@@ -876,10 +714,10 @@ test "a channel's OSNR never improves along its route" (
       gain_db: 20.0 + 10.0 * F64(gain),
       amplifier: kind.amplifier(),
     }),
-    feedforward: timing.feedforward,
-    proportional: timing.proportional,
-    integral: timing.integral,
-    sample_us: timing.sample_us,
+    feedforward: tuning.feedforward,
+    proportional: tuning.proportional,
+    integral: tuning.integral,
+    sample_us: tuning.sample_us,
     slices: 1,
   }
 
