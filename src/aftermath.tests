@@ -1,9 +1,11 @@
+// What happens after the watch: which powers are followed, for how long, and what is cleared.
 import ./amplifier { CurvePoint, Pump }
 import ./controller { Setting }
 import ./event { Event }
 import ./extremes { Extreme, extreme_study }
 import ./link { Channel, Link, Span, Window }
-import ./modeled { Notch }
+import ./model { Action, Model, ModelAmplifier, ModelChannel, ModelSpan }
+import ./modeled { Distance, Notch, channels_on, expect_outcomes_to_match, outcomes_for, study_for }
 import ./noise { Band }
 import ./outlook { no_aftermath }
 import ./samples {
@@ -35,6 +37,13 @@ const faint_added = Event { name: "added", add: [1] }
 
 // On `pair_link`, its swing doubles with each sample.
 const unstable = Setting { name: "unstable", proportional_mw_per_db: 11.0, sample_us: 5000.0 }
+
+// The same study, with this window for its first channel.
+fn with_window(study: Study, window: Window) -> Study {
+  var channels = copy study.link.channels
+  channels[0].window = window
+  Study { ..study, link: Link(study.link.spans, channels, study.link.noise) }
+}
 
 // Whether a channel has settled, at each node on its route.
 fn settled(link: Link, event: Event, setting: Setting, channel: Int = 0) -> List<Bool> {
@@ -77,10 +86,9 @@ test "an added channel has to stay in its band, but not in its window" {
 // The cut raises the survivor by 0.04 dB. After the watch, the integrator takes it 0.01 dB too low.
 test "a survivor that leaves its window after the watch is unsettled, even inside its band" {
   (min_dbm, is_kept) = each((9.997, false), (9.97, true))
-  var channels = copy pair_link(sample_spans(1), -10.0).channels
-  channels[0].window = Window { min_dbm, max_dbm: 11.0 }
+  study = sample_study(pair_link(sample_spans(1), -10.0), [faint_cut])
   setting = Setting { name: "s", integral_mw_per_db_ms: 0.55, sample_us: 5000.0 }
-  outcome = watch(sample_study(Link(sample_spans(1), channels), [faint_cut]), 0, setting)[0]
+  outcome = watch(with_window(study, Window { min_dbm, max_dbm: 11.0 }), 0, setting)[0]
   expect outcome.fault() == if is_kept { none } else { :unsettled }
   expect outcome.lowest.is_near(10.0, 0.001)
 }
@@ -142,9 +150,8 @@ test "at the end of a long chain that rings, a late swing is as high as a longer
   expect seen.settling_us is not none and 0.0001 < seen.overshoot_db() < 0.09
 
   share = each(0.99, 1.01)
-  var channels = copy link.channels
-  channels[0].window = Window { min_dbm: 0.0, max_dbm: seen.before + share * seen.overshoot_db() }
-  unseen = watch(sample_study(Link(link.spans, channels), [faint_cut], 20.0), 0, setting)[78]
+  window = Window { min_dbm: 0.0, max_dbm: seen.before + share * seen.overshoot_db() }
+  unseen = watch(with_window(sample_study(link, [faint_cut], 20.0), window), 0, setting)[78]
   expect unseen.fault() == if share < 1.0 { :unsettled } else { none }
 }
 
@@ -327,9 +334,8 @@ test "stable or not, all down a chain, what a longer watch would fail does not p
   for node in [10, 16, 22, 28] {
     outcome = seen[2 * (node - 1)]
     if outcome.highest - outcome.after < 1e-4 { continue }
-    var channels = copy study.link.channels
-    channels[0].window.max_dbm = outcome.after + 0.97 * (outcome.highest - outcome.after)
-    unseen = watch(Study { ..study, link: Link(study.link.spans, channels) }, 0, setting)
+    max_dbm = outcome.after + 0.97 * (outcome.highest - outcome.after)
+    unseen = watch(with_window(study, Window { ..outcome.window, max_dbm }), 0, setting)
     expect unseen[2 * (node - 1)].fault() is not none
   }
 }
@@ -390,7 +396,8 @@ test "a creeping power is followed for 200 ms or 1,000 rounds, and for less than
   launch_dbm = 7.0 + 3.0 * F64(brightness)
   var channels = copy pair_link(sample_spans(1), launch_dbm - 20.0).channels
   channels[0].launch_dbm = launch_dbm
-  idle = Simulation(Link(sample_spans(1), channels), faint_cut, no_control, 1.0)
+  study = sample_study(Link(sample_spans(1), channels), [faint_cut], 20.0)
+  idle = Simulation(study.link, faint_cut, no_control, 1.0)
   destination = Forecast(idle).destination
   amplifier = final_sensitivities(idle.chain, destination)[0] else panic("it's lit")
   rise_db = to_db(destination.lights[0].powers[0]) - launch_dbm
@@ -403,9 +410,12 @@ test "a creeping power is followed for 200 ms or 1,000 rounds, and for less than
   integral_mw_per_db_ms = 1000.0 / limit_us / amplifier.db_per_pump_mw
   setting = Setting { name: "s", integral_mw_per_db_ms, sample_us, delay_us }
   for (share_of_limit, passes) in [(0.47, true), (1.03, false)] {
-    channels[0].window.min_dbm = launch_dbm - rise_db * (-share_of_limit).exp()
-    study = sample_study(Link(sample_spans(1), channels), [faint_cut], 20.0)
-    expect judge(study, setting).protects(1) == passes
+    window = Window {
+      ..channels[0].window,
+      min_dbm: launch_dbm - rise_db * (-share_of_limit).exp(),
+    }
+
+    expect judge(with_window(study, window), setting).protects(1) == passes
   }
 }
 
@@ -505,4 +515,134 @@ test "behind a cut, no survivor passes that a burst of noise could take out of i
   if [0.0, 0.001, 0.002].any(extra_us => leaves_window(study, extra_us)) {
     expect not judge(study, setting).protects(study.link.spans.size)
   }
+}
+
+// The first amplifier is still draining, so the power at node 2 is only crossing its band.
+test "a receiver that leaves its band soon after the watch hasn't settled" {
+  model = Model {
+    channels: channels_on([(:early, :add), (:last, :stay), (:late, :cut), (:last, :add)]),
+  }
+
+  expect_outcomes_to_match(model)
+  expect outcomes_for(model, 1000.0)[1].settling_us is none
+}
+
+table Pace | sample_us: Int | delay_us: Int {
+  quick    | 1              | 0
+  late     | 1              | 700
+  slow     | 500            | 0
+  sluggish | 1000           | 10
+}
+
+// The event is so small that a bad controller can take far longer than the watch to do harm.
+test "what has settled stays put after the watch, and what's at rest has settled" (
+  pace: Pace,
+  feedforward: Notch,
+  proportional: Notch,
+  integral: Notch,
+  faintness: Notch,
+  is_added: Bool,
+  is_brief: Bool,
+  is_narrow: Bool,
+) {
+  set_time_limit(120s)
+  changed = ModelChannel {
+    nm: 1548.0,
+    entry: 0,
+    exit: 3,
+    action: if is_added { :add } else { :cut },
+    launch_mw: [0.001, 0.02, 0.1, 0.2][faintness],
+  }
+
+  model = Model {
+    channels: [ModelChannel { nm: 1544.0, entry: 0, exit: 3, action: :stay }, changed],
+    feedforward: F64(feedforward),
+    proportional: [0.0, 2.0, 6.0, 12.0][proportional],
+    integral: [30.0, 6.0, 1.0, 0.0][integral],
+    delay_us: F64(pace.delay_us),
+    sample_us: F64(pace.sample_us),
+    steps_per_us: 1,
+  }
+
+  watch_us = if is_brief { 20 } else { 3000 }
+  nodes = model.run(60_000.0)
+  for outcome in outcomes_for(model, F64(watch_us), leeway_db: if is_narrow { 0.05 } else { 1.0 }) {
+    if outcome.fate is :lost { continue }
+    levels = nodes[outcome.node].powers.map(step => to_db(step[outcome.channel]))
+    if outcome.settling_us is none {
+      expect levels[watch_us * 3 / 4..].any(level => (level - outcome.after).abs() > 0.001)
+    } else {
+      expect levels[watch_us..].all(level => (level - outcome.after).abs() <= 0.105)
+    }
+
+    if outcome.fate is :survives and outcome.fault() is none {
+      window = outcome.window
+      expect levels.all(level => window.min_dbm - 0.005 <= level <= window.max_dbm + 0.005)
+    }
+  }
+}
+
+// Narrows the first channel's window at each node, so that a longer watch would just fail it.
+fn expect_late_strays_to_fail(study: Study, long_watch_us: F64) {
+  setting = study.settings[0]
+  for i, seen in watch(Study { ..study, watch_us: long_watch_us }, 0, setting, no_aftermath) {
+    if seen.channel != 0 { continue }
+    for window in [
+      Window { ..seen.window, max_dbm: seen.highest - 0.03 * (seen.highest - seen.after) - 1e-4 },
+      Window { ..seen.window, min_dbm: seen.lowest + 0.03 * (seen.after - seen.lowest) + 1e-4 },
+    ] {
+      expect watch(with_window(study, window), 0, setting)[i].fault() is not none
+    }
+  }
+}
+
+// A change begins at each node, and the watch ends long before any controller answers. In each
+// window, the survivor is a little short of room for the worst that a longer watch shows.
+test "whichever timing would take a survivor out of its window after the watch, it fails" (
+  changes: [(Notch, Bool); 3],
+  distances: [Distance; 3],
+  feedforward: Notch,
+) {
+  set_time_limit(120s)
+  var model = Model {
+    channels: channels_on([(:whole, :stay), (:whole, :cut), (:late, :cut), (:last, :cut)]),
+    spans: distances.map(km => ModelSpan { km: F64(km + 1) }),
+    feedforward: 1.5 + 0.3 * F64(feedforward),
+    proportional: 0.5,
+    sample_us: 400.0,
+  }
+
+  for k, (level, is_added) in changes {
+    model.channels[k + 1].launch_mw = 0.1 * F64(level + 1)
+    if is_added { model.channels[k + 1].action = :add }
+  }
+
+  study = Study { ..study_for(model, 1.0, leeway_db: 10.0), settle_db: 10.0 }
+  expect_late_strays_to_fail(study, long_watch_us: 1500.0)
+}
+
+// Each loop is stable, but only just, so a faint event's ringing grows from node to node for many
+// rounds. The amplifiers are ten times as quick as usual, only so that the longer watch is brief.
+test "however late a stable chain's ringing would take a survivor out of its window, it fails" (
+  feedforward: Notch,
+  proportional: Notch,
+  integral: Notch,
+  is_added: Bool,
+) {
+  set_time_limit(120s)
+  kept = ModelChannel { nm: 1550.0, entry: 0, exit: 4, action: :stay, launch_mw: 2.0 }
+  action: Action = if is_added { :add } else { :cut }
+  critical_integral = 58.8 + 12.5 * F64(proportional)  // With any more, it's unstable.
+  model = Model {
+    spans: List.filled(4, ModelSpan { amplifier: ModelAmplifier { ions: 2e13, lifetime_ms: 1.0 } }),
+    channels: [kept, ModelChannel { ..kept, nm: 1551.0, action, launch_mw: 0.002 }],
+    feedforward: 1.1 * F64(feedforward),
+    proportional: 0.25 * F64(proportional),
+    integral: (0.9 + 0.02 * F64(integral)) * critical_integral,
+    sample_us: 20.0,
+  }
+
+  study = Study { ..study_for(model, 1.0, leeway_db: 10.0), settle_db: 10.0 }
+  expect watch(study, 0, study.settings[0]).all(outcome => outcome.fault() is none)
+  expect_late_strays_to_fail(study, long_watch_us: 6000.0)
 }

@@ -1,3 +1,4 @@
+// What's measured during the watch. aftermath.tests has what happens after it.
 import ./event { Event }
 import ./link { Channel, Link, Span, Window }
 import ./model { Action, Model, ModelAmplifier, ModelChannel, ModelSpan }
@@ -229,16 +230,6 @@ test "an added receiver has settled, though its pump is still swinging" {
   expect outcomes_for(model, 1000.0)[5].settling_us is not none
 }
 
-// The first amplifier is still draining, so the power at node 2 is only crossing its band.
-test "a receiver that leaves its band soon after the watch hasn't settled" {
-  model = Model {
-    channels: channels_on([(:early, :add), (:last, :stay), (:late, :cut), (:last, :add)]),
-  }
-
-  expect_outcomes_to_match(model)
-  expect outcomes_for(model, 1000.0)[1].settling_us is none
-}
-
 // With no control, a shorter sample period changes nothing but the steps.
 test "at the end of a long chain, the surge doesn't depend on the step" {
   link = Link(
@@ -249,61 +240,6 @@ test "at the end of a long chain, the surge doesn't depend on the step" {
   usual = last_outcome(link, event, no_control, watch_us: 100.0)
   fine = last_outcome(link, event, Setting { ..no_control, sample_us: 0.01 }, watch_us: 100.0)
   expect usual.highest.is_near(fine.highest, 0.01)
-}
-
-table Pace | sample_us: Int | delay_us: Int {
-  quick    | 1              | 0
-  late     | 1              | 700
-  slow     | 500            | 0
-  sluggish | 1000           | 10
-}
-
-// The event is so small that a bad controller can take far longer than the watch to do harm.
-test "what has settled stays put after the watch, and what's at rest has settled" (
-  pace: Pace,
-  feedforward: Notch,
-  proportional: Notch,
-  integral: Notch,
-  faintness: Notch,
-  is_added: Bool,
-  is_brief: Bool,
-  is_narrow: Bool,
-) {
-  set_time_limit(120s)
-  changed = ModelChannel {
-    nm: 1548.0,
-    entry: 0,
-    exit: 3,
-    action: if is_added { :add } else { :cut },
-    launch_mw: [0.001, 0.02, 0.1, 0.2][faintness],
-  }
-
-  model = Model {
-    channels: [ModelChannel { nm: 1544.0, entry: 0, exit: 3, action: :stay }, changed],
-    feedforward: F64(feedforward),
-    proportional: [0.0, 2.0, 6.0, 12.0][proportional],
-    integral: [30.0, 6.0, 1.0, 0.0][integral],
-    delay_us: F64(pace.delay_us),
-    sample_us: F64(pace.sample_us),
-    steps_per_us: 1,
-  }
-
-  watch_us = if is_brief { 20 } else { 3000 }
-  nodes = model.run(60_000.0)
-  for outcome in outcomes_for(model, F64(watch_us), leeway_db: if is_narrow { 0.05 } else { 1.0 }) {
-    if outcome.fate is :lost { continue }
-    levels = nodes[outcome.node].powers.map(step => to_db(step[outcome.channel]))
-    if outcome.settling_us is none {
-      expect levels[watch_us * 3 / 4..].any(level => (level - outcome.after).abs() > 0.001)
-    } else {
-      expect levels[watch_us..].all(level => (level - outcome.after).abs() <= 0.105)
-    }
-
-    if outcome.fate is :survives and outcome.fault() is none {
-      window = outcome.window
-      expect levels.all(level => window.min_dbm - 0.005 <= level <= window.max_dbm + 0.005)
-    }
-  }
 }
 
 type Extra = Int where 0 <= it <= 1000
@@ -626,74 +562,6 @@ test "a receiver settles just if no nudge would set ringing any amplifier that f
     is_fed_after = (is_joined and is_fed_after) or rang or rings_when_nudged(model, node, after)
     for outcome in here.filter(each => after.has(each.channel)) {
       expect (outcome.settling_us is none) == (is_fed_before or is_fed_after)
-    }
-  }
-}
-
-// A change begins at each node, and the watch ends long before any controller answers. In each
-// window, the survivor is a little short of room for the worst that a longer watch shows.
-test "whichever timing would take a survivor out of its window after the watch, it fails" (
-  changes: [(Notch, Bool); 3],
-  distances: [Distance; 3],
-  feedforward: Notch,
-) {
-  set_time_limit(120s)
-  var model = Model {
-    channels: channels_on([(:whole, :stay), (:whole, :cut), (:late, :cut), (:last, :cut)]),
-    spans: distances.map(km => ModelSpan { km: F64(km + 1) }),
-    feedforward: 1.5 + 0.3 * F64(feedforward),
-    proportional: 0.5,
-    sample_us: 400.0,
-  }
-
-  for k, (level, is_added) in changes {
-    model.channels[k + 1].launch_mw = 0.1 * F64(level + 1)
-    if is_added { model.channels[k + 1].action = :add }
-  }
-
-  study = Study { ..study_for(model, 1.0, leeway_db: 10.0), settle_db: 10.0 }
-  expect_late_strays_to_fail(study, long_watch_us: 1500.0)
-}
-
-// Each loop is stable, but only just, so a faint event's ringing grows from node to node for many
-// rounds. The amplifiers are ten times as quick as usual, only so that the longer watch is brief.
-test "however late a stable chain's ringing would take a survivor out of its window, it fails" (
-  feedforward: Notch,
-  proportional: Notch,
-  integral: Notch,
-  is_added: Bool,
-) {
-  set_time_limit(120s)
-  kept = ModelChannel { nm: 1550.0, entry: 0, exit: 4, action: :stay, launch_mw: 2.0 }
-  action: Action = if is_added { :add } else { :cut }
-  critical_integral = 58.8 + 12.5 * F64(proportional)  // With any more, it's unstable.
-  model = Model {
-    spans: List.filled(4, ModelSpan { amplifier: ModelAmplifier { ions: 2e13, lifetime_ms: 1.0 } }),
-    channels: [kept, ModelChannel { ..kept, nm: 1551.0, action, launch_mw: 0.002 }],
-    feedforward: 1.1 * F64(feedforward),
-    proportional: 0.25 * F64(proportional),
-    integral: (0.9 + 0.02 * F64(integral)) * critical_integral,
-    sample_us: 20.0,
-  }
-
-  study = Study { ..study_for(model, 1.0, leeway_db: 10.0), settle_db: 10.0 }
-  expect watch(study, 0, study.settings[0]).all(outcome => outcome.fault() is none)
-  expect_late_strays_to_fail(study, long_watch_us: 6000.0)
-}
-
-// Narrows the first channel's window at each node, so that a longer watch would just fail it.
-fn expect_late_strays_to_fail(study: Study, long_watch_us: F64) {
-  setting = study.settings[0]
-  for i, seen in watch(Study { ..study, watch_us: long_watch_us }, 0, setting, no_aftermath) {
-    if seen.channel != 0 { continue }
-    for window in [
-      Window { ..seen.window, max_dbm: seen.highest - 0.03 * (seen.highest - seen.after) - 1e-4 },
-      Window { ..seen.window, min_dbm: seen.lowest + 0.03 * (seen.after - seen.lowest) + 1e-4 },
-    ] {
-      var channels = copy study.link.channels
-      channels[0].window = window
-      narrowed = Study { ..study, link: Link(study.link.spans, channels) }
-      expect watch(narrowed, 0, setting)[i].fault() is not none
     }
   }
 }
