@@ -12,14 +12,14 @@ import ./samples {
   flashing_amplifier, flashing_link, no_control, sample_channel, sample_noise, sample_spans,
   sample_study,
 }
-import ./stability { Instability, final_sensitivities }
+import ./stability { final_sensitivities }
 import ./study { Study }
 import ./timing { Eighths, Phase }
 import ./verdict { judge }
 import ./watch { watch, watch_once }
 
 // A 10 dBm channel from end to end, with a wide window, and a faint one beside it.
-fn pair_link(spans: [Span], faint_dbm: F64) -> Link {
+pub fn pair_link(spans: [Span], faint_dbm: F64) -> Link {
   window = Window { min_dbm: 0.0, max_dbm: 20.0 }
   Link(spans, [
     Channel { ..sample_channel("strong", 1_550_000, 0, spans.size), launch_dbm: 10.0, window },
@@ -32,11 +32,11 @@ const line_curve: List<CurvePoint> = [
   CurvePoint { nm: 1555.0, absorption_db: 32.4, gain_db: 51.6, filter_db: 3.05 },
 ]
 
-const faint_cut = Event { name: "cut", cut: [1] }
+pub const faint_cut = Event { name: "cut", cut: [1] }
 const faint_added = Event { name: "added", add: [1] }
 
 // On `pair_link`, its swing doubles with each sample.
-const unstable = Setting { name: "unstable", proportional_mw_per_db: 11.0, sample_us: 5000.0 }
+pub const unstable = Setting { name: "unstable", proportional_mw_per_db: 11.0, sample_us: 5000.0 }
 
 // The same study, with this window for its first channel.
 fn with_window(study: Study, window: Window) -> Study {
@@ -46,14 +46,10 @@ fn with_window(study: Study, window: Window) -> Study {
 }
 
 // Whether a channel has settled, at each node on its route.
-fn settled(link: Link, event: Event, setting: Setting, channel: Int = 0) -> List<Bool> {
+pub fn settled(link: Link, event: Event, setting: Setting, channel: Int = 0) -> List<Bool> {
   watch(sample_study(link, [event]), 0, setting)
     .filter(outcome => outcome.channel == channel)
     .map(outcome => outcome.settling_us is not none)
-}
-
-test "an unstable controller doesn't settle, however faint the event" {
-  expect settled(pair_link(sample_spans(1), each(-10.0, -100.0)), faint_cut, unstable) == [false]
 }
 
 test "a swing that's still growing at the horizon doesn't settle, and one that's shrinking does" {
@@ -91,13 +87,6 @@ test "a survivor that leaves its window after the watch is unsettled, even insid
   outcome = watch(with_window(study, Window { min_dbm, max_dbm: 11.0 }), 0, setting)[0]
   expect outcome.fault() == if is_kept { none } else { :unsettled }
   expect outcome.lowest.is_near(10.0, 0.001)
-}
-
-test "an unstable controller unsettles only the receivers that its light reaches" {
-  own = Channel { ..sample_channel("own", 1_555_000, 1, 2), launch_dbm: 18.0 }
-  exit = each(1, 2)
-  channels = pair_link(sample_spans(exit), -10.0).channels + [own]
-  expect settled(Link(sample_spans(2), channels), faint_cut, unstable, channel: 2) == [exit == 1]
 }
 
 // The pumps are slow, so the first swing is only just inside the band, and shrinks for a while.
@@ -340,26 +329,6 @@ test "stable or not, all down a chain, what a longer watch would fail does not p
   }
 }
 
-// With no integrator, the pump ends where its other terms put it, if its limit allows.
-// The loop is stable at the load before the event, and unstable at the load after it.
-test "an unstable loop isn't ruled out where its pump rests on a limit" {
-  (min_mw, is_settled) = each((0.0, false), (12.0, true))
-  var spans = sample_spans(1)
-  spans[0].amplifier.pump.min_mw = min_mw
-  link = Link(spans, [
-    Channel { ..sample_channel("kept", 1_550_000, 0, 1), launch_dbm: 0.0 },
-    Channel { ..sample_channel("cut", 1_551_000, 0, 1), launch_dbm: 13.0 },
-  ])
-
-  setting = Setting { name: "s", feedforward: 2.2, proportional_mw_per_db: 6.0, sample_us: 1000.0 }
-  simulation = Simulation(link, faint_cut, setting, 1.0)
-  forecast = Forecast(simulation)
-  expect not feeders_with_fading_noise(simulation, forecast.destination)[0].are_stable
-  expect forecast.instabilities == [Instability { before: false, after: not is_settled }]
-  outcome = watch(sample_study(link, [faint_cut], 20_000.0), 0, setting)[0]
-  expect (outcome.settling_us is not none) == is_settled
-}
-
 type Place = Int where 0 <= it <= 3
 
 // Each span has a channel of its own. Those that are added flash, as soon as the run goes on.
@@ -417,30 +386,6 @@ test "a creeping power is followed for 200 ms or 1,000 rounds, and for less than
 
     expect judge(with_window(study, window), setting).protects(1) == passes
   }
-}
-
-test "with no feedback, no mixture of extremes is unstable" (
-  extremes: [Extreme; 3],
-  is_added: Bool,
-  is_noisy: Bool,
-) {
-  study = extreme_study(extremes, no_control, is_added, is_noisy)
-  setting = Setting { ..study.settings[0], proportional_mw_per_db: 0.0, integral_mw_per_db_ms: 0.0 }
-  expect Forecast(Simulation(study.link, study.events[0], setting, 1.0)).instabilities
-    == List.filled(2, Instability { before: false, after: false })
-}
-
-// The first amplifier is unstable, and the third has load enough not to be. The second has no
-// channels, and its pump rests on a limit. No channel joins any two of them.
-test "an unstable amplifier's noise unsettles the receivers that it reaches" {
-  var spans = sample_spans(3)
-  spans[1].amplifier.pump.min_mw = 20.0
-  own = Channel { ..sample_channel("own", 1_555_000, 2, 3), launch_dbm: 18.0 }
-  channels = pair_link(spans[..1], -10.0).channels + [own]
-  event = each(faint_cut, Event { name: "dig", cut_spans: [2] })
-  expect settled(Link(spans, channels), event, unstable, channel: 2) == [true]
-  expect settled(Link(spans, channels, sample_noise), event, unstable, channel: 2) == [false]
-  expect settled(Link(spans, channels, sample_noise), event, no_control, channel: 2) == [true]
 }
 
 // The first span is cut, and eight survivors are on just the last. The amplifiers are ten times as

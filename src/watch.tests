@@ -482,90 +482,6 @@ test "a power is in a window that just touches it, and outside one that misses b
   }
 }
 
-// Whether a nudge sets the plain model of one span ringing, alone, with these channels lit on it.
-fn rings_when_nudged(model: Model, span: Int, lit: [Int]) -> Bool {
-  if lit.is_empty() { return false }
-  nudge = ModelChannel { nm: 1555.0, entry: 0, exit: 1, action: :cut, launch_mw: 1e-6 }
-  channels = lit.map(id => ModelChannel { ..model.channels[id], entry: 0, exit: 1, action: :stay })
-  alone = Model {
-    ..model,
-    spans: [model.spans[span - 1]],
-    channels: channels + [nudge],
-    cut_span: none,
-  }
-
-  powers = alone.run(3000.0)[1].powers
-  powers[2500..].any(step => to_db(step[0] / powers[0][0]).abs() > 0.001)
-}
-
-// These are stable at both of the next test's loads, at just the heavy one, and at neither.
-table Eagerness | proportional: F64 {
-  mild          | 1.0
-  keen          | 7.0
-  wild          | 30.0
-}
-
-// Each span has its own steady 2 mW, and may have 18 mW more. A faint channel may join it to the
-// next. A pump that can't go below 20 mW rests on that limit at the light load.
-test "a receiver settles just if no nudge would set ringing any amplifier that feeds it" (
-  loads: [Action?; 3],
-  joins: [Action?; 2],
-  are_idling: [Bool; 3],
-  eagerness: Eagerness,
-  cut_span: SpanNumber?,
-) {
-  set_time_limit(120s)
-  var channels = List<ModelChannel>()
-  for entry, load in loads {
-    steady = ModelChannel { nm: 1549.0, entry, exit: entry + 1, action: :stay, launch_mw: 2.0 }
-    channels.push(steady)
-    if load is some(action) {
-      channels.push(ModelChannel { ..steady, nm: 1551.0, action, launch_mw: 18.0 })
-    }
-  }
-
-  for entry, join in joins {
-    action = join else continue
-    channels.push(ModelChannel {
-      nm: 1545.0 + F64(entry),
-      entry,
-      exit: entry + 2,
-      action,
-      launch_mw: 0.001,
-    })
-  }
-
-  quick = ModelAmplifier { ions: 2e13, lifetime_ms: 1.0 }
-  model = Model {
-    cut_span,
-    spans: are_idling.map(is_idling => ModelSpan {
-      amplifier: ModelAmplifier { ..quick, min_mw: if is_idling { 20.0 } else { 0.0 } },
-    }),
-    channels,
-    proportional: eagerness.proportional,
-    integral: 20.0,
-    sample_us: 50.0,
-    steps_per_us: 1,
-  }
-
-  study = Study { ..study_for(model, 3000.0, leeway_db: 30.0), settle_db: 10.0 }
-  outcomes = watch(study, 0, study.settings[0], Horizon { time_us: 4000.0, rounds: 0.0 })
-  var is_fed_before = false, is_fed_after = false
-  for node in 1..=3 {
-    here = outcomes.filter(each => each.node == node)
-    before = here.filter(each => each.fate is :survives | :lost).map(each => each.channel)
-    after = here.filter(each => each.fate is :survives | :added).map(each => each.channel)
-    was_joined = before.any(id => channels[id].entry < node - 1)
-    is_joined = after.any(id => channels[id].entry < node - 1)
-    rang = rings_when_nudged(model, node, before)
-    is_fed_before = (was_joined and is_fed_before) or rang
-    is_fed_after = (is_joined and is_fed_after) or rang or rings_when_nudged(model, node, after)
-    for outcome in here.filter(each => after.has(each.channel)) {
-      expect (outcome.settling_us is none) == (is_fed_before or is_fed_after)
-    }
-  }
-}
-
 test "a channel's OSNR never improves along its route" (
   spans: [(Kind, Distance, Offset, Offset); 3],
   routes: [(Route, Action); 4],
