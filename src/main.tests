@@ -5,37 +5,18 @@ import ./units { from_db, to_db }
 
 const small_link: [u8] = embed "../test/small.json"
 
-fn with_tool(scene: fn()) {
+// Runs a scene on a machine that has the tool, and test/small.json in the file "link".
+pub fn with_tool(scene: fn()) {
   scenarios.run(main, autostart: false, files: [("link", small_link.utf8_lossy())], scene)
 }
 
 // The small link with one thing changed.
 fn changed(from: Str, to: Str) -> Text { small_link.utf8_lossy().replace(from, to) }
 
-const chain_table = """
-  setting  whole link  longest chain  with one more span
-  off      FAIL               0 of 3  kept rises to 14.47 dBm at node 1 in "drop"
-  soft     FAIL               2 of 3  kept rises to 11.45 dBm at node 3 in "drop"
-  hard     pass               3 of 3  -
-
-  """
-
-test "chains gives each setting's longest chain, and what limits it" with scenarios {
-  with_tool(() => expect run_command("chains link") == CommandResult { stdout: chain_table })
-}
-
 test "it exits with 1 if no setting passes" with scenarios {
   with_tool(() => {
     result = run_command("chains -", input: changed(`"feedforward": 2`, `"delay_us": 30`))
     expect result.exit_code == 1 and not result.stdout.contains("pass")
-  })
-}
-
-test "shorter chains that fail are named" with scenarios {
-  spans = `"gain_db": 18, "km": 0, "loss_db": 20, "amplifier": "line"}, {"gain_db": 22`
-  with_tool(() => {
-    result = run_command("chains -", input: changed(`"count": 3`, spans))
-    expect result.stdout.contains("Note: hard fails on shorter chains, of length 1.\n")
   })
 }
 
@@ -515,69 +496,6 @@ test "trace can be timed to a change beyond its node, on spans that can't be fol
       result.stdout.lines()[1..].map(line => line.split(',').filter_map(cell => cell.to_float()))
     expect result.exit_code == 0
     expect rows.last_where(row => row[1] == rows[0][1])?.get(0) == 416.48
-  })
-}
-
-const backhoe_fields = `
-  "channels": [{"name": "express", "nm": 1543.73, "count": 6, "launch_dbm": 3,
-    "window": {"min_dbm": 1, "max_dbm": 5}}],
-  "events": [{"name": "backhoe", "cut_spans": [1], "ramp_us": 50}],
-  "settings": [
-    {"name": "off"},
-    {"name": "firm", "proportional_mw_per_db": 40, "integral_mw_per_db_ms": 500, "delay_us": 2}
-  ]
-  `
-
-test "a chain with no survivors passes, with a note" with scenarios {
-  link = line_link(example_pump, 3, backhoe_fields)
-  with_tool(() => {
-    expect_chains(link, 0, [
-      "off      pass               3 of 3  -",
-      "firm     pass               3 of 3  -",
-      "Note: off has no survivor to protect on 3 spans.",
-      "Note: firm has no survivor to protect on 3 spans.",
-    ])
-
-    result = run_command("receivers - --setting off --spans 1", input: link)
-    expect result.exit_code == 0
-    expect result.stdout.ends_with(
-      "Setting off passes on 1 span.\nNote: off has no survivor to protect on 1 span.\n"
-    )
-  })
-}
-
-// The channels are too dim at node 1, and never reach node 2.
-test "the note goes by the chain's own receivers, and follows its setting's other note"
-    with scenarios {
-  link = line_link(example_pump, 2, backhoe_fields)
-    .replace(`"cut_spans": [1]`, `"cut_spans": [2]`)
-    .replace(`"min_dbm": 1`, `"min_dbm": 4`)
-  with_tool(() => {
-    expect_chains(link, 0, [
-      "off      pass               2 of 2  -",
-      "firm     pass               2 of 2  -",
-      "Note: off fails on shorter chains, of length 1.",
-      "Note: off has no survivor to protect on 2 spans.",
-      "Note: firm fails on shorter chains, of length 1.",
-      "Note: firm has no survivor to protect on 2 spans.",
-    ])
-
-    expect not run_command("receivers - --spans 1", input: link).stdout.contains("Note")
-  })
-}
-
-test "the note is for the longest chain, and one survivor in one event is enough" with scenarios {
-  late = line_link(example_pump, 2, unnudged_fields)
-    .replace(`"far fails", "cut": ["far"]`, `"near fails", "cut": ["near"]`)
-  with_tool(() => {
-    expect_chains(late, 0, [
-      `eager    FAIL               1 of 2  far doesn't settle at node 2 in "near fails"`,
-      "mild     pass               2 of 2  -",
-      "Note: eager has no survivor to protect on 1 span.",
-    ])
-
-    both = late.replace(`["near"]}`, `["near"]}, {"name": "all fail", "cut": ["near", "far"]}`)
-    expect run_command("chains -", input: both).stdout.count("Note") == 1
   })
 }
 
