@@ -1,7 +1,6 @@
 // These tests run the real main on a simulated machine.
 import json
 import server/scenarios { CommandResult, run_command, start_command }
-import ./units { from_db, to_db }
 
 const small_link: [u8] = embed "../test/small.json"
 
@@ -98,33 +97,6 @@ test "options have to name parts of the link" with scenarios {
   })
 }
 
-test "trace follows one amplifier, from the event until it's at rest again" with scenarios {
-  with_tool(() => {
-    result = run_command("trace link --setting soft --event drop")
-    lines = result.stdout.lines()
-    expect result.exit_code == 0
-    expect lines[0] == "time_us,pump_mw,stored_uj,gain_db,kept_dbm,busy.1_dbm,busy.2_dbm"
-    expect lines[1] == "0.0000,71.2253,18.1766,20.0000,10.0000,10.0000,10.0000"
-    expect lines[2].starts_with("146.9100,")  // Light takes this long to go 30 km.
-    expect lines.last() == "746.9110,26.3752,18.1766,20.0000,10.0000,,"
-
-    // Its peak is the one that the other commands report.
-    peak = lines[1..].filter_map(line => (try line.split(',').get(4)).to_float()).max()
-    expect (peak else 0.0).is_near(11.45, 0.005)
-  })
-}
-
-test "trace has a column for each channel at its node, and no other" with scenarios {
-  with_tool(() => {
-    (node, has_spare) = each((1, false), (2, true), (3, false))
-    result = run_command("trace link --setting off --event grow --node {node}")
-    expect result.stdout.contains("spare_dbm") == has_spare
-    expect result.stdout.lines()[1..].all(line => not line.starts_with("-"))
-    expect run_command("trace link --setting off --event x")
-      == CommandResult { exit_code: 2, stderr: "surge: there's no event named x\n" }
-  })
-}
-
 test "a survivor that falls below its window is too dim" with scenarios {
   with_tool(() => {
     input = changed(`"cut": ["busy"]`, `"add": ["busy"]`)
@@ -177,29 +149,6 @@ test "trace shows each timing, and receivers reports the worst" with scenarios {
   })
 }
 
-// The cut reaches node 1 after 48.97 µs, and the pump jumps as soon as it's read.
-test "trace can make the changes later against the readings, with any period" with scenarios {
-  (sample_us, eighths) = (each(0.4, 1.0, 40.0), each(0..8))
-  input = changed(`"feedforward": 2,`, "\"feedforward\": 2, \"sample_us\": {sample_us},")
-  with_tool(() => {
-    command = "trace - --setting hard --event drop --node 1 --eighths {eighths}"
-    rows = run_command(command, input: input).stdout
-      .lines()[1..]
-      .map(line => line.split(',').filter_map(cell => cell.to_float()))
-    read_us = rows.last_where(row => row[1] == rows[0][1])?.get(0) else panic("it starts there")
-    expect read_us.is_near(48.97 + sample_us * F64(8 - eighths) / 8.0, 1e-4)
-    expect rows.last()?.get(0) == 648.971  // The watch still counts from the cut.
-  })
-}
-
-test "--eighths has to be a whole number from 0 to 7" with scenarios {
-  value = each("8", "-1", "1.5", "half", `""`)
-  with_tool(() => {
-    result = run_command("trace link --setting off --event drop --eighths {value}")
-    expect (result.exit_code, result.stdout) == (2, "") and result.stderr.contains("--eighths")
-  })
-}
-
 const line_template = `
   {
     "amplifiers": [{
@@ -246,21 +195,6 @@ test "a slow sampler gets no head start on its pump's slew limit" with scenarios
   link = line_link(`"min_mw": 2, "slew_mw_per_us": 2`, 4, budget_fields)
   row = `budget   FAIL               3 of 4  bank rises to 5.63 dBm at node 4 in "express fails"`
   with_tool(() => expect_chains(link, 1, [row]))
-}
-
-test "trace shows a pump sloping at its slew limit between two readings" with scenarios {
-  input =
-    line_link(`"min_mw": 2, "slew_mw_per_us": 2`, 4, budget_fields).replace("express fails", "drop")
-  with_tool(() => {
-    rows = run_command("trace - --setting budget --event drop --node 1", input: input).stdout
-      .lines()[1..]
-      .map(line => line.split(',').filter_map(cell => cell.to_float()))
-
-    // The cut arrives after 391.76 µs, and is first read 10 µs later.
-    sloping = rows.filter(row => 401.76 < row[0] <= 411.76)
-    expect sloping.size >= 10
-    expect sloping.all(row => row[1].is_near(rows[0][1] - 2.0 * (row[0] - 401.76), 0.001))
-  })
 }
 
 const example_pump = `"min_mw": 2, "slew_mw_per_us": 50`
@@ -699,16 +633,6 @@ test "an unstable amplifier unsettles a receiver that its light reaches only bef
   ]))
 }
 
-// The three channels bring 300 µW, and the survivor alone brings 100.
-test "trace shows the gain that a controller measures with its offset" with scenarios {
-  input = changed(`"name": "soft"`, `"name": "soft", "noise_offset_uw": 100`)
-  with_tool(() => {
-    rows = run_command("trace - --setting soft --event drop --node 1", input: input).stdout.lines()
-    expect rows[1].ends_with(",20.0000,11.2676,11.2481,11.2325")  // Their mean is 4/3 of 10 mW.
-    expect rows[rows.size - 1].ends_with(",20.0000,13.0103,,")
-  })
-}
-
 const fooled_fields = `
   "channels": [
     {"name": "express", "nm": 1543.73, "count": 6, "launch_dbm": 3,
@@ -762,19 +686,6 @@ test "noise beyond the curve is refused, though a shorter chain is asked for" wi
     expect run_command(each("chains -", "receivers - --spans 1"), input: input) == CommandResult {
       exit_code: 2,
       stderr: "surge: the range of noise goes beyond the gain curve of amplifier line, on span 1\n",
-    }
-  })
-}
-
-test "trace has a column for the noise, which makes up the rest of the output" with scenarios {
-  input = changed(`"watch_us"`, `"noise": {"min_nm": 1540, "max_nm": 1560}, "watch_us"`)
-  with_tool(() => {
-    lines = run_command("trace - --setting off --event drop --node 1", input: input).stdout.lines()
-    expect lines[0] == "time_us,pump_mw,stored_uj,gain_db,noise_dbm,kept_dbm,busy.1_dbm,busy.2_dbm"
-    for (line, input_mw) in [(lines[1], 0.3), (lines[lines.size - 1], 0.1)] {
-      cells = line.split(',').filter_map(cell => cell.to_float())
-      output_mw = cells[4..].map(level => from_db(level)).sum()
-      expect cells[4] > -20.0 and to_db(output_mw / input_mw).is_near(cells[3], 2e-4)
     }
   })
 }

@@ -148,3 +148,21 @@ pub const relay_link = LinkFile {
     Setting { name: "mild", proportional_mw_per_db: 1.0, sample_us: 1000.0 },
   ],
 }
+
+// Its pumps are slow, and so are its readings.
+pub const budget_link = LinkFile {
+  amplifiers: [line_with(min_mw: 2.0, slew_mw_per_us: 2.0)],
+  spans: [Span { count: 4 }],
+  channels: [express, bank].map(each => Channel { ..each, window: Window(1.0, 5.5) }),
+  events: [express_fails],
+  settings: [
+    Setting {
+      name: "budget",
+      feedforward: 2.7,
+      proportional_mw_per_db: 10.0,
+      integral_mw_per_db_ms: 100.0,
+      sample_us: 10.0,
+    },
+  ],
+  watch_us: 2000.0,
+}
