@@ -1,6 +1,7 @@
 // These tests run the real main on a simulated machine.
 import json
 import server/scenarios { CommandResult, run_command, start_command }
+import ./commands/receivers { soft_receivers }
 
 const small_link: [u8] = embed "../test/small.json"
 
@@ -40,69 +41,11 @@ test "a reader that goes away ends the tool with 141" with scenarios {
   })
 }
 
-const soft_receivers = """
-  Setting soft, event "drop"
-  receiver  node         window  before  overshoot  undershoot  after  settling  result
-                            dBm     dBm         dB          dB    dBm        µs
-  kept         3  9.00 to 11.00   10.00       1.45        0.00  10.00        96  TOO BRIGHT
-  busy.1       3  9.00 to 11.00   10.00          -           -      -         -  lost
-  busy.2       3  9.00 to 11.00   10.00          -           -      -         -  lost
-  spare        2  -1.00 to 1.00       -          -           -      -         -  dark
-
-  Setting soft, event "grow"
-  receiver  node         window  before  overshoot  undershoot  after  settling  result
-                            dBm     dBm         dB          dB    dBm        µs
-  kept         3  9.00 to 11.00   10.00       0.00        0.02  10.00         0  ok
-  busy.1       3  9.00 to 11.00   10.00       0.00        0.02  10.00         0  ok
-  busy.2       3  9.00 to 11.00   10.00       0.00        0.02  10.00         0  ok
-  spare        2  -1.00 to 1.00       -       0.00           -   0.00         5  added
-
-  Setting soft FAILS on 3 spans: kept rises to 11.45 dBm at node 3 in "drop".
-
-  """
-
-test "receivers shows every receiver in every event, and the verdict" with scenarios {
-  with_tool(() => {
-    expect run_command("receivers link --setting soft")
-      == CommandResult { exit_code: 1, stdout: soft_receivers }
-
-    all = run_command("receivers link")
-    expect all.exit_code == 0 and all.stdout.contains(soft_receivers)
-    expect all.stdout.ends_with("Setting hard passes on 3 spans.\n")
-  })
-}
-
 test "a shorter chain has its own receivers and its own verdict" with scenarios {
   with_tool(() => {
     result = run_command("receivers link --setting soft --spans 1")
     expect result.exit_code == 0 and result.stdout.ends_with("Setting soft passes on 1 span.\n")
     expect result.stdout.contains("kept         1") and not result.stdout.contains("spare")
-  })
-}
-
-test "a receiver that's still moving when the watch ends fails" with scenarios {
-  with_tool(() => {
-    result = run_command("receivers - --setting hard", input: changed("600", "10"))
-    expect result.exit_code == 1 and result.stdout.contains("not yet  UNSETTLED")
-    expect result.stdout.contains("kept doesn't settle at node 3")
-  })
-}
-
-test "options have to name parts of the link" with scenarios {
-  with_tool(() => {
-    expect run_command("receivers link --spans {each(0, 4)}")
-      == CommandResult { exit_code: 2, stderr: "surge: --spans must be 1 to 3\n" }
-    expect run_command("receivers link --setting x")
-      == CommandResult { exit_code: 2, stderr: "surge: there's no setting named x\n" }
-  })
-}
-
-test "a survivor that falls below its window is too dim" with scenarios {
-  with_tool(() => {
-    input = changed(`"cut": ["busy"]`, `"add": ["busy"]`)
-    result = run_command("receivers - --setting off", input: input)
-    expect result.exit_code == 1 and result.stdout.contains("TOO DIM")
-    expect result.stdout.ends_with("kept falls to 4.36 dBm at node 3 in \"drop\".\n")
   })
 }
 
@@ -210,34 +153,6 @@ const unnudged_fields = `
     {"name": "mild", "proportional_mw_per_db": 1, "sample_us": 1000}
   ]
   `
-
-test "an unstable controller fails though no event nudges it" with scenarios {
-  with_tool(() => expect_chains(line_link(example_pump, 2, unnudged_fields), 0, [
-    `eager    FAIL               0 of 2  near doesn't settle at node 1 in "far fails"`,
-    `mild     pass               2 of 2  -`,
-  ]))
-}
-
-const returning_fields = `
-  "channels": [
-    {"name": "express", "nm": 1543.73, "count": 6, "launch_dbm": 3,
-      "window": {"min_dbm": 1, "max_dbm": 5}},
-    {"name": "bank", "nm": 1555.75, "launch_dbm": 3, "window": {"min_dbm": 1, "max_dbm": 5}}
-  ],
-  "events": [{"name": "express returns", "add": ["express"], "ramp_us": 100}],
-  "settings": [
-    {"name": "eager", "feedforward": 2.7, "integral_mw_per_db_ms": 500, "delay_us": 10},
-    {"name": "damped", "feedforward": 2.7, "proportional_mw_per_db": 15,
-      "integral_mw_per_db_ms": 500, "delay_us": 10}
-  ]
-  `
-
-test "a controller that would be ringing before the event fails" with scenarios {
-  with_tool(() => expect_chains(line_link(example_pump, 1, returning_fields), 0, [
-    `eager    FAIL               0 of 1  bank doesn't settle at node 1 in "express returns"`,
-    `damped   pass               1 of 1  -`,
-  ]))
-}
 
 const relight_fields = `
   "channels": [
@@ -607,32 +522,6 @@ fn wide_link(amplifiers: [Str], rest: Str) -> Text {
   "\{\"amplifiers\": [{kinds.join(", ")}], \"spans\": [{spans.join(", ")}], {rest}}"
 }
 
-const parted_fields = `
-  "channels": [
-    {"name": "express", "nm": 1543.73, "count": 6, "launch_dbm": 3,
-      "window": {"min_dbm": 1, "max_dbm": 5}},
-    {"name": "coast", "nm": 1550.12, "entry": 1, "launch_dbm": 3,
-      "window": {"min_dbm": -3, "max_dbm": 9}}
-  ],
-  "events": [{"name": "express fails", "cut": ["express"], "ramp_us": 100}],
-  "settings": [
-    {"name": "eager", "feedforward": 2.7, "proportional_mw_per_db": 40,
-      "integral_mw_per_db_ms": 500, "delay_us": 4},
-    {"name": "mild", "feedforward": 2.7, "proportional_mw_per_db": 10,
-      "integral_mw_per_db_ms": 100, "delay_us": 4}
-  ],
-  "watch_us": 3000
-  `
-
-test "an unstable amplifier unsettles a receiver that its light reaches only before the event"
-    with scenarios {
-  with_tool(() => expect_chains(wide_link(["short", "line"], parted_fields), 0, [
-    `eager    FAIL               1 of 2  coast doesn't settle at node 2 in "express fails"`,
-    `mild     pass               2 of 2  -`,
-    `Note: eager has no survivor to protect on 1 span.`,
-  ]))
-}
-
 const fooled_fields = `
   "channels": [
     {"name": "express", "nm": 1543.73, "count": 6, "launch_dbm": 3,
@@ -903,25 +792,6 @@ const backbone_fields = `
 fn backbone_receivers(options: Str) -> CommandResult {
   input = wide_link(["line"; 4], backbone_fields + four_settings)
   run_command("receivers - {options}", input: input)
-}
-
-const retuned_setting = `
-  "settings": [{"name": "s", "feedforward": 2.7, "proportional_mw_per_db": 5,
-    "integral_mw_per_db_ms": 2000, "delay_us": 2}]
-  `
-
-// Its pumps are still swinging when each watch ends, though the survivor hardly is.
-test "a survivor that has settled passes, whenever the watch ends" with scenarios {
-  watch_us = each(4000, 4500, 4900, 5000, 5500, 6000)
-  fields = backbone_fields.replace(`"watch_us": 2000`, "\"watch_us\": {watch_us}")
-  input = wide_link(["line"; 10], fields + retuned_setting)
-  with_tool(() => {
-    result = run_command("receivers - --spans 4 --event backhoe --channel coast", input: input)
-    expect result.exit_code == 0 and result.stdout.contains(" 1251  ok\n")
-    if watch_us == 5000 {
-      expect_chains(input, 0, ["s        pass             10 of 10  -"])
-    }
-  })
 }
 
 const backhoe_receivers = """

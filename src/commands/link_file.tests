@@ -124,6 +124,7 @@ pub const small: LinkFile = read_file(small_source)
 pub const example: LinkFile = read_file(example_source)
 pub const line: Amplifier = example.amplifiers[0]
 pub const express: Channel = example.channel("express")
+pub const coast: Channel = example.channel("coast")
 pub const bank: Channel = example.channel("bank")
 pub const express_fails: Event = example.event("express fails")
 pub const off: Setting = example.setting("off")
