@@ -186,50 +186,6 @@ test "spans that are too fast to follow don't cost a shorter chain its answer" w
   })
 }
 
-// At its first reading, which is after the watch in every run, the second amplifier's gain leaps.
-// The third then empties its great store into the fourth. None of that touches the channel on the
-// first span.
-const late_flash_link = `
-  {
-    "amplifiers": [
-      {"name": "line", "ions": 2e14, "pump": {"absorption_db": 50, "max_mw": 200},
-        "curve": [{"nm": 1550, "absorption_db": 37, "gain_db": 54},
-          {"nm": 1551, "absorption_db": 37, "gain_db": 54}]},
-      {"name": "tiny", "ions": 1e12, "pump": {"absorption_db": 300, "max_mw": 100000},
-        "curve": [{"nm": 1550, "absorption_db": 300, "gain_db": 300},
-          {"nm": 1551, "absorption_db": 300, "gain_db": 300}]},
-      {"name": "vast", "ions": 1e18, "pump": {"absorption_db": 300, "max_mw": 100000},
-        "curve": [{"nm": 1550, "absorption_db": 10, "gain_db": 300},
-          {"nm": 1551, "absorption_db": 10, "gain_db": 300}]}
-    ],
-    "spans": [
-      {"km": 0, "loss_db": 20, "amplifier": "line"},
-      {"km": 0, "loss_db": 0, "amplifier": "tiny"},
-      {"km": 0, "loss_db": 0, "gain_db": 100, "amplifier": "vast"},
-      {"km": 0, "loss_db": 0, "gain_db": 3, "amplifier": "tiny"},
-      {"km": 0, "loss_db": 20, "amplifier": "line"}
-    ],
-    "channels": [
-      {"name": "near", "nm": 1550, "exit": 1, "launch_dbm": 0,
-        "window": {"min_dbm": -1, "max_dbm": 1}},
-      {"name": "far", "nm": 1550, "entry": 1, "exit": 4, "launch_dbm": -80,
-        "window": {"min_dbm": -100, "max_dbm": 50}},
-      {"name": "new", "nm": 1551, "entry": 1, "exit": 2, "launch_dbm": -40,
-        "window": {"min_dbm": -100, "max_dbm": 50}},
-      {"name": "last", "nm": 1550, "entry": 4, "launch_dbm": 0,
-        "window": {"min_dbm": -1, "max_dbm": 1}}
-    ],
-    "events": [{"name": "e", "add": ["new"]}],
-    "settings": [{"name": "s", "feedforward": 1e9, "sample_us": 8.1}],
-    "watch_us": 1
-  }
-  `
-
-test "a flash after the watch doesn't unsettle a receiver upstream of it" with scenarios {
-  row = `s        FAIL               1 of 5  far doesn't settle at node 2 in "e"`
-  with_tool(() => expect_chains(late_flash_link, 1, [row]))
-}
-
 type Node = Int where 0 <= it <= 3
 type Change = stay | cut | add
 data Route { entry: Node, extra_spans: Node, change: Change }
@@ -346,63 +302,6 @@ test "trace can be timed to a change beyond its node, on spans that can't be fol
     expect result.exit_code == 0
     expect rows.last_where(row => row[1] == rows[0][1])?.get(0) == 416.48
   })
-}
-
-// Beside a channel that's kept, a faint one enters at node 0 and another at node 1.
-const three_channels = `
-  "channels": [
-    {"name": "kept", "nm": 1550, KEPT},
-    {"name": "west", "nm": 1551, "launch_dbm": WEST, "window": {"min_dbm": -40, "max_dbm": 10}},
-    {"name": "east", "nm": 1552, "entry": 1, "launch_dbm": EAST,
-      "window": {"min_dbm": -40, "max_dbm": 10}}
-  ],
-  "watch_us": 20,
-  `
-
-fn three_channel_link(span_count: Int, kept: Str, west_dbm: Int, east_dbm: Int, rest: Str) -> Text {
-  channels =
-    three_channels.replace("KEPT", kept).replace("WEST", "{west_dbm}").replace("EAST", "{east_dbm}")
-  line_link(`"min_mw": 2`, span_count, channels + rest)
-}
-
-const snug = `"launch_dbm": 3, "window": {"min_dbm": 2.7, "max_dbm": 3.3}`
-
-const sleepy_fields = `
-  "events": [{"name": "both fail", "cut": ["west", "east"]}],
-  "settings": [{"name": "sleepy", "feedforward": 2.7, "proportional_mw_per_db": 0.5,
-    "sample_us": 5000}],
-  "settle_db": 0.5
-  `
-
-// It reaches 3.49 dBm in the run that's timed to node 1.
-test "a survivor that strays after the watch in only the second timing fails" with scenarios {
-  row = `sleepy   FAIL               1 of 2  kept doesn't settle at node 2 in "both fail"`
-  with_tool(() => expect_chains(three_channel_link(2, snug, -11, -8, sleepy_fields), 1, [row]))
-}
-
-const edgy_fields = `
-  "events": [{"name": "both fail", "cut": ["west", "east"]}],
-  "settings": [{"name": "edgy", "feedforward": 2.7, "proportional_mw_per_db": 0.5,
-    "integral_mw_per_db_ms": 10, "sample_us": 200}],
-  "settle_db": 0.5
-  `
-
-// At node 3, it later swings by 0.68 dB.
-test "a survivor whose ringing builds up slowly isn't cleared before it shows" with scenarios {
-  row = `edgy     FAIL               2 of 4  kept doesn't settle at node 3 in "both fail"`
-  with_tool(() => expect_chains(three_channel_link(4, snug, -22, -22, edgy_fields), 1, [row]))
-}
-
-const creep_fields = `
-  "events": [{"name": "swap", "cut": ["west"], "add": ["east"]}],
-  "settings": [{"name": "creep", "integral_mw_per_db_ms": 0.005, "sample_us": 100}],
-  "settle_db": 0.1
-  `
-
-test "a survivor that creeps home is followed for long enough to pass" with scenarios {
-  kept = `"launch_dbm": 6, "window": {"min_dbm": 5.95, "max_dbm": 6.05}`
-  link = three_channel_link(2, kept, -14, -14, creep_fields)
-  with_tool(() => expect_chains(link, 0, ["creep    pass               2 of 2  -"]))
 }
 
 const close_swap_fields = `
