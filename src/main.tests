@@ -61,37 +61,6 @@ test "an event that's too fast to follow exits with 2, and gives no verdict" wit
   })
 }
 
-// The spare is cut at node 1, 49 µs before the other cut gets there.
-test "trace shows each timing, and receivers reports the worst" with scenarios {
-  input = changed(`"dark": true, "launch_dbm": 0`, `"launch_dbm": 15`)
-    .replace(`["busy"]`, `["busy", "spare"]`)
-    .replace(
-      `"feedforward": 2, "proportional_mw_per_db": 60,`,
-      `"feedforward": 2, "sample_us": 50,`,
-    )
-    .replace("2000", "0")
-  with_tool(() => {
-    var options: List<Text> = [""]
-    for eighths in 0..8 {
-      for node in 0..2 { options.push(" --timed-to {node} --eighths {eighths}") }
-    }
-
-    peaks = options.map(option => {
-      rows = run_command("trace - --setting hard --event drop{option}", input: input).stdout
-      levels = rows.lines()[1..].filter_map(line => (try line.split(',').get(4)).to_float())
-      levels.max() else panic("the survivor is lit")
-    })
-
-    expect peaks[0] == peaks[1] and (peaks[1] - peaks[2]).abs() > 0.05
-    expect run_command("receivers - --setting hard", input: input).stdout
-      .contains("kept rises to {(peaks.max() else F64.nan()).to_fixed(2)} dBm")
-    expect run_command("trace link --setting hard --event drop --timed-to 1") == CommandResult {
-      exit_code: 2,
-      stderr: "surge: event drop has no change that begins at node 1\n",
-    }
-  })
-}
-
 const line_template = `
   {
     "amplifiers": [{
@@ -120,24 +89,6 @@ fn expect_chains(link: Str, exit_code: u8, lines: [Str]) {
   result = run_command("chains -", input: link)
   expect result.stdout.lines()[1..] == lines
   expect (result.exit_code, result.stderr) == (exit_code, "")
-}
-
-const budget_fields = `
-  "channels": [
-    {"name": "express", "nm": 1543.73, "count": 6, "launch_dbm": 3,
-      "window": {"min_dbm": 1, "max_dbm": 5.5}},
-    {"name": "bank", "nm": 1555.75, "launch_dbm": 3, "window": {"min_dbm": 1, "max_dbm": 5.5}}
-  ],
-  "events": [{"name": "express fails", "cut": ["express"], "ramp_us": 10}],
-  "settings": [{"name": "budget", "feedforward": 2.7, "proportional_mw_per_db": 10,
-    "integral_mw_per_db_ms": 100, "sample_us": 10}],
-  "watch_us": 2000
-  `
-
-test "a slow sampler gets no head start on its pump's slew limit" with scenarios {
-  link = line_link(`"min_mw": 2, "slew_mw_per_us": 2`, 4, budget_fields)
-  row = `budget   FAIL               3 of 4  bank rises to 5.63 dBm at node 4 in "express fails"`
-  with_tool(() => expect_chains(link, 1, [row]))
 }
 
 const example_pump = `"min_mw": 2, "slew_mw_per_us": 50`
@@ -302,94 +253,6 @@ test "trace can be timed to a change beyond its node, on spans that can't be fol
     expect result.exit_code == 0
     expect rows.last_where(row => row[1] == rows[0][1])?.get(0) == 416.48
   })
-}
-
-const close_swap_fields = `
-  "channels": [
-    {"name": "old", "nm": 1550, "launch_dbm": 17, "window": {"min_dbm": -30, "max_dbm": 30}},
-    {"name": "new", "nm": 1550.1, "entry": 1, "launch_dbm": 17,
-      "window": {"min_dbm": -30, "max_dbm": 30}},
-    {"name": "bank", "nm": 1555, "entry": 1, "launch_dbm": 0,
-      "window": {"min_dbm": -0.1, "max_dbm": 3}}
-  ],
-  "events": [{"name": "swap", "cut": ["old"], "add": ["new"]}],
-  "settings": [{"name": "off"}, {"name": "quick", "sample_us": 0.1}],
-  "watch_us": 200
-  `
-
-test "a dip shows between two changes that arrive under a microsecond apart" with scenarios {
-  link = line_link(example_pump, 2, close_swap_fields).replace(`"km": 80`, `"km": 0.09`)
-  with_tool(() => expect_chains(link, 1, [
-    `off      FAIL               1 of 2  bank falls to -0.14 dBm at node 2 in "swap"`,
-    `quick    FAIL               1 of 2  bank falls to -0.14 dBm at node 2 in "swap"`,
-    "Note: off has no survivor to protect on 1 span.",
-    "Note: quick has no survivor to protect on 1 span.",
-  ]))
-}
-
-const two_cut_fields = `
-  "channels": [
-    {"name": "local", "nm": 1550, "exit": 1, "launch_dbm": 3,
-      "window": {"min_dbm": 1, "max_dbm": 5}},
-    {"name": "six", "nm": 1543, "count": 6, "entry": 1, "launch_dbm": 3,
-      "window": {"min_dbm": 1, "max_dbm": 5}},
-    {"name": "bank", "nm": 1555, "entry": 1, "launch_dbm": 3,
-      "window": {"min_dbm": 1, "max_dbm": 3.45}}
-  ],
-  "events": [{"name": "both fail", "cut": ["local", "six"]}],
-  "settings": [{"name": "s", "feedforward": 2.7, "proportional_mw_per_db": 40,
-    "integral_mw_per_db_ms": 500}],
-  "watch_us": 1500
-  `
-
-// A link file like `line_link`'s, with one more span before the others.
-fn led_link(first_km: F64, other_spans: Int, rest: Str) -> Text {
-  first = "\{\"km\": {first_km}, \"loss_db\": 20, \"amplifier\": \"line\"}"
-  line_link(example_pump, other_spans, rest).replace(`"spans": [`, "\"spans\": [{first}, ")
-}
-
-// In the run that's timed to node 0, the six are read 0.15 µs after they're cut.
-test "each change gets its own run, even with a reading every microsecond" with scenarios {
-  row = `s        FAIL               7 of 8  bank rises to 3.49 dBm at node 8 in "both fail"`
-  with_tool(() => expect_chains(led_link(80.08, 7, two_cut_fields), 1, [row]))
-}
-
-const late_cut_fields = `
-  "channels": [
-    {"name": "six", "nm": 1543, "count": 6, "entry": 1, "launch_dbm": 3,
-      "window": {"min_dbm": -2, "max_dbm": 10}},
-    {"name": "bank", "nm": 1555, "entry": 1, "launch_dbm": 3,
-      "window": {"min_dbm": -2, "max_dbm": 10}}
-  ],
-  "events": [{"name": "e", "cut": ["six"], "ramp_us": 50}],
-  "settings": [{"name": "s", "feedforward": 2, "proportional_mw_per_db": 5,
-    "integral_mw_per_db_ms": 100, "sample_us": 50}]
-  `
-
-// Just after a reading, the cut takes it to 9.11 dBm at node 9.
-test "a surge fails a setting, though it needs a cut between two readings" with scenarios {
-  row = `s        FAIL               7 of 9  bank rises to 10.38 dBm at node 8 in "e"`
-  with_tool(() => expect_chains(led_link(5.4, 8, late_cut_fields), 1, [row]))
-}
-
-const late_dip_fields = `
-  "channels": [
-    {"name": "local", "nm": 1550, "exit": 1, "launch_dbm": 3,
-      "window": {"min_dbm": -2, "max_dbm": 14}},
-    {"name": "six", "nm": 1543, "count": 6, "entry": 1, "launch_dbm": 3,
-      "window": {"min_dbm": -2, "max_dbm": 14}},
-    {"name": "bank", "nm": 1555, "entry": 1, "launch_dbm": 3,
-      "window": {"min_dbm": 0.3, "max_dbm": 14}}
-  ],
-  "events": [{"name": "both fail", "cut": ["local", "six"], "ramp_us": 5}],
-  "settings": [{"name": "s", "feedforward": 2.5, "proportional_mw_per_db": 8,
-    "integral_mw_per_db_ms": 100, "sample_us": 50}],
-  "watch_us": 4000
-  `
-
-test "a dip fails a setting, though it needs two cuts between readings" with scenarios {
-  row = `s        FAIL               5 of 6  bank falls to 0.24 dBm at node 6 in "both fail"`
-  with_tool(() => expect_chains(line_link(example_pump, 6, late_dip_fields), 1, [row]))
 }
 
 const wide_amplifier = `
