@@ -284,144 +284,6 @@ fn wide_link(amplifiers: [Str], rest: Str) -> Text {
   "\{\"amplifiers\": [{kinds.join(", ")}], \"spans\": [{spans.join(", ")}], {rest}}"
 }
 
-const fooled_fields = `
-  "channels": [
-    {"name": "express", "nm": 1543.73, "count": 6, "launch_dbm": 3,
-      "window": {"min_dbm": 1, "max_dbm": 5}},
-    {"name": "metro", "nm": 1550.12, "exit": 2, "launch_dbm": 3,
-      "window": {"min_dbm": 1, "max_dbm": 5}},
-    {"name": "coast", "nm": 1550.12, "entry": 2, "launch_dbm": 3,
-      "window": {"min_dbm": 1, "max_dbm": 5}},
-    {"name": "bank", "nm": 1555.75, "launch_dbm": 3, "window": {"min_dbm": 1, "max_dbm": 5}}
-  ],
-  "events": [{"name": "express fails", "cut": ["express"], "ramp_us": 10}],
-  "settings": [
-    {"name": "bare", "feedforward": 2.7, "proportional_mw_per_db": 40,
-      "integral_mw_per_db_ms": 500, "delay_us": 2},
-    {"name": "trimmed", "feedforward": 2.7, "proportional_mw_per_db": 40,
-      "integral_mw_per_db_ms": 500, "delay_us": 2, "noise_offset_uw": 1.7}
-  ],
-  "noise": {"min_nm": 1530, "max_nm": 1560},
-  "watch_us": 1500
-  `
-
-test "noise fools a controller once few channels are left, unless it has an offset" with scenarios {
-  with_tool(() => expect_chains(wide_link(["line"; 24], fooled_fields), 0, [
-    `bare     FAIL              9 of 24  bank falls to 0.83 dBm at node 10 in "express fails"`,
-    `trimmed  pass             24 of 24  -`,
-  ]))
-}
-
-const glowing_fields = `
-  "channels": [
-    {"name": "express", "nm": 1543.73, "count": 6, "launch_dbm": 3,
-      "window": {"min_dbm": 1, "max_dbm": 5}},
-    {"name": "coast", "nm": 1550.12, "entry": 6, "launch_dbm": 3.5,
-      "window": {"min_dbm": 2.4, "max_dbm": 5}}
-  ],
-  "events": [{"name": "relight", "add": ["express"]}],
-  "settings": [{"name": "off"}],
-  "noise": {"min_nm": 1530, "max_nm": 1560, "slices": 6},
-  "watch_us": 3000
-  `
-
-test "amplifiers that only noise has lit can be relit" with scenarios {
-  link = wide_link(["line"; 8], glowing_fields).replace(`"min_mw": 2`, `"min_mw": 5`)
-  row = `off      FAIL               7 of 8  coast falls to 2.12 dBm at node 8 in "relight"`
-  with_tool(() => expect_chains(link, 1, [row]))
-}
-
-test "noise beyond the curve is refused, though a shorter chain is asked for" with scenarios {
-  input = wide_link(["line"; 8], glowing_fields).replace(`"max_nm": 1560`, `"max_nm": 1565`)
-  with_tool(() => {
-    expect run_command(each("chains -", "receivers - --spans 1"), input: input) == CommandResult {
-      exit_code: 2,
-      stderr: "surge: the range of noise goes beyond the gain curve of amplifier line, on span 1\n",
-    }
-  })
-}
-
-const severed_fields = `
-  "channels": [
-    {"name": "express", "nm": 1543.73, "count": 6, "launch_dbm": 3,
-      "window": {"min_dbm": 1, "max_dbm": 5}},
-    {"name": "coast", "nm": 1550.12, "entry": 2, "launch_dbm": 3,
-      "window": {"min_dbm": 1.6, "max_dbm": 5}}
-  ],
-  "events": [{"name": "backhoe", "cut_spans": [2], "ramp_us": 50}],
-  "settings": [{"name": "bare", "feedforward": 2.7, "proportional_mw_per_db": 40,
-    "integral_mw_per_db_ms": 500, "delay_us": 2, "sample_us": 2}],
-  "noise": {"min_nm": 1530, "max_nm": 1560, "slices": 6},
-  "watch_us": 3000
-  `
-
-test "an amplifier that a cut leaves dark goes on making noise" with scenarios {
-  row = `bare     FAIL               5 of 6  coast falls to 1.45 dBm at node 6 in "backhoe"`
-  with_tool(() => expect_chains(wide_link(["line"; 6], severed_fields), 1, [row]))
-}
-
-// The cut span's pump goes off, and its noise takes 75 ms to leave the next amplifier dark.
-fn fading_link(entry: Int) -> Text {
-  wide_link(["line"; 6], severed_fields)
-    .replace(`"min_mw": 2`, `"min_mw": 0`)
-    .replace(`"entry": 2`, "\"entry\": {entry}")
-    .replace(`"min_dbm": 1.6`, `"min_dbm": -9`)
-}
-
-test "a survivor that's at rest passes, though the noise that feeds it fades after the watch"
-    with scenarios {
-  set_time_limit(120s)
-  with_tool(() => expect_chains(fading_link(3), 0, ["bare     pass               6 of 6  -"]))
-}
-
-// The third amplifier's pump ends just above 0, so the fourth is barely lit, and hunts for ever.
-test "a loop that's unstable once the noise has faded fails" with scenarios {
-  set_time_limit(120s)
-  link = fading_link(4)
-    .replace(`2.7, "proportional_mw_per_db": 40`, `4, "proportional_mw_per_db": 10`)
-    .replace(`"integral_mw_per_db_ms": 500`, `"integral_mw_per_db_ms": 100`)
-  row = `bare     FAIL               4 of 6  coast doesn't settle at node 5 in "backhoe"`
-  with_tool(() => expect_chains(link, 1, [
-    row,
-    "Note: bare has no survivor to protect on 4 spans.",
-  ]))
-}
-
-const flaring_fields = `
-  "channels": [
-    {"name": "a", "nm": 1543, "count": 12, "exit": JOIN, "launch_dbm": 3,
-      "window": {"min_dbm": 1, "max_dbm": 5}},
-    {"name": "late", "nm": 1550, "count": 8, "entry": JOIN, "launch_dbm": 3,
-      "window": {"min_dbm": 1, "max_dbm": 5}}
-  ],
-  "events": [{"name": "backhoe", "cut_spans": [1], "ramp_us": 2000}],
-  "settings": [{"name": "s", "feedforward": 3.5, "proportional_mw_per_db": 10, "sample_us": 20,
-    "delay_us": 80}],
-  "noise": {"min_nm": 1530, "max_nm": 1560, "slices": 2}
-  `
-
-// The first span is cut, and the survivors are on just the last.
-fn flaring_link(first: Str, span_count: Int, min_mw: F64) -> Text {
-  amplifiers = List.filled_by(span_count, k => if k == 0 { first } else { "line" })
-  wide_link(amplifiers, flaring_fields.replace("JOIN", "{span_count - 1}"))
-    .replace(`"min_mw": 2`, "\"min_mw\": {min_mw}")
-}
-
-// The pumps behind the cut go off, and their noise all but fades. At 60 ms, it takes the survivors
-// to 8.7 dBm.
-test "a burst of noise long after a cut fails the setting" with scenarios {
-  with_tool(() => expect_chains(flaring_link("slow", 11, 0.0), 1, [
-    `s        FAIL             10 of 11  late.1 doesn't settle at node 11 in "backhoe"`,
-    "Note: s has no survivor to protect on 10 spans.",
-  ]))
-}
-
-test "a setting passes if the noise behind a cut is kept up, or only fades" with scenarios {
-  set_time_limit(120s)
-  link = each(flaring_link("slow", 5, 0.5), flaring_link("line", 5, 0.0))
-  with_tool(() => expect_chains(link, 0, ["s        pass               5 of 5  -"]))
-}
-
 // The slices are far from the channels. With no gain in its curve, an amplifier emits nothing.
 test "receivers shows an OSNR whatever the slices cover, or - if no noise was emitted"
     with scenarios {

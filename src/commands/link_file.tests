@@ -130,6 +130,9 @@ pub const express_fails: Event = example.event("express fails")
 pub const off: Setting = example.setting("off")
 pub const feedforward: Setting = example.setting("feedforward")
 
+// Its offset allows for the noise of the README's amplifier.
+pub const trimmed = Setting { ..feedforward, name: "trimmed", noise_offset_uw: 1.7 }
+
 // The README's amplifier, with other limits on its pump.
 pub fn line_with(min_mw: F64, slew_mw_per_us: F64? = line.pump.slew_mw_per_us) -> Amplifier {
   Amplifier { ..line, pump: Pump { ..line.pump, min_mw, slew_mw_per_us } }
