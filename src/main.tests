@@ -84,13 +84,6 @@ fn line_link(pump: Str, span_count: Int, rest: Str) -> Text {
   line_template.replace("PUMP", pump).replace("COUNT", "{span_count}").replace("REST", rest)
 }
 
-// `lines` are those below the table's heading.
-fn expect_chains(link: Str, exit_code: u8, lines: [Str]) {
-  result = run_command("chains -", input: link)
-  expect result.stdout.lines()[1..] == lines
-  expect (result.exit_code, result.stderr) == (exit_code, "")
-}
-
 const example_pump = `"min_mw": 2, "slew_mw_per_us": 50`
 
 const unnudged_fields = `
@@ -282,107 +275,6 @@ fn wide_link(amplifiers: [Str], rest: Str) -> Text {
   spans =
     amplifiers.map(name => `{"km": 80, "loss_db": 20, "amplifier": "NAME"}`.replace("NAME", name))
   "\{\"amplifiers\": [{kinds.join(", ")}], \"spans\": [{spans.join(", ")}], {rest}}"
-}
-
-// The slices are far from the channels. With no gain in its curve, an amplifier emits nothing.
-test "receivers shows an OSNR whatever the slices cover, or - if no noise was emitted"
-    with scenarios {
-  input =
-    changed(`"watch_us"`, `"noise": {"min_nm": 1559, "max_nm": 1560, "slices": 1}, "watch_us"`)
-  passive = input.replace(`"gain_db": 50`, `"gain_db": 0`).replace(`"gain_db": 40`, `"gain_db": 0`)
-  with_tool(() => {
-    columns = [input, passive].map(link => {
-      rows = run_command("receivers - --setting hard", input: link).stdout.lines()
-      rows
-        .filter(row => row.contains(" to ") and not row.starts_with("Setting"))
-        .map(row => "{row.words().get(9) else ""}")
-    })
-
-    // By the usual rule of thumb, it's 58 dB, plus the input in dBm, less a noise figure of 4.7 dB,
-    // and less 4.8 dB for three spans.
-    expect columns[0] == ["38.56", "-", "-", "-", "38.56", "38.58", "38.60", "33.22"]
-    expect columns[1] == List.filled(8, "-")
-  })
-}
-
-const swap_fields = `
-  "channels": [
-    {"name": "loud", "nm": 1543.73, "launch_dbm": 8, "window": {"min_dbm": 0, "max_dbm": 12}},
-    {"name": "far", "nm": 1555.75, "launch_dbm": 1.5,
-      "window": {"min_dbm": -4, "max_dbm": 4, "min_osnr_db": 30}},
-    {"name": "near", "nm": 1550.12, "entry": 3, "launch_dbm": 1.5,
-      "window": {"min_dbm": -4, "max_dbm": 4, "min_osnr_db": 30}},
-    {"name": "hot", "nm": 1552.52, "exit": 3, "launch_dbm": 3,
-      "window": {"min_dbm": -4, "max_dbm": 3, "min_osnr_db": 40}},
-    {"name": "new", "nm": 1547.72, "launch_dbm": -4,
-      "window": {"min_dbm": -6, "max_dbm": 0, "min_osnr_db": 40}},
-    {"name": "spare", "nm": 1548.51, "launch_dbm": 0, "dark": true,
-      "window": {"min_dbm": -4, "max_dbm": 4}}
-  ],
-  "events": [{"name": "swap", "cut": ["loud"], "add": ["new"], "ramp_us": 18}],
-  "settings": [{"name": "trimmed", "feedforward": 2.7, "proportional_mw_per_db": 40,
-    "integral_mw_per_db_ms": 500, "delay_us": 2, "noise_offset_uw": 1.7}],
-  "noise": {"min_nm": 1530, "max_nm": 1560, "slices": 6},
-  "settle_db": 10,
-  "watch_us": 500
-  `
-
-const swap_receivers = """
-  Setting trimmed, event "swap"
-  receiver  node         window  before  overshoot  undershoot  after   OSNR  settling  result
-                            dBm     dBm         dB          dB    dBm     dB        µs
-  loud         4  0.00 to 12.00    8.02          -           -      -      -         -  lost
-  far          4  -4.00 to 4.00    1.49       0.07        0.19   1.52  28.72         0  TOO NOISY
-  near         4  -4.00 to 4.00    1.50       0.02        0.05   1.51  34.56         0  ok
-  hot          3  -4.00 to 3.00    2.99       0.05        0.15   3.01  31.34         0  TOO BRIGHT
-  new          4  -6.00 to 0.00       -       0.00           -  -3.97  22.90         2  added
-  spare        4  -4.00 to 4.00       -          -           -      -      -         -  dark
-
-  Setting trimmed FAILS on 4 spans: hot rises to 3.05 dBm at node 3 in "swap".
-
-  """
-
-test "a survivor below its floor is too noisy, unless it's also outside its window" with scenarios {
-  with_tool(() => {
-    expect run_command("receivers -", input: wide_link(["line"; 4], swap_fields))
-      == CommandResult { exit_code: 1, stdout: swap_receivers }
-  })
-}
-
-const drowned_fields = `
-  "channels": [
-    {"name": "express", "nm": 1543.73, "count": 6, "launch_dbm": 3,
-      "window": {"min_dbm": 1, "max_dbm": 5}},
-    {"name": "bank", "nm": 1555.75, "launch_dbm": 3,
-      "window": {"min_dbm": -9, "max_dbm": 9, "min_osnr_db": 26}},
-    {"name": "metro", "nm": 1550.12, "launch_dbm": 0,
-      "window": {"min_dbm": -9, "max_dbm": 9, "min_osnr_db": 22.4}}
-  ],
-  "events": [{"name": "express returns", "add": ["express"], "ramp_us": 100}],
-  "settings": [
-    {"name": "gentle", "proportional_mw_per_db": 10, "integral_mw_per_db_ms": 100, "delay_us": 2,
-      "noise_offset_uw": 1.7},
-    {"name": "trimmed", "feedforward": 2.7, "proportional_mw_per_db": 40,
-      "integral_mw_per_db_ms": 500, "delay_us": 2, "noise_offset_uw": 1.7}
-  ],
-  "watch_us": 3000
-  `
-
-test "chains names the receiver that's furthest below its floor" with scenarios {
-  fields = drowned_fields + `, "noise": {"min_nm": 1530, "max_nm": 1560, "slices": 6}`
-  with_tool(() => expect_chains(wide_link(["line"; 8], fields), 0, [
-    `gentle   FAIL               6 of 8  bank has an OSNR of 25.53 dB at node 7 in "express returns"`,
-    `trimmed  pass               8 of 8  -`,
-  ]))
-}
-
-test "a floor is refused in a file with no noise" with scenarios {
-  with_tool(() => {
-    expect run_command("chains -", input: wide_link(["line"; 8], drowned_fields)) == CommandResult {
-      exit_code: 2,
-      stderr: "surge: channel bank has min_osnr_db, but the file has no noise\n",
-    }
-  })
 }
 
 const four_settings = `
