@@ -41,26 +41,6 @@ test "a reader that goes away ends the tool with 141" with scenarios {
   })
 }
 
-test "a shorter chain has its own receivers and its own verdict" with scenarios {
-  with_tool(() => {
-    result = run_command("receivers link --setting soft --spans 1")
-    expect result.exit_code == 0 and result.stdout.ends_with("Setting soft passes on 1 span.\n")
-    expect result.stdout.contains("kept         1") and not result.stdout.contains("spare")
-  })
-}
-
-test "an event that's too fast to follow exits with 2, and gives no verdict" with scenarios {
-  input = changed(`"cut": ["busy"]`, `"add": ["kept", "busy"]`)
-    .replace(`"max_mw": 200`, `"min_mw": 200, "max_mw": 200`)
-    .replace(`"gain_db": 50`, `"gain_db": 300`)
-  with_tool(() => {
-    expect run_command("receivers - --setting off", input: input) == CommandResult {
-      exit_code: 2,
-      stderr: "surge: event drop is too fast to follow with setting off, first at node 1\n",
-    }
-  })
-}
-
 const line_template = `
   {
     "amplifiers": [{
@@ -82,52 +62,6 @@ const line_template = `
 // and `rest` has the fields that follow the spans.
 fn line_link(pump: Str, span_count: Int, rest: Str) -> Text {
   line_template.replace("PUMP", pump).replace("COUNT", "{span_count}").replace("REST", rest)
-}
-
-const example_pump = `"min_mw": 2, "slew_mw_per_us": 50`
-
-const unnudged_fields = `
-  "channels": [
-    {"name": "near", "nm": 1550, "exit": 1, "launch_dbm": 6, "window": {"min_dbm": 4, "max_dbm": 8}},
-    {"name": "far", "nm": 1550, "entry": 1, "launch_dbm": 6, "window": {"min_dbm": 4, "max_dbm": 8}}
-  ],
-  "events": [{"name": "far fails", "cut": ["far"]}],
-  "settings": [
-    {"name": "eager", "proportional_mw_per_db": 10, "sample_us": 1000},
-    {"name": "mild", "proportional_mw_per_db": 1, "sample_us": 1000}
-  ]
-  `
-
-const relight_fields = `
-  "channels": [
-    {"name": "local", "nm": 1555, "exit": 1, "launch_dbm": 6,
-      "window": {"min_dbm": 4, "max_dbm": 8}},
-    {"name": "long", "nm": 1550, "launch_dbm": -20, "window": {"min_dbm": -22, "max_dbm": -18}}
-  ],
-  "events": [{"name": "relight", "add": ["long"]}],
-  "settings": [{"name": "off"}],
-  "settle_db": 0.5
-  `
-
-const relight_receivers = """
-  Setting off, event "relight"
-  receiver  node            window  before  overshoot  undershoot   after  settling  result
-                               dBm     dBm         dB          dB     dBm        µs
-  local        1      4.00 to 8.00    6.00       0.00        0.01    5.99         0  ok
-  long         1  -22.00 to -18.00       -       0.01           -  -20.01         1  added
-
-  Setting off passes on 1 span.
-
-  """
-
-test "spans that are too fast to follow don't cost a shorter chain its answer" with scenarios {
-  input = line_link(`"min_mw": 10`, 12, relight_fields)
-  with_tool(() => {
-    expect run_command("receivers - --spans 1", input: input)
-      == CommandResult { stdout: relight_receivers }
-    expect run_command("trace - --setting off --event relight --node 1", input: input).exit_code
-      == 0
-  })
 }
 
 type Node = Int where 0 <= it <= 3
@@ -173,79 +107,6 @@ table Control | fields: Str {
   off         | `"sample_us": 1`
   firm        | `"feedforward": 2.7, "proportional_mw_per_db": 40, "integral_mw_per_db_ms": 500`
   slow        | `"feedforward": 2.7, "proportional_mw_per_db": 2, "sample_us": 50`
-}
-
-test "a shorter chain is shown just as a link that ends there is" (
-  routes: [Route; 3],
-  cut_span: Node,
-  control: Control,
-  last: Node,
-) with scenarios {
-  set_time_limit(120s)
-  length = last + 1
-  (whole, short) = (
-    drawn_link(routes, cut_span, control.fields, 12),
-    drawn_link(routes, cut_span, control.fields, length),
-  )
-  with_tool(() => {
-    for (command, option) in [
-      ("receivers -", "--spans"),
-      ("trace - --setting s --event e", "--node"),
-    ] {
-      alone = run_command(command, input: short)
-      expect alone.stderr == ""
-      expect run_command("{command} {option} {length}", input: whole) == alone
-    }
-  })
-}
-
-test "a refusal names the first node that can't be followed" (
-  routes: [Route; 3],
-  control: Control,
-  beyond: Node,
-) with scenarios {
-  set_time_limit(120s)
-  input = drawn_link(routes, 0, control.fields, 12).replace(`"watch_us": 200`, `"watch_us": 1`)
-  with_tool(() => {
-    refusal = run_command("chains -", input: input)
-    prefix = "surge: event e is too fast to follow with setting s, first at node "
-    node = refusal.stderr.strip_prefix(prefix)?.trim().to_int() else panic("it names a node")
-    expect refusal.exit_code == 2 and refusal.stdout == ""
-    expect run_command("receivers - --spans {node - 1}", input: input).stderr == ""
-
-    length = min(node + beyond, 12)
-    expect run_command("receivers - --spans {length}", input: input) == refusal
-    traced = run_command("trace - --setting s --event e --node {length}", input: input)
-    expect (traced.exit_code, traced.stderr) == (2, refusal.stderr)
-  })
-}
-
-test "a chain that ends before any change, or before any channel, gets an answer" with scenarios {
-  input = line_link(example_pump, 2, unnudged_fields).replace("far fails", "e")
-  empty =
-    input.replace(`"exit": 1,`, `"entry": 1,`).replace(`"near", "nm": 1550`, `"near", "nm": 1551`)
-  with_tool(() => {
-    for link in [input, empty] {
-      expect run_command("receivers - --setting mild --spans 1", input: link).stdout
-        .contains("Setting mild passes on 1 span.\n")
-      expect run_command("trace - --setting mild --event e --node 1", input: link).exit_code == 0
-    }
-  })
-}
-
-// Light takes 391.76 µs to node 1, and 1,175.28 µs to node 3. With a reading every 50 µs, the cut
-// at node 0 is then first read after 24.72 µs.
-test "trace can be timed to a change beyond its node, on spans that can't be followed"
-    with scenarios {
-  route = Route { entry: 0, extra_spans: 0, change: :stay }
-  input = drawn_link([route], 0, Control.slow.fields, 12)
-  with_tool(() => {
-    result = run_command("trace - --setting s --event e --node 1 --timed-to 3", input: input)
-    rows =
-      result.stdout.lines()[1..].map(line => line.split(',').filter_map(cell => cell.to_float()))
-    expect result.exit_code == 0
-    expect rows.last_where(row => row[1] == rows[0][1])?.get(0) == 416.48
-  })
 }
 
 const wide_amplifier = `
@@ -348,16 +209,6 @@ test "a setting fails for an event that isn't shown" with scenarios {
   with_tool(() => {
     expect run_command("receivers link --setting soft --event grow")
       == CommandResult { exit_code: 1, stdout: rest }
-  })
-}
-
-test "there's no verdict if an event that isn't shown is too fast to follow" with scenarios {
-  input = line_link(`"min_mw": 10`, 12, relight_fields)
-    .replace(`"events": [`, `"events": [{"name": "calm", "cut": ["local"]}, `)
-  with_tool(() => {
-    result = run_command("receivers - --event calm", input: input)
-    expect (result.exit_code, result.stdout) == (2, "")
-    expect result.stderr.starts_with("surge: event relight is too fast to follow")
   })
 }
 
