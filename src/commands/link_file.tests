@@ -114,7 +114,7 @@ fn read_file(source: [u8]) -> LinkFile {
   json.decode_strict<LinkFile>(source) catch _ { panic("it's a link file") }
 }
 
-const small_source: [u8] = embed "../../test/small.json"
+pub const small_source: [u8] = embed "../../test/small.json"
 const example_source: [u8] = embed "../../examples/backbone.json"
 
 // The link that `with_tool` puts in the file "link".
