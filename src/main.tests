@@ -1,7 +1,7 @@
 // The command line and its exit codes. These tests run the real main on a simulated machine, and so
 // do those in commands/, which has a file for each report and each rule.
 import server/scenarios { CommandResult, run_command, start_command }
-import ./commands/link_file { small, small_source }
+import ./commands/link_file { Channel, Event, LinkFile, Span, line, off, small, small_source }
 
 // Runs a scene on a machine that has the tool, and test/small.json in the file "link".
 pub fn with_tool(scene: fn()) {
@@ -30,6 +30,26 @@ test "bad input exits with 2, and says why" with scenarios {
     }
 
     expect run_command("").exit_code == 2
+  })
+}
+
+test "wavelengths under 0.01 nm apart are refused on the span where they meet" with scenarios {
+  link = LinkFile {
+    amplifiers: [line],
+    spans: [Span { count: 3, km: 10.0 }],
+    channels: [
+      Channel { name: "metro", nm: 1550.12, exit: 2 },
+      Channel { name: "coast", nm: 1550.125, entry: 1 },
+    ],
+    events: [Event { name: "drop", cut: ["metro"] }],
+    settings: [off],
+  }
+
+  with_tool(() => {
+    expect link.run("chains -") == CommandResult {
+      exit_code: 2,
+      stderr: "surge: channels metro and coast share a wavelength on span 2\n",
+    }
   })
 }
 

@@ -2,7 +2,8 @@
 import server/scenarios { CommandResult, run_command }
 import ../main { with_tool }
 import ./link_file {
-  Channel, Event, LinkFile, Setting, Span, Window, example, express, off, relay_link, small,
+  Channel, Event, LinkFile, Setting, Span, Window, example, express, feedforward, line, off,
+  relay_link, small,
 }
 
 with scenarios
@@ -29,6 +30,36 @@ test "shorter chains that fail are named" {
     expect link.run("chains -").stdout
       .contains("Note: hard fails on shorter chains, of length 1.\n")
   })
+}
+
+const uneven_table = """
+  setting  whole link  longest chain  with one more span
+  off      FAIL               0 of 5  bank falls to 0.08 dBm at node 1 in "drop"
+  firm     pass               5 of 5  -
+  Note: firm fails on shorter chains, of length 1-2.
+
+  """
+
+test "a run of shorter chains that fail is named as a range" {
+  span = Span { km: 10.0 }
+  link = LinkFile {
+    amplifiers: [line],
+    spans: [
+      Span { ..span, gain_db: 17.0 },
+      span,
+      Span { ..span, gain_db: 23.0 },
+      Span { ..span, count: 2 },
+    ],
+    channels: [
+      Channel { name: "bank", nm: 1555.0 },
+      Channel { name: "metro", nm: 1550.0, launch_dbm: 0.0, window: Window(-2.0, 2.0) },
+    ],
+    events: [Event { name: "drop", cut: ["metro"], ramp_us: 20.0 }],
+    settings: [off, Setting { ..feedforward, name: "firm", delay_us: none }],
+    watch_us: 2000.0,
+  }
+
+  with_tool(() => expect link.run("chains -") == CommandResult { stdout: uneven_table })
 }
 
 // The event cuts one span of the only channels' route.

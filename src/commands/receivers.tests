@@ -1,7 +1,7 @@
 // What `receivers` prints. selection.tests has its options --event and --channel.
 import server/scenarios { CommandResult, run_command }
 import ../main { with_tool }
-import ./link_file { Event, small }
+import ./link_file { Channel, Event, LinkFile, Span, line, off, small }
 
 with scenarios
 
@@ -54,4 +54,36 @@ test "a survivor that falls below its window is too dim" {
     expect result.exit_code == 1 and result.stdout.contains("TOO DIM")
     expect result.stdout.ends_with("kept falls to 4.36 dBm at node 3 in \"drop\".\n")
   })
+}
+
+const dim_receivers = """
+  Setting off, event "grow"
+  receiver  node        window  before  overshoot  undershoot  after  settling  result
+                           dBm     dBm         dB          dB    dBm        µs
+  bank         2  1.00 to 5.00    3.00       0.00        5.01  -1.49      1404  TOO DIM
+  video.1      2  1.00 to 5.00       -       4.36           -  -1.87      1435  added
+  video.2      2  1.00 to 5.00       -       4.30           -  -1.81      1430  added
+  spare        2  1.00 to 5.00       -          -           -      -         -  dark
+
+  Setting off FAILS on 2 spans: bank falls to -2.01 dBm at node 2 in "grow".
+
+  """
+
+test "a survivor that's too dim is shown beside the added channels that dim it" {
+  link = LinkFile {
+    amplifiers: [line],
+    spans: [Span { count: 2, km: 10.0 }],
+    channels: [
+      Channel { name: "bank", nm: 1555.0 },
+      Channel { name: "video", nm: 1550.0, count: 2 },
+      Channel { name: "spare", nm: 1545.0, entry: 1, dark: true },
+    ],
+    events: [Event { name: "grow", add: ["video"], ramp_us: 20.0 }],
+    settings: [off],
+    watch_us: 2000.0,
+  }
+
+  with_tool(
+    () => expect link.run("receivers -") == CommandResult { exit_code: 1, stdout: dim_receivers }
+  )
 }

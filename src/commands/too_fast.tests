@@ -53,6 +53,22 @@ const relight_link = LinkFile {
   settle_db: 0.5,
 }
 
+test "chains refuses the whole file if an event is too fast to follow" {
+  link = LinkFile {
+    amplifiers: [line_with(min_mw: 10.0)],
+    spans: [Span { count: 12, km: 10.0 }],
+    channels: [relight_link.channel("long")],
+    events: relight_link.events,
+    settings: [off],
+  }
+
+  with_tool(() => {
+    result = link.run("chains -")
+    expect (result.exit_code, result.stdout) == (2, "")
+      and result.stderr.contains("too fast to follow")
+  })
+}
+
 const relight_receivers = """
   Setting off, event "relight"
   receiver  node            window  before  overshoot  undershoot   after  settling  result

@@ -2,7 +2,9 @@
 import server/scenarios { CommandResult, run_command }
 import ../main { with_tool }
 import ../units { from_db, to_db }
-import ./link_file { LinkFile, Noise, budget_link, small }
+import ./link_file {
+  Channel, Event, LinkFile, Noise, Setting, Span, Window, budget_link, line, small,
+}
 import ./trace_table { Trace }
 
 with scenarios
@@ -27,7 +29,7 @@ test "trace has a column for each channel at its node, and no other" {
     (node, has_spare) = each((1, false), (2, true), (3, false))
     result = run_command("trace link --setting off --event grow --node {node}")
     expect result.stdout.contains("spare_dbm") == has_spare
-    expect result.stdout.lines()[1..].all(line => not line.starts_with("-"))
+    expect result.stdout.lines()[1..].all(row => not row.starts_with("-"))
     expect run_command("trace link --setting off --event x")
       == CommandResult { exit_code: 2, stderr: "surge: there's no event named x\n" }
   })
@@ -95,5 +97,84 @@ test "--eighths has to be a whole number from 0 to 7" {
   with_tool(() => {
     result = run_command("trace link --setting off --event drop --eighths {value}")
     expect (result.exit_code, result.stdout) == (2, "") and result.stderr.contains("--eighths")
+  })
+}
+
+// A faint channel is cut beside a survivor, and the watch is over after a few rows.
+const pilot_link = LinkFile {
+  amplifiers: [line],
+  spans: [Span { km: 10.0 }],
+  channels: [
+    Channel { name: "bank", nm: 1555.0 },
+    Channel { name: "pilot", nm: 1550.0, launch_dbm: -10.0, window: Window(-12.0, -8.0) },
+  ],
+  events: [Event { name: "drop", cut: ["pilot"] }],
+  settings: [Setting { name: "s", feedforward: 2.7, sample_us: 4.0 }],
+  watch_us: 6.0,
+}
+
+const pilot_trace = """
+  time_us,pump_mw,stored_uj,gain_db,bank_dbm,pilot_dbm
+  0.0000,9.4871,17.1410,20.0000,2.9999,-9.9973
+  48.9700,9.4871,17.1410,20.0000,2.9999,-9.9973
+  48.9710,9.4871,17.1410,19.9999,2.9999,
+  49.9710,9.4871,17.1412,20.0005,3.0005,
+  50.9700,9.4871,17.1414,20.0012,3.0012,
+  51.9700,9.2171,17.1414,20.0013,3.0013,
+  52.9700,9.2171,17.1415,20.0014,3.0014,
+  53.9700,9.2171,17.1415,20.0014,3.0014,
+  54.9700,9.2171,17.1415,20.0015,3.0015,
+  54.9710,9.2171,17.1415,20.0015,3.0015,
+
+  """
+
+test "trace prints a row for each step, with the cut half way between two readings" {
+  with_tool(() => {
+    expect pilot_link.run("trace - --setting s --event drop --eighths 4")
+      == CommandResult { stdout: pilot_trace }
+  })
+}
+
+test "trace prints nothing for a moment or a change that the event doesn't have" {
+  (option, reason) =
+    each(("--eighths 8", "--eighths"), ("--timed-to 1", "no change that begins at node 1"))
+  with_tool(() => {
+    result = pilot_link.run("trace - --setting s --event drop {option}")
+    expect (result.exit_code, result.stdout) == (2, "") and result.stderr.contains(reason)
+  })
+}
+
+const noisy_trace = """
+  time_us,pump_mw,stored_uj,gain_db,noise_dbm,bank_dbm,west_dbm
+  0.0000,10.5604,17.1620,20.0000,-7.7613,3.0679,-11.9234
+  48.9700,10.5604,17.1620,20.0000,-7.7613,3.0679,-11.9234
+  48.9710,10.5604,17.1620,19.9978,-7.7613,3.0679,
+  49.9710,10.5604,17.1622,19.9982,-7.7608,3.0683,
+  50.0000,10.5604,17.1622,19.9982,-7.7608,3.0683,
+  51.0000,10.3900,17.1622,19.9983,-7.7607,3.0684,
+  52.0000,10.3900,17.1622,19.9984,-7.7606,3.0685,
+  52.9710,10.3900,17.1622,19.9984,-7.7606,3.0685,
+
+  """
+
+test "trace prints a noisy run that's timed to a change beyond its node" {
+  west = Channel { name: "west", nm: 1550.0, launch_dbm: -12.0, window: Window(-14.0, -10.0) }
+  link = LinkFile {
+    amplifiers: [line],
+    spans: [Span { count: 2, km: 10.0 }],
+    channels: [
+      pilot_link.channel("bank"),
+      west,
+      Channel { ..west, name: "east", nm: 1551.0, entry: 1 },
+    ],
+    events: [Event { name: "drop", cut: ["west", "east"] }],
+    settings: [Setting { name: "s", feedforward: 2.7, sample_us: 5.0, noise_offset_uw: 2.0 }],
+    noise: Noise { slices: 3 },
+    watch_us: 4.0,
+  }
+
+  with_tool(() => {
+    expect link.run("trace - --setting s --event drop --node 1 --timed-to 1")
+      == CommandResult { stdout: noisy_trace }
   })
 }
