@@ -36,11 +36,8 @@ Neither SPEC.md nor README.md gives these.
 - An integrator stops while its controller asks for `max_mw` or more and the gain is too low, or for `min_mw` or less and the gain is too high. So it's stopped for a pump that rests exactly on its limit before the event. Within a billionth of `max_mw` counts as on a limit, here and for stability, so that rounding doesn't decide it.
 
 ### Judging a receiver
-- A survivor is lit both before and after the event. Added, lost and dark receivers are shown but not judged.
-- A window applies to the power that leaves the amplifier at the receiver's node. Its edges are inside it. It applies before the event too.
+- A window applies before the event too.
 - Powers and OSNRs are rounded to a billionth of a dB before they're judged.
-- Overshoot and undershoot are measured from the power before the event. An added channel's overshoot is measured from its final power.
-- A settling time counts from when the first change reaches the receiver's node. To have one, a receiver has to be within `settle_db` of its final power for the last quarter of the watch.
 - A survivor that rests outside its window keeps its settling time if it stays within `settle_db` and has no unstable feeder.
 - TOO NOISY ranks after TOO BRIGHT and TOO DIM, and before UNSETTLED, in a row and in naming a chain's fault. Of noisy receivers, the one that's furthest below its floor is named.
 
